@@ -1,0 +1,36 @@
+// Helpers for the tests that run the real server on a simulated network, disk and clock. A scene
+// starts on 2027-03-01, just after 09:00 UTC.
+import json
+import server/scenarios { TestClient, anonymous, as_user }
+import ./main
+
+pub fn with_server(scene: fn()) {
+  settings = ["MANAGER_NAME=mia", "MANAGER_PASSWORD=mia password"]
+  scenarios.run(main.main, settings: settings, scene)
+}
+
+pub fn log_in(name: Str) -> TestClient {
+  as_user(name)
+    .with_login(anonymous().post("/login", "name={name}&password={name}+password", :form))
+}
+
+pub fn manager() -> TestClient { log_in("mia") }
+
+// The JSON of a notice, which runs from one day of March 2027 to another.
+pub fn notice(
+  title: Str,
+  body: Str = "See the office.",
+  first: Int = 1,
+  last: Int = 10,
+  floors: List<Int>? = none,
+  urgency: Str = "routine",
+) -> Text {
+  var fields = json.object()
+    .put("title", title)
+    .put("body", body)
+    .put("first_day", "2027-03-{first.zero_pad(2)}")
+    .put("last_day", "2027-03-{last.zero_pad(2)}")
+    .put("urgency", urgency)
+  if floors is some(listed) { fields = fields.put("floors", listed) }
+  fields.finish()
+}

@@ -1,0 +1,25 @@
+// The stored data, and the rules that every change to it follows.
+import server/saved_state { Tx }
+import server/store
+import ./notices { Notice }
+
+pub const manager_role = 1
+
+pub data Draft { notice: Notice }
+
+pub type State { pub drafts: store.Table<Text, Draft> = store.Table() }
+pub State is store.Tables
+
+pub const database = saved_state.Database<State>.new()
+
+pub State is saved_state.Stored {
+  keeps_members = true
+
+  fn rules(before: State, after: State, edit tx: Tx) {
+    // A new table won't compile until it's listed here.
+    State { drafts } = after
+
+    by_staff = drafts.all_changes(before.drafts, (_, _, _) => tx.user_id != "")
+    tx.guard_rule("only staff change drafts", by_staff)
+  }
+}
