@@ -1,19 +1,78 @@
-// The routes by which staff draft notices.
+// The routes by which staff draft notices. Nothing here changes what a screen plays.
+import error
 import format
 import json { Json }
+import time
 import server/http { Created, Request, Response, SignedIn }
 import server/verbs { Verbs }
+import ./calendar
 import ./notices { Notice }
-import ./state { database, Draft }
+import ./state { database, Draft, State }
 
-pub fn add_routes(edit router: http.Router<Text>) { router.write("POST /notices", create) }
+// The most notices that may be running or still to come.
+const max_live_drafts = 200
+
+pub fn add_routes(edit router: http.Router<Text>) {
+  router.read("GET /notices", list)
+  router.read("GET /notices/:id", show)
+  router.write("POST /notices", create)
+  router.write("PUT /notices/:id", rewrite)
+  router.write("DELETE /notices/:id", delete)
+}
 
 data DraftReply is Json { id: Text, notice: format.Flat<Notice> }
+data DraftsReply { notices: List<DraftReply>, next: Text? }
+DraftsReply is Json { writes_null = true }
+
+fn reply_for(id: Str, draft: Draft) -> DraftReply {
+  DraftReply { id, notice: format.Flat(draft.notice) }
+}
+
+type PageSize = Int where 1 <= it <= 200
+data Wanted is http.Query { from: Text = "", limit: PageSize = 50 }
+
+fn list(_: SignedIn<Text>, request: Request, wanted: Wanted) -> DraftsReply {
+  database.read(request, state => {
+    newest_first = state.drafts.all().reversed()
+    page = newest_first.page(wanted.from, wanted.limit, (id, draft) => reply_for(id, draft))
+    DraftsReply { notices: page.items, next: page.next }
+  })
+}
+
+fn show(_: SignedIn<Text>, request: Request, id: Str) -> DraftReply {
+  database.read(request, state => reply_for(id, error.found(state.drafts.get(id))))
+}
 
 fn create(caller: SignedIn<Text>, request: Request, notice: Notice) -> Response {
   database.write(request, caller, (state, tx) => {
     id = tx.new_id()
-    state.drafts.insert(id, Draft { notice })
-    Created(DraftReply { id, notice: format.Flat(notice) }).respond()
+    Created(save(edit state, id, notice, calendar.day_at(tx.now))).respond()
+  })
+}
+
+fn rewrite(caller: SignedIn<Text>, request: Request, id: Str, notice: Notice) -> Response {
+  database.write(request, caller, (state, tx) => {
+    if not state.drafts.has(id) { fail error.not_found() }
+    http.json_of(200, save(edit state, id, notice, calendar.day_at(tx.now)))
+  })
+}
+
+fn save(edit state: State, id: Str, notice: Notice, today: time.Date) -> DraftReply {
+  error.check(notice.last_day >= today, "last_day has passed", code: "already_ended")
+
+  draft = Draft { notice }
+  state.drafts.put(id, draft)
+  if state.drafts.all_by(it => it.last_day).from(today).count() > max_live_drafts {
+    fail error.conflict("at most {max_live_drafts} notices can be running or to come", code: "full")
+  }
+
+  reply_for(id, draft)
+}
+
+fn delete(caller: SignedIn<Text>, request: Request, id: Str) -> Response {
+  database.write(request, caller, (state, _) => {
+    if not state.drafts.has(id) { fail error.not_found() }
+    state.drafts.remove(id)
+    http.empty(204)
   })
 }

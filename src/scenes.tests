@@ -4,8 +4,11 @@ import json
 import server/scenarios { TestClient, anonymous, as_user }
 import ./main
 
-pub fn with_server(scene: fn()) {
-  settings = ["MANAGER_NAME=mia", "MANAGER_PASSWORD=mia password"]
+pub fn with_server(scene: fn()) { with_server_in("UTC", scene) }
+
+pub fn with_server_in(time_zone: Str, scene: fn()) {
+  zone_setting = "TIME_ZONE={time_zone}"
+  settings: List<Str> = ["MANAGER_NAME=mia", "MANAGER_PASSWORD=mia password", zone_setting]
   scenarios.run(main.main, settings: settings, scene)
 }
 

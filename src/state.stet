@@ -1,4 +1,5 @@
 // The stored data, and the rules that every change to it follows.
+import time
 import server/saved_state { Tx }
 import server/store
 import ./notices { Notice }
@@ -7,7 +8,16 @@ pub const manager_role = 1
 
 pub data Draft { notice: Notice }
 
-pub type State { pub drafts: store.Table<Text, Draft> = store.Table() }
+pub data DraftIndexes { last_day: store.Index<time.Date> }
+
+DraftIndexes is store.Indexes<Text, Draft> {
+  fn add_keys(edit self, _id: Text, draft: Draft) { @last_day.add(draft.notice.last_day) }
+}
+
+pub type State {
+  pub drafts: store.Table<Text, Draft, store.InMemory, DraftIndexes> = store.Table(),
+}
+
 pub State is store.Tables
 
 pub const database = saved_state.Database<State>.new()
