@@ -1,16 +1,27 @@
 // Tests of the whole server, which find each route by themselves.
+import json
 import server/access_test { Customer }
 import server/request_search
 import server/scenarios
-import ./scenes { manager, notice, with_server }
+import ./scenes { hire, log_in, manager, notice, with_server }
 
 with scenarios
 
 // There's one building, so every "customer" is a group of its people.
 fn set_up_people(name: Str) -> Customer {
-  (mia, spare) = (manager(), manager())
-  _ = mia.post("/notices", notice(name))
-  Customer { people: [mia], leavers: [(spare, spare.new_request("POST", "/logout", ""))] }
+  password = "{name} password"
+  _ = hire(name).put(
+    "/password",
+    json.object().put("old_password", password).put("password", password).finish(),
+  )
+  (mia, clerk, spare) = (manager(), log_in(name), log_in(name))
+  _ = clerk.post("/notices", notice(name))
+  _ = mia.post("/staff", json.object().put("name", "{name}-invited").finish())
+  Customer {
+    people: [mia, clerk],
+    refused: [(clerk, "/staff/*")],
+    leavers: [(spare, spare.new_request("POST", "/logout", ""))],
+  }
 }
 
 test "each route refuses those who may not use it" {

@@ -1,7 +1,7 @@
 // Helpers for the tests that run the real server on a simulated network, disk and clock. A scene
 // starts on 2027-03-01, just after 09:00 UTC.
 import json
-import server/scenarios { TestClient, anonymous, as_user }
+import server/scenarios { Reply, TestClient, anonymous, as_user }
 import ./main
 
 pub fn with_server(scene: fn()) { with_server_in("UTC", scene) }
@@ -18,6 +18,18 @@ pub fn log_in(name: Str) -> TestClient {
 }
 
 pub fn manager() -> TestClient { log_in("mia") }
+
+pub fn accept_invitation(name: Str, code: Str) -> Reply {
+  fields = json.object().put("code", code).put("password", "{name} password")
+  anonymous().post("/join", fields.finish())
+}
+
+// Returns a new member of staff, who is logged in.
+pub fn hire(name: Str) -> TestClient {
+  invited = manager().post("/staff", json.object().put("name", name).finish())
+  expect accept_invitation(name, invited.text_at("code")).status() == 204
+  log_in(name)
+}
 
 // The JSON of a notice, which runs from one day of March 2027 to another.
 pub fn notice(
