@@ -7,6 +7,7 @@ import server/http { Created, Request, Response, SignedIn }
 import server/verbs { Verbs }
 import ./calendar
 import ./notices { Notice }
+import ./slides { Slide }
 import ./state { database, Draft, State }
 
 // The most notices that may be running or still to come.
@@ -20,12 +21,12 @@ pub fn add_routes(edit router: http.Router<Text>) {
   router.write("DELETE /notices/:id", delete)
 }
 
-data DraftReply is Json { id: Text, notice: format.Flat<Notice> }
+data DraftReply is Json { id: Text, notice: format.Flat<Notice>, slides: List<Slide> }
 data DraftsReply { notices: List<DraftReply>, next: Text? }
 DraftsReply is Json { writes_null = true }
 
 fn reply_for(id: Str, draft: Draft) -> DraftReply {
-  DraftReply { id, notice: format.Flat(draft.notice) }
+  DraftReply { id, notice: format.Flat(draft.notice), slides: draft.slides }
 }
 
 type PageSize = Int where 1 <= it <= 200
@@ -60,7 +61,7 @@ fn rewrite(caller: SignedIn<Text>, request: Request, id: Str, notice: Notice) ->
 fn save(edit state: State, id: Str, notice: Notice, today: time.Date) -> DraftReply {
   error.check(notice.last_day >= today, "last_day has passed", code: "already_ended")
 
-  draft = Draft { notice }
+  draft = Draft { notice, slides: slides.split(notice.title, notice.body) }
   state.drafts.put(id, draft)
   if state.drafts.all_by(it => it.last_day).from(today).count() > max_live_drafts {
     fail error.conflict("at most {max_live_drafts} notices can be running or to come", code: "full")

@@ -8,6 +8,8 @@ test "staff draft a notice, and a stranger can't" {
     created = manager().post("/notices", notice("Water off", floors: [3, 4], urgency: "urgent"))
     expect created.status() == 201
     expect created.text_at("title") == "Water off" and created.json_at("floors") == "[3,4]"
+    expect created.json_at("slides")
+      == `[{"title":"Water off","lines":["See the office."],"seconds":5}]`
     expect anonymous().post("/notices", notice("Party")).status() == 401
   })
 }

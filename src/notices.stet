@@ -4,15 +4,22 @@ import time
 import unicode
 
 pub type Title = Text
-  where it.size <= 400 and 1 <= unicode.display_width(unicode.trim(it)) <= 40 and is_printable(it),
+  where it.size <= 400 and unicode.display_width(it) <= 40 and is_visible(it) and is_printable(it),
     "must be one line of 1 to 40 characters"
 
 pub type Body = Text
-  where it.size <= 2_000
-      and unicode.display_width(unicode.trim(it)) >= 1
-      and it.lines().all(line => is_printable(line)), "must be printable text of 1 to 2,000 bytes"
+  where it.size <= 2_000 and is_visible(it) and it.lines().all(line => is_printable(line)),
+    "must be printable text of 1 to 2,000 bytes"
 
-fn is_printable(text: Str) -> Bool { not text.chars.any(c => c.is_unsafe_to_print()) }
+fn is_visible(text: Str) -> Bool {
+  text.chars.any(c => not c.is_space() and unicode.char_width(c) > 0)
+}
+
+// Some marks can be piled onto one character without end, and then it wouldn't fit on any line.
+fn is_printable(line: Str) -> Bool {
+  not line.chars.any(c => c.is_unsafe_to_print())
+    and unicode.graphemes(line).all(character => unicode.display_width(character) <= 16)
+}
 
 // A day in the building's time zone.
 pub type Day = time.Date where 2000 <= it.year <= 2999, "must be in the years 2000 to 2999"

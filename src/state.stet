@@ -3,10 +3,11 @@ import time
 import server/saved_state { Tx }
 import server/store
 import ./notices { Notice }
+import ./slides { Slide }
 
 pub const manager_role = 1
 
-pub data Draft { notice: Notice }
+pub data Draft { notice: Notice, slides: List<Slide> }
 
 pub data DraftIndexes { last_day: store.Index<time.Date> }
 

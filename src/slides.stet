@@ -1,0 +1,112 @@
+// Splits a notice's text into slides, and gives each its reading time.
+import json { Json }
+import unicode { display_width }
+import ./notices { Body, Title }
+
+// Text is measured in columns, so a wide character, as in Chinese, counts as two.
+const line_width = 32
+const lines_per_slide = 4
+
+const seconds_to_look_up = 2
+const columns_per_second = 15
+const shortest_slide = 5
+
+pub type SlideSeconds = Int where 1 <= it <= 20  // The fullest slide takes 14.
+
+// Every slide has its notice's title, for someone who walks up in the middle.
+pub data Slide is Json { title: Text, lines: List<Text>, seconds: SlideSeconds }
+
+// Rule 1: five seconds at least, and after two to look up, at most 15 characters to a second.
+pub spec fn Slide.can_be_read(self) -> Bool {
+  columns = display_width(@title) + @lines.sum(line => display_width(line))
+  @seconds >= 5 and columns <= (@seconds - 2) * 15
+}
+
+pub fn split(title: Title, body: Body) -> List<Slide> {
+  claim every slide in result { slide.can_be_read() }
+
+  heading = unicode.words(title).join(" ")
+  paginate(body).map(lines => timed(heading, lines))
+}
+
+fn timed(title: Str, lines: [Text]) -> Slide {
+  claim result.can_be_read()
+
+  columns = display_width(title) + lines.sum(line => display_width(line))
+  seconds = max(shortest_slide, seconds_to_look_up + columns.ceil_div(columns_per_second))
+  Slide { title, lines, seconds }
+}
+
+// Returns the lines of each slide. A sentence that fits on one slide is never split over two.
+fn paginate(body: Str) -> List<List<Text>> {
+  var pages = List<List<Text>>(), lines = List<Text>()
+  for paragraph in body.lines() {
+    for at, sentence in sentences(paragraph) {
+      alone = wrap([], sentence)
+      following = if at == 0 { lines + alone } else { wrap(lines, sentence) }
+      if following.size > lines_per_slide and alone.size <= lines_per_slide {
+        pages.push(replace(edit lines, alone))
+      } else {
+        lines = following
+      }
+
+      while lines.size > lines_per_slide {
+        rest = lines.split_off(lines_per_slide)
+        pages.push(replace(edit lines, rest))
+      }
+    }
+  }
+
+  if not lines.is_empty() { pages.push(lines) }
+  pages
+}
+
+// Returns the words of each sentence.
+fn sentences(paragraph: Str) -> List<List<Text>> {
+  var found = List<List<Text>>(), words = List<Text>()
+  for word in unicode.words(paragraph) {
+    if words.last() is some(previous) and is_sentence_break(previous, word) {
+      found.push(replace(edit words, []))
+    }
+
+    words.push(word)
+  }
+
+  if not words.is_empty() { found.push(words) }
+  found
+}
+
+// Asking for a capital keeps "9 a.m. to noon" and "Apt. 4" together.
+fn is_sentence_break(before: Str, after: Str) -> Bool {
+  [".", "!", "?"].any(mark => before.ends_with(mark))
+    and after.chars.first() is some(initial)
+    and unicode.is_upper(initial)
+}
+
+// Adds words after those in `lines`, with as many on each line as fit.
+fn wrap(take lines: List<Text>, words: [Text]) -> List<Text> {
+  for word in words {
+    if edit lines.last() is some(last) and display_width("{last} {word}") <= line_width {
+      last.add(" {word}")
+    } else {
+      lines.append(cut_to_width(word))
+    }
+  }
+
+  lines
+}
+
+// Cuts a word that's wider than a line, such as a link, between the characters that a person sees.
+fn cut_to_width(word: Str) -> List<Text> {
+  var pieces = List<Text>(), piece = ""
+  for character in unicode.graphemes(word) {
+    if not piece.is_empty() and display_width(piece + character) > line_width {
+      pieces.push(replace(edit piece, ""))
+    }
+
+    piece.add(character)
+  }
+
+  pieces.push(piece)
+  pieces
+}

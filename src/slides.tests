@@ -1,0 +1,73 @@
+test "a short notice is one slide, of at least five seconds" {
+  expect split(" Bins ", "Out  tonight.")
+    == [Slide { title: "Bins", lines: ["Out tonight."], seconds: 5 }]
+}
+
+test "reading time counts the title, and rounds up" {
+  expect split("t".repeat(30), "a".repeat(30))[0].seconds == 6
+  expect split("t".repeat(31), "a".repeat(30))[0].seconds == 7
+  expect split("t".repeat(40), "a".repeat(128))[0].seconds == 14
+}
+
+test "a sentence moves to the next slide whole" {
+  body = "The water will be off on floors 3 and 4 while we replace a valve. It's off from 9 a.m. to noon on Tuesday, so please fill a jug before then."
+  expect paginate(body) == [
+    ["The water will be off on floors", "3 and 4 while we replace a", "valve."],
+    ["It's off from 9 a.m. to noon on", "Tuesday, so please fill a jug", "before then."],
+  ]
+}
+
+test "a line break is kept, and a blank line isn't" {
+  expect paginate("Mon: paper\r\n\r\nTue: glass") == [["Mon: paper", "Tue: glass"]]
+}
+
+test "text without spaces is cut between whole characters" {
+  expect paginate("水".repeat(17)) == [["水".repeat(16), "水"]]
+  expect paginate("e\u{301}".repeat(33)) == [["e\u{301}".repeat(32), "e\u{301}"]]
+}
+
+fn without_spaces(text: Str) -> Text { unicode.words(text).join("") }
+
+fn check_slides(title: Title, body: Body) {
+  slides = split(title, body)
+  expect not slides.is_empty()
+  for slide in slides {
+    expect 1 <= slide.lines.size <= 4
+    expect slide.lines.all(line => not line.is_empty() and display_width(line) <= 32)
+  }
+
+  shown = slides.flat_map(slide => slide.lines).join(" ")
+  expect without_spaces(shown) == without_spaces(body.trim_prefix("\u{feff}"))
+}
+
+test "a byte order mark, as at the start of a pasted file, isn't part of the text" {
+  expect paginate("\u{feff}a") == [["a"]]
+}
+
+type Length = Int where 1 <= it <= 70
+type Piece = word(Length) | wide(Length) | stop | line_break | emoji
+
+test "slides hold all of the text, in order, and fit the screen" (pieces: List<Piece>) {
+  var text = "A"
+  for at, piece in pieces {
+    text.add(match piece {
+      :word(length) => " W{at}{"x".repeat(length)}"
+      :wide(length) => "水".repeat(length)
+      :stop => "."
+      :line_break => "\n"
+      :emoji => "👩‍🔧"
+    })
+  }
+
+  check_slides("Title", text.first_bytes(2_000))
+}
+
+test "any title and body that are accepted can be split" (title: Title, body: Body) {
+  check_slides(title, body)
+}
+
+test "one character that is wider than a line is refused" {
+  // Each of these joins the letter before it, and takes up room.
+  expect Body.of("ก{"ำ".repeat(600)}") is none
+  expect Body.of("\u{1100}".repeat(600)) is none
+}
