@@ -11,11 +11,13 @@ import server/saved_state
 import ./accounts
 import ./calendar
 import ./drafts
+import ./screen_routes
 import ./state { database, manager_role }
 
 fn add_routes(edit router: http.Router<Text>) {
   accounts.add_routes(edit router)
   drafts.add_routes(edit router)
+  screen_routes.add_routes(edit router)
   router.health("/healthz", () => true)
 }
 

@@ -17,9 +17,10 @@ fn set_up_people(name: Str) -> Customer {
   (mia, clerk, spare) = (manager(), log_in(name), log_in(name))
   _ = clerk.post("/notices", notice(name))
   _ = mia.post("/staff", json.object().put("name", "{name}-invited").finish())
+  _ = mia.post("/screens", json.object().put("name", name).finish())
   Customer {
     people: [mia, clerk],
-    refused: [(clerk, "/staff/*")],
+    refused: [(clerk, "/staff/*"), (clerk, "POST PUT DELETE /screens/*")],
     leavers: [(spare, spare.new_request("POST", "/logout", ""))],
   }
 }

@@ -3,6 +3,7 @@ import time
 import server/saved_state { Tx }
 import server/store
 import ./notices { Notice }
+import ./screens { Screen }
 import ./slides { Slide }
 
 pub const manager_role = 1
@@ -17,6 +18,7 @@ DraftIndexes is store.Indexes<Text, Draft> {
 
 pub type State {
   pub drafts: store.Table<Text, Draft, store.InMemory, DraftIndexes> = store.Table(),
+  pub screens: store.Table<Text, Screen> = store.Table(),
 }
 
 pub State is store.Tables
@@ -28,9 +30,13 @@ pub State is saved_state.Stored {
 
   fn rules(before: State, after: State, edit tx: Tx) {
     // A new table won't compile until it's listed here.
-    State { drafts } = after
+    State { drafts, screens } = after
 
     by_staff = drafts.all_changes(before.drafts, (_, _, _) => tx.user_id != "")
     tx.guard_rule("only staff change drafts", by_staff)
+
+    is_manager = tx.role >= manager_role
+    by_manager = screens.all_changes(before.screens, (_, _, _) => is_manager)
+    tx.guard_rule("only the manager changes screens", by_manager)
   }
 }

@@ -1,0 +1,13 @@
+// A screen, as the manager sets it up.
+import json { Json }
+import ./notices { Floors, Title }
+
+// Even the shortest of these has room for any one slide.
+pub type PaceSeconds = Int where 20 <= it <= 600
+
+pub data Screen is Json {
+  name: Title,
+  floors: Floors?,                       // whose residents pass it, or none for everyone's
+  urgent_gap_seconds: PaceSeconds = 60,  // from one start of an urgent notice to its next
+  max_loop_seconds: PaceSeconds = 300,
+} where urgent_gap_seconds <= max_loop_seconds, "urgent_gap_seconds can't be over max_loop_seconds"
