@@ -1,0 +1,151 @@
+// Fits notices into one screen's loop.
+//
+// A loop is made of rounds. Each round plays every urgent notice, and then as many routine slides
+// as leave it no longer than the screen's gap. With two urgent notices U and V:
+//
+//     U V a1 a2 | U V b1 c1 | U V c2 c3 | (and from the start again)
+//
+// So an urgent notice comes back one round later, and the loop's end is like any other round's.
+import server/store
+import ./screens { PaceSeconds, Screen }
+import ./slides { SlideSeconds }
+
+// One slide in a loop. `edition` says whose text it is, and `part` is its place in that notice.
+pub data Cue { edition: Int, part: Size, seconds: SlideSeconds }
+
+// All of one notice's slides, in order.
+pub type Deck = List<Cue>
+
+pub spec fn length(cues: [Cue]) -> Int { cues.sum(cue => cue.seconds) }
+pub spec fn joined(lists: [List<Cue>]) -> [Cue] { lists.flat_map(cues => cues) }
+
+fn seconds_of(cues: [Cue]) -> Int {
+  claim result == length(cues)
+
+  cues.sum(cue => cue.seconds)
+}
+
+pub type Loop {
+  pub readonly gap: PaceSeconds,
+  pub readonly urgent: List<Deck>,
+  pub readonly rounds: List<List<Cue>>,  // the routine slides of each
+}
+  claim @rounds.size >= 1
+  // allow(slow-guard): only `fit` makes a Loop, and it lasts ten minutes at most
+  claim every round in @rounds { length(joined(@urgent)) + length(round) <= @gap }
+
+pub Loop is Equal, store.Row
+
+pub spec fn played(urgent: [Deck], rounds: [List<Cue>]) -> [Cue] {
+  rounds.flat_map(round => joined(urgent) + round)
+}
+
+// Returns one pass through the loop, as a screen plays it.
+pub fn Loop.playlist(self) -> List<Cue> {
+  claim result == played(@urgent, @rounds)
+
+  opening = @urgent.flat_map(deck => deck)
+  @rounds.flat_map(round => opening + round)
+}
+
+pub fn Loop.seconds(self) -> Int {
+  claim result == length(played(@urgent, @rounds))
+
+  seconds_of(@playlist())
+}
+
+// A loop, and what became of each routine notice.
+pub data Fit { cycle: Loop, kept: List<Deck>, dropped: List<Deck> }
+
+// Returns none if the urgent notices alone take longer than the gap, when no order could help.
+// Routine notices get room in the order given, and one that doesn't fit is dropped whole.
+pub fn fit(screen: Screen, urgent: [Deck], routine: [Deck]) -> Fit? {
+  claim (result is none) == (length(joined(urgent)) > screen.urgent_gap_seconds)
+  claim if result is some(found) { found.is_true_to(screen, urgent, routine) }
+
+  opening = seconds_of(urgent.flat_map(deck => deck))
+  if opening > screen.urgent_gap_seconds { return none }
+
+  // Interrupting a notice is better than dropping one.
+  unbroken = pack(screen, urgent, routine, opening, keeps_whole: true)
+  if unbroken.dropped.is_empty() { return unbroken }
+  pack(screen, urgent, routine, opening, keeps_whole: false)
+}
+
+pub spec fn Fit.is_true_to(self, screen: Screen, urgent: [Deck], routine: [Deck]) -> Bool {
+  @cycle.gap == screen.urgent_gap_seconds
+    and @cycle.urgent == urgent
+    // Rule 2: the rounds hold the notices that were kept, whole and in order, and nothing else.
+    and joined(@cycle.rounds) == joined(@kept)
+    and (every deck in @kept { routine.has(deck) })
+    // Rule 5: no notice goes missing without being named.
+    and (every deck in routine { @kept.has(deck) or @dropped.has(deck) })
+    and @kept.size + @dropped.size == routine.size
+    and length(played(urgent, @cycle.rounds)) <= screen.max_loop_seconds
+}
+
+fn pack(screen: Screen, urgent: [Deck], routine: [Deck], opening: Int, keeps_whole: Bool) -> Fit {
+  proved require opening == length(joined(urgent)), opening <= screen.urgent_gap_seconds
+  claim result.is_true_to(screen, urgent, routine)
+
+  room = screen.urgent_gap_seconds - opening
+  var rounds = List<List<Cue>>(), last_round = List<Cue>(), total = opening
+  var kept = List<Deck>(), dropped = List<Deck>()
+  for deck in routine {
+    invariant joined(rounds) + last_round == joined(kept)
+    invariant length(last_round) <= room and every round in rounds { length(round) <= room }
+    invariant total == (rounds.size + 1) * opening + length(joined(kept))
+    invariant total <= screen.max_loop_seconds
+
+    least_total = total + seconds_of(deck)
+    if least_total > screen.max_loop_seconds or deck.any(cue => cue.seconds > room) {
+      dropped.push(deck)
+      continue
+    }
+
+    (filled, unfilled) = spread(last_round, deck, room, keeps_whole)
+    new_total = least_total + filled.size * opening
+    if new_total > screen.max_loop_seconds {
+      dropped.push(deck)
+      continue
+    }
+
+    rounds.append(filled)
+    last_round = unfilled
+    total = new_total
+    kept.push(deck)
+  }
+
+  rounds.push(last_round)
+  proof played_length(urgent, rounds)
+  Fit { cycle: Loop { gap: screen.urgent_gap_seconds, urgent, rounds }, kept, dropped }
+}
+
+// Adds a notice to the round that's begun. Returns the rounds that this fills, and the one that it
+// leaves open.
+fn spread(begun: [Cue], deck: [Cue], room: Int, keeps_whole: Bool) -> (List<List<Cue>>, List<Cue>) {
+  proved require length(begun) <= room, every cue in deck { cue.seconds <= room }
+  claim joined(result.0) + result.1 == begun + deck
+  claim length(result.1) <= room and every round in result.0 { length(round) <= room }
+
+  var filled = List<List<Cue>>(), open = copy begun
+  if keeps_whole and seconds_of(deck) <= room < seconds_of(begun) + seconds_of(deck) {
+    filled.push(replace(edit open, []))
+  }
+
+  for at, cue in deck {
+    invariant joined(filled) + open == begun + deck[..at]
+
+    if seconds_of(open) + cue.seconds > room { filled.push(replace(edit open, [])) }
+    open.push(cue)
+  }
+
+  (filled, open)
+}
+
+proof fn played_length(urgent: [Deck], rounds: [List<Cue>]) {
+  claim length(played(urgent, rounds))
+    == rounds.size * length(joined(urgent)) + length(joined(rounds))
+
+  if rounds.size > 0 { played_length(urgent, rounds[..rounds.size - 1]) }
+}
