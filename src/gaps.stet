@@ -32,7 +32,7 @@ pub spec fn is_seen(deck: [Cue], cues: [Cue], arrival: Int, wait: Int) -> Bool {
 }
 
 pub proof fn urgent_notice_repeats(cycle: Loop, deck: Deck, arrival: Int) {
-  require cycle.urgent.has(deck), 0 <= arrival < cycle.seconds()
+  require cycle.urgent.has(deck), 0 <= arrival < cycle.seconds
   claim is_seen(deck, cycle.playlist() + cycle.playlist(), arrival, cycle.gap)
 
   filter_all(cycle.urgent, each => cycle.urgent.has(each))
@@ -41,45 +41,61 @@ pub proof fn urgent_notice_repeats(cycle: Loop, deck: Deck, arrival: Int) {
 
 pub proof fn urgent_notice_outlasts_change(cycle: Loop, next: Loop, deck: Deck, arrival: Int) {
   require keeps_places(cycle.urgent, next.urgent), cycle.urgent.has(deck), next.urgent.has(deck)
-  require 0 <= arrival < length(played(cycle.urgent, cycle.rounds))
-  claim is_seen(
-    deck,
-    played(cycle.urgent, cycle.rounds) + played(next.urgent, next.rounds),
-    arrival,
-    cycle.gap,
-  )
+  require 0 <= arrival < cycle.seconds
+  claim is_seen(deck, cycle.playlist() + next.playlist(), arrival, cycle.gap)
 
   place = cycle.urgent.find(deck) else return
-  (earlier, later) = (cycle.urgent[..place], cycle.urgent[place + 1..])
-  prove cycle.urgent == earlier + [deck] + later
-
-  // In the next loop, only the earlier notices that stay on play before it.
-  staying = earlier.filter(each => next.urgent.has(each))
-  filter_join(earlier + [deck], later, each => next.urgent.has(each))
-  filter_join(earlier, [deck], each => next.urgent.has(each))
-  prove next.urgent == staying + [deck] + next.urgent[staying.size + 1..]
-  fewer_are_shorter(earlier, next.urgent)
-
-  next_rest =
-    joined(next.urgent[staying.size + 1..]) + next.rounds[0] + played(next.urgent, next.rounds[1..])
-  prove joined(next.urgent) == joined(staying) + deck + joined(next.urgent[staying.size + 1..])
+  next_place = cycle.urgent[..place].filter(each => next.urgent.has(each)).size
+  starts_no_later(cycle.urgent, next.urgent, place, next_place)
+  joined_around(cycle.urgent, place)
+  joined_around(next.urgent, next_place)
   first_round(next.urgent, next.rounds)
-  prove played(next.urgent, next.rounds) == joined(staying) + deck + next_rest
-  prove joined(cycle.urgent) == joined(earlier) + deck + joined(later)
+  loops.played_length(cycle.urgent, cycle.rounds)
+
+  (ahead, behind) = (joined(cycle.urgent[..place]), joined(cycle.urgent[place + 1..]))
+  next_ahead = joined(next.urgent[..next_place])
+  next_rest =
+    joined(next.urgent[next_place + 1..]) + next.rounds[0] + played(next.urgent, next.rounds[1..])
+  prove played(next.urgent, next.rounds) == next_ahead + deck + next_rest
   prove length(joined(cycle.urgent)) + length(cycle.rounds[0]) <= cycle.gap
-  prove length(joined(earlier)) <= length(joined(cycle.urgent))
   seen_from_round(
     [],
     cycle.urgent,
     cycle.rounds,
-    joined(earlier),
+    ahead,
     deck,
-    joined(later),
-    joined(staying),
+    behind,
+    next_ahead,
     next_rest,
     arrival,
     cycle.gap,
   )
+}
+
+// In the next loop, all that plays ahead of a notice is what played ahead of it before and stays
+// on.
+proof fn starts_no_later(before: [Deck], after: [Deck], place: Int, next_place: Int) {
+  require keeps_places(before, after), 0 <= place < before.size, after.has(before[place])
+  require next_place == before[..place].filter(deck => after.has(deck)).size
+  claim next_place < after.size and after[next_place] == before[place]
+  claim length(joined(after[..next_place])) <= length(joined(before[..place]))
+
+  (earlier, later) = (before[..place], before[place + 1..])
+  prove before == earlier + [before[place]] + later
+  filter_join(earlier + [before[place]], later, deck => after.has(deck))
+  filter_join(earlier, [before[place]], deck => after.has(deck))
+  prove after[..next_place] == earlier.filter(deck => after.has(deck))
+  fewer_are_shorter(earlier, after)
+}
+
+proof fn joined_around(decks: [Deck], place: Int) {
+  require 0 <= place < decks.size
+  claim joined(decks) == joined(decks[..place]) + decks[place] + joined(decks[place + 1..])
+  claim length(joined(decks[..place])) <= length(joined(decks))
+
+  prove decks == decks[..place] + [decks[place]] + decks[place + 1..]
+
+  flat_map_join(decks[..place] + [decks[place]], decks[place + 1..], cues => cues)
 }
 
 proof fn fewer_are_shorter(decks: [Deck], staying: [Deck]) {

@@ -29,7 +29,9 @@ pub type Loop {
   pub readonly gap: PaceSeconds,
   pub readonly urgent: List<Deck>,
   pub readonly rounds: List<List<Cue>>,  // the routine slides of each
+  pub readonly seconds: Int,             // of one pass
 }
+  claim @seconds == @rounds.size * length(joined(@urgent)) + length(joined(@rounds))
   claim @rounds.size >= 1
   // allow(slow-guard): only `fit` makes a Loop, and it lasts ten minutes at most
   claim every round in @rounds { length(joined(@urgent)) + length(round) <= @gap }
@@ -43,15 +45,11 @@ pub spec fn played(urgent: [Deck], rounds: [List<Cue>]) -> [Cue] {
 // Returns one pass through the loop, as a screen plays it.
 pub fn Loop.playlist(self) -> List<Cue> {
   claim result == played(@urgent, @rounds)
+  claim length(result) == @seconds
 
+  proof played_length(@urgent, @rounds)
   opening = @urgent.flat_map(deck => deck)
   @rounds.flat_map(round => opening + round)
-}
-
-pub fn Loop.seconds(self) -> Int {
-  claim result == length(played(@urgent, @rounds))
-
-  seconds_of(@playlist())
 }
 
 // A loop, and what became of each routine notice.
@@ -81,7 +79,7 @@ pub spec fn Fit.is_true_to(self, screen: Screen, urgent: [Deck], routine: [Deck]
     // Rule 5: no notice goes missing without being named.
     and (every deck in routine { @kept.has(deck) or @dropped.has(deck) })
     and @kept.size + @dropped.size == routine.size
-    and length(played(urgent, @cycle.rounds)) <= screen.max_loop_seconds
+    and @cycle.seconds <= screen.max_loop_seconds
 }
 
 fn pack(screen: Screen, urgent: [Deck], routine: [Deck], opening: Int, keeps_whole: Bool) -> Fit {
@@ -117,8 +115,8 @@ fn pack(screen: Screen, urgent: [Deck], routine: [Deck], opening: Int, keeps_who
   }
 
   rounds.push(last_round)
-  proof played_length(urgent, rounds)
-  Fit { cycle: Loop { gap: screen.urgent_gap_seconds, urgent, rounds }, kept, dropped }
+  cycle = Loop { gap: screen.urgent_gap_seconds, urgent, rounds, seconds: total }
+  Fit { cycle, kept, dropped }
 }
 
 // Adds a notice to the round that's begun. Returns the rounds that this fills, and the one that it
@@ -143,7 +141,7 @@ fn spread(begun: [Cue], deck: [Cue], room: Int, keeps_whole: Bool) -> (List<List
   (filled, open)
 }
 
-proof fn played_length(urgent: [Deck], rounds: [List<Cue>]) {
+pub proof fn played_length(urgent: [Deck], rounds: [List<Cue>]) {
   claim length(played(urgent, rounds))
     == rounds.size * length(joined(urgent)) + length(joined(rounds))
 

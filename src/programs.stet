@@ -1,0 +1,94 @@
+// One screen's loops over time. Times here are whole seconds since 1970.
+import server/store
+import ./gaps { keeps_places }
+import ./loops { Deck, Loop }
+
+// An approval changes nothing in the next this many seconds. So a screen that asks every 10 seconds
+// always hears of a change before it's due.
+pub const warning_seconds = 15
+
+// A loop that plays over and over from `starts`, until the next period does.
+pub data Period { starts: Int, cycle: Loop }
+
+// Rules 1 to 3: a loop only gives way at its end, so no slide or notice is cut short, and its
+// urgent notices keep their places in the next one. An empty loop can give way at any time.
+pub spec fn Period.can_give_way_to(self, next: Period) -> Bool {
+  @starts < next.starts
+    and (@cycle.seconds == 0 or (next.starts - @starts) % @cycle.seconds == 0)
+    and keeps_places(@cycle.urgent, next.cycle.urgent)
+}
+
+pub type Program { pub readonly periods: List<Period> }
+  // allow(slow-guard): a loop lasts ten minutes at most
+  claim every i in 1..@periods.size { @periods[i - 1].can_give_way_to(@periods[i]) }
+
+pub Program is Equal, store.Row
+
+pub fn Program.new() -> Program { Program { periods: [] } }
+
+fn Program.count_started(self, at: Int) -> Size {
+  claim result <= @periods.size
+  claim every i in 0..result { @periods[i].starts <= at }
+  claim result == @periods.size or at < @periods[result].starts
+
+  @periods.find_where(period => at < period.starts) else @periods.size
+}
+
+// Returns none before the first period.
+pub fn Program.period_at(self, at: Int) -> read Period? { @periods[..@count_started(at)].last() }
+
+pub fn Program.next_change(self, after: Int) -> Int? { @periods.get(@count_started(after))?.starts }
+
+// Returns the part that a screen may be counting on, from the loop that's playing to the end of the
+// warning time. A new schedule carries on from there.
+pub fn Program.settled(self, now: Int) -> Program {
+  claim every at in now..=now + warning_seconds { result.period_at(at) == @period_at(at) }
+
+  first = max(@count_started(now) - 1, 0)
+  Program { periods: copy @periods[first..@count_started(now + warning_seconds)] }
+}
+
+pub spec fn Program.last_urgent(self) -> [Deck] {
+  if @periods.last() is some(last) { last.cycle.urgent } else { [] }
+}
+
+// Orders the urgent notices for a loop that's to be passed to `change_to`.
+pub fn Program.order_next(self, urgent: [Deck]) -> List<Deck> {
+  last = @periods.last() else return gaps.order_after([], urgent)
+  gaps.order_after(last.cycle.urgent, urgent)
+}
+
+// Has the screen play `cycle` from `wanted` on, or as soon after as its last loop comes to an end.
+// Returns when that is.
+pub fn Program.change_to(edit self, take cycle: Loop, wanted: Int) -> Int {
+  proved require keeps_places(@last_urgent(), cycle.urgent)
+  claim @periods.last() is some(last) and last.cycle == old cycle and last.starts <= result
+  claim @periods == old @periods
+    or @periods == old @periods + [Period { starts: result, cycle: old cycle }]
+  claim result >= wanted
+  claim if (old @periods).last() is some(last) {
+    result <= max(wanted, last.starts + 1) + last.cycle.seconds
+  } else {
+    result == wanted
+  }
+
+  last = @periods.last() else {
+    @periods.push(Period { starts: wanted, cycle })
+    return wanted
+  }
+
+  if last.cycle == cycle { return max(wanted, last.starts) }
+
+  // Every loop plays at least once, since the next one's order depends on it.
+  starts = last.starts + whole_passes(max(wanted - last.starts, 1), last.cycle.seconds)
+  @periods.push(Period { starts, cycle })
+  starts
+}
+
+fn whole_passes(seconds: Int, pass_seconds: Int) -> Int {
+  require seconds >= 1, pass_seconds >= 0
+  claim seconds <= result <= seconds + pass_seconds
+  claim pass_seconds == 0 or result % pass_seconds == 0
+
+  if pass_seconds == 0 { seconds } else { seconds.round_up(pass_seconds) }
+}
