@@ -19,7 +19,7 @@ pub type Deck = List<Cue>
 pub spec fn length(cues: [Cue]) -> Int { cues.sum(cue => cue.seconds) }
 pub spec fn joined(lists: [List<Cue>]) -> [Cue] { lists.flat_map(cues => cues) }
 
-fn seconds_of(cues: [Cue]) -> Int {
+pub fn seconds_of(cues: [Cue]) -> Int {
   claim result == length(cues)
 
   cues.sum(cue => cue.seconds)

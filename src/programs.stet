@@ -5,7 +5,9 @@ import ./loops { Deck, Loop }
 
 // An approval changes nothing in the next this many seconds. So a screen that asks every 10 seconds
 // always hears of a change before it's due.
-pub const warning_seconds = 15
+const warning_seconds = 15
+
+pub fn earliest_change(now: Int) -> Int { now + warning_seconds + 1 }
 
 // A loop that plays over and over from `starts`, until the next period does.
 pub data Period { starts: Int, cycle: Loop }

@@ -1,0 +1,85 @@
+import tzdata
+import ./loops { Cue }
+import ./notices { Floors }
+import ./slides { SlideSeconds }
+
+const east = Screen {
+  name: "East",
+  floors: some(Set.of([1, 2])),
+  urgent_gap_seconds: 30,
+  max_loop_seconds: 60,
+}
+
+fn march(day: Int) -> Date { Date.of(2027, 3, day) else panic("no such day") }
+fn midnight(day: Int) -> Int { march(day).start_of_day().seconds() }
+
+fn entry(
+  edition: Int,
+  first: Int,
+  last: Int,
+  seconds: [SlideSeconds],
+  urgency: Urgency = :routine,
+  floors: Floors? = none,
+) -> Entry {
+  notice = Notice {
+    title: "T",
+    body: "B",
+    first_day: march(first),
+    last_day: march(last),
+    floors,
+    urgency,
+  }
+
+  deck = List.filled_by(seconds.size, part => Cue { edition, part, seconds: seconds[part] })
+  Entry { id: "{edition}", notice: Frozen.of(notice), deck }
+}
+
+fn plan_from(day: Int, entries: [Entry]) -> Plan {
+  plan(east, entries, Program.new(), midnight(day), Zone.new_utc())
+}
+
+fn Plan.editions_at(self, at: Int) -> List<Int> {
+  program = @program else panic("urgent notices clash")
+  period = program.period_at(at) else return []
+  period.cycle.playlist().map(cue => cue.edition)
+}
+
+fn Plan.summary(self) -> List<Text> {
+  @stretches.map(stretch => {
+    load = stretch.load.value
+    "{stretch.first_day.day}-{stretch.last_day.day} {load.dropped.join(",")}/{load.clashing.join(",")}"
+  })
+}
+
+test "a notice plays from its first day through its last, where its floors pass" {
+  upstairs = entry(3, 1, 9, [5], floors: some(Set.of([3])))
+  planned =
+    plan_from(1, [entry(1, 2, 3, [5]), entry(2, 3, 3, [5], floors: some(Set.of([2, 3]))), upstairs])
+  expect planned.editions_at(midnight(2) - 1) == [] and planned.editions_at(midnight(2)) == [1]
+  expect planned.editions_at(midnight(4) - 1) == [1, 2] and planned.editions_at(midnight(4)) == []
+  expect planned.summary() == ["2-2 /", "3-3 /"]
+}
+
+test "a notice is dropped only on the days when there's no room, and those are reported" {
+  planned = plan_from(2, [entry(1, 1, 5, [20, 20]), entry(2, 4, 9, [20, 5])])
+  expect planned.summary() == ["2-3 /", "4-5 2/", "6-9 /"]
+  expect planned.editions_at(midnight(5)) == [1, 1] and planned.editions_at(midnight(7)) == [2, 2]
+}
+
+test "urgent notices that clash on any day leave no program" {
+  planned = plan_from(1, [entry(1, 1, 20, [20], :urgent), entry(2, 20, 21, [11], :urgent)])
+  expect planned.program is none
+  expect planned.summary() == ["1-19 /", "20-20 /1,2", "21-21 /"]
+}
+
+test "nothing is planned for no notices, or for those that have ended" {
+  expect plan_from(1, []).summary() == []
+  expect plan_from(9, [entry(1, 1, 8, [5])]).editions_at(midnight(9) + 60) == []
+}
+
+test "a day ends at the building's midnight, even when the clocks change" {
+  new_york = tzdata.load("America/New_York") else panic("no such zone")
+  planned = plan(east, [entry(1, 14, 14, [5])], Program.new(), midnight(1), new_york)
+  starts = planned.program?.periods.map(period => period.starts) else []
+  expect starts == [midnight(1) + 16, midnight(14) + 5 * 3_600, midnight(15) + 4 * 3_600]
+}
