@@ -9,4 +9,6 @@ pub fn zone_from_settings() -> Zone {
   named else Zone.new_utc().named("UTC")
 }
 
-pub fn day_at(moment: Moment) -> time.Date { settings.Given<Zone>.get().to_local(moment).date }
+pub fn building_zone() -> Frozen<Zone> { settings.Given<Zone>.get() }
+
+pub fn day_at(moment: Moment) -> time.Date { building_zone().to_local(moment).date }

@@ -61,13 +61,23 @@ fn rewrite(caller: SignedIn<Text>, request: Request, id: Str, notice: Notice) ->
 fn save(edit state: State, id: Str, notice: Notice, today: time.Date) -> DraftReply {
   error.check(notice.last_day >= today, "last_day has passed", code: "already_ended")
 
-  draft = Draft { notice, slides: slides.split(notice.title, notice.body) }
+  deck = slides.split(notice.title, notice.body)
+  draft = Draft { notice, edition: edition_for(edit state, id, deck), slides: deck }
   state.drafts.put(id, draft)
   if state.drafts.all_by(it => it.last_day).from(today).count() > max_live_drafts {
     fail error.conflict("at most {max_live_drafts} notices can be running or to come", code: "full")
   }
 
   reply_for(id, draft)
+}
+
+// An edit that leaves the slides as they were keeps the edition, so an urgent notice keeps its
+// place in the loop.
+fn edition_for(edit state: State, id: Str, deck: [Slide]) -> Int {
+  if state.drafts.get(id) is some(earlier) and earlier.slides == deck { return earlier.edition }
+
+  state.last_edition += 1
+  state.last_edition
 }
 
 fn delete(caller: SignedIn<Text>, request: Request, id: Str) -> Response {

@@ -49,3 +49,9 @@ pub fn notice(
   if floors is some(listed) { fields = fields.put("floors", listed) }
   fields.finish()
 }
+
+// A body that fills this many slides. Under a short title, each takes 11 seconds.
+pub fn slides_of_text(count: Size) -> Text { "x".repeat(128 * count) }
+
+// Returns the screen's id.
+pub fn add_screen(by: TestClient, screen: Str) -> Text { by.post("/screens", screen).text_at("id") }

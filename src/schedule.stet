@@ -36,7 +36,7 @@ pub data Plan {
 pub fn plan(screen: Screen, entries: [Entry], current: Program, now: Int, local: Zone) -> Plan {
   carried = entries.filter(entry => screen.carries(entry.notice))
   earliest = programs.earliest_change(now)
-  days = turning_days(carried, local.to_local(Moment.from_seconds(earliest)).date)
+  days = turning_days(carried, first_open_day(now, local))
 
   var program = current.settled(now), takes_effect = earliest
   var stretches = List<Stretch>(), has_clash = false
@@ -57,6 +57,12 @@ pub fn plan(screen: Screen, entries: [Entry], current: Program, now: Int, local:
   }
 
   Plan { program: if has_clash { none } else { program }, takes_effect, stretches }
+}
+
+// Returns the first day that an approval can still change. That's today, except just before
+// midnight.
+pub fn first_open_day(now: Int, local: Zone) -> Date {
+  local.to_local(Moment.from_seconds(programs.earliest_change(now))).date
 }
 
 // Returns `today`, and each later day on which a notice has just started or ended, in order.

@@ -8,7 +8,8 @@ import ./slides { Slide }
 
 pub const manager_role = 1
 
-pub data Draft { notice: Notice, slides: List<Slide> }
+// Loops refer to a notice's text by its edition, so new wording always gets a new one.
+pub data Draft { notice: Notice, edition: Int, slides: List<Slide> }
 
 pub data DraftIndexes { last_day: store.Index<time.Date> }
 
@@ -19,6 +20,7 @@ DraftIndexes is store.Indexes<Text, Draft> {
 pub type State {
   pub drafts: store.Table<Text, Draft, store.InMemory, DraftIndexes> = store.Table(),
   pub screens: store.Table<Text, Screen> = store.Table(),
+  pub last_edition: Int = 0,
 }
 
 pub State is store.Tables
@@ -30,7 +32,7 @@ pub State is saved_state.Stored {
 
   fn rules(before: State, after: State, edit tx: Tx) {
     // A new table won't compile until it's listed here.
-    State { drafts, screens } = after
+    State { drafts, screens, last_edition: _ } = after
 
     by_staff = drafts.all_changes(before.drafts, (_, _, _) => tx.user_id != "")
     tx.guard_rule("only staff change drafts", by_staff)

@@ -1,0 +1,110 @@
+// What the drafts would come to if they were approved now, and the manager's report on that.
+import codec
+import format { Flat }
+import json { Json }
+import sha256
+import time { Date }
+import zone { Zone }
+import ./loops { Cue, Deck }
+import ./notices { Floor, Notice }
+import ./programs { Program }
+import ./schedule { Entry, Plan, Stretch }
+import ./screens { Screen }
+import ./state { Draft, State }
+
+pub type Verdict = fits | drops_notices | urgent_clash
+
+pub data Report is Json {
+  verdict: Verdict,
+  time_zone: Text?,
+  notices: List<ProposedNotice>,
+  unreached: List<Unreached>,
+  screens: List<ScreenReport>,
+}
+
+pub data ProposedNotice { id: Text, notice: Flat<Notice> }
+
+// A notice's floors whose residents pass no screen. It's none if the building has no screens.
+pub data Unreached { notice: Text, floors: List<Floor>? }
+
+pub data ScreenReport { id: Text, screen: Flat<Screen>, stretches: List<Stretch> }
+
+// An approval has to quote this, which shows that the manager was given this very report.
+pub fn Report.fingerprint(self) -> Text { codec.hex(sha256.sha256(json.encode(self))) }
+
+pub data Proposal { report: Report, drafts: List<(Text, Draft)>, plans: List<(Text, Plan)> }
+
+pub fn propose(state: State, now: Int, local: Zone) -> Proposal {
+  drafts = live_drafts(state, schedule.first_open_day(now, local))
+  entries = entries_for(drafts)
+  var plans = List<(Text, Plan)>(), screens = List<ScreenReport>()
+  for (id, screen) in state.screens.all().to_list() {
+    plan = schedule.plan(screen, entries, Program.new(), now, local)
+    screens.push(ScreenReport { id, screen: Flat(screen), stretches: plan.stretches })
+    plans.push((id, plan))
+  }
+
+  all_screens = state.screens.all().values()
+  unreached = drafts.filter_map(((id, draft)) => unreached_by(all_screens, id, draft.notice))
+  report = Report {
+    verdict: verdict_on(screens, unreached),
+    time_zone: local.name(),
+    notices: drafts.map(((id, draft)) => ProposedNotice { id, notice: Flat(draft.notice) }),
+    unreached,
+    screens,
+  }
+
+  Proposal { report, drafts, plans }
+}
+
+// Returns the drafts that haven't ended, in the order that they get room: the one that starts
+// first, and then the one that was drafted first.
+fn live_drafts(state: State, today: Date) -> List<(Text, Draft)> {
+  live = state.drafts.all_by(it => it.last_day).from(today).to_list()
+  live.sorted_by(((id, draft)) => (draft.notice.first_day, id[..]))
+}
+
+fn entries_for(drafts: [(Text, Draft)]) -> List<Entry> {
+  drafts.map(((id, draft)) => Entry { id, notice: Frozen.of(draft.notice), deck: deck_of(draft) })
+}
+
+fn deck_of(draft: Draft) -> Deck {
+  // Rules 1 and 2: every slide is there, in order, with all of its time.
+  claim result.size == draft.slides.size
+  claim every part, cue in result {
+    cue.edition == draft.edition and cue.part == part and cue.seconds == draft.slides[part].seconds
+  }
+
+  List.filled_by(draft.slides.size, part => Cue {
+    edition: draft.edition,
+    part,
+    seconds: draft.slides[part].seconds,
+  })
+}
+
+fn unreached_by(screens: [Screen], id: Str, notice: Notice) -> Unreached? {
+  if screens.is_empty() { return Unreached { notice: id, floors: none } }
+
+  missed =
+    (try notice.floors).filter(floor => not screens.any(screen => screen.is_passed_from(floor)))
+  if missed.is_empty() { none } else { Unreached { notice: id, floors: missed.keys().sorted() } }
+}
+
+fn verdict_on(screens: [ScreenReport], unreached: [Unreached]) -> Verdict {
+  // Rule 5: the manager is never told that everything fits when something is left out.
+  claim (result is :fits)
+    == (unreached.is_empty() and every screen in screens {
+      every stretch in screen.stretches {
+        stretch.load.value.dropped.is_empty() and stretch.load.value.clashing.is_empty()
+      }
+    })
+
+  has_clash = screens.any(
+    screen => screen.stretches.any(stretch => not stretch.load.value.clashing.is_empty())
+  )
+  has_drops = screens.any(
+    screen => screen.stretches.any(stretch => not stretch.load.value.dropped.is_empty())
+  )
+  if has_clash { return :urgent_clash }
+  if has_drops or not unreached.is_empty() { :drops_notices } else { :fits }
+}
