@@ -1,13 +1,18 @@
-// The routes that preview the schedule.
+// The routes that preview the schedule and approve it.
+import error
 import format { Flat }
 import json { Json }
-import server/http { Request, SignedIn }
+import server/http { Request, Response, SignedIn }
 import server/verbs { Verbs }
+import ./accounts { Manager }
 import ./calendar
-import ./proposals { Report }
-import ./state { database }
+import ./proposals { Proposal, Report }
+import ./state { database, Edition, State }
 
-pub fn add_routes(edit router: http.Router<Text>) { router.read("GET /preview", preview) }
+pub fn add_routes(edit router: http.Router<Text>) {
+  router.read("GET /preview", preview)
+  router.write("POST /approvals", approve)
+}
 
 data PreviewReply is Json { fingerprint: Text, report: Flat<Report> }
 
@@ -17,4 +22,67 @@ fn preview(_: SignedIn<Text>, request: Request) -> PreviewReply {
     report = proposals.propose(state, now, local).report
     PreviewReply { fingerprint: report.fingerprint(), report: Flat(report) }
   })
+}
+
+data Approval is Json { fingerprint: Text, accept_drops: Bool = false }
+data ApprovalReply is Json { screens: List<Handover> }
+data Handover { id: Text, takes_effect: Moment }
+
+// The schedule is planned again inside the change, so no edit can slip in after it's compared.
+fn approve(caller: Manager, request: Request, approval: Approval) -> Response {
+  database.write(request, caller, (state, tx) => {
+    proposal = proposals.propose(state, tx.now.seconds(), calendar.building_zone())
+    screens = proposal.plans.map(((id, plan)) => Handover {
+      id,
+      takes_effect: Moment.from_seconds(plan.takes_effect),
+    })
+
+    publish(edit state, proposal, approval)
+    http.json_of(200, ApprovalReply { screens })
+  })
+}
+
+fn publish(edit state: State, take proposal: Proposal, approval: Approval) {
+  // Rules 5 and 6: the manager has this very report, and has agreed to whatever it leaves out.
+  claim succeeds
+    == (approval.fingerprint == (old proposal).report.fingerprint()
+      and match (old proposal).report.verdict {
+        :fits => true
+        :drops_notices => approval.accept_drops
+        :urgent_clash => false
+      })
+
+  claim if fails { identical(state, old state) }
+
+  check_consent(proposal.report, approval)
+  for withdrawn in proposal.report.withdrawn { state.approved.remove(withdrawn.id) }
+  for (id, draft) in proposal.drafts {
+    if state.approved.get(id) == some(draft) { continue }
+    state.approved.put(id, draft)
+    state.editions.put(draft.edition, Edition { notice: id, slides: draft.slides })
+  }
+
+  for (id, plan) in take proposal.plans {
+    state.programs.put(id, take plan.program else panic("a clash has been refused"))
+  }
+}
+
+fn check_consent(report: Report, approval: Approval) {
+  if approval.fingerprint != report.fingerprint() {
+    fail error.conflict("the schedule has changed since that preview", code: "stale_preview")
+  }
+
+  match report.verdict {
+    :fits => {}
+    :drops_notices => if not approval.accept_drops {
+      fail error.conflict(
+        "the preview leaves notices out: edit them, or send accept_drops",
+        code: "drops_notices",
+      )
+    }
+    :urgent_clash => fail error.conflict(
+      "urgent notices can't all keep their gap: see the preview",
+      code: "urgent_clash",
+    )
+  }
 }

@@ -1,5 +1,7 @@
 import server/scenarios
-import ./scenes { add_screen, hire, manager, notice, slides_of_text, with_server }
+import ./scenes {
+  add_screen, approve_drafts, approve_preview, hire, manager, notice, slides_of_text, with_server,
+}
 
 with scenarios
 
@@ -52,5 +54,55 @@ test "the preview names floors that no screen reaches" {
     report = mia.get("/preview")
     expect report.text_at("verdict") == "drops_notices" and report.int_at("unreached.size") == 1
     expect report.json_at("unreached.0.floors") == "[3,4]"
+  })
+}
+
+test "only the manager approves, and the preview says what has changed since" {
+  with_server(() => {
+    (mia, bo) = (manager(), hire("bo"))
+    _ = add_screen(mia, `{"name":"Lobby"}`)
+    path = "/notices/{bo.post("/notices", notice("Party")).text_at("id")}"
+    expect approve_drafts(bo).status() == 403
+    expect bo.get(path).text_at("status") == "unapproved"
+    expect approve_drafts(mia).status() == 200
+    expect bo.get(path).text_at("status") == "approved"
+
+    expect bo.put(path, notice("Big party")).text_at("status") == "edited"
+    expect mia.get("/preview").text_at("notices.0.status") == "edited"
+
+    _ = bo.delete(path)
+    expect mia.get("/preview").text_at("withdrawn.0.title") == "Party"
+    expect approve_drafts(mia).status() == 200
+    expect mia.get("/preview").int_at("withdrawn.size") == 0
+  })
+}
+
+test "a preview can't be approved once a notice or a screen has changed" {
+  with_server(() => {
+    mia = manager()
+    lobby = add_screen(mia, `{"name":"Lobby"}`)
+    id = mia.post("/notices", notice("Party")).text_at("id")
+    seen = mia.get("/preview")
+    _ = match each(0..4) {
+      0 => mia.put("/notices/{id}", notice("Party", body: "Bring a hat."))
+      1 => mia.post("/notices", notice("Another"))
+      2 => mia.delete("/notices/{id}")
+      else => mia.put("/screens/{lobby}", `{"name":"Lobby","urgent_gap_seconds":90}`)
+    }
+
+    expect approve_preview(mia, seen, accept_drops: true).text_at("error") == "stale_preview"
+  })
+}
+
+test "drops need the manager's consent, and a clash can't be approved at all" {
+  with_server(() => {
+    mia = manager()
+    _ = add_screen(mia, `{"name":"Lobby","max_loop_seconds":60}`)
+    id = mia.post("/notices", notice("A", slides_of_text(6))).text_at("id")
+    expect approve_drafts(mia).text_at("error") == "drops_notices"
+    expect approve_drafts(mia, accept_drops: true).status() == 200
+
+    _ = mia.put("/notices/{id}", notice("A", slides_of_text(6), urgency: "urgent"))
+    expect approve_drafts(mia, accept_drops: true).text_at("error") == "urgent_clash"
   })
 }

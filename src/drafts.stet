@@ -8,7 +8,7 @@ import server/verbs { Verbs }
 import ./calendar
 import ./notices { Notice }
 import ./slides { Slide }
-import ./state { database, Draft, State }
+import ./state { database, Draft, State, Status }
 
 // The most notices that may be running or still to come.
 const max_live_drafts = 200
@@ -21,12 +21,23 @@ pub fn add_routes(edit router: http.Router<Text>) {
   router.write("DELETE /notices/:id", delete)
 }
 
-data DraftReply is Json { id: Text, notice: format.Flat<Notice>, slides: List<Slide> }
+data DraftReply is Json {
+  id: Text,
+  status: Status,
+  notice: format.Flat<Notice>,
+  slides: List<Slide>,
+}
+
 data DraftsReply { notices: List<DraftReply>, next: Text? }
 DraftsReply is Json { writes_null = true }
 
-fn reply_for(id: Str, draft: Draft) -> DraftReply {
-  DraftReply { id, notice: format.Flat(draft.notice), slides: draft.slides }
+fn reply_for(state: State, id: Str, draft: Draft) -> DraftReply {
+  DraftReply {
+    id,
+    status: state.status_of(id, draft),
+    notice: format.Flat(draft.notice),
+    slides: draft.slides,
+  }
 }
 
 type PageSize = Int where 1 <= it <= 200
@@ -35,13 +46,13 @@ data Wanted is http.Query { from: Text = "", limit: PageSize = 50 }
 fn list(_: SignedIn<Text>, request: Request, wanted: Wanted) -> DraftsReply {
   database.read(request, state => {
     newest_first = state.drafts.all().reversed()
-    page = newest_first.page(wanted.from, wanted.limit, (id, draft) => reply_for(id, draft))
+    page = newest_first.page(wanted.from, wanted.limit, (id, draft) => reply_for(state, id, draft))
     DraftsReply { notices: page.items, next: page.next }
   })
 }
 
 fn show(_: SignedIn<Text>, request: Request, id: Str) -> DraftReply {
-  database.read(request, state => reply_for(id, error.found(state.drafts.get(id))))
+  database.read(request, state => reply_for(state, id, error.found(state.drafts.get(id))))
 }
 
 fn create(caller: SignedIn<Text>, request: Request, notice: Notice) -> Response {
@@ -68,13 +79,15 @@ fn save(edit state: State, id: Str, notice: Notice, today: time.Date) -> DraftRe
     fail error.conflict("at most {max_live_drafts} notices can be running or to come", code: "full")
   }
 
-  reply_for(id, draft)
+  reply_for(state, id, draft)
 }
 
 // An edit that leaves the slides as they were keeps the edition, so an urgent notice keeps its
 // place in the loop.
 fn edition_for(edit state: State, id: Str, deck: [Slide]) -> Int {
-  if state.drafts.get(id) is some(earlier) and earlier.slides == deck { return earlier.edition }
+  for version in [state.approved.get(id), state.drafts.get(id)] {
+    if version is some(earlier) and earlier.slides == deck { return earlier.edition }
+  }
 
   state.last_edition += 1
   state.last_edition

@@ -3,7 +3,7 @@ import json
 import server/access_test { Customer }
 import server/request_search
 import server/scenarios
-import ./scenes { hire, log_in, manager, notice, with_server }
+import ./scenes { approve_drafts, hire, log_in, manager, notice, with_server }
 
 with scenarios
 
@@ -18,9 +18,10 @@ fn set_up_people(name: Str) -> Customer {
   _ = clerk.post("/notices", notice(name))
   _ = mia.post("/staff", json.object().put("name", "{name}-invited").finish())
   _ = mia.post("/screens", json.object().put("name", name).finish())
+  _ = approve_drafts(mia)
   Customer {
     people: [mia, clerk],
-    refused: [(clerk, "/staff/*"), (clerk, "POST PUT DELETE /screens/*")],
+    refused: [(clerk, "/staff/*"), (clerk, "/approvals"), (clerk, "POST PUT DELETE /screens/*")],
     leavers: [(spare, spare.new_request("POST", "/logout", ""))],
   }
 }

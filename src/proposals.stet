@@ -10,7 +10,7 @@ import ./notices { Floor, Notice }
 import ./programs { Program }
 import ./schedule { Entry, Plan, Stretch }
 import ./screens { Screen }
-import ./state { Draft, State }
+import ./state { Draft, Drafts, State, Status }
 
 pub type Verdict = fits | drops_notices | urgent_clash
 
@@ -18,11 +18,12 @@ pub data Report is Json {
   verdict: Verdict,
   time_zone: Text?,
   notices: List<ProposedNotice>,
+  withdrawn: List<ProposedNotice>,  // approved earlier, and to be taken down
   unreached: List<Unreached>,
   screens: List<ScreenReport>,
 }
 
-pub data ProposedNotice { id: Text, notice: Flat<Notice> }
+pub data ProposedNotice { id: Text, status: Status, notice: Flat<Notice> }
 
 // A notice's floors whose residents pass no screen. It's none if the building has no screens.
 pub data Unreached { notice: Text, floors: List<Floor>? }
@@ -35,21 +36,26 @@ pub fn Report.fingerprint(self) -> Text { codec.hex(sha256.sha256(json.encode(se
 pub data Proposal { report: Report, drafts: List<(Text, Draft)>, plans: List<(Text, Plan)> }
 
 pub fn propose(state: State, now: Int, local: Zone) -> Proposal {
-  drafts = live_drafts(state, schedule.first_open_day(now, local))
+  today = schedule.first_open_day(now, local)
+  drafts = live(state.drafts, today)
   entries = entries_for(drafts)
   var plans = List<(Text, Plan)>(), screens = List<ScreenReport>()
   for (id, screen) in state.screens.all().to_list() {
-    plan = schedule.plan(screen, entries, Program.new(), now, local)
+    current = state.programs.get(id) else Program.new()
+    plan = schedule.plan(screen, entries, current, now, local)
     screens.push(ScreenReport { id, screen: Flat(screen), stretches: plan.stretches })
     plans.push((id, plan))
   }
 
+  withdrawn =
+    live(state.approved, today).filter(((id, _)) => not entries.any(entry => entry.id == id))
   all_screens = state.screens.all().values()
   unreached = drafts.filter_map(((id, draft)) => unreached_by(all_screens, id, draft.notice))
   report = Report {
     verdict: verdict_on(screens, unreached),
     time_zone: local.name(),
-    notices: drafts.map(((id, draft)) => ProposedNotice { id, notice: Flat(draft.notice) }),
+    notices: drafts.map(((id, draft)) => described(state, id, draft)),
+    withdrawn: withdrawn.map(((id, draft)) => described(state, id, draft)),
     unreached,
     screens,
   }
@@ -59,9 +65,13 @@ pub fn propose(state: State, now: Int, local: Zone) -> Proposal {
 
 // Returns the drafts that haven't ended, in the order that they get room: the one that starts
 // first, and then the one that was drafted first.
-fn live_drafts(state: State, today: Date) -> List<(Text, Draft)> {
-  live = state.drafts.all_by(it => it.last_day).from(today).to_list()
-  live.sorted_by(((id, draft)) => (draft.notice.first_day, id[..]))
+fn live(drafts: Drafts, today: Date) -> List<(Text, Draft)> {
+  not_ended = drafts.all_by(it => it.last_day).from(today).to_list()
+  not_ended.sorted_by(((id, draft)) => (draft.notice.first_day, id[..]))
+}
+
+fn described(state: State, id: Str, draft: Draft) -> ProposedNotice {
+  ProposedNotice { id, status: state.status_of(id, draft), notice: Flat(draft.notice) }
 }
 
 fn entries_for(drafts: [(Text, Draft)]) -> List<Entry> {

@@ -55,3 +55,15 @@ pub fn slides_of_text(count: Size) -> Text { "x".repeat(128 * count) }
 
 // Returns the screen's id.
 pub fn add_screen(by: TestClient, screen: Str) -> Text { by.post("/screens", screen).text_at("id") }
+
+pub fn approve_preview(by: TestClient, preview: Reply, accept_drops: Bool = false) -> Reply {
+  fields = json.object()
+    .put("fingerprint", preview.text_at("fingerprint"))
+    .put("accept_drops", accept_drops)
+  by.post("/approvals", fields.finish())
+}
+
+// Previews the drafts, and approves them.
+pub fn approve_drafts(by: TestClient, accept_drops: Bool = false) -> Reply {
+  approve_preview(by, by.get("/preview"), accept_drops)
+}

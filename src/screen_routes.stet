@@ -60,6 +60,7 @@ fn delete(caller: Manager, request: Request, id: Str) -> Response {
   database.write(request, caller, (state, _) => {
     if not state.screens.has(id) { fail error.not_found() }
     state.screens.remove(id)
+    state.programs.remove(id)
     http.empty(204)
   })
 }

@@ -3,6 +3,7 @@ import time
 import server/saved_state { Tx }
 import server/store
 import ./notices { Notice }
+import ./programs { Program }
 import ./screens { Screen }
 import ./slides { Slide }
 
@@ -13,17 +14,35 @@ pub data Draft { notice: Notice, edition: Int, slides: List<Slide> }
 
 pub data DraftIndexes { last_day: store.Index<time.Date> }
 
-DraftIndexes is store.Indexes<Text, Draft> {
+pub DraftIndexes is store.Indexes<Text, Draft> {
   fn add_keys(edit self, _id: Text, draft: Draft) { @last_day.add(draft.notice.last_day) }
 }
 
+pub type Drafts = store.Table<Text, Draft, store.InMemory, DraftIndexes>
+
+// Text that was approved. It's kept for good, since a loop that's finishing may still show it.
+pub data Edition { notice: Text, slides: List<Slide> }
+
 pub type State {
-  pub drafts: store.Table<Text, Draft, store.InMemory, DraftIndexes> = store.Table(),
+  // What the next approval will be made from.
+  pub drafts: Drafts = store.Table(),
   pub screens: store.Table<Text, Screen> = store.Table(),
   pub last_edition: Int = 0,
+
+  // What has been approved. Screens are served from `programs` and `editions` alone.
+  pub approved: Drafts = store.Table(),
+  pub editions: store.Table<Int, Edition> = store.Table(),
+  pub programs: store.Table<Text, Program> = store.Table(),  // by screen
 }
 
 pub State is store.Tables
+
+pub type Status = unapproved | approved | edited
+
+pub fn State.status_of(self, id: Str, draft: Draft) -> Status {
+  approved = @approved.get(id) else return :unapproved
+  if approved.notice == draft.notice { :approved } else { :edited }
+}
 
 pub const database = saved_state.Database<State>.new()
 
@@ -32,13 +51,22 @@ pub State is saved_state.Stored {
 
   fn rules(before: State, after: State, edit tx: Tx) {
     // A new table won't compile until it's listed here.
-    State { drafts, screens, last_edition: _ } = after
+    State { drafts, screens, last_edition: _, approved, editions, programs } = after
 
     by_staff = drafts.all_changes(before.drafts, (_, _, _) => tx.user_id != "")
     tx.guard_rule("only staff change drafts", by_staff)
 
+    // Rule 6.
     is_manager = tx.role >= manager_role
     by_manager = screens.all_changes(before.screens, (_, _, _) => is_manager)
-    tx.guard_rule("only the manager changes screens", by_manager)
+      and approved.all_changes(before.approved, (_, _, _) => is_manager)
+      and editions.all_changes(before.editions, (_, _, _) => is_manager)
+      and programs.all_changes(before.programs, (_, _, _) => is_manager)
+    kept_by_manager =
+      tx.keeps_rule("only the manager changes screens and what they play", by_manager)
+    proved require kept_by_manager
+
+    text_is_fixed = editions.all_old_rows(before.editions, _ => false)
+    tx.guard_rule("approved text never changes", text_is_fixed)
   }
 }
