@@ -12,6 +12,7 @@ import ./accounts
 import ./approvals
 import ./calendar
 import ./drafts
+import ./playback
 import ./screen_routes
 import ./state { database, manager_role }
 
@@ -20,6 +21,7 @@ fn add_routes(edit router: http.Router<Text>) {
   drafts.add_routes(edit router)
   screen_routes.add_routes(edit router)
   approvals.add_routes(edit router)
+  playback.add_routes(edit router)
   router.health("/healthz", () => true)
 }
 

@@ -3,7 +3,9 @@ import json
 import server/access_test { Customer }
 import server/request_search
 import server/scenarios
-import ./scenes { approve_drafts, hire, log_in, manager, notice, with_server }
+import ./scenes {
+  add_screen, approve_drafts, connect_screen, hire, log_in, manager, notice, with_server,
+}
 
 with scenarios
 
@@ -17,18 +19,26 @@ fn set_up_people(name: Str) -> Customer {
   (mia, clerk, spare) = (manager(), log_in(name), log_in(name))
   _ = clerk.post("/notices", notice(name))
   _ = mia.post("/staff", json.object().put("name", "{name}-invited").finish())
-  _ = mia.post("/screens", json.object().put("name", name).finish())
+  screen = connect_screen(mia, add_screen(mia, json.object().put("name", name).finish()))
   _ = approve_drafts(mia)
   Customer {
-    people: [mia, clerk],
-    refused: [(clerk, "/staff/*"), (clerk, "/approvals"), (clerk, "POST PUT DELETE /screens/*")],
+    people: [mia, clerk, screen],
+    refused: [
+      (clerk, "/staff/*"),
+      (clerk, "/approvals"),
+      (screen, "/* except /loop /healthz /login /join"),
+      (clerk, "POST PUT DELETE /screens/*"),
+    ],
     leavers: [(spare, spare.new_request("POST", "/logout", ""))],
   }
 }
 
 test "each route refuses those who may not use it" {
   set_time_limit(5m)
-  access_test.run(with_server, set_up_people, [:shared("/*")])
+
+  // Issuing a key would end the one that the test's own screen uses, so playback.tests has that
+  // route.
+  access_test.run(with_server, set_up_people, [:shared("/*"), :untested("POST /screens/:id/key")])
 }
 
 test "no sequence of requests breaks a rule" (seed: request_search.Seed) {

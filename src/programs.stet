@@ -20,6 +20,13 @@ pub spec fn Period.can_give_way_to(self, next: Period) -> Bool {
     and keeps_places(@cycle.urgent, next.cycle.urgent)
 }
 
+// Returns when the pass that's playing at this time began, or none if the loop is empty.
+pub fn Period.pass_start(self, at: Int) -> Int? {
+  require at >= @starts
+
+  if @cycle.seconds == 0 { none } else { at - (at - @starts) % @cycle.seconds }
+}
+
 pub type Program { pub readonly periods: List<Period> }
   // allow(slow-guard): a loop lasts ten minutes at most
   claim every i in 1..@periods.size { @periods[i - 1].can_give_way_to(@periods[i]) }

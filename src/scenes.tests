@@ -67,3 +67,15 @@ pub fn approve_preview(by: TestClient, preview: Reply, accept_drops: Bool = fals
 pub fn approve_drafts(by: TestClient, accept_drops: Bool = false) -> Reply {
   approve_preview(by, by.get("/preview"), accept_drops)
 }
+
+// Gives a screen a new key, and returns a client that uses it.
+pub fn connect_screen(by: TestClient, id: Str) -> TestClient {
+  as_user("screen").with_login(by.post("/screens/{id}/key", ""), token_at: "key")
+}
+
+// The title and part of each slide in a loop, as in "Party 1".
+pub fn titles(reply: Reply) -> List<Text> {
+  List.filled_by(reply.int_at("slides.size"), at => {
+    "{reply.text_at("slides.{at}.title")} {reply.int_at("slides.{at}.part")}"
+  })
+}

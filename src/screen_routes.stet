@@ -2,11 +2,13 @@
 import error
 import format
 import json { Json }
+import server/api_keys
+import server/auth
 import server/http { Created, Request, Response, SignedIn }
-import server/verbs { Verbs }
+import server/verbs { HasRole, Verbs }
 import ./accounts { Manager }
 import ./screens { Screen }
-import ./state { database }
+import ./state { database, manager_role }
 
 const max_screens = 32
 
@@ -19,6 +21,7 @@ pub fn add_routes(edit router: http.Router<Text>) {
   // allow(mass-assignment): as above
   router.write("PUT /screens/:id", rewrite)
   router.write("DELETE /screens/:id", delete)
+  router.write("POST /screens/:id/key", issue_key)
 }
 
 data ScreenReply is Json { id: Text, screen: format.Flat<Screen> }
@@ -56,11 +59,24 @@ fn rewrite(caller: Manager, request: Request, id: Str, screen: Screen) -> Respon
   })
 }
 
+// Unlike an edit, this doesn't wait for an approval.
 fn delete(caller: Manager, request: Request, id: Str) -> Response {
-  database.write(request, caller, (state, _) => {
+  database.write(request, caller, (state, tx) => {
     if not state.screens.has(id) { fail error.not_found() }
     state.screens.remove(id)
     state.programs.remove(id)
+    api_keys.revoke_team_keys(edit tx, id)
     http.empty(204)
+  })
+}
+
+// A screen has one key at a time, which the library keeps with the screen as its "team".
+fn issue_key(manager: HasRole<Text, manager_role>, request: Request, id: Str) -> Response {
+  database.write(request, manager.caller, (state, tx) => {
+    screen = error.found(state.screens.get(id))
+    key = auth.new_token()
+    api_keys.revoke_team_keys(edit tx, id)
+    _ = api_keys.add(edit tx, manager.caller, "screen", key, rights: :team(id))
+    Created(reply_for(id, screen)).respond().with_token("key", key)
   })
 }

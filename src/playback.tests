@@ -1,0 +1,85 @@
+import time
+import server/scenarios { Reply, anonymous, day, wait }
+import ./scenes {
+  add_screen, approve_drafts, connect_screen, hire, manager, notice, slides_of_text, titles,
+  with_server,
+}
+
+with scenarios
+
+fn moment_in(reply: Reply, path: Str) -> Moment {
+  time.parse(reply.text_at(path)) else panic("not a time")
+}
+
+test "a screen plays what was approved for its floors, and is told when that changes" {
+  with_server(() => {
+    mia = manager()
+    east =
+      connect_screen(mia, add_screen(mia, `{"name":"East","floors":[1,2],"urgent_gap_seconds":30}`))
+    _ = mia.post("/notices", notice("Bins", slides_of_text(3), last: 1))
+    _ = mia.post("/notices", notice("Gas", last: 1, floors: [2], urgency: "urgent"))
+    _ = mia.post("/notices", notice("Roof", floors: [9]))
+    expect titles(east.get("/loop")) == [] and east.get("/loop").json_at("next_change") == "null"
+
+    takes_effect = moment_in(approve_drafts(mia, accept_drops: true), "screens.0.takes_effect")
+    expect moment_in(east.get("/loop"), "next_change") == takes_effect
+
+    wait(20s)
+    fetched = east.get("/loop")
+    expect titles(fetched) == ["Gas 1", "Bins 1", "Bins 2", "Gas 1", "Bins 3"]
+    expect fetched.json_at("slides.0.is_urgent") == "true"
+      and fetched.json_at("slides.1.is_urgent") == "false"
+    expect fetched.int_at("loop_seconds") == 43
+      and moment_in(fetched, "pass_started") == takes_effect
+
+    ends = moment_in(fetched, "next_change")
+    midnight = time.parse("2027-03-02T00:00:00Z") else panic("not a time")
+    expect midnight <= ends < midnight + 43s and (ends - takes_effect).seconds() % 43 == 0
+
+    wait(day)
+    expect titles(east.get("/loop")) == [] and east.get("/loop").json_at("next_change") == "null"
+  })
+}
+
+test "an edit or a deletion reaches no screen until it's approved, and the loop has ended" {
+  with_server(() => {
+    mia = manager()
+    path = "/screens/{add_screen(mia, `{"name":"Lobby"}`)}/loop"
+    party = mia.post("/notices", notice("Party", slides_of_text(9))).text_at("id")
+    bins = mia.post("/notices", notice("Bins")).text_at("id")
+    _ = approve_drafts(mia)
+    _ = mia.put("/notices/{party}", notice("No party"))
+    _ = mia.delete("/notices/{bins}")
+    wait(20s)
+    before = mia.get(path)
+    expect titles(before).size == 10
+
+    _ = approve_drafts(mia)
+    wait(90s)
+    expect mia.get(path).json_at("slides") == before.json_at("slides")
+    expect moment_in(mia.get(path), "next_change") == moment_in(before, "pass_started") + 104s
+    wait(15s)
+    expect titles(mia.get(path)) == ["No party 1"]
+  })
+}
+
+test "a screen's key only fetches its loop, and ends when it's replaced or the screen is deleted" {
+  with_server(() => {
+    mia = manager()
+    id = add_screen(mia, `{"name":"Lobby"}`)
+    first = connect_screen(mia, id)
+    expect first.get("/loop").status() == 200 and first.get("/notices").status() == 401
+    expect anonymous().get("/loop").status() == 401
+
+    for (outsider, refusal) in [(hire("bo"), 403), (first, 401), (anonymous(), 401)] {
+      expect outsider.post("/screens/{id}/key", "").status() == refusal
+    }
+
+    second = connect_screen(mia, id)
+    expect first.get("/loop").status() == 401 and second.get("/loop").status() == 200
+
+    _ = mia.delete("/screens/{id}")
+    expect second.get("/loop").status() == 401
+    expect mia.post("/screens/{id}/key", "").status() == 404
+  })
+}
