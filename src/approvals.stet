@@ -6,11 +6,15 @@ import server/http { Request, Response, SignedIn }
 import server/verbs { Verbs }
 import ./accounts { Manager }
 import ./calendar
+import ./notices { Day }
+import ./playback { ShownSlide }
 import ./proposals { Proposal, Report }
+import ./schedule
 import ./state { database, Edition, State }
 
 pub fn add_routes(edit router: http.Router<Text>) {
   router.read("GET /preview", preview)
+  router.read("GET /preview/:id", preview_day)
   router.write("POST /approvals", approve)
 }
 
@@ -21,6 +25,37 @@ fn preview(_: SignedIn<Text>, request: Request) -> PreviewReply {
   database.read(request, state => {
     report = proposals.propose(state, now, local).report
     PreviewReply { fingerprint: report.fingerprint(), report: Flat(report) }
+  })
+}
+
+data WantedDay is http.Query { day: Day }
+data DayReply is Json { loop_seconds: Int, slides: List<ShownSlide> }
+
+// Shows the loop that one screen would play on a day.
+fn preview_day(_: SignedIn<Text>, request: Request, id: Str, wanted: WantedDay) -> DayReply {
+  (now, local) = (Clock.now().seconds(), calendar.building_zone())
+  error.check(
+    wanted.day >= schedule.first_open_day(now, local),
+    "that day has passed",
+    code: "already_ended",
+  )
+
+  database.read(request, state => {
+    screen = error.found(state.screens.get(id))
+    (drafts, plan) = proposals.propose_for(state, id, screen, now, local)
+    program = plan.program else fail clash()
+
+    // The day's loop has long since started by noon, unless it's today's.
+    noon = (local.start_of_day(wanted.day) + 12h).seconds()
+    period =
+      program.period_at(max(noon, plan.takes_effect)) else panic("a plan has taken effect by then")
+    editions =
+      Map.of(drafts, ((notice, draft)) => (draft.edition, Edition { notice, slides: draft.slides }))
+    slides = playback.shown_slides(
+      period.cycle,
+      number => editions.get(number) else panic("the loop was made from these drafts"),
+    )
+    DayReply { loop_seconds: period.cycle.seconds, slides }
   })
 }
 
@@ -80,9 +115,10 @@ fn check_consent(report: Report, approval: Approval) {
         code: "drops_notices",
       )
     }
-    :urgent_clash => fail error.conflict(
-      "urgent notices can't all keep their gap: see the preview",
-      code: "urgent_clash",
-    )
+    :urgent_clash => fail clash()
   }
+}
+
+fn clash() -> error.Error {
+  error.conflict("urgent notices can't all keep their gap: see the preview", code: "urgent_clash")
 }

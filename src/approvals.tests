@@ -1,6 +1,7 @@
 import server/scenarios
 import ./scenes {
-  add_screen, approve_drafts, approve_preview, hire, manager, notice, slides_of_text, with_server,
+  add_screen, approve_drafts, approve_preview, hire, manager, notice, slides_of_text, titles,
+  with_server,
 }
 
 with scenarios
@@ -104,5 +105,22 @@ test "drops need the manager's consent, and a clash can't be approved at all" {
 
     _ = mia.put("/notices/{id}", notice("A", slides_of_text(6), urgency: "urgent"))
     expect approve_drafts(mia, accept_drops: true).text_at("error") == "urgent_clash"
+  })
+}
+
+test "a screen's loop can be previewed for any day to come" {
+  with_server(() => {
+    mia = manager()
+    path = "/preview/{add_screen(mia, `{"name":"Lobby"}`)}?day="
+    _ = mia.post("/notices", notice("Bins", first: 1, last: 5))
+    _ = mia.post("/notices", notice("Gas", first: 5, last: 6, urgency: "urgent"))
+    expect titles(mia.get(path + "2027-03-01")) == ["Bins 1"]
+    expect titles(mia.get(path + "2027-03-05")) == ["Gas 1", "Bins 1"]
+    expect titles(mia.get(path + "2999-12-31")) == []
+    expect mia.get(path + "2027-02-28").status() == 400
+    expect mia.get("/preview/nowhere?day=2027-03-01").status() == 404
+
+    _ = mia.post("/notices", notice("Long", slides_of_text(6), urgency: "urgent"))
+    expect mia.get(path + "2027-03-05").text_at("error") == "urgent_clash"
   })
 }

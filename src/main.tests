@@ -19,7 +19,9 @@ fn set_up_people(name: Str) -> Customer {
   (mia, clerk, spare) = (manager(), log_in(name), log_in(name))
   _ = clerk.post("/notices", notice(name))
   _ = mia.post("/staff", json.object().put("name", "{name}-invited").finish())
-  screen = connect_screen(mia, add_screen(mia, json.object().put("name", name).finish()))
+  screen_id = add_screen(mia, json.object().put("name", name).finish())
+  screen = connect_screen(mia, screen_id)
+  _ = clerk.get("/preview/{screen_id}?day=2027-03-05")
   _ = approve_drafts(mia)
   Customer {
     people: [mia, clerk, screen],

@@ -41,8 +41,7 @@ pub fn propose(state: State, now: Int, local: Zone) -> Proposal {
   entries = entries_for(drafts)
   var plans = List<(Text, Plan)>(), screens = List<ScreenReport>()
   for (id, screen) in state.screens.all().to_list() {
-    current = state.programs.get(id) else Program.new()
-    plan = schedule.plan(screen, entries, current, now, local)
+    plan = schedule.plan(screen, entries, current_program(state, id), now, local)
     screens.push(ScreenReport { id, screen: Flat(screen), stretches: plan.stretches })
     plans.push((id, plan))
   }
@@ -62,6 +61,21 @@ pub fn propose(state: State, now: Int, local: Zone) -> Proposal {
 
   Proposal { report, drafts, plans }
 }
+
+// Like `propose`, for one screen and with no report.
+pub fn propose_for(
+  state: State,
+  id: Str,
+  screen: Screen,
+  now: Int,
+  local: Zone,
+) -> (List<(Text, Draft)>, Plan) {
+  drafts = live(state.drafts, schedule.first_open_day(now, local))
+  plan = schedule.plan(screen, entries_for(drafts), current_program(state, id), now, local)
+  (drafts, plan)
+}
+
+fn current_program(state: State, id: Str) -> Program { state.programs.get(id) else Program.new() }
 
 // Returns the drafts that haven't ended, in the order that they get room: the one that starts
 // first, and then the one that was drafted first.
