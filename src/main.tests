@@ -1,10 +1,12 @@
-// Tests of the whole server, which find each route by themselves.
+// Tests of the whole server. The first two find each route by themselves.
 import json
+import tasks
 import server/access_test { Customer }
 import server/request_search
-import server/scenarios
+import server/scenarios { wait }
 import ./scenes {
-  add_screen, approve_drafts, connect_screen, hire, log_in, manager, notice, with_server,
+  add_screen, approve_drafts, approve_preview, titles, connect_screen, hire, log_in, manager,
+  notice, with_server,
 }
 
 with scenarios
@@ -45,4 +47,49 @@ test "each route refuses those who may not use it" {
 
 test "no sequence of requests breaks a rule" (seed: request_search.Seed) {
   request_search.run(with_server, seed, set_up_people)
+}
+
+test "an edit that races with an approval is never approved unseen" {
+  with_server(() => {
+    (mia, bo) = (manager(), hire("bo"))
+    lobby = add_screen(mia, `{"name":"Lobby"}`)
+    id = bo.post("/notices", notice("Seen")).text_at("id")
+    seen = mia.get("/preview")
+    statuses = simulate(only: [], () => tasks.map_index(3, i => {
+      if i == 0 {
+        bo.put("/notices/{id}", notice("Unseen")).status()
+      } else {
+        approve_preview(mia, seen).status()
+      }
+    }))
+
+    wait(20s)
+    playing = titles(mia.get("/screens/{lobby}/loop"))
+    match statuses {
+      [200, 409, 409] => expect playing == []
+      [200, 200, 409] | [200, 409, 200] => expect playing == ["Seen 1"]
+      else => panic("the statuses were {statuses}")
+    }
+  })
+}
+
+test "whatever fails, an approval reaches every screen or none, and is kept once acknowledged" {
+  with_server(() => {
+    mia = manager()
+    ids = ["East", "West"].map(name => add_screen(mia, json.object().put("name", name).finish()))
+    _ = mia.post("/notices", notice("Party"))
+    seen = mia.get("/preview")
+    approver = mia.with_header("idempotency-key", "once")
+    reply = simulate(() => approve_preview(approver, seen))
+
+    wait(20s)
+    playing = ids.map(id => titles(mia.get("/screens/{id}/loop")))
+    expect playing == [["Party 1"], ["Party 1"]]
+      or (playing == [[], []] and reply.end is not :status(200))
+
+    // A manager who got no reply tries again.
+    expect approve_preview(approver, seen).status() == 200
+    wait(20s)
+    expect ids.all(id => titles(mia.get("/screens/{id}/loop")) == ["Party 1"])
+  })
 }

@@ -1,0 +1,152 @@
+// A resident watches one screen, slide by slide, while notices change and midnight passes. They
+// know only the spec and the screen's JSON, and nothing of how loops are built.
+import json { Json }
+import server/scenarios { TestClient, kill, start, wait }
+import ./scenes { add_screen, approve_drafts, connect_screen, manager, notice, with_server }
+
+with scenarios
+
+const gap = 45s
+
+data Seen { title: Text, lines: List<Text>, seconds: Int, part: Int, parts: Int, is_urgent: Bool }
+
+data Fetched is Json {
+  now: Moment,
+  pass_started: Moment?,
+  next_change: Moment?,
+  slides: List<Seen>,
+}
+
+type Resident {
+  screen: TestClient,
+  latest: Fetched,
+  time: Moment,                        // when the next slide is due
+  next_parts: Map<Text, Int> = Map(),  // by title, for the notices that are part of the way through
+  urgent_starts: Map<Text, Moment> = Map(),
+  slides_seen: Int = 0,
+}
+
+fn fetch(screen: TestClient) -> Fetched { json.decode<Fetched>(screen.get("/loop").body) }
+
+fn Resident.watch_slide(edit self) {
+  wait(max(@time - fetch(@screen).now, 0s) + 1ms)
+  fetched = fetch(@screen)
+  is_new_loop = @latest.next_change is some(change) and change <= @time
+  expect is_new_loop or fetched.slides == @latest.slides  // Every change is announced.
+  if is_new_loop {
+    expect @latest.next_change == @time and @next_parts.is_empty()
+  }
+
+  @latest = fetched
+
+  @urgent_starts.retain(
+    (title, _) => fetched.slides.any(slide => slide.is_urgent and slide.title == title)
+  )
+  var starts = fetched.pass_started else {
+    @time = min(@time + 10s, fetched.next_change else @time + 10s)
+    return
+  }
+
+  for slide in fetched.slides {
+    if starts == @time { return @read(slide) }
+    starts += Duration.from_seconds(slide.seconds)
+  }
+
+  panic("no slide starts when the last one ends")
+}
+
+fn Resident.read(edit self, slide: Seen) {
+  characters = slide.title.size + slide.lines.sum(line => line.size)
+  expect slide.seconds >= 5 and characters <= (slide.seconds - 2) * 15
+
+  expect slide.part == (@next_parts.swap_remove(slide.title) else 1)
+  if slide.part < slide.parts { @next_parts[slide.title] = slide.part + 1 }
+
+  if slide.is_urgent and slide.part == 1 { @urgent_starts[slide.title] = @time }
+  @time += Duration.from_seconds(slide.seconds)
+  expect @urgent_starts.all((_, started) => @time - started <= gap)
+  @slides_seen += 1
+}
+
+type Slot = Int where 0 <= it <= 5
+type Letters = Int where 1 <= it <= 300
+type SlideCount = Int where 0 <= it <= 8
+type Days = today | tomorrow | both
+
+type Action =
+  | write(slot: Slot, letters: Letters, days: Days, is_urgent: Bool)
+  | delete(Slot)
+  | restart
+
+// After each action the manager approves what can be, and the resident watches some slides.
+data Step { action: Action, watches: SlideCount }
+type Steps = List<Step> where it.size <= 12
+
+fn watch_through(steps: [Step]) -> Resident {
+  mia = manager()
+  lobby = add_screen(mia, `{"name":"Lobby","urgent_gap_seconds":45,"max_loop_seconds":120}`)
+  screen = connect_screen(mia, lobby)
+  wait(14h + 56m)
+  latest = fetch(screen)
+  var resident = Resident { screen, latest, time: Moment.from_seconds(latest.now.seconds() + 1) }
+  var ids = Map<Slot, Text>()
+  for step in steps {
+    match step.action {
+      :write(slot, letters, days, is_urgent) => {
+        (first, last) = match days {
+          :today => (1, 1)
+          :tomorrow => (2, 2)
+          :both => (1, 2)
+        }
+
+        urgency = if is_urgent { "urgent" } else { "routine" }
+        sent = notice("{slot} {letters}", "x".repeat(letters), first, last, urgency: urgency)
+        reply = if ids.get(slot) is some(id) {
+          mia.put("/notices/{id}", sent)
+        } else {
+          mia.post("/notices", sent)
+        }
+
+        if reply.status() == 400 {
+          expect reply.text_at("error") == "already_ended"
+        } else {
+          ids[slot] = reply.text_at("id")
+        }
+      }
+      :delete(slot) => if ids.swap_remove(slot) is some(id) { _ = mia.delete("/notices/{id}") }
+      :restart => {
+        kill()
+        start([])
+      }
+    }
+
+    approval = approve_drafts(mia, accept_drops: true)
+    expect approval.status() == 200 or approval.text_at("error") == "urgent_clash"
+    for _ in 0..step.watches { resident.watch_slide() }
+  }
+
+  // Ten minutes take the resident past midnight, and through two whole loops after it.
+  leaves = resident.time + 10m
+  while resident.time < leaves { resident.watch_slide() }
+  resident
+}
+
+test "a resident can read every slide, in order, and never waits too long for an urgent one" (
+  steps: Steps,
+) {
+  set_time_limit(120s)
+  with_server(() => { _ = watch_through(steps) })
+}
+
+test "a new urgent notice doesn't delay one that was already playing" {
+  with_server(() => {
+    resident = watch_through([
+      Step { action: :write(0, 200, :tomorrow, true), watches: 0 },
+      Step { action: :write(1, 100, :both, true), watches: 0 },
+      Step { action: :write(2, 256, :both, false), watches: 8 },
+      Step { action: :write(0, 200, :both, true), watches: 8 },
+      Step { action: :restart, watches: 8 },
+    ])
+    expect resident.urgent_starts.size == 2 and resident.slides_seen > 60
+  })
+}
