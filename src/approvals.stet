@@ -13,9 +13,12 @@ import ./schedule
 import ./state { database, Edition, State }
 
 pub fn add_routes(edit router: http.Router<Text>) {
-  router.read("GET /preview", preview)
-  router.read("GET /preview/:id", preview_day)
-  router.write("POST /approvals", approve)
+  // At the limits on notices and screens, planning takes longer than a request usually may.
+  router.with(http.Options { cpu: 5s }, group => {
+    group.read("GET /preview", preview)
+    group.read("GET /preview/:id", preview_day)
+    group.write("POST /approvals", approve)
+  })
 }
 
 data PreviewReply is Json { fingerprint: Text, report: Flat<Report> }

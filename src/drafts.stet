@@ -10,8 +10,10 @@ import ./notices { Notice }
 import ./slides { Slide }
 import ./state { database, Draft, State, Status }
 
-// The most notices that may be running or still to come.
-const max_live_drafts = 200
+// The most notices that may be running or still to come. An approval plans a loop for each
+// day on which one starts or ends, while other writers wait, so its time grows with the square of
+// this.
+const max_live_drafts = 100
 
 pub fn add_routes(edit router: http.Router<Text>) {
   router.read("GET /notices", list)

@@ -78,7 +78,7 @@ test "only notices that haven't ended count toward the limit" {
   with_server(() => {
     mia = manager()
     ending = mia.post("/notices", notice("Today", last: 1)).text_at("id")
-    for _ in 1..200 { expect mia.post("/notices", notice("Party")).status() == 201 }
+    for _ in 1..100 { expect mia.post("/notices", notice("Party")).status() == 201 }
     expect mia.post("/notices", notice("One more")).text_at("error") == "full"
 
     wait(day)
