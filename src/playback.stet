@@ -3,7 +3,7 @@ import error
 import format { Flat }
 import json { Json }
 import server/api_keys
-import server/http { Request, SignedIn }
+import server/http { SignedIn }
 import server/verbs { Verbs }
 import ./loops { Loop }
 import ./programs { Program }
@@ -11,21 +11,16 @@ import ./slides { Slide }
 import ./state { database, Edition, State }
 
 pub fn add_routes(edit router: http.Router<Text>) {
-  router.read("GET /screens/:id/loop", show_to_staff)
+  router.read("GET /screens/:id/loop", (_: SignedIn<Text>, id: Str) => playing(id))
 
   // A screen's key works here and nowhere else.
   router.with(http.Options { caller_kinds: ["team_key"] }, group => group.read("GET /loop", fetch))
 }
 
-fn fetch(caller: SignedIn<Text>, request: Request) -> Playing {
-  id = api_keys.team_of(database.members(), caller) else fail error.new(401, code: "key_revoked")
-  now = Clock.now()
-  database.read(request, state => playing(state, id, now))
-}
-
-fn show_to_staff(_: SignedIn<Text>, request: Request, id: Str) -> Playing {
-  now = Clock.now()
-  database.read(request, state => playing(state, id, now))
+fn fetch(caller: SignedIn<Text>) -> Playing {
+  playing(
+    api_keys.team_of(database.members(), caller) else fail error.new(401, code: "key_revoked")
+  )
 }
 
 data Playing {
@@ -38,7 +33,10 @@ data Playing {
 
 Playing is Json { writes_null = true }
 
-fn playing(state: State, screen_id: Str, now: Moment) -> Playing {
+fn playing(screen_id: Str) -> Playing {
+  // The clock is read second, since an approval discards the loops that ended before it.
+  state = database.state()
+  now = Clock.now()
   if not state.screens.has(screen_id) { fail error.not_found() }
 
   state.programs.read(screen_id, program => playing_from(state, program, now)) else Playing { now }
