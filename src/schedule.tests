@@ -83,3 +83,48 @@ test "a day ends at the building's midnight, even when the clocks change" {
   starts = planned.program?.periods.map(period => period.starts) else []
   expect starts == [midnight(1) + 16, midnight(14) + 5 * 3_600, midnight(15) + 4 * 3_600]
 }
+
+type DayOfMarch = Int where 1 <= it <= 6
+type LowFloor = Int where 1 <= it <= 3
+
+data Sample {
+  first: DayOfMarch,
+  last: DayOfMarch,
+  floor: LowFloor,
+  seconds: SlideSeconds,
+  urgency: Urgency,
+}
+
+test "each day, a screen plays every notice that's due there and isn't reported, and no other" (
+  samples: List<Sample>,
+) {
+  entries = List.filled_by(samples.size, at => {
+    Sample { first, last, floor, seconds, urgency } = samples[at]
+    entry(at, min(first, last), max(first, last), [seconds], urgency, some(Set.of([floor])))
+  })
+
+  planned = plan_from(2, entries)
+  var has_clash = false
+  for day in 2..=7 {
+    due = List.filled_by(samples.size, at => at).filter(at => {
+      Sample { first, last, floor, .. } = samples[at]
+      floor != 3 and min(first, last) <= day <= max(first, last)
+    })
+
+    load = planned.stretches.first_where(
+      each => each.first_day.day <= day <= each.last_day.day
+    )?.load.value
+    expect (load?.notice_count else 0) == due.size
+
+    clashes =
+      due.sum(at => if samples[at].urgency is :urgent { samples[at].seconds } else { 0 }) > 30
+    expect load?.clashing.is_empty() == false or not clashes
+    has_clash = has_clash or clashes
+    if planned.program is none { continue }
+
+    shown = due.filter(at => load?.dropped.has("{at}") != true)
+    expect Set.of(planned.editions_at(midnight(day) + 120)) == Set.of(shown)
+  }
+
+  expect (planned.program is none) == has_clash
+}
