@@ -19,3 +19,26 @@
 4. A notice plays on its days, on the screens that its floors pass, and on no others.
 5. No notice is left out unless the manager was told first and agreed, and an urgent one never is.
 6. Nothing reaches a screen but what the manager previewed and approved.
+
+## Other rules
+- A slide has the title, of up to 40 columns, and up to four lines of 32. A wide character counts as
+  two. A sentence that fits on one slide isn't split, line breaks are kept, and blank lines aren't.
+- A body is at most 2,000 bytes, and floors run from -20 to 200. A building has at most 32 screens,
+  and 100 notices that haven't ended. A notice whose last day has passed can't be saved.
+- The gap runs from one start of a notice to its next. When a screen's gap is changed, the old one
+  holds for the wait across that change.
+- If a screen's urgent notices together take longer than its gap on any day, nothing can be approved
+  until that's put right.
+- Routine notices get room by their first day, and then by when they were drafted. They aren't
+  reordered to squeeze one more in, and one is dropped only on the screens and days that lack room.
+- If every routine notice fits without it, none that's short enough to play between urgent ones is
+  interrupted.
+- An approval covers all drafts and screen settings at once, and accepted drops have to be accepted
+  again each time. An edit or a deletion changes no screen until then, but deleting a screen ends its
+  key at once.
+- An approval changes nothing for 15 seconds, and then waits for the loop's end. So does midnight
+  wait for the loop's end, so a notice may start or stop one loop late, or two after an approval just
+  before midnight.
+- A reworded urgent notice counts as a new one, and goes behind those that were already playing.
+- A new `TIME_ZONE` applies to the screens from the next approval.
+- Any member of staff may edit any draft, and a dismissed one's drafts stay.
