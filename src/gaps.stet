@@ -16,9 +16,7 @@ pub fn order_after(before: [Deck], wanted: [Deck]) -> List<Deck> {
   claim every deck in result { wanted.has(deck) }
   claim keeps_places(before, result)
 
-  ordered = before.filter(deck => wanted.has(deck)) + wanted.filter(deck => not before.has(deck))
-  proof filter_same(before, deck => wanted.has(deck), deck => ordered.has(deck))
-  ordered
+  before.filter(deck => wanted.has(deck)) + wanted.filter(deck => not before.has(deck))
 }
 
 // Someone walks up `arrival` seconds into `cues`. Within `wait` seconds, `deck` starts, and it
@@ -35,7 +33,6 @@ pub proof fn urgent_notice_repeats(cycle: Loop, deck: Deck, arrival: Int) {
   require cycle.urgent.has(deck), 0 <= arrival < cycle.seconds
   claim is_seen(deck, cycle.playlist() + cycle.playlist(), arrival, cycle.gap)
 
-  filter_all(cycle.urgent, each => cycle.urgent.has(each))
   urgent_notice_outlasts_change(cycle, cycle, deck, arrival)
 }
 
@@ -56,7 +53,6 @@ pub proof fn urgent_notice_outlasts_change(cycle: Loop, next: Loop, deck: Deck, 
   next_ahead = joined(next.urgent[..next_place])
   next_rest =
     joined(next.urgent[next_place + 1..]) + next.rounds[0] + played(next.urgent, next.rounds[1..])
-  prove played(next.urgent, next.rounds) == next_ahead + deck + next_rest
   prove length(joined(cycle.urgent)) + length(cycle.rounds[0]) <= cycle.gap
   seen_from_round(
     [],
@@ -82,9 +78,6 @@ proof fn starts_no_later(before: [Deck], after: [Deck], place: Int, next_place: 
 
   (earlier, later) = (before[..place], before[place + 1..])
   prove before == earlier + [before[place]] + later
-  filter_join(earlier + [before[place]], later, deck => after.has(deck))
-  filter_join(earlier, [before[place]], deck => after.has(deck))
-  prove after[..next_place] == earlier.filter(deck => after.has(deck))
   fewer_are_shorter(earlier, after)
 }
 
@@ -92,10 +85,6 @@ proof fn joined_around(decks: [Deck], place: Int) {
   require 0 <= place < decks.size
   claim joined(decks) == joined(decks[..place]) + decks[place] + joined(decks[place + 1..])
   claim length(joined(decks[..place])) <= length(joined(decks))
-
-  prove decks == decks[..place] + [decks[place]] + decks[place + 1..]
-
-  flat_map_join(decks[..place] + [decks[place]], decks[place + 1..], cues => cues)
 }
 
 proof fn fewer_are_shorter(decks: [Deck], staying: [Deck]) {
@@ -158,6 +147,4 @@ proof fn seen_from_round(
 proof fn seen_after(before: [Cue], deck: [Cue], rest: [Cue], cues: [Cue], arrival: Int, wait: Int) {
   require cues == before + deck + rest, arrival < length(before) <= arrival + wait
   claim is_seen(deck, cues, arrival, wait)
-
-  prove cues[..before.size] == before and cues[before.size..before.size + deck.size] == deck
 }

@@ -91,7 +91,6 @@ fn pack(screen: Screen, urgent: [Deck], routine: [Deck], opening: Int, keeps_who
   var kept = List<Deck>(), dropped = List<Deck>()
   for deck in routine {
     invariant joined(rounds) + last_round == joined(kept)
-    invariant length(last_round) <= room and every round in rounds { length(round) <= room }
     invariant total == (rounds.size + 1) * opening + length(joined(kept))
     invariant total <= screen.max_loop_seconds
 
