@@ -77,6 +77,7 @@ The manager may do all that staff may. An error is `{"error": code, "message": t
 
 - That the slides hold all of a notice's text and fit the screen.
 - Picking a screen's notices by floor, finding the days on which its loop changes, and time zones.
+- That an approval carries on from the loop that's playing, and gives 15 seconds' warning.
 - That a routine notice is dropped only when it can't fit after those ahead of it.
 - The code between those proved parts and the JSON. A simulated resident watches a screen through
   edits, approvals, restarts and midnight, and times what they see.

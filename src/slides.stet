@@ -76,9 +76,12 @@ fn sentences(paragraph: Str) -> List<List<Text>> {
   found
 }
 
-// Asking for a capital keeps "9 a.m. to noon" and "Apt. 4" together.
+const abbreviations: List<Str> = ["Mr.", "Mrs.", "Ms.", "Dr.", "St.", "Apt.", "Bldg."]
+
+// Asking for a capital keeps "9 a.m. to noon" and "No. 4" together.
 fn is_sentence_break(before: Str, after: Str) -> Bool {
   [".", "!", "?"].any(mark => before.ends_with(mark))
+    and not abbreviations.has(before)
     and after.chars.first() is some(initial)
     and unicode.is_upper(initial)
 }

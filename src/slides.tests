@@ -17,6 +17,10 @@ test "a sentence moves to the next slide whole" {
   ]
 }
 
+test "an abbreviation before a name doesn't end a sentence" {
+  expect sentences("Call Mr. Diaz in Apt. B. He has the key.").map(words => words.size) == [6, 4]
+}
+
 test "a line break is kept, and a blank line isn't" {
   expect paginate("Mon: paper\r\n\r\nTue: glass") == [["Mon: paper", "Tue: glass"]]
 }
