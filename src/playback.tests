@@ -1,15 +1,11 @@
 import time
-import server/scenarios { Reply, anonymous, day, wait }
+import server/scenarios { anonymous, day, wait }
 import ./scenes {
-  add_screen, approve_drafts, connect_screen, hire, manager, notice, slides_of_text, titles,
-  with_server,
+  add_screen, approve_drafts, connect_screen, hire, approve_preview, manager, moment_in, notice,
+  restart_in, with_server_in, slides_of_text, titles, with_server,
 }
 
 with scenarios
-
-fn moment_in(reply: Reply, path: Str) -> Moment {
-  time.parse(reply.text_at(path)) else panic("not a time")
-}
 
 test "a screen plays what was approved for its floors, and is told when that changes" {
   with_server(() => {
@@ -60,6 +56,75 @@ test "an edit or a deletion reaches no screen until it's approved, and the loop 
     expect moment_in(mia.get(path), "next_change") == moment_in(before, "pass_started") + 104s
     wait(15s)
     expect titles(mia.get(path)) == ["No party 1"]
+  })
+}
+
+test "a new gap applies from the end of the loop that's playing, once it's approved" {
+  with_server(() => {
+    mia = manager()
+    id = add_screen(mia, `{"name":"Lobby","urgent_gap_seconds":60}`)
+    screen = connect_screen(mia, id)
+    _ = mia.post("/notices", notice("Bins", slides_of_text(4)))
+    _ = mia.post("/notices", notice("Gas", urgency: "urgent"))
+    _ = approve_drafts(mia)
+    _ = mia.put("/screens/{id}", `{"name":"Lobby","urgent_gap_seconds":30}`)
+    wait(20s)
+    before = screen.get("/loop")
+    expect titles(before) == ["Gas 1", "Bins 1", "Bins 2", "Bins 3", "Bins 4"]
+
+    takes_effect = moment_in(approve_drafts(mia), "screens.0.takes_effect")
+    expect takes_effect == moment_in(before, "pass_started") + 49s
+    wait(44s)
+    expect titles(screen.get("/loop")) == titles(before)
+    wait(1s)
+    expect titles(screen.get("/loop")) == ["Gas 1", "Bins 1", "Bins 2", "Gas 1", "Bins 3", "Bins 4"]
+  })
+}
+
+test "a new time zone changes no screen until it has been previewed and approved" {
+  with_server(() => {
+    mia = manager()
+    screen = connect_screen(mia, add_screen(mia, `{"name":"Lobby"}`))
+    _ = mia.post("/notices", notice("Monday", first: 1, last: 1))
+    _ = mia.post("/notices", notice("Tuesday", first: 2, last: 2))
+    _ = approve_drafts(mia)
+    wait(20s)
+    (seen, before) = (mia.get("/preview"), screen.get("/loop"))
+
+    // Tokyo's midnight is nine hours earlier, at 15:00 UTC.
+    restart_in("Asia/Tokyo")
+    expect approve_preview(mia, seen).text_at("error") == "stale_preview"
+    wait(7h)
+    expect titles(screen.get("/loop")) == ["Monday 1"]
+    expect moment_in(screen.get("/loop"), "next_change") == moment_in(before, "next_change")
+
+    expect mia.get("/preview").text_at("time_zone") == "Asia/Tokyo"
+    expect approve_drafts(mia).status() == 200
+    wait(21s)
+    expect titles(screen.get("/loop")) == ["Tuesday 1"]
+    midnight = time.parse("2027-03-03T00:00:00+09:00") else panic("not a time")
+    expect midnight <= moment_in(screen.get("/loop"), "next_change") < midnight + 5s
+  })
+}
+
+test "a new time zone that turns the day back brings that day's notices back" {
+  // It's late on the 1st in both zones, and three hours later it's the 2nd only in the first.
+  with_server_in("Pacific/Auckland", () => {
+    mia = manager()
+    screen = connect_screen(mia, add_screen(mia, `{"name":"Lobby"}`))
+    _ = mia.post("/notices", notice("Monday", first: 1, last: 1))
+    _ = mia.post("/notices", notice("Tuesday", first: 2, last: 2))
+    _ = approve_drafts(mia)
+    wait(3h)
+    expect mia.post("/notices", notice("Late", last: 1)).text_at("error") == "already_ended"
+
+    restart_in("Asia/Tokyo")
+    expect titles(screen.get("/loop")) == ["Tuesday 1"]
+    expect approve_drafts(mia).status() == 200
+    wait(21s)
+    expect titles(screen.get("/loop")) == ["Monday 1"]
+    wait(3h)
+    expect titles(screen.get("/loop")) == ["Tuesday 1"]
   })
 }
 

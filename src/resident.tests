@@ -1,12 +1,12 @@
-// A resident watches one screen, slide by slide, while notices change and midnight passes. They
-// know only the spec and the screen's JSON, and nothing of how loops are built.
+// A resident watches one screen, slide by slide, while notices, the gap and the time zone change
+// and midnight passes. They know only the spec and the JSON, and nothing of how loops are built.
 import json { Json }
 import server/scenarios { TestClient, kill, start, wait }
-import ./scenes { add_screen, approve_drafts, connect_screen, manager, notice, with_server }
+import ./scenes {
+  add_screen, approve_drafts, connect_screen, manager, moment_in, notice, restart_in, with_server,
+}
 
 with scenarios
-
-const gap = 45s
 
 data Seen { title: Text, lines: List<Text>, seconds: Int, part: Int, parts: Int, is_urgent: Bool }
 
@@ -17,12 +17,16 @@ data Fetched is Json {
   slides: List<Seen>,
 }
 
+// The gap that the manager has approved, and when they were told that it would take effect.
+data Promise { from: Moment, gap: Duration }
+
 type Resident {
   screen: TestClient,
   latest: Fetched,
-  time: Moment,                        // when the next slide is due
+  time: Moment,  // when the next slide is due
   next_parts: Map<Text, Int> = Map(),  // by title, for the notices that are part of the way through
-  urgent_starts: Map<Text, Moment> = Map(),
+  urgent_due: Map<Text, Moment> = Map(),  // by title, when each has to start again
+  promises: List<Promise> = [],
   slides_seen: Int = 0,
 }
 
@@ -39,7 +43,7 @@ fn Resident.watch_slide(edit self) {
 
   @latest = fetched
 
-  @urgent_starts.retain(
+  @urgent_due.retain(
     (title, _) => fetched.slides.any(slide => slide.is_urgent and slide.title == title)
   )
   var starts = fetched.pass_started else {
@@ -62,29 +66,50 @@ fn Resident.read(edit self, slide: Seen) {
   expect slide.part == (@next_parts.swap_remove(slide.title) else 1)
   if slide.part < slide.parts { @next_parts[slide.title] = slide.part + 1 }
 
-  if slide.is_urgent and slide.part == 1 { @urgent_starts[slide.title] = @time }
+  // If the gap changes during a wait, the one that was promised at its start holds.
+  promise = @promises.last_where(each => each.from <= @time) else panic("nothing is approved yet")
+  if slide.is_urgent and slide.part == 1 { @urgent_due[slide.title] = @time + promise.gap }
   @time += Duration.from_seconds(slide.seconds)
-  expect @urgent_starts.all((_, started) => @time - started <= gap)
+  expect @urgent_due.all((_, due) => @time <= due)
   @slides_seen += 1
 }
 
 type Slot = Int where 0 <= it <= 5
 type Letters = Int where 1 <= it <= 300
 type SlideCount = Int where 0 <= it <= 8
+type Gap = Int where 20 <= it <= 120
 type Days = today | tomorrow | both
+
+// The scene's midnight is UTC's. By then it's the next day in Tokyo, and not yet in Chicago.
+table Region | zone: Str {
+  utc        | "UTC"
+  east       | "Asia/Tokyo"
+  west       | "America/Chicago"
+}
 
 type Action =
   | write(slot: Slot, letters: Letters, days: Days, is_urgent: Bool)
   | delete(Slot)
   | restart
+  | set_gap(Gap)
+  | move_to(Region)
 
 // After each action the manager approves what can be, and the resident watches some slides.
 data Step { action: Action, watches: SlideCount }
 type Steps = List<Step> where it.size <= 12
 
+fn lobby_with(gap: Gap) -> Text {
+  json.object()
+    .put("name", "Lobby")
+    .put("urgent_gap_seconds", gap)
+    .put("max_loop_seconds", 120)
+    .finish()
+}
+
 fn watch_through(steps: [Step]) -> Resident {
   mia = manager()
-  lobby = add_screen(mia, `{"name":"Lobby","urgent_gap_seconds":45,"max_loop_seconds":120}`)
+  var gap: Gap = 45
+  lobby = add_screen(mia, lobby_with(gap))
   screen = connect_screen(mia, lobby)
   wait(14h + 56m)
   latest = fetch(screen)
@@ -118,10 +143,20 @@ fn watch_through(steps: [Step]) -> Resident {
         kill()
         start([])
       }
+      :set_gap(seconds) => {
+        gap = seconds
+        expect mia.put("/screens/{lobby}", lobby_with(gap)).status() == 200
+      }
+      :move_to(region) => restart_in(region.zone)
     }
 
     approval = approve_drafts(mia, accept_drops: true)
     expect approval.status() == 200 or approval.text_at("error") == "urgent_clash"
+    if approval.status() == 200 {
+      from = moment_in(approval, "screens.0.takes_effect")
+      resident.promises.push(Promise { from, gap: Duration.from_seconds(gap) })
+    }
+
     for _ in 0..step.watches { resident.watch_slide() }
   }
 
@@ -147,6 +182,24 @@ test "a new urgent notice doesn't delay one that was already playing" {
       Step { action: :write(0, 200, :both, true), watches: 8 },
       Step { action: :restart, watches: 8 },
     ])
-    expect resident.urgent_starts.size == 2 and resident.slides_seen > 60
+    expect resident.urgent_due.size == 2 and resident.slides_seen > 60
+  })
+}
+
+test "the gap and the time zone can change while a resident is watching" {
+  with_server(() => {
+    resident = watch_through([
+      Step { action: :write(0, 100, :tomorrow, true), watches: 0 },
+      Step { action: :write(1, 50, :both, true), watches: 0 },
+      Step { action: :write(2, 300, :both, false), watches: 0 },
+      Step { action: :write(3, 256, :today, false), watches: 5 },
+      Step { action: :set_gap(120), watches: 8 },
+      Step { action: :set_gap(30), watches: each(0, 3, 8) },
+      Step { action: :move_to(:east), watches: 8 },
+      Step { action: :move_to(:west), watches: 8 },
+      Step { action: :move_to(:utc), watches: 0 },
+    ])
+    expect resident.promises.size == 9 and resident.urgent_due.size == 2
+    expect resident.slides_seen > 60
   })
 }

@@ -1,15 +1,21 @@
 // Helpers for the tests that run the real server on a simulated network, disk and clock. A scene
 // starts on 2027-03-01, just after 09:00 UTC.
 import json
+import time
 import server/scenarios { Reply, TestClient, anonymous, as_user }
 import ./main
 
 pub fn with_server(scene: fn()) { with_server_in("UTC", scene) }
 
 pub fn with_server_in(time_zone: Str, scene: fn()) {
-  zone_setting = "TIME_ZONE={time_zone}"
-  settings: List<Str> = ["MANAGER_NAME=mia", "MANAGER_PASSWORD=mia password", zone_setting]
-  scenarios.run(main.main, settings: settings, scene)
+  settings = settings_in(time_zone)
+  scenarios.run(main.main, settings: settings.map(setting => setting[..]), scene)
+}
+
+pub fn restart_in(time_zone: Str) { scenarios.start(settings_in(time_zone)) }
+
+fn settings_in(time_zone: Str) -> List<Text> {
+  ["MANAGER_NAME=mia", "MANAGER_PASSWORD=mia password", "TIME_ZONE={time_zone}"]
 }
 
 pub fn log_in(name: Str) -> TestClient {
@@ -71,6 +77,10 @@ pub fn approve_drafts(by: TestClient, accept_drops: Bool = false) -> Reply {
 // Gives a screen a new key, and returns a client that uses it.
 pub fn connect_screen(by: TestClient, id: Str) -> TestClient {
   as_user("screen").with_login(by.post("/screens/{id}/key", ""), token_at: "key")
+}
+
+pub fn moment_in(reply: Reply, path: Str) -> Moment {
+  time.parse(reply.text_at(path)) else panic("not a time")
 }
 
 // The title and part of each slide in a loop, as in "Party 1".
