@@ -31,6 +31,20 @@ test "the preview names the days and the notices of an overload" {
   })
 }
 
+test "room goes to the notice that starts first, and then to the one that was drafted first" {
+  with_server(() => {
+    mia = manager()
+    _ = add_screen(mia, `{"name":"Lobby","max_loop_seconds":60}`)
+    ids = [(3, 9), (2, 9), (2, 8)].map(((first, last)) => {
+      mia.post("/notices", notice("A", slides_of_text(4), first, last)).text_at("id")
+    })
+
+    report = mia.get("/preview")
+    expect report.text_at("screens.0.stretches.1.first_day") == "2027-03-03"
+    expect report.json_at("screens.0.stretches.1.dropped") == json.encode([ids[2], ids[0]])
+  })
+}
+
 test "the preview names urgent notices that clash" {
   with_server(() => {
     mia = manager()

@@ -77,7 +77,7 @@ fn save(edit state: State, id: Str, notice: Notice, today: time.Date) -> DraftRe
   deck = slides.split(notice.title, notice.body)
   draft = Draft { notice, edition: edition_for(edit state, id, deck), slides: deck }
   state.drafts.put(id, draft)
-  if state.drafts.all_by(it => it.last_day).from(today).count() > max_live_drafts {
+  if state.drafts.all_by(it => it.last_day).from(today.day_number()).count() > max_live_drafts {
     fail error.conflict("at most {max_live_drafts} notices can be running or to come", code: "full")
   }
 

@@ -36,3 +36,7 @@ pub data Notice is Json {
   floors: Floors?,  // None is the whole building.
   urgency: Urgency = :routine,
 } where first_day <= last_day, "first_day can't be after last_day"
+
+pub spec fn Notice.affects(self, floor: Floor) -> Bool {
+  if @floors is some(listed) { listed.has(floor) } else { true }
+}

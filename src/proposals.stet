@@ -77,10 +77,41 @@ pub fn propose_for(
 
 fn current_program(state: State, id: Str) -> Program { state.programs.get(id) else Program.new() }
 
-// Returns the drafts that haven't ended, in the order that they get room: the one that starts
-// first, and then the one that was drafted first.
+// The list has just the drafts that haven't ended, once each, in the order that they get room: the
+// one that starts first, and then the one that was drafted first.
+pub spec fn are_live(listed: [(Text, Draft)], drafts: Drafts, today: Date) -> Bool {
+  (every (id, draft) in listed {
+    identical(drafts.row(id), some(draft)) and today <= draft.notice.last_day
+  })
+    and (every id: Text {
+      if drafts.row(id) is some(draft) and today <= draft.notice.last_day {
+        any row in listed { row.0 == id }
+      }
+    })
+    and every j in 0..listed.size {
+      every i in 0..j {
+        (listed[i].1.notice.first_day, listed[i].0) < (listed[j].1.notice.first_day, listed[j].0)
+      }
+    }
+}
+
 fn live(drafts: Drafts, today: Date) -> List<(Text, Draft)> {
-  not_ended = drafts.all_by(it => it.last_day).from(today).to_list()
+  claim are_live(result, drafts, today)
+
+  // A proof can't tell that an index gives each row once, but a map's keys are all different.
+  by_id = drafts.all_by(it => it.last_day).from(today.day_number()).to_map()
+  not_ended = by_id.map((id, draft) => (id, draft))
+  prove every row in not_ended {
+    today <= row.1.notice.last_day and identical(drafts.row(row.0), some(row.1))
+  }
+
+  prove every id: Text {
+    if drafts.row(id) is some(draft) and today <= draft.notice.last_day {
+      any row in not_ended { row.0 == id }
+    }
+  }
+
+  prove not_ended.all_distinct(row => row.0)
   not_ended.sorted_by(((id, draft)) => (draft.notice.first_day, id[..]))
 }
 
@@ -106,7 +137,29 @@ fn deck_of(draft: Draft) -> Deck {
   })
 }
 
+spec fn is_missed(screens: [Screen], notice: Notice, floor: Floor) -> Bool {
+  notice.affects(floor) and every screen in screens { not screen.serves(floor) }
+}
+
 fn unreached_by(screens: [Screen], id: Str, notice: Notice) -> Unreached? {
+  claim if screens.is_empty() { result == some(Unreached { notice: id, floors: none }) }
+  claim if result is some(found) { found.notice == id }
+
+  // Rule 5: it names just the notice's floors that no screen serves.
+  claim if not screens.is_empty() {
+    (result is none)
+        == (notice.floors is none or every floor: Floor { not is_missed(screens, notice, floor) })
+      and if result is some(found) {
+        found.floors is some(named)
+          and every floor: Floor { named.has(floor) == is_missed(screens, notice, floor) }
+      }
+  }
+
+  // No notice is left with nowhere to play, and nothing said.
+  claim if result is none {
+    any screen in screens { screen.is_for(notice) }
+  }
+
   if screens.is_empty() { return Unreached { notice: id, floors: none } }
 
   missed =
@@ -122,6 +175,11 @@ fn verdict_on(screens: [ScreenReport], unreached: [Unreached]) -> Verdict {
         stretch.load.value.dropped.is_empty() and stretch.load.value.clashing.is_empty()
       }
     })
+
+  // Consent to drops never covers an urgent notice, and routine ones never block an approval.
+  claim (result is :urgent_clash) == any screen in screens {
+    any stretch in screen.stretches { not stretch.load.value.clashing.is_empty() }
+  }
 
   has_clash = screens.any(
     screen => screen.stretches.any(stretch => not stretch.load.value.clashing.is_empty())

@@ -12,13 +12,25 @@ pub data Screen is Json {
   max_loop_seconds: PaceSeconds = 300,
 } where urgent_gap_seconds <= max_loop_seconds, "urgent_gap_seconds can't be over max_loop_seconds"
 
+pub spec fn Screen.serves(self, floor: Floor) -> Bool {
+  if @floors is some(listed) { listed.has(floor) } else { true }
+}
+
+// Rule 4: someone on a floor that the notice affects passes this screen.
+pub spec fn Screen.is_for(self, notice: Notice) -> Bool {
+  any floor: Floor { notice.affects(floor) and @serves(floor) }
+}
+
 pub fn Screen.is_passed_from(self, floor: Floor) -> Bool {
+  claim result == @serves(floor)
+
   passing = @floors else return true
   passing.has(floor)
 }
 
-// Returns whether someone on a floor that the notice affects passes this screen.
 pub fn Screen.carries(self, notice: Notice) -> Bool {
+  claim result == @is_for(notice)
+
   match (@floors, notice.floors) {
     (some(passing), some(affected)) => passing.has_any(affected)
     _ => true

@@ -1,5 +1,4 @@
 // The stored data, and the rules that every change to it follows.
-import time
 import server/saved_state { Tx }
 import server/store
 import ./notices { Notice }
@@ -12,10 +11,13 @@ pub const manager_role = 1
 // Loops refer to a notice's text by its edition, so new wording always gets a new one.
 pub data Draft { notice: Notice, edition: Int, slides: List<Slide> }
 
-pub data DraftIndexes { last_day: store.Index<time.Date> }
+// The key is the day's number, since a proof can't follow an index of dates.
+pub data DraftIndexes { last_day: store.Index<Int> }
 
 pub DraftIndexes is store.Indexes<Text, Draft> {
-  fn add_keys(edit self, _id: Text, draft: Draft) { @last_day.add(draft.notice.last_day) }
+  fn add_keys(edit self, _id: Text, draft: Draft) {
+    @last_day.add(draft.notice.last_day.day_number())
+  }
 }
 
 pub type Drafts = store.Table<Text, Draft, store.InMemory, DraftIndexes>

@@ -1,5 +1,6 @@
 // These break each rule in `State.rules` on purpose. The routes never do, so nothing else would
 // notice if one were weakened.
+import time
 import ./notices { Day }
 
 const staff_role = 0
