@@ -79,6 +79,11 @@ pub spec fn Fit.is_true_to(self, screen: Screen, urgent: [Deck], routine: [Deck]
     // Rule 5: no notice goes missing without being named.
     and (every deck in routine { @kept.has(deck) or @dropped.has(deck) })
     and @kept.size + @dropped.size == routine.size
+    and (if routine.all_distinct(deck => deck) {
+      @kept == routine.filter(deck => @kept.has(deck))
+    } else {
+      true
+    })
     and @cycle.seconds <= screen.max_loop_seconds
 }
 
@@ -89,7 +94,12 @@ fn pack(screen: Screen, urgent: [Deck], routine: [Deck], opening: Int, keeps_who
   room = screen.urgent_gap_seconds - opening
   var rounds = List<List<Cue>>(), last_round = List<Cue>(), total = opening
   var kept = List<Deck>(), dropped = List<Deck>()
-  for deck in routine {
+  for at, deck in routine {
+    invariant every each in kept { routine[..at].has(each) }
+    invariant if routine.all_distinct(each => each) {
+      kept == routine[..at].filter(each => kept.has(each))
+    }
+
     invariant joined(rounds) + last_round == joined(kept)
     invariant total == (rounds.size + 1) * opening + length(joined(kept))
     invariant total <= screen.max_loop_seconds
@@ -107,6 +117,7 @@ fn pack(screen: Screen, urgent: [Deck], routine: [Deck], opening: Int, keeps_who
       continue
     }
 
+    proof keeps_order(routine[..at], kept, deck)
     rounds.append(filled)
     last_round = unfilled
     total = new_total
@@ -138,6 +149,12 @@ fn spread(begun: [Cue], deck: [Cue], room: Int, keeps_whole: Bool) -> (List<List
   }
 
   (filled, open)
+}
+
+proof fn keeps_order(done: [Deck], kept: [Deck], deck: Deck) {
+  claim if not done.has(deck) {
+    done.filter(each => (kept + [deck]).has(each)) == done.filter(each => kept.has(each))
+  }
 }
 
 pub proof fn played_length(urgent: [Deck], rounds: [List<Cue>]) {

@@ -1,10 +1,10 @@
 // Plans one screen's loops for all the days to come, and reports those that are overloaded.
 import format
 import json { Json }
-import time { Date }
+import time { Date, epoch_day }
 import zone { Zone }
 import ./gaps { keeps_places }
-import ./loops { Deck, Fit, joined }
+import ./loops { Deck, Fit, Loop, joined, length }
 import ./notices { Notice, Urgency }
 import ./programs { Program }
 import ./screens { Screen }
@@ -65,14 +65,29 @@ pub fn first_open_day(now: Int, local: Zone) -> Date {
   local.to_local(Moment.from_seconds(programs.earliest_change(now))).date
 }
 
+spec fn has_turns(days: [Date], entry: Entry, today: Date) -> Bool {
+  (entry.notice.first_day <= today or days.has(entry.notice.first_day))
+    and (entry.notice.last_day < today
+      or any day in days { epoch_day(day) == epoch_day(entry.notice.last_day) + 1 })
+}
+
 // Returns `today`, and each later day on which a notice has just started or ended, in order.
 fn turning_days(entries: [Entry], today: Date) -> List<Date> {
+  claim result.size > 0 and result[0] == today
+  claim every j in 0..result.size {
+    every i in 0..j { result[i] < result[j] }
+  }
+
+  claim every entry in entries { has_turns(result, entry, today) }
+
   var days: List<Date> = [today]
-  for entry in entries {
+  for at, entry in entries {
+    invariant days.has(today) and every day in days { today <= day }
+    invariant every done in entries[..at] { has_turns(days, done, today) }
+
     day_after = entry.notice.last_day.plus_days(1) else panic("notices end before the year 3000")
-    for day in [entry.notice.first_day, day_after] {
-      if day > today { days.push(day) }
-    }
+    if entry.notice.first_day > today { days.push(entry.notice.first_day) }
+    if day_after > today { days.push(day_after) }
   }
 
   days.sort()
@@ -80,7 +95,42 @@ fn turning_days(entries: [Entry], today: Date) -> List<Date> {
   days
 }
 
-spec fn Entry.is_due(self, day: Date) -> Bool { @notice.first_day <= day <= @notice.last_day }
+pub spec fn Entry.is_due(self, day: Date) -> Bool { @notice.first_day <= day <= @notice.last_day }
+
+pub spec fn due(entries: [Entry], day: Date, urgency: Urgency) -> [Entry] {
+  entries.filter(entry => entry.notice.urgency == urgency and entry.is_due(day))
+}
+
+// No two entries could be taken for each other, in a report or in a loop.
+pub spec fn are_distinct(entries: [Entry]) -> Bool {
+  every j in 0..entries.size {
+    every i in 0..j {
+      entries[i].id != entries[j].id and entries[i].deck != entries[j].deck
+    }
+  }
+}
+
+// Rule 5: the load counts these notices, and only ever drops routine ones.
+pub spec fn Load.describes(self, urgent: [Entry], routine: [Entry]) -> Bool {
+  @notice_count == urgent.size + routine.size
+    and @urgent_seconds == urgent.sum(entry => length(entry.deck))
+    and @routine_seconds == routine.sum(entry => length(entry.deck))
+    and (every id in @dropped {
+      any entry in routine { entry.id == id }
+    })
+    and (@clashing.is_empty() or @clashing == urgent.map(entry => entry.id))
+}
+
+// Rules 2, 4 and 5: the loop has the urgent notices, and each routine one that isn't reported as
+// dropped, whole and in order. It has nothing else.
+pub spec fn holds_just(cycle: Loop, urgent: [Entry], routine: [Entry], dropped: [Text]) -> Bool {
+  shown = routine.filter(entry => not dropped.has(entry.id))
+  (every entry in urgent { cycle.urgent.has(entry.deck) })
+    and (every deck in cycle.urgent {
+      any entry in urgent { entry.deck == deck }
+    })
+    and joined(cycle.rounds) == joined(shown.map(entry => entry.deck))
+}
 
 // Returns the loop that's to follow `program` on this day, or none if the urgent notices clash.
 fn plan_day(screen: Screen, entries: [Entry], day: Date, program: Program) -> (Fit?, Load) {
@@ -109,29 +159,60 @@ fn plan_day(screen: Screen, entries: [Entry], day: Date, program: Program) -> (F
     }
   }
 
+  claim result.1.describes(due(entries, day, :urgent), due(entries, day, :routine))
+  claim (result.0 is none) == not result.1.clashing.is_empty()
+  claim if result.0 is some(found) and are_distinct(entries) {
+    holds_just(
+      found.cycle,
+      due(entries, day, :urgent),
+      due(entries, day, :routine),
+      result.1.dropped,
+    )
+  }
+
   urgent = due_on(day, :urgent, entries)
   routine = due_on(day, :routine, entries)
   var load = Load {
     notice_count: urgent.size + routine.size,
-    urgent_seconds: urgent.sum(due => loops.seconds_of(due.deck)),
-    routine_seconds: routine.sum(due => loops.seconds_of(due.deck)),
+    urgent_seconds: urgent.sum(entry => loops.seconds_of(entry.deck)),
+    routine_seconds: routine.sum(entry => loops.seconds_of(entry.deck)),
   }
 
-  ordered = program.order_next(urgent.map(due => due.deck))
-  found = loops.fit(screen, ordered, routine.map(due => due.deck)) else {
-    load.clashing = urgent.map(due => due.id)
+  ordered = program.order_next(urgent.map(entry => entry.deck))
+  found = loops.fit(screen, ordered, routine.map(entry => entry.deck)) else {
+    load.clashing = urgent.map(entry => entry.id)
     return (none, load)
   }
 
   load.loop_seconds = found.cycle.seconds
-  load.dropped = routine.filter(due => not found.kept.has(due.deck)).map(due => due.id)
+  load.dropped = routine.filter(entry => not found.kept.has(entry.deck)).map(entry => entry.id)
+  prove if are_distinct(entries) { are_distinct(routine) }
+  proof names_the_rest(routine, found.kept, load.dropped)
   (found, load)
 }
 
 fn due_on(day: Date, urgency: Urgency, entries: [Entry]) -> List<Entry> {
+  claim identical(result, due(entries, day, urgency))
+
   entries.filter(
     entry => entry.notice.urgency == urgency
       and entry.notice.first_day <= day
       and day <= entry.notice.last_day
+  )
+}
+
+proof fn names_the_rest(routine: [Entry], kept: [Deck], dropped: [Text]) {
+  require dropped == routine.filter(entry => not kept.has(entry.deck)).map(entry => entry.id)
+  claim if are_distinct(routine) {
+    routine.map(entry => entry.deck).all_distinct(deck => deck)
+      and routine.filter(entry => not dropped.has(entry.id)).map(entry => entry.deck)
+        == routine.map(entry => entry.deck).filter(deck => kept.has(deck))
+  }
+
+  if not are_distinct(routine) { return }
+  prove every entry in routine { dropped.has(entry.id) == not kept.has(entry.deck) }
+  prove identical(
+    routine.filter(entry => not dropped.has(entry.id)),
+    routine.filter(entry => kept.has(entry.deck)),
   )
 }
