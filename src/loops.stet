@@ -33,6 +33,7 @@ pub type Loop {
 }
   claim @seconds == @rounds.size * length(joined(@urgent)) + length(joined(@rounds))
   claim @rounds.size >= 1
+  claim @seconds <= 600
   // allow(slow-guard): only `fit` makes a Loop, and it lasts ten minutes at most
   claim every round in @rounds { length(joined(@urgent)) + length(round) <= @gap }
 

@@ -35,23 +35,61 @@ pub Program is Equal, store.Row
 
 pub fn Program.new() -> Program { Program { periods: [] } }
 
+// The latest period to have started by this time.
+pub spec fn Program.playing(self, at: Int) -> Period? {
+  @periods.last_where(period => period.starts <= at)
+}
+
+proof fn starts_in_order(program: Program) {
+  claim every j in 0..program.periods.size {
+    every i in 0..j { program.periods[i].starts < program.periods[j].starts }
+  }
+}
+
 fn Program.count_started(self, at: Int) -> Size {
   claim result <= @periods.size
   claim every i in 0..result { @periods[i].starts <= at }
   claim result == @periods.size or at < @periods[result].starts
+  claim every i in result..@periods.size { at < @periods[i].starts }
 
+  proof starts_in_order(self)
   @periods.find_where(period => at < period.starts) else @periods.size
 }
 
 // Returns none before the first period.
-pub fn Program.period_at(self, at: Int) -> read Period? { @periods[..@count_started(at)].last() }
+pub fn Program.period_at(self, at: Int) -> read Period? {
+  claim result == @playing(at)
 
-pub fn Program.next_change(self, after: Int) -> Int? { @periods.get(@count_started(after))?.starts }
+  @periods[..@count_started(at)].last()
+}
+
+// Every change is announced: the loop stays the same until then, and another starts just then.
+pub fn Program.next_change(self, after: Int) -> Int? {
+  claim every at: Int {
+    if after <= at and (result is none or result is some(change) and at < change) {
+      @playing(at) == @playing(after)
+    }
+  }
+
+  claim if result is some(change) {
+    after < change and @playing(change) is some(next) and next.starts == change
+  }
+
+  @periods.get(@count_started(after))?.starts
+}
+
+// Rules 1 to 3 across an approval: what was to play in the warning time still does. That includes
+// when its loop began, so whatever follows starts at that loop's end.
+pub spec fn Program.carries_on(self, before: Program, now: Int) -> Bool {
+  every at in now..=now + 15 { @playing(at) == before.playing(at) }
+}
 
 // Returns the part that a screen may be counting on, from the loop that's playing to the end of the
 // warning time. A new schedule carries on from there.
 pub fn Program.settled(self, now: Int) -> Program {
   claim every at in now..=now + warning_seconds { result.period_at(at) == @period_at(at) }
+  claim result.carries_on(self, now)
+  claim every period in result.periods { @periods.has(period) and period.starts <= now + 15 }
 
   first = max(@count_started(now) - 1, 0)
   Program { periods: copy @periods[first..@count_started(now + warning_seconds)] }
@@ -75,6 +113,14 @@ pub fn Program.change_to(edit self, take cycle: Loop, wanted: Int) -> Int {
   claim @periods == old @periods
     or @periods == old @periods + [Period { starts: result, cycle: old cycle }]
   claim result >= wanted
+  claim every at: Int {
+    if at < wanted { @playing(at) == (old self).playing(at) }
+  }
+
+  claim every at: Int {
+    if at >= result { @playing(at) is some(period) and period.cycle == old cycle }
+  }
+
   claim if (old @periods).last() is some(last) {
     result <= max(wanted, last.starts + 1) + last.cycle.seconds
   } else {
