@@ -105,27 +105,32 @@ pub fn Program.order_next(self, urgent: [Deck]) -> List<Deck> {
   gaps.order_after(last.cycle.urgent, urgent)
 }
 
+// The program plays as it did until `wanted`, and it plays `next` from at most one loop later.
+pub spec fn Program.is_changed_from(self, before: Program, next: Period, wanted: Int) -> Bool {
+  latest = if before.periods.last() is some(last) {
+    max(wanted, last.starts + 1) + last.cycle.seconds
+  } else {
+    wanted
+  }
+
+  wanted <= next.starts <= latest
+    and (@periods == before.periods or @periods == before.periods + [next])
+    and @periods.last() is some(last)
+    and last.cycle == next.cycle
+    and last.starts <= next.starts
+    and (every at: Int {
+      if at < wanted { @playing(at) == before.playing(at) }
+    })
+    and every at: Int {
+      if at >= next.starts { @playing(at) == some(last) }
+    }
+}
+
 // Has the screen play `cycle` from `wanted` on, or as soon after as its last loop comes to an end.
 // Returns when that is.
 pub fn Program.change_to(edit self, take cycle: Loop, wanted: Int) -> Int {
   proved require keeps_places(@last_urgent(), cycle.urgent)
-  claim @periods.last() is some(last) and last.cycle == old cycle and last.starts <= result
-  claim @periods == old @periods
-    or @periods == old @periods + [Period { starts: result, cycle: old cycle }]
-  claim result >= wanted
-  claim every at: Int {
-    if at < wanted { @playing(at) == (old self).playing(at) }
-  }
-
-  claim every at: Int {
-    if at >= result { @playing(at) is some(period) and period.cycle == old cycle }
-  }
-
-  claim if (old @periods).last() is some(last) {
-    result <= max(wanted, last.starts + 1) + last.cycle.seconds
-  } else {
-    result == wanted
-  }
+  claim @is_changed_from(old self, Period { starts: result, cycle: old cycle }, wanted)
 
   last = @periods.last() else {
     @periods.push(Period { starts: wanted, cycle })

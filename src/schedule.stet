@@ -1,12 +1,15 @@
 // Plans one screen's loops for all the days to come, and reports those that are overloaded.
+part proofs/schedule
+
 import format
 import json { Json }
 import time { Date, epoch_day }
 import zone { Zone }
+import ./briefs { Brief, brief_for, load_on }
 import ./gaps { keeps_places }
 import ./loops { Deck, Fit, Loop, joined, length }
 import ./notices { Notice, Urgency }
-import ./programs { Program }
+import ./programs { Period, Program }
 import ./screens { Screen }
 
 // The notice is shared, since each day's plan makes its own list of entries.
@@ -34,28 +37,61 @@ pub data Plan {
 // Carries `current` on with these notices. If routine ones compete, those listed first get the
 // room.
 pub fn plan(screen: Screen, entries: [Entry], current: Program, now: Int, local: Zone) -> Plan {
+  spec brief = brief_for(screen, entries, first_open_day(now, local), now, local)
+  claim if are_distinct(entries) { brief.is_met_by(result, current) }
+
   carried = entries.filter(entry => screen.carries(entry.notice))
+  prove if are_distinct(entries) { are_distinct(carried) }
   earliest = programs.earliest_change(now)
   days = turning_days(carried, first_open_day(now, local))
+  prove are_turning_days(days, brief)
 
   var program = current.settled(now), takes_effect = earliest
   var stretches = List<Stretch>(), has_clash = false
   for at, day in days {
-    (fitted, load) = plan_day(screen, carried, day, program)
-    if fitted is some(found) {
-      starts = program.change_to(found.cycle, max(earliest, local.start_of_day(day).seconds()))
-      if at == 0 { takes_effect = starts }
-    } else {
-      has_clash = true
+    invariant is_reported_so_far(brief, stretches, days, at)
+    invariant has_clash == briefs.has_clash(stretches)
+    invariant if are_distinct(carried) and not has_clash {
+      Progress { program, takes_effect, stretches }.is_on_track(brief, current, days, at)
     }
+
+    spec before = Progress { program, takes_effect, stretches }
+    (fitted, load) = plan_day(screen, carried, day, program)
+    spec reported = load
+    prove brief.is_load_for(load, day)
 
     // A notice's end is a turning day, so the last of them has no notices.
     if load.notice_count > 0 {
       last_day = days[at + 1].plus_days(-1) else panic("it's later than another day")
       stretches.push(Stretch { first_day: day, last_day, load: format.Flat(load) })
     }
+
+    proof report_step(brief, before.stretches, stretches, days, at, reported)
+    if fitted is some(found) {
+      spec cycle = found.cycle
+      starts = program.change_to(found.cycle, max(earliest, local.start_of_day(day).seconds()))
+      if at == 0 { takes_effect = starts }
+      spec after = Progress { program, takes_effect, stretches }
+      prove if are_distinct(carried) and not has_clash {
+        after.is_on_track(brief, current, days, at + 1)
+      } by {
+        program_step(
+          brief,
+          current,
+          days,
+          at,
+          before,
+          after,
+          Period { starts, cycle },
+          reported.dropped,
+        )
+      }
+    } else {
+      has_clash = true
+    }
   }
 
+  proof ends_as_briefed(brief, current, days, Progress { program, takes_effect, stretches })
   Plan { program: if has_clash { none } else { program }, takes_effect, stretches }
 }
 
@@ -137,6 +173,7 @@ fn plan_day(screen: Screen, entries: [Entry], day: Date, program: Program) -> (F
   claim if result.0 is some(found) {
     keeps_places(program.last_urgent(), found.cycle.urgent)
       and found.cycle.gap == screen.urgent_gap_seconds
+      and found.cycle.seconds <= screen.max_loop_seconds
       and joined(found.cycle.rounds) == joined(found.kept)
   }
 
@@ -198,21 +235,5 @@ fn due_on(day: Date, urgency: Urgency, entries: [Entry]) -> List<Entry> {
     entry => entry.notice.urgency == urgency
       and entry.notice.first_day <= day
       and day <= entry.notice.last_day
-  )
-}
-
-proof fn names_the_rest(routine: [Entry], kept: [Deck], dropped: [Text]) {
-  require dropped == routine.filter(entry => not kept.has(entry.deck)).map(entry => entry.id)
-  claim if are_distinct(routine) {
-    routine.map(entry => entry.deck).all_distinct(deck => deck)
-      and routine.filter(entry => not dropped.has(entry.id)).map(entry => entry.deck)
-        == routine.map(entry => entry.deck).filter(deck => kept.has(deck))
-  }
-
-  if not are_distinct(routine) { return }
-  prove every entry in routine { dropped.has(entry.id) == not kept.has(entry.deck) }
-  prove identical(
-    routine.filter(entry => not dropped.has(entry.id)),
-    routine.filter(entry => kept.has(entry.deck)),
   )
 }

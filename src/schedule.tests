@@ -128,3 +128,30 @@ test "each day, a screen plays every notice that's due there and isn't reported,
 
   expect (planned.program is none) == has_clash
 }
+
+// The proof that each day has its own loop supposes this (`Brief.has_ordinary_days`).
+test "in every time zone, today lasts past the warning, and no day to come is skipped" {
+  set_time_limit(120s)
+  for name in tzdata.names() {
+    local = tzdata.load(name) else panic("it's listed")
+    var moment = march(1).start_of_day()
+    loop {
+      expect_ordinary_days(local, moment)
+      moment = local.next_change(moment) else break
+      if time.date(moment).year > 2037 { break }
+    }
+  }
+}
+
+// Tries both sides of this moment, and of the midnights around it.
+fn expect_ordinary_days(local: Zone, around: Moment) {
+  days = [-2, -1, 0, 1, 2].map(n => local.to_local(around).date.plus_days(n) else panic("no day"))
+  midnights = days.map(day => local.start_of_day(day).seconds())
+  for at in 1..midnights.size { expect midnights[at] - midnights[at - 1] >= 3_600 }
+  for edge in midnights[1..4] + [around.seconds()] {
+    for earliest in [edge - 1, edge] {
+      today = days.find(first_open_day(earliest - 16, local)) else panic("it's another day")
+      expect midnights[today] <= earliest < midnights[today + 1]
+    }
+  }
+}

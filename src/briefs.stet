@@ -1,0 +1,144 @@
+// What one screen's plan has to achieve, on every day to come. Only claims use this.
+import time { Date }
+import zone { Zone }
+import ./loops { Loop }
+import ./programs { Program }
+import ./schedule { Entry, Load, Plan, Stretch, due, holds_just }
+import ./screens { Screen }
+
+// `entries` has just the notices for this screen's floors.
+pub spec data Brief { screen: Screen, entries: List<Entry>, today: Date, now: Int, local: Zone }
+
+pub spec fn brief_for(
+  screen: Screen,
+  entries: [Entry],
+  today: Date,
+  now: Int,
+  local: Zone,
+) -> Brief {
+  Brief { screen, entries: entries.filter(entry => screen.is_for(entry.notice)), today, now, local }
+}
+
+pub spec fn Brief.is_met_by(self, plan: Plan, current: Program) -> Bool {
+  opaque
+  @is_reported_by(plan.stretches)
+    and (plan.program is none) == has_clash(plan.stretches)
+    and if plan.program is some(program) {
+      program.carries_on(current, @now)
+        and @is_all_there_is(program, current, plan.stretches)
+        and (not @has_ordinary_days() or @is_on_time(program, plan.takes_effect, plan.stretches))
+    } else {
+      true
+    }
+}
+
+// What the report says of a day. One that it leaves out has no notices.
+pub spec fn load_on(stretches: [Stretch], day: Date) -> Load {
+  opaque
+  found = stretches.first_where(stretch => stretch.first_day <= day <= stretch.last_day)
+  found?.load.value else Load { notice_count: 0, urgent_seconds: 0, routine_seconds: 0 }
+}
+
+pub spec fn has_clash(stretches: [Stretch]) -> Bool {
+  any stretch in stretches { not stretch.load.value.clashing.is_empty() }
+}
+
+// Rule 5: the report is true of each day, and its stretches don't overlap.
+pub spec fn Brief.is_reported_by(self, stretches: [Stretch]) -> Bool {
+  @are_in_order(stretches) and every day: Date {
+    if @today <= day { @is_load_for(load_on(stretches, day), day) }
+  }
+}
+
+pub spec fn Brief.are_in_order(self, stretches: [Stretch]) -> Bool {
+  (every stretch in stretches { @today <= stretch.first_day <= stretch.last_day })
+    and every j in 0..stretches.size {
+      every i in 0..j { stretches[i].last_day < stretches[j].first_day }
+    }
+}
+
+pub spec fn Brief.is_load_for(self, load: Load, day: Date) -> Bool {
+  opaque
+  load.describes(due(@entries, day, :urgent), due(@entries, day, :routine))
+}
+
+pub spec fn Brief.is_loop_for(self, cycle: Loop, day: Date, dropped: [Text]) -> Bool {
+  opaque
+  cycle.gap == @screen.urgent_gap_seconds
+    and cycle.seconds <= @screen.max_loop_seconds
+    and holds_just(cycle, due(@entries, day, :urgent), due(@entries, day, :routine), dropped)
+}
+
+// Rules 4 and 6: past the warning time, every loop is that of some day which has begun.
+pub spec fn Brief.is_all_there_is(
+  self,
+  program: Program,
+  current: Program,
+  stretches: [Stretch],
+) -> Bool {
+  opaque
+  every period in program.periods {
+    (current.periods.has(period) and period.starts <= @now + 15) or any day: Date {
+      @today <= day
+        and @midnight(day) <= period.starts
+        and @is_loop_for(period.cycle, day, load_on(stretches, day).dropped)
+    }
+  }
+}
+
+// Rule 4: the plan takes effect within ten minutes of the warning, and each day has its own loop.
+pub spec fn Brief.is_on_time(
+  self,
+  program: Program,
+  takes_effect: Int,
+  stretches: [Stretch],
+) -> Bool {
+  @now + 16 <= takes_effect <= @now + 16 + 600 and every day: Date {
+    if @today <= day {
+      @plays_through(program, day, takes_effect, load_on(stretches, day).dropped)
+    }
+  }
+}
+
+// The day's loop is playing from one loop after its midnight, until the next midnight.
+pub spec fn Brief.plays_through(
+  self,
+  program: Program,
+  day: Date,
+  takes_effect: Int,
+  dropped: [Text],
+) -> Bool {
+  opaque
+  every at: Int {
+    if @due_by(day, takes_effect) <= at and @is_before_end_of(day, at) {
+      program.playing(at) is some(period) and @is_loop_for(period.cycle, day, dropped)
+    }
+  }
+}
+
+pub spec fn Brief.due_by(self, day: Date, takes_effect: Int) -> Int {
+  if day == @today { return takes_effect }
+  max(takes_effect + 1, @midnight(day)) + @screen.max_loop_seconds
+}
+
+pub spec fn Brief.is_before_end_of(self, day: Date, at: Int) -> Bool {
+  every later: Date {
+    if day < later { at < @midnight(later) }
+  }
+}
+
+pub spec fn Brief.midnight(self, day: Date) -> Int {
+  opaque
+  @local.start_of_day(day).seconds()
+}
+
+// A time zone's rules could skip a day, or go back to one. This says that today lasts until the
+// warning is over, and that each day to come is at least an hour long.
+pub spec fn Brief.has_ordinary_days(self) -> Bool {
+  opaque
+  @midnight(@today) <= @now + 16 and @is_before_end_of(@today, @now + 16) and every day: Date {
+    every later: Date {
+      if @today <= day < later { @midnight(day) + 3_600 <= @midnight(later) }
+    }
+  }
+}

@@ -1,0 +1,273 @@
+// Why `plan` meets its brief. It works through the turning days in order. Each one stands for all
+// the days up to the next, since the same notices are due on those.
+part of schedule
+
+spec fn are_turning_days(days: [Date], brief: Brief) -> Bool {
+  days.size > 0
+    and days[0] == brief.today
+    and (every j in 0..days.size {
+      every i in 0..j { days[i] < days[j] }
+    })
+    and every entry in brief.entries { has_turns(days, entry, brief.today) }
+}
+
+// Whether the first `done` turning days account for this day.
+spec fn is_covered(day: Date, days: [Date], done: Int) -> Bool {
+  0 < done <= days.size and days[0] <= day and (done == days.size or day < days[done])
+}
+
+spec fn stands_for(days: [Date], at: Int, day: Date) -> Bool {
+  0 <= at < days.size and days[at] <= day and is_covered(day, days, at + 1)
+}
+
+proof fn same_notices_are_due(brief: Brief, days: [Date], at: Int, day: Date) {
+  require are_turning_days(days, brief), stands_for(days, at, day)
+  claim identical(due(brief.entries, day, :urgent), due(brief.entries, days[at], :urgent))
+  claim identical(due(brief.entries, day, :routine), due(brief.entries, days[at], :routine))
+
+  prove every each in days { each <= days[at] or day < each }
+  prove every entry in brief.entries { entry.is_due(day) == entry.is_due(days[at]) }
+}
+
+spec fn is_reported_so_far(brief: Brief, stretches: [Stretch], days: [Date], done: Int) -> Bool {
+  opaque
+  brief.are_in_order(stretches)
+    and (every stretch in stretches { is_covered(stretch.last_day, days, done) })
+    and every day: Date {
+      if is_covered(day, days, done) { brief.is_load_for(load_on(stretches, day), day) }
+    }
+}
+
+// `after` is `before`, and then a stretch for this turning day if it has any notices.
+spec fn adds_stretch(
+  before: [Stretch],
+  after: [Stretch],
+  days: [Date],
+  at: Int,
+  load: Load,
+) -> Bool {
+  if load.notice_count == 0 { return after == before }
+  after.last() is some(added)
+    and after == before + [added]
+    and 0 <= at < days.size - 1
+    and added.first_day == days[at]
+    and epoch_day(added.last_day) + 1 == epoch_day(days[at + 1])
+    and added.load.value == load
+}
+
+proof fn report_step(
+  brief: Brief,
+  before: [Stretch],
+  after: [Stretch],
+  days: [Date],
+  at: Int,
+  load: Load,
+) {
+  require are_turning_days(days, brief), 0 <= at < days.size, brief.is_load_for(load, days[at])
+  require is_reported_so_far(brief, before, days, at), adds_stretch(before, after, days, at, load)
+  claim is_reported_so_far(brief, after, days, at + 1)
+  claim keeps_drops(before, after, days, at, load.dropped)
+
+  prove every day: Date {
+    if is_covered(day, days, at) { load_on(after, day) == load_on(before, day) }
+  }
+
+  prove every day: Date {
+    if stands_for(days, at, day) {
+      brief.is_load_for(load_on(after, day), day) and load_on(after, day).dropped == load.dropped
+    }
+  } by {
+    same_notices_are_due(brief, days, at, day)
+    prove every stretch in before { stretch.last_day < day }
+    if load.notice_count == 0 {
+      prove load_on(after, day).notice_count == 0
+      prove due(brief.entries, day, :urgent).is_empty()
+        and due(brief.entries, day, :routine).is_empty()
+      prove load.dropped.is_empty()
+    } else {
+      added = after[before.size]
+      time.epoch_day_is_monotonic(day, days[at + 1])
+      time.epoch_day_is_monotonic(added.last_day, day)
+      prove added.first_day <= day and day <= added.last_day
+      load_on_last(before, added, day)
+      prove load_on(after, day) == load
+      prove load.describes(
+        due(brief.entries, days[at], :urgent),
+        due(brief.entries, days[at], :routine),
+      )
+      prove load.describes(due(brief.entries, day, :urgent), due(brief.entries, day, :routine))
+    }
+  }
+}
+
+proof fn load_on_last(before: [Stretch], added: Stretch, day: Date) {
+  require every stretch in before { stretch.last_day < day }
+  require added.first_day <= day <= added.last_day
+  claim load_on(before + [added], day) == added.load.value
+}
+
+spec fn keeps_drops(
+  before: [Stretch],
+  after: [Stretch],
+  days: [Date],
+  at: Int,
+  dropped: [Text],
+) -> Bool {
+  (every day: Date {
+    if is_covered(day, days, at) { load_on(after, day).dropped == load_on(before, day).dropped }
+  })
+    and every day: Date {
+      if stands_for(days, at, day) { load_on(after, day).dropped == dropped }
+    }
+}
+
+// The variables of `plan`'s loop.
+spec data Progress { program: Program, takes_effect: Int, stretches: List<Stretch> }
+
+spec fn Progress.is_on_track(
+  self,
+  brief: Brief,
+  current: Program,
+  days: [Date],
+  done: Int,
+) -> Bool {
+  @program.carries_on(current, brief.now)
+    and @has_known_loops(brief, current, days, done)
+    and (not brief.has_ordinary_days() or @is_on_time(brief, days, done))
+}
+
+// Every loop so far is settled, or else it's that of a turning day which is done.
+spec fn Progress.has_known_loops(
+  self,
+  brief: Brief,
+  current: Program,
+  days: [Date],
+  done: Int,
+) -> Bool {
+  opaque
+  every period in @program.periods {
+    (current.periods.has(period) and period.starts <= brief.now + 15) or any day in days {
+      is_covered(day, days, done)
+        and brief.midnight(day) <= period.starts
+        and brief.is_loop_for(period.cycle, day, load_on(@stretches, day).dropped)
+    }
+  }
+}
+
+spec fn Progress.is_on_time(self, brief: Brief, days: [Date], done: Int) -> Bool {
+  opaque
+  if done == 0 {
+    return every period in @program.periods { period.starts <= brief.now + 15 }
+  }
+
+  0 < done <= days.size
+    and brief.now + 16 <= @takes_effect <= brief.now + 616
+    and @program.periods.last() is some(last)
+    and last.starts <= brief.due_by(days[done - 1], @takes_effect)
+    and last.cycle.seconds <= brief.screen.max_loop_seconds
+    and every day: Date {
+      if is_covered(day, days, done) {
+        brief.plays_through(@program, day, @takes_effect, load_on(@stretches, day).dropped)
+      }
+    }
+}
+
+proof fn program_step(
+  brief: Brief,
+  current: Program,
+  days: [Date],
+  at: Int,
+  before: Progress,
+  after: Progress,
+  added: Period,
+  dropped: [Text],
+) {
+  require are_turning_days(days, brief), 0 <= at < days.size
+  require before.is_on_track(brief, current, days, at)
+  require keeps_drops(before.stretches, after.stretches, days, at, dropped)
+  require brief.is_loop_for(added.cycle, days[at], dropped)
+  require after.program.is_changed_from(
+    before.program,
+    added,
+    max(brief.now + 16, brief.midnight(days[at])),
+  )
+  require after.takes_effect == if at == 0 { added.starts } else { before.takes_effect }
+  claim after.is_on_track(brief, current, days, at + 1)
+
+  prove stands_for(days, at, days[at])
+  prove every day in days {
+    if is_covered(day, days, at) { is_covered(day, days, at + 1) }
+  }
+
+  prove after.has_known_loops(brief, current, days, at + 1)
+  prove after.program.carries_on(current, brief.now)
+
+  if not brief.has_ordinary_days() { return }
+
+  prove added.cycle.seconds <= brief.screen.max_loop_seconds
+  prove brief.now + 16 <= after.takes_effect <= brief.now + 616
+  prove added.starts <= brief.due_by(days[at], after.takes_effect) by { cases at == 0 }
+
+  // The days that were done end before this change, and the ones that it adds start after it.
+  prove every day: Date {
+    if is_covered(day, days, at) {
+      brief.plays_through(
+        after.program,
+        day,
+        after.takes_effect,
+        load_on(after.stretches, day).dropped,
+      )
+    }
+  } by {
+    prove brief.plays_through(
+      before.program,
+      day,
+      after.takes_effect,
+      load_on(after.stretches, day).dropped,
+    )
+    prove every second: Int {
+      if brief.is_before_end_of(day, second) { second < brief.midnight(days[at]) }
+    }
+  }
+
+  prove every day: Date {
+    if stands_for(days, at, day) {
+      brief.plays_through(
+        after.program,
+        day,
+        after.takes_effect,
+        load_on(after.stretches, day).dropped,
+      )
+    }
+  } by {
+    same_notices_are_due(brief, days, at, day)
+    prove brief.is_loop_for(added.cycle, day, dropped)
+    prove added.starts <= brief.due_by(day, after.takes_effect)
+  }
+}
+
+proof fn ends_as_briefed(brief: Brief, current: Program, days: [Date], last: Progress) {
+  require are_turning_days(days, brief), is_reported_so_far(brief, last.stretches, days, days.size)
+  claim brief.is_reported_by(last.stretches)
+  claim if last.is_on_track(brief, current, days, days.size) {
+    brief.is_all_there_is(last.program, current, last.stretches)
+      and (not brief.has_ordinary_days()
+        or brief.is_on_time(last.program, last.takes_effect, last.stretches))
+  }
+}
+
+proof fn names_the_rest(routine: [Entry], kept: [Deck], dropped: [Text]) {
+  require dropped == routine.filter(entry => not kept.has(entry.deck)).map(entry => entry.id)
+  claim if are_distinct(routine) {
+    routine.map(entry => entry.deck).all_distinct(deck => deck)
+      and routine.filter(entry => not dropped.has(entry.id)).map(entry => entry.deck)
+        == routine.map(entry => entry.deck).filter(deck => kept.has(deck))
+  }
+
+  if not are_distinct(routine) { return }
+  prove every entry in routine { dropped.has(entry.id) == not kept.has(entry.deck) }
+  prove identical(
+    routine.filter(entry => not dropped.has(entry.id)),
+    routine.filter(entry => kept.has(entry.deck)),
+  )
+}
