@@ -72,6 +72,13 @@ fn rewrite(caller: SignedIn<Text>, request: Request, id: Str, notice: Notice) ->
 }
 
 fn save(edit state: State, id: Str, notice: Notice, today: time.Date) -> DraftReply {
+  claim if succeeds and (old state).is_valid() { state.is_valid() }
+  claim if succeeds {
+    state.drafts.row(id) is some(draft)
+      and identical(draft.notice, notice)
+      and draft.slides == slides.split(notice.title, notice.body)
+  }
+
   error.check(notice.last_day >= today, "last_day has passed", code: "already_ended")
 
   deck = slides.split(notice.title, notice.body)

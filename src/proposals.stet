@@ -5,10 +5,11 @@ import json { Json }
 import sha256
 import time { Date }
 import zone { Zone }
+import ./briefs { brief_for }
 import ./loops { Cue, Deck }
 import ./notices { Floor, Notice }
 import ./programs { Program }
-import ./schedule { Entry, Plan, Stretch }
+import ./schedule { Entry, Plan, Stretch, are_distinct }
 import ./screens { Screen }
 import ./state { Draft, Drafts, State, Status }
 
@@ -35,10 +36,92 @@ pub fn Report.fingerprint(self) -> Text { codec.hex(sha256.sha256(json.encode(se
 
 pub data Proposal { report: Report, drafts: List<(Text, Draft)>, plans: List<(Text, Plan)> }
 
+// Rules 4 and 5: each screen has a plan for the live drafts, and the report is on those very plans.
+pub spec fn Proposal.is_made_from(self, state: State, today: Date, now: Int, local: Zone) -> Bool {
+  are_live(@drafts, state.drafts, today)
+    and @plans.map(row => row.0) == state.screens.entries().map(row => row.0)
+    and @report.screens.size == @plans.size
+    and every at, (id, plan) in @plans {
+      state.screens.row(id) is some(screen)
+        and identical(@report.screens[at], ScreenReport {
+          id,
+          screen: Flat(screen),
+          stretches: plan.stretches,
+        })
+        and brief_for(screen, entries_of(@drafts), today, now, local)
+          .is_met_by(plan, program_of(state, id))
+    }
+}
+
+// Rules 5 and 6: the report shows every live draft, and each approved notice that's to come down.
+pub spec fn Report.lists(self, drafts: [(Text, Draft)], state: State, today: Date) -> Bool {
+  @notices.size == drafts.size
+    and (every at, (id, draft) in drafts {
+      @notices[at].id == id and identical(@notices[at].notice.value, draft.notice)
+    })
+    and (every gone in @withdrawn { not drafts.any(row => row.0 == gone.id) })
+    and every id: Text {
+      if state.approved.row(id) is some(approved) and today <= approved.notice.last_day {
+        drafts.any(row => row.0 == id) or @withdrawn.any(gone => gone.id == id)
+      }
+    }
+}
+
+// Rule 5: a notice that the report doesn't name has a screen, and so has each floor that it lists.
+pub spec fn Report.names_unreached(self, drafts: [(Text, Draft)], screens: [Screen]) -> Bool {
+  every (id, draft) in drafts {
+    @unreached.any(each => each.notice == id) == not is_reached(screens, draft.notice)
+  }
+}
+
+spec fn is_reached(screens: [Screen], notice: Notice) -> Bool {
+  opaque
+  (any screen in screens { screen.is_for(notice) })
+    and (notice.floors is none or every floor: Floor { not is_missed(screens, notice, floor) })
+}
+
+pub spec fn program_of(state: State, id: Str) -> Program {
+  state.programs.row(id) else Program.new()
+}
+
+proof fn live_entries_differ(state: State, drafts: [(Text, Draft)], today: Date) {
+  require are_live(drafts, state.drafts, today)
+  claim if state.is_valid() { are_distinct(entries_of(drafts)) }
+
+  if not state.is_valid() { return }
+  prove every row in drafts {
+    cues_of(row.1).size > 0 and cues_of(row.1)[0].edition == row.1.edition
+  }
+
+  prove every j in 0..drafts.size {
+    every i in 0..j { drafts[i].0 != drafts[j].0 }
+  }
+
+  prove every j in 0..drafts.size {
+    every i in 0..j { drafts[i].1.edition != drafts[j].1.edition }
+  }
+}
+
 pub fn propose(state: State, now: Int, local: Zone) -> Proposal {
+  claim if state.is_valid() {
+    result.is_made_from(state, schedule.first_open_day(now, local), now, local)
+  }
+
+  claim result.report.lists(result.drafts, state, schedule.first_open_day(now, local))
+  claim result.report.names_unreached(result.drafts, state.screens.entries().map(row => row.1))
+  claim result.report.verdict == verdict_on(result.report.screens, result.report.unreached)
+  claim result.report.time_zone == local.name()
+
+  // Rule 6: the loops that are previewed for one screen are those that an approval would save.
+  claim every (id, plan) in result.plans {
+    state.screens.row(id) is some(screen)
+      and identical(propose_for(state, id, screen, now, local), (result.drafts, plan))
+  }
+
   today = schedule.first_open_day(now, local)
   drafts = live(state.drafts, today)
   entries = entries_for(drafts)
+  proof live_entries_differ(state, drafts, today)
   var plans = List<(Text, Plan)>(), screens = List<ScreenReport>()
   for (id, screen) in state.screens.all().to_list() {
     plan = schedule.plan(screen, entries, current_program(state, id), now, local)
@@ -119,12 +202,24 @@ fn described(state: State, id: Str, draft: Draft) -> ProposedNotice {
   ProposedNotice { id, status: state.status_of(id, draft), notice: Flat(draft.notice) }
 }
 
+pub spec fn entries_of(drafts: [(Text, Draft)]) -> [Entry] {
+  drafts.map(((id, draft)) => Entry { id, notice: Frozen.of(draft.notice), deck: cues_of(draft) })
+}
+
+pub spec fn cues_of(draft: Draft) -> [Cue] {
+  range_list(0, draft.slides.size)
+    .map(part => Cue { edition: draft.edition, part, seconds: draft.slides[part].seconds })
+}
+
 fn entries_for(drafts: [(Text, Draft)]) -> List<Entry> {
+  claim identical(result, entries_of(drafts))
+
   drafts.map(((id, draft)) => Entry { id, notice: Frozen.of(draft.notice), deck: deck_of(draft) })
 }
 
 fn deck_of(draft: Draft) -> Deck {
   // Rules 1 and 2: every slide is there, in order, with all of its time.
+  claim result == cues_of(draft)
   claim result.size == draft.slides.size
   claim every part, cue in result {
     cue.edition == draft.edition and cue.part == part and cue.seconds == draft.slides[part].seconds
@@ -156,9 +251,7 @@ fn unreached_by(screens: [Screen], id: Str, notice: Notice) -> Unreached? {
   }
 
   // No notice is left with nowhere to play, and nothing said.
-  claim if result is none {
-    any screen in screens { screen.is_for(notice) }
-  }
+  claim (result is none) == is_reached(screens, notice)
 
   if screens.is_empty() { return Unreached { notice: id, floors: none } }
 

@@ -22,11 +22,17 @@ pub spec fn Slide.can_be_read(self) -> Bool {
   @seconds >= 5 and columns <= (@seconds - 2) * 15
 }
 
+pub spec fn are_readable(slides: [Slide]) -> Bool {
+  slides.size > 0 and every slide in slides { slide.can_be_read() }
+}
+
 pub fn split(title: Title, body: Body) -> List<Slide> {
-  claim every slide in result { slide.can_be_read() }
+  claim are_readable(result)
 
   heading = unicode.words(title).join(" ")
-  paginate(body).map(lines => timed(heading, lines))
+  pages = paginate(body)
+  if pages.is_empty() { panic("a body has visible text") }
+  pages.map(lines => timed(heading, lines))
 }
 
 fn timed(title: Str, lines: [Text]) -> Slide {

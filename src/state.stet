@@ -1,10 +1,11 @@
 // The stored data, and the rules that every change to it follows.
 import server/saved_state { Tx }
 import server/store
+import ./loops { Cue, Loop, played }
 import ./notices { Notice }
 import ./programs { Program }
 import ./screens { Screen }
-import ./slides { Slide }
+import ./slides { Slide, are_readable }
 
 pub const manager_role = 1
 
@@ -38,6 +39,68 @@ pub type State {
 }
 
 pub State is store.Tables
+
+// What the proofs rely on in the saved rows. Nothing tests this as the server runs.
+pub spec fn State.is_valid(self) -> Bool {
+  @has_sound_drafts() and @has_sound_editions() and @has_text_for_programs()
+}
+
+// A draft's edition is its own, and stands for the same text if it has been approved.
+pub spec fn State.has_sound_drafts(self) -> Bool {
+  (every id: Text {
+    if @drafts.row(id) is some(draft) {
+      are_readable(draft.slides)
+        and draft.edition <= @last_edition
+        and (@editions.row(draft.edition) is none or @has_edition_of(id, draft))
+    }
+  })
+    and every id: Text {
+      every other: Text {
+        if id != other and @drafts.row(id) is some(draft) {
+          @drafts.row(other)?.edition != some(draft.edition)
+        }
+      }
+    }
+}
+
+pub spec fn State.has_sound_editions(self) -> Bool {
+  (every number: Int {
+    if @editions.row(number) is some(edition) {
+      are_readable(edition.slides) and number <= @last_edition
+    }
+  })
+    and every id: Text {
+      if @approved.row(id) is some(draft) { @has_edition_of(id, draft) }
+    }
+}
+
+pub spec fn State.has_edition_of(self, id: Str, draft: Draft) -> Bool {
+  @editions.row(draft.edition) is some(edition)
+    and edition.notice == id
+    and edition.slides == draft.slides
+}
+
+pub spec fn State.has_text_for_programs(self) -> Bool {
+  every id: Text {
+    if @programs.row(id) is some(program) {
+      every period in program.periods { has_text_for(@editions, period.cycle) }
+    }
+  }
+}
+
+// Rules 1 to 3 are proved of cues. This says that each has a slide to show, of just that length.
+pub spec fn has_text_for(editions: store.Table<Int, Edition>, cycle: Loop) -> Bool {
+  opaque
+  every cue in played(cycle.urgent, cycle.rounds) {
+    editions.row(cue.edition) is some(edition) and edition.has_slide_for(cue)
+  }
+}
+
+pub spec fn Edition.has_slide_for(self, cue: Cue) -> Bool {
+  cue.part < @slides.size and @slides[cue.part].seconds == cue.seconds
+}
+
+pub proof fn new_state_is_valid() { claim State {}.is_valid() }
 
 pub type Status = unapproved | approved | edited
 
