@@ -1,16 +1,24 @@
 // The routes that preview the schedule and approve it.
+part proofs/approvals
+
 import error
 import format { Flat }
 import json { Json }
+import time { Date }
+import zone { Zone }
 import server/http { Request, Response, SignedIn }
+import server/store
 import server/verbs { Verbs }
 import ./accounts { Manager }
+import ./briefs { Brief, brief_for, load_on }
 import ./calendar
+import ./loops { Loop }
 import ./notices { Day }
 import ./playback { ShownSlide }
-import ./proposals { Proposal, Report }
-import ./schedule
-import ./state { database, Edition, State }
+import ./programs { Program }
+import ./proposals { Proposal, ProposedNotice, Report, cues_of, entries_of }
+import ./schedule { Plan, Stretch }
+import ./state { database, Draft, Drafts, Edition, State, has_text_for }
 
 pub fn add_routes(edit router: http.Router<Text>) {
   // At the limits on notices and screens, planning takes longer than a request usually may.
@@ -69,39 +77,151 @@ data Handover { id: Text, takes_effect: Moment }
 // The schedule is planned again inside the change, so no edit can slip in after it's compared.
 fn approve(caller: Manager, request: Request, approval: Approval) -> Response {
   database.write(request, caller, (state, tx) => {
-    proposal = proposals.propose(state, tx.now.seconds(), calendar.building_zone())
-    screens = proposal.plans.map(((id, plan)) => Handover {
-      id,
-      takes_effect: Moment.from_seconds(plan.takes_effect),
-    })
-
-    publish(edit state, proposal, approval)
+    screens = approve_at(edit state, approval, tx.now.seconds(), calendar.building_zone())
     http.json_of(200, ApprovalReply { screens })
   })
+}
+
+fn approve_at(edit state: State, approval: Approval, now: Int, local: Zone) -> List<Handover> {
+  // Rule 6: what's saved is the proposal that a preview at this time would give.
+  spec previewed = proposals.propose(old state, now, local)
+  claim if succeeds and (old state).is_valid() {
+    approval.fingerprint == previewed.report.fingerprint()
+      and approval.consents_to(previewed.report)
+      and has_saved(state, old state, previewed)
+  }
+
+  claim if succeeds and (old state).is_valid() {
+    state.is_valid() and state.carries_on(old state, now)
+  }
+
+  proposal = proposals.propose(state, now, local)
+  screens = proposal.plans.map(((id, plan)) => Handover {
+    id,
+    takes_effect: Moment.from_seconds(plan.takes_effect),
+  })
+
+  spec before = state
+  spec proposed = proposal
+  spec today = schedule.first_open_day(now, local)
+  prove if before.is_valid() { is_ready_for(proposed, before) } by {
+    is_ready(before, proposed, today, now, local)
+  }
+
+  publish(edit state, proposal, approval)
+  prove if before.is_valid() { state.is_valid() and state.carries_on(before, now) } by {
+    stays_valid(before, state, proposed, today, now, local)
+  }
+
+  screens
+}
+
+spec fn Approval.consents_to(self, report: Report) -> Bool {
+  match report.verdict {
+    :fits => true
+    :drops_notices => @accept_drops
+    :urgent_clash => false
+  }
+}
+
+// Rule 6: the state has the proposal's programs and text, and is otherwise as it was.
+spec fn has_saved(state: State, before: State, proposal: Proposal) -> Bool {
+  has_programs(state.programs, before.programs, proposal.plans)
+    and has_editions(state, before, proposal.drafts)
+    and (every (id, draft) in proposal.drafts { state.approved.row(id) == some(draft) })
+    and (every id: Text {
+      if not proposal.drafts.any(row => row.0 == id) {
+        is_withdrawn = proposal.report.withdrawn.any(gone => gone.id == id)
+        identical(state.approved.row(id), if is_withdrawn { none } else { before.approved.row(id) })
+      }
+    })
+    and identical(state, State {
+      ..before,
+      approved: state.approved,
+      editions: state.editions,
+      programs: state.programs,
+    })
+}
+
+spec fn has_programs(
+  programs: store.Table<Text, Program>,
+  before: store.Table<Text, Program>,
+  plans: [(Text, Plan)],
+) -> Bool {
+  (every (id, plan) in plans {
+    plan.program is not none and programs.row(id) == plan.program
+  })
+    and every id: Text {
+      if not plans.any(row => row.0 == id) { programs.row(id) == before.row(id) }
+    }
+}
+
+spec fn has_editions(state: State, before: State, drafts: [(Text, Draft)]) -> Bool {
+  (every (id, draft) in drafts { state.has_edition_of(id, draft) }) and every number: Int {
+    if before.editions.row(number) is not none or not drafts.any(row => row.1.edition == number) {
+      state.editions.row(number) == before.editions.row(number)
+    }
+  }
 }
 
 fn publish(edit state: State, take proposal: Proposal, approval: Approval) {
   // Rules 5 and 6: the manager has this very report, and has agreed to whatever it leaves out.
   claim succeeds
     == (approval.fingerprint == (old proposal).report.fingerprint()
-      and match (old proposal).report.verdict {
-        :fits => true
-        :drops_notices => approval.accept_drops
-        :urgent_clash => false
-      })
+      and approval.consents_to((old proposal).report))
 
   claim if fails { identical(state, old state) }
+  claim if succeeds and is_ready_for(old proposal, old state) {
+    has_saved(state, old state, old proposal)
+  }
 
   check_consent(proposal.report, approval)
-  for withdrawn in proposal.report.withdrawn { state.approved.remove(withdrawn.id) }
-  for (id, draft) in proposal.drafts {
+  withdraw(edit state.approved, proposal.report.withdrawn)
+  save_text(edit state, proposal.drafts)
+  save_programs(edit state.programs, take proposal.plans)
+}
+
+fn withdraw(edit approved: Drafts, withdrawn: [ProposedNotice]) {
+  claim every id: Text {
+    identical(
+      approved.row(id),
+      if withdrawn.any(gone => gone.id == id) { none } else { (old approved).row(id) },
+    )
+  }
+
+  for gone in withdrawn { approved.remove(gone.id) }
+}
+
+fn save_text(edit state: State, drafts: [(Text, Draft)]) {
+  claim identical(state, State { ..old state, approved: state.approved, editions: state.editions })
+  claim if can_save(old state, drafts) { has_text(state, old state, drafts) }
+
+  for at, (id, draft) in drafts {
+    invariant identical(state, State {
+      ..old state,
+      approved: state.approved,
+      editions: state.editions,
+    })
+
+    invariant if can_save(old state, drafts) { has_text(state, old state, drafts[..at]) }
+
     if state.approved.get(id) == some(draft) { continue }
     state.approved.put(id, draft)
     state.editions.put(draft.edition, Edition { notice: id, slides: draft.slides })
   }
+}
 
-  for (id, plan) in take proposal.plans {
-    state.programs.put(id, take plan.program else panic("a clash has been refused"))
+fn save_programs(edit programs: store.Table<Text, Program>, take plans: List<(Text, Plan)>) {
+  claim if (old plans).all_distinct(row => row.0) {
+    has_programs(programs, old programs, old plans)
+  }
+
+  for at, (id, plan) in take plans {
+    invariant if (old plans).all_distinct(row => row.0) {
+      has_programs(programs, old programs, (old plans)[..at])
+    }
+
+    programs.put(id, take plan.program else panic("a clash has been refused"))
   }
 }
 

@@ -1,7 +1,7 @@
 // What one screen's plan has to achieve, on every day to come. Only claims use this.
 import time { Date }
 import zone { Zone }
-import ./loops { Loop }
+import ./loops { Loop, joined, played }
 import ./programs { Program }
 import ./schedule { Entry, Load, Plan, Stretch, due, holds_just }
 import ./screens { Screen }
@@ -140,5 +140,46 @@ pub spec fn Brief.has_ordinary_days(self) -> Bool {
     every later: Date {
       if @today <= day < later { @midnight(day) + 3_600 <= @midnight(later) }
     }
+  }
+}
+
+// Rules 4 and 5: whatever a day's loop plays is part of a notice that's due, and wasn't reported as
+// dropped.
+pub proof fn plays_only_what_is_due(brief: Brief, cycle: Loop, day: Date, dropped: [Text]) {
+  require brief.is_loop_for(cycle, day, dropped)
+  claim every cue in played(cycle.urgent, cycle.rounds) {
+    any entry in brief.entries {
+      entry.deck.has(cue)
+        and entry.is_due(day)
+        and (entry.notice.urgency is :urgent or not dropped.has(entry.id))
+    }
+  }
+
+  prove holds_just(
+    cycle,
+    due(brief.entries, day, :urgent),
+    due(brief.entries, day, :routine),
+    dropped,
+  )
+  prove every cue in played(cycle.urgent, cycle.rounds) {
+    joined(cycle.urgent).has(cue) or joined(cycle.rounds).has(cue)
+  }
+
+  urgent = due(brief.entries, day, :urgent)
+  shown = due(brief.entries, day, :routine).filter(entry => not dropped.has(entry.id))
+  prove every cue in joined(cycle.urgent) {
+    any deck in cycle.urgent { deck.has(cue) }
+  }
+
+  prove every cue in joined(cycle.urgent) {
+    any entry in urgent { entry.deck.has(cue) }
+  }
+
+  prove every cue in joined(shown.map(entry => entry.deck)) {
+    any entry in shown { entry.deck.has(cue) }
+  }
+
+  prove every entry in urgent + shown {
+    any each in brief.entries { identical(each, entry) }
   }
 }

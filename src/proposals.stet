@@ -49,7 +49,7 @@ pub spec fn Proposal.is_made_from(self, state: State, today: Date, now: Int, loc
           stretches: plan.stretches,
         })
         and brief_for(screen, entries_of(@drafts), today, now, local)
-          .is_met_by(plan, program_of(state, id))
+          .is_met_by(plan, state.program_of(id))
     }
 }
 
@@ -78,10 +78,6 @@ spec fn is_reached(screens: [Screen], notice: Notice) -> Bool {
   opaque
   (any screen in screens { screen.is_for(notice) })
     and (notice.floors is none or every floor: Floor { not is_missed(screens, notice, floor) })
-}
-
-pub spec fn program_of(state: State, id: Str) -> Program {
-  state.programs.row(id) else Program.new()
 }
 
 proof fn live_entries_differ(state: State, drafts: [(Text, Draft)], today: Date) {

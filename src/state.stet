@@ -100,6 +100,15 @@ pub spec fn Edition.has_slide_for(self, cue: Cue) -> Bool {
   cue.part < @slides.size and @slides[cue.part].seconds == cue.seconds
 }
 
+pub spec fn State.program_of(self, id: Str) -> Program { @programs.row(id) else Program.new() }
+
+// Rules 1 to 3 across a change: each screen that's still there goes on with what it was told.
+pub spec fn State.carries_on(self, before: State, now: Int) -> Bool {
+  every id: Text {
+    if @screens.row(id) is not none { @program_of(id).carries_on(before.program_of(id), now) }
+  }
+}
+
 pub proof fn new_state_is_valid() { claim State {}.is_valid() }
 
 pub type Status = unapproved | approved | edited

@@ -1,0 +1,124 @@
+// Why an approval leaves the state valid: each loop that it saves is made of the drafts whose text
+// it saves.
+part of approvals
+
+spec fn is_ready_for(proposal: Proposal, state: State) -> Bool {
+  proposal.plans.all_distinct(row => row.0) and can_save(state, proposal.drafts)
+}
+
+// These drafts don't share an id or an edition, and an edition that's saved already has their text.
+spec fn can_save(state: State, drafts: [(Text, Draft)]) -> Bool {
+  drafts.all_distinct(row => row.0)
+    and drafts.all_distinct(row => row.1.edition)
+    and every (id, draft) in drafts {
+      state.has_edition_of(id, draft)
+        or (state.editions.row(draft.edition) is none and state.approved.row(id) != some(draft))
+    }
+}
+
+spec fn has_text(state: State, before: State, drafts: [(Text, Draft)]) -> Bool {
+  has_editions(state, before, drafts)
+    and (every (id, draft) in drafts { state.approved.row(id) == some(draft) })
+    and every id: Text {
+      if not drafts.any(row => row.0 == id) {
+        identical(state.approved.row(id), before.approved.row(id))
+      }
+    }
+}
+
+proof fn is_ready(state: State, proposal: Proposal, today: Date, now: Int, local: Zone) {
+  require state.is_valid(), proposal.is_made_from(state, today, now, local)
+  claim is_ready_for(proposal, state)
+}
+
+proof fn stays_valid(
+  before: State,
+  after: State,
+  proposal: Proposal,
+  today: Date,
+  now: Int,
+  local: Zone,
+) {
+  require before.is_valid(),
+    proposal.is_made_from(before, today, now, local),
+    has_saved(after, before, proposal)
+  claim after.is_valid() and after.carries_on(before, now)
+
+  prove after.has_sound_drafts()
+  prove after.has_sound_editions()
+  prove every id: Text {
+    if before.programs.row(id) is some(program) {
+      every period in program.periods { has_text_for(after.editions, period.cycle) }
+    }
+  }
+
+  prove every (id, plan) in proposal.plans {
+    plan.program is some(program)
+      and program.carries_on(before.program_of(id), now)
+      and every period in program.periods { has_text_for(after.editions, period.cycle) }
+  } by {
+    if before.screens.row(id) is some(screen) and plan.program is some(program) {
+      brief = brief_for(screen, entries_of(proposal.drafts), today, now, local)
+      prove brief.is_met_by(plan, before.program_of(id))
+      prove brief.is_all_there_is(program, before.program_of(id), plan.stretches)
+      program_has_text(
+        after,
+        proposal.drafts,
+        brief,
+        program,
+        before.program_of(id),
+        plan.stretches,
+      )
+    }
+  }
+}
+
+proof fn program_has_text(
+  state: State,
+  drafts: [(Text, Draft)],
+  brief: Brief,
+  program: Program,
+  current: Program,
+  stretches: [Stretch],
+) {
+  require every (id, draft) in drafts { state.has_edition_of(id, draft) }
+  require every entry in brief.entries {
+    any row in drafts { entry.deck == cues_of(row.1) }
+  }
+
+  require brief.is_all_there_is(program, current, stretches)
+  require every period in current.periods { has_text_for(state.editions, period.cycle) }
+  claim every period in program.periods { has_text_for(state.editions, period.cycle) } by {
+    prove every day: Date {
+      if brief.is_loop_for(period.cycle, day, load_on(stretches, day).dropped) {
+        has_text_for(state.editions, period.cycle)
+      }
+    } by {
+      loop_has_text(state, drafts, brief, period.cycle, day, load_on(stretches, day).dropped)
+    }
+  }
+}
+
+proof fn loop_has_text(
+  state: State,
+  drafts: [(Text, Draft)],
+  brief: Brief,
+  cycle: Loop,
+  day: Date,
+  dropped: [Text],
+) {
+  require every (id, draft) in drafts { state.has_edition_of(id, draft) }
+  require every entry in brief.entries {
+    any row in drafts { entry.deck == cues_of(row.1) }
+  }
+
+  require brief.is_loop_for(cycle, day, dropped)
+  claim has_text_for(state.editions, cycle)
+
+  briefs.plays_only_what_is_due(brief, cycle, day, dropped)
+  prove every row in drafts {
+    every cue in cues_of(row.1) {
+      state.editions.row(cue.edition) is some(edition) and edition.has_slide_for(cue)
+    }
+  }
+}
