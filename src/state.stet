@@ -40,7 +40,8 @@ pub type State {
 
 pub State is store.Tables
 
-// What the proofs rely on in the saved rows. Nothing tests this as the server runs.
+// A new server's state is valid, and `rules` has every change keep it so. Nothing tests this as the
+// server runs.
 pub spec fn State.is_valid(self) -> Bool {
   @has_sound_drafts() and @has_sound_editions() and @has_text_for_programs()
 }
@@ -142,5 +143,12 @@ pub State is saved_state.Stored {
 
     text_is_fixed = editions.all_old_rows(before.editions, _ => false)
     tx.guard_rule("approved text never changes", text_is_fixed)
+
+    // Only the tests of these rules skip the proof, since package.stet lets no route do so.
+    if not tx.skips_proof {
+      proved require if before.is_valid() { after.is_valid() }
+      proved require if before.is_valid() { text_is_fixed }
+      proved require if before.is_valid() { after.carries_on(before, tx.now.seconds()) }
+    }
   }
 }
