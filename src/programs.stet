@@ -1,6 +1,6 @@
 // One screen's loops over time. Times here are whole seconds since 1970.
 import server/store
-import ./gaps { keeps_places }
+import ./gaps { is_seen, keeps_places }
 import ./loops { Deck, Loop }
 
 // An approval changes nothing in the next this many seconds. So a screen that asks every 10 seconds
@@ -20,9 +20,16 @@ pub spec fn Period.can_give_way_to(self, next: Period) -> Bool {
     and keeps_places(@cycle.urgent, next.cycle.urgent)
 }
 
+// One pass through the loop began at `began`, and is still playing at `at`.
+pub spec fn Period.has_pass(self, began: Int, at: Int) -> Bool {
+  @starts <= began <= at < began + @cycle.seconds and (began - @starts) % @cycle.seconds == 0
+}
+
 // Returns when the pass that's playing at this time began, or none if the loop is empty.
 pub fn Period.pass_start(self, at: Int) -> Int? {
   require at >= @starts
+  claim (result is none) == (@cycle.seconds == 0)
+  claim if result is some(began) { @has_pass(began, at) }
 
   if @cycle.seconds == 0 { none } else { at - (at - @starts) % @cycle.seconds }
 }
@@ -64,16 +71,18 @@ pub fn Program.period_at(self, at: Int) -> read Period? {
 }
 
 // Every change is announced: the loop stays the same until then, and another starts just then.
-pub fn Program.next_change(self, after: Int) -> Int? {
-  claim every at: Int {
-    if after <= at and (result is none or result is some(change) and at < change) {
+pub spec fn Program.changes_next_at(self, after: Int, change: Int?) -> Bool {
+  (every at: Int {
+    if after <= at and (change is none or (change is some(ends) and at < ends)) {
       @playing(at) == @playing(after)
     }
-  }
+  })
+    and (change is none
+      or (change is some(ends) and after < ends and @playing(ends)?.starts == change))
+}
 
-  claim if result is some(change) {
-    after < change and @playing(change) is some(next) and next.starts == change
-  }
+pub fn Program.next_change(self, after: Int) -> Int? {
+  claim @changes_next_at(after, result)
 
   @periods.get(@count_started(after))?.starts
 }
@@ -151,4 +160,53 @@ fn whole_passes(seconds: Int, pass_seconds: Int) -> Int {
   claim pass_seconds == 0 or result % pass_seconds == 0
 
   if pass_seconds == 0 { seconds } else { seconds.round_up(pass_seconds) }
+}
+
+// Rules 1 and 2: a pass that has begun plays to its end, and then another begins.
+pub proof fn pass_plays_out(program: Program, period: Period, began: Int, at: Int) {
+  require program.playing(at) == some(period), period.has_pass(began, at)
+
+  spec ends = began + period.cycle.seconds
+  claim every second in began..ends { program.playing(second) == some(period) }
+  claim program.playing(ends) is some(next)
+    and (next == period
+      or (next.starts == ends and keeps_places(period.cycle.urgent, next.cycle.urgent)))
+
+  starts_in_order(program)
+  place = program.periods.find_last_where(each => each.starts <= at) else return
+  if place + 1 < program.periods.size {
+    prove period.can_give_way_to(program.periods[place + 1])
+    next_multiple(
+      began - period.starts,
+      program.periods[place + 1].starts - period.starts,
+      period.cycle.seconds,
+    )
+  }
+}
+
+proof fn next_multiple(low: Int, high: Int, step: Int) {
+  require step > 0, 0 <= low < high, low % step == 0, high % step == 0
+  claim low + step <= high
+}
+
+// Rule 3, by the clock: someone walks up at `at`, and sees the rest of this pass and then the next.
+pub proof fn urgent_notice_is_seen(
+  program: Program,
+  period: Period,
+  next: Period,
+  began: Int,
+  at: Int,
+  deck: Deck,
+) {
+  require program.playing(at) == some(period), period.has_pass(began, at)
+  require program.playing(began + period.cycle.seconds) == some(next)
+  require period.cycle.urgent.has(deck), next.cycle.urgent.has(deck)
+  claim is_seen(deck, period.cycle.playlist() + next.cycle.playlist(), at - began, period.cycle.gap)
+
+  pass_plays_out(program, period, began, at)
+  if next == period {
+    gaps.urgent_notice_repeats(period.cycle, deck, at - began)
+  } else {
+    gaps.urgent_notice_outlasts_change(period.cycle, next.cycle, deck, at - began)
+  }
 }
