@@ -125,7 +125,7 @@ spec fn Approval.consents_to(self, report: Report) -> Bool {
 }
 
 // Rule 6: the state has the proposal's programs and text, and is otherwise as it was.
-spec fn has_saved(state: State, before: State, proposal: Proposal) -> Bool {
+pub spec fn has_saved(state: State, before: State, proposal: Proposal) -> Bool {
   has_programs(state.programs, before.programs, proposal.plans)
     and has_editions(state, before, proposal.drafts)
     and (every (id, draft) in proposal.drafts { state.approved.row(id) == some(draft) })

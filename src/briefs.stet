@@ -183,3 +183,27 @@ pub proof fn plays_only_what_is_due(brief: Brief, cycle: Loop, day: Date, droppe
     any each in brief.entries { identical(each, entry) }
   }
 }
+
+// Rules 2 and 5: a day's loop plays every slide of a notice that's due, unless it was reported.
+pub proof fn plays_all_that_is_due(brief: Brief, cycle: Loop, day: Date, dropped: [Text]) {
+  require brief.is_loop_for(cycle, day, dropped)
+  claim every entry in brief.entries {
+    if entry.is_due(day) and (entry.notice.urgency is :urgent or not dropped.has(entry.id)) {
+      every cue in entry.deck { played(cycle.urgent, cycle.rounds).has(cue) }
+    }
+  }
+
+  urgent = due(brief.entries, day, :urgent)
+  shown = due(brief.entries, day, :routine).filter(entry => not dropped.has(entry.id))
+  prove holds_just(cycle, urgent, due(brief.entries, day, :routine), dropped)
+  prove every cue in joined(cycle.urgent) { (joined(cycle.urgent) + cycle.rounds[0]).has(cue) }
+  prove every cue in joined(cycle.urgent) { played(cycle.urgent, cycle.rounds).has(cue) }
+  prove every cue in joined(cycle.rounds) { played(cycle.urgent, cycle.rounds).has(cue) }
+  prove every entry in urgent {
+    every cue in entry.deck { joined(cycle.urgent).has(cue) }
+  }
+
+  prove every entry in shown {
+    every cue in entry.deck { joined(shown.map(each => each.deck)).has(cue) }
+  }
+}

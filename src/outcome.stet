@@ -1,0 +1,164 @@
+// Rules 2 and 4 to 6 from a resident's side, with no word of cues or loops. This joins up the
+// claims of `propose`, `approve_at` and `playing_at`, from the drafts to the slides that a screen
+// is sent.
+import time { Date }
+import zone { Zone }
+import ./approvals { has_saved }
+import ./briefs { Brief, brief_for, load_on }
+import ./loops { Loop, played }
+import ./playback { ShownSlide, are_shown }
+import ./proposals { Proposal, are_live, cues_of, entries_of }
+import ./screens { Screen }
+import ./state { Draft, State }
+
+// What one screen owes its residents on one day, if the report names these notices as dropped.
+pub spec data Owed { screen: Screen, day: Date, dropped: List<Text> }
+
+spec fn Owed.has(self, id: Str, draft: Draft) -> Bool {
+  @screen.is_for(draft.notice)
+    and draft.notice.first_day <= @day <= draft.notice.last_day
+    and (draft.notice.urgency is :urgent or not @dropped.has(id))
+}
+
+// Each slide is from a draft that's owed, word for word.
+spec fn Owed.covers(self, slides: [ShownSlide], drafted: State) -> Bool {
+  every shown in slides {
+    drafted.drafts.row(shown.notice) is some(draft)
+      and @has(shown.notice, draft)
+      and draft.slides.get(shown.part - 1) == some(shown.slide.value)
+  }
+}
+
+// Every slide of every draft that's owed is there.
+spec fn Owed.is_met_by(self, slides: [ShownSlide], drafted: State) -> Bool {
+  every id: Text {
+    if drafted.drafts.row(id) is some(draft) and @has(id, draft) {
+      every part in 0..draft.slides.size {
+        any shown in slides { shown.notice == id and shown.part == part + 1 }
+      }
+    }
+  }
+}
+
+// The manager approves a proposal, and then the screen at `place` in its report asks for its loop.
+pub proof fn screen_shows_what_was_approved(
+  before: State,
+  after: State,
+  proposal: Proposal,
+  today: Date,
+  now: Int,
+  local: Zone,
+  place: Size,
+  day: Date,
+  at: Int,
+  slides: [ShownSlide],
+) {
+  require before.is_valid(),
+    proposal.is_made_from(before, today, now, local),
+    has_saved(after, before, proposal)
+  require place < proposal.plans.size, today <= day
+
+  spec report = proposal.report.screens[place]
+  spec brief = brief_for(report.screen.value, entries_of(proposal.drafts), today, now, local)
+
+  require brief.has_ordinary_days()
+  require brief.due_by(day, proposal.plans[place].1.takes_effect) <= at,
+    brief.is_before_end_of(day, at)
+
+  spec owed = Owed {
+    screen: report.screen.value,
+    day,
+    dropped: load_on(report.stretches, day).dropped,
+  }
+
+  claim after.program_of(report.id).playing(at) is some(period)
+    and (not are_shown(slides, period.cycle, after)
+      or (owed.covers(slides, before) and owed.is_met_by(slides, before)))
+
+  (id, plan) = proposal.plans[place]
+  prove brief.is_met_by(plan, before.program_of(id))
+  prove plan.program == some(after.program_of(id))
+  prove brief.plays_through(after.program_of(id), day, plan.takes_effect, owed.dropped)
+  period = after.program_of(id).playing(at) else return
+  if not are_shown(slides, period.cycle, after) { return }
+  shows_only_what_is_owed(before, after, proposal.drafts, brief, owed, period.cycle, slides)
+  shows_all_that_is_owed(before, after, proposal.drafts, brief, owed, period.cycle, slides)
+}
+
+proof fn shows_only_what_is_owed(
+  before: State,
+  after: State,
+  drafts: [(Text, Draft)],
+  brief: Brief,
+  owed: Owed,
+  cycle: Loop,
+  slides: [ShownSlide],
+) {
+  require are_live(drafts, before.drafts, brief.today),
+    every (id, draft) in drafts { after.has_edition_of(id, draft) }
+  require identical(
+    brief.entries,
+    entries_of(drafts).filter(entry => owed.screen.is_for(entry.notice)),
+  )
+  require brief.is_loop_for(cycle, owed.day, owed.dropped), are_shown(slides, cycle, after)
+  claim owed.covers(slides, before)
+
+  briefs.plays_only_what_is_due(brief, cycle, owed.day, owed.dropped)
+  cues = played(cycle.urgent, cycle.rounds)
+  prove every cue in cues {
+    any row in drafts { cues_of(row.1).has(cue) and owed.has(row.0, row.1) }
+  }
+
+  prove every at in 0..cues.size {
+    any row in drafts {
+      slides[at].notice == row.0
+        and owed.has(row.0, row.1)
+        and row.1.slides.get(slides[at].part - 1) == some(slides[at].slide.value)
+    }
+  }
+}
+
+proof fn shows_all_that_is_owed(
+  before: State,
+  after: State,
+  drafts: [(Text, Draft)],
+  brief: Brief,
+  owed: Owed,
+  cycle: Loop,
+  slides: [ShownSlide],
+) {
+  require are_live(drafts, before.drafts, brief.today),
+    every (id, draft) in drafts { after.has_edition_of(id, draft) }
+  require identical(
+    brief.entries,
+    entries_of(drafts).filter(entry => owed.screen.is_for(entry.notice)),
+  )
+  require brief.is_loop_for(cycle, owed.day, owed.dropped), are_shown(slides, cycle, after)
+  require brief.today <= owed.day
+  claim owed.is_met_by(slides, before)
+
+  briefs.plays_all_that_is_due(brief, cycle, owed.day, owed.dropped)
+  cues = played(cycle.urgent, cycle.rounds)
+  prove every at, row in drafts {
+    if owed.has(row.0, row.1) {
+      every cue in cues_of(row.1) { cues.has(cue) }
+    }
+  } by {
+    entry = entries_of(drafts)[at]
+    prove any each in brief.entries { identical(each, entry) }
+  }
+
+  prove every row in drafts {
+    if owed.has(row.0, row.1) {
+      every part in 0..row.1.slides.size {
+        any shown in slides { shown.notice == row.0 and shown.part == part + 1 }
+      }
+    }
+  } by {
+    prove every part in 0..row.1.slides.size {
+      any shown in slides { shown.notice == row.0 and shown.part == part + 1 }
+    } by {
+      prove cues.has(cues_of(row.1)[part])
+    }
+  }
+}
