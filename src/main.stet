@@ -16,6 +16,11 @@ import ./playback
 import ./screen_routes
 import ./state { database, manager_role }
 
+// Rules 5 and 6: no request puts anything on a screen, except by an approval that has gone through.
+claim before state.note_change(publishes_nothing) inside http.run_route {
+  publishes_nothing or approvals.approve_at returned _
+}
+
 fn add_routes(edit router: http.Router<Text>) {
   accounts.add_routes(edit router)
   drafts.add_routes(edit router)

@@ -110,6 +110,15 @@ pub spec fn State.carries_on(self, before: State, now: Int) -> Bool {
   }
 }
 
+// The change leaves all that was approved as it was, unless it deletes a screen's program.
+spec fn State.publishes_nothing(self, before: State) -> Bool {
+  identical(@approved, before.approved)
+    and identical(@editions, before.editions)
+    and every id: Text {
+      @programs.row(id) is none or identical(@programs.row(id), before.programs.row(id))
+    }
+}
+
 pub proof fn new_state_is_valid() { claim State {}.is_valid() }
 
 pub type Status = unapproved | approved | edited
@@ -146,9 +155,13 @@ pub State is saved_state.Stored {
 
     // Only the tests of these rules skip the proof, since package.stet lets no route do so.
     if not tx.skips_proof {
+      note_change(proof_only(after.publishes_nothing(before)))
       proved require if before.is_valid() { after.is_valid() }
       proved require if before.is_valid() { text_is_fixed }
       proved require if before.is_valid() { after.carries_on(before, tx.now.seconds()) }
     }
   }
 }
+
+// Does nothing, but gives the claim in main.stet a call to look at in every change.
+pub fn note_change(_publishes_nothing: ProofOnly<Bool>) {}
