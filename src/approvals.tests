@@ -1,4 +1,4 @@
-import server/scenarios
+import server/scenarios { wait }
 import ./scenes {
   add_screen, approve_drafts, approve_preview, hire, manager, notice, slides_of_text, titles,
   with_server,
@@ -98,10 +98,16 @@ test "a preview can't be approved once a notice or a screen has changed" {
     lobby = add_screen(mia, `{"name":"Lobby"}`)
     id = mia.post("/notices", notice("Party")).text_at("id")
     seen = mia.get("/preview")
-    _ = match each(0..4) {
+    _ = match each(0..10) {
       0 => mia.put("/notices/{id}", notice("Party", body: "Bring a hat."))
       1 => mia.post("/notices", notice("Another"))
       2 => mia.delete("/notices/{id}")
+      3 => mia.put("/notices/{id}", notice("Party", first: 2))
+      4 => mia.put("/notices/{id}", notice("Party", floors: [2]))
+      5 => mia.put("/notices/{id}", notice("Party", urgency: "urgent"))
+      6 => mia.put("/screens/{lobby}", `{"name":"Lobby","floors":[1]}`)
+      7 => mia.post("/screens", `{"name":"East"}`)
+      8 => mia.delete("/screens/{lobby}")
       else => mia.put("/screens/{lobby}", `{"name":"Lobby","urgent_gap_seconds":90}`)
     }
 
@@ -116,6 +122,7 @@ test "drops need the manager's consent, and a clash can't be approved at all" {
     id = mia.post("/notices", notice("A", slides_of_text(6))).text_at("id")
     expect approve_drafts(mia).text_at("error") == "drops_notices"
     expect approve_drafts(mia, accept_drops: true).status() == 200
+    expect approve_drafts(mia).text_at("error") == "drops_notices"  // Consent isn't remembered.
 
     _ = mia.put("/notices/{id}", notice("A", slides_of_text(6), urgency: "urgent"))
     expect approve_drafts(mia, accept_drops: true).text_at("error") == "urgent_clash"
@@ -136,5 +143,42 @@ test "a screen's loop can be previewed for any day to come" {
 
     _ = mia.post("/notices", notice("Long", slides_of_text(6), urgency: "urgent"))
     expect mia.get(path + "2027-03-05").text_at("error") == "urgent_clash"
+  })
+}
+
+test "today's preview is of the drafts, and not of the loop that's playing, at any hour" {
+  with_server(() => {
+    mia = manager()
+    lobby = add_screen(mia, `{"name":"Lobby"}`)
+    id = mia.post("/notices", notice("Old", slides_of_text(9))).text_at("id")
+    _ = approve_drafts(mia)
+
+    // The last of these is so late that the new loop would start after midnight.
+    wait(each(1m, 4h, 14h + 59m))
+    _ = mia.put("/notices/{id}", notice("New", last: 1))
+    expect titles(mia.get("/preview/{lobby}?day=2027-03-01")) == ["New 1"]
+    expect titles(mia.get("/preview/{lobby}?day=2027-03-02")) == []
+  })
+}
+
+test "an urgent notice that starts playing between a preview and its approval keeps its place" {
+  with_server(() => {
+    mia = manager()
+    lobby = add_screen(mia, `{"name":"Lobby"}`)
+    wait(24h)
+    long = mia.post("/notices", notice("Long", slides_of_text(9))).text_at("id")
+    _ = approve_drafts(mia)
+    wait(20s)
+    _ = mia.delete("/notices/{long}")
+    _ = mia.post("/notices", notice("Gas", first: 2, urgency: "urgent"))
+    _ = approve_drafts(mia)
+
+    _ = mia.post("/notices", notice("Water", first: 1, urgency: "urgent"))
+    seen = mia.get("/preview")
+    expect titles(mia.get("/preview/{lobby}?day=2027-03-02")) == ["Water 1", "Gas 1"]
+    wait(2m)
+    expect approve_preview(mia, seen).status() == 200
+    wait(1m)
+    expect titles(mia.get("/screens/{lobby}/loop")) == ["Gas 1", "Water 1"]
   })
 }

@@ -75,3 +75,13 @@ test "one character that is wider than a line is refused" {
   expect Body.of("ก{"ำ".repeat(600)}") is none
   expect Body.of("\u{1100}".repeat(600)) is none
 }
+
+// `split` would panic on a body that's accepted and has no words.
+test "a character that makes a body acceptable is never taken for a space" {
+  set_time_limit(120s)
+  for code in 0..=0xffff {
+    if Char.of(u32(code)) is some(c) and Body.of("{c}") is some(body) {
+      expect split("T", body).size == 1
+    }
+  }
+}
