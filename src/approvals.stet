@@ -197,12 +197,6 @@ fn save_text(edit state: State, drafts: [(Text, Draft)]) {
   claim if can_save(old state, drafts) { has_text(state, old state, drafts) }
 
   for at, (id, draft) in drafts {
-    invariant identical(state, State {
-      ..old state,
-      approved: state.approved,
-      editions: state.editions,
-    })
-
     invariant if can_save(old state, drafts) { has_text(state, old state, drafts[..at]) }
 
     if state.approved.get(id) == some(draft) { continue }
@@ -216,11 +210,7 @@ fn save_programs(edit programs: store.Table<Text, Program>, take plans: List<(Te
     has_programs(programs, old programs, old plans)
   }
 
-  for at, (id, plan) in take plans {
-    invariant if (old plans).all_distinct(row => row.0) {
-      has_programs(programs, old programs, (old plans)[..at])
-    }
-
+  for (id, plan) in take plans {
     programs.put(id, take plan.program else panic("a clash has been refused"))
   }
 }

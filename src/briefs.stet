@@ -196,7 +196,6 @@ pub proof fn plays_all_that_is_due(brief: Brief, cycle: Loop, day: Date, dropped
   urgent = due(brief.entries, day, :urgent)
   shown = due(brief.entries, day, :routine).filter(entry => not dropped.has(entry.id))
   prove holds_just(cycle, urgent, due(brief.entries, day, :routine), dropped)
-  prove every cue in joined(cycle.urgent) { (joined(cycle.urgent) + cycle.rounds[0]).has(cue) }
   prove every cue in joined(cycle.urgent) { played(cycle.urgent, cycle.rounds).has(cue) }
   prove every cue in joined(cycle.rounds) { played(cycle.urgent, cycle.rounds).has(cue) }
   prove every entry in urgent {

@@ -76,8 +76,6 @@ pub proof fn screen_shows_what_was_approved(
       or (owed.covers(slides, before) and owed.is_met_by(slides, before)))
 
   (id, plan) = proposal.plans[place]
-  prove brief.is_met_by(plan, before.program_of(id))
-  prove plan.program == some(after.program_of(id))
   prove brief.plays_through(after.program_of(id), day, plan.takes_effect, owed.dropped)
   period = after.program_of(id).playing(at) else return
   if not are_shown(slides, period.cycle, after) { return }
@@ -104,18 +102,6 @@ proof fn shows_only_what_is_owed(
   claim owed.covers(slides, before)
 
   briefs.plays_only_what_is_due(brief, cycle, owed.day, owed.dropped)
-  cues = played(cycle.urgent, cycle.rounds)
-  prove every cue in cues {
-    any row in drafts { cues_of(row.1).has(cue) and owed.has(row.0, row.1) }
-  }
-
-  prove every at in 0..cues.size {
-    any row in drafts {
-      slides[at].notice == row.0
-        and owed.has(row.0, row.1)
-        and row.1.slides.get(slides[at].part - 1) == some(slides[at].slide.value)
-    }
-  }
 }
 
 proof fn shows_all_that_is_owed(
@@ -139,14 +125,6 @@ proof fn shows_all_that_is_owed(
 
   briefs.plays_all_that_is_due(brief, cycle, owed.day, owed.dropped)
   cues = played(cycle.urgent, cycle.rounds)
-  prove every at, row in drafts {
-    if owed.has(row.0, row.1) {
-      every cue in cues_of(row.1) { cues.has(cue) }
-    }
-  } by {
-    entry = entries_of(drafts)[at]
-    prove any each in brief.entries { identical(each, entry) }
-  }
 
   prove every row in drafts {
     if owed.has(row.0, row.1) {

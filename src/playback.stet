@@ -56,7 +56,6 @@ fn playing_at(state: State, screen_id: Str, now: Moment) -> Playing {
 
   reply = state.programs.read(screen_id, program => playing_from(state, program, now))
     else Playing { now }
-  prove reply.tells(state.program_of(screen_id), state)
   proof {
     if state.is_valid() and state.program_of(screen_id).playing(now.seconds()) is some(period) {
       slides_keep_time(reply.slides, period.cycle, state)

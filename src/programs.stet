@@ -59,7 +59,6 @@ fn Program.count_started(self, at: Int) -> Size {
   claim result == @periods.size or at < @periods[result].starts
   claim every i in result..@periods.size { at < @periods[i].starts }
 
-  proof starts_in_order(self)
   @periods.find_where(period => at < period.starts) else @periods.size
 }
 
@@ -174,19 +173,7 @@ pub proof fn pass_plays_out(program: Program, period: Period, began: Int, at: In
 
   starts_in_order(program)
   place = program.periods.find_last_where(each => each.starts <= at) else return
-  if place + 1 < program.periods.size {
-    prove period.can_give_way_to(program.periods[place + 1])
-    next_multiple(
-      began - period.starts,
-      program.periods[place + 1].starts - period.starts,
-      period.cycle.seconds,
-    )
-  }
-}
-
-proof fn next_multiple(low: Int, high: Int, step: Int) {
-  require step > 0, 0 <= low < high, low % step == 0, high % step == 0
-  claim low + step <= high
+  if place + 1 < program.periods.size { prove period.can_give_way_to(program.periods[place + 1]) }
 }
 
 // Rule 3, by the clock: someone walks up at `at`, and sees the rest of this pass and then the next.

@@ -88,14 +88,6 @@ proof fn live_entries_differ(state: State, drafts: [(Text, Draft)], today: Date)
   prove every row in drafts {
     cues_of(row.1).size > 0 and cues_of(row.1)[0].edition == row.1.edition
   }
-
-  prove every j in 0..drafts.size {
-    every i in 0..j { drafts[i].0 != drafts[j].0 }
-  }
-
-  prove every j in 0..drafts.size {
-    every i in 0..j { drafts[i].1.edition != drafts[j].1.edition }
-  }
 }
 
 pub fn propose(state: State, now: Int, local: Zone) -> Proposal {

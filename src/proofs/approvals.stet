@@ -116,9 +116,4 @@ proof fn loop_has_text(
   claim has_text_for(state.editions, cycle)
 
   briefs.plays_only_what_is_due(brief, cycle, day, dropped)
-  prove every row in drafts {
-    every cue in cues_of(row.1) {
-      state.editions.row(cue.edition) is some(edition) and edition.has_slide_for(cue)
-    }
-  }
 }

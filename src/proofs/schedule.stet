@@ -78,32 +78,12 @@ proof fn report_step(
     }
   } by {
     same_notices_are_due(brief, days, at, day)
-    prove every stretch in before { stretch.last_day < day }
     if load.notice_count == 0 {
-      prove load_on(after, day).notice_count == 0
-      prove due(brief.entries, day, :urgent).is_empty()
-        and due(brief.entries, day, :routine).is_empty()
       prove load.dropped.is_empty()
     } else {
-      added = after[before.size]
       time.epoch_day_is_monotonic(day, days[at + 1])
-      time.epoch_day_is_monotonic(added.last_day, day)
-      prove added.first_day <= day and day <= added.last_day
-      load_on_last(before, added, day)
-      prove load_on(after, day) == load
-      prove load.describes(
-        due(brief.entries, days[at], :urgent),
-        due(brief.entries, days[at], :routine),
-      )
-      prove load.describes(due(brief.entries, day, :urgent), due(brief.entries, day, :routine))
     }
   }
-}
-
-proof fn load_on_last(before: [Stretch], added: Stretch, day: Date) {
-  require every stretch in before { stretch.last_day < day }
-  require added.first_day <= day <= added.last_day
-  claim load_on(before + [added], day) == added.load.value
 }
 
 spec fn keeps_drops(
@@ -200,13 +180,11 @@ proof fn program_step(
   }
 
   prove after.has_known_loops(brief, current, days, at + 1)
-  prove after.program.carries_on(current, brief.now)
 
   if not brief.has_ordinary_days() { return }
 
-  prove added.cycle.seconds <= brief.screen.max_loop_seconds
   prove brief.now + 16 <= after.takes_effect <= brief.now + 616
-  prove added.starts <= brief.due_by(days[at], after.takes_effect) by { cases at == 0 }
+  prove added.starts <= brief.due_by(days[at], after.takes_effect)
 
   // The days that were done end before this change, and the ones that it adds start after it.
   prove every day: Date {
@@ -217,16 +195,6 @@ proof fn program_step(
         after.takes_effect,
         load_on(after.stretches, day).dropped,
       )
-    }
-  } by {
-    prove brief.plays_through(
-      before.program,
-      day,
-      after.takes_effect,
-      load_on(after.stretches, day).dropped,
-    )
-    prove every second: Int {
-      if brief.is_before_end_of(day, second) { second < brief.midnight(days[at]) }
     }
   }
 
@@ -241,8 +209,6 @@ proof fn program_step(
     }
   } by {
     same_notices_are_due(brief, days, at, day)
-    prove brief.is_loop_for(added.cycle, day, dropped)
-    prove added.starts <= brief.due_by(day, after.takes_effect)
   }
 }
 
@@ -266,8 +232,4 @@ proof fn names_the_rest(routine: [Entry], kept: [Deck], dropped: [Text]) {
 
   if not are_distinct(routine) { return }
   prove every entry in routine { dropped.has(entry.id) == not kept.has(entry.deck) }
-  prove identical(
-    routine.filter(entry => not dropped.has(entry.id)),
-    routine.filter(entry => kept.has(entry.deck)),
-  )
 }
