@@ -40,5 +40,7 @@
   wait for the loop's end, so a notice may start or stop one loop late, or two after an approval just
   before midnight.
 - A reworded urgent notice counts as a new one, and goes behind those that were already playing.
+- If a screen's loop changes between a preview and its approval, urgent notices may play in another
+  order than was previewed, since those that are playing by then keep their places.
 - A new `TIME_ZONE` applies to the screens from the next approval.
 - Any member of staff may edit any draft, and a dismissed one's drafts stay.

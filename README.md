@@ -62,26 +62,61 @@ The manager may do all that staff may. An error is `{"error": code, "message": t
 
 ## What's proved
 
-- Each slide is given at least 5 seconds: 2 to look up, and one for every 15 columns of text.
-- A loop holds each of its notices whole, with the slides in order and at their full time, and it's
-  no longer than the screen's limit.
+What a screen is sent (src/playback.stet, src/programs.stet and src/gaps.stet):
+- Each slide is approved text, and is given at least 5 seconds: 2 to look up, and one for every 15
+  columns. Every slide in a saved loop has its text, with the same seconds that were planned for it.
+- A loop holds each of its notices whole, with the slides in order, and it's no longer than the
+  limit that was approved for the screen.
 - Whenever someone walks up, each urgent notice starts within the gap, and plays to its end. That
-  holds across the loop's end, and across a change of loop for a notice that's urgent in both.
-- A loop only gives way to another at its end, so no slide is cut short.
-- Of the notices picked for a screen, a day's loop has only those due that day. It has every urgent
-  one, and each routine one is either in it or reported as dropped.
+  holds across the loop's end, and across a change of loop for a notice that's urgent in both and
+  isn't reworded.
+- A loop only gives way to another at its end, and stays the same until `next_change`. No request
+  alters what a screen is to play in the next 15 seconds, except by deleting that screen.
+
+The report and the schedule, for every screen and every day to come (src/briefs.stet,
+src/proposals.stet and src/outcome.stet):
+- A day's loop has just the notices that are due that day, for a floor that passes the screen, less
+  the routine ones that the report drops there on that day. It has every slide of those, word for
+  word as drafted, and none of any other notice.
+- No day's loop starts before that day. It's playing from `max_loop_seconds` after its midnight, or
+  after the approval takes effect if that's later, until the next midnight.
+- A stretch's count of notices, their seconds and its drops are true of each of its days. Stretches
+  don't overlap, and a day that has notices is in one.
+- The report lists every draft that hasn't ended, each approved notice that's to come down, and each
+  notice that has no screen, or lists a floor that has none.
+- The verdict is `urgent_clash` exactly when a stretch has a clash, and `fits` exactly when nothing
+  clashes, is dropped or is unreached.
+
+Approvals (src/approvals.stet, src/state.stet and src/main.stet):
 - An approval goes through exactly when it quotes the report's fingerprint, no urgent notices clash,
-  and any drops are accepted. Only the manager can change what a screen plays.
+  and any drops are accepted. It saves the loops that were planned for that report, and their text.
+- No other request puts anything on a screen, and only the manager can approve or change a screen.
+- Approved text never changes.
+
+### Where the proofs stop
+- They start from an empty store, and cover each change to it (`State.is_valid`). Nothing tests that
+  of rows that were saved by another build, or edited by hand.
+- When a day's loop plays is proved for a time zone that never skips a day or goes back to one, and
+  given that `first_open_day` finds today. Both are tested in every zone, at each change of its
+  clocks until 2037.
+- They end at the reply's values, before the JSON. They take the clock's word for the time, and the
+  store's for its rows, and say nothing of a request that panics.
 
 ## What's only tested
 
 - That the slides hold all of a notice's text and fit the screen.
-- Picking a screen's notices by floor, finding the days on which its loop changes, and time zones.
-- That an approval carries on from the loop that's playing, and gives 15 seconds' warning.
-- That a routine notice is dropped only when it can't fit after those ahead of it.
-- The code between those proved parts and the JSON. A simulated resident watches a screen through
-  edits, approvals, restarts and midnight, and times what they see.
+- That nothing is refused or dropped needlessly: urgent notices clash only if they outlast the gap,
+  and a routine notice is dropped only when it can't fit after those ahead of it.
+- That a changed report has another fingerprint, and a stretch's `loop_seconds`.
+- That `GET /preview/:screen` picks the right day's loop, though it's proved to plan as an approval
+  at that time would. A simulated building compares three screens with their previews, and with a
+  plain list of notices, day by day (src/building.tests).
+- The handlers, the JSON and the reading of `TIME_ZONE`. A simulated resident times what a screen
+  shows through edits, approvals, restarts, midnight, a new gap and a new time zone.
 - Sign-in, screen keys, races, crashes and disk faults.
 - The largest schedule, in test/largest.stet. Its preview and approval each take under a second.
 
-That approved text never changes is checked at every write.
+## What's checked as it runs
+
+- That only staff change drafts, at every write.
+- That a notice has at least one slide, whenever it's saved.

@@ -80,11 +80,7 @@ pub spec fn Fit.is_true_to(self, screen: Screen, urgent: [Deck], routine: [Deck]
     // Rule 5: no notice goes missing without being named.
     and (every deck in routine { @kept.has(deck) or @dropped.has(deck) })
     and @kept.size + @dropped.size == routine.size
-    and (if routine.all_distinct(deck => deck) {
-      @kept == routine.filter(deck => @kept.has(deck))
-    } else {
-      true
-    })
+    and (not routine.all_distinct(deck => deck) or @kept == routine.filter(deck => @kept.has(deck)))
     and @cycle.seconds <= screen.max_loop_seconds
 }
 
