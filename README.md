@@ -78,8 +78,8 @@ src/proposals.stet and src/outcome.stet):
 - A day's loop has just the notices that are due that day, for a floor that passes the screen, less
   the routine ones that the report drops there on that day. It has every slide of those, word for
   word as drafted, and none of any other notice.
-- No day's loop starts before that day. It's playing from `max_loop_seconds` after its midnight, or
-  after the approval takes effect if that's later, until the next midnight.
+- No day's loop starts before that day. It's playing within `max_loop_seconds` of its midnight, and
+  until the next one. If the approval takes effect after midnight, that counts from the second after.
 - A stretch's count of notices, their seconds and its drops are true of each of its days. Stretches
   don't overlap, and a day that has notices is in one.
 - The report lists every draft that hasn't ended, each approved notice that's to come down, and each

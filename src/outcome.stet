@@ -76,6 +76,12 @@ pub proof fn screen_shows_what_was_approved(
       or (owed.covers(slides, before) and owed.is_met_by(slides, before)))
 
   (id, plan) = proposal.plans[place]
+
+  // The plan for this screen meets its brief.
+  prove brief.is_met_by(plan, before.program_of(id))
+
+  // And that's the plan which was saved.
+  prove plan.program == some(after.program_of(id))
   prove brief.plays_through(after.program_of(id), day, plan.takes_effect, owed.dropped)
   period = after.program_of(id).playing(at) else return
   if not are_shown(slides, period.cycle, after) { return }
