@@ -1,5 +1,5 @@
 import time
-import server/scenarios { anonymous, day, wait }
+import server/scenarios { Reply, anonymous, day, wait }
 import ./scenes {
   add_screen, approve_drafts, connect_screen, hire, approve_preview, manager, moment_in, notice,
   restart_in, with_server_in, slides_of_text, titles, with_server,
@@ -146,5 +146,33 @@ test "a screen's key only fetches its loop, and ends when it's replaced or the s
     _ = mia.delete("/screens/{id}")
     expect second.get("/loop").status() == 401
     expect mia.post("/screens/{id}/key", "").status() == 404
+  })
+}
+
+// When the notice with this title first starts in a pass.
+fn seconds_before(reply: Reply, title: Str) -> Int {
+  place = titles(reply).find("{title} 1") else panic("it isn't in the loop")
+  List.filled_by(place, at => reply.int_at("slides.{at}.seconds")).sum()
+}
+
+test "an urgent notice keeps its gap when a typo in it is corrected" {
+  with_server(() => {
+    mia = manager()
+    screen = connect_screen(mia, add_screen(mia, `{"name":"Lobby","urgent_gap_seconds":60}`))
+    gas = mia.post("/notices", notice("Gas", "Use the stiars.", urgency: "urgent")).text_at("id")
+    _ = mia.post("/notices", notice("Water", slides_of_text(4), urgency: "urgent"))
+    _ = mia.post("/notices", notice("Bins", slides_of_text(1)))
+    _ = approve_drafts(mia)
+    wait(20s)
+    before = screen.get("/loop")
+    expect before.int_at("loop_seconds") == 60 and seconds_before(before, "Gas") == 0
+
+    _ = mia.put("/notices/{gas}", notice("Gas", "Use the stairs.", urgency: "urgent"))
+    takes_effect = moment_in(approve_drafts(mia), "screens.0.takes_effect")
+    expect takes_effect == moment_in(before, "pass_started") + 60s
+    wait(60s)
+    after = screen.get("/loop")
+    expect after.contains("stairs")
+    expect before.int_at("loop_seconds") + seconds_before(after, "Gas") <= 60
   })
 }
