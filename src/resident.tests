@@ -8,7 +8,15 @@ import ./scenes {
 
 with scenarios
 
-data Seen { title: Text, lines: List<Text>, seconds: Int, part: Int, parts: Int, is_urgent: Bool }
+data Seen {
+  notice: Text,
+  title: Text,
+  lines: List<Text>,
+  seconds: Int,
+  part: Int,
+  parts: Int,
+  is_urgent: Bool,
+}
 
 data Fetched is Json {
   now: Moment,
@@ -25,7 +33,7 @@ type Resident {
   latest: Fetched,
   time: Moment,  // when the next slide is due
   next_parts: Map<Text, Int> = Map(),  // by title, for the notices that are part of the way through
-  urgent_due: Map<Text, Moment> = Map(),  // by title, when each has to start again
+  urgent_due: Map<Text, Moment> = Map(),  // by id, when each has to start again
   promises: List<Promise> = [],
   slides_seen: Int = 0,
 }
@@ -43,9 +51,7 @@ fn Resident.watch_slide(edit self) {
 
   @latest = fetched
 
-  @urgent_due.retain(
-    (title, _) => fetched.slides.any(slide => slide.is_urgent and slide.title == title)
-  )
+  @urgent_due.retain((id, _) => fetched.slides.any(slide => slide.is_urgent and slide.notice == id))
   var starts = fetched.pass_started else {
     @time = min(@time + 10s, fetched.next_change else @time + 10s)
     return
@@ -68,7 +74,7 @@ fn Resident.read(edit self, slide: Seen) {
 
   // If the gap changes during a wait, the one that was promised at its start holds.
   promise = @promises.last_where(each => each.from <= @time) else panic("nothing is approved yet")
-  if slide.is_urgent and slide.part == 1 { @urgent_due[slide.title] = @time + promise.gap }
+  if slide.is_urgent and slide.part == 1 { @urgent_due[slide.notice] = @time + promise.gap }
   @time += Duration.from_seconds(slide.seconds)
   expect @urgent_due.all((_, due) => @time <= due)
   @slides_seen += 1
@@ -184,6 +190,30 @@ test "a new urgent notice doesn't delay one that was already playing" {
     ])
     expect resident.urgent_due.size == 2 and resident.slides_seen > 60
   })
+}
+
+// Any two of these fit a gap of 45 seconds, and some threes don't.
+type FewLetters = Int where 1 <= it <= 200
+type UrgentSlot = Int where 0 <= it <= 2
+data Rewording { slot: UrgentSlot, letters: FewLetters, watches: SlideCount }
+type Rewordings = List<Rewording> where it.size <= 6
+
+test "urgent notices keep their gap, however they're reworded" (
+  first_letters: [FewLetters; 3],
+  rewordings: Rewordings,
+) {
+  set_time_limit(120s)
+  var steps = List.filled_by(3, slot => Step {
+    action: :write(slot, first_letters[slot], :both, true),
+    watches: 0,
+  })
+
+  steps.push(Step { action: :write(3, 300, :both, false), watches: 8 })
+  for Rewording { slot, letters, watches } in rewordings {
+    steps.push(Step { action: :write(slot, letters, :both, true), watches })
+  }
+
+  with_server(() => { _ = watch_through(steps) })
 }
 
 test "the gap and the time zone can change while a resident is watching" {
