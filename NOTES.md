@@ -37,9 +37,12 @@
   again each time. An edit or a deletion changes no screen until then, but deleting a screen ends its
   key at once.
 - An approval changes nothing for 15 seconds, and then waits for the loop's end. So does midnight
-  wait for the loop's end, so a notice may start or stop one loop late, or two after an approval just
-  before midnight.
-- A reworded urgent notice counts as a new one, and goes behind those that were already playing.
+  wait for the loop's end, so a notice may start or stop one loop late, or two and any bridge after an
+  approval just before midnight.
+- A new urgent notice goes behind those that were already playing, and a reworded one keeps its
+  place. If its longer wording would make another late, the screen first plays a *bridge*: one round
+  of just the urgent notices that stay on, each in the shorter of its old and new wordings. That
+  isn't previewed, and puts the new loop off by one gap at most.
 - If a screen's loop changes between a preview and its approval, urgent notices may play in another
   order than was previewed, since those that are playing by then keep their places.
 - A new `TIME_ZONE` applies to the screens from the next approval.

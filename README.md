@@ -68,8 +68,8 @@ What a screen is sent (src/playback.stet, src/programs.stet and src/gaps.stet):
 - A loop holds each of its notices whole, with the slides in order, and it's no longer than the
   limit that was approved for the screen.
 - Whenever someone walks up, each urgent notice starts within the gap, and plays to its end. That
-  holds across the loop's end, and across a change of loop for a notice that's urgent in both and
-  isn't reworded.
+  holds across the loop's end, and across a change of loop for a notice that's urgent in both, even
+  if it's reworded.
 - A loop only gives way to another at its end, and stays the same until `next_change`. No request
   alters what a screen is to play in the next 15 seconds, except by deleting that screen.
 
@@ -79,7 +79,8 @@ src/proposals.stet and src/outcome.stet):
   the routine ones that the report drops there on that day. It has every slide of those, word for
   word as drafted, and none of any other notice.
 - No day's loop starts before that day. It's playing within `max_loop_seconds` of its midnight, and
-  until the next one. If the approval takes effect after midnight, that counts from the second after.
+  until the next one. If an approval's first loop starts after midnight, that counts from the second
+  after. A bridge (NOTES.md) has only today's urgent notices, as drafted or as the screen had them.
 - A stretch's count of notices, their seconds and its drops are true of each of its days. Stretches
   don't overlap, and a day that has notices is in one.
 - The report lists every draft that hasn't ended, each approved notice that's to come down, and each
@@ -120,3 +121,4 @@ Approvals (src/approvals.stet, src/state.stet and src/main.stet):
 
 - That only staff change drafts, at every write.
 - That a notice has at least one slide, whenever it's saved.
+- That no two notices could be taken for rewordings of one, at every preview and approval.

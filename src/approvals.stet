@@ -12,7 +12,7 @@ import server/verbs { Verbs }
 import ./accounts { Manager }
 import ./briefs { Brief, brief_for, load_on }
 import ./calendar
-import ./loops { Loop }
+import ./loops { Deck, Loop, joined, played }
 import ./notices { Day }
 import ./playback { ShownSlide }
 import ./programs { Program }
@@ -98,7 +98,7 @@ fn approve_at(edit state: State, approval: Approval, now: Int, local: Zone) -> L
   proposal = proposals.propose(state, now, local)
   screens = proposal.plans.map(((id, plan)) => Handover {
     id,
-    takes_effect: Moment.from_seconds(plan.takes_effect),
+    takes_effect: Moment.from_seconds(plan.bridge_starts else plan.takes_effect),
   })
 
   spec before = state

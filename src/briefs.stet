@@ -1,7 +1,7 @@
 // What one screen's plan has to achieve, on every day to come. Only claims use this.
 import time { Date }
 import zone { Zone }
-import ./loops { Loop, joined, played }
+import ./loops { Loop, is_same_notice, joined, played }
 import ./programs { Program }
 import ./schedule { Entry, Load, Plan, Stretch, due, holds_just }
 import ./screens { Screen }
@@ -69,7 +69,20 @@ pub spec fn Brief.is_loop_for(self, cycle: Loop, day: Date, dropped: [Text]) -> 
     and holds_just(cycle, due(@entries, day, :urgent), due(@entries, day, :routine), dropped)
 }
 
-// Rules 4 and 6: past the warning time, every loop is that of some day which has begun.
+// A bridge has only urgent notices that are due today, as drafted or as the screen had them.
+pub spec fn Brief.is_bridge_from(self, cycle: Loop, current: Program) -> Bool {
+  opaque
+  cycle.gap == @screen.urgent_gap_seconds and cycle.is_all_urgent() and every deck in cycle.urgent {
+    any entry in due(@entries, @today, :urgent) {
+      entry.deck == deck
+        or (is_same_notice(entry.deck, deck)
+          and any period in current.periods { period.cycle.urgent.has(deck) })
+    }
+  }
+}
+
+// Rules 4 and 6: past the warning time, every loop is that of some day which has begun, or a bridge
+// to today's.
 pub spec fn Brief.is_all_there_is(
   self,
   program: Program,
@@ -78,27 +91,32 @@ pub spec fn Brief.is_all_there_is(
 ) -> Bool {
   opaque
   every period in program.periods {
-    (current.periods.has(period) and period.starts <= @now + 15) or any day: Date {
-      @today <= day
-        and @midnight(day) <= period.starts
-        and @is_loop_for(period.cycle, day, load_on(stretches, day).dropped)
-    }
+    (current.periods.has(period) and period.starts <= @now + 15)
+      or (@midnight(@today) <= period.starts and @is_bridge_from(period.cycle, current))
+      or any day: Date {
+        @today <= day
+          and @midnight(day) <= period.starts
+          and @is_loop_for(period.cycle, day, load_on(stretches, day).dropped)
+      }
   }
 }
 
-// Rule 4: the plan takes effect within ten minutes of the warning, and each day has its own loop.
+// Rule 4: after the warning, the plan waits for one loop and one bridge at most, and then each day
+// has its own loop.
 pub spec fn Brief.is_on_time(
   self,
   program: Program,
   takes_effect: Int,
   stretches: [Stretch],
 ) -> Bool {
-  @now + 16 <= takes_effect <= @now + 16 + 600 and every day: Date {
+  @now + 16 <= takes_effect <= @latest_start() and every day: Date {
     if @today <= day {
       @plays_through(program, day, takes_effect, load_on(stretches, day).dropped)
     }
   }
 }
+
+pub spec fn Brief.latest_start(self) -> Int { @now + 16 + 600 + 1 + @screen.urgent_gap_seconds }
 
 // The day's loop is playing from one loop after its midnight, until the next midnight.
 pub spec fn Brief.plays_through(

@@ -79,10 +79,18 @@ fn save(edit state: State, id: Str, notice: Notice, today: time.Date) -> DraftRe
       and draft.slides == slides.split(notice.title, notice.body)
   }
 
+  // Rule 3: no edit makes an approved notice a stranger to the loops that are playing it.
+  claim if succeeds and (old state).approved.row(id) is some(approved) {
+    state.drafts.row(id) is some(draft) and draft.known_as() == approved.known_as()
+  }
+
   error.check(notice.last_day >= today, "last_day has passed", code: "already_ended")
 
   deck = slides.split(notice.title, notice.body)
-  draft = Draft { notice, edition: edition_for(edit state, id, deck), slides: deck }
+  edition = edition_for(edit state, id, deck)
+  known_as = (state.approved.get(id) else state.drafts.get(id))?.known_as() else edition
+  first_edition = if known_as == edition { none } else { some(known_as) }
+  draft = Draft { notice, edition, slides: deck, first_edition }
   state.drafts.put(id, draft)
   if state.drafts.all_by(it => it.last_day).from(today.day_number()).count() > max_live_drafts {
     fail error.conflict("at most {max_live_drafts} notices can be running or to come", code: "full")
@@ -91,8 +99,7 @@ fn save(edit state: State, id: Str, notice: Notice, today: time.Date) -> DraftRe
   reply_for(state, id, draft)
 }
 
-// An edit that leaves the slides as they were keeps the edition, so an urgent notice keeps its
-// place in the loop.
+// An edit that leaves the slides as they were keeps the edition, so the loop needn't change.
 fn edition_for(edit state: State, id: Str, deck: [Slide]) -> Int {
   for version in [state.approved.get(id), state.drafts.get(id)] {
     if version is some(earlier) and earlier.slides == deck { return earlier.edition }

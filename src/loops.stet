@@ -11,10 +11,23 @@ import ./screens { PaceSeconds, Screen }
 import ./slides { SlideSeconds }
 
 // One slide in a loop. `edition` says whose text it is, and `part` is its place in that notice.
-pub data Cue { edition: Int, part: Size, seconds: SlideSeconds }
+pub data Cue {
+  edition: Int,
+  part: Size,
+  seconds: SlideSeconds,
+  first_edition: Int? = none,  // if the notice has been reworded
+}
 
 // All of one notice's slides, in order.
 pub type Deck = List<Cue>
+
+// A notice is known by its first edition, whatever its wording is now.
+pub fn notice_of(deck: Deck) -> Int? {
+  cue = try deck.first()
+  cue.first_edition else cue.edition
+}
+
+pub fn is_same_notice(deck: Deck, other: Deck) -> Bool { notice_of(deck) == notice_of(other) }
 
 pub spec fn length(cues: [Cue]) -> Int { cues.sum(cue => cue.seconds) }
 pub spec fn joined(lists: [List<Cue>]) -> [Cue] { lists.flat_map(cues => cues) }
@@ -34,7 +47,7 @@ pub type Loop {
   claim @seconds == @rounds.size * length(joined(@urgent)) + length(joined(@rounds))
   claim @rounds.size >= 1
   claim @seconds <= 600
-  // allow(slow-guard): only `fit` makes a Loop, and it lasts ten minutes at most
+  // allow(slow-guard): a loop lasts ten minutes at most
   claim every round in @rounds { length(joined(@urgent)) + length(round) <= @gap }
 
 pub Loop is Equal, store.Row
@@ -42,6 +55,16 @@ pub Loop is Equal, store.Row
 pub spec fn played(urgent: [Deck], rounds: [List<Cue>]) -> [Cue] {
   rounds.flat_map(round => joined(urgent) + round)
 }
+
+// Returns one round of these urgent notices, with no routine slides.
+pub fn Loop.of_urgent(gap: PaceSeconds, urgent: [Deck]) -> Loop {
+  proved require length(joined(urgent)) <= gap
+  claim result.gap == gap and result.urgent == urgent and result.is_all_urgent()
+
+  Loop { gap, urgent, rounds: [[]], seconds: seconds_of(urgent.flat_map(deck => deck)) }
+}
+
+pub spec fn Loop.is_all_urgent(self) -> Bool { @rounds.size == 1 and @rounds[0].is_empty() }
 
 // Returns one pass through the loop, as a screen plays it.
 pub fn Loop.playlist(self) -> List<Cue> {

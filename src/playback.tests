@@ -176,3 +176,32 @@ test "an urgent notice keeps its gap when a typo in it is corrected" {
     expect before.int_at("loop_seconds") + seconds_before(after, "Gas") <= 60
   })
 }
+
+test "an urgent notice that grows waits one round for its new wording, if another would be late" {
+  with_server(() => {
+    mia = manager()
+    screen = connect_screen(mia, add_screen(mia, `{"name":"Lobby","urgent_gap_seconds":60}`))
+    gas = mia.post("/notices", notice("Gas", urgency: "urgent")).text_at("id")
+    _ = mia.post("/notices", notice("Water", urgency: "urgent"))
+    _ = mia.post("/notices", notice("Bins", slides_of_text(4)))
+    _ = approve_drafts(mia)
+    wait(20s)
+    expect screen.get("/loop").int_at("loop_seconds") == 54
+
+    // Six more seconds make Water wait just 60.
+    _ = mia.put("/notices/{gas}", notice("Gas 2", slides_of_text(1), urgency: "urgent"))
+    _ = approve_drafts(mia)
+    wait(50s)
+    expect titles(screen.get("/loop"))[..3] == ["Gas 2 1", "Water 1", "Bins 1"]
+
+    _ = mia.put("/notices/{gas}", notice("Gas 3", slides_of_text(2), urgency: "urgent"))
+    takes_effect = moment_in(approve_drafts(mia), "screens.0.takes_effect")
+    expect moment_in(screen.get("/loop"), "next_change") == takes_effect
+    wait(60s)
+    bridge = screen.get("/loop")
+    expect titles(bridge) == ["Gas 2 1", "Water 1"]
+    expect moment_in(bridge, "next_change") == takes_effect + 16s
+    wait(16s)
+    expect titles(screen.get("/loop"))[..4] == ["Gas 3 1", "Gas 3 2", "Water 1", "Bins 1"]
+  })
+}

@@ -1,6 +1,6 @@
 // One screen's loops over time. Times here are whole seconds since 1970.
 import server/store
-import ./gaps { is_seen, keeps_places }
+import ./gaps { has_notice, is_bridge, is_seen_across, keeps_gap, keeps_places }
 import ./loops { Deck, Loop }
 
 // An approval changes nothing in the next this many seconds. So a screen that asks every 10 seconds
@@ -13,11 +13,11 @@ pub fn earliest_change(now: Int) -> Int { now + warning_seconds + 1 }
 pub data Period { starts: Int, cycle: Loop }
 
 // Rules 1 to 3: a loop only gives way at its end, so no slide or notice is cut short, and its
-// urgent notices keep their places in the next one. An empty loop can give way at any time.
+// urgent notices keep their gap into the next one. An empty loop can give way at any time.
 pub spec fn Period.can_give_way_to(self, next: Period) -> Bool {
   @starts < next.starts
     and (@cycle.seconds == 0 or (next.starts - @starts) % @cycle.seconds == 0)
-    and keeps_places(@cycle.urgent, next.cycle.urgent)
+    and keeps_gap(@cycle, next.cycle.urgent)
 }
 
 // One pass through the loop began at `began`, and is still playing at `at`.
@@ -134,10 +134,29 @@ pub spec fn Program.is_changed_from(self, before: Program, next: Period, wanted:
     }
 }
 
+pub spec fn Program.can_lead_to(self, cycle: Loop) -> Bool {
+  if @periods.last() is some(last) { keeps_gap(last.cycle, cycle.urgent) } else { true }
+}
+
+// Returns a loop that has to play before `cycle`, if that would make an urgent notice late.
+pub fn Program.bridge_to(self, cycle: Loop) -> Loop? {
+  proved require keeps_places(@last_urgent(), cycle.urgent)
+  claim (result is none) == @can_lead_to(cycle)
+  claim if result is some(found) {
+    @can_lead_to(found)
+      and keeps_gap(found, cycle.urgent)
+      and found.gap == cycle.gap
+      and is_bridge(found, @last_urgent(), cycle.urgent)
+  }
+
+  last = try @periods.last()
+  if gaps.is_in_time(last.cycle, cycle.urgent) { none } else { gaps.bridge(last.cycle, cycle) }
+}
+
 // Has the screen play `cycle` from `wanted` on, or as soon after as its last loop comes to an end.
 // Returns when that is.
 pub fn Program.change_to(edit self, take cycle: Loop, wanted: Int) -> Int {
-  proved require keeps_places(@last_urgent(), cycle.urgent)
+  proved require @can_lead_to(cycle)
   claim @is_changed_from(old self, Period { starts: result, cycle: old cycle }, wanted)
 
   last = @periods.last() else {
@@ -168,8 +187,7 @@ pub proof fn pass_plays_out(program: Program, period: Period, began: Int, at: In
   spec ends = began + period.cycle.seconds
   claim every second in began..ends { program.playing(second) == some(period) }
   claim program.playing(ends) is some(next)
-    and (next == period
-      or (next.starts == ends and keeps_places(period.cycle.urgent, next.cycle.urgent)))
+    and (next == period or (next.starts == ends and keeps_gap(period.cycle, next.cycle.urgent)))
 
   starts_in_order(program)
   place = program.periods.find_last_where(each => each.starts <= at) else return
@@ -187,8 +205,8 @@ pub proof fn urgent_notice_is_seen(
 ) {
   require program.playing(at) == some(period), period.has_pass(began, at)
   require program.playing(began + period.cycle.seconds) == some(next)
-  require period.cycle.urgent.has(deck), next.cycle.urgent.has(deck)
-  claim is_seen(deck, period.cycle.playlist() + next.cycle.playlist(), at - began, period.cycle.gap)
+  require period.cycle.urgent.has(deck), has_notice(next.cycle.urgent, deck)
+  claim is_seen_across(deck, period.cycle, next.cycle, at - began)
 
   pass_plays_out(program, period, began, at)
   if next == period {

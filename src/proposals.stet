@@ -195,8 +195,12 @@ pub spec fn entries_of(drafts: [(Text, Draft)]) -> [Entry] {
 }
 
 pub spec fn cues_of(draft: Draft) -> [Cue] {
-  range_list(0, draft.slides.size)
-    .map(part => Cue { edition: draft.edition, part, seconds: draft.slides[part].seconds })
+  range_list(0, draft.slides.size).map(part => Cue {
+    edition: draft.edition,
+    part,
+    seconds: draft.slides[part].seconds,
+    first_edition: draft.first_edition,
+  })
 }
 
 fn entries_for(drafts: [(Text, Draft)]) -> List<Entry> {
@@ -217,6 +221,7 @@ fn deck_of(draft: Draft) -> Deck {
     edition: draft.edition,
     part,
     seconds: draft.slides[part].seconds,
+    first_edition: draft.first_edition,
   })
 }
 

@@ -7,7 +7,7 @@ import time { Date, epoch_day }
 import zone { Zone }
 import ./briefs { Brief, brief_for, load_on }
 import ./gaps { keeps_places }
-import ./loops { Deck, Fit, Loop, joined, length }
+import ./loops { Deck, Fit, Loop, is_same_notice, joined, length }
 import ./notices { Notice, Urgency }
 import ./programs { Period, Program }
 import ./screens { Screen }
@@ -29,14 +29,20 @@ pub data Load is Json {
 pub data Stretch is Json { first_day: Date, last_day: Date, load: format.Flat<Load> }
 
 pub data Plan {
-  program: Program?,  // none if urgent notices clash on any day
-  takes_effect: Int,
+  program: Program?,    // none if urgent notices clash on any day
+  takes_effect: Int,    // when today's loop starts
+  bridge_starts: Int?,  // if a bridge plays just before that
   stretches: List<Stretch>,
 }
 
 // Carries `current` on with these notices. If routine ones compete, those listed first get the
 // room.
 pub fn plan(screen: Screen, entries: [Entry], current: Program, now: Int, local: Zone) -> Plan {
+  // A loop could take two notices for one if they shared a first edition.
+  require entries.all(entry => {
+    entries.all(other => not is_same_notice(entry.deck, other.deck) or entry.deck == other.deck)
+  })
+
   spec brief = brief_for(screen, entries, first_open_day(now, local), now, local)
   claim if are_distinct(entries) { brief.is_met_by(result, current) }
 
@@ -46,16 +52,18 @@ pub fn plan(screen: Screen, entries: [Entry], current: Program, now: Int, local:
   days = turning_days(carried, first_open_day(now, local))
   prove are_turning_days(days, brief)
 
-  var program = current.settled(now), takes_effect = earliest
+  var program = current.settled(now), takes_effect = earliest, bridge_starts: Int? = none
   var stretches = List<Stretch>(), has_clash = false
   for at, day in days {
     invariant is_reported_so_far(brief, stretches, days, at)
     invariant has_clash == briefs.has_clash(stretches)
+    invariant if at == 0 { is_settled(program, current, now) }
+    invariant if at > 0 and not has_clash { are_from(program.last_urgent(), entries) }
     invariant if are_distinct(carried) and not has_clash {
       Progress { program, takes_effect, stretches }.is_on_track(brief, current, days, at)
     }
 
-    spec before = Progress { program, takes_effect, stretches }
+    spec (earlier_program, earlier_stretches) = (program, stretches)
     (fitted, load) = plan_day(screen, carried, day, program)
     spec reported = load
     prove brief.is_load_for(load, day)
@@ -66,15 +74,38 @@ pub fn plan(screen: Screen, entries: [Entry], current: Program, now: Int, local:
       stretches.push(Stretch { first_day: day, last_day, load: format.Flat(load) })
     }
 
-    proof report_step(brief, before.stretches, stretches, days, at, reported)
-    if fitted is some(found) {
+    proof report_step(brief, earlier_stretches, stretches, days, at, reported)
+    if fitted is some(found) and not has_clash {
       spec cycle = found.cycle
-      starts = program.change_to(found.cycle, max(earliest, local.start_of_day(day).seconds()))
+      wanted = max(earliest, local.start_of_day(day).seconds())
+
+      // Only the first change can reword a notice.
+      if at == 0 and program.bridge_to(found.cycle) is some(bridge) {
+        spec bridging = bridge
+        begins = program.change_to(bridge, wanted)
+        bridge_starts = begins
+        spec bridged = Progress { program, takes_effect, stretches: earlier_stretches }
+        prove if are_distinct(carried) { bridged.is_on_track(brief, current, days, 0) } by {
+          bridge_step(
+            brief,
+            current,
+            days,
+            earlier_program,
+            bridged,
+            Period { starts: begins, cycle: bridging },
+            cycle,
+            reported.dropped,
+          )
+        }
+      }
+
+      prove are_from(cycle.urgent, entries)
+      prove if at > 0 { program.can_lead_to(cycle) } by { needs_no_bridge(program, cycle, entries) }
+      spec before = Progress { program, takes_effect, stretches: earlier_stretches }
+      starts = program.change_to(found.cycle, wanted)
       if at == 0 { takes_effect = starts }
       spec after = Progress { program, takes_effect, stretches }
-      prove if are_distinct(carried) and not has_clash {
-        after.is_on_track(brief, current, days, at + 1)
-      } by {
+      prove if are_distinct(carried) { after.is_on_track(brief, current, days, at + 1) } by {
         program_step(
           brief,
           current,
@@ -92,7 +123,7 @@ pub fn plan(screen: Screen, entries: [Entry], current: Program, now: Int, local:
   }
 
   proof ends_as_briefed(brief, current, days, Progress { program, takes_effect, stretches })
-  Plan { program: if has_clash { none } else { program }, takes_effect, stretches }
+  Plan { program: if has_clash { none } else { program }, takes_effect, bridge_starts, stretches }
 }
 
 // Returns the first day that an approval can still change. That's today, except just before

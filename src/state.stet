@@ -10,7 +10,15 @@ import ./slides { Slide, are_readable }
 pub const manager_role = 1
 
 // Loops refer to a notice's text by its edition, so new wording always gets a new one.
-pub data Draft { notice: Notice, edition: Int, slides: List<Slide> }
+pub data Draft {
+  notice: Notice,
+  edition: Int,
+  slides: List<Slide>,
+  first_edition: Int? = none,  // if it has been reworded
+}
+
+// How loops know the notice, whatever its wording.
+pub fn Draft.known_as(self) -> Int { @first_edition else @edition }
 
 // The key is the day's number, since a proof can't follow an index of dates.
 pub data DraftIndexes { last_day: store.Index<Int> }

@@ -89,6 +89,10 @@ proof fn program_has_text(
   require brief.is_all_there_is(program, current, stretches)
   require every period in current.periods { has_text_for(state.editions, period.cycle) }
   claim every period in program.periods { has_text_for(state.editions, period.cycle) } by {
+    if brief.is_bridge_from(period.cycle, current) {
+      bridge_has_text(state, drafts, brief, period.cycle, current)
+    }
+
     prove every day: Date {
       if brief.is_loop_for(period.cycle, day, load_on(stretches, day).dropped) {
         has_text_for(state.editions, period.cycle)
@@ -116,4 +120,40 @@ proof fn loop_has_text(
   claim has_text_for(state.editions, cycle)
 
   briefs.plays_only_what_is_due(brief, cycle, day, dropped)
+}
+
+proof fn bridge_has_text(
+  state: State,
+  drafts: [(Text, Draft)],
+  brief: Brief,
+  cycle: Loop,
+  current: Program,
+) {
+  require every (id, draft) in drafts { state.has_edition_of(id, draft) }
+  require every entry in brief.entries {
+    any row in drafts { entry.deck == cues_of(row.1) }
+  }
+
+  require brief.is_bridge_from(cycle, current)
+  require every period in current.periods { has_text_for(state.editions, period.cycle) }
+  claim has_text_for(state.editions, cycle)
+
+  prove played(cycle.urgent, cycle.rounds) == joined(cycle.urgent)
+  prove every period in current.periods {
+    every deck in period.cycle.urgent { has_text_for_deck(state, deck) }
+  } by {
+    prove has_text_for(state.editions, period.cycle)
+    prove every cue in joined(period.cycle.urgent) {
+      played(period.cycle.urgent, period.cycle.rounds).has(cue)
+    }
+  }
+
+  prove every entry in brief.entries { has_text_for_deck(state, entry.deck) }
+  prove every deck in cycle.urgent { has_text_for_deck(state, deck) }
+}
+
+spec fn has_text_for_deck(state: State, deck: Deck) -> Bool {
+  every cue in deck {
+    state.editions.row(cue.edition) is some(edition) and edition.has_slide_for(cue)
+  }
 }

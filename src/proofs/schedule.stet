@@ -116,7 +116,7 @@ spec fn Progress.is_on_track(
     and (not brief.has_ordinary_days() or @is_on_time(brief, days, done))
 }
 
-// Every loop so far is settled, or else it's that of a turning day which is done.
+// Every loop so far is settled or a bridge, or else it's that of a turning day which is done.
 spec fn Progress.has_known_loops(
   self,
   brief: Brief,
@@ -126,22 +126,26 @@ spec fn Progress.has_known_loops(
 ) -> Bool {
   opaque
   every period in @program.periods {
-    (current.periods.has(period) and period.starts <= brief.now + 15) or any day in days {
-      is_covered(day, days, done)
-        and brief.midnight(day) <= period.starts
-        and brief.is_loop_for(period.cycle, day, load_on(@stretches, day).dropped)
-    }
+    (current.periods.has(period) and period.starts <= brief.now + 15)
+      or (brief.midnight(brief.today) <= period.starts
+        and brief.is_bridge_from(period.cycle, current))
+      or any day in days {
+        is_covered(day, days, done)
+          and brief.midnight(day) <= period.starts
+          and brief.is_loop_for(period.cycle, day, load_on(@stretches, day).dropped)
+      }
   }
 }
 
 spec fn Progress.is_on_time(self, brief: Brief, days: [Date], done: Int) -> Bool {
   opaque
   if done == 0 {
-    return every period in @program.periods { period.starts <= brief.now + 15 }
+    last = @program.periods.last() else return true
+    return max(brief.now + 16, last.starts + 1) + last.cycle.seconds <= brief.latest_start()
   }
 
   0 < done <= days.size
-    and brief.now + 16 <= @takes_effect <= brief.now + 616
+    and brief.now + 16 <= @takes_effect <= brief.latest_start()
     and @program.periods.last() is some(last)
     and last.starts <= brief.due_by(days[done - 1], @takes_effect)
     and last.cycle.seconds <= brief.screen.max_loop_seconds
@@ -150,6 +154,65 @@ spec fn Progress.is_on_time(self, brief: Brief, days: [Date], done: Int) -> Bool
         brief.plays_through(@program, day, @takes_effect, load_on(@stretches, day).dropped)
       }
     }
+}
+
+// `program` has only what was settled, and nothing of the new plan.
+spec fn is_settled(program: Program, current: Program, now: Int) -> Bool {
+  program.carries_on(current, now) and every period in program.periods {
+    current.periods.has(period) and period.starts <= now + 15
+  }
+}
+
+proof fn bridge_step(
+  brief: Brief,
+  current: Program,
+  days: [Date],
+  settled: Program,
+  after: Progress,
+  added: Period,
+  next: Loop,
+  dropped: [Text],
+) {
+  require is_settled(settled, current, brief.now), brief.is_loop_for(next, brief.today, dropped)
+  require added.cycle.gap == next.gap,
+    gaps.is_bridge(added.cycle, settled.last_urgent(), next.urgent)
+  require after.program.is_changed_from(
+    settled,
+    added,
+    max(brief.now + 16, brief.midnight(brief.today)),
+  )
+  claim after.is_on_track(brief, current, days, 0)
+
+  prove brief.is_bridge_from(added.cycle, current)
+  prove after.has_known_loops(brief, current, days, 0)
+  prove length(joined(added.cycle.urgent)) + length(added.cycle.rounds[0]) <= added.cycle.gap
+  prove added.cycle.seconds <= brief.screen.urgent_gap_seconds
+}
+
+spec fn are_from(decks: [Deck], entries: [Entry]) -> Bool {
+  every deck in decks {
+    any entry in entries { entry.deck == deck }
+  }
+}
+
+// From one day to the next nothing is reworded, so no bridge is needed.
+proof fn needs_no_bridge(program: Program, cycle: Loop, entries: [Entry]) {
+  require every entry in entries {
+    every other in entries {
+      if is_same_notice(entry.deck, other.deck) { entry.deck == other.deck }
+    }
+  }
+
+  require are_from(program.last_urgent(), entries), are_from(cycle.urgent, entries)
+  require keeps_places(program.last_urgent(), cycle.urgent)
+  claim program.can_lead_to(cycle)
+
+  last = program.periods.last() else return
+  prove every place, deck in gaps.staying(last.cycle.urgent, cycle.urgent) {
+    cycle.urgent[place] == deck
+  }
+
+  gaps.starts_no_later(last.cycle, cycle.urgent)
 }
 
 proof fn program_step(
@@ -183,7 +246,7 @@ proof fn program_step(
 
   if not brief.has_ordinary_days() { return }
 
-  prove brief.now + 16 <= after.takes_effect <= brief.now + 616
+  prove brief.now + 16 <= after.takes_effect <= brief.latest_start()
   prove added.starts <= brief.due_by(days[at], after.takes_effect)
 
   // The days that were done end before this change, and the ones that it adds start after it.
