@@ -85,3 +85,32 @@ test "a character that makes a body acceptable is never taken for a space" {
     }
   }
 }
+
+test "a sentence isn't split because of a quotation, a time or the script that it's in" {
+  (first, second) = each(
+    (
+      `The sign on the east elevator now says "Out of order until further notice."`,
+      "Do not use the stairs by the loading dock while the crew is there.",
+    ),
+    (
+      "We will be testing the alarms in the whole building next week, all day.",
+      "Please leave by 9 a.m. Tuesday and stay out until the all clear.",
+    ),
+    (
+      "El agua estará cortada en los pisos 3 y 4 mientras cambiamos una válvula.",
+      "¡No beba el agua del grifo hasta el martes por la tarde!",
+    ),
+    (
+      "سيتم قطع المياه في الطابقين الثالث والرابع أثناء استبدال الصمام يوم الثلاثاء.",
+      "لا تشرب ماء الصنبور حتى مساء يوم الأربعاء القادم من فضلك.",
+    ),
+  )
+  expect paginate("{first} {second}").map(lines => lines.join(" ")) == [first, second]
+}
+
+test "a Chinese sentence moves to the next slide whole, though no space comes before it" {
+  first =
+    "因更换阀门，三楼和四楼将于本周二上午九点至中午十二点暂停供水，请各位住户提前做好储水准备。"
+  second = "恢复供水后的二十四小时内，请不要直接饮用自来水。"
+  expect paginate(first + second).map(lines => lines.join("")) == [first, second]
+}
