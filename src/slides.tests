@@ -114,3 +114,37 @@ test "a Chinese sentence moves to the next slide whole, though no space comes be
   second = "恢复供水后的二十四小时内，请不要直接饮用自来水。"
   expect paginate(first + second).map(lines => lines.join("")) == [first, second]
 }
+
+// The ways that people write a sentence. Its word is repeated to make it longer.
+table Style | opens: Str | word: Str         | closes: Str {
+  plain     | "The"      | " valve"          | ". "
+  quoted    | "\"Keep"   | " out"            | ".\" "
+  curly     | "“Keep"    | " out"            | "!” "
+  bracketed | "(See"     | " below"          | ".) "
+  timed     | "Out by"   | " 9 a.m. Tuesday" | ". "
+  named     | "Ask"      | " Dr. Diaz"       | "? "
+  spanish   | "¿Hay"     | " agua"           | "? "
+  arabic    | "هل"       | " الماء"          | "؟ "
+  hindi     | "आज"       | " पानी"           | "। "
+  korean    | "오늘"     | " 단수"           | ". "
+  chinese   | "今天"     | "停水"            | "。"
+  japanese  | "「本日"   | "断水"            | "！」"
+}
+
+type Repeats = Int where 1 <= it <= 30
+type Sentences = List<(Style, Repeats)> where it.size <= 8
+
+test "a sentence that fits on one slide is never split, however it's written" (drawn: Sentences) {
+  written = List.filled_by(drawn.size, at => {
+    (style, repeats) = drawn[at]
+    "{style.opens}{at}{style.word.repeat(repeats)}{style.closes}"
+  })
+
+  pages = paginate(written.join("")).map(lines => without_spaces(lines.join("")))
+  expect pages.join("") == without_spaces(written.join(""))
+  for sentence in written {
+    if paginate(sentence).size == 1 {
+      expect pages.any(page => page.contains(without_spaces(sentence)))
+    }
+  }
+}
