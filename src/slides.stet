@@ -70,7 +70,7 @@ fn paginate(body: Str) -> List<List<Text>> {
 // Returns the words of each sentence.
 fn sentences(paragraph: Str) -> List<List<Text>> {
   var found = List<List<Text>>(), words = List<Text>()
-  for word in unicode.words(paragraph) {
+  for word in unicode.words(paragraph).flat_map(run => cut_at_wide_stops(run)) {
     if words.last() is some(previous) and is_sentence_break(previous, word) {
       found.push(replace(edit words, []))
     }
@@ -82,21 +82,62 @@ fn sentences(paragraph: Str) -> List<List<Text>> {
   found
 }
 
+// Chinese and Japanese have no space after a sentence, since these marks are wide enough.
+fn is_wide_stop(c: Char) -> Bool { c is '。' | '！' | '？' }
+fn is_stop(c: Char) -> Bool { c is '.' | '!' | '?' | '؟' | '।' or is_wide_stop(c) }
+
+fn is_closing(c: Char) -> Bool {
+  unicode.category(c) is :close_punctuation | :final_punctuation
+}
+
+// Quotes and brackets, which may stand outside a sentence's first letter or its stop.
+fn is_enclosing(c: Char) -> Bool {
+  c is '"' | '\'' | '¿' | '¡'
+    or is_closing(c)
+    or unicode.category(c) is :open_punctuation | :initial_punctuation
+}
+
+fn ends_in(text: Str, is_mark: fn(Char) -> Bool) -> Bool {
+  unicode.trim_where(text, is_enclosing).chars.last() is some(last) and is_mark(last)
+}
+
+fn cut_at_wide_stops(run: Str) -> List<Text> {
+  var pieces = List<Text>(), piece = ""
+  for character in unicode.graphemes(run) {
+    is_ending = character.chars.any(c => is_wide_stop(c) or is_closing(c))
+    if not is_ending and ends_in(piece, is_wide_stop) { pieces.push(replace(edit piece, "")) }
+    piece.add(character)
+  }
+
+  pieces.push(piece)
+  pieces
+}
+
 const abbreviations: List<Str> = ["Mr.", "Mrs.", "Ms.", "Dr.", "St.", "Apt.", "Bldg."]
 
-// Asking for a capital keeps "9 a.m. to noon" and "No. 4" together.
+const weekdays: List<Str> = [
+  "Monday", "Tuesday", "Wednesday", "Thursday", "Friday", "Saturday", "Sunday",
+]
+
+// Asking for a capital, in scripts that have them, keeps "9 a.m. to noon" and "No. 4" together.
 fn is_sentence_break(before: Str, after: Str) -> Bool {
-  [".", "!", "?"].any(mark => before.ends_with(mark))
-    and not abbreviations.has(before)
-    and after.chars.first() is some(initial)
-    and unicode.is_upper(initial)
+  if ends_in(before, is_wide_stop) { return true }
+
+  is_time = ["a.m.", "p.m."].any(suffix => before.ends_with(suffix))
+  ends_in(before, is_stop)
+    and not abbreviations.has(unicode.trim_where(before, is_enclosing))
+    and not (is_time and weekdays.any(day => after.starts_with(day)))
+    and unicode.trim_where(after, is_enclosing).chars.first() is some(initial)
+    and unicode.is_letter(initial)
+    and not unicode.is_lower(initial)
 }
 
 // Adds words after those in `lines`, with as many on each line as fit.
 fn wrap(take lines: List<Text>, words: [Text]) -> List<Text> {
   for word in words {
-    if edit lines.last() is some(last) and display_width("{last} {word}") <= line_width {
-      last.add(" {word}")
+    space = if lines.last() is some(line) and ends_in(line, is_wide_stop) { "" } else { " " }
+    if edit lines.last() is some(last) and display_width("{last}{space}{word}") <= line_width {
+      last.add("{space}{word}")
     } else {
       lines.append(cut_to_width(word))
     }

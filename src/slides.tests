@@ -21,6 +21,11 @@ test "an abbreviation before a name doesn't end a sentence" {
   expect sentences("Call Mr. Diaz in Apt. B. He has the key.").map(words => words.size) == [6, 4]
 }
 
+test "finding sentences adds no space to a link, or to Chinese" {
+  expect paginate("See a.example/?Floor=3") == [["See a.example/?Floor=3"]]
+  expect paginate("停水。「注意！」谢谢") == [["停水。「注意！」谢谢"]]
+}
+
 test "a line break is kept, and a blank line isn't" {
   expect paginate("Mon: paper\r\n\r\nTue: glass") == [["Mon: paper", "Tue: glass"]]
 }
