@@ -153,3 +153,8 @@ test "a sentence that fits on one slide is never split, however it's written" (d
     }
   }
 }
+
+test "a line with only a zero-width space, as in text pasted from the web, is a blank line" {
+  expect paginate("Mon: paper\n{"\u{200b}\n".repeat(7)}Tue: glass")
+    == [["Mon: paper", "Tue: glass"]]
+}
