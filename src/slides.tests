@@ -37,16 +37,21 @@ test "text without spaces is cut between whole characters" {
 
 fn without_spaces(text: Str) -> Text { unicode.words(text).join("") }
 
+// A character with no width can't be seen by itself, but a word that has one keeps it.
+fn what_is_seen(text: Str) -> Text {
+  unicode.words(text).filter(word => display_width(word) > 0).join("")
+}
+
 fn check_slides(title: Title, body: Body) {
   slides = split(title, body)
   expect not slides.is_empty()
   for slide in slides {
     expect 1 <= slide.lines.size <= 4
-    expect slide.lines.all(line => not line.is_empty() and display_width(line) <= 32)
+    expect slide.lines.all(line => 1 <= display_width(line) <= 32)
   }
 
   shown = slides.flat_map(slide => slide.lines).join(" ")
-  expect without_spaces(shown) == without_spaces(body.trim_prefix("\u{feff}"))
+  expect what_is_seen(shown) == what_is_seen(body.trim_prefix("\u{feff}"))
 }
 
 test "a byte order mark, as at the start of a pasted file, isn't part of the text" {
@@ -54,7 +59,7 @@ test "a byte order mark, as at the start of a pasted file, isn't part of the tex
 }
 
 type Length = Int where 1 <= it <= 70
-type Piece = word(Length) | wide(Length) | stop | line_break | emoji
+type Piece = word(Length) | wide(Length) | stop | line_break | emoji | unseen
 
 test "slides hold all of the text, in order, and fit the screen" (pieces: List<Piece>) {
   var text = "A"
@@ -65,6 +70,7 @@ test "slides hold all of the text, in order, and fit the screen" (pieces: List<P
       :stop => "."
       :line_break => "\n"
       :emoji => "👩‍🔧"
+      :unseen => " \u{200b} "
     })
   }
 
