@@ -70,7 +70,8 @@ fn paginate(body: Str) -> List<List<Text>> {
 // Returns the words of each sentence.
 fn sentences(paragraph: Str) -> List<List<Text>> {
   var found = List<List<Text>>(), words = List<Text>()
-  for word in unicode.words(paragraph).flat_map(run => cut_at_wide_stops(run)) {
+  visible = unicode.words(paragraph).filter(run => display_width(run) > 0)
+  for word in visible.flat_map(run => cut_at_wide_stops(run)) {
     if words.last() is some(previous) and is_sentence_break(previous, word) {
       found.push(replace(edit words, []))
     }
@@ -90,9 +91,11 @@ fn is_closing(c: Char) -> Bool {
   unicode.category(c) is :close_punctuation | :final_punctuation
 }
 
-// Quotes and brackets, which may stand outside a sentence's first letter or its stop.
+// Quotes, brackets and characters with no width, which may stand outside a sentence's first letter
+// or its stop.
 fn is_enclosing(c: Char) -> Bool {
   c is '"' | '\'' | '¿' | '¡'
+    or unicode.char_width(c) == 0
     or is_closing(c)
     or unicode.category(c) is :open_punctuation | :initial_punctuation
 }
@@ -104,7 +107,8 @@ fn ends_in(text: Str, is_mark: fn(Char) -> Bool) -> Bool {
 fn cut_at_wide_stops(run: Str) -> List<Text> {
   var pieces = List<Text>(), piece = ""
   for character in unicode.graphemes(run) {
-    is_ending = character.chars.any(c => is_wide_stop(c) or is_closing(c))
+    is_ending =
+      display_width(character) == 0 or character.chars.any(c => is_wide_stop(c) or is_closing(c))
     if not is_ending and ends_in(piece, is_wide_stop) { pieces.push(replace(edit piece, "")) }
     piece.add(character)
   }

@@ -59,7 +59,7 @@ test "a byte order mark, as at the start of a pasted file, isn't part of the tex
 }
 
 type Length = Int where 1 <= it <= 70
-type Piece = word(Length) | wide(Length) | stop | line_break | emoji | unseen
+type Piece = word(Length) | wide(Length) | stop | line_break | emoji | unseen | wide_stop
 
 test "slides hold all of the text, in order, and fit the screen" (pieces: List<Piece>) {
   var text = "A"
@@ -70,6 +70,7 @@ test "slides hold all of the text, in order, and fit the screen" (pieces: List<P
       :stop => "."
       :line_break => "\n"
       :emoji => "👩‍🔧"
+      :wide_stop => "。\u{200b}"
       :unseen => " \u{200b} "
     })
   }
