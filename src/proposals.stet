@@ -217,6 +217,9 @@ fn deck_of(draft: Draft) -> Deck {
     cue.edition == draft.edition and cue.part == part and cue.seconds == draft.slides[part].seconds
   }
 
+  // Rule 3: loops know the notice by the number that `drafts.save` keeps through every edit.
+  claim result.is_empty() or loops.notice_of(result) == some(draft.known_as())
+
   List.filled_by(draft.slides.size, part => Cue {
     edition: draft.edition,
     part,
