@@ -9,6 +9,22 @@
   notices may play between two slides of a routine one.
 - **How soon must a newly approved notice appear?** The spec doesn't say. A screen finishes its loop
   first, so even an urgent notice may wait that long. This is no fire alarm.
+- **May an urgent notice be approved for a floor that has no screen?** It's reported as `unreached`,
+  and `accept_drops` covers it along with routine drops, so it may play nowhere. Refusing it would
+  hold up every other approval, and a consent of its own would change the API.
+- **Should a clash hold up everything?** One draft that clashes on one screen next year stops today's
+  approval too, even of a withdrawal, until someone edits it. The alternative is to approve notices
+  one at a time.
+- **Should deleting a screen be previewed?** It takes effect at once, and floors that lose their only
+  screen are reported afterward. A notice for the whole building is never reported while any screen
+  is left, since the service has no list of the building's floors.
+- **How is a manager replaced?** Starting with a new `MANAGER_NAME` adds a second one, but neither can
+  dismiss the other. So one who leaves keeps their access, unless they hand over their password. The
+  alternative is an operator's setting that removes a manager.
+- **Is a stalled disk or a wrong clock worth guarding against?** An approval's 15 seconds count from
+  when it's planned. If saving it takes over 5, a screen may hear late and cut one slide short. If
+  the clock is set back to before the loop began, a screen may be blank until that time comes again,
+  or until the next approval. A longer warning would help with the first, and delay every approval.
 
 ## Rules that must always hold
 1. I have time to read every slide: it stays up for its reading time, in whole seconds, and a change
@@ -17,7 +33,8 @@
 3. Whenever I walk up to a screen, each urgent notice starts within the promised gap, even if the
    loop ends or changes while I wait.
 4. A notice plays on its days, on the screens that its floors pass, and on no others.
-5. No notice is left out unless the manager was told first and agreed, and an urgent one never is.
+5. No notice is left out unless the manager was told first and agreed, and an urgent one is never
+   left out for lack of room.
 6. Nothing reaches a screen but what the manager previewed and approved.
 
 ## Other rules

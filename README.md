@@ -56,6 +56,7 @@ The manager may do all that staff may. An error is `{"error": code, "message": t
   `clashing`. `unreached` lists a notice's floors that no screen serves. Its `verdict` is `fits`,
   `drops_notices` (approve it with `"accept_drops": true`) or `urgent_clash` (edit the notices or the
   screen first). If the report has changed since, an approval gets 409 `stale_preview`.
+- **An approval's reply** says when it `takes_effect` on each screen.
 - **A screen's player** shows the `slides` in order, over and over, each for its `seconds`, counting
   from `pass_started`. It fetches again at `next_change`, and every 10 seconds to hear of approvals.
   `now` is the server's clock.
@@ -102,10 +103,13 @@ Approvals (src/approvals.stet, src/state.stet and src/main.stet):
   clocks until 2037.
 - They end at the reply's values, before the JSON. They take the clock's word for the time, and the
   store's for its rows, and say nothing of a request that panics.
+- They treat a change as instant. So a screen hears of one in time only if the approval is saved
+  within 5 seconds.
 
 ## What's only tested
 
-- That the slides hold all of a notice's text and fit the screen.
+- That the slides hold all of a notice's text, fit the screen and keep sentences whole.
+- That a bridge plays just once, and the `takes_effect` in an approval's reply.
 - That nothing is refused or dropped needlessly: urgent notices clash only if they outlast the gap,
   and a routine notice is dropped only when it can't fit after those ahead of it.
 - That a changed report has another fingerprint, and a stretch's `loop_seconds`.
@@ -115,7 +119,7 @@ Approvals (src/approvals.stet, src/state.stet and src/main.stet):
 - The handlers, the JSON and the reading of `TIME_ZONE`. A simulated resident times what a screen
   shows through edits, approvals, restarts, midnight, a new gap and a new time zone.
 - Sign-in, screen keys, races, crashes and disk faults.
-- The largest schedule, in test/largest.stet. Its preview and approval each take under a second.
+- The largest schedule, in test/largest.stet. A preview or an approval takes about a second at most.
 
 ## What's checked as it runs
 

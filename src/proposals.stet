@@ -265,7 +265,7 @@ fn verdict_on(screens: [ScreenReport], unreached: [Unreached]) -> Verdict {
       }
     })
 
-  // Consent to drops never covers an urgent notice, and routine ones never block an approval.
+  // Consent to drops never covers a clash, and routine notices never block an approval.
   claim (result is :urgent_clash) == any screen in screens {
     any stretch in screen.stretches { not stretch.load.value.clashing.is_empty() }
   }
