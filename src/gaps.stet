@@ -78,10 +78,8 @@ pub fn bridge(cycle: Loop, next: Loop) -> Loop {
   shortest = List.filled_by(before.size, place => shorter(before[place], next.urgent[place]))
   prove before == staying(cycle.urgent, next.urgent)
   proof none_is_longer(shortest, next.urgent)
-  prove length(joined(next.urgent)) + length(next.rounds[0]) <= next.gap
   found = Loop.of_urgent(next.gap, shortest)
   prove every deck in cycle.urgent { has_notice(shortest, deck) == has_notice(next.urgent, deck) }
-  prove staying(cycle.urgent, shortest) == before
   proof starts_no_later(cycle, shortest)
   proof waits_no_longer(found, next.urgent)
   found
@@ -115,7 +113,6 @@ pub proof fn urgent_notice_repeats(cycle: Loop, deck: Deck, arrival: Int) {
   claim is_seen(deck, pass + pass, arrival, cycle.gap)
 
   place = cycle.urgent.find(deck) else return
-  joined_around(cycle.urgent, place)
   seen_in_time(cycle, cycle, place, place, arrival)
 }
 
@@ -184,7 +181,6 @@ pub proof fn starts_no_later(cycle: Loop, next: [Deck]) {
   } by {
     if next.find_where(each => is_same_notice(each, deck)) is some(next_place) {
       less_is_ahead(cycle.urgent, next, place, next_place)
-      joined_around(cycle.urgent, place)
     }
   }
 }
@@ -197,11 +193,10 @@ proof fn less_is_ahead(before: [Deck], after: [Deck], place: Int, next_place: In
 
   (earlier, later) = (before[..place], before[place + 1..])
   ahead = staying(earlier, after)
-  prove before == earlier + [before[place]] + later
   prove staying(before, after) == ahead + [before[place]] + staying(later, after)
-  prove is_same_notice(after[ahead.size], before[place])
+
+  // Only notices that were ahead of it before can be ahead of it now.
   prove next_place <= ahead.size
-  prove every at in 0..ahead.size { staying(before, after)[at] == ahead[at] }
   none_is_longer(after[..next_place], ahead)
   fewer_are_shorter(earlier, after)
 }
@@ -223,7 +218,6 @@ proof fn waits_no_longer(cycle: Loop, next: [Deck]) {
     if next.find_where(each => is_same_notice(each, deck)) is some(next_place) {
       none_is_longer(cycle.urgent[place..], next[place..])
       none_is_longer(next[..next_place], next[..place])
-      joined_around(next, place)
     }
   }
 }
@@ -236,7 +230,6 @@ proof fn none_is_longer(decks: [Deck], others: [Deck]) {
   if decks.size > 0 {
     none_is_longer(decks[1..], others[1..])
     joined_around(decks, 0)
-    joined_around(others, 0)
   }
 }
 

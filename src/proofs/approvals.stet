@@ -138,11 +138,9 @@ proof fn bridge_has_text(
   require every period in current.periods { has_text_for(state.editions, period.cycle) }
   claim has_text_for(state.editions, cycle)
 
-  prove played(cycle.urgent, cycle.rounds) == joined(cycle.urgent)
   prove every period in current.periods {
     every deck in period.cycle.urgent { has_text_for_deck(state, deck) }
   } by {
-    prove has_text_for(state.editions, period.cycle)
     prove every cue in joined(period.cycle.urgent) {
       played(period.cycle.urgent, period.cycle.rounds).has(cue)
     }

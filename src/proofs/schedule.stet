@@ -184,7 +184,6 @@ proof fn bridge_step(
   claim after.is_on_track(brief, current, days, 0)
 
   prove brief.is_bridge_from(added.cycle, current)
-  prove after.has_known_loops(brief, current, days, 0)
   prove length(joined(added.cycle.urgent)) + length(added.cycle.rounds[0]) <= added.cycle.gap
   prove added.cycle.seconds <= brief.screen.urgent_gap_seconds
 }
@@ -208,9 +207,6 @@ proof fn needs_no_bridge(program: Program, cycle: Loop, entries: [Entry]) {
   claim program.can_lead_to(cycle)
 
   last = program.periods.last() else return
-  prove every place, deck in gaps.staying(last.cycle.urgent, cycle.urgent) {
-    cycle.urgent[place] == deck
-  }
 
   gaps.starts_no_later(last.cycle, cycle.urgent)
 }
