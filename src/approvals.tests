@@ -129,6 +129,66 @@ test "drops need the manager's consent, and a clash can't be approved at all" {
   })
 }
 
+test "an urgent notice that no screen would carry can't be approved, even with consent to drops" {
+  with_server(() => {
+    mia = manager()
+    _ = add_screen(mia, `{"name":"Lobby","floors":[1,2,3]}`)
+    id = mia.post("/notices", notice("Gas", floors: [14], urgency: "urgent")).text_at("id")
+    refused = approve_drafts(mia, accept_drops: each(true, false))
+    expect refused.status() == 409 and refused.text_at("error") == "urgent_unreached"
+    expect mia.get("/notices/{id}").text_at("status") == "unapproved"
+
+    report = mia.get("/preview")
+    expect report.text_at("verdict") == "urgent_unreached"
+    expect report.json_at("unreached.0.floors") == "[14]"
+
+    _ = mia.put("/notices/{id}", notice("Gas", floors: [3, 14], urgency: "urgent"))
+    expect mia.get("/preview").text_at("verdict") == "drops_notices"
+    expect approve_drafts(mia, accept_drops: true).status() == 200
+  })
+}
+
+test "a building with no screens reaches no urgent notice" {
+  with_server(() => {
+    mia = manager()
+    id = mia.post("/notices", notice("Gas", urgency: "urgent")).text_at("id")
+    expect mia.get("/preview").text_at("verdict") == "urgent_unreached"
+    _ = mia.put("/notices/{id}", notice("Gas"))
+    expect mia.get("/preview").text_at("verdict") == "drops_notices"
+  })
+}
+
+test "a clash outranks an urgent notice with no screen" {
+  with_server(() => {
+    mia = manager()
+    _ = add_screen(mia, `{"name":"Lobby","floors":[1],"urgent_gap_seconds":20}`)
+    ids = [1, 1, 1, 1, 1, 14].map(floor => {
+      mia.post("/notices", notice("Gas", floors: [floor], urgency: "urgent")).text_at("id")
+    })
+
+    expect mia.get("/preview").text_at("verdict") == "urgent_clash"
+    _ = mia.delete("/notices/{ids[0]}")
+    expect mia.get("/preview").text_at("verdict") == "urgent_unreached"
+  })
+}
+
+test "an urgent notice that loses its last screen holds up approvals until it ends" {
+  with_server(() => {
+    mia = manager()
+    lobby = add_screen(mia, `{"name":"Lobby","floors":[1]}`)
+    roof = add_screen(mia, `{"name":"Roof","floors":[14]}`)
+    _ = mia.post("/notices", notice("Bins"))
+    _ = mia.post("/notices", notice("Gas", first: 2, last: 2, floors: [14], urgency: "urgent"))
+    expect approve_drafts(mia).status() == 200
+    expect mia.delete("/screens/{roof}").status() == 204
+    expect approve_drafts(mia, accept_drops: true).text_at("error") == "urgent_unreached"
+    expect titles(mia.get("/preview/{lobby}?day=2027-03-02")) == ["Bins 1"]
+
+    wait(48h)
+    expect approve_drafts(mia).status() == 200
+  })
+}
+
 test "a screen's loop can be previewed for any day to come" {
   with_server(() => {
     mia = manager()
