@@ -95,6 +95,9 @@ fn approve_at(edit state: State, approval: Approval, now: Int, local: Zone) -> L
     state.is_valid() and state.carries_on(old state, now)
   }
 
+  // Rule 5: whatever the manager agrees to, no urgent notice is approved with nowhere to play.
+  claim if succeeds { state.has_screens_for_urgent(schedule.first_open_day(now, local)) }
+
   proposal = proposals.propose(state, now, local)
   screens = proposal.plans.map(((id, plan)) => Handover {
     id,

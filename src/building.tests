@@ -98,13 +98,15 @@ fn Building.write(edit self, slot: Slot, wording: Wording) {
   @drafts[slot] = Written { saved: json.decode<Saved>(reply.body), first, last, reach, is_urgent }
 }
 
+fn Display.is_passed_by(self, reach: Reach) -> Bool {
+  [1, 2, 3, 4].any(
+    floor => @reach.floors?.has(floor) != false and reach.floors?.has(floor) != false
+  )
+}
+
 fn Building.due(self, display: Display, day: Int) -> List<Written> {
   @drafts.values().filter(written => {
-    shares_a_floor = [1, 2, 3, 4].any(floor => {
-      display.reach.floors?.has(floor) != false and written.reach.floors?.has(floor) != false
-    })
-
-    shares_a_floor and written.first <= day <= written.last
+    display.is_passed_by(written.reach) and written.first <= day <= written.last
   })
 }
 
@@ -136,10 +138,18 @@ fn Building.has_clash(self) -> Bool {
   false
 }
 
+fn Building.has_lost_urgent_notice(self) -> Bool {
+  @drafts.values().any(written => {
+    has_screen = @displays.any(display => display.is_passed_by(written.reach))
+    written.is_urgent and written.last >= @today and not has_screen
+  })
+}
+
 fn Building.approve(edit self) {
   preview = @mia.get("/preview")
-  if @has_clash() {
-    expect approve_preview(@mia, preview, accept_drops: true).text_at("error") == "urgent_clash"
+  if @has_clash() or @has_lost_urgent_notice() {
+    refusal = if @has_clash() { "urgent_clash" } else { "urgent_unreached" }
+    expect approve_preview(@mia, preview, accept_drops: true).text_at("error") == refusal
     return
   }
 
@@ -205,6 +215,18 @@ test "every screen plays, each day, the loop that was last previewed and approve
 ) {
   set_time_limit(5m)
   with_server(() => { _ = live_through(actions) })
+}
+
+// Drawn actions seldom move the screen that everyone passes, so this begins by doing that.
+test "an approval is refused just when urgent notices clash, or one has no screen" (
+  wordings: [Wording; 3],
+  reach: Reach,
+) {
+  set_time_limit(5m)
+  writes = List.filled_by(3, slot => Action.write(slot, wordings[slot]))
+  with_server(() => {
+    _ = live_through(writes + [:move_screen(2, reach), :approve, :next_day])
+  })
 }
 
 test "screens that drop different notices each play their own preview, despite later edits" {

@@ -1,4 +1,5 @@
 // The stored data, and the rules that every change to it follows.
+import time { Date }
 import server/saved_state { Tx }
 import server/store
 import ./loops { Cue, Loop, played }
@@ -115,6 +116,17 @@ pub spec fn State.program_of(self, id: Str) -> Program { @programs.row(id) else 
 pub spec fn State.carries_on(self, before: State, now: Int) -> Bool {
   every id: Text {
     if @screens.row(id) is not none { @program_of(id).carries_on(before.program_of(id), now) }
+  }
+}
+
+// Rule 5: each urgent draft that hasn't ended has a screen that one of its floors passes.
+pub spec fn State.has_screens_for_urgent(self, today: Date) -> Bool {
+  every id: Text {
+    if @drafts.row(id) is some(draft)
+      and draft.notice.urgency is :urgent
+      and today <= draft.notice.last_day {
+      any row in @screens.entries() { row.1.is_for(draft.notice) }
+    }
   }
 }
 
