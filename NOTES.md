@@ -9,9 +9,6 @@
   notices may play between two slides of a routine one.
 - **How soon must a newly approved notice appear?** The spec doesn't say. A screen finishes its loop
   first, so even an urgent notice may wait that long. This is no fire alarm.
-- **May an urgent notice be approved for a floor that has no screen?** It's reported as `unreached`,
-  and `accept_drops` covers it along with routine drops, so it may play nowhere. Refusing it would
-  hold up every other approval, and a consent of its own would change the API.
 - **Should a clash hold up everything?** One draft that clashes on one screen next year stops today's
   approval too, even of a withdrawal, until someone edits it. The alternative is to approve notices
   one at a time.
@@ -34,7 +31,7 @@
    loop ends or changes while I wait.
 4. A notice plays on its days, on the screens that its floors pass, and on no others.
 5. No notice is left out unless the manager was told first and agreed, and an urgent one is never
-   left out for lack of room.
+   left out: no approval goes through that leaves it with no screen.
 6. Nothing reaches a screen but what the manager previewed and approved.
 
 ## Other rules

@@ -53,9 +53,14 @@ The manager may do all that staff may. An error is `{"error": code, "message": t
   `max_loop_seconds` (300). Both may be from 20 to 600.
 - **The report** lists the `notices` and those `withdrawn`. For each screen it has `stretches` of
   days, each with its load, the routine notices that would be `dropped` and any urgent ones that are
-  `clashing`. `unreached` lists a notice's floors that no screen serves. Its `verdict` is `fits`,
-  `drops_notices` (approve it with `"accept_drops": true`) or `urgent_clash` (edit the notices or the
-  screen first). If the report has changed since, an approval gets 409 `stale_preview`.
+  `clashing`. `unreached` lists a notice's floors that no screen serves. Its `verdict` is the first of
+  these that applies. An approval that it refuses gets 409 with that code, and one whose report has
+  changed since gets 409 `stale_preview`.
+  - `urgent_clash`: edit the notices or the screen first.
+  - `urgent_unreached`: no screen at all would carry an urgent notice. Edit it or the screens first.
+  - `drops_notices`: approve it with `"accept_drops": true`. That also covers an urgent notice that
+    reaches only some of its floors.
+  - `fits`.
 - **An approval's reply** says when it `takes_effect` on each screen.
 - **A screen's player** shows the `slides` in order, over and over, each for its `seconds`, counting
   from `pass_started`. It fetches again at `next_change`, and every 10 seconds to hear of approvals.
@@ -86,12 +91,14 @@ src/proposals.stet and src/outcome.stet):
   don't overlap, and a day that has notices is in one.
 - The report lists every draft that hasn't ended, each approved notice that's to come down, and each
   notice that has no screen, or lists a floor that has none.
-- The verdict is `urgent_clash` exactly when a stretch has a clash, and `fits` exactly when nothing
-  clashes, is dropped or is unreached.
+- The verdict is `urgent_clash` exactly when a stretch has a clash. Otherwise it's
+  `urgent_unreached` exactly when an urgent draft that hasn't ended has no screen, and it's `fits`
+  exactly when nothing is dropped or unreached.
 
 Approvals (src/approvals.stet, src/state.stet and src/main.stet):
 - An approval goes through exactly when it quotes the report's fingerprint, no urgent notices clash,
-  and any drops are accepted. It saves the loops that were planned for that report, and their text.
+  each has a screen, and any drops are accepted. It saves the loops that were planned for that
+  report, and their text.
 - No other request puts anything on a screen, and only the manager can approve or change a screen.
 - Approved text never changes.
 

@@ -96,7 +96,9 @@ fn approve_at(edit state: State, approval: Approval, now: Int, local: Zone) -> L
   }
 
   // Rule 5: whatever the manager agrees to, no urgent notice is approved with nowhere to play.
-  claim if succeeds { state.has_screens_for_urgent(schedule.first_open_day(now, local)) }
+  claim if succeeds {
+    state.has_screens_for_urgent(schedule.first_open_day(now, local))
+  }
 
   proposal = proposals.propose(state, now, local)
   screens = proposal.plans.map(((id, plan)) => Handover {
@@ -123,7 +125,7 @@ spec fn Approval.consents_to(self, report: Report) -> Bool {
   match report.verdict {
     :fits => true
     :drops_notices => @accept_drops
-    :urgent_clash => false
+    :urgent_unreached | :urgent_clash => false
   }
 }
 
@@ -231,6 +233,10 @@ fn check_consent(report: Report, approval: Approval) {
         code: "drops_notices",
       )
     }
+    :urgent_unreached => fail error.conflict(
+      "no screen would carry an urgent notice: see the preview",
+      code: "urgent_unreached",
+    )
     :urgent_clash => fail clash()
   }
 }

@@ -13,7 +13,7 @@ import ./schedule { Entry, Plan, Stretch, are_distinct }
 import ./screens { Screen }
 import ./state { Draft, Drafts, State, Status }
 
-pub type Verdict = fits | drops_notices | urgent_clash
+pub type Verdict = fits | drops_notices | urgent_unreached | urgent_clash
 
 pub data Report is Json {
   verdict: Verdict,
@@ -97,7 +97,11 @@ pub fn propose(state: State, now: Int, local: Zone) -> Proposal {
 
   claim result.report.lists(result.drafts, state, schedule.first_open_day(now, local))
   claim result.report.names_unreached(result.drafts, state.screens.entries().map(row => row.1))
-  claim result.report.verdict == verdict_on(result.report.screens, result.report.unreached)
+  claim result.report.verdict == verdict_on(
+    result.report.screens,
+    result.report.unreached,
+    state.has_screens_for_urgent(schedule.first_open_day(now, local)),
+  )
   claim result.report.time_zone == local.name()
 
   // Rule 6: the loops that are previewed for one screen are those that an approval would save.
@@ -121,8 +125,12 @@ pub fn propose(state: State, now: Int, local: Zone) -> Proposal {
     live(state.approved, today).filter(((id, _)) => not entries.any(entry => entry.id == id))
   all_screens = state.screens.all().values()
   unreached = drafts.filter_map(((id, draft)) => unreached_by(all_screens, id, draft.notice))
+  reaches_urgent = drafts.all(((_, draft)) => {
+    draft.notice.urgency is :routine or all_screens.any(screen => screen.carries(draft.notice))
+  })
+
   report = Report {
-    verdict: verdict_on(screens, unreached),
+    verdict: verdict_on(screens, unreached, reaches_urgent),
     time_zone: local.name(),
     notices: drafts.map(((id, draft)) => described(state, id, draft)),
     withdrawn: withdrawn.map(((id, draft)) => described(state, id, draft)),
@@ -256,7 +264,9 @@ fn unreached_by(screens: [Screen], id: Str, notice: Notice) -> Unreached? {
   if missed.is_empty() { none } else { Unreached { notice: id, floors: missed.keys().sorted() } }
 }
 
-fn verdict_on(screens: [ScreenReport], unreached: [Unreached]) -> Verdict {
+fn verdict_on(screens: [ScreenReport], unreached: [Unreached], reaches_urgent: Bool) -> Verdict {
+  proved require reaches_urgent or not unreached.is_empty()
+
   // Rule 5: the manager is never told that everything fits when something is left out.
   claim (result is :fits)
     == (unreached.is_empty() and every screen in screens {
@@ -270,6 +280,9 @@ fn verdict_on(screens: [ScreenReport], unreached: [Unreached]) -> Verdict {
     any stretch in screen.stretches { not stretch.load.value.clashing.is_empty() }
   }
 
+  // Nor does it cover an urgent notice that no screen would carry.
+  claim (result is :urgent_unreached) == (not reaches_urgent and result is not :urgent_clash)
+
   has_clash = screens.any(
     screen => screen.stretches.any(stretch => not stretch.load.value.clashing.is_empty())
   )
@@ -277,5 +290,6 @@ fn verdict_on(screens: [ScreenReport], unreached: [Unreached]) -> Verdict {
     screen => screen.stretches.any(stretch => not stretch.load.value.dropped.is_empty())
   )
   if has_clash { return :urgent_clash }
+  if not reaches_urgent { return :urgent_unreached }
   if has_drops or not unreached.is_empty() { :drops_notices } else { :fits }
 }

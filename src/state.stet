@@ -123,8 +123,8 @@ pub spec fn State.carries_on(self, before: State, now: Int) -> Bool {
 pub spec fn State.has_screens_for_urgent(self, today: Date) -> Bool {
   every id: Text {
     if @drafts.row(id) is some(draft)
-      and draft.notice.urgency is :urgent
-      and today <= draft.notice.last_day {
+        and draft.notice.urgency is :urgent
+        and today <= draft.notice.last_day {
       any row in @screens.entries() { row.1.is_for(draft.notice) }
     }
   }
