@@ -1,5 +1,11 @@
-import server/scenarios { anonymous }
-import ./scenes { accept_invitation, hire, manager, notice, with_server }
+import shlex
+import server/scenarios {
+  TestClient, anonymous, power_loss, send_sigterm, start, start_command, wait,
+}
+import ./scenes {
+  accept_invitation, add_screen, approve_drafts, connect_screen, hire, manager, notice, titles,
+  with_server,
+}
 
 with scenarios
 
@@ -34,5 +40,85 @@ test "a new password replaces the old one" {
     expect hire("bo").put("/password", change).status() == 200
     expect anonymous().post("/login", `{"name":"bo","password":"bo password"}`).status() == 401
     expect anonymous().post("/login", `{"name":"bo","password":"a better one"}`).status() == 200
+  })
+}
+
+fn can_log_in(name: Str) -> Bool {
+  anonymous().post("/login", "name={name}&password={name}+password", :form).status() == 200
+}
+
+fn staff_names(by: TestClient) -> List<Text> {
+  reply = by.get("/staff")
+  List.filled_by(reply.int_at("staff.size"), at => reply.text_at("staff.{at}.name"))
+}
+
+// Stops the server, and returns what it says as it refuses to start with these settings.
+fn refusal_of(settings: [Text]) -> Text {
+  send_sigterm()
+  server = start_command(shlex.join(settings))
+  expect server.wait_for_exit(1m) == 2
+  server.stderr()
+}
+
+test "a manager who is removed is locked out for good, and what she approved plays on" {
+  with_server(() => {
+    mia = manager()
+    screen = connect_screen(mia, add_screen(mia, `{"name":"Lobby"}`))
+    id = mia.post("/notices", notice("Party")).text_at("id")
+    _ = approve_drafts(mia)
+    wait(20s)
+
+    handover: List<Text> = [
+      "MANAGER_NAME=noor",
+      "MANAGER_PASSWORD=noor password",
+      "REMOVE_MANAGER=mia",
+    ]
+    first_settings: List<Text> = [
+      "MANAGER_NAME=mia",
+      "MANAGER_PASSWORD=mia password",
+      "REMOVE_MANAGER=",
+    ]
+    for settings in [handover, handover, first_settings] {
+      start(settings)
+      expect mia.get("/notices").status() == 401 and not can_log_in("mia")
+      noor = scenes.log_in("noor")
+      expect staff_names(noor) == ["noor"]
+      expect noor.get("/notices/{id}").text_at("status") == "approved"
+      expect titles(screen.get("/loop")) == ["Party 1"]
+      power_loss()
+    }
+  })
+}
+
+test "the manager in MANAGER_NAME isn't removed, however her name is typed, and nor are staff" {
+  with_server(() => {
+    (mia, sam) = (manager(), hire("sam"))
+    typed = each("mia", "MIA", " mia ")
+    expect refusal_of(["MANAGER_NAME=mia", "REMOVE_MANAGER={typed}"]).contains("same account")
+    start([])
+    expect mia.get("/staff").status() == 200
+
+    start(["REMOVE_MANAGER=sam"])
+    expect sam.get("/notices").status() == 200 and can_log_in("sam")
+  })
+}
+
+test "the last manager stays if her successor can't be added" {
+  with_server(() => {
+    (mia, _) = (manager(), hire("sam"))
+    (name, password) = each(("", ""), ("noor", "short"), ("sam", "sam password"))
+    settings = ["MANAGER_NAME={name}", "MANAGER_PASSWORD={password}", "REMOVE_MANAGER=mia"]
+    expect refusal_of(settings).contains("no manager")
+    start([])
+    expect staff_names(mia) == ["mia", "sam"]
+  })
+}
+
+test "one manager can't dismiss another" {
+  with_server(() => {
+    start(["MANAGER_NAME=noor", "MANAGER_PASSWORD=noor password"])
+    noor = scenes.log_in("noor")
+    expect noor.delete("/staff/{noor.get("/staff").text_at("staff.0.id")}").status() == 403
+    expect staff_names(manager()) == ["mia", "noor"]
   })
 }
