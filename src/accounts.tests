@@ -3,8 +3,8 @@ import server/scenarios {
   TestClient, anonymous, power_loss, send_sigterm, start, start_command, wait,
 }
 import ./scenes {
-  accept_invitation, add_screen, approve_drafts, connect_screen, hire, manager, notice, titles,
-  with_server,
+  accept_invitation, add_screen, approve_drafts, approve_preview, connect_screen, hire, manager,
+  notice, titles, with_server,
 }
 
 with scenarios
@@ -120,5 +120,48 @@ test "one manager can't dismiss another" {
     noor = scenes.log_in("noor")
     expect noor.delete("/staff/{noor.get("/staff").text_at("staff.0.id")}").status() == 403
     expect staff_names(manager()) == ["mia", "noor"]
+  })
+}
+
+// At first mia is the manager, sam is on the staff, and the others have no account.
+type Name = mia | noor | pat | sam
+data Start { adds: Name?, removes: Name? }
+type Starts = List<Start> where it.size <= 6
+
+fn Start.settings(self) -> List<Text> {
+  (added, removed) = (@adds?.name else "", @removes?.name else "")
+  ["MANAGER_NAME={added}", "MANAGER_PASSWORD={added} password", "REMOVE_MANAGER={removed}"]
+}
+
+test "after any starts, there's a manager, and just those who were removed are locked out" (
+  starts: Starts,
+) {
+  set_time_limit(5m)
+  with_server(() => {
+    var clients = Map.of_pairs([(Name.mia, manager()), (Name.sam, hire("sam"))])
+    var managers = Set.of([Name.mia])
+    for each_start in starts {
+      Start { adds, removes } = each_start
+      is_contrary = adds is not none and adds == removes
+      if not is_contrary and adds is some(name) and not clients.has(name) { managers.add(name) }
+      if is_contrary or (removes is some(name) and managers == Set.of([name])) {
+        expect refusal_of(each_start.settings()).contains("REMOVE_MANAGER")
+        start(Start { adds: none, removes: none }.settings())
+      } else {
+        if removes is some(name) { _ = managers.swap_remove(name) }
+        start(each_start.settings())
+      }
+
+      for name in managers {
+        _ = clients.get_or_insert_by(name, () => scenes.log_in(name.name))
+      }
+
+      expect clients.any((_, client) => client.get("/staff").status() == 200)
+      for name, client in clients {
+        status = if managers.has(name) { 200 } else if name is :sam { 403 } else { 401 }
+        expect approve_preview(client, scenes.log_in("sam").get("/preview")).status() == status
+        expect can_log_in(name.name) == (status != 401)
+      }
+    }
   })
 }
