@@ -15,9 +15,10 @@
 - **Should deleting a screen be previewed?** It takes effect at once, and floors that lose their only
   screen are reported afterward. A notice for the whole building is never reported while any screen
   is left, since the service has no list of the building's floors.
-- **How is a manager replaced?** Starting with a new `MANAGER_NAME` adds a second one, but neither can
-  dismiss the other. So one who leaves keeps their access, unless they hand over their password. The
-  alternative is an operator's setting that removes a manager.
+- **Should invitations outlast a manager?** She could join as staff with a code that she kept. So
+  removing a manager ends every unused code, whoever gave it. Those people stay on the list, and
+  inviting them again gives a new code. Screen keys stay, so one that she kept still fetches a loop
+  until it's replaced.
 - **Is a stalled disk or a wrong clock worth guarding against?** An approval's 15 seconds count from
   when it's planned. If saving it takes over 5, a screen may hear late and cut one slide short. If
   the clock is set back to before the loop began, a screen may be blank until that time comes again,
@@ -33,6 +34,7 @@
 5. No notice is left out unless the manager was told first and agreed, and an urgent one is never
    left out: no approval goes through that leaves it with no screen.
 6. Nothing reaches a screen but what the manager previewed and approved.
+7. A removed manager can do nothing, and the last manager is never removed.
 
 ## Other rules
 - A slide has the title, of up to 40 columns, and up to four lines of 32. A wide character counts as

@@ -12,6 +12,13 @@ overloads, and approves it. Each screen fetches its loop and the time of its nex
 The manager's account is made at the first start. Days begin at midnight in `TIME_ZONE` (UTC if it
 isn't set). `HOST` and `PORT` default to 127.0.0.1 and 8080, and `DATA`, the data folder, to `data`.
 
+To replace a manager, start with a new `MANAGER_NAME` and password, and with `REMOVE_MANAGER=mia`.
+That removes her account and ends her sessions for good, before any request is served. Staff, drafts,
+screen keys and the approved schedule stay, but unused invitations have to be given again. A name that
+isn't a manager's is ignored, so the setting can stay. If it's the same name as `MANAGER_NAME`, or
+would leave no manager, the service says so and exits with 2. `MANAGER_NAME` adds each name only once,
+and one manager can't dismiss another by a request.
+
 In another shell, with curl and jq:
 
     url=http://127.0.0.1:8080
@@ -125,11 +132,12 @@ Approvals (src/approvals.stet, src/state.stet and src/main.stet):
   plain list of notices, day by day (src/building.tests).
 - The handlers, the JSON and the reading of `TIME_ZONE`. A simulated resident times what a screen
   shows through edits, approvals, restarts, midnight, a new gap and a new time zone.
-- Sign-in, screen keys, races, crashes and disk faults.
+- Sign-in, removing a manager, screen keys, races, crashes and disk faults.
 - The largest schedule, in test/largest.stet. A preview or an approval takes about a second at most.
 
 ## What's checked as it runs
 
 - That only staff change drafts, at every write.
+- That a manager is left, whenever one is removed.
 - That a notice has at least one slide, whenever it's saved.
 - That no two notices could be taken for rewordings of one, at every preview and approval.

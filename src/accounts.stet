@@ -1,10 +1,13 @@
 // Logging in, and the manager's list of staff. Nobody joins without an invitation.
 import json { Json }
+import settings
+import unicode
 import server/account
 import server/auth
 import server/http { Anyone, NoLimit, Request, Response, SignedIn }
 import server/members
 import server/password_reset
+import server/rules
 import server/verbs { Verbs }
 import ./state { database }
 
@@ -63,9 +66,15 @@ fn change_password(caller: SignedIn<Text>, request: Request, change: PasswordCha
 data Person is Json { id: Text, name: Text, is_manager: Bool, has_joined: Bool }
 data StaffReply is Json { staff: List<Person> }
 
+fn is_manager(member: members.Member) -> Bool { member.role >= state.manager_role }
+
 fn person(member: members.Member) -> Person {
-  is_manager = member.role >= state.manager_role
-  Person { id: member.id, name: member.name, is_manager, has_joined: not member.invited }
+  Person {
+    id: member.id,
+    name: member.name,
+    is_manager: is_manager(member),
+    has_joined: not member.invited,
+  }
 }
 
 fn list_staff(_: Manager) -> StaffReply {
@@ -89,5 +98,41 @@ fn dismiss(caller: Manager, request: Request, id: Str) -> Response {
   database.write(request, caller, (_, tx) => {
     members.remove_account(edit tx, id, members.as_staff(caller), database)
     http.empty(204)
+  })
+}
+
+// Returns the name of the manager whom this start is to remove.
+pub fn leaver_from_settings() -> Text? {
+  name = try settings.text("REMOVE_MANAGER")
+  if settings.text("MANAGER_NAME") is some(kept)
+      and unicode.name_key(kept) == unicode.name_key(name) {
+    fail settings.invalid("REMOVE_MANAGER", "names the same account as MANAGER_NAME")
+  }
+
+  "{name}"
+}
+
+// Does nothing if the name isn't a manager's, so the setting can be left in place.
+pub fn remove_manager(name: Str) {
+  leaver = database.members().by_name(name) else return
+  if not is_manager(leaver) { return }
+
+  database.change(rules.no_caller(), (_, tx) => {
+    members.remove_account(edit tx, leaver.id, members.allowed_by_app(), database)
+
+    // Rule 7. Failing undoes the removal.
+    if not tx.members.list().items.any(member => is_manager(member)) {
+      fail settings.invalid(
+        "REMOVE_MANAGER",
+        "would leave no manager: add one with a new MANAGER_NAME",
+      )
+    }
+
+    // She may still hold an invitation's code, and nothing records who was given which.
+    for invitee in tx.members.list().items.filter(member => member.invited) {
+      members.end_sessions(edit tx, invitee.id, members.allowed_by_app(), database)
+    }
+
+    tx.log_after_commit("removed the manager {leaver.id}")
   })
 }

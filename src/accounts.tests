@@ -60,6 +60,10 @@ fn refusal_of(settings: [Text]) -> Text {
   server.stderr()
 }
 
+fn handover() -> List<Text> {
+  ["MANAGER_NAME=noor", "MANAGER_PASSWORD=noor password", "REMOVE_MANAGER=mia"]
+}
+
 test "a manager who is removed is locked out for good, and what she approved plays on" {
   with_server(() => {
     mia = manager()
@@ -68,17 +72,12 @@ test "a manager who is removed is locked out for good, and what she approved pla
     _ = approve_drafts(mia)
     wait(20s)
 
-    handover: List<Text> = [
-      "MANAGER_NAME=noor",
-      "MANAGER_PASSWORD=noor password",
-      "REMOVE_MANAGER=mia",
-    ]
     first_settings: List<Text> = [
       "MANAGER_NAME=mia",
       "MANAGER_PASSWORD=mia password",
       "REMOVE_MANAGER=",
     ]
-    for settings in [handover, handover, first_settings] {
+    for settings in [handover(), handover(), first_settings] {
       start(settings)
       expect mia.get("/notices").status() == 401 and not can_log_in("mia")
       noor = scenes.log_in("noor")
@@ -90,7 +89,7 @@ test "a manager who is removed is locked out for good, and what she approved pla
   })
 }
 
-test "the manager in MANAGER_NAME isn't removed, however her name is typed, and nor are staff" {
+test "a manager is removed however her name is typed, unless it's MANAGER_NAME, and staff never are" {
   with_server(() => {
     (mia, sam) = (manager(), hire("sam"))
     typed = each("mia", "MIA", " mia ")
@@ -100,6 +99,9 @@ test "the manager in MANAGER_NAME isn't removed, however her name is typed, and 
 
     start(["REMOVE_MANAGER=sam"])
     expect sam.get("/notices").status() == 200 and can_log_in("sam")
+
+    start(handover()[..2] + ["REMOVE_MANAGER={typed}"])
+    expect mia.get("/staff").status() == 401
   })
 }
 
@@ -163,5 +165,28 @@ test "after any starts, there's a manager, and just those who were removed are l
         expect can_log_in(name.name) == (status != 401)
       }
     }
+  })
+}
+
+test "whatever fails during a handover, the next start completes it" {
+  with_server(() => {
+    mia = manager()
+    simulate(() => start(handover()))
+    start(handover())
+    expect mia.get("/staff").status() == 401 and staff_names(scenes.log_in("noor")) == ["noor"]
+  })
+}
+
+test "a removed manager can't come back with a code that she kept, and her successor can invite again" {
+  with_server(() => {
+    code = manager().post("/staff", `{"name":"bo"}`).text_at("code")
+    start(handover())
+    expect accept_invitation("bo", code).status() == 403
+
+    noor = scenes.log_in("noor")
+    expect staff_names(noor) == ["bo", "noor"]
+    new_code = noor.post("/staff", `{"name":"bo"}`).text_at("code")
+    start(handover())
+    expect accept_invitation("bo", new_code).status() == 204
   })
 }

@@ -39,12 +39,14 @@ fn main() {
   host = settings.host("HOST") else "127.0.0.1"
   port = settings.port("PORT") else 8080
   building_zone = calendar.zone_from_settings()
+  leaver = accounts.leaver_from_settings()
   http_config = http.Config { max_body: 65_536, staff_role: manager_role, logged_params: ["id"] }
 
   // Check the settings first, since opening the data may upgrade it, and that can't be undone.
   http_config.validate(host)
   with saved_state.Store = database.open(), settings.Given = settings.give(building_zone) {
     members.add_admin_from_env("MANAGER_NAME", "MANAGER_PASSWORD", database, role: manager_role)
+    if leaver is some(name) { accounts.remove_manager(name) }
     cores.each(config.core_count(port), _ => {
       http.serve(
         host,
