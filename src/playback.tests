@@ -1,5 +1,5 @@
 import time
-import server/scenarios { Reply, anonymous, day, wait }
+import server/scenarios { Reply, TestClient, anonymous, day, wait }
 import ./scenes {
   add_screen, approve_drafts, connect_screen, hire, approve_preview, manager, moment_in, notice,
   restart_in, with_server_in, slides_of_text, titles, with_server,
@@ -196,12 +196,52 @@ test "an urgent notice that grows waits one round for its new wording, if anothe
 
     _ = mia.put("/notices/{gas}", notice("Gas 3", slides_of_text(2), urgency: "urgent"))
     takes_effect = moment_in(approve_drafts(mia), "screens.0.takes_effect")
-    expect moment_in(screen.get("/loop"), "next_change") == takes_effect
+    expect moment_in(screen.get("/loop"), "next_change") == takes_effect - 16s
     wait(60s)
     bridge = screen.get("/loop")
     expect titles(bridge) == ["Gas 2 1", "Water 1"]
-    expect moment_in(bridge, "next_change") == takes_effect + 16s
+    expect moment_in(bridge, "next_change") == takes_effect
     wait(16s)
     expect titles(screen.get("/loop"))[..4] == ["Gas 3 1", "Gas 3 2", "Water 1", "Bins 1"]
+  })
+}
+
+fn wait_until(moment: Moment, screen: TestClient) {
+  wait(moment - moment_in(screen.get("/loop"), "now"))
+}
+
+test "takes_effect is when a correction starts, and not the bridge before it" {
+  with_server(() => {
+    mia = manager()
+    screen = connect_screen(
+      mia,
+      add_screen(mia, `{"name":"Lobby","urgent_gap_seconds":20,"max_loop_seconds":20}`),
+    )
+    water = mia.post("/notices", notice("Water", "The water is safe to drink.", urgency: "urgent"))
+      .text_at("id")
+    _ = mia.post("/notices", notice("Elevator", "Use the stairs.", urgency: "urgent"))
+    _ = mia.post("/notices", notice("Mail"))
+    gym = mia.post("/notices", notice("Gym")).text_at("id")
+    _ = approve_drafts(mia)
+
+    // After the longer wait, the bridge starts before midnight and the correction after it.
+    wait(each(20s, 14h + 59m + 30s))
+    correction =
+      "Do not drink the water. Boil it for one minute first, or collect bottles from the desk."
+    _ = mia.put("/notices/{water}", notice("Water", correction, urgency: "urgent"))
+    _ = mia.delete("/notices/{gym}")
+    takes_effect = moment_in(approve_drafts(mia), "screens.0.takes_effect")
+
+    bridge_starts = moment_in(screen.get("/loop"), "next_change")
+    wait_until(bridge_starts, screen)
+    bridge = screen.get("/loop")
+    expect bridge.int_at("loop_seconds") == 10 and bridge.contains("safe to drink")
+    expect takes_effect == bridge_starts + 10s
+
+    wait_until(takes_effect, screen)
+    corrected = screen.get("/loop")
+    expect corrected.contains("Do not drink") and not corrected.contains("safe to drink")
+    expect corrected.int_at("loop_seconds") == 18
+      and moment_in(corrected, "pass_started") == takes_effect
   })
 }
