@@ -16,8 +16,8 @@ import ./playback
 import ./screen_routes
 import ./state { database, manager_role }
 
-// Rules 5 and 6: no request puts anything on a screen, except by an approval that has gone through.
-claim before state.note_change(publishes_nothing) inside http.run_route {
+// Rules 5 and 6: no change puts anything on a screen, except by an approval that has gone through.
+claim before state.note_change(publishes_nothing) inside http.run_route, accounts.remove_manager {
   publishes_nothing or approvals.approve_at returned _
 }
 
