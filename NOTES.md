@@ -35,6 +35,8 @@
    left out: no approval goes through that leaves it with no screen.
 6. Nothing reaches a screen but what the manager previewed and approved.
 7. A removed manager can do nothing, and the last manager is never removed.
+8. When an approval's `takes_effect` comes, that screen is playing what the manager approved, unless
+   they've approved again.
 
 ## Other rules
 - A slide has the title, of up to 40 columns, and up to four lines of 32. A wide character counts as

@@ -95,6 +95,11 @@ fn approve_at(edit state: State, approval: Approval, now: Int, local: Zone) -> L
     state.is_valid() and state.carries_on(old state, now)
   }
 
+  // Rule 8: each screen is playing the approved loop at the time that the manager is given.
+  claim if succeeds and (old state).is_valid() {
+    are_kept(result, state, previewed, schedule.first_open_day(now, local), now, local)
+  }
+
   // Rule 5: whatever the manager agrees to, no urgent notice is approved with nowhere to play.
   claim if succeeds {
     state.has_screens_for_urgent(schedule.first_open_day(now, local))
@@ -118,7 +123,32 @@ fn approve_at(edit state: State, approval: Approval, now: Int, local: Zone) -> L
     stays_valid(before, state, proposed, today, now, local)
   }
 
+  prove if before.is_valid() { are_kept(screens, state, proposed, today, now, local) } by {
+    opens_as_planned(screens, before, state, proposed, today, now, local)
+  }
+
   screens
+}
+
+spec fn are_kept(
+  handovers: [Handover],
+  state: State,
+  proposal: Proposal,
+  today: Date,
+  now: Int,
+  local: Zone,
+) -> Bool {
+  handovers.size == proposal.report.screens.size and every at, report in proposal.report.screens {
+    brief = brief_for(report.screen.value, entries_of(proposal.drafts), today, now, local)
+    dropped = load_on(report.stretches, today).dropped
+    handovers[at].id == report.id
+      and (not brief.has_ordinary_days()
+        or brief.opens_at(
+          state.program_of(report.id),
+          handovers[at].takes_effect.seconds(),
+          dropped,
+        ))
+  }
 }
 
 spec fn Approval.consents_to(self, report: Report) -> Bool {

@@ -109,11 +109,21 @@ pub spec fn Brief.is_on_time(
   takes_effect: Int,
   stretches: [Stretch],
 ) -> Bool {
-  @now + 16 <= takes_effect <= @latest_start() and every day: Date {
-    if @today <= day {
-      @plays_through(program, day, takes_effect, load_on(stretches, day).dropped)
+  @now + 16 <= takes_effect <= @latest_start()
+    and @opens_at(program, takes_effect, load_on(stretches, @today).dropped)
+    and every day: Date {
+      if @today <= day {
+        @plays_through(program, day, takes_effect, load_on(stretches, day).dropped)
+      }
     }
-  }
+}
+
+// Rule 8: today's own loop is playing at this time, even if that's past midnight. It has just
+// begun, unless it began before the warning was over.
+pub spec fn Brief.opens_at(self, program: Program, takes_effect: Int, dropped: [Text]) -> Bool {
+  program.playing(takes_effect) is some(period)
+    and @is_loop_for(period.cycle, @today, dropped)
+    and takes_effect == max(period.starts, @now + 16)
 }
 
 pub spec fn Brief.latest_start(self) -> Int { @now + 16 + 600 + 1 + @screen.urgent_gap_seconds }

@@ -115,19 +115,19 @@ pub fn Program.order_next(self, urgent: [Deck]) -> List<Deck> {
 
 // The program plays as it did until `wanted`, and it plays `next` from at most one loop later.
 pub spec fn Program.is_changed_from(self, before: Program, next: Period, wanted: Int) -> Bool {
-  latest = if before.periods.last() is some(last) {
-    max(wanted, last.starts + 1) + last.cycle.seconds
+  (earliest, latest) = if before.periods.last() is some(last) {
+    (max(wanted, last.starts + 1), max(wanted, last.starts + 1) + last.cycle.seconds)
   } else {
-    wanted
+    (wanted, wanted)
   }
 
   wanted <= next.starts <= latest
     and (@periods == before.periods or @periods == before.periods + [next])
     and @periods.last() is some(last)
     and last.cycle == next.cycle
-    and last.starts <= next.starts
+    and next.starts == max(wanted, last.starts)
     and (every at: Int {
-      if at < wanted { @playing(at) == before.playing(at) }
+      if at < earliest { @playing(at) == before.playing(at) }
     })
     and every at: Int {
       if at >= next.starts { @playing(at) == some(last) }

@@ -146,7 +146,9 @@ spec fn Progress.is_on_time(self, brief: Brief, days: [Date], done: Int) -> Bool
 
   0 < done <= days.size
     and brief.now + 16 <= @takes_effect <= brief.latest_start()
+    and brief.opens_at(@program, @takes_effect, load_on(@stretches, brief.today).dropped)
     and @program.periods.last() is some(last)
+    and @takes_effect <= max(last.starts, brief.now + 16)
     and last.starts <= brief.due_by(days[done - 1], @takes_effect)
     and last.cycle.seconds <= brief.screen.max_loop_seconds
     and every day: Date {
@@ -244,6 +246,12 @@ proof fn program_step(
 
   prove brief.now + 16 <= after.takes_effect <= brief.latest_start()
   prove added.starts <= brief.due_by(days[at], after.takes_effect)
+
+  prove brief.opens_at(
+    after.program,
+    after.takes_effect,
+    load_on(after.stretches, brief.today).dropped,
+  )
 
   // The days that were done end before this change, and the ones that it adds start after it.
   prove every day: Date {
