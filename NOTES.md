@@ -47,7 +47,8 @@
 - A body is at most 2,000 bytes, and floors run from -20 to 200. A building has at most 32 screens,
   and 100 notices that haven't ended. A notice whose last day has passed can't be saved.
 - The gap runs from one start of a notice to its next. When a screen's gap is changed, the old one
-  holds for the wait across that change.
+  holds for the wait across that change. The new one holds from the start of any bridge, which is
+  before `takes_effect`.
 - If a screen's urgent notices together take longer than its gap on any day, nothing can be approved
   until that's put right.
 - Routine notices get room by their first day, and then by when they were drafted. They aren't

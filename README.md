@@ -68,7 +68,8 @@ The manager may do all that staff may. An error is `{"error": code, "message": t
   - `drops_notices`: approve it with `"accept_drops": true`. That also covers an urgent notice that
     reaches only some of its floors.
   - `fits`.
-- **An approval's reply** says when it `takes_effect` on each screen.
+- **An approval's reply** says when it `takes_effect` on each screen. That's when the approved loop
+  starts, after any bridge (NOTES.md), or the end of the 15 seconds' warning if the loop is unchanged.
 - **A screen's player** shows the `slides` in order, over and over, each for its `seconds`, counting
   from `pass_started`. It fetches again at `next_change`, and every 10 seconds to hear of approvals.
   `now` is the server's clock.
@@ -106,15 +107,18 @@ Approvals (src/approvals.stet, src/state.stet and src/main.stet):
 - An approval goes through exactly when it quotes the report's fingerprint, no urgent notices clash,
   each has a screen, and any drops are accepted. It saves the loops that were planned for that
   report, and their text.
+- At the reply's `takes_effect`, each screen's saved schedule has that day's approved loop, and no
+  bridge. The loop starts just then, unless it was playing already. If that time is past midnight,
+  it's still the loop of the day before.
 - No other request puts anything on a screen, and only the manager can approve or change a screen.
 - Approved text never changes.
 
 ### Where the proofs stop
 - They start from an empty store, and cover each change to it (`State.is_valid`). Nothing tests that
   of rows that were saved by another build, or edited by hand.
-- When a day's loop plays is proved for a time zone that never skips a day or goes back to one, and
-  given that `first_open_day` finds today. Both are tested in every zone, at each change of its
-  clocks until 2037.
+- When a day's loop plays, and `takes_effect`, are proved for a time zone that never skips a day or
+  goes back to one, and given that `first_open_day` finds today. Both are tested in every zone, at
+  each change of its clocks until 2037.
 - They end at the reply's values, before the JSON. They take the clock's word for the time, and the
   store's for its rows, and say nothing of a request that panics.
 - They treat a change as instant. So a screen hears of one in time only if the approval is saved
@@ -123,7 +127,7 @@ Approvals (src/approvals.stet, src/state.stet and src/main.stet):
 ## What's only tested
 
 - That the slides hold all of a notice's text, fit the screen and keep sentences whole.
-- That a bridge plays just once, and the `takes_effect` in an approval's reply.
+- That a bridge plays just once.
 - That nothing is refused or dropped needlessly: urgent notices clash only if they outlast the gap,
   and a routine notice is dropped only when it can't fit after those ahead of it.
 - That a changed report has another fingerprint, and a stretch's `loop_seconds`.

@@ -108,7 +108,7 @@ fn approve_at(edit state: State, approval: Approval, now: Int, local: Zone) -> L
   proposal = proposals.propose(state, now, local)
   screens = proposal.plans.map(((id, plan)) => Handover {
     id,
-    takes_effect: Moment.from_seconds(plan.bridge_starts else plan.takes_effect),
+    takes_effect: Moment.from_seconds(plan.takes_effect),
   })
 
   spec before = state

@@ -25,8 +25,9 @@ data Fetched is Json {
   slides: List<Seen>,
 }
 
-// The gap that the manager has approved, and when they were told that it would take effect.
-data Promise { from: Moment, gap: Duration }
+// The gap that the manager has approved. It holds from `takes_effect`, or from a change of loop
+// between the end of the warning and then, which is a bridge.
+data Promise { warning_ends: Moment, from: Moment, gap: Duration }
 
 type Resident {
   screen: TestClient,
@@ -47,6 +48,9 @@ fn Resident.watch_slide(edit self) {
   expect is_new_loop or fetched.slides == @latest.slides  // Every change is announced.
   if is_new_loop {
     expect @latest.next_change == @time and @next_parts.is_empty()
+    for edit promise in @promises {
+      if promise.warning_ends < @time < promise.from { promise.from = @time }
+    }
   }
 
   @latest = fetched
@@ -157,10 +161,11 @@ fn watch_through(steps: [Step]) -> Resident {
     }
 
     approval = approve_drafts(mia, accept_drops: true)
+    warning_ends = fetch(screen).now + 15s
     expect approval.status() == 200 or approval.text_at("error") == "urgent_clash"
     if approval.status() == 200 {
       from = moment_in(approval, "screens.0.takes_effect")
-      resident.promises.push(Promise { from, gap: Duration.from_seconds(gap) })
+      resident.promises.push(Promise { warning_ends, from, gap: Duration.from_seconds(gap) })
     }
 
     for _ in 0..step.watches { resident.watch_slide() }
@@ -231,5 +236,18 @@ test "the gap and the time zone can change while a resident is watching" {
     ])
     expect resident.promises.size == 9 and resident.urgent_due.size == 2
     expect resident.slides_seen > 60
+  })
+}
+
+test "a longer gap holds from the start of a bridge" {
+  with_server(() => {
+    resident = watch_through([
+      Step { action: :set_gap(20), watches: 0 },
+      Step { action: :write(0, 1, :both, true), watches: 0 },
+      Step { action: :write(1, 1, :both, true), watches: 8 },
+      Step { action: :write(0, 300, :both, true), watches: 2 },  // This clashes, for now.
+      Step { action: :set_gap(60), watches: 8 },
+    ])
+    expect resident.promises.size == 4 and resident.urgent_due.size == 2
   })
 }

@@ -29,9 +29,8 @@ pub data Load is Json {
 pub data Stretch is Json { first_day: Date, last_day: Date, load: format.Flat<Load> }
 
 pub data Plan {
-  program: Program?,    // none if urgent notices clash on any day
-  takes_effect: Int,    // when today's loop starts
-  bridge_starts: Int?,  // if a bridge plays just before that
+  program: Program?,  // none if urgent notices clash on any day
+  takes_effect: Int,  // when today's loop starts, after any bridge
   stretches: List<Stretch>,
 }
 
@@ -52,7 +51,7 @@ pub fn plan(screen: Screen, entries: [Entry], current: Program, now: Int, local:
   days = turning_days(carried, first_open_day(now, local))
   prove are_turning_days(days, brief)
 
-  var program = current.settled(now), takes_effect = earliest, bridge_starts: Int? = none
+  var program = current.settled(now), takes_effect = earliest
   var stretches = List<Stretch>(), has_clash = false
   for at, day in days {
     invariant is_reported_so_far(brief, stretches, days, at)
@@ -83,7 +82,6 @@ pub fn plan(screen: Screen, entries: [Entry], current: Program, now: Int, local:
       if at == 0 and program.bridge_to(found.cycle) is some(bridge) {
         spec bridging = bridge
         begins = program.change_to(bridge, wanted)
-        bridge_starts = begins
         spec bridged = Progress { program, takes_effect, stretches: earlier_stretches }
         prove if are_distinct(carried) { bridged.is_on_track(brief, current, days, 0) } by {
           bridge_step(
@@ -123,7 +121,7 @@ pub fn plan(screen: Screen, entries: [Entry], current: Program, now: Int, local:
   }
 
   proof ends_as_briefed(brief, current, days, Progress { program, takes_effect, stretches })
-  Plan { program: if has_clash { none } else { program }, takes_effect, bridge_starts, stretches }
+  Plan { program: if has_clash { none } else { program }, takes_effect, stretches }
 }
 
 // Returns the first day that an approval can still change. That's today, except just before
