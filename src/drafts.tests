@@ -86,3 +86,45 @@ test "only notices that haven't ended count toward the limit" {
     expect mia.put("/notices/{ending}", notice("Revived")).text_at("error") == "full"
   })
 }
+
+test "a pasted list with tabs is accepted, and so is Hebrew with a direction mark" {
+  with_server(() => {
+    mia = manager()
+    keys = mia.post("/notices", notice("New\tkeys", "Bring:\n•\tPhoto ID\n•\tYour key"))
+    expect keys.status() == 201 and keys.int_at("slides.size") == 1
+    expect keys.text_at("slides.0.title") == "New keys"
+    expect keys.json_at("slides.0.lines") == `["Bring:","• Photo ID","• Your key"]`
+
+    hebrew = "שלום\u{200f} 555-0100"
+    greeting = mia.post("/notices", notice(hebrew, hebrew))
+    expect greeting.status() == 201 and greeting.int_at("slides.0.lines.size") == 1
+    expect greeting.text_at("slides.0.title") == hebrew
+      and greeting.text_at("slides.0.lines.0") == hebrew
+
+    expect mia.post("/notices", notice("Blank", "\u{200f}\t")).status() == 400
+  })
+}
+
+test "a refusal names the first character that has to be removed" {
+  with_server(() => {
+    mia = manager()
+    path = "/notices/{mia.post("/notices", notice("Party")).text_at("id")}"
+    for (sent, field, code) in [
+      (notice("T", "a\u{7}b"), "body", "U+0007"),
+      (notice("T", "a\u{202e}b"), "body", "U+202E"),
+      (notice("T", "\t\u{200f}a\r\nb\u{1b}\u{7}"), "body", "U+001B"),
+      (notice("T", "\u{7}"), "body", "U+0007"),
+      (notice("T", "a\rb"), "body", "U+000D"),
+      (notice("T", "a ก{"ำ".repeat(20)}\u{7}"), "body", "U+0E01"),
+      (notice("Two\nlines", "a\u{7}b"), "title", "U+000A"),
+    ] {
+      for reply in [mia.post("/notices", sent), mia.put(path, sent)] {
+        expect reply.status() == 400 and reply.text_at("error") == "bad_request"
+        expect reply.text_at("field") == field and reply.text_at("message").contains(code)
+      }
+    }
+
+    expect mia.post("/notices", notice("a".repeat(41))).text_at("message")
+      == "title: must be one line of 1 to 40 characters"
+  })
+}
