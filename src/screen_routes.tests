@@ -25,6 +25,8 @@ test "a screen that couldn't keep its promise is refused, and so is one too many
     mia = manager()
     expect mia.post("/screens", `{"name":"A","urgent_gap_seconds":19}`).status() == 400
     expect mia.post("/screens", `{"name":"A","max_loop_seconds":59}`).status() == 400
+    expect mia.post("/screens", `{"name":"A\tB"}`).status() == 400
+    expect mia.post("/screens", `{"name":"A\u200f"}`).status() == 400
     for _ in 0..32 { expect mia.post("/screens", `{"name":"A"}`).status() == 201 }
     expect mia.post("/screens", `{"name":"A"}`).text_at("error") == "full"
   })

@@ -165,3 +165,58 @@ test "a line with only a zero-width space, as in text pasted from the web, is a 
   expect paginate("Mon: paper\n{"\u{200b}\n".repeat(7)}Tue: glass")
     == [["Mon: paper", "Tue: glass"]]
 }
+
+test "only controls, separators and the marks that override direction are refused" {
+  set_time_limit(120s)
+  for code in 0..=0xffff {
+    c = Char.of(u32(code)) else continue
+    is_refused = code is 0..=8 | 0xa..=0x1f | 0x7f..=0x9f | 0x2028..=0x202e | 0x2066..=0x2069
+    expect (Title.of("a{c}b") is none) == is_refused
+    expect (Body.of("a{c}b") is none) == (is_refused and c != '\n')
+  }
+}
+
+test "a tab takes a column of a title, and a direction mark takes none" {
+  expect Title.of("{"a".repeat(38)}\tb\u{200e}\u{200f}\u{61c}") is not none
+  expect Title.of("{"a".repeat(39)}\tb") is none
+}
+
+table Mark      | text: Str {
+  absent        | ""
+  left_to_right | "\u{200e}"
+  right_to_left | "\u{200f}"
+  arabic_letter | "\u{61c}"
+}
+
+// What a word processor puts around a word.
+data Pasting { before: Mark, after: Mark, has_tab: Bool }
+
+fn without_marks(take text: Text) -> Text {
+  for mark in Mark.all[1..] { text = text.replace(mark.text, "") }
+  text
+}
+
+test "tabs and direction marks move no word, and each mark stays with its word" (
+  drawn: Sentences,
+  pastings: [Pasting; 5],
+) {
+  var plain = ""
+  for (style, repeats) in drawn {
+    plain.add("{style.opens}{style.word.repeat(repeats.ceil_div(4))}{style.closes}")
+  }
+
+  var pasted = "", marked_words = List<Text>()
+  words = unicode.words("{plain} End")
+  for at, word in words {
+    Pasting { before, after, has_tab } = pastings[at % pastings.size]
+    marked = "{before.text}{word}{after.text}"
+    pasted.add(marked + if has_tab { "\t" } else { " " })
+    if word.bytes.is_ascii() { marked_words.push(marked) }
+  }
+
+  body = Body.of(pasted) else panic("it's refused")
+  pages = split("T", body).map(slide => slide.lines)
+  expect pages.map(lines => lines.map(line => without_marks(line))) == paginate(words.join(" "))
+  expect without_spaces(pages.flat_map(lines => lines).join("")) == without_spaces(pasted)
+  expect marked_words.all(word => pages.any(lines => lines.any(line => line.contains(word))))
+}
