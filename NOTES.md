@@ -41,6 +41,11 @@
 ## Other rules
 - A slide has the title, of up to 40 columns, and up to four lines of 32. A wide character counts as
   two. A sentence that fits on one slide isn't split, line breaks are kept, and blank lines aren't.
+- In a title or body, a tab counts as a space. The direction marks U+200E, U+200F and U+061C have no
+  width and stay with their word, and one that stands alone in a body is left out. A screen's name
+  can have neither.
+- Other control characters, line and paragraph separators, direction overrides and a character that's
+  piled over 16 columns wide are refused. The message names the first in that field, as in `U+0007`.
 - A sentence is taken to end at a full stop, question mark or exclamation mark, unless a digit or a
   small letter comes next, or it's a common abbreviation, as in "Mr. Diaz" or "9 a.m. Tuesday".
   That's a guess, so "J. Smith" may be parted.

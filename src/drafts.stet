@@ -3,7 +3,7 @@ import error
 import format
 import json { Json }
 import time
-import server/http { Created, Request, Response, SignedIn }
+import server/http { Created, Later, Request, Response, SignedIn }
 import server/verbs { Verbs }
 import ./calendar
 import ./notices { Notice }
@@ -57,14 +57,46 @@ fn show(_: SignedIn<Text>, request: Request, id: Str) -> DraftReply {
   database.read(request, state => reply_for(state, id, error.found(state.drafts.get(id))))
 }
 
-fn create(caller: SignedIn<Text>, request: Request, notice: Notice) -> Response {
+// Staff can't see a character that's refused, and a type's own message can't name it, so this does.
+fn read_notice(fields: Later<json.Doc>, sent: Later<Notice>) -> Notice {
+  sent.read() catch e {
+    field = error.field_of(e)
+    found = match field {
+      "title" => notices.first_unprintable(fields.read().at(field).as_text() else fail e)
+      "body" => notices.first_unprintable_in_lines(fields.read().at(field).as_text() else fail e)
+      else => none
+    }
+
+    // The number is only hex digits, so none of the caller's text reaches the log.
+    number = Int(found else fail e).hex(4).upper_ascii()
+    fail error.with_field(
+      error.bad_request(error.any_text("has U+{number}, which can't be shown")),
+      field,
+    )
+  }
+}
+
+fn create(
+  caller: SignedIn<Text>,
+  request: Request,
+  fields: Later<json.Doc>,
+  sent: Later<Notice>,
+) -> Response {
+  notice = read_notice(fields, sent)
   database.write(request, caller, (state, tx) => {
     id = tx.new_id()
     Created(save(edit state, id, notice, calendar.day_at(tx.now))).respond()
   })
 }
 
-fn rewrite(caller: SignedIn<Text>, request: Request, id: Str, notice: Notice) -> Response {
+fn rewrite(
+  caller: SignedIn<Text>,
+  request: Request,
+  id: Str,
+  fields: Later<json.Doc>,
+  sent: Later<Notice>,
+) -> Response {
+  notice = read_notice(fields, sent)
   database.write(request, caller, (state, tx) => {
     if not state.drafts.has(id) { fail error.not_found() }
     http.json_of(200, save(edit state, id, notice, calendar.day_at(tx.now)))

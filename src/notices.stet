@@ -3,22 +3,38 @@ import json { Json }
 import time
 import unicode
 
+// A tab has no width of its own, but it's shown as a space.
 pub type Title = Text
-  where it.size <= 400 and unicode.display_width(it) <= 40 and is_visible(it) and is_printable(it),
-    "must be one line of 1 to 40 characters"
+  where it.size <= 400
+      and unicode.display_width(it) + it.count("\t") <= 40
+      and is_visible(it)
+      and first_unprintable(it) is none, "must be one line of 1 to 40 characters"
 
 pub type Body = Text
-  where it.size <= 2_000 and is_visible(it) and it.lines().all(line => is_printable(line)),
+  where it.size <= 2_000 and is_visible(it) and first_unprintable_in_lines(it) is none,
     "must be printable text of 1 to 2,000 bytes"
 
 fn is_visible(text: Str) -> Bool {
   text.chars.any(c => not c.is_space() and unicode.char_width(c) > 0)
 }
 
-// Some marks can be piled onto one character without end, and then it wouldn't fit on any line.
-fn is_printable(line: Str) -> Bool {
-  not line.chars.any(c => c.is_unsafe_to_print())
-    and unicode.graphemes(line).all(character => unicode.display_width(character) <= 16)
+// These only hint at a direction. The ones that override it could make text read as something else.
+pub fn is_direction_mark(c: Char) -> Bool { c is '\u{200e}' | '\u{200f}' | '\u{61c}' }
+
+pub fn first_unprintable(line: Str) -> Char? {
+  for character in unicode.graphemes(line) {
+    // Some marks can be piled onto one character without end, and then it wouldn't fit on any line.
+    if unicode.display_width(character) > 16 { return character.chars.first() }
+    for c in character.chars {
+      if c.is_unsafe_to_print() and c != '\t' and not is_direction_mark(c) { return c }
+    }
+  }
+
+  none
+}
+
+pub fn first_unprintable_in_lines(body: Str) -> Char? {
+  body.lines().filter_map(line => first_unprintable(line)).first()
 }
 
 // A day in the building's time zone.

@@ -2,11 +2,15 @@
 import json { Json }
 import ./notices { Floor, Floors, Notice, Title }
 
+// Unlike a notice's title, it can't have tabs or direction marks.
+type Name = Title
+  where not it.chars.any(c => c.is_unsafe_to_print()), "must be one line of 1 to 40 characters"
+
 // Even the shortest of these has room for any one slide.
 pub type PaceSeconds = Int where 20 <= it <= 600
 
 pub data Screen is Json {
-  name: Title,
+  name: Name,
   floors: Floors?,                       // whose residents pass it, or none for everyone's
   urgent_gap_seconds: PaceSeconds = 60,  // from one start of an urgent notice to its next
   max_loop_seconds: PaceSeconds = 300,

@@ -1,7 +1,7 @@
 // Splits a notice's text into slides, and gives each its reading time.
 import json { Json }
 import unicode { display_width }
-import ./notices { Body, Title }
+import ./notices { Body, Title, is_direction_mark }
 
 // Text is measured in columns, so a wide character, as in Chinese, counts as two.
 const line_width = 32
@@ -127,10 +127,12 @@ const weekdays: List<Str> = [
 fn is_sentence_break(before: Str, after: Str) -> Bool {
   if ends_in(before, is_wide_stop) { return true }
 
-  is_time = ["a.m.", "p.m."].any(suffix => before.ends_with(suffix))
+  is_time =
+    ["a.m.", "p.m."].any(suffix => unicode.trim_where(before, is_direction_mark).ends_with(suffix))
   ends_in(before, is_stop)
     and not abbreviations.has(unicode.trim_where(before, is_enclosing))
-    and not (is_time and weekdays.any(day => after.starts_with(day)))
+    and not (is_time
+      and weekdays.any(day => unicode.trim_where(after, is_direction_mark).starts_with(day)))
     and unicode.trim_where(after, is_enclosing).chars.first() is some(initial)
     and unicode.is_letter(initial)
     and not unicode.is_lower(initial)
