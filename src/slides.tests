@@ -220,3 +220,31 @@ test "tabs and direction marks move no word, and each mark stays with its word" 
   expect without_spaces(pages.flat_map(lines => lines).join("")) == without_spaces(pasted)
   expect marked_words.all(word => pages.any(lines => lines.any(line => line.contains(word))))
 }
+
+test "a no-break space keeps two words on one line, and is shown as a plain space" {
+  space = each("\u{a0}", "\u{202f}", "\u{a0}\u{a0}", "\u{a0}\u{200f}\u{a0}")
+  expect paginate("Please call the front desk 555{space}0100 today.")
+    == [["Please call the front desk", "555 0100 today."]]
+}
+
+test "a no-break space joins nothing if there's a plain space beside it" {
+  space = each("\u{a0} ", " \u{a0}")
+  expect paginate("Please call the front desk 555{space}0100")
+    == [["Please call the front desk 555", "0100"]]
+}
+
+test "joined words that are wider than a line break at their spaces" {
+  expect paginate("Call {"a".repeat(15)}\u{a0}{"b".repeat(16)}")
+    == [["Call", "{"a".repeat(15)} {"b".repeat(16)}"]]
+  expect paginate("Call {"a".repeat(16)}\u{a0}{"b".repeat(16)}")
+    == [["Call {"a".repeat(16)}", "b".repeat(16)]]
+}
+
+test "a no-break space joins words in Chinese, whose sentences have no space between them" {
+  expect paginate("{"水".repeat(11)}。请拨555\u{a0}0100。\u{a0}谢谢")
+    == [["{"水".repeat(11)}。", "请拨555 0100。 谢谢"]]
+}
+
+test "an abbreviation doesn't end a sentence when it's joined to the word before it" {
+  expect sentences("Ask\u{a0}Dr. Diaz by 9\u{a0}a.m. Tuesday. He\u{a0}knows.").size == 2
+}
