@@ -248,3 +248,28 @@ test "a no-break space joins words in Chinese, whose sentences have no space bet
 test "an abbreviation doesn't end a sentence when it's joined to the word before it" {
   expect sentences("Ask\u{a0}Dr. Diaz by 9\u{a0}a.m. Tuesday. He\u{a0}knows.").size == 2
 }
+
+type WordLength = Int where 0 <= it <= 12
+data Phrase { words: List<(WordLength, Bool)> where 1 <= it.size <= 4, is_narrow: Bool }
+type Phrases = List<Phrase> where 1 <= it.size <= 20
+
+test "words that are joined share a line if they fit one, and otherwise break like any others" (
+  phrases: Phrases,
+) {
+  var pasted = List<Text>(), only_fitting = List<Text>(), fitting = List<Text>()
+  for at, Phrase { words, is_narrow } in phrases {
+    plain = words
+      .map(((length, has_stop)) => "W{at}{"x".repeat(length)}{if has_stop { "." } else { "" }}")
+      .join(" ")
+    joined = plain.replace(" ", if is_narrow { "\u{202f}" } else { "\u{a0}" })
+    pasted.push(joined)
+    only_fitting.push(if plain.size <= 32 { joined } else { plain })
+    if plain.size <= 32 { fitting.push(plain) }
+  }
+
+  check_slides("Title", pasted.join(" "))
+  pages = paginate(pasted.join(" "))
+  expect pages == paginate(only_fitting.join(" "))
+  expect pages.all(lines => lines.all(line => line.bytes.is_ascii()))
+  expect fitting.all(phrase => pages.any(lines => lines.any(line => line.contains(phrase))))
+}
