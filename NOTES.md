@@ -44,6 +44,9 @@
 - In a title or body, a tab counts as a space. The direction marks U+200E, U+200F and U+061C have no
   width and stay with their word, and one that stands alone in a body is left out. A screen's name
   can have neither.
+- In a body, no-break spaces (U+00A0 or U+202F) between two words keep them on one line, and are shown
+  as one plain space. If what's joined is wider than a line, or there's a plain space too, it breaks
+  there like any other text. Two sentences that are joined this way count as one.
 - Other control characters, line and paragraph separators, direction overrides and a character that's
   piled over 16 columns wide are refused. The message names the first in that field, as in `U+0007`.
 - A sentence is taken to end at a full stop, question mark or exclamation mark, unless a digit or a

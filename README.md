@@ -126,7 +126,8 @@ Approvals (src/approvals.stet, src/state.stet and src/main.stet):
 
 ## What's only tested
 
-- That the slides hold all of a notice's text, fit the screen and keep sentences whole.
+- That the slides hold all of a notice's text, fit the screen, and keep sentences whole and joined
+  words together. So is which characters are refused, and the message that names one.
 - That a bridge plays just once.
 - That nothing is refused or dropped needlessly: urgent notices clash only if they outlast the gap,
   and a routine notice is dropped only when it can't fit after those ahead of it.

@@ -70,9 +70,9 @@ fn paginate(body: Str) -> List<List<Text>> {
 // Returns the words of each sentence.
 fn sentences(paragraph: Str) -> List<List<Text>> {
   var found = List<List<Text>>(), words = List<Text>()
-  visible = unicode.words(paragraph).filter(run => display_width(run) > 0)
-  for word in visible.flat_map(run => cut_at_wide_stops(run)) {
-    if words.last() is some(previous) and is_sentence_break(previous, word) {
+  runs = unicode.split_where(paragraph, c => c.is_space() and not is_no_break_space(c))
+  for word in runs.flat_map(run => words_in(run)) {
+    if words.last() is some(previous) and is_sentence_break(last_word(previous), word) {
       found.push(replace(edit words, []))
     }
 
@@ -82,6 +82,30 @@ fn sentences(paragraph: Str) -> List<List<Text>> {
   if not words.is_empty() { found.push(words) }
   found
 }
+
+fn is_no_break_space(c: Char) -> Bool { c is '\u{a0}' | '\u{202f}' }
+
+// Returns the words of a run whose only spaces are no-break ones. Those that they join count as one
+// word, with plain spaces in it, if that fits on a line.
+fn words_in(run: Str) -> List<Text> {
+  var groups = List<List<Text>>()
+  for visible in unicode.words(run).filter(word => display_width(word) > 0) {
+    for at, word in cut_at_wide_stops(visible) {
+      if at == 0 and edit groups.last() is some(group) {
+        group.push(word)
+      } else {
+        groups.push([word])
+      }
+    }
+  }
+
+  groups.flat_map(group => {
+    joined = group.join(" ")
+    if display_width(joined) <= line_width { List.filled(1, joined) } else { group }
+  })
+}
+
+fn last_word(joined: Str) -> Str { joined.cut_last(' ').1 else joined }
 
 // Chinese and Japanese have no space after a sentence, since these marks are wide enough.
 fn is_wide_stop(c: Char) -> Bool { c is '。' | '！' | '？' }
