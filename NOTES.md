@@ -52,6 +52,8 @@
 - A sentence is taken to end at a full stop, question mark or exclamation mark, unless a digit or a
   small letter comes next, or it's a common abbreviation, as in "Mr. Diaz" or "9 a.m. Tuesday".
   That's a guess, so "J. Smith" may be parted.
+- A saved draft keeps its slides until it's saved again. If that changes them, an approved notice is
+  `edited`, even with the same text.
 - A body is at most 2,000 bytes, and floors run from -20 to 200. A building has at most 32 screens,
   and 100 notices that haven't ended. A notice whose last day has passed can't be saved.
 - The gap runs from one start of a notice to its next. When a screen's gap is changed, the old one

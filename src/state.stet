@@ -143,9 +143,14 @@ pub proof fn new_state_is_valid() { claim State {}.is_valid() }
 
 pub type Status = unapproved | approved | edited
 
+// The same notice can get other slides when it's saved again, if an earlier build split it.
 pub fn State.status_of(self, id: Str, draft: Draft) -> Status {
   approved = @approved.get(id) else return :unapproved
-  if approved.notice == draft.notice { :approved } else { :edited }
+  if approved.notice == draft.notice and approved.slides == draft.slides {
+    :approved
+  } else {
+    :edited
+  }
 }
 
 pub const database = saved_state.Database<State>.new()

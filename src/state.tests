@@ -44,3 +44,17 @@ test "approved text never changes" {
     slides: [],
   }))
 }
+
+test "a draft whose slides have changed needs approving, though its text hasn't" {
+  var state = State {}
+  state.approved.put("a", draft())
+  expect state.status_of("a", draft()) == :approved
+
+  split_again = Draft {
+    ..draft(),
+    edition: 2,
+    slides: [Slide { title: "T", lines: ["B"], seconds: 5 }],
+  }
+
+  expect state.status_of("a", split_again) == :edited
+}
