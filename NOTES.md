@@ -1,28 +1,10 @@
 # Notes
 
 ## Open questions about the spec
-- **Who promises the gap?** The spec has staff choose only an urgency. So the manager sets one gap
-  for each screen, to suit the wait at its elevator, and it holds for every urgent notice there.
-- **May anything be dropped at all?** "Reported before anything is dropped" is read as yes: a
-  routine notice may be, once the manager has accepted the report. An urgent one never is.
-- **May a notice be interrupted?** The spec only asks that its slides stay in order. So urgent
-  notices may play between two slides of a routine one.
-- **How soon must a newly approved notice appear?** The spec doesn't say. A screen finishes its loop
-  first, so even an urgent notice may wait that long. This is no fire alarm.
-- **Should a clash hold up everything?** One draft that clashes on one screen next year stops today's
-  approval too, even of a withdrawal, until someone edits it. The alternative is to approve notices
-  one at a time.
-- **Should deleting a screen be previewed?** It takes effect at once, and floors that lose their only
-  screen are reported afterward. A notice for the whole building is never reported while any screen
-  is left, since the service has no list of the building's floors.
 - **Should invitations outlast a manager?** She could join as staff with a code that she kept. So
   removing a manager ends every unused code, whoever gave it. Those people stay on the list, and
   inviting them again gives a new code. Screen keys stay, so one that she kept still fetches a loop
   until it's replaced.
-- **Is a stalled disk or a wrong clock worth guarding against?** An approval's 15 seconds count from
-  when it's planned. If saving it takes over 5, a screen may hear late and cut one slide short. If
-  the clock is set back to before the loop began, a screen may be blank until that time comes again,
-  or until the next approval. A longer warning would help with the first, and delay every approval.
 
 ## Rules that must always hold
 1. I have time to read every slide: it stays up for its reading time, in whole seconds, and a change
@@ -56,21 +38,26 @@
   `edited`, even with the same text.
 - A body is at most 2,000 bytes, and floors run from -20 to 200. A building has at most 32 screens,
   and 100 notices that haven't ended. A notice whose last day has passed can't be saved.
+- The manager sets one gap for each screen, and it holds for every urgent notice there.
 - The gap runs from one start of a notice to its next. When a screen's gap is changed, the old one
   holds for the wait across that change. The new one holds from the start of any bridge, which is
   before `takes_effect`.
 - If a screen's urgent notices together take longer than its gap on any day, nothing can be approved
-  until that's put right.
+  until that's put right, not even a withdrawal. So too if an urgent notice has no screen.
+- A routine notice may be dropped with the manager's consent, and urgent ones may play between two of
+  its slides.
 - Routine notices get room by their first day, and then by when they were drafted. They aren't
   reordered to squeeze one more in, and one is dropped only on the screens and days that lack room.
 - If every routine notice fits without it, none that's short enough to play between urgent ones is
   interrupted.
 - An approval covers all drafts and screen settings at once, and accepted drops have to be accepted
-  again each time. An edit or a deletion changes no screen until then, but deleting a screen ends its
-  key at once.
-- An approval changes nothing for 15 seconds, and then waits for the loop's end. So does midnight
-  wait for the loop's end, so a notice may start or stop one loop late, or two and any bridge after an
-  approval just before midnight.
+  again each time. An edit or a deletion changes no screen until then.
+- Deleting a screen takes effect at once, and ends its key, even if an urgent notice loses its last
+  screen. The next preview reports that. A notice for the whole building is never reported as
+  unreached while any screen is left, since the service has no list of the building's floors.
+- An approval changes nothing for 15 seconds, and then waits for the loop's end, even for a new urgent
+  notice. So does midnight wait for the loop's end, so a notice may start or stop one loop late, or
+  two and any bridge after an approval just before midnight.
 - A new urgent notice goes behind those that were already playing, and a reworded one keeps its
   place. If its longer wording would make another late, the screen first plays a *bridge*: one round
   of just the urgent notices that stay on, each in the shorter of its old and new wordings. That

@@ -74,6 +74,13 @@ The manager may do all that staff may. An error is `{"error": code, "message": t
   from `pass_started`. It fetches again at `next_change`, and every 10 seconds to hear of approvals.
   `now` is the server's clock.
 
+## Limits
+
+- **A stalled disk.** An approval's 15 seconds of warning count from when it's planned. If saving it
+  takes over 5, a screen may hear late and cut one slide short.
+- **A wrong clock.** If the clock is set back to before the loop began, a screen may be blank until
+  that time comes again, or until the next approval.
+
 ## What's proved
 
 What a screen is sent (src/playback.stet, src/programs.stet and src/gaps.stet):
