@@ -123,9 +123,7 @@ fn approve_at(edit state: State, approval: Approval, now: Int, local: Zone) -> L
     stays_valid(before, state, proposed, today, now, local)
   }
 
-  prove if before.is_valid() { are_kept(screens, state, proposed, today, now, local) } by {
-    opens_as_planned(screens, before, state, proposed, today, now, local)
-  }
+  prove if before.is_valid() { are_kept(screens, state, proposed, today, now, local) }
 
   screens
 }

@@ -73,24 +73,6 @@ proof fn stays_valid(
   }
 }
 
-proof fn opens_as_planned(
-  handovers: [Handover],
-  before: State,
-  after: State,
-  proposal: Proposal,
-  today: Date,
-  now: Int,
-  local: Zone,
-) {
-  require proposal.is_made_from(before, today, now, local), has_saved(after, before, proposal)
-  require handovers.size == proposal.plans.size
-  require every at, (id, plan) in proposal.plans {
-    handovers[at].id == id and handovers[at].takes_effect.seconds() == plan.takes_effect
-  }
-
-  claim are_kept(handovers, after, proposal, today, now, local)
-}
-
 proof fn program_has_text(
   state: State,
   drafts: [(Text, Draft)],
