@@ -61,9 +61,11 @@ fn show(_: SignedIn<Text>, request: Request, id: Str) -> DraftReply {
 fn read_notice(fields: Later<json.Doc>, sent: Later<Notice>) -> Notice {
   sent.read() catch e {
     field = error.field_of(e)
+    document = fields.read() catch _ { fail e }  // The first error also says where the JSON is bad.
+    text = document.at(field).as_text() else fail e
     found = match field {
-      "title" => notices.first_unprintable(fields.read().at(field).as_text() else fail e)
-      "body" => notices.first_unprintable_in_lines(fields.read().at(field).as_text() else fail e)
+      "title" => notices.first_unprintable(text)
+      "body" => notices.first_unprintable_in_lines(text)
       else => none
     }
 

@@ -126,5 +126,6 @@ test "a refusal names the first character that has to be removed" {
 
     expect mia.post("/notices", notice("a".repeat(41))).text_at("message")
       == "title: must be one line of 1 to 40 characters"
+    expect mia.post("/notices", notice("T", "?").replace("?", `\ud800`)).text_at("field") == "body"
   })
 }
