@@ -132,7 +132,5 @@ pub fn remove_manager(name: Str) {
     for invitee in tx.members.list().items.filter(member => member.invited) {
       members.end_sessions(edit tx, invitee.id, members.allowed_by_app(), database)
     }
-
-    tx.log_after_commit("removed the manager {leaver.id}")
   })
 }
