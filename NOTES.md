@@ -26,11 +26,12 @@
 - In a title or body, a tab counts as a space. The direction marks U+200E, U+200F and U+061C have no
   width and stay with their word, and one that stands alone in a body is left out. A screen's name
   can have neither.
-- In a body, no-break spaces (U+00A0 or U+202F) between two words keep them on one line, and are shown
-  as one plain space. If what's joined is wider than a line, or there's a plain space too, it breaks
-  there like any other text. Two sentences that are joined this way count as one.
-- Other control characters, line and paragraph separators, direction overrides and a character that's
-  piled over 16 columns wide are refused. The message names the first in that field, as in `U+0007`.
+- In a body, no-break spaces (U+00A0 or U+202F) between two words keep them on one line, and are
+  shown as one plain space. If what's joined is wider than a line, or there's a plain space too, it
+  breaks there like any other text. Two sentences that are joined this way count as one.
+- Other control characters, line and paragraph separators, direction overrides and a character
+  that's piled over 16 columns wide are refused. The message names the first in that field, as in
+  `U+0007`.
 - A sentence is taken to end at a full stop, question mark or exclamation mark, unless a digit or a
   small letter comes next, or it's a common abbreviation, as in "Mr. Diaz" or "9 a.m. Tuesday".
   That's a guess, so "J. Smith" may be parted.
@@ -44,8 +45,8 @@
   before `takes_effect`.
 - If a screen's urgent notices together take longer than its gap on any day, nothing can be approved
   until that's put right, not even a withdrawal. So too if an urgent notice has no screen.
-- A routine notice may be dropped with the manager's consent, and urgent ones may play between two of
-  its slides.
+- A routine notice may be dropped with the manager's consent, and urgent ones may play between two
+  of its slides.
 - Routine notices get room by their first day, and then by when they were drafted. They aren't
   reordered to squeeze one more in, and one is dropped only on the screens and days that lack room.
 - If every routine notice fits without it, none that's short enough to play between urgent ones is
@@ -55,9 +56,9 @@
 - Deleting a screen takes effect at once, and ends its key, even if an urgent notice loses its last
   screen. The next preview reports that. A notice for the whole building is never reported as
   unreached while any screen is left, since the service has no list of the building's floors.
-- An approval changes nothing for 15 seconds, and then waits for the loop's end, even for a new urgent
-  notice. So does midnight wait for the loop's end, so a notice may start or stop one loop late, or
-  two and any bridge after an approval just before midnight.
+- An approval changes nothing for 15 seconds, and then waits for the loop's end, even for a new
+  urgent notice. So does midnight wait for the loop's end, so a notice may start or stop one loop
+  late, or two and any bridge after an approval just before midnight.
 - A new urgent notice goes behind those that were already playing, and a reworded one keeps its
   place. If its longer wording would make another late, the screen first plays a *bridge*: one round
   of just the urgent notices that stay on, each in the shorter of its old and new wordings. That

@@ -13,11 +13,11 @@ The manager's account is made at the first start. Days begin at midnight in `TIM
 isn't set). `HOST` and `PORT` default to 127.0.0.1 and 8080, and `DATA`, the data folder, to `data`.
 
 To replace a manager, start with a new `MANAGER_NAME` and password, and with `REMOVE_MANAGER=mia`.
-That removes her account and ends her sessions for good, before any request is served. Staff, drafts,
-screen keys and the approved schedule stay, but unused invitations have to be given again. A name that
-isn't a manager's is ignored, so the setting can stay. If it's the same name as `MANAGER_NAME`, or
-would leave no manager, the service says so and exits with 2. `MANAGER_NAME` adds each name only once,
-and one manager can't dismiss another by a request.
+That removes her account and ends her sessions for good, before any request is served. Staff,
+drafts, screen keys and the approved schedule stay, but unused invitations have to be given again. A
+name that isn't a manager's is ignored, so the setting can stay. If it's the same name as
+`MANAGER_NAME`, or would leave no manager, the service says so and exits with 2. `MANAGER_NAME` adds
+each name only once, and one manager can't dismiss another by a request.
 
 In another shell, with curl and jq:
 
@@ -55,21 +55,22 @@ The manager may do all that staff may. An error is `{"error": code, "message": t
 
 - **A notice** has a `title`, a `body`, a `first_day` and a `last_day`. Its `floors` may be left out
   for the whole building, and its `urgency` is `routine` (the default) or `urgent`.
-- **A screen** has a `name`, and the `floors` whose residents pass it (all, if that's left out). Each
-  urgent notice starts at least every `urgent_gap_seconds` (60), and a loop lasts at most
+- **A screen** has a `name`, and the `floors` whose residents pass it (all, if that's left out).
+  Each urgent notice starts at least every `urgent_gap_seconds` (60), and a loop lasts at most
   `max_loop_seconds` (300). Both may be from 20 to 600.
 - **The report** lists the `notices` and those `withdrawn`. For each screen it has `stretches` of
   days, each with its load, the routine notices that would be `dropped` and any urgent ones that are
-  `clashing`. `unreached` lists a notice's floors that no screen serves. Its `verdict` is the first of
-  these that applies. An approval that it refuses gets 409 with that code, and one whose report has
-  changed since gets 409 `stale_preview`.
+  `clashing`. `unreached` lists a notice's floors that no screen serves. Its `verdict` is the first
+  of these that applies. An approval that it refuses gets 409 with that code, and one whose report
+  has changed since gets 409 `stale_preview`.
   - `urgent_clash`: edit the notices or the screen first.
   - `urgent_unreached`: no screen at all would carry an urgent notice. Edit it or the screens first.
   - `drops_notices`: approve it with `"accept_drops": true`. That also covers an urgent notice that
     reaches only some of its floors.
   - `fits`.
 - **An approval's reply** says when it `takes_effect` on each screen. That's when the approved loop
-  starts, after any bridge (NOTES.md), or the end of the 15 seconds' warning if the loop is unchanged.
+  starts, after any bridge (NOTES.md), or the end of the 15 seconds' warning if the loop is
+  unchanged.
 - **A screen's player** shows the `slides` in order, over and over, each for its `seconds`, counting
   from `pass_started`. It fetches again at `next_change`, and every 10 seconds to hear of approvals.
   `now` is the server's clock.

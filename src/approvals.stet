@@ -97,7 +97,7 @@ fn approve_at(edit state: State, approval: Approval, now: Int, local: Zone) -> L
 
   // Rule 8: each screen is playing the approved loop at the time that the manager is given.
   claim if succeeds and (old state).is_valid() {
-    are_kept(result, state, previewed, schedule.first_open_day(now, local), now, local)
+    are_on_time(result, state, previewed, schedule.first_open_day(now, local), now, local)
   }
 
   // Rule 5: whatever the manager agrees to, no urgent notice is approved with nowhere to play.
@@ -123,12 +123,12 @@ fn approve_at(edit state: State, approval: Approval, now: Int, local: Zone) -> L
     stays_valid(before, state, proposed, today, now, local)
   }
 
-  prove if before.is_valid() { are_kept(screens, state, proposed, today, now, local) }
+  prove if before.is_valid() { are_on_time(screens, state, proposed, today, now, local) }
 
   screens
 }
 
-spec fn are_kept(
+spec fn are_on_time(
   handovers: [Handover],
   state: State,
   proposal: Proposal,
