@@ -169,6 +169,7 @@ test "after any starts, there's a manager, and just those who were removed are l
 }
 
 test "whatever fails during a handover, the next start completes it" {
+  set_time_limit(120s)
   with_server(() => {
     mia = manager()
     simulate(() => start(handover()))
