@@ -1,10 +1,7 @@
 # Notes
 
 ## Open questions about the spec
-- **Should invitations outlast a manager?** She could join as staff with a code that she kept. So
-  removing a manager ends every unused code, whoever gave it. Those people stay on the list, and
-  inviting them again gives a new code. Screen keys stay, so one that she kept still fetches a loop
-  until it's replaced.
+None.
 
 ## Rules that must always hold
 1. I have time to read every slide: it stays up for its reading time, in whole seconds, and a change
@@ -19,6 +16,11 @@
 7. A removed manager can do nothing, and the last manager is never removed.
 8. When an approval's `takes_effect` comes, that screen is playing what the manager approved, unless
    they've approved again.
+9. What staff have done to a notice that the manager didn't choose never reaches a screen, and makes
+   no difference to that approval.
+10. An approved notice that the manager didn't choose keeps playing as approved, but for drops that
+    they were shown and accepted.
+11. Choosing every change gives the same schedule as a full approval.
 
 ## Other rules
 - A slide has the title, of up to 40 columns, and up to four lines of 32. A wide character counts as
@@ -43,16 +45,25 @@
 - The gap runs from one start of a notice to its next. When a screen's gap is changed, the old one
   holds for the wait across that change. The new one holds from the start of any bridge, which is
   before `takes_effect`.
-- If a screen's urgent notices together take longer than its gap on any day, nothing can be approved
-  until that's put right, not even a withdrawal. So too if an urgent notice has no screen.
+- A schedule can't be approved if a screen's urgent notices together take longer than its gap on any
+  day, or if an urgent notice has no screen. A draft that isn't chosen is no part of the schedule,
+  but an approved notice is, until a change to it is chosen.
 - A routine notice may be dropped with the manager's consent, and urgent ones may play between two
   of its slides.
 - Routine notices get room by their first day, and then by when they were drafted. They aren't
   reordered to squeeze one more in, and one is dropped only on the screens and days that lack room.
 - If every routine notice fits without it, none that's short enough to play between urgent ones is
   interrupted.
-- An approval covers all drafts and screen settings at once, and accepted drops have to be accepted
-  again each time. An edit or a deletion changes no screen until then.
+- An approval covers the notices that are chosen, or all of them, and every screen's settings.
+  Accepted drops have to be accepted again each time. An edit or a deletion changes no screen until
+  it's approved, and a revert changes none.
+- An id that's repeated in a choice counts once toward the 200, and `"only": null` is the same as
+  leaving it out. A choice is refused for its size (400), then for an id (404), and then as `full`,
+  all before its fingerprint is looked at.
+- A notice is waiting as `edited` if its draft has ended and its approved version hasn't, since a
+  full approval would take it down. So too if only its approved version has ended.
+- A preview or an approval counts a notice as ended 16 seconds before its last midnight, since it
+  can no longer change that day. Saving or reverting a draft goes by midnight itself.
 - Deleting a screen takes effect at once, and ends its key, even if an urgent notice loses its last
   screen. The next preview reports that. A notice for the whole building is never reported as
   unreached while any screen is left, since the service has no list of the building's floors.
@@ -67,3 +78,6 @@
   order than was previewed, since those that are playing by then keep their places.
 - A new `TIME_ZONE` applies to the screens from the next approval.
 - Any member of staff may edit any draft, and a dismissed one's drafts stay.
+- Removing a manager ends every unused invitation, whoever gave it. Those people stay on the list,
+  and inviting them again gives a new code. Screen keys stay, so one that she kept still fetches a
+  loop until it's replaced.
