@@ -42,6 +42,7 @@ In another shell, with curl and jq:
 | `POST /logout`, `PUT /password` | staff | The second takes `{old_password, password}` |
 | `GET, POST /staff`, `DELETE /staff/:id` | manager | `{name}` gives an invitation's `code`, to hand over |
 | `GET, POST /notices`, `GET, PUT, DELETE /notices/:id` | staff | Drafts, with their slides and `status`. The list takes `limit` and `from` |
+| `POST /notices/:id/revert` | staff | Puts a draft back as it was last approved, even a deleted one |
 | `GET /screens`, `GET /screens/:id/loop` | staff | The screens, and what one is playing |
 | `POST /screens`, `PUT, DELETE /screens/:id` | manager | Sets screens up |
 | `POST /screens/:id/key` | manager | Gives a screen a new `key`, which ends its old one |
@@ -55,6 +56,9 @@ The manager may do all that staff may. An error is `{"error": code, "message": t
 
 - **A notice** has a `title`, a `body`, a `first_day` and a `last_day`. Its `floors` may be left out
   for the whole building, and its `urgency` is `routine` (the default) or `urgent`.
+- **A revert** changes no screen. It gets 409 `not_approved` if the draft has no approved version,
+  or that has ended, and 409 `full` if it would make over 100 drafts that haven't ended. An id gets
+  404 unless it has a draft, or an approved version that hasn't ended.
 - **A screen** has a `name`, and the `floors` whose residents pass it (all, if that's left out).
   Each urgent notice starts at least every `urgent_gap_seconds` (60), and a loop lasts at most
   `max_loop_seconds` (300). Both may be from 20 to 600.

@@ -21,6 +21,7 @@ pub fn add_routes(edit router: http.Router<Text>) {
   router.write("POST /notices", create)
   router.write("PUT /notices/:id", rewrite)
   router.write("DELETE /notices/:id", delete)
+  router.write("POST /notices/:id/revert", revert)
 }
 
 data DraftReply is Json {
@@ -126,11 +127,18 @@ fn save(edit state: State, id: Str, notice: Notice, today: time.Date) -> DraftRe
   first_edition = if known_as == edition { none } else { some(known_as) }
   draft = Draft { notice, edition, slides: deck, first_edition }
   state.drafts.put(id, draft)
-  if state.drafts.all_by(it => it.last_day).from(today.day_number()).count() > max_live_drafts {
+  check_limit(live_count(state, today))
+  reply_for(state, id, draft)
+}
+
+fn live_count(state: State, today: time.Date) -> Int {
+  state.drafts.all_by(it => it.last_day).from(today.day_number()).count()
+}
+
+fn check_limit(live_notices: Int) {
+  if live_notices > max_live_drafts {
     fail error.conflict("at most {max_live_drafts} notices can be running or to come", code: "full")
   }
-
-  reply_for(state, id, draft)
 }
 
 // An edit that leaves the slides as they were keeps the edition, so the loop needn't change.
@@ -149,4 +157,33 @@ fn delete(caller: SignedIn<Text>, request: Request, id: Str) -> Response {
     state.drafts.remove(id)
     http.empty(204)
   })
+}
+
+fn revert(caller: SignedIn<Text>, request: Request, id: Str) -> Response {
+  database.write(request, caller, (state, tx) => {
+    http.json_of(200, restore(edit state, id, calendar.day_at(tx.now)))
+  })
+}
+
+// The approved row is put back whole, since splitting its text again might give other slides.
+fn restore(edit state: State, id: Str, today: time.Date) -> DraftReply {
+  claim if succeeds and (old state).is_valid() { state.is_valid() }
+  claim if succeeds {
+    identical(state.drafts.row(id), (old state).approved.row(id)) and result.status is :approved
+  }
+
+  // It touches no other draft, and nothing that a screen is served from.
+  claim identical(state, State { ..old state, drafts: state.drafts })
+  claim every other: Text {
+    if other != id {
+      identical(state.drafts.row(other), (old state).drafts.row(other))
+    }
+  }
+
+  if not state.has_notice(id, today) { fail error.not_found() }
+  approved = state.live_approved(id, today)
+    else fail error.conflict("it has no approved version to go back to", code: "not_approved")
+  state.drafts.put(id, approved)
+  check_limit(live_count(state, today))
+  reply_for(state, id, approved)
 }

@@ -1,5 +1,7 @@
 import server/scenarios { anonymous, day, kill, start, wait }
-import ./scenes { manager, notice, with_server, with_server_in }
+import ./scenes {
+  add_screen, approve_drafts, hire, manager, notice, titles, with_server, with_server_in,
+}
 
 with scenarios
 
@@ -128,4 +130,97 @@ test "a refusal names the first character that has to be removed" {
       == "title: must be one line of 1 to 40 characters"
     expect mia.post("/notices", notice("T", "?").replace("?", `\ud800`)).text_at("field") == "body"
   })
+}
+
+test "a revert puts back an edited or a deleted notice, and changes no screen" {
+  with_server(() => {
+    (mia, bo) = (manager(), hire("bo"))
+    lobby = add_screen(mia, `{"name":"Lobby","urgent_gap_seconds":20,"max_loop_seconds":20}`)
+    mail = bo.post("/notices", notice("Mail", "Parcels are at the desk.", last: 4)).text_at("id")
+    gym = bo.post("/notices", notice("Gym", last: 4)).text_at("id")
+    expect approve_drafts(mia).status() == 200
+    as_approved = bo.get("/notices/{mail}").body
+    wait(20s)
+    playing = bo.get("/screens/{lobby}/loop")
+
+    _ = bo.put("/notices/{mail}", notice("Mail", "TODO", 2, 9, floors: [3], urgency: "urgent"))
+    _ = bo.delete("/notices/{gym}")
+    pool = bo.post("/notices", notice("Pool", last: 4)).text_at("id")
+    for _ in 0..2 {
+      reverted = bo.post("/notices/{mail}/revert", "")
+      expect reverted.status() == 200 and reverted.body == as_approved
+      expect reverted.text_at("body") == "Parcels are at the desk."
+        and reverted.text_at("status") == "approved"
+    }
+
+    expect bo.post("/notices/{gym}/revert", "").status() == 200
+    refused = bo.post("/notices/{pool}/revert", "")
+    expect refused.status() == 409 and refused.text_at("error") == "not_approved"
+    expect bo.post("/notices/nope/revert", "").status() == 404
+
+    kill()
+    start([])
+    expect bo.get("/notices/{gym}").text_at("status") == "approved"
+    expect bo.get("/preview").int_at("withdrawn.size") == 0
+    expect titles(bo.get("/preview/{lobby}?day=2027-03-01")) == ["Mail 1", "Gym 1", "Pool 1"]
+    for field in ["slides", "next_change"] {
+      expect bo.get("/screens/{lobby}/loop").json_at(field) == playing.json_at(field)
+    }
+  })
+}
+
+test "a notice can't be reverted once its approved version has ended, or been taken down" {
+  with_server(() => {
+    mia = manager()
+    _ = add_screen(mia, `{"name":"Lobby"}`)
+    [extended, deleted, shortened, withdrawn] = [1, 1, 9, 9].map(last => {
+      "/notices/{mia.post("/notices", notice("Party", last: last)).text_at("id")}"
+    }) else panic("there are four")
+
+    _ = approve_drafts(mia)
+    _ = mia.delete(withdrawn)
+    _ = approve_drafts(mia)
+    expect mia.post("{withdrawn}/revert", "").status() == 404
+
+    _ = mia.delete(deleted)
+    expect mia.post("{deleted}/revert", "").status() == 200  // on its last day
+    _ = mia.delete(deleted)
+    _ = mia.put(extended, notice("Party", last: 9))
+    _ = mia.put(shortened, notice("Party", last: 1))
+    wait(day)
+    expect mia.post("{deleted}/revert", "").status() == 404
+    expect mia.post("{extended}/revert", "").text_at("error") == "not_approved"
+    expect mia.post("{shortened}/revert", "").text_at("last_day") == "2027-03-09"
+  })
+}
+
+test "a revert can't take the drafts over their limit" {
+  with_server(() => {
+    mia = manager()
+    paths = List.filled_by(100, _ => "/notices/{mia.post("/notices", notice("A")).text_at("id")}")
+    expect approve_drafts(mia, accept_drops: true).status() == 200
+    _ = mia.delete(paths[0])
+    added = mia.post("/notices", notice("New")).text_at("id")
+
+    refused = mia.post("{paths[0]}/revert", "")
+    expect refused.status() == 409 and refused.text_at("error") == "full"
+    expect mia.get(paths[0]).status() == 404
+    expect mia.post("{paths[1]}/revert", "").status() == 200
+
+    _ = mia.delete("/notices/{added}")
+    expect mia.post("{paths[0]}/revert", "").status() == 200
+  })
+}
+
+test "a revert brings back the approved slides, though this build would split the text otherwise" {
+  today: notices.Day = time.Date.of(2027, 3, 1) else panic("no such day")
+  written = Notice { title: "T", body: "A B", first_day: today, last_day: today, floors: none }
+  deck = [Slide { title: "T", lines: ["A", "B"], seconds: 5 }]
+  var state = State { last_edition: 1 }
+  state.approved.put("a", Draft { notice: written, edition: 1, slides: deck })
+  expect save(edit state, "a", written, today).status == :edited
+
+  reply = restore(edit state, "a", today)
+  expect reply.status == :approved and reply.slides == deck
+  expect state.drafts.get("a") == state.approved.get("a")
 }

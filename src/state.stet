@@ -153,6 +153,17 @@ pub fn State.status_of(self, id: Str, draft: Draft) -> Status {
   }
 }
 
+// Returns the notice as it was last approved, unless that version has ended.
+pub fn State.live_approved(self, id: Str, today: Date) -> Draft? {
+  approved = try @approved.get(id)
+  if today <= approved.notice.last_day { approved } else { none }
+}
+
+// Whether the notice can be named in a choice or a revert. A deleted one can, while it's approved.
+pub fn State.has_notice(self, id: Str, today: Date) -> Bool {
+  @drafts.has(id) or @live_approved(id, today) is not none
+}
+
 pub const database = saved_state.Database<State>.new()
 
 pub State is saved_state.Stored {
