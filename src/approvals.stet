@@ -12,6 +12,7 @@ import server/verbs { Verbs }
 import ./accounts { Manager }
 import ./briefs { Brief, brief_for, load_on }
 import ./calendar
+import ./choices { Choice }
 import ./loops { Deck, Loop, joined, played }
 import ./notices { Day }
 import ./playback { ShownSlide }
@@ -29,12 +30,22 @@ pub fn add_routes(edit router: http.Router<Text>) {
   })
 }
 
+// An empty `only=` chooses no notice, so it mustn't be read as if it were left out.
+data Wanted { only: Text? }
+Wanted is http.Query { null_is_none = false }
+
+fn Wanted.choice(self) -> Choice {
+  listed = @only else return :everything
+  :only(Set.of(if listed.is_empty() { [] } else { listed.split(',').map(id => copy id) }))
+}
+
 data PreviewReply is Json { fingerprint: Text, report: Flat<Report> }
 
-fn preview(_: SignedIn<Text>, request: Request) -> PreviewReply {
+fn preview(_: SignedIn<Text>, request: Request, wanted: Wanted) -> PreviewReply {
+  choice = wanted.choice()
   (now, local) = (Clock.now().seconds(), calendar.building_zone())
   database.read(request, state => {
-    report = proposals.propose(state, now, local).report
+    report = proposals.propose(state, choice, now, local).report
     PreviewReply { fingerprint: report.fingerprint(), report: Flat(report) }
   })
 }
@@ -43,21 +54,28 @@ data WantedDay is http.Query { day: Day }
 data DayReply is Json { loop_seconds: Int, slides: List<ShownSlide> }
 
 // Shows the loop that one screen would play on a day.
-fn preview_day(_: SignedIn<Text>, request: Request, id: Str, wanted: WantedDay) -> DayReply {
+fn preview_day(
+  _: SignedIn<Text>,
+  request: Request,
+  id: Str,
+  wanted: Wanted,
+  on: WantedDay,
+) -> DayReply {
+  choice = wanted.choice()
   (now, local) = (Clock.now().seconds(), calendar.building_zone())
   error.check(
-    wanted.day >= schedule.first_open_day(now, local),
+    on.day >= schedule.first_open_day(now, local),
     "that day has passed",
     code: "already_ended",
   )
 
   database.read(request, state => {
     screen = error.found(state.screens.get(id))
-    (drafts, plan) = proposals.propose_for(state, id, screen, now, local)
+    (drafts, plan) = proposals.propose_for(state, choice, id, screen, now, local)
     program = plan.program else fail clash()
 
     // The day's loop has long since started by noon, unless it's today's.
-    noon = (local.start_of_day(wanted.day) + 12h).seconds()
+    noon = (local.start_of_day(on.day) + 12h).seconds()
     period =
       program.period_at(max(noon, plan.takes_effect)) else panic("a plan has taken effect by then")
     editions =
@@ -84,7 +102,7 @@ fn approve(caller: Manager, request: Request, approval: Approval) -> Response {
 
 fn approve_at(edit state: State, approval: Approval, now: Int, local: Zone) -> List<Handover> {
   // Rule 6: what's saved is the proposal that a preview at this time would give.
-  spec previewed = proposals.propose(old state, now, local)
+  spec previewed = proposals.propose(old state, :everything, now, local)
   claim if succeeds and (old state).is_valid() {
     approval.fingerprint == previewed.report.fingerprint()
       and approval.consents_to(previewed.report)
@@ -102,10 +120,14 @@ fn approve_at(edit state: State, approval: Approval, now: Int, local: Zone) -> L
 
   // Rule 5: whatever the manager agrees to, no urgent notice is approved with nowhere to play.
   claim if succeeds {
-    state.has_screens_for_urgent(schedule.first_open_day(now, local))
+    every id: Text {
+      if state.live_approved(id, schedule.first_open_day(now, local)) is some(approved) {
+        state.can_place(approved.notice)
+      }
+    }
   }
 
-  proposal = proposals.propose(state, now, local)
+  proposal = proposals.propose(state, :everything, now, local)
   screens = proposal.plans.map(((id, plan)) => Handover {
     id,
     takes_effect: Moment.from_seconds(plan.takes_effect),
@@ -115,12 +137,12 @@ fn approve_at(edit state: State, approval: Approval, now: Int, local: Zone) -> L
   spec proposed = proposal
   spec today = schedule.first_open_day(now, local)
   prove if before.is_valid() { is_ready_for(proposed, before) } by {
-    is_ready(before, proposed, today, now, local)
+    is_ready(before, :everything, proposed, today, now, local)
   }
 
   publish(edit state, proposal, approval)
   prove if before.is_valid() { state.is_valid() and state.carries_on(before, now) } by {
-    stays_valid(before, state, proposed, today, now, local)
+    stays_valid(before, state, :everything, proposed, today, now, local)
   }
 
   prove if before.is_valid() { are_on_time(screens, state, proposed, today, now, local) }

@@ -1,13 +1,14 @@
-// Rules 2 and 4 to 6 from a resident's side, with no word of cues or loops. This joins up the
-// claims of `propose`, `approve_at` and `playing_at`, from the drafts to the slides that a screen
-// is sent.
+// Rules 2, 4 to 6, 9 and 10 from a resident's side, with no word of cues or loops. This joins up
+// the claims of `propose`, `approve_at` and `playing_at`, from the drafts to the slides that a
+// screen is sent.
 import time { Date }
 import zone { Zone }
 import ./approvals { has_saved }
 import ./briefs { Brief, brief_for, load_on }
+import ./choices { Choice }
 import ./loops { Loop, played }
 import ./playback { ShownSlide, are_shown }
-import ./proposals { Proposal, are_live, cues_of, entries_of }
+import ./proposals { Proposal, cues_of, entries_of }
 import ./screens { Screen }
 import ./state { Draft, State }
 
@@ -20,19 +21,20 @@ spec fn Owed.has(self, id: Str, draft: Draft) -> Bool {
     and (draft.notice.urgency is :urgent or not @dropped.has(id))
 }
 
-// Each slide is from a draft that's owed, word for word.
-spec fn Owed.covers(self, slides: [ShownSlide], drafted: State) -> Bool {
+// Each slide is from a notice that's owed, word for word: from its draft if it was chosen, and
+// otherwise as it was approved before.
+spec fn Owed.covers(self, slides: [ShownSlide], choice: Choice, before: State) -> Bool {
   every shown in slides {
-    drafted.drafts.row(shown.notice) is some(draft)
+    choice.version_of(shown.notice, before) is some(draft)
       and @has(shown.notice, draft)
       and draft.slides.get(shown.part - 1) == some(shown.slide.value)
   }
 }
 
-// Every slide of every draft that's owed is there.
-spec fn Owed.is_met_by(self, slides: [ShownSlide], drafted: State) -> Bool {
+// Every slide of every notice that's owed is there.
+spec fn Owed.is_met_by(self, slides: [ShownSlide], choice: Choice, before: State) -> Bool {
   every id: Text {
-    if drafted.drafts.row(id) is some(draft) and @has(id, draft) {
+    if choice.version_of(id, before) is some(draft) and @has(id, draft) {
       every part in 0..draft.slides.size {
         any shown in slides { shown.notice == id and shown.part == part + 1 }
       }
@@ -44,6 +46,7 @@ spec fn Owed.is_met_by(self, slides: [ShownSlide], drafted: State) -> Bool {
 pub proof fn screen_shows_what_was_approved(
   before: State,
   after: State,
+  choice: Choice,
   proposal: Proposal,
   today: Date,
   now: Int,
@@ -54,7 +57,7 @@ pub proof fn screen_shows_what_was_approved(
   slides: [ShownSlide],
 ) {
   require before.is_valid(),
-    proposal.is_made_from(before, today, now, local),
+    proposal.is_made_from(before, choice, today, now, local),
     has_saved(after, before, proposal)
   require place < proposal.plans.size, today <= day
 
@@ -73,7 +76,7 @@ pub proof fn screen_shows_what_was_approved(
 
   claim after.program_of(report.id).playing(at) is some(period)
     and (not are_shown(slides, period.cycle, after)
-      or (owed.covers(slides, before) and owed.is_met_by(slides, before)))
+      or (owed.covers(slides, choice, before) and owed.is_met_by(slides, choice, before)))
 
   (id, plan) = proposal.plans[place]
 
@@ -85,27 +88,28 @@ pub proof fn screen_shows_what_was_approved(
   prove brief.plays_through(after.program_of(id), day, plan.takes_effect, owed.dropped)
   period = after.program_of(id).playing(at) else return
   if not are_shown(slides, period.cycle, after) { return }
-  shows_only_what_is_owed(before, after, proposal.drafts, brief, owed, period.cycle, slides)
-  shows_all_that_is_owed(before, after, proposal.drafts, brief, owed, period.cycle, slides)
+  shows_only_what_is_owed(before, after, choice, proposal.drafts, brief, owed, period.cycle, slides)
+  shows_all_that_is_owed(before, after, choice, proposal.drafts, brief, owed, period.cycle, slides)
 }
 
 proof fn shows_only_what_is_owed(
   before: State,
   after: State,
+  choice: Choice,
   drafts: [(Text, Draft)],
   brief: Brief,
   owed: Owed,
   cycle: Loop,
   slides: [ShownSlide],
 ) {
-  require are_live(drafts, before.drafts, brief.today),
+  require choice.gives(drafts, before, brief.today),
     every (id, draft) in drafts { after.has_edition_of(id, draft) }
   require identical(
     brief.entries,
     entries_of(drafts).filter(entry => owed.screen.is_for(entry.notice)),
   )
   require brief.is_loop_for(cycle, owed.day, owed.dropped), are_shown(slides, cycle, after)
-  claim owed.covers(slides, before)
+  claim owed.covers(slides, choice, before)
 
   briefs.plays_only_what_is_due(brief, cycle, owed.day, owed.dropped)
 }
@@ -113,13 +117,14 @@ proof fn shows_only_what_is_owed(
 proof fn shows_all_that_is_owed(
   before: State,
   after: State,
+  choice: Choice,
   drafts: [(Text, Draft)],
   brief: Brief,
   owed: Owed,
   cycle: Loop,
   slides: [ShownSlide],
 ) {
-  require are_live(drafts, before.drafts, brief.today),
+  require choice.gives(drafts, before, brief.today),
     every (id, draft) in drafts { after.has_edition_of(id, draft) }
   require identical(
     brief.entries,
@@ -127,7 +132,7 @@ proof fn shows_all_that_is_owed(
   )
   require brief.is_loop_for(cycle, owed.day, owed.dropped), are_shown(slides, cycle, after)
   require brief.today <= owed.day
-  claim owed.is_met_by(slides, before)
+  claim owed.is_met_by(slides, choice, before)
 
   briefs.plays_all_that_is_due(brief, cycle, owed.day, owed.dropped)
   cues = played(cycle.urgent, cycle.rounds)

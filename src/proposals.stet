@@ -1,4 +1,5 @@
-// What the drafts would come to if they were approved now, and the manager's report on that.
+// What the chosen changes would come to if they were approved now, and the manager's report on
+// that.
 import codec
 import format { Flat }
 import json { Json }
@@ -6,12 +7,13 @@ import sha256
 import time { Date }
 import zone { Zone }
 import ./briefs { brief_for }
+import ./choices { Choice }
 import ./loops { Cue, Deck }
 import ./notices { Floor, Notice }
 import ./programs { Program }
 import ./schedule { Entry, Plan, Stretch, are_distinct }
 import ./screens { Screen }
-import ./state { Draft, Drafts, State, Status }
+import ./state { Draft, State, Status }
 
 pub type Verdict = fits | drops_notices | urgent_unreached | urgent_clash
 
@@ -34,11 +36,19 @@ pub data ScreenReport { id: Text, screen: Flat<Screen>, stretches: List<Stretch>
 // An approval has to quote this, which shows that the manager was given this very report.
 pub fn Report.fingerprint(self) -> Text { codec.hex(sha256.sha256(json.encode(self))) }
 
+// `drafts` has the version of each notice that's to play. For an unchosen one, that's the approved.
 pub data Proposal { report: Report, drafts: List<(Text, Draft)>, plans: List<(Text, Plan)> }
 
-// Rules 4 and 5: each screen has a plan for the live drafts, and the report is on those very plans.
-pub spec fn Proposal.is_made_from(self, state: State, today: Date, now: Int, local: Zone) -> Bool {
-  are_live(@drafts, state.drafts, today)
+// Rules 4 and 5: each screen has a plan for the choice, and the report is on those very plans.
+pub spec fn Proposal.is_made_from(
+  self,
+  state: State,
+  choice: Choice,
+  today: Date,
+  now: Int,
+  local: Zone,
+) -> Bool {
+  choice.gives(@drafts, state, today)
     and @plans.map(row => row.0) == state.screens.entries().map(row => row.0)
     and @report.screens.size == @plans.size
     and every at, (id, plan) in @plans {
@@ -53,7 +63,7 @@ pub spec fn Proposal.is_made_from(self, state: State, today: Date, now: Int, loc
     }
 }
 
-// Rules 5 and 6: the report shows every live draft, and each approved notice that's to come down.
+// Rules 5 and 6: the report shows every notice that's to play, and each that's to come down.
 pub spec fn Report.lists(self, drafts: [(Text, Draft)], state: State, today: Date) -> Bool {
   @notices.size == drafts.size
     and (every at, (id, draft) in drafts {
@@ -80,8 +90,8 @@ spec fn is_reached(screens: [Screen], notice: Notice) -> Bool {
     and (notice.floors is none or every floor: Floor { not is_missed(screens, notice, floor) })
 }
 
-proof fn live_entries_differ(state: State, drafts: [(Text, Draft)], today: Date) {
-  require are_live(drafts, state.drafts, today)
+proof fn live_entries_differ(state: State, choice: Choice, drafts: [(Text, Draft)], today: Date) {
+  require choice.gives(drafts, state, today)
   claim if state.is_valid() { are_distinct(entries_of(drafts)) }
 
   if not state.is_valid() { return }
@@ -90,9 +100,9 @@ proof fn live_entries_differ(state: State, drafts: [(Text, Draft)], today: Date)
   }
 }
 
-pub fn propose(state: State, now: Int, local: Zone) -> Proposal {
+pub fn propose(state: State, choice: Choice, now: Int, local: Zone) -> Proposal {
   claim if state.is_valid() {
-    result.is_made_from(state, schedule.first_open_day(now, local), now, local)
+    result.is_made_from(state, choice, schedule.first_open_day(now, local), now, local)
   }
 
   claim result.report.lists(result.drafts, state, schedule.first_open_day(now, local))
@@ -100,20 +110,20 @@ pub fn propose(state: State, now: Int, local: Zone) -> Proposal {
   claim result.report.verdict == verdict_on(
     result.report.screens,
     result.report.unreached,
-    state.has_screens_for_urgent(schedule.first_open_day(now, local)),
+    state.has_screens_for_urgent(result.drafts),
   )
   claim result.report.time_zone == local.name()
 
   // Rule 6: the loops that are previewed for one screen are those that an approval would save.
   claim every (id, plan) in result.plans {
     state.screens.row(id) is some(screen)
-      and identical(propose_for(state, id, screen, now, local), (result.drafts, plan))
+      and identical(propose_for(state, choice, id, screen, now, local), (result.drafts, plan))
   }
 
   today = schedule.first_open_day(now, local)
-  drafts = live(state.drafts, today)
+  drafts = choice.scheduled(state, today)
   entries = entries_for(drafts)
-  proof live_entries_differ(state, drafts, today)
+  proof live_entries_differ(state, choice, drafts, today)
   var plans = List<(Text, Plan)>(), screens = List<ScreenReport>()
   for (id, screen) in state.screens.all().to_list() {
     plan = schedule.plan(screen, entries, current_program(state, id), now, local)
@@ -121,8 +131,7 @@ pub fn propose(state: State, now: Int, local: Zone) -> Proposal {
     plans.push((id, plan))
   }
 
-  withdrawn =
-    live(state.approved, today).filter(((id, _)) => not entries.any(entry => entry.id == id))
+  withdrawn = choices.withdrawn(state, drafts, today)
   all_screens = state.screens.all().values()
   unreached = drafts.filter_map(((id, draft)) => unreached_by(all_screens, id, draft.notice))
   reaches_urgent = drafts.all(((_, draft)) => {
@@ -144,55 +153,18 @@ pub fn propose(state: State, now: Int, local: Zone) -> Proposal {
 // Like `propose`, for one screen and with no report.
 pub fn propose_for(
   state: State,
+  choice: Choice,
   id: Str,
   screen: Screen,
   now: Int,
   local: Zone,
 ) -> (List<(Text, Draft)>, Plan) {
-  drafts = live(state.drafts, schedule.first_open_day(now, local))
+  drafts = choice.scheduled(state, schedule.first_open_day(now, local))
   plan = schedule.plan(screen, entries_for(drafts), current_program(state, id), now, local)
   (drafts, plan)
 }
 
 fn current_program(state: State, id: Str) -> Program { state.programs.get(id) else Program.new() }
-
-// The list has just the drafts that haven't ended, once each, in the order that they get room: the
-// one that starts first, and then the one that was drafted first.
-pub spec fn are_live(listed: [(Text, Draft)], drafts: Drafts, today: Date) -> Bool {
-  (every (id, draft) in listed {
-    identical(drafts.row(id), some(draft)) and today <= draft.notice.last_day
-  })
-    and (every id: Text {
-      if drafts.row(id) is some(draft) and today <= draft.notice.last_day {
-        any row in listed { row.0 == id }
-      }
-    })
-    and every j in 0..listed.size {
-      every i in 0..j {
-        (listed[i].1.notice.first_day, listed[i].0) < (listed[j].1.notice.first_day, listed[j].0)
-      }
-    }
-}
-
-fn live(drafts: Drafts, today: Date) -> List<(Text, Draft)> {
-  claim are_live(result, drafts, today)
-
-  // A proof can't tell that an index gives each row once, but a map's keys are all different.
-  by_id = drafts.all_by(it => it.last_day).from(today.day_number()).to_map()
-  not_ended = by_id.map((id, draft) => (id, draft))
-  prove every row in not_ended {
-    today <= row.1.notice.last_day and identical(drafts.row(row.0), some(row.1))
-  }
-
-  prove every id: Text {
-    if drafts.row(id) is some(draft) and today <= draft.notice.last_day {
-      any row in not_ended { row.0 == id }
-    }
-  }
-
-  prove not_ended.all_distinct(row => row.0)
-  not_ended.sorted_by(((id, draft)) => (draft.notice.first_day, id[..]))
-}
 
 fn described(state: State, id: Str, draft: Draft) -> ProposedNotice {
   ProposedNotice { id, status: state.status_of(id, draft), notice: Flat(draft.notice) }

@@ -119,15 +119,13 @@ pub spec fn State.carries_on(self, before: State, now: Int) -> Bool {
   }
 }
 
-// Rule 5: each urgent draft that hasn't ended has a screen that one of its floors passes.
-pub spec fn State.has_screens_for_urgent(self, today: Date) -> Bool {
-  every id: Text {
-    if @drafts.row(id) is some(draft)
-        and draft.notice.urgency is :urgent
-        and today <= draft.notice.last_day {
-      any row in @screens.entries() { row.1.is_for(draft.notice) }
-    }
-  }
+// Rule 5: each of these that's urgent has a screen that one of its floors passes.
+pub spec fn State.has_screens_for_urgent(self, drafts: [(Text, Draft)]) -> Bool {
+  every (_, draft) in drafts { @can_place(draft.notice) }
+}
+
+pub spec fn State.can_place(self, notice: Notice) -> Bool {
+  notice.urgency is :routine or any row in @screens.entries() { row.1.is_for(notice) }
 }
 
 // The change leaves all that was approved as it was, unless it deletes a screen's program.

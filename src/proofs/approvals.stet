@@ -26,21 +26,29 @@ spec fn has_text(state: State, before: State, drafts: [(Text, Draft)]) -> Bool {
     }
 }
 
-proof fn is_ready(state: State, proposal: Proposal, today: Date, now: Int, local: Zone) {
-  require state.is_valid(), proposal.is_made_from(state, today, now, local)
+proof fn is_ready(
+  state: State,
+  choice: Choice,
+  proposal: Proposal,
+  today: Date,
+  now: Int,
+  local: Zone,
+) {
+  require state.is_valid(), proposal.is_made_from(state, choice, today, now, local)
   claim is_ready_for(proposal, state)
 }
 
 proof fn stays_valid(
   before: State,
   after: State,
+  choice: Choice,
   proposal: Proposal,
   today: Date,
   now: Int,
   local: Zone,
 ) {
   require before.is_valid(),
-    proposal.is_made_from(before, today, now, local),
+    proposal.is_made_from(before, choice, today, now, local),
     has_saved(after, before, proposal)
   claim after.is_valid() and after.carries_on(before, now)
 

@@ -1,0 +1,76 @@
+// Which notices' changes a preview or an approval takes in, and the schedule that results.
+import time { Date }
+import ./state { Draft, Drafts, State }
+
+pub type Choice = everything | only(Set<Text>)
+
+pub fn Choice.has(self, id: Str) -> Bool {
+  match self {
+    :everything => true
+    :only(ids) => ids.has(id)
+  }
+}
+
+// Rules 9 and 10: a chosen notice is as staff have left it, and any other is as it was approved.
+pub spec fn Choice.version_of(self, id: Str, state: State) -> Draft? {
+  match self {
+    :everything => state.drafts.row(id)
+    :only(ids) => if ids.has(id) { state.drafts.row(id) } else { state.approved.row(id) }
+  }
+}
+
+// The list has just those versions that haven't ended, once each, in the order that they get room:
+// the one that starts first, and then the one that was drafted first.
+pub spec fn Choice.gives(self, listed: [(Text, Draft)], state: State, today: Date) -> Bool {
+  (every (id, draft) in listed {
+    identical(@version_of(id, state), some(draft)) and today <= draft.notice.last_day
+  })
+    and (every id: Text {
+      if @version_of(id, state) is some(draft) and today <= draft.notice.last_day {
+        any row in listed { row.0 == id }
+      }
+    })
+    and every j in 0..listed.size {
+      every i in 0..j {
+        (listed[i].1.notice.first_day, listed[i].0) < (listed[j].1.notice.first_day, listed[j].0)
+      }
+    }
+}
+
+pub fn Choice.scheduled(self, state: State, today: Date) -> List<(Text, Draft)> {
+  claim @gives(result, state, today)
+
+  chosen = live(state.drafts, today).filter(((id, _)) => @has(id))
+  kept = live(state.approved, today).filter(((id, _)) => not @has(id))
+  in_order_for_room(chosen + kept)
+}
+
+// Returns the approved notices that are to come down.
+pub fn withdrawn(state: State, scheduled: [(Text, Draft)], today: Date) -> List<(Text, Draft)> {
+  in_order_for_room(
+    live(state.approved, today).filter(((id, _)) => not scheduled.any(row => row.0 == id))
+  )
+}
+
+fn in_order_for_room(rows: [(Text, Draft)]) -> List<(Text, Draft)> {
+  rows.sorted_by(((id, draft)) => (draft.notice.first_day, id[..]))
+}
+
+// Returns the rows that haven't ended.
+fn live(drafts: Drafts, today: Date) -> List<(Text, Draft)> {
+  claim every row in result {
+    today <= row.1.notice.last_day and identical(drafts.row(row.0), some(row.1))
+  }
+
+  claim every id: Text {
+    if drafts.row(id) is some(draft) and today <= draft.notice.last_day {
+      any row in result { row.0 == id }
+    }
+  }
+
+  claim result.all_distinct(row => row.0)
+
+  // A proof can't tell that an index gives each row once, but a map's keys are all different.
+  by_id = drafts.all_by(it => it.last_day).from(today.day_number()).to_map()
+  by_id.map((id, draft) => (id, draft))
+}
