@@ -88,9 +88,13 @@ fn preview_day(
   })
 }
 
-data Approval is Json { fingerprint: Text, accept_drops: Bool = false }
+data Approval is Json { fingerprint: Text, accept_drops: Bool = false, only: List<Text>? }
 data ApprovalReply is Json { screens: List<Handover> }
 data Handover { id: Text, takes_effect: Moment }
+
+fn Approval.choice(self) -> Choice {
+  if @only is some(ids) { :only(Set.of(ids)) } else { :everything }
+}
 
 // The schedule is planned again inside the change, so no edit can slip in after it's compared.
 fn approve(caller: Manager, request: Request, approval: Approval) -> Response {
@@ -102,7 +106,7 @@ fn approve(caller: Manager, request: Request, approval: Approval) -> Response {
 
 fn approve_at(edit state: State, approval: Approval, now: Int, local: Zone) -> List<Handover> {
   // Rule 6: what's saved is the proposal that a preview at this time would give.
-  spec previewed = proposals.propose(old state, :everything, now, local)
+  spec previewed = proposals.propose(old state, approval.choice(), now, local)
   claim if succeeds and (old state).is_valid() {
     approval.fingerprint == previewed.report.fingerprint()
       and approval.consents_to(previewed.report)
@@ -127,7 +131,8 @@ fn approve_at(edit state: State, approval: Approval, now: Int, local: Zone) -> L
     }
   }
 
-  proposal = proposals.propose(state, :everything, now, local)
+  choice = approval.choice()
+  proposal = proposals.propose(state, choice, now, local)
   screens = proposal.plans.map(((id, plan)) => Handover {
     id,
     takes_effect: Moment.from_seconds(plan.takes_effect),
@@ -137,12 +142,12 @@ fn approve_at(edit state: State, approval: Approval, now: Int, local: Zone) -> L
   spec proposed = proposal
   spec today = schedule.first_open_day(now, local)
   prove if before.is_valid() { is_ready_for(proposed, before) } by {
-    is_ready(before, :everything, proposed, today, now, local)
+    is_ready(before, choice, proposed, today, now, local)
   }
 
   publish(edit state, proposal, approval)
   prove if before.is_valid() { state.is_valid() and state.carries_on(before, now) } by {
-    stays_valid(before, state, :everything, proposed, today, now, local)
+    stays_valid(before, state, choice, proposed, today, now, local)
   }
 
   prove if before.is_valid() { are_on_time(screens, state, proposed, today, now, local) }

@@ -1,6 +1,9 @@
 import json
 import server/scenarios { Reply, TestClient, day, kill, start, wait }
-import ./scenes { add_screen, approve_drafts, hire, manager, notice, titles, with_server }
+import ./scenes {
+  add_screen, approve_drafts, approve_preview, moment_in, hire, manager, notice, titles,
+  with_server,
+}
 
 with scenarios
 
@@ -42,6 +45,19 @@ fn Site.preview_today(self, only: [Text]) -> Reply {
   @mia.get("/preview/{@lobby}?day=2027-03-01&only={only.join(",")}")
 }
 
+fn Site.approve(self, only: List<Text>) -> Reply {
+  approve_preview(@mia, @preview(only), only: only)
+}
+
+fn Site.status_of(self, id: Str) -> Text { @bo.get("/notices/{id}").text_at("status") }
+
+// Waits until an approval takes effect on the lobby's screen, and returns its loop.
+fn Site.loop_after(self, approval: Reply) -> Reply {
+  path = "/screens/{@lobby}/loop"
+  wait(moment_in(approval, "screens.0.takes_effect") - moment_in(@mia.get(path), "now") + 1ms)
+  @mia.get(path)
+}
+
 // The title and status of each notice in one of a report's lists, as in "Mail approved".
 fn listed(report: Reply, list: Str) -> List<Text> {
   List.filled_by(report.int_at("{list}.size"), at => {
@@ -53,7 +69,7 @@ test "a clash among drafts far off doesn't hold up a burst pipe" {
   with_server(() => {
     site = Site.new()
     _ = site.post(routine("Mail"))
-    _ = site.draft(routine("Rent"))
+    rent = site.draft(routine("Rent"))
     far_off = notice("Far", first: 30, last: 30, urgency: "urgent").replace("-03-", "-05-")
     for _ in 0..5 { _ = site.draft(far_off) }
     pipe = site.draft(urgent("Pipe"))
@@ -64,6 +80,12 @@ test "a clash among drafts far off doesn't hold up a burst pipe" {
     expect listed(report, "notices") == ["Mail approved", "Pipe unapproved"]
     today = site.preview_today([pipe])
     expect titles(today) == ["Pipe 1", "Mail 1"] and today.int_at("loop_seconds") == 10
+
+    approval = site.approve([pipe])
+    expect approval.status() == 200
+    expect site.loop_after(approval).json_at("slides") == today.json_at("slides")
+    expect site.status_of(pipe) == "approved" and site.status_of(rent) == "unapproved"
+    expect site.mia.get("/preview").text_at("verdict") == "urgent_clash"
   })
 }
 
@@ -80,6 +102,20 @@ test "an unchosen notice stays as it was approved, though it's been edited or de
     expect listed(report, "notices") == ["Mail approved", "Gym approved", "Pool unapproved"]
     expect report.text_at("notices.0.body") == "Parcels are at the desk."
     expect listed(report, "withdrawn") == []
+
+    approval = site.approve([pool])
+    kill()
+    start([])
+    playing = site.loop_after(approval)
+    expect titles(playing) == ["Mail 1", "Gym 1", "Pool 1"] and playing.int_at("loop_seconds") == 15
+    expect playing.text_at("slides.0.lines.0") == "Parcels are at the desk."
+    expect site.bo.get("/notices/{mail}").text_at("body") == "TODO"
+    expect site.status_of(mail) == "edited"
+
+    expect listed(site.preview([gym]), "withdrawn") == ["Gym approved"]
+    later = site.loop_after(site.approve([gym]))
+    expect titles(later) == ["Mail 1", "Pool 1"] and later.int_at("loop_seconds") == 10
+    expect later.text_at("slides.0.lines.0") == "Parcels are at the desk."
   })
 }
 
@@ -93,6 +129,8 @@ test "a deletion makes room only if it's chosen" {
     crowded = site.preview([pipe])
     expect crowded.text_at("verdict") == "drops_notices"
     expect crowded.json_at("screens.0.stretches.0.dropped") == json.encode([ids[3]])
+    refused = site.approve([pipe])
+    expect refused.status() == 409 and refused.text_at("error") == "drops_notices"
 
     report = site.preview([pipe, ids[3]])
     expect report.text_at("verdict") == "fits" and listed(report, "withdrawn") == ["D approved"]
@@ -114,6 +152,7 @@ test "an urgent notice needs a screen for its approved floors, unless its edit i
     report = site.preview([mail])
     expect report.text_at("verdict") == "urgent_unreached"
     expect report.json_at("unreached") == `[{"notice":"ID","floors":[2]}]`.replace("ID", gas)
+    expect site.approve([mail]).text_at("error") == "urgent_unreached"
     expect site.preview([gas]).text_at("verdict") == "fits"
   })
 }
@@ -123,10 +162,59 @@ test "an empty choice takes in the screens' settings, and no draft" {
     site = Site.new()
     _ = site.post(routine("Mail"))
     _ = site.draft(routine("Rent"))
-    _ = add_screen(site.mia, `{"name":"East"}`)
+    east = add_screen(site.mia, `{"name":"East"}`)
 
     report = site.preview([])
     expect listed(report, "notices") == ["Mail approved"] and report.int_at("screens.size") == 2
     expect titles(site.preview_today([])) == ["Mail 1"]
+
+    expect approve_preview(site.bo, report, only: []).status() == 403
+    approval = approve_preview(site.mia, report, only: [])
+    expect approval.status() == 200 and titles(site.loop_after(approval)) == ["Mail 1"]
+    expect titles(site.mia.get("/screens/{east}/loop")) == ["Mail 1"]
+  })
+}
+
+test "staff's work on other notices doesn't make a preview stale, but forgetting `only` does" {
+  with_server(() => {
+    site = Site.new()
+    mail = site.post(routine("Mail"))
+    (gym, bins) = (site.post(routine("Gym")), site.post(routine("Bins")))
+    site.rewrite(bins, routine("Bins", "TODO"))
+    pipe = site.draft(urgent("Pipe"))
+    seen = site.preview([pipe])
+
+    site.rewrite(mail, routine("Mail", "TODO"))
+    _ = site.draft(routine("Rent"))
+    site.delete(gym)
+    expect site.bo.post("/notices/{bins}/revert", "").status() == 200
+    forgetful = approve_preview(site.mia, seen)
+    expect forgetful.status() == 409 and forgetful.text_at("error") == "stale_preview"
+    expect approve_preview(site.mia, seen, only: [pipe, pipe]).status() == 200
+  })
+}
+
+test "a preview is stale once a chosen notice or a screen has changed, or the choice has" {
+  with_server(() => {
+    site = Site.new()
+    mail = site.post(routine("Mail"))
+    site.rewrite(mail, routine("Mail", "Now at the desk."))
+    (pipe, rent) = (site.draft(urgent("Pipe")), site.draft(routine("Rent")))
+    var only: List<Text> = [pipe, mail]
+    seen = site.preview(only)
+    expect site.preview([mail, pipe, mail]).body == seen.body
+
+    match each(0..7) {
+      0 => site.rewrite(pipe, urgent("Pipes"))
+      1 => site.delete(mail)
+      2 => { _ = site.bo.post("/notices/{mail}/revert", "") }
+      3 => { _ = site.mia.put("/screens/{site.lobby}", lobby_for([1])) }
+      4 => { _ = site.approve([rent]) }
+      5 => only.push(rent)
+      else => only = [pipe]
+    }
+
+    refused = approve_preview(site.mia, seen, accept_drops: true, only: only)
+    expect refused.status() == 409 and refused.text_at("error") == "stale_preview"
   })
 }

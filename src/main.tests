@@ -73,6 +73,29 @@ test "an edit that races with an approval is never approved unseen" {
   })
 }
 
+test "staff who are typing during an approval can't hold it up, or get into it" {
+  with_server(() => {
+    (mia, bo) = (manager(), hire("bo"))
+    lobby = add_screen(mia, `{"name":"Lobby"}`)
+    mail = bo.post("/notices", notice("Mail")).text_at("id")
+    gym = bo.post("/notices", notice("Gym")).text_at("id")
+    _ = approve_drafts(mia)
+    pipe = bo.post("/notices", notice("Pipe", urgency: "urgent")).text_at("id")
+    seen = mia.get("/preview?only={pipe}")
+    statuses = simulate(only: [], () => tasks.map_index(5, i => match i {
+      0 => bo.put("/notices/{mail}", notice("TODO")).status()
+      1 => bo.post("/notices/{mail}/revert", "").status()
+      2 => bo.delete("/notices/{gym}").status()
+      3 => bo.post("/notices", notice("Rent")).status()
+      else => approve_preview(mia, seen, only: [pipe]).status()
+    }))
+
+    expect statuses == [200, 200, 204, 201, 200]
+    wait(1m)
+    expect titles(mia.get("/screens/{lobby}/loop")) == ["Pipe 1", "Mail 1", "Gym 1"]
+  })
+}
+
 test "whatever fails, an approval reaches every screen or none, and is kept once acknowledged" {
   with_server(() => {
     mia = manager()

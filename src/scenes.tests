@@ -62,10 +62,16 @@ pub fn slides_of_text(count: Size) -> Text { "x".repeat(128 * count) }
 // Returns the screen's id.
 pub fn add_screen(by: TestClient, screen: Str) -> Text { by.post("/screens", screen).text_at("id") }
 
-pub fn approve_preview(by: TestClient, preview: Reply, accept_drops: Bool = false) -> Reply {
-  fields = json.object()
+pub fn approve_preview(
+  by: TestClient,
+  preview: Reply,
+  accept_drops: Bool = false,
+  only: List<Text>? = none,
+) -> Reply {
+  var fields = json.object()
     .put("fingerprint", preview.text_at("fingerprint"))
     .put("accept_drops", accept_drops)
+  if only is some(ids) { fields = fields.put("only", ids) }
   by.post("/approvals", fields.finish())
 }
 
