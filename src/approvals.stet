@@ -36,7 +36,7 @@ Wanted is http.Query { null_is_none = false }
 
 fn Wanted.choice(self) -> Choice {
   listed = @only else return :everything
-  :only(Set.of(if listed.is_empty() { [] } else { listed.split(',').map(id => copy id) }))
+  Choice.of(if listed.is_empty() { [] } else { listed.split(',').map(id => copy id) })
 }
 
 data PreviewReply is Json { fingerprint: Text, report: Flat<Report> }
@@ -45,6 +45,7 @@ fn preview(_: SignedIn<Text>, request: Request, wanted: Wanted) -> PreviewReply 
   choice = wanted.choice()
   (now, local) = (Clock.now().seconds(), calendar.building_zone())
   database.read(request, state => {
+    choice.check(state, schedule.first_open_day(now, local))
     report = proposals.propose(state, choice, now, local).report
     PreviewReply { fingerprint: report.fingerprint(), report: Flat(report) }
   })
@@ -63,14 +64,12 @@ fn preview_day(
 ) -> DayReply {
   choice = wanted.choice()
   (now, local) = (Clock.now().seconds(), calendar.building_zone())
-  error.check(
-    on.day >= schedule.first_open_day(now, local),
-    "that day has passed",
-    code: "already_ended",
-  )
+  today = schedule.first_open_day(now, local)
+  error.check(on.day >= today, "that day has passed", code: "already_ended")
 
   database.read(request, state => {
     screen = error.found(state.screens.get(id))
+    choice.check(state, today)
     (drafts, plan) = proposals.propose_for(state, choice, id, screen, now, local)
     program = plan.program else fail clash()
 
@@ -93,20 +92,27 @@ data ApprovalReply is Json { screens: List<Handover> }
 data Handover { id: Text, takes_effect: Moment }
 
 fn Approval.choice(self) -> Choice {
-  if @only is some(ids) { :only(Set.of(ids)) } else { :everything }
+  if @only is some(ids) { Choice.of(ids) } else { :everything }
 }
 
 // The schedule is planned again inside the change, so no edit can slip in after it's compared.
 fn approve(caller: Manager, request: Request, approval: Approval) -> Response {
+  choice = approval.choice()
   database.write(request, caller, (state, tx) => {
-    screens = approve_at(edit state, approval, tx.now.seconds(), calendar.building_zone())
+    screens = approve_at(edit state, approval, choice, tx.now.seconds(), calendar.building_zone())
     http.json_of(200, ApprovalReply { screens })
   })
 }
 
-fn approve_at(edit state: State, approval: Approval, now: Int, local: Zone) -> List<Handover> {
+fn approve_at(
+  edit state: State,
+  approval: Approval,
+  choice: Choice,
+  now: Int,
+  local: Zone,
+) -> List<Handover> {
   // Rule 6: what's saved is the proposal that a preview at this time would give.
-  spec previewed = proposals.propose(old state, approval.choice(), now, local)
+  spec previewed = proposals.propose(old state, choice, now, local)
   claim if succeeds and (old state).is_valid() {
     approval.fingerprint == previewed.report.fingerprint()
       and approval.consents_to(previewed.report)
@@ -131,7 +137,8 @@ fn approve_at(edit state: State, approval: Approval, now: Int, local: Zone) -> L
     }
   }
 
-  choice = approval.choice()
+  today = schedule.first_open_day(now, local)
+  choice.check(state, today)
   proposal = proposals.propose(state, choice, now, local)
   screens = proposal.plans.map(((id, plan)) => Handover {
     id,
@@ -140,7 +147,6 @@ fn approve_at(edit state: State, approval: Approval, now: Int, local: Zone) -> L
 
   spec before = state
   spec proposed = proposal
-  spec today = schedule.first_open_day(now, local)
   prove if before.is_valid() { is_ready_for(proposed, before) } by {
     is_ready(before, choice, proposed, today, now, local)
   }

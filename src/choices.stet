@@ -1,8 +1,32 @@
 // Which notices' changes a preview or an approval takes in, and the schedule that results.
+import error
 import time { Date }
+import ./notices
 import ./state { Draft, Drafts, State }
 
 pub type Choice = everything | only(Set<Text>)
+
+// That's enough to take every approved notice down, and put as many new ones up.
+const max_ids = 2 * notices.max_live
+
+pub fn Choice.of(ids: [Text]) -> Choice {
+  distinct = Set.of(ids)
+  if distinct.size > max_ids {
+    fail error.with_field(error.bad_request("can name at most {max_ids} notices"), "only")
+  }
+
+  :only(distinct)
+}
+
+// Refuses a choice that names an unknown notice, or that would schedule too many.
+pub fn Choice.check(self, state: State, today: Date) {
+  :only(ids) = self else return
+  if not ids.all(id => state.has_notice(id, today)) {
+    fail error.not_found("a chosen notice wasn't found")
+  }
+
+  notices.check_live_count(@scheduled(state, today).size)
+}
 
 pub fn Choice.has(self, id: Str) -> Bool {
   match self {

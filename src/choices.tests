@@ -218,3 +218,58 @@ test "a preview is stale once a chosen notice or a screen has changed, or the ch
     expect refused.status() == 409 and refused.text_at("error") == "stale_preview"
   })
 }
+
+// What each of the three routes says to a choice. The approval has no true fingerprint.
+fn Site.answers_to(self, only: List<Text>) -> List<Text> {
+  approval = json.object().put("fingerprint", "").put("only", only).finish()
+  [@preview(only), @preview_today(only), @mia.post("/approvals", approval)].map(reply => {
+    if reply.status() == 200 { "200" } else { "{reply.status()} {reply.text_at("error")}" }
+  })
+}
+
+const accepted: List<Text> = ["200", "200", "409 stale_preview"]
+fn from_all(refusal: Text) -> List<Text> { [refusal, refusal, refusal] }
+
+test "an id gets 404 unless it has a draft, or an approved version that hasn't ended" {
+  with_server(() => {
+    site = Site.new()
+    (ending, lasting) = (site.post(notice("Mail", last: 1)), site.post(routine("Gym")))
+    (kept, discarded) = (site.draft(notice("Pool", last: 1)), site.draft(routine("Rent")))
+    for id in [ending, lasting, discarded] { site.delete(id) }
+    expect site.answers_to([ending, lasting, kept]) == accepted
+    for unknown in ["nope", "", discarded] {
+      expect site.answers_to([kept, unknown]) == from_all("404 not_found")
+    }
+
+    wait(day)
+    expect site.preview([ending]).status() == 404 and site.preview([lasting, kept]).status() == 200
+  })
+}
+
+test "a choice can name 200 notices, however often, and no more" {
+  with_server(() => {
+    site = Site.new()
+    first = List.filled_by(100, _ => site.draft(routine("Old")))
+    _ = approve_drafts(site.mia, accept_drops: true)
+    for id in first { site.delete(id) }
+    ids = first + List.filled_by(100, _ => site.draft(routine("New")))
+    expect site.answers_to(ids + [ids[0]]) == accepted
+    expect site.answers_to(ids + ["nope"]) == from_all("400 bad_request")
+  })
+}
+
+test "a choice that would schedule over 100 notices is refused" {
+  with_server(() => {
+    site = Site.new()
+    ids = List.filled_by(100, _ => site.draft(routine("Old")))
+    expect approve_drafts(site.mia, accept_drops: true).status() == 200
+    site.delete(ids[0])
+    added = site.draft(routine("New"))
+    expect site.answers_to([added]) == from_all("409 full")
+    expect site.answers_to([]) == accepted
+
+    report = site.preview([added, ids[0]])
+    expect report.status() == 200
+    expect report.int_at("notices.size") == 100 and report.int_at("withdrawn.size") == 1
+  })
+}

@@ -10,11 +10,6 @@ import ./notices { Notice }
 import ./slides { Slide }
 import ./state { database, Draft, State, Status }
 
-// The most notices that may be running or still to come. An approval plans a loop for each
-// day on which one starts or ends, while other writers wait, so its time grows with the square of
-// this.
-const max_live_drafts = 100
-
 pub fn add_routes(edit router: http.Router<Text>) {
   router.read("GET /notices", list)
   router.read("GET /notices/:id", show)
@@ -127,18 +122,12 @@ fn save(edit state: State, id: Str, notice: Notice, today: time.Date) -> DraftRe
   first_edition = if known_as == edition { none } else { some(known_as) }
   draft = Draft { notice, edition, slides: deck, first_edition }
   state.drafts.put(id, draft)
-  check_limit(live_count(state, today))
+  notices.check_live_count(live_count(state, today))
   reply_for(state, id, draft)
 }
 
 fn live_count(state: State, today: time.Date) -> Int {
   state.drafts.all_by(it => it.last_day).from(today.day_number()).count()
-}
-
-fn check_limit(live_notices: Int) {
-  if live_notices > max_live_drafts {
-    fail error.conflict("at most {max_live_drafts} notices can be running or to come", code: "full")
-  }
 }
 
 // An edit that leaves the slides as they were keeps the edition, so the loop needn't change.
@@ -184,6 +173,6 @@ fn restore(edit state: State, id: Str, today: time.Date) -> DraftReply {
   approved = state.live_approved(id, today)
     else fail error.conflict("it has no approved version to go back to", code: "not_approved")
   state.drafts.put(id, approved)
-  check_limit(live_count(state, today))
+  notices.check_live_count(live_count(state, today))
   reply_for(state, id, approved)
 }

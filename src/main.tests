@@ -19,11 +19,13 @@ fn set_up_people(name: Str) -> Customer {
     json.object().put("old_password", password).put("password", password).finish(),
   )
   (mia, clerk, spare) = (manager(), log_in(name), log_in(name))
-  _ = clerk.post("/notices", notice(name))
+  notice_id = clerk.post("/notices", notice(name)).text_at("id")
   _ = mia.post("/staff", json.object().put("name", "{name}-invited").finish())
   screen_id = add_screen(mia, json.object().put("name", name).finish())
   screen = connect_screen(mia, screen_id)
   _ = clerk.get("/preview/{screen_id}?day=2027-03-05")
+  _ = clerk.get("/preview/{screen_id}?day=2027-03-05&only={notice_id}")
+  _ = approve_preview(mia, mia.get("/preview?only={notice_id}"), only: [notice_id])
   _ = approve_drafts(mia)
   Customer {
     people: [mia, clerk, screen],

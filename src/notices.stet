@@ -1,4 +1,5 @@
 // A notice, as staff write it.
+import error
 import json { Json }
 import time
 import unicode
@@ -55,4 +56,15 @@ pub data Notice is Json {
 
 pub spec fn Notice.affects(self, floor: Floor) -> Bool {
   if @floors is some(listed) { listed.has(floor) } else { true }
+}
+
+// The most notices that may be running or still to come, among the drafts or in a schedule. An
+// approval plans a loop for each day on which one starts or ends, while other writers wait, so its
+// time grows with the square of this.
+pub const max_live = 100
+
+pub fn check_live_count(count: Int) {
+  if count > max_live {
+    fail error.conflict("at most {max_live} notices can be running or to come", code: "full")
+  }
 }
