@@ -12,7 +12,7 @@ import server/verbs { Verbs }
 import ./accounts { Manager }
 import ./briefs { Brief, brief_for, load_on }
 import ./calendar
-import ./choices { Choice }
+import ./choices { Choice, Waiting }
 import ./loops { Deck, Loop, joined, played }
 import ./notices { Day }
 import ./playback { ShownSlide }
@@ -39,15 +39,21 @@ fn Wanted.choice(self) -> Choice {
   Choice.of(if listed.is_empty() { [] } else { listed.split(',').map(id => copy id) })
 }
 
-data PreviewReply is Json { fingerprint: Text, report: Flat<Report> }
+// Rule 9: `waiting` is kept out of the Report, so that it's no part of the fingerprint.
+data PreviewReply is Json { fingerprint: Text, report: Flat<Report>, waiting: List<Waiting> }
 
 fn preview(_: SignedIn<Text>, request: Request, wanted: Wanted) -> PreviewReply {
   choice = wanted.choice()
   (now, local) = (Clock.now().seconds(), calendar.building_zone())
+  today = schedule.first_open_day(now, local)
   database.read(request, state => {
-    choice.check(state, schedule.first_open_day(now, local))
+    choice.check(state, today)
     report = proposals.propose(state, choice, now, local).report
-    PreviewReply { fingerprint: report.fingerprint(), report: Flat(report) }
+    PreviewReply {
+      fingerprint: report.fingerprint(),
+      report: Flat(report),
+      waiting: choice.waiting(state, today),
+    }
   })
 }
 

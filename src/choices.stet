@@ -1,7 +1,8 @@
 // Which notices' changes a preview or an approval takes in, and the schedule that results.
 import error
+import json { Json }
 import time { Date }
-import ./notices
+import ./notices { Urgency }
 import ./state { Draft, Drafts, State }
 
 pub type Choice = everything | only(Set<Text>)
@@ -74,6 +75,32 @@ pub fn withdrawn(state: State, scheduled: [(Text, Draft)], today: Date) -> List<
   in_order_for_room(
     live(state.approved, today).filter(((id, _)) => not scheduled.any(row => row.0 == id))
   )
+}
+
+pub type Change = unapproved | edited | deleted
+pub data Waiting is Json { id: Text, title: Text, urgency: Urgency, status: Change }
+
+// Returns the changes that this choice leaves out, in the order that their notices were drafted.
+pub fn Choice.waiting(self, state: State, today: Date) -> List<Waiting> {
+  if self is :everything { return [] }
+
+  ids = Set.of((live(state.drafts, today) + live(state.approved, today)).map(((id, _)) => id))
+  ids.keys().filter(id => not @has(id)).sorted().filter_map(id => change_to(id, state))
+}
+
+fn change_to(id: Str, state: State) -> Waiting? {
+  draft = state.drafts.get(id) else {
+    notice = (try state.approved.get(id)).notice
+    return Waiting { id, title: notice.title, urgency: notice.urgency, status: :deleted }
+  }
+
+  status: Change = match state.status_of(id, draft) {
+    :approved => return none
+    :unapproved => :unapproved
+    :edited => :edited
+  }
+
+  Waiting { id, title: draft.notice.title, urgency: draft.notice.urgency, status }
 }
 
 fn in_order_for_room(rows: [(Text, Draft)]) -> List<(Text, Draft)> {

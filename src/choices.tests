@@ -73,11 +73,13 @@ test "a clash among drafts far off doesn't hold up a burst pipe" {
     far_off = notice("Far", first: 30, last: 30, urgency: "urgent").replace("-03-", "-05-")
     for _ in 0..5 { _ = site.draft(far_off) }
     pipe = site.draft(urgent("Pipe"))
-    expect site.mia.get("/preview").text_at("verdict") == "urgent_clash"
+    full = site.mia.get("/preview")
+    expect full.text_at("verdict") == "urgent_clash" and full.json_at("waiting") == "[]"
 
     report = site.preview([pipe])
     expect report.text_at("verdict") == "fits"
     expect listed(report, "notices") == ["Mail approved", "Pipe unapproved"]
+    expect listed(report, "waiting") == ["Rent unapproved"] + List<Text>.filled(5, "Far unapproved")
     today = site.preview_today([pipe])
     expect titles(today) == ["Pipe 1", "Mail 1"] and today.int_at("loop_seconds") == 10
 
@@ -102,6 +104,7 @@ test "an unchosen notice stays as it was approved, though it's been edited or de
     expect listed(report, "notices") == ["Mail approved", "Gym approved", "Pool unapproved"]
     expect report.text_at("notices.0.body") == "Parcels are at the desk."
     expect listed(report, "withdrawn") == []
+    expect listed(report, "waiting") == ["Mail edited", "Gym deleted"]
 
     approval = site.approve([pool])
     kill()
@@ -134,6 +137,7 @@ test "a deletion makes room only if it's chosen" {
 
     report = site.preview([pipe, ids[3]])
     expect report.text_at("verdict") == "fits" and listed(report, "withdrawn") == ["D approved"]
+    expect listed(report, "waiting") == []
     today = site.preview_today([pipe, ids[3]])
     expect titles(today) == ["Pipe 1", "A 1", "B 1", "C 1"] and today.int_at("loop_seconds") == 20
   })
@@ -166,6 +170,7 @@ test "an empty choice takes in the screens' settings, and no draft" {
 
     report = site.preview([])
     expect listed(report, "notices") == ["Mail approved"] and report.int_at("screens.size") == 2
+    expect listed(report, "waiting") == ["Rent unapproved"]
     expect titles(site.preview_today([])) == ["Mail 1"]
 
     expect approve_preview(site.bo, report, only: []).status() == 403
@@ -216,6 +221,43 @@ test "a preview is stale once a chosen notice or a screen has changed, or the ch
 
     refused = approve_preview(site.mia, seen, accept_drops: true, only: only)
     expect refused.status() == 409 and refused.text_at("error") == "stale_preview"
+  })
+}
+
+test "a waiting notice has its draft's title and urgency, or the approved ones if it's deleted" {
+  with_server(() => {
+    site = Site.new()
+    (late, gas) = (site.post(notice("Late", first: 9)), site.post(urgent("Gas")))
+    site.rewrite(late, notice("Later", first: 10, urgency: "urgent"))
+    site.rewrite(gas, routine("No gas"))
+    site.delete(gas)
+    expect site.preview([]).json_at("waiting") == json.encode([
+      Waiting { id: late, title: "Later", urgency: :urgent, status: :edited },
+      Waiting { id: gas, title: "Gas", urgency: :urgent, status: :deleted },
+    ])
+  })
+}
+
+test "a change waits only while its draft or its approved version hasn't ended" {
+  with_server(() => {
+    site = Site.new()
+    shortened = site.post(routine("Shortened"))
+    extended = site.post(notice("Extended", last: 1))
+    (edited, deleted) = (site.post(notice("Edited", last: 1)), site.post(notice("Gone", last: 1)))
+    _ = site.draft(notice("Missed", last: 1))
+    site.rewrite(shortened, notice("Shortened", last: 1))
+    site.rewrite(extended, routine("Extended"))
+    site.rewrite(edited, notice("Edited", "TODO", last: 1))
+    site.delete(deleted)
+    expect site.preview([]).int_at("waiting.size") == 5
+
+    wait(day)
+    report = site.preview([])
+    expect listed(report, "waiting") == ["Shortened edited", "Extended edited"]
+    expect titles(site.loop_after(site.approve([]))) == ["Shortened 1"]
+    expect listed(site.preview([shortened]), "withdrawn") == ["Shortened approved"]
+    expect titles(site.loop_after(site.approve([shortened, extended]))) == ["Extended 1"]
+    expect listed(site.preview([]), "waiting") == []
   })
 }
 
