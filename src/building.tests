@@ -1,6 +1,6 @@
-// A building with three screens lives through some days of edits and approvals. Each screen has to
-// play what the manager last previewed and approved for that day, and that has to be what a plain
-// list of the notices says.
+// A building with three screens lives through some days of edits, reverts and approvals, full or
+// chosen. Each screen has to play what the manager last previewed and approved for that day, and
+// that has to be what a plain list of the notices says.
 import format
 import json { Json }
 import time { Date }
@@ -12,6 +12,7 @@ with scenarios
 type Slot = Int where 0 <= it <= 4
 type Place = Int where 0 <= it <= 2
 type Offset = Int where 0 <= it <= 2
+type Picks = [Bool; 5]  // by slot
 type Letters = Int where 1 <= it <= 400
 
 table Reach | floors: List<Int>? {
@@ -34,7 +35,9 @@ type Action =
   | write(Slot, Wording)
   | delete(Slot)
   | move_screen(Place, Reach)
+  | revert(Slot)
   | approve
+  | approve_only(Picks)
   | next_day
   | restart
 
@@ -49,7 +52,9 @@ data Played is Json { loop_seconds: Int = 0, slides: List<Shown> = [] }
 
 data Days { first_day: Date, last_day: Date, dropped: List<Text> }
 data ScreenDays { id: Text, stretches: List<Days> }
-data Reported is Json { screens: List<ScreenDays> }
+data Listed { id: Text, status: Text }
+
+data Reported is Json { screens: List<ScreenDays>, withdrawn: List<Listed>, waiting: List<Listed> }
 
 data Display { id: Text, client: TestClient, reach: Reach }
 
@@ -57,8 +62,11 @@ type Building {
   mia: TestClient,
   bo: TestClient,
   displays: List<Display>,
-  today: Int = 1,  // of March
-  drafts: Map<Slot, Written> = Map(),
+  today: Int = 1,                  // of March
+  ids: List<Text> = [],            // in the order that they were drafted
+  slots: Map<Slot, Text> = Map(),  // the latest id in each
+  drafts: Map<Text, Written> = Map(),
+  approved: Map<Text, Written> = Map(),
   promised: Map<(Int, Int), Played> = Map(),  // by screen and day
   slides_compared: Int = 0,
 }
@@ -89,13 +97,50 @@ fn Building.write(edit self, slot: Slot, wording: Wording) {
   (first, last) = (@today + starts_in, @today + starts_in + more_days)
   urgency = if is_urgent { "urgent" } else { "routine" }
   sent = notice("Notice {slot}", "x".repeat(letters), first, last, reach.floors, urgency)
-  reply = if @drafts.get(slot) is some(earlier) {
-    @bo.put("/notices/{earlier.saved.id}", sent)
+  reply = if @slots.get(slot) is some(id) and @drafts.has(id) {
+    @bo.put("/notices/{id}", sent)
   } else {
     @bo.post("/notices", sent)
   }
 
-  @drafts[slot] = Written { saved: json.decode<Saved>(reply.body), first, last, reach, is_urgent }
+  saved = json.decode<Saved>(reply.body)
+  @ids.push_unique(saved.id)
+  @slots[slot] = saved.id
+  @drafts[saved.id] = Written { saved, first, last, reach, is_urgent }
+}
+
+fn Building.live(self, versions: Map<Text, Written>) -> Map<Text, Written> {
+  Map.of(versions.values().filter(written => written.last >= @today), each => (each.saved.id, each))
+}
+
+fn Building.revert(edit self, id: Str) {
+  reply = @bo.post("/notices/{id}/revert", "")
+  if @live(@approved).get(id) is some(written) {
+    expect reply.text_at("status") == "approved" and json.decode<Saved>(reply.body) == written.saved
+    @drafts[id] = written
+  } else {
+    expect reply.text_at("error") == if @drafts.has(id) { "not_approved" } else { "not_found" }
+  }
+}
+
+// The approved notices, with these ones' changes made.
+fn Building.with_changes(self, chosen: [Text]) -> Map<Text, Written> {
+  var versions = copy @approved
+  for id in chosen {
+    if @drafts.get(id) is some(draft) { versions[id] = draft } else { _ = versions.swap_remove(id) }
+  }
+
+  @live(versions)
+}
+
+// What a full approval would add, alter or take down.
+fn Building.changes(self) -> List<Listed> {
+  (before, after) = (@live(@approved), @live(@drafts))
+  @ids.filter(id => before.get(id) != after.get(id)).map(id => {
+    is_new = not @approved.has(id)
+    status = if not @drafts.has(id) { "deleted" } else if is_new { "unapproved" } else { "edited" }
+    Listed { id, status }
+  })
 }
 
 fn Display.is_passed_by(self, reach: Reach) -> Bool {
@@ -104,9 +149,9 @@ fn Display.is_passed_by(self, reach: Reach) -> Bool {
   )
 }
 
-fn Building.due(self, display: Display, day: Int) -> List<Written> {
-  @drafts.values().filter(written => {
-    display.is_passed_by(written.reach) and written.first <= day <= written.last
+fn Display.due(self, wanted: [Written], day: Int) -> List<Written> {
+  wanted.filter(written => {
+    @is_passed_by(written.reach) and written.first <= day <= written.last
   })
 }
 
@@ -126,10 +171,10 @@ fn expect_just(wanted: [Written], played: Played) {
   }
 }
 
-fn Building.has_clash(self) -> Bool {
+fn Building.has_clash(self, wanted: [Written]) -> Bool {
   for place, display in @displays {
     for day in @today..=@today + 4 {
-      urgent = @due(display, day).filter(written => written.is_urgent)
+      urgent = display.due(wanted, day).filter(written => written.is_urgent)
       seconds = urgent.sum(written => written.saved.slides.sum(page => page.seconds))
       if seconds > 45 + 15 * place { return true }
     }
@@ -138,32 +183,57 @@ fn Building.has_clash(self) -> Bool {
   false
 }
 
-fn Building.has_lost_urgent_notice(self) -> Bool {
-  @drafts.values().any(written => {
+fn Building.has_lost_urgent_notice(self, wanted: [Written]) -> Bool {
+  wanted.any(written => {
     has_screen = @displays.any(display => display.is_passed_by(written.reach))
-    written.is_urgent and written.last >= @today and not has_screen
+    written.is_urgent and not has_screen
   })
 }
 
-fn Building.approve(edit self) {
-  preview = @mia.get("/preview")
-  if @has_clash() or @has_lost_urgent_notice() {
-    refusal = if @has_clash() { "urgent_clash" } else { "urgent_unreached" }
-    expect approve_preview(@mia, preview, accept_drops: true).text_at("error") == refusal
+fn Building.approve_only(edit self, picks: Picks) {
+  picked = @slots.filter_map((slot, id) => if picks[slot] { some(id) } else { none })
+  known = picked.filter(id => @drafts.has(id) or @live(@approved).has(id))
+  if known != picked {
+    expect @mia.get("/preview?only={picked.join(",")}").status() == 404
+  }
+
+  @approve(known)
+}
+
+fn Building.approve(edit self, only: List<Text>?) {
+  chosen = only else @ids
+  query = if only is none { "" } else { "only={chosen.join(",")}" }
+  preview = @mia.get("/preview?{query}")
+  reported = json.decode<Reported>(preview.body)
+  scheduled = @with_changes(chosen)
+  expect reported.waiting == @changes().filter(change => not chosen.has(change.id))
+  expect Set.of(reported.withdrawn.map(gone => gone.id))
+    == Set.of(@live(@approved).keys().filter(id => not scheduled.has(id)))
+
+  // Choosing every change gives the same report as a full approval.
+  if only is none {
+    every_change = @changes().map(change => change.id).join(",")
+    expect @mia.get("/preview?only={every_change}").body == preview.body
+  }
+
+  wanted = scheduled.values()
+  if @has_clash(wanted) or @has_lost_urgent_notice(wanted) {
+    refusal = if @has_clash(wanted) { "urgent_clash" } else { "urgent_unreached" }
+    expect approve_preview(@mia, preview, accept_drops: true, only: only).text_at("error")
+      == refusal
     return
   }
 
-  reported = json.decode<Reported>(preview.body)
   @promised = Map()
   for place, display in @displays {
     report = reported.screens.first_where(each => each.id == display.id) else panic("no report")
     for day in @today..=@today + 5 {
-      reply = @mia.get("/preview/{display.id}?day=2027-03-{day.zero_pad(2)}")
+      reply = @mia.get("/preview/{display.id}?day=2027-03-{day.zero_pad(2)}&{query}")
       previewed = json.decode<Played>(reply.body)
       dropped = report.stretches
         .filter(days => days.first_day.day <= day <= days.last_day.day)
         .flat_map(days => days.dropped)
-      due = @due(display, day)
+      due = display.due(wanted, day)
       expect reply.status() == 200
       expect dropped.all(id => due.any(written => written.saved.id == id and not written.is_urgent))
       expect_just(due.filter(written => not dropped.has(written.saved.id)), previewed)
@@ -171,7 +241,9 @@ fn Building.approve(edit self) {
     }
   }
 
-  expect approve_preview(@mia, preview, accept_drops: true).status() == 200
+  expect approve_preview(@mia, preview, accept_drops: true, only: only).status() == 200
+  for gone in reported.withdrawn { _ = @approved.swap_remove(gone.id) }
+  for id, written in scheduled { @approved[id] = written }
   wait(16s + 125s)  // the warning, and the longest loop
 }
 
@@ -180,15 +252,18 @@ fn live_through(actions: [Action]) -> Building {
   for action in actions + [:approve, :next_day, :next_day, :next_day] {
     match action {
       :write(slot, wording) => building.write(slot, wording)
-      :delete(slot) => if building.drafts.swap_remove(slot) is some(written) {
-        expect building.bo.delete("/notices/{written.saved.id}").status() == 204
+      :delete(slot) => if building.slots.get(slot) is some(id)
+          and building.drafts.swap_remove(id) is not none {
+        expect building.bo.delete("/notices/{id}").status() == 204
       }
+      :revert(slot) => if building.slots.get(slot) is some(id) { building.revert(id) }
       :move_screen(place, reach) => {
         path = "/screens/{building.displays[place].id}"
         expect building.mia.put(path, settings_for(place, reach)).status() == 200
         building.displays[place].reach = reach
       }
-      :approve => building.approve()
+      :approve => building.approve(none)
+      :approve_only(picks) => building.approve_only(picks)
       :next_day => {
         wait(24h)
         building.today += 1
@@ -227,6 +302,38 @@ test "an approval is refused just when urgent notices clash, or one has no scree
   with_server(() => {
     _ = live_through(writes + [:move_screen(2, reach), :approve, :next_day])
   })
+}
+
+type Edit = keep | reword(Wording) | delete
+
+// Drawn actions seldom choose among changes to approved notices, so this begins with some.
+test "only the chosen changes reach a screen, and the others can be approved or reverted later" (
+  edits: [Edit; 5],
+  picks: [Picks; 2],
+  waits_a_day: Bool,
+  reverted: Slot,
+) {
+  set_time_limit(5m)
+  var actions = List.filled_by(4, slot => Action.write(slot, Wording {
+    letters: 100,
+    starts_in: 0,
+    more_days: slot % 3,
+    reach: :whole,
+    is_urgent: slot == 1,
+  }))
+
+  actions.push(:approve)
+  for slot, change in edits {
+    match change {
+      :keep => {}
+      :reword(wording) => actions.push(:write(slot, wording))
+      :delete => actions.push(:delete(slot))
+    }
+  }
+
+  if waits_a_day { actions.push(:next_day) }
+  actions += [:approve_only(picks[0]), :restart, :revert(reverted), :approve_only(picks[1])]
+  with_server(() => { _ = live_through(actions) })
 }
 
 test "screens that drop different notices each play their own preview, despite later edits" {
