@@ -135,12 +135,15 @@ fn approve_at(
   }
 
   // Rule 5: whatever the manager agrees to, no urgent notice is approved with nowhere to play.
+  claim if succeeds { state.has_screens_for_urgent(previewed.drafts) }
+
+  // Rules 9 and 10: the chosen changes are made, and no others.
+  claim if succeeds and (old state).is_valid() {
+    has_made(choice, state, old state, schedule.first_open_day(now, local))
+  }
+
   claim if succeeds {
-    every id: Text {
-      if state.live_approved(id, schedule.first_open_day(now, local)) is some(approved) {
-        state.can_place(approved.notice)
-      }
-    }
+    choice.is_allowed(old state, schedule.first_open_day(now, local))
   }
 
   today = schedule.first_open_day(now, local)
@@ -162,9 +165,25 @@ fn approve_at(
     stays_valid(before, state, choice, proposed, today, now, local)
   }
 
+  prove if before.is_valid() { has_made(choice, state, before, today) } by {
+    makes_just_the_choice(before, state, choice, proposed, today)
+  }
+
   prove if before.is_valid() { are_on_time(screens, state, proposed, today, now, local) }
 
   screens
+}
+
+spec fn has_made(choice: Choice, state: State, before: State, today: Date) -> Bool {
+  every id: Text {
+    if not choice.has(id) {
+      state.approved.row(id) == before.approved.row(id)
+    } else if before.drafts.row(id) is some(draft) and today <= draft.notice.last_day {
+      state.approved.row(id) == some(draft)
+    } else {
+      state.live_approved(id, today) is none
+    }
+  }
 }
 
 spec fn are_on_time(

@@ -2,7 +2,8 @@
 import error
 import json { Json }
 import time { Date }
-import ./notices { Urgency }
+import ./notices { Notice, Urgency }
+import ./slides { Slide }
 import ./state { Draft, Drafts, State }
 
 pub type Choice = everything | only(Set<Text>)
@@ -19,8 +20,18 @@ pub fn Choice.of(ids: [Text]) -> Choice {
   :only(distinct)
 }
 
-// Refuses a choice that names an unknown notice, or that would schedule too many.
+// Each id has a draft, or an approved version that hasn't ended, and the schedule isn't too full.
+pub spec fn Choice.is_allowed(self, state: State, today: Date) -> Bool {
+  :only(ids) = self else return true
+  @scheduled(state, today).size <= 100 and every id in ids {
+    state.drafts.row(id) is not none
+      or (state.approved.row(id) is some(approved) and today <= approved.notice.last_day)
+  }
+}
+
 pub fn Choice.check(self, state: State, today: Date) {
+  claim succeeds == @is_allowed(state, today)
+
   :only(ids) = self else return
   if not ids.all(id => state.has_notice(id, today)) {
     fail error.not_found("a chosen notice wasn't found")
@@ -67,7 +78,19 @@ pub fn Choice.scheduled(self, state: State, today: Date) -> List<(Text, Draft)> 
 
   chosen = live(state.drafts, today).filter(((id, _)) => @has(id))
   kept = live(state.approved, today).filter(((id, _)) => not @has(id))
-  in_order_for_room(chosen + kept)
+  rows = chosen + kept
+  prove every row in rows {
+    today <= row.1.notice.last_day and identical(@version_of(row.0, state), some(row.1))
+  }
+
+  prove every id: Text {
+    if @version_of(id, state) is some(draft) and today <= draft.notice.last_day {
+      any row in rows { row.0 == id }
+    }
+  }
+
+  prove rows.all_distinct(row => row.0)
+  in_order_for_room(rows)
 }
 
 // Returns the approved notices that are to come down.
@@ -77,18 +100,49 @@ pub fn withdrawn(state: State, scheduled: [(Text, Draft)], today: Date) -> List<
   )
 }
 
+// A full approval would add the notice, alter it or take it down.
+pub spec fn is_changed(id: Str, state: State, today: Date) -> Bool {
+  as_played(state.drafts.row(id), today) != as_played(state.approved.row(id), today)
+}
+
+spec fn is_live(id: Str, state: State, today: Date) -> Bool {
+  as_played(state.drafts.row(id), today) is not none
+    or as_played(state.approved.row(id), today) is not none
+}
+
+spec fn as_played(version: Draft?, today: Date) -> (Notice, List<Slide>)? {
+  draft = try version
+  if today <= draft.notice.last_day { (draft.notice, draft.slides) } else { none }
+}
+
 pub type Change = unapproved | edited | deleted
 pub data Waiting is Json { id: Text, title: Text, urgency: Urgency, status: Change }
 
 // Returns the changes that this choice leaves out, in the order that their notices were drafted.
 pub fn Choice.waiting(self, state: State, today: Date) -> List<Waiting> {
+  claim every id: Text {
+    result.any(each => each.id == id) == (not @has(id) and is_changed(id, state, today))
+  }
+
   if self is :everything { return [] }
 
   ids = Set.of((live(state.drafts, today) + live(state.approved, today)).map(((id, _)) => id))
-  ids.keys().filter(id => not @has(id)).sorted().filter_map(id => change_to(id, state))
+  unchosen = ids.keys().filter(id => not @has(id)).sorted()
+  prove every id: Text { ids.has(id) == is_live(id, state, today) }
+  prove every id: Text {
+    unchosen.has(id) == (not @has(id) and is_live(id, state, today))
+  }
+
+  prove every id in unchosen {
+    (change_to(id, state) is not none) == is_changed(id, state, today)
+  }
+
+  unchosen.filter_map(id => change_to(id, state))
 }
 
 fn change_to(id: Str, state: State) -> Waiting? {
+  claim if result is some(found) { found.id == id }
+
   draft = state.drafts.get(id) else {
     notice = (try state.approved.get(id)).notice
     return Waiting { id, title: notice.title, urgency: notice.urgency, status: :deleted }

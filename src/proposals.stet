@@ -69,7 +69,11 @@ pub spec fn Report.lists(self, drafts: [(Text, Draft)], state: State, today: Dat
     and (every at, (id, draft) in drafts {
       @notices[at].id == id and identical(@notices[at].notice.value, draft.notice)
     })
-    and (every gone in @withdrawn { not drafts.any(row => row.0 == gone.id) })
+    and (every gone in @withdrawn {
+      not drafts.any(row => row.0 == gone.id)
+        and state.approved.row(gone.id) is some(approved)
+        and today <= approved.notice.last_day
+    })
     and every id: Text {
       if state.approved.row(id) is some(approved) and today <= approved.notice.last_day {
         drafts.any(row => row.0 == id) or @withdrawn.any(gone => gone.id == id)

@@ -163,3 +163,16 @@ spec fn has_text_for_deck(state: State, deck: Deck) -> Bool {
     state.editions.row(cue.edition) is some(edition) and edition.has_slide_for(cue)
   }
 }
+
+proof fn makes_just_the_choice(
+  before: State,
+  after: State,
+  choice: Choice,
+  proposal: Proposal,
+  today: Date,
+) {
+  require choice.gives(proposal.drafts, before, today),
+    proposal.report.lists(proposal.drafts, before, today),
+    has_saved(after, before, proposal)
+  claim has_made(choice, after, before, today)
+}
