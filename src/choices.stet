@@ -179,3 +179,38 @@ fn live(drafts: Drafts, today: Date) -> List<(Text, Draft)> {
   by_id = drafts.all_by(it => it.last_day).from(today.day_number()).to_map()
   by_id.map((id, draft) => (id, draft))
 }
+
+// Rule 9: the two states differ only in what staff have done to notices that aren't chosen.
+pub spec fn Choice.cannot_tell(self, state: State, other: State) -> Bool {
+  identical(other, State { ..state, drafts: other.drafts, last_edition: other.last_edition })
+    and every id: Text {
+      if @has(id) { identical(state.drafts.row(id), other.drafts.row(id)) }
+    }
+}
+
+pub proof fn unchosen_drafts_are_ignored(choice: Choice, state: State, other: State, today: Date) {
+  require choice.cannot_tell(state, other)
+  claim identical(choice.scheduled(state, today), choice.scheduled(other, today))
+  claim choice.is_allowed(state, today) == choice.is_allowed(other, today)
+
+  (first, second) = (choice.scheduled(state, today), choice.scheduled(other, today))
+  prove every id: Text {
+    identical(choice.version_of(id, state), choice.version_of(id, other))
+  }
+
+  same_members_sorted(first, second, (a, b) => {
+    (a.1.notice.first_day, a.0) < (b.1.notice.first_day, b.0)
+  })
+}
+
+// Rule 11: each notice has the same words, slides, days, floors and urgency either way.
+pub proof fn every_change_is_everything(choice: Choice, state: State, today: Date) {
+  require every id: Text {
+    if is_changed(id, state, today) { choice.has(id) }
+  }
+
+  claim every id: Text {
+    as_played(choice.version_of(id, state), today)
+      == as_played(Choice.everything.version_of(id, state), today)
+  }
+}

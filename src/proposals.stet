@@ -117,6 +117,10 @@ pub fn propose(state: State, choice: Choice, now: Int, local: Zone) -> Proposal 
     state.has_screens_for_urgent(result.drafts),
   )
   claim result.report.time_zone == local.name()
+  claim identical(
+    result,
+    proposal_of(choice.scheduled(state, schedule.first_open_day(now, local)), state, now, local),
+  )
 
   // Rule 6: the loops that are previewed for one screen are those that an approval would save.
   claim every (id, plan) in result.plans {
@@ -126,8 +130,13 @@ pub fn propose(state: State, choice: Choice, now: Int, local: Zone) -> Proposal 
 
   today = schedule.first_open_day(now, local)
   drafts = choice.scheduled(state, today)
-  entries = entries_for(drafts)
   proof live_entries_differ(state, choice, drafts, today)
+  proposal_of(drafts, state, now, local)
+}
+
+// Rule 9 rests on this never reading `state.drafts`.
+fn proposal_of(take drafts: List<(Text, Draft)>, state: State, now: Int, local: Zone) -> Proposal {
+  entries = entries_for(drafts)
   var plans = List<(Text, Plan)>(), screens = List<ScreenReport>()
   for (id, screen) in state.screens.all().to_list() {
     plan = schedule.plan(screen, entries, current_program(state, id), now, local)
@@ -135,7 +144,7 @@ pub fn propose(state: State, choice: Choice, now: Int, local: Zone) -> Proposal 
     plans.push((id, plan))
   }
 
-  withdrawn = choices.withdrawn(state, drafts, today)
+  withdrawn = choices.withdrawn(state, drafts, schedule.first_open_day(now, local))
   all_screens = state.screens.all().values()
   unreached = drafts.filter_map(((id, draft)) => unreached_by(all_screens, id, draft.notice))
   reaches_urgent = drafts.all(((_, draft)) => {
@@ -268,4 +277,20 @@ fn verdict_on(screens: [ScreenReport], unreached: [Unreached], reaches_urgent: B
   if has_clash { return :urgent_clash }
   if not reaches_urgent { return :urgent_unreached }
   if has_drops or not unreached.is_empty() { :drops_notices } else { :fits }
+}
+
+// Rule 9: what staff do to unchosen notices changes neither the report nor any plan.
+pub proof fn unchosen_drafts_change_nothing(
+  choice: Choice,
+  state: State,
+  other: State,
+  now: Int,
+  local: Zone,
+) {
+  require choice.cannot_tell(state, other)
+  claim if propose(state, choice, now, local) returns first {
+    if propose(other, choice, now, local) returns second { identical(first, second) }
+  }
+
+  choices.unchosen_drafts_are_ignored(choice, state, other, schedule.first_open_day(now, local))
 }
