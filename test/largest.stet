@@ -46,7 +46,7 @@ fn send(api: web.Client, method: Literal, path: Url, body: Str = "") -> json.Doc
   reply = api.request(path, request)
   took = Clock.monotonic() - began
   if took > 100ms {
-    Console.print("{method} {Str(path)}: {reply.body.size} bytes in {took}")
+    Console.print("{method} {Str(path).first_bytes(60)}: {reply.body.size} bytes in {took}")
   }
 
   json.parse(reply.body)
@@ -70,6 +70,35 @@ fn approve(api: web.Client) {
   )
 }
 
+fn approve_only(api: web.Client, screen: Str, chosen: List<Text>, waiting: Int) {
+  only = chosen.join(",")
+  _ = send(api, "GET", "/preview/{screen}?day={time.date(Clock.now() + 24h)}&only={only}")
+  report = send(api, "GET", "/preview?only={only}")
+  if report.at("waiting").items().count() != waiting { panic("the wrong changes are waiting") }
+
+  approval = json.object()
+    .put("fingerprint", report.at("fingerprint").text())
+    .put("accept_drops", true)
+    .put("only", chosen)
+  _ = send(api, "POST", "/approvals", approval.finish())
+}
+
+// Replaces every notice with a new one, by a choice that names as many ids as it may. Returns
+// the new ids.
+fn replace_by_choice(api: web.Client, screen: Str, ids: [Text], body: Str) -> List<Text> {
+  var chosen = copy ids
+  for n, id in ids {
+    _ = api.request("/notices/{id}", web.Request { method: "DELETE" })
+    _ = send(api, "POST", "/notices/{id}/revert")
+    _ = api.request("/notices/{id}", web.Request { method: "DELETE" })
+    chosen.push(send(api, "POST", "/notices", notice(n, body, false)).at("id").text())
+  }
+
+  approve_only(api, screen, [], waiting: chosen.size)
+  approve_only(api, screen, chosen, waiting: 0)
+  chosen.split_off(ids.size)
+}
+
 fn main() {
   url = settings.url("URL") else panic("URL isn't set")
   var api = web.Client { site: web.site(url), timeout: 60s }, server = start()
@@ -78,7 +107,7 @@ fn main() {
 
   screen = `{"name":"Lobby","urgent_gap_seconds":600,"max_loop_seconds":600}`
   screens = List.filled_by(screen_count, _ => send(api, "POST", "/screens", screen).at("id").text())
-  ids = List.filled_by(
+  var ids = List.filled_by(
     notice_count,
     n => send(api, "POST", "/notices", notice(n, "Hi", false)).at("id").text(),
   )
@@ -104,6 +133,11 @@ fn main() {
   fullest_day = time.date(Clock.now()).plus_days(notice_count) else panic("no such day")
   previewed = send(api, "GET", "/preview/{screens[0]}?day={fullest_day}")
   if previewed.at("loop_seconds").int() != 5 * notice_count { panic("a notice is missing") }
+
+  for body in ["a\n".repeat(1_000), "Hi"] {
+    Console.print("Choosing {2 * notice_count} changes, to bodies of {body.size} bytes")
+    ids = replace_by_choice(api, screens[0], ids, body)
+  }
 
   // The schedule is really on the disk.
   _ = exec.stop(server, :kill, 0s)
