@@ -2,7 +2,8 @@
 
 An HTTP service for one building. Staff draft notices, and it splits them into timed slides and
 builds a loop for each screen, for every day to come. The manager previews that schedule, with any
-overloads, and approves it. Each screen fetches its loop and the time of its next change.
+overloads, and approves all of its changes or just some. Each screen fetches its loop and the time
+of its next change.
 
 ## Run it
 
@@ -46,9 +47,9 @@ In another shell, with curl and jq:
 | `GET /screens`, `GET /screens/:id/loop` | staff | The screens, and what one is playing |
 | `POST /screens`, `PUT, DELETE /screens/:id` | manager | Sets screens up |
 | `POST /screens/:id/key` | manager | Gives a screen a new `key`, which ends its old one |
-| `GET /preview` | staff | The report on the drafts |
-| `GET /preview/:screen?day=2027-03-01` | staff | The loop that the drafts would give on that day |
-| `POST /approvals` | manager | `{fingerprint, accept_drops}` approves that report |
+| `GET /preview` | staff | The report on the drafts, or with `only=id1,id2` on just those changes |
+| `GET /preview/:screen?day=2027-03-01` | staff | The loop that the drafts would give on that day. It takes `only` too |
+| `POST /approvals` | manager | `{fingerprint, accept_drops, only}` approves that report |
 | `GET /loop` | a screen | Its loop and next change |
 | `GET /healthz` | anyone | Whether the server is up |
 
@@ -72,6 +73,14 @@ The manager may do all that staff may. An error is `{"error": code, "message": t
   - `drops_notices`: approve it with `"accept_drops": true`. That also covers an urgent notice that
     reaches only some of its floors.
   - `fits`.
+- **A choice** (`only`) gives the approved schedule, with just those notices added, altered or taken
+  down. The others stay as last approved, whatever staff do to their drafts, and that never makes
+  the preview stale. Screen settings always go with it, so `only=` or `[]` approves those alone.
+  Send the approval the same ids as the preview, in any order.
+  - The report's `waiting` lists the changes that it leaves out, in the order that they were first
+    drafted. Each has an `id`, `title`, `urgency` and `status`: `unapproved`, `edited` or `deleted`.
+  - Over 200 different ids get 400, and an unknown one gets 404, as for a revert. A schedule that
+    would have over 100 notices that haven't ended gets 409 `full`.
 - **An approval's reply** says when it `takes_effect` on each screen. That's when the approved loop
   starts, after any bridge (NOTES.md), or the end of the 15 seconds' warning if the loop is
   unchanged.
@@ -100,30 +109,42 @@ What a screen is sent (src/playback.stet, src/programs.stet and src/gaps.stet):
   alters what a screen is to play in the next 15 seconds, except by deleting that screen.
 
 The report and the schedule, for every screen and every day to come (src/briefs.stet,
-src/proposals.stet and src/outcome.stet):
+src/choices.stet, src/proposals.stet and src/outcome.stet). Here a notice is its draft if it's
+chosen, and otherwise its approved version:
 - A day's loop has just the notices that are due that day, for a floor that passes the screen, less
   the routine ones that the report drops there on that day. It has every slide of those, word for
-  word as drafted, and none of any other notice.
+  word, and none of any other notice.
 - No day's loop starts before that day. It's playing within `max_loop_seconds` of its midnight, and
   until the next one. If an approval's first loop starts after midnight, that counts from the second
-  after. A bridge (NOTES.md) has only today's urgent notices, as drafted or as the screen had them.
+  after. A bridge (NOTES.md) has only today's urgent notices, as they're to be or as the screen had
+  them.
 - A stretch's count of notices, their seconds and its drops are true of each of its days. Stretches
   don't overlap, and a day that has notices is in one.
-- The report lists every draft that hasn't ended, each approved notice that's to come down, and each
-  notice that has no screen, or lists a floor that has none.
+- The report lists every notice that hasn't ended, each approved one that's to come down, and each
+  one that has no screen, or lists a floor that has none.
 - The verdict is `urgent_clash` exactly when a stretch has a clash. Otherwise it's
-  `urgent_unreached` exactly when an urgent draft that hasn't ended has no screen, and it's `fits`
+  `urgent_unreached` exactly when an urgent notice that hasn't ended has no screen, and it's `fits`
   exactly when nothing is dropped or unreached.
+- The drafts of unchosen notices make no difference to the plans, to whether the choice is refused,
+  or to the report, apart from `waiting`. That names just the unchosen notices that a full approval
+  would add, alter or take down.
+- Choosing every change gives each notice the same text, slides, days, floors and urgency as a full
+  approval does.
+- A choice of up to 200 ids is refused exactly when one is unknown, or the schedule would have over
+  100 notices.
 
 Approvals (src/approvals.stet, src/state.stet and src/main.stet):
-- An approval goes through exactly when it quotes the report's fingerprint, no urgent notices clash,
-  each has a screen, and any drops are accepted. It saves the loops that were planned for that
-  report, and their text.
+- An approval whose choice isn't refused goes through exactly when it quotes the report's
+  fingerprint, no urgent notices clash, each has a screen, and any drops are accepted. It saves the
+  loops that were planned for that report, and their text.
+- It makes each chosen change, leaves every other notice as it was approved, and alters no draft.
 - At the reply's `takes_effect`, each screen's saved schedule has that day's approved loop, and no
   bridge. The loop starts just then, unless it was playing already. If that time is past midnight,
   it's still the loop of the day before.
 - No other request puts anything on a screen, and only the manager can approve or change a screen.
 - Approved text never changes.
+- A revert that succeeds makes the draft just what was approved, and changes nothing else
+  (src/drafts.stet).
 
 ### Where the proofs stop
 - They start from an empty store, and cover each change to it (`State.is_valid`). Nothing tests that
@@ -144,6 +165,8 @@ Approvals (src/approvals.stet, src/state.stet and src/main.stet):
 - That nothing is refused or dropped needlessly: urgent notices clash only if they outlast the gap,
   and a routine notice is dropped only when it can't fit after those ahead of it.
 - That a changed report has another fingerprint, and a stretch's `loop_seconds`.
+- That choosing every change gives the same report as a full approval. So are the order and the
+  fields of `waiting`, the reading of `only` with its limit of 200, and when a revert is refused.
 - That `GET /preview/:screen` picks the right day's loop, though it's proved to plan as an approval
   at that time would. A simulated building compares three screens with their previews, and with a
   plain list of notices, day by day (src/building.tests).
