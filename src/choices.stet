@@ -194,9 +194,6 @@ pub proof fn unchosen_drafts_are_ignored(choice: Choice, state: State, other: St
   claim choice.is_allowed(state, today) == choice.is_allowed(other, today)
 
   (first, second) = (choice.scheduled(state, today), choice.scheduled(other, today))
-  prove every id: Text {
-    identical(choice.version_of(id, state), choice.version_of(id, other))
-  }
 
   same_members_sorted(first, second, (a, b) => {
     (a.1.notice.first_day, a.0) < (b.1.notice.first_day, b.0)

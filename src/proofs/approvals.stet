@@ -67,7 +67,6 @@ proof fn stays_valid(
   } by {
     if before.screens.row(id) is some(screen) and plan.program is some(program) {
       brief = brief_for(screen, entries_of(proposal.drafts), today, now, local)
-      prove brief.is_met_by(plan, before.program_of(id))
       prove brief.is_all_there_is(program, before.program_of(id), plan.stretches)
       program_has_text(
         after,
