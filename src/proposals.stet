@@ -48,8 +48,17 @@ pub spec fn Proposal.is_made_from(
   now: Int,
   local: Zone,
 ) -> Bool {
-  choice.gives(@drafts, state, today)
-    and @plans.map(row => row.0) == state.screens.entries().map(row => row.0)
+  choice.gives(@drafts, state, today) and @plans_each_screen(state, today, now, local)
+}
+
+pub spec fn Proposal.plans_each_screen(
+  self,
+  state: State,
+  today: Date,
+  now: Int,
+  local: Zone,
+) -> Bool {
+  @plans.map(row => row.0) == state.screens.entries().map(row => row.0)
     and @report.screens.size == @plans.size
     and every at, (id, plan) in @plans {
       state.screens.row(id) is some(screen)
@@ -136,15 +145,29 @@ pub fn propose(state: State, choice: Choice, now: Int, local: Zone) -> Proposal 
 
 // Rule 9 rests on this never reading `state.drafts`.
 fn proposal_of(take drafts: List<(Text, Draft)>, state: State, now: Int, local: Zone) -> Proposal {
+  claim identical(result.drafts, old drafts)
+  claim if are_distinct(entries_of(old drafts)) {
+    result.plans_each_screen(state, schedule.first_open_day(now, local), now, local)
+  }
+
   entries = entries_for(drafts)
   var plans = List<(Text, Plan)>(), screens = List<ScreenReport>()
+  today = schedule.first_open_day(now, local)
   for (id, screen) in state.screens.all().to_list() {
+    invariant if are_distinct(entries) {
+      every row in plans {
+        state.screens.row(row.0) is some(planned)
+          and brief_for(planned, entries, today, now, local)
+            .is_met_by(row.1, state.program_of(row.0))
+      }
+    }
+
     plan = schedule.plan(screen, entries, current_program(state, id), now, local)
     screens.push(ScreenReport { id, screen: Flat(screen), stretches: plan.stretches })
     plans.push((id, plan))
   }
 
-  withdrawn = choices.withdrawn(state, drafts, schedule.first_open_day(now, local))
+  withdrawn = choices.withdrawn(state, drafts, today)
   all_screens = state.screens.all().values()
   unreached = drafts.filter_map(((id, draft)) => unreached_by(all_screens, id, draft.notice))
   reaches_urgent = drafts.all(((_, draft)) => {
