@@ -95,6 +95,18 @@ pub fn Choice.scheduled(self, state: State, today: Date) -> List<(Text, Draft)> 
 
 // Returns the approved notices that are to come down.
 pub fn withdrawn(state: State, scheduled: [(Text, Draft)], today: Date) -> List<(Text, Draft)> {
+  claim every row in result {
+    today <= row.1.notice.last_day
+      and identical(state.approved.row(row.0), some(row.1))
+      and not scheduled.any(each => each.0 == row.0)
+  }
+
+  claim every id: Text {
+    if state.approved.row(id) is some(approved) and today <= approved.notice.last_day {
+      scheduled.any(row => row.0 == id) or result.any(row => row.0 == id)
+    }
+  }
+
   in_order_for_room(
     live(state.approved, today).filter(((id, _)) => not scheduled.any(row => row.0 == id))
   )

@@ -54,6 +54,8 @@ proof fn stays_valid(
 
   prove after.has_sound_drafts()
   prove after.has_sound_editions()
+
+  // The loops that were saved before still have their text.
   prove every id: Text {
     if before.programs.row(id) is some(program) {
       every period in program.periods { has_text_for(after.editions, period.cycle) }
@@ -67,7 +69,6 @@ proof fn stays_valid(
   } by {
     if before.screens.row(id) is some(screen) and plan.program is some(program) {
       brief = brief_for(screen, entries_of(proposal.drafts), today, now, local)
-      prove brief.is_all_there_is(program, before.program_of(id), plan.stretches)
       program_has_text(
         after,
         proposal.drafts,
