@@ -1,7 +1,10 @@
 # Notes
 
 ## Open questions about the spec
-None.
+- The ticket says that a take-down only makes room, and gives that room in the usual order. But a
+  long notice that comes back can push out a later one that's playing, with no consent, against
+  rules 5 and 10. There the rules win: what's playing stays, and the long one stays dropped until an
+  approval says otherwise. Is that what you want?
 
 ## Rules that must always hold
 1. I have time to read every slide: it stays up for its reading time, in whole seconds, and a change
@@ -15,12 +18,14 @@ None.
 6. Nothing reaches a screen but what the manager previewed and approved.
 7. A removed manager can do nothing, and the last manager is never removed.
 8. When an approval's `takes_effect` comes, that screen is playing what the manager approved, unless
-   they've approved again.
+   they've approved again or taken a notice down.
 9. What staff have done to a notice that the manager didn't choose never reaches a screen, and makes
    no difference to that approval.
 10. An approved notice that the manager didn't choose keeps playing as approved, but for drops that
     they were shown and accepted.
 11. Choosing every change gives the same schedule as a full approval.
+12. From a take-down's `takes_effect` on, that screen never shows the notice.
+13. A take-down that's refused changes no screen and no draft.
 
 ## Other rules
 - A slide has the title, of up to 40 columns, and up to four lines of 32. A wide character counts as
@@ -63,7 +68,18 @@ None.
 - A notice is waiting as `edited` if its draft has ended and its approved version hasn't, since a
   full approval would take it down. So too if only its approved version has ended.
 - A preview or an approval counts a notice as ended 16 seconds before its last midnight, since it
-  can no longer change that day. Saving or reverting a draft goes by midnight itself.
+  can no longer change that day. Saving or reverting a draft, and whether a notice can be taken
+  down, go by midnight itself.
+- A take-down approves nothing else (rule 6). It goes by each screen's settings and the time zone as
+  they were last approved, and a screen that's been added since stays blank. An urgent notice that
+  has lost its last screen doesn't hold it up.
+- After a take-down, a dropped notice comes back on each screen and day where it fits without
+  pushing out one that plays there, even one that an earlier take-down let back.
+- An approval whose `only` names a notice that was taken down gets 404, and not `stale_preview`.
+- Builds from before take-downs didn't save the settings that were approved. For a screen that one
+  of them last approved, its present settings count as approved if they give the very loops that are
+  saved. If they don't, a take-down keeps to the gap, floors and longest loop that those loops show.
+  If those don't give them either, as after a new `TIME_ZONE`, it gets 409 `needs_approval`.
 - Deleting a screen takes effect at once, and ends its key, even if an urgent notice loses its last
   screen. The next preview reports that. A notice for the whole building is never reported as
   unreached while any screen is left, since the service has no list of the building's floors.
