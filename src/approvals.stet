@@ -10,6 +10,7 @@ import server/http { Request, Response, SignedIn }
 import server/store
 import server/verbs { Verbs }
 import ./accounts { Manager }
+import ./agreements { Agreement }
 import ./briefs { Brief, brief_for, load_on }
 import ./calendar
 import ./choices { Choice, Waiting }
@@ -215,10 +216,11 @@ spec fn Approval.consents_to(self, report: Report) -> Bool {
   }
 }
 
-// Rule 6: the state has the proposal's programs and text, and is otherwise as it was.
+// Rule 6: the state has the proposal's programs, text and terms, and is otherwise as it was.
 pub spec fn has_saved(state: State, before: State, proposal: Proposal) -> Bool {
   has_programs(state.programs, before.programs, proposal.plans)
     and has_editions(state, before, proposal.drafts)
+    and has_terms_of(state.agreements, proposal.report)
     and (every (id, draft) in proposal.drafts { state.approved.row(id) == some(draft) })
     and (every id: Text {
       if not proposal.drafts.any(row => row.0 == id) {
@@ -231,7 +233,17 @@ pub spec fn has_saved(state: State, before: State, proposal: Proposal) -> Bool {
       approved: state.approved,
       editions: state.editions,
       programs: state.programs,
+      agreements: state.agreements,
     })
+}
+
+spec fn has_terms_of(agreed: store.Table<Text, Agreement>, report: Report) -> Bool {
+  every each in report.screens {
+    identical(
+      agreed.row(each.id),
+      some(Agreement.of(each.screen.value, report.time_zone, each.stretches)),
+    )
+  }
 }
 
 spec fn has_programs(
@@ -269,6 +281,7 @@ fn publish(edit state: State, take proposal: Proposal, approval: Approval) {
   check_consent(proposal.report, approval)
   withdraw(edit state.approved, proposal.report.withdrawn)
   save_text(edit state, proposal.drafts)
+  save_terms(edit state.agreements, proposal.report)
   save_programs(edit state.programs, take proposal.plans)
 }
 
@@ -293,6 +306,14 @@ fn save_text(edit state: State, drafts: [(Text, Draft)]) {
     if state.approved.get(id) == some(draft) { continue }
     state.approved.put(id, draft)
     state.editions.put(draft.edition, Edition { notice: id, slides: draft.slides })
+  }
+}
+
+fn save_terms(edit agreed: store.Table<Text, Agreement>, report: Report) {
+  claim if report.screens.all_distinct(each => each.id) { has_terms_of(agreed, report) }
+
+  for each in report.screens {
+    agreed.put(each.id, Agreement.of(each.screen.value, report.time_zone, each.stretches))
   }
 }
 

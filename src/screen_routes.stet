@@ -65,6 +65,7 @@ fn delete(caller: Manager, request: Request, id: Str) -> Response {
     if not state.screens.has(id) { fail error.not_found() }
     state.screens.remove(id)
     state.programs.remove(id)
+    state.agreements.remove(id)
     api_keys.revoke_team_keys(edit tx, id)
     http.empty(204)
   })

@@ -2,6 +2,7 @@
 import time { Date }
 import server/saved_state { Tx }
 import server/store
+import ./agreements { Agreement }
 import ./loops { Cue, Loop, played }
 import ./notices { Notice }
 import ./programs { Program }
@@ -45,6 +46,9 @@ pub type State {
   pub approved: Drafts = store.Table(),
   pub editions: store.Table<Int, Edition> = store.Table(),
   pub programs: store.Table<Text, Program> = store.Table(),  // by screen
+
+  // By screen. One that was last approved by a build from before take-downs has none.
+  pub agreements: store.Table<Text, Agreement> = store.Table(),
 }
 
 pub State is store.Tables
@@ -128,12 +132,14 @@ pub spec fn State.can_place(self, notice: Notice) -> Bool {
   notice.urgency is :routine or any row in @screens.entries() { row.1.is_for(notice) }
 }
 
-// The change leaves all that was approved as it was, unless it deletes a screen's program.
+// The change leaves all that was approved as it was, unless it deletes a screen.
 spec fn State.publishes_nothing(self, before: State) -> Bool {
   identical(@approved, before.approved)
     and identical(@editions, before.editions)
     and every id: Text {
-      @programs.row(id) is none or identical(@programs.row(id), before.programs.row(id))
+      @programs.row(id) is none
+        or (identical(@programs.row(id), before.programs.row(id))
+          and identical(@agreements.row(id), before.agreements.row(id)))
     }
 }
 
@@ -169,7 +175,7 @@ pub State is saved_state.Stored {
 
   fn rules(before: State, after: State, edit tx: Tx) {
     // A new table won't compile until it's listed here.
-    State { drafts, screens, last_edition: _, approved, editions, programs } = after
+    State { drafts, screens, last_edition: _, approved, editions, programs, agreements } = after
 
     by_staff = drafts.all_changes(before.drafts, (_, _, _) => tx.user_id != "")
     tx.guard_rule("only staff change drafts", by_staff)
@@ -180,6 +186,7 @@ pub State is saved_state.Stored {
       and approved.all_changes(before.approved, (_, _, _) => is_manager)
       and editions.all_changes(before.editions, (_, _, _) => is_manager)
       and programs.all_changes(before.programs, (_, _, _) => is_manager)
+      and agreements.all_changes(before.agreements, (_, _, _) => is_manager)
     kept_by_manager =
       tx.keeps_rule("only the manager changes screens and what they play", by_manager)
     proved require kept_by_manager

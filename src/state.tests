@@ -33,6 +33,7 @@ test "only staff change drafts" {
 test "only the manager changes screens and what they play" {
   expect is_for_manager_only(state => state.screens.put("s", lobby))
   expect is_for_manager_only(state => state.programs.put("s", Program.new()))
+  expect is_for_manager_only(state => state.agreements.put("s", Agreement.of(lobby, "UTC", [])))
   expect is_for_manager_only(state => state.approved.put("a", draft()))
   expect is_for_manager_only(state => state.editions.put(2, Edition { notice: "a", slides: [] }))
 }

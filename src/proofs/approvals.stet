@@ -3,7 +3,9 @@
 part of approvals
 
 spec fn is_ready_for(proposal: Proposal, state: State) -> Bool {
-  proposal.plans.all_distinct(row => row.0) and can_save(state, proposal.drafts)
+  proposal.plans.all_distinct(row => row.0)
+    and proposal.report.screens.all_distinct(each => each.id)
+    and can_save(state, proposal.drafts)
 }
 
 // These drafts don't share an id or an edition, and an edition that's saved already has their text.

@@ -1,0 +1,16 @@
+import format { Flat }
+import ./schedule { Load }
+
+fn march(day: Int) -> Date { Date.of(2027, 3, day) else panic("no such day") }
+
+fn stretch(first: Int, last: Int, dropped: List<Text>) -> Stretch {
+  load = Load { notice_count: 3, urgent_seconds: 0, routine_seconds: 60, dropped }
+  Stretch { first_day: march(first), last_day: march(last), load: Flat(load) }
+}
+
+const lobby = Screen { name: "Lobby", floors: none }
+
+test "an agreement keeps just the days that have drops" {
+  agreed = Agreement.of(lobby, "UTC", [stretch(1, 2, []), stretch(3, 5, ["a", "b"])])
+  expect agreed.drops == [Drops { first_day: march(3), last_day: march(5), notices: ["a", "b"] }]
+}
