@@ -1,7 +1,7 @@
 // The terms on which a screen's loops were approved. A take-down has no preview, so it has to keep
 // to these, whatever has been edited since.
 import time { Date }
-import ./schedule { Stretch }
+import ./schedule { Entry, Stretch }
 import ./screens { Screen }
 
 pub data Agreement { screen: Screen, time_zone: Text?, drops: List<Drops> }
@@ -18,4 +18,57 @@ pub fn Agreement.of(screen: Screen, time_zone: Text?, stretches: [Stretch]) -> A
   })
 
   Agreement { screen, time_zone, drops }
+}
+
+// Returns the days on which some drops begin, or have just ended.
+pub fn turning_days(accepted: [Drops]) -> List<Date> {
+  accepted.map(drops => drops.first_day) + accepted.filter_map(drops => drops.last_day.plus_days(1))
+}
+
+// Rule 5: returns the notices that were dropped on this day, and would now get room at the cost of
+// a later one that's playing. The rest can be fitted in the usual order.
+pub fn held_back(
+  accepted: [Drops],
+  day: Date,
+  screen: Screen,
+  urgent_seconds: Int,
+  routine: [Entry],
+) -> Set<Text> {
+  drops = accepted.first_where(each => each.first_day <= day <= each.last_day) else return Set()
+  dropped = Set.of(drops.notices)
+  var plays = routine.map(entry => not dropped.has(entry.id)), held = Set<Text>()
+  for at, entry in routine {
+    if plays[at] { continue }
+    plays[at] = true
+    if not has_room(screen, urgent_seconds, routine[..at + 1], plays) {
+      plays[at] = false
+    } else if not has_room(screen, urgent_seconds, routine, plays) {
+      plays[at] = false
+      held.add(entry.id)
+    }
+  }
+
+  held
+}
+
+// Whether `loops.fit` would keep all the routine notices that are to play. It's asked for each
+// notice, screen and day, which would take too long if it built the loop.
+fn has_room(screen: Screen, urgent_seconds: Int, routine: [Entry], plays: [Bool]) -> Bool {
+  room = screen.urgent_gap_seconds - urgent_seconds
+  var total = urgent_seconds, in_round = 0
+  for at, entry in routine {
+    if not plays[at] { continue }
+    for cue in entry.deck {
+      if in_round + cue.seconds > room {
+        total += urgent_seconds
+        in_round = 0
+      }
+
+      in_round += cue.seconds
+      total += cue.seconds
+      if in_round > room or total > screen.max_loop_seconds { return false }
+    }
+  }
+
+  true
 }

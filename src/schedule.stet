@@ -5,6 +5,7 @@ import format
 import json { Json }
 import time { Date, epoch_day }
 import zone { Zone }
+import ./agreements { Drops }
 import ./briefs { Brief, brief_for, load_on }
 import ./gaps { keeps_places }
 import ./loops { Deck, Fit, Loop, is_same_notice, joined, length }
@@ -35,8 +36,15 @@ pub data Plan {
 }
 
 // Carries `current` on with these notices. If routine ones compete, those listed first get the
-// room.
-pub fn plan(screen: Screen, entries: [Entry], current: Program, now: Int, local: Zone) -> Plan {
+// room, except that one among the `accepted` drops only gets what the others leave.
+pub fn plan(
+  screen: Screen,
+  entries: [Entry],
+  current: Program,
+  now: Int,
+  local: Zone,
+  accepted: [Drops] = [],
+) -> Plan {
   // A loop could take two notices for one if they shared a first edition.
   require entries.all(entry => {
     entries.all(other => not is_same_notice(entry.deck, other.deck) or entry.deck == other.deck)
@@ -48,7 +56,7 @@ pub fn plan(screen: Screen, entries: [Entry], current: Program, now: Int, local:
   carried = entries.filter(entry => screen.carries(entry.notice))
   prove if are_distinct(entries) { are_distinct(carried) }
   earliest = programs.earliest_change(now)
-  days = turning_days(carried, first_open_day(now, local))
+  days = turning_days(carried, first_open_day(now, local), agreements.turning_days(accepted))
   prove are_turning_days(days, brief)
 
   var program = current.settled(now), takes_effect = earliest
@@ -63,7 +71,7 @@ pub fn plan(screen: Screen, entries: [Entry], current: Program, now: Int, local:
     }
 
     spec (earlier_program, earlier_stretches) = (program, stretches)
-    (fitted, load) = plan_day(screen, carried, day, program)
+    (fitted, load) = plan_day(screen, carried, day, program, accepted)
     spec reported = load
     prove brief.is_load_for(load, day)
 
@@ -136,8 +144,9 @@ spec fn has_turns(days: [Date], entry: Entry, today: Date) -> Bool {
       or any day in days { epoch_day(day) == epoch_day(entry.notice.last_day) + 1 })
 }
 
-// Returns `today`, and each later day on which a notice has just started or ended, in order.
-fn turning_days(entries: [Entry], today: Date) -> List<Date> {
+// Returns `today`, and each later day that's in `others` or on which a notice has just started or
+// ended, in order.
+fn turning_days(entries: [Entry], today: Date, others: [Date]) -> List<Date> {
   claim result.size > 0 and result[0] == today
   claim every j in 0..result.size {
     every i in 0..j { result[i] < result[j] }
@@ -145,7 +154,8 @@ fn turning_days(entries: [Entry], today: Date) -> List<Date> {
 
   claim every entry in entries { has_turns(result, entry, today) }
 
-  var days: List<Date> = [today]
+  var days = others.filter(day => day > today)
+  days.push(today)
   for at, entry in entries {
     invariant days.has(today) and every day in days { today <= day }
     invariant every done in entries[..at] { has_turns(days, done, today) }
@@ -198,7 +208,13 @@ pub spec fn holds_just(cycle: Loop, urgent: [Entry], routine: [Entry], dropped: 
 }
 
 // Returns the loop that's to follow `program` on this day, or none if the urgent notices clash.
-fn plan_day(screen: Screen, entries: [Entry], day: Date, program: Program) -> (Fit?, Load) {
+fn plan_day(
+  screen: Screen,
+  entries: [Entry],
+  day: Date,
+  program: Program,
+  accepted: [Drops],
+) -> (Fit?, Load) {
   claim if result.0 is some(found) {
     keeps_places(program.last_urgent(), found.cycle.urgent)
       and found.cycle.gap == screen.urgent_gap_seconds
@@ -245,7 +261,9 @@ fn plan_day(screen: Screen, entries: [Entry], day: Date, program: Program) -> (F
   }
 
   ordered = program.order_next(urgent.map(entry => entry.deck))
-  found = loops.fit(screen, ordered, routine.map(entry => entry.deck)) else {
+  held = agreements.held_back(accepted, day, screen, load.urgent_seconds, routine)
+  offered = routine.filter_map(entry => if held.has(entry.id) { none } else { some(entry.deck) })
+  found = loops.fit(screen, ordered, offered) else {
     load.clashing = urgent.map(entry => entry.id)
     return (none, load)
   }

@@ -1,4 +1,5 @@
 import tzdata
+import ./agreements { Agreement }
 import ./loops { Cue }
 import ./notices { Floors }
 import ./slides { SlideSeconds }
@@ -127,6 +128,59 @@ test "each day, a screen plays every notice that's due there and isn't reported,
   }
 
   expect (planned.program is none) == has_clash
+}
+
+// Plans these notices, and then plans them again without one, keeping to the first plan's drops.
+fn plan_without(gone: Int, entries: [Entry]) -> Plan {
+  accepted = Agreement.of(east, none, plan_from(1, entries).stretches).drops
+  rest = entries.filter(each => each.id != "{gone}")
+  plan(east, rest, Program.new(), midnight(1), Zone.new_utc(), accepted)
+}
+
+test "a dropped notice comes back only on the days when it pushes no other out" {
+  entries = [
+    entry(1, 1, 2, [20]),
+    entry(2, 1, 4, [15, 15, 15]),
+    entry(3, 1, 4, [20]),
+    entry(4, 1, 4, [15, 15]),
+  ]
+  expect plan_from(1, entries).summary() == ["1-2 2,4/", "3-4 3,4/"]
+  expect plan_without(1, entries).summary() == ["1-2 2/", "3-4 3,4/"]
+}
+
+type FewSeconds = List<SlideSeconds> where 1 <= it.size <= 3
+data Crowding { first: DayOfMarch, last: DayOfMarch, seconds: FewSeconds }
+type ShortSeconds = Int where 5 <= it <= 12
+type Gone = Int where 0 <= it <= 7
+
+test "the room that's left goes in the usual order, to each notice that pushes no other out" (
+  urgent_seconds: [ShortSeconds; 2],
+  samples: [Crowding; 6],
+  gone: Gone,
+) {
+  entries = List.filled_by(2, at => entry(at, 1, 2 + 2 * at, [urgent_seconds[at]], :urgent))
+    + List.filled_by(6, at => {
+      Crowding { first, last, seconds } = samples[at]
+      entry(2 + at, min(first, last), max(first, last), seconds)
+    })
+
+  rest = entries.filter(each => each.id != "{gone}")
+  (before, after, usual) = (plan_from(1, entries), plan_without(gone, entries), plan_from(1, rest))
+  for day in 1..=7 {
+    noon = midnight(day) + 43_200
+    var playing = Set.of(before.editions_at(noon).filter(edition => edition != gone))
+    if Set.of(usual.editions_at(noon)).has_all(playing) {
+      expect after.editions_at(noon) == usual.editions_at(noon)
+    }
+
+    for newcomer in rest {
+      wanted = playing.union(Set.of([newcomer.deck[0].edition]))
+      tried = plan_from(1, rest.filter(each => wanted.has(each.deck[0].edition)))
+      if Set.of(tried.editions_at(noon)) == wanted { playing = wanted }
+    }
+
+    expect Set.of(after.editions_at(noon)) == playing
+  }
 }
 
 // The proof that each day has its own loop supposes this (`Brief.has_ordinary_days`).
