@@ -1,44 +1,10 @@
 import json
 import server/scenarios { Reply, TestClient, day, kill, start, wait }
-import ./scenes {
-  add_screen, approve_drafts, approve_preview, moment_in, hire, manager, notice, titles,
-  with_server,
-}
+import ./scenes { add_screen, approve_drafts, approve_preview, notice, titles, with_server }
+import ./sites { Site, listed, lobby_for, routine, urgent }
 
 with scenarios
 
-// A building whose one screen has room for four short notices.
-data Site { mia: TestClient, bo: TestClient, lobby: Text }
-
-fn lobby_for(floors: List<Int>?) -> Text {
-  var fields =
-    json.object().put("name", "Lobby").put("urgent_gap_seconds", 20).put("max_loop_seconds", 20)
-  if floors is some(listed) { fields = fields.put("floors", listed) }
-  fields.finish()
-}
-
-fn Site.new(floors: List<Int>? = none) -> Site {
-  mia = manager()
-  Site { mia, bo: hire("bo"), lobby: add_screen(mia, lobby_for(floors)) }
-}
-
-fn routine(title: Str, body: Str = "See the office.") -> Text { notice(title, body, last: 4) }
-
-fn urgent(title: Str, floors: List<Int>? = none) -> Text {
-  notice(title, last: 4, floors: floors, urgency: "urgent")
-}
-
-// These two return the notice's id.
-fn Site.draft(self, sent: Str) -> Text { @bo.post("/notices", sent).text_at("id") }
-
-fn Site.post(self, sent: Str) -> Text {
-  id = @draft(sent)
-  expect approve_drafts(@mia).status() == 200
-  id
-}
-
-fn Site.rewrite(self, id: Str, sent: Str) { expect @bo.put("/notices/{id}", sent).status() == 200 }
-fn Site.delete(self, id: Str) { expect @bo.delete("/notices/{id}").status() == 204 }
 fn Site.preview(self, only: [Text]) -> Reply { @mia.get("/preview?only={only.join(",")}") }
 
 fn Site.preview_today(self, only: [Text]) -> Reply {
@@ -47,22 +13,6 @@ fn Site.preview_today(self, only: [Text]) -> Reply {
 
 fn Site.approve(self, only: List<Text>) -> Reply {
   approve_preview(@mia, @preview(only), only: only)
-}
-
-fn Site.status_of(self, id: Str) -> Text { @bo.get("/notices/{id}").text_at("status") }
-
-// Waits until an approval takes effect on the lobby's screen, and returns its loop.
-fn Site.loop_after(self, approval: Reply) -> Reply {
-  path = "/screens/{@lobby}/loop"
-  wait(moment_in(approval, "screens.0.takes_effect") - moment_in(@mia.get(path), "now") + 1ms)
-  @mia.get(path)
-}
-
-// The title and status of each notice in one of a report's lists, as in "Mail approved".
-fn listed(report: Reply, list: Str) -> List<Text> {
-  List.filled_by(report.int_at("{list}.size"), at => {
-    "{report.text_at("{list}.{at}.title")} {report.text_at("{list}.{at}.status")}"
-  })
 }
 
 test "a clash among drafts far off doesn't hold up a burst pipe" {
