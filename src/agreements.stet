@@ -20,6 +20,15 @@ pub fn Agreement.of(screen: Screen, time_zone: Text?, stretches: [Stretch]) -> A
   Agreement { screen, time_zone, drops }
 }
 
+// Whether the manager has accepted each of these drops, for all of its days.
+pub fn Agreement.covers(self, needed: [Drops]) -> Bool {
+  needed.all(drops => @drops.any(accepted => {
+    accepted.first_day <= drops.first_day
+      and drops.last_day <= accepted.last_day
+      and Set.of(accepted.notices).has_all(Set.of(drops.notices))
+  }))
+}
+
 // Returns the days on which some drops begin, or have just ended.
 pub fn turning_days(accepted: [Drops]) -> List<Date> {
   accepted.map(drops => drops.first_day) + accepted.filter_map(drops => drops.last_day.plus_days(1))

@@ -14,3 +14,10 @@ test "an agreement keeps just the days that have drops" {
   agreed = Agreement.of(lobby, "UTC", [stretch(1, 2, []), stretch(3, 5, ["a", "b"])])
   expect agreed.drops == [Drops { first_day: march(3), last_day: march(5), notices: ["a", "b"] }]
 }
+
+test "an agreement covers fewer drops on fewer days, and no others" {
+  agreed = Agreement.of(lobby, "UTC", [stretch(3, 5, ["a", "b"])])
+  expect agreed.covers(Agreement.of(lobby, "UTC", [stretch(4, 5, ["b"])]).drops)
+  beyond = each(stretch(2, 5, ["a"]), stretch(3, 6, ["a"]), stretch(3, 5, ["a", "c"]))
+  expect not agreed.covers(Agreement.of(lobby, "UTC", [beyond]).drops)
+}

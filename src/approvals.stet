@@ -95,8 +95,8 @@ fn preview_day(
 }
 
 data Approval is Json { fingerprint: Text, accept_drops: Bool = false, only: List<Text>? }
-data ApprovalReply is Json { screens: List<Handover> }
-data Handover { id: Text, takes_effect: Moment }
+pub data ApprovalReply is Json { screens: List<Handover> }
+pub data Handover { id: Text, takes_effect: Moment }
 
 fn Approval.choice(self) -> Choice {
   if @only is some(ids) { Choice.of(ids) } else { :everything }

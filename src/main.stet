@@ -15,10 +15,12 @@ import ./drafts
 import ./playback
 import ./screen_routes
 import ./state { database, manager_role }
+import ./take_downs
 
-// Rules 5 and 6: no change puts anything on a screen, except by an approval that has gone through.
+// Rules 5 and 6: no change puts anything on a screen, except by an approval or a take-down that has
+// gone through.
 claim before state.note_change(publishes_nothing) inside http.run_route, accounts.remove_manager {
-  publishes_nothing or approvals.approve_at returned _
+  publishes_nothing or approvals.approve_at returned _ or take_downs.take_down_at returned _
 }
 
 fn add_routes(edit router: http.Router<Text>) {
@@ -26,6 +28,7 @@ fn add_routes(edit router: http.Router<Text>) {
   drafts.add_routes(edit router)
   screen_routes.add_routes(edit router)
   approvals.add_routes(edit router)
+  take_downs.add_routes(edit router)
   playback.add_routes(edit router)
   router.health("/healthz", () => true)
 }

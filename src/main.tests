@@ -26,12 +26,15 @@ fn set_up_people(name: Str) -> Customer {
   _ = clerk.get("/preview/{screen_id}?day=2027-03-05")
   _ = clerk.get("/preview/{screen_id}?day=2027-03-05&only={notice_id}")
   _ = approve_preview(mia, mia.get("/preview?only={notice_id}"), only: [notice_id])
+  mended = clerk.post("/notices", notice("{name} mended")).text_at("id")
   _ = approve_drafts(mia)
+  _ = mia.post("/notices/{mended}/take_down", "")
   Customer {
     people: [mia, clerk, screen],
     refused: [
       (clerk, "/staff/*"),
       (clerk, "/approvals"),
+      (clerk, "/notices/:id/take_down"),
       (screen, "/* except /loop /healthz /login /join"),
       (clerk, "POST PUT DELETE /screens/*"),
     ],

@@ -219,7 +219,7 @@ pub spec fn cues_of(draft: Draft) -> [Cue] {
   })
 }
 
-fn entries_for(drafts: [(Text, Draft)]) -> List<Entry> {
+pub fn entries_for(drafts: [(Text, Draft)]) -> List<Entry> {
   claim identical(result, entries_of(drafts))
 
   drafts.map(((id, draft)) => Entry { id, notice: Frozen.of(draft.notice), deck: deck_of(draft) })
