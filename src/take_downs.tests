@@ -1,6 +1,10 @@
+import tasks
 import server/scenarios { Reply, day, kill, start, wait }
-import ./scenes { approve_drafts, approve_preview, notice, titles, with_server }
-import ./sites { Site, listed, routine, urgent }
+import ./scenes {
+  add_screen, approve_drafts, approve_preview, moment_in, notice, restart_in, slides_of_text,
+  titles, with_server,
+}
+import ./sites { Site, listed, lobby_for, routine, urgent }
 
 with scenarios
 
@@ -108,5 +112,121 @@ test "a notice that hasn't started never does, and a preview that listed it is s
     expect titles(site.loop_after(reply)) == ["Mail 1"]
     wait(day + 3h)
     expect titles(site.playing()) == ["Mail 1"]
+  })
+}
+
+test "a notice that comes back never pushes out one that's playing" {
+  with_server(() => {
+    site = Site.new()
+    long = routine("Long", slides_of_text(1))
+    ids = site.post_all([
+      routine("A"),
+      routine("B"),
+      long,
+      routine("C"),
+      routine("D"),
+      routine("E"),
+    ])
+    expect titles(site.loop_after(site.take_down(ids[0]))) == ["B 1", "C 1", "D 1", "E 1"]
+    expect titles(site.loop_after(site.take_down(ids[1]))) == ["C 1", "D 1", "E 1"]
+    expect titles(site.loop_after(site.take_down(ids[3]))) == ["D 1", "E 1"]
+    expect titles(site.loop_after(site.take_down(ids[4]))) == ["Long 1", "E 1"]
+  })
+}
+
+test "a take-down approves no edit to a screen, and no new screen" {
+  with_server(() => {
+    site = Site.new(floors: [1])
+    upstairs = notice("Upstairs", floors: [2])
+    ids = site.post_all(
+      [urgent("Water", [1]), upstairs] + ["A", "B", "C", "D", "E"].map(title => routine(title))
+    )
+    edited = each(`{"name":"Lobby","floors":[2]}`, `{"name":"Lobby","floors":[1]}`)
+    expect site.mia.put("/screens/{site.lobby}", edited).status() == 200
+    east = add_screen(site.mia, `{"name":"East"}`)
+
+    reply = site.take_down(ids[2])
+    expect reply.text_at("screens.1.id") == east
+    expect titles(site.loop_after(reply)) == ["Water 1", "B 1", "C 1", "D 1"]
+    wait(1m)
+    expect titles(site.mia.get("/screens/{east}/loop")) == []
+
+    // The edits are still waiting.
+    expect titles(site.loop_after(approve_drafts(site.mia, accept_drops: true))).has("E 1")
+    expect titles(site.mia.get("/screens/{east}/loop")).has("E 1")
+  })
+}
+
+test "a take-down keeps the approved time zone" {
+  with_server(() => {
+    site = Site.new()
+    ids = site.post_all([routine("Mail"), notice("Monday", last: 1), notice("Tuesday", first: 2)])
+
+    // It's 16:00 on Monday by UTC, and Tuesday in Tokyo.
+    restart_in("Asia/Tokyo")
+    wait(7h)
+    expect titles(site.loop_after(site.take_down(ids[0]))) == ["Monday 1"]
+    wait(8h)
+    expect titles(site.playing()) == ["Tuesday 1"]
+  })
+}
+
+test "an urgent notice that has lost its screen doesn't hold a take-down up" {
+  with_server(() => {
+    site = Site.new(floors: [1])
+    roof = add_screen(site.mia, lobby_for([14]))
+    ids = site.post_all([urgent("Gas", [14]), routine("Mail"), routine("Gym")])
+    expect site.mia.delete("/screens/{roof}").status() == 204
+    expect titles(site.loop_after(site.take_down(ids[1]))) == ["Gym 1"]
+    expect site.mia.get("/preview").text_at("verdict") == "urgent_unreached"
+  })
+}
+
+test "a notice can be taken down until its last midnight" {
+  with_server(() => {
+    site = Site.new()
+    ids = site.post_all(["Late", "Kept", "Gone"].map(title => notice(title, last: 1)))
+    site.rewrite(ids[1], routine("Kept"))
+    site.delete(ids[2])
+    midnight = time.parse("2027-03-02T00:00:00Z") else panic("not a time")
+    wait(midnight - moment_in(site.playing(), "now") - 5s)
+    expect titles(site.loop_after(site.take_down(ids[0]))) == []
+    expect site.bo.get("/notices/{ids[0]}").status() == 404
+    expect refusal(site.take_down(ids[1])) == "409 not_approved"
+    expect refusal(site.take_down(ids[2])) == "404 not_found"
+  })
+}
+
+test "no edit, revert or approval that races with a take-down puts the notice back" {
+  with_server(() => {
+    site = Site.new()
+    water = site.post_all([urgent("Water"), routine("Mail")])[0]
+    seen = site.mia.get("/preview")
+    statuses = simulate(only: [], () => tasks.map_index(5, i => match i {
+      0 | 1 => site.take_down(water).status()
+      2 => site.bo.put("/notices/{water}", urgent("Water on")).status()
+      3 => site.bo.post("/notices/{water}/revert", "").status()
+      else => approve_preview(site.mia, seen).status()
+    }))
+
+    expect statuses[..2].sorted() == [200, 404]
+    wait(1m)
+    expect titles(site.playing()) == ["Mail 1"]
+    expect listed(site.bo.get("/notices"), "notices") == ["Mail approved"]
+  })
+}
+
+test "whatever fails, a take-down is made whole or not at all, and is kept once acknowledged" {
+  with_server(() => {
+    site = Site.new()
+    east = add_screen(site.mia, `{"name":"East"}`)
+    water = site.post(urgent("Water"))
+    reply = simulate(() => site.take_down(water))
+
+    wait(1m)
+    playing = [site.lobby, east].map(id => titles(site.mia.get("/screens/{id}/loop")))
+    draft = site.bo.get("/notices/{water}").status()
+    expect (playing == [[], []] and draft == 404)
+      or (playing == [["Water 1"], ["Water 1"]] and draft == 200 and reply.end is not :status(200))
   })
 }
