@@ -103,6 +103,11 @@ pub fn Program.settled(self, now: Int) -> Program {
   Program { periods: copy @periods[first..@count_started(now + warning_seconds)] }
 }
 
+// Returns the period that's playing at this time, and those to come.
+pub fn Program.periods_from(self, at: Int) -> [Period] {
+  @periods[max(@count_started(at) - 1, 0)..]
+}
+
 pub spec fn Program.last_urgent(self) -> [Deck] {
   if @periods.last() is some(last) { last.cycle.urgent } else { [] }
 }

@@ -3,6 +3,7 @@
 import error
 import time { Date }
 import tzdata
+import zone { Zone }
 import server/http { Request, Response }
 import server/verbs { Verbs }
 import ./accounts { Manager }
@@ -24,7 +25,13 @@ pub fn add_routes(edit router: http.Router<Text>) {
 
 fn take_down(caller: Manager, request: Request, id: Str) -> Response {
   database.write(request, caller, (state, tx) => {
-    screens = take_down_at(edit state, id, tx.now.seconds(), calendar.day_at(tx.now))
+    screens = take_down_at(
+      edit state,
+      id,
+      tx.now.seconds(),
+      calendar.day_at(tx.now),
+      calendar.building_zone(),
+    )
     http.json_of(200, ApprovalReply { screens })
   })
 }
@@ -32,23 +39,26 @@ fn take_down(caller: Manager, request: Request, id: Str) -> Response {
 // What one screen is to play once the notice is down, and on what terms.
 data Revision { program: Program, agreement: Agreement, takes_effect: Int }
 
-fn take_down_at(edit state: State, id: Str, now: Int, today: Date) -> List<Handover> {
+fn take_down_at(edit state: State, id: Str, now: Int, today: Date, local: Zone) -> List<Handover> {
   if not state.has_notice(id, today) { fail error.not_found() }
   if state.live_approved(id, today) is none {
     fail error.conflict("it has no approved version to take down", code: "not_approved")
   }
 
   // The approved time zone may not be the present one, but no zone is a whole day behind UTC.
-  approved = Choice.only(Set()).scheduled(state, time.date(Moment.from_seconds(now) - 24h))
-  staying = proposals.entries_for(approved.filter(((each, _)) => each != id))
+  yesterday = time.date(Moment.from_seconds(now) - 24h)
+  approved = proposals.entries_for(Choice.only(Set()).scheduled(state, yesterday))
+  staying = approved.filter(entry => entry.id != id)
 
   var revisions = List<(Text, Revision)>(), handovers = List<Handover>()
-  for screen_id in state.screens.all().keys() {
+  for (screen_id, screen) in state.screens.all().to_list() {
     var takes_effect = programs.earliest_change(now)
 
     // A screen that has never been approved stays blank.
     if state.programs.get(screen_id) is some(current) {
-      agreement = state.agreements.get(screen_id) else fail needs_approval()
+      agreement = state.agreements.get(screen_id)
+        else Agreement.recover(screen, approved, current, now, local)
+        else fail needs_approval()
       revision = revise(current, agreement, staying, now) else fail needs_approval()
       takes_effect = revision.takes_effect
       revisions.push((screen_id, revision))

@@ -1,10 +1,14 @@
 import tasks
 import server/scenarios { Reply, day, kill, start, wait }
+import ./notices { Floors, Notice }
+import ./screens { Screen }
+import ./state { Draft, Edition }
 import ./scenes {
   add_screen, approve_drafts, approve_preview, moment_in, notice, restart_in, slides_of_text,
   titles, with_server,
 }
 import ./sites { Site, listed, lobby_for, routine, urgent }
+import ./slides
 
 with scenarios
 
@@ -229,4 +233,80 @@ test "whatever fails, a take-down is made whole or not at all, and is kept once 
     expect (playing == [[], []] and draft == 404)
       or (playing == [["Water 1"], ["Water 1"]] and draft == 200 and reply.end is not :status(200))
   })
+}
+
+const lobby = Screen {
+  name: "Lobby",
+  floors: some(Set.of([1])),
+  urgent_gap_seconds: 20,
+  max_loop_seconds: 23,
+}
+
+fn march(number: Int) -> Date { Date.of(2027, 3, number) else panic("no such day") }
+fn noon() -> Int { (march(1).start_of_day() + 12h).seconds() }
+fn zone_named(name: Str) -> Zone { tzdata.load(name) else panic("no such zone") }
+
+// What a build from before take-downs saved, an hour before noon. The lobby plays A to D. It has no
+// room for Long, which takes 8 seconds, or for E, and Roof is for a floor that doesn't pass it.
+fn state_from_earlier_build() -> State {
+  var state = State { last_edition: 7 }
+  state.screens.put("lobby", lobby)
+  for edition, title in ["A", "B", "C", "D", "Roof", "Long", "E"] {
+    floors: Floors = Set.of([if title == "Roof" { 14 } else { 1 }])
+    body = if title == "Long" { "x".repeat(80) } else { "Hi" }
+    posted = Notice {
+      title,
+      body,
+      first_day: march(1),
+      last_day: march(4),
+      floors: if title is "A" | "Roof" { floors } else { none },
+    }
+
+    draft = Draft { notice: posted, edition, slides: slides.split(title, body) }
+    state.drafts.put("{edition}", draft)
+    state.approved.put("{edition}", draft)
+    state.editions.put(edition, Edition { notice: "{edition}", slides: draft.slides })
+  }
+
+  for (id, plan) in proposals.propose(state, :everything, noon() - 3_600, zone_named("UTC")).plans {
+    state.programs.put(id, plan.program else panic("nothing is urgent"))
+  }
+
+  state
+}
+
+// Takes a notice down at noon, and returns the titles that the lobby then plays.
+fn titles_after(edit state: State, id: Str, time_zone: Str = "UTC") -> List<Text> {
+  handovers = take_down_at(edit state, id, noon(), march(1), zone_named(time_zone))
+  program = state.programs.get("lobby") else panic("it has been approved")
+  period = program.period_at(handovers[0].takes_effect.seconds()) else panic("it's playing")
+  period.cycle.playlist().map(cue => {
+    (state.editions.get(cue.edition) else panic("it's saved")).slides[cue.part].title
+  })
+}
+
+test "on an earlier build's data, a dropped notice gets all the room that the screen has" {
+  var state = state_from_earlier_build()
+  expect titles_after(edit state, "0") == ["B", "C", "D", "Long"]
+  expect state.agreements.get("lobby")?.screen == lobby
+}
+
+test "on an earlier build's data, a take-down keeps to the saved loops if the screen's been edited" {
+  var state = state_from_earlier_build()
+  state.screens.put(
+    "lobby",
+    each(
+      Screen { ..lobby, floors: some(Set.of([14])) },
+      Screen { ..lobby, urgent_gap_seconds: 21 },
+      Screen { ..lobby, max_loop_seconds: 60 },
+    ),
+  )
+  expect titles_after(edit state, "0") == ["B", "C", "D", "E"]
+  expect titles_after(edit state, "1") == ["C", "D", "E"]
+}
+
+test "on an earlier build's data, a take-down waits for a new time zone to be approved" {
+  var state = state_from_earlier_build()
+  expect titles_after(edit state, "0", "Asia/Tokyo") fails error.Error { status: 409, .. }
+  expect state.drafts.has("0") and state.approved.has("0") and state.agreements.size() == 0
 }
