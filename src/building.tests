@@ -1,6 +1,6 @@
-// A building with three screens lives through some days of edits, reverts and approvals, full or
-// chosen. Each screen has to play what the manager last previewed and approved for that day, and
-// that has to be what a plain list of the notices says.
+// A building with three screens lives through some days of edits, reverts, take-downs and
+// approvals, full or chosen. Each screen has to play what the manager last previewed and approved
+// for that day, and that has to be what a plain list of the notices says.
 import format
 import json { Json }
 import time { Date }
@@ -36,6 +36,7 @@ type Action =
   | delete(Slot)
   | move_screen(Place, Reach)
   | revert(Slot)
+  | take_down(Slot)
   | approve
   | approve_only(Picks)
   | next_day
@@ -68,6 +69,8 @@ type Building {
   drafts: Map<Text, Written> = Map(),
   approved: Map<Text, Written> = Map(),
   promised: Map<(Int, Int), Played> = Map(),  // by screen and day
+  approved_displays: List<Display> = [],
+  has_taken_down: Bool = false,  // since the last approval
   slides_compared: Int = 0,
 }
 
@@ -121,6 +124,29 @@ fn Building.revert(edit self, id: Str) {
   } else {
     expect reply.text_at("error") == if @drafts.has(id) { "not_approved" } else { "not_found" }
   }
+}
+
+fn Building.take_down(edit self, id: Str) {
+  reply = @mia.post("/notices/{id}/take_down", "")
+  if not @live(@approved).has(id) {
+    expect reply.text_at("error") == if @drafts.has(id) { "not_approved" } else { "not_found" }
+    return
+  }
+
+  expect reply.status() == 200
+  _ = @drafts.swap_remove(id)
+  _ = @approved.swap_remove(id)
+  @has_taken_down = true
+  wait(16s + 125s)
+}
+
+// After a take-down, a screen still plays every other notice that it did or was to, and adds only
+// approved ones for the floors that it was approved with.
+fn Building.expect_no_loss(self, place: Int, promised: Played, played: Played) {
+  ids = Set.of(played.slides.map(slide => slide.notice))
+  expect promised.slides.all(slide => ids.has(slide.notice) == @approved.has(slide.notice))
+  due = @approved_displays[place].due(@approved.values(), @today)
+  expect_just(due.filter(written => ids.has(written.saved.id)), played)
 }
 
 // The approved notices, with these ones' changes made.
@@ -244,6 +270,8 @@ fn Building.approve(edit self, only: List<Text>?) {
   expect approve_preview(@mia, preview, accept_drops: true, only: only).status() == 200
   for gone in reported.withdrawn { _ = @approved.swap_remove(gone.id) }
   for id, written in scheduled { @approved[id] = written }
+  @approved_displays = @displays
+  @has_taken_down = false
   wait(16s + 125s)  // the warning, and the longest loop
 }
 
@@ -257,6 +285,7 @@ fn live_through(actions: [Action]) -> Building {
         expect building.bo.delete("/notices/{id}").status() == 204
       }
       :revert(slot) => if building.slots.get(slot) is some(id) { building.revert(id) }
+      :take_down(slot) => if building.slots.get(slot) is some(id) { building.take_down(id) }
       :move_screen(place, reach) => {
         path = "/screens/{building.displays[place].id}"
         expect building.mia.put(path, settings_for(place, reach)).status() == 200
@@ -277,7 +306,15 @@ fn live_through(actions: [Action]) -> Building {
     for place, display in building.displays {
       fetched = display.client.get("/loop")
       promised = building.promised.get((place, building.today)) else Played {}
-      expect fetched.status() == 200 and json.decode<Played>(fetched.body) == promised
+      expect fetched.status() == 200
+      played = json.decode<Played>(fetched.body)
+      if building.has_taken_down {
+        building.expect_no_loss(place, promised, played)
+        building.promised[(place, building.today)] = played
+      } else {
+        expect played == promised
+      }
+
       building.slides_compared += promised.slides.size
     }
   }
@@ -333,6 +370,24 @@ test "only the chosen changes reach a screen, and the others can be approved or 
 
   if waits_a_day { actions.push(:next_day) }
   actions += [:approve_only(picks[0]), :restart, :revert(reverted), :approve_only(picks[1])]
+  with_server(() => { _ = live_through(actions) })
+}
+
+// Drawn actions seldom take a notice off a crowded screen, so this begins by filling them.
+test "a take-down costs no other notice its place, and approves no screen's move" (
+  wordings: [Wording; 5],
+  moved: Place,
+  reach: Reach,
+  slots: [Slot; 3],
+) {
+  set_time_limit(5m)
+  var actions = List.filled_by(5, slot => Action.write(slot, Wording {
+    ..wordings[slot],
+    is_urgent: slot == 0 and wordings[slot].is_urgent,
+  }))
+
+  actions += [:approve, :move_screen(moved, reach), :take_down(slots[0]), :next_day, :restart]
+  actions += [:take_down(slots[1]), :next_day, :take_down(slots[2]), :next_day]
   with_server(() => { _ = live_through(actions) })
 }
 

@@ -36,6 +36,7 @@ type Resident {
   next_parts: Map<Text, Int> = Map(),  // by title, for the notices that are part of the way through
   urgent_due: Map<Text, Moment> = Map(),  // by id, when each has to start again
   promises: List<Promise> = [],
+  taken_down: Map<Text, Moment> = Map(),  // by id, when each has to be gone
   slides_seen: Int = 0,
 }
 
@@ -73,6 +74,7 @@ fn Resident.read(edit self, slide: Seen) {
   characters = slide.title.size + slide.lines.sum(line => line.size)
   expect slide.seconds >= 5 and characters <= (slide.seconds - 2) * 15
 
+  expect @time < (@taken_down.get(slide.notice) else @time + 1s)
   expect slide.part == (@next_parts.swap_remove(slide.title) else 1)
   if slide.part < slide.parts { @next_parts[slide.title] = slide.part + 1 }
 
@@ -100,11 +102,13 @@ table Region | zone: Str {
 type Action =
   | write(slot: Slot, letters: Letters, days: Days, is_urgent: Bool)
   | delete(Slot)
+  | take_down(Slot)
   | restart
   | set_gap(Gap)
   | move_to(Region)
 
-// After each action the manager approves what can be, and the resident watches some slides.
+// After each action but a take-down the manager approves what can be. Then the resident watches
+// some slides.
 data Step { action: Action, watches: SlideCount }
 type Steps = List<Step> where it.size <= 12
 
@@ -149,6 +153,20 @@ fn watch_through(steps: [Step]) -> Resident {
         }
       }
       :delete(slot) => if ids.swap_remove(slot) is some(id) { _ = mia.delete("/notices/{id}") }
+      :take_down(slot) => {
+        if ids.get(slot) is some(id) {
+          reply = mia.post("/notices/{id}/take_down", "")
+          if reply.status() == 200 {
+            resident.taken_down[id] = moment_in(reply, "screens.0.takes_effect")
+            _ = ids.swap_remove(slot)
+          } else {
+            expect reply.text_at("error") == "not_approved"
+          }
+        }
+
+        for _ in 0..step.watches { resident.watch_slide() }
+        continue
+      }
       :restart => {
         kill()
         start([])
@@ -249,5 +267,20 @@ test "a longer gap holds from the start of a bridge" {
       Step { action: :set_gap(60), watches: 8 },
     ])
     expect resident.promises.size == 4 and resident.urgent_due.size == 2
+  })
+}
+
+test "urgent notices keep their gap when one is taken down, even with a bridge to come" {
+  set_time_limit(120s)
+  with_server(() => {
+    resident = watch_through([
+      Step { action: :write(0, 1, :both, true), watches: 0 },
+      Step { action: :write(1, 1, :both, true), watches: 0 },
+      Step { action: :write(2, 1, :both, true), watches: 0 },
+      Step { action: :write(3, 256, :both, false), watches: 8 },
+      Step { action: :write(0, 256, :both, true), watches: each(0..=8) },
+      Step { action: :take_down(each(0, 1, 2)), watches: 0 },
+    ])
+    expect resident.taken_down.size == 1 and resident.urgent_due.size == 2
   })
 }
