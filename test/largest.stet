@@ -83,6 +83,16 @@ fn approve_only(api: web.Client, screen: Str, chosen: List<Text>, waiting: Int) 
   _ = send(api, "POST", "/approvals", approval.finish())
 }
 
+// Takes a notice down, and then puts a new one up to keep the schedule full. Returns the new id.
+fn take_down_and_replace(api: web.Client, id: Str, sent: Str) -> Text {
+  reply = send(api, "POST", "/notices/{id}/take_down")
+  if reply.at("screens").items().count() != screen_count { panic("a screen is missing") }
+
+  new_id = send(api, "POST", "/notices", sent).at("id").text()
+  approve(api)
+  new_id
+}
+
 // Replaces every notice with a new one, by a choice that names as many ids as it may. Returns
 // the new ids.
 fn replace_by_choice(api: web.Client, screen: Str, ids: [Text], body: Str) -> List<Text> {
@@ -128,6 +138,7 @@ fn main() {
 
     _ = send(api, "GET", "/notices?limit=200")
     approve(api)
+    ids[0] = take_down_and_replace(api, ids[0], notice(0, body, is_urgent))
   }
 
   fullest_day = time.date(Clock.now()).plus_days(notice_count) else panic("no such day")
