@@ -1,6 +1,7 @@
 // The terms on which a screen's loops were approved. A take-down has no preview, so it has to keep
 // to these, whatever has been edited since.
 import time { Date }
+import tzdata
 import zone { Zone }
 import ./notices
 import ./programs { Program }
@@ -22,6 +23,8 @@ pub fn Agreement.of(screen: Screen, time_zone: Text?, stretches: [Stretch]) -> A
 
   Agreement { screen, time_zone, drops }
 }
+
+pub fn Agreement.zone(self) -> Zone? { tzdata.load(try @time_zone) }
 
 // Works out the terms for a screen that was approved before they were saved. The screen or the time
 // zone may have been edited since, so a guess only counts if it gives the very loops that are

@@ -126,6 +126,24 @@ pub spec fn Brief.opens_at(self, program: Program, takes_effect: Int, dropped: [
     and takes_effect == max(period.starts, @now + 16)
 }
 
+// Rule 12: from this time on, the screen plays nothing but these notices, on any day or between
+// two.
+pub spec fn Brief.has_nothing_else(self, program: Program, from: Int) -> Bool {
+  opaque
+  every at: Int {
+    if from <= at {
+      program.playing(at) is some(period) and is_made_of(period.cycle, @entries)
+    }
+  }
+}
+
+pub spec fn is_made_of(cycle: Loop, entries: [Entry]) -> Bool {
+  opaque
+  every cue in played(cycle.urgent, cycle.rounds) {
+    any entry in entries { entry.deck.has(cue) }
+  }
+}
+
 pub spec fn Brief.latest_start(self) -> Int { @now + 16 + 600 + 1 + @screen.urgent_gap_seconds }
 
 // The day's loop is playing from one loop after its midnight, until the next midnight.

@@ -103,7 +103,12 @@ spec fn is_reached(screens: [Screen], notice: Notice) -> Bool {
     and (notice.floors is none or every floor: Floor { not is_missed(screens, notice, floor) })
 }
 
-proof fn live_entries_differ(state: State, choice: Choice, drafts: [(Text, Draft)], today: Date) {
+pub proof fn live_entries_differ(
+  state: State,
+  choice: Choice,
+  drafts: [(Text, Draft)],
+  today: Date,
+) {
   require choice.gives(drafts, state, today)
   claim if state.is_valid() { are_distinct(entries_of(drafts)) }
 

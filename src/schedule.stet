@@ -52,6 +52,9 @@ pub fn plan(
 
   spec brief = brief_for(screen, entries, first_open_day(now, local), now, local)
   claim if are_distinct(entries) { brief.is_met_by(result, current) }
+  claim if are_distinct(entries) and result.program is some(planned) {
+    brief.has_nothing_else(planned, result.takes_effect)
+  }
 
   carried = entries.filter(entry => screen.carries(entry.notice))
   prove if are_distinct(entries) { are_distinct(carried) }
@@ -68,6 +71,10 @@ pub fn plan(
     invariant if at > 0 and not has_clash { are_from(program.last_urgent(), entries) }
     invariant if are_distinct(carried) and not has_clash {
       Progress { program, takes_effect, stretches }.is_on_track(brief, current, days, at)
+    }
+
+    invariant if are_distinct(carried) and at > 0 and not has_clash {
+      brief.has_nothing_else(program, takes_effect)
     }
 
     spec (earlier_program, earlier_stretches) = (program, stretches)
@@ -120,6 +127,19 @@ pub fn plan(
           before,
           after,
           Period { starts, cycle },
+          reported.dropped,
+        )
+      }
+
+      prove if are_distinct(carried) { brief.has_nothing_else(program, takes_effect) } by {
+        adds_nothing_else(
+          brief,
+          before.program,
+          program,
+          Period { starts, cycle },
+          wanted,
+          takes_effect,
+          day,
           reported.dropped,
         )
       }
@@ -271,6 +291,7 @@ fn plan_day(
   load.loop_seconds = found.cycle.seconds
   load.dropped = routine.filter(entry => not found.kept.has(entry.deck)).map(entry => entry.id)
   prove if are_distinct(entries) { are_distinct(routine) }
+  proof keeps_their_order(routine, held, offered, found.kept)
   proof names_the_rest(routine, found.kept, load.dropped)
   (found, load)
 }

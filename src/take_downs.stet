@@ -1,20 +1,24 @@
 // The route that takes an approved notice down in one step. Nobody previews it, so it plans each
 // screen again on the terms that were approved, and changes nothing else.
+part proofs/take_downs
+
 import error
 import time { Date }
-import tzdata
 import zone { Zone }
 import server/http { Request, Response }
+import server/store
 import server/verbs { Verbs }
 import ./accounts { Manager }
 import ./agreements { Agreement }
 import ./approvals { ApprovalReply, Handover }
+import ./briefs { Brief, brief_for }
 import ./calendar
 import ./choices { Choice }
+import ./loops { played }
 import ./programs { Program }
-import ./proposals
-import ./schedule { Entry }
-import ./state { database, State }
+import ./proposals { cues_of }
+import ./schedule { Entry, Plan, are_distinct }
+import ./state { database, Draft, Edition, State, has_text_for }
 
 pub fn add_routes(edit router: http.Router<Text>) {
   // It plans as much as an approval does.
@@ -40,51 +44,144 @@ fn take_down(caller: Manager, request: Request, id: Str) -> Response {
 data Revision { program: Program, agreement: Agreement, takes_effect: Int }
 
 fn take_down_at(edit state: State, id: Str, now: Int, today: Date, local: Zone) -> List<Handover> {
+  // Rule 12.
+  claim if succeeds and (old state).is_valid() {
+    result.map(each => each.id) == state.screens.entries().map(row => row.0)
+      and every each in result {
+        never_shows(state.program_of(each.id), state.editions, id, each.takes_effect.seconds())
+      }
+  }
+
+  // Rule 13.
+  claim if fails { identical(state, old state) }
+
+  claim if succeeds {
+    (old state).approved.row(id) is some(was) and today <= was.notice.last_day
+  }
+
+  claim if succeeds { has_forgotten(id, state, old state) }
+  claim if succeeds and (old state).is_valid() {
+    state.is_valid() and state.carries_on(old state, now)
+  }
+
   if not state.has_notice(id, today) { fail error.not_found() }
   if state.live_approved(id, today) is none {
     fail error.conflict("it has no approved version to take down", code: "not_approved")
   }
 
-  // The approved time zone may not be the present one, but no zone is a whole day behind UTC.
-  yesterday = time.date(Moment.from_seconds(now) - 24h)
-  approved = proposals.entries_for(Choice.only(Set()).scheduled(state, yesterday))
-  staying = approved.filter(entry => entry.id != id)
+  revisions = revise_all(state, id, now, local)
+  handovers = state.screens.all().keys().map(screen_id => Handover {
+    id: screen_id,
+    takes_effect: Moment.from_seconds(
+      revisions.get(screen_id)?.takes_effect else programs.earliest_change(now)
+    ),
+  })
 
-  var revisions = List<(Text, Revision)>(), handovers = List<Handover>()
-  for (screen_id, screen) in state.screens.all().to_list() {
-    var takes_effect = programs.earliest_change(now)
-
-    // A screen that has never been approved stays blank.
-    if state.programs.get(screen_id) is some(current) {
-      agreement = state.agreements.get(screen_id)
-        else Agreement.recover(screen, approved, current, now, local)
-        else fail needs_approval()
-      revision = revise(current, agreement, staying, now) else fail needs_approval()
-      takes_effect = revision.takes_effect
-      revisions.push((screen_id, revision))
-    }
-
-    handovers.push(Handover { id: screen_id, takes_effect: Moment.from_seconds(takes_effect) })
-  }
-
+  spec before = state
+  spec revised = revisions
   state.drafts.remove(id)
   state.approved.remove(id)
-  for (screen_id, revision) in take revisions {
-    state.programs.put(screen_id, take revision.program)
-    state.agreements.put(screen_id, take revision.agreement)
+  save(edit state.programs, edit state.agreements, revisions)
+  prove if before.is_valid() { state.is_valid() and state.carries_on(before, now) } by {
+    stays_valid(before, state, id, revised, now)
   }
 
   handovers
 }
 
-// Fewer notices keep to any terms that more did. So this is none only if the approved time zone is
-// no longer known, or the clock has been set back to a day that the approval didn't cover.
-fn revise(current: Program, agreement: Agreement, staying: [Entry], now: Int) -> Revision? {
-  local = try tzdata.load(try agreement.time_zone)
-  plan = schedule.plan(agreement.screen, staying, current, now, local, agreement.drops)
+spec fn never_shows(
+  program: Program,
+  editions: store.Table<Int, Edition>,
+  id: Str,
+  from: Int,
+) -> Bool {
+  opaque
+  every at: Int {
+    if from <= at and program.playing(at) is some(period) {
+      every cue in played(period.cycle.urgent, period.cycle.rounds) {
+        editions.row(cue.edition) is some(edition) and edition.notice != id
+      }
+    }
+  }
+}
+
+// The notice has no draft and no approved version. The other notices and the screens' settings are
+// as they were.
+spec fn has_forgotten(id: Str, state: State, before: State) -> Bool {
+  (every each: Text {
+    identical(state.drafts.row(each), if each == id { none } else { before.drafts.row(each) })
+      and identical(
+        state.approved.row(each),
+        if each == id { none } else { before.approved.row(each) },
+      )
+  })
+    and identical(state.screens, before.screens)
+    and identical(state.editions, before.editions)
+    and state.last_edition == before.last_edition
+}
+
+// Returns them by screen. One that has never been approved has none, and stays blank.
+fn revise_all(state: State, id: Str, now: Int, local: Zone) -> Map<Text, Revision> {
+  claim if succeeds and state.is_valid() { are_sound(result, state, id, now) }
+  claim if succeeds {
+    every row in state.screens.entries() { result.has(row.0) or state.programs.row(row.0) is none }
+  }
+
+  // The approved time zone may not be the present one, but no zone is a whole day behind UTC.
+  yesterday = time.date(Moment.from_seconds(now) - 24h)
+  rows = Choice.only(Set()).scheduled(state, yesterday)
+  approved = proposals.entries_for(rows)
+  staying = approved.filter(entry => entry.id != id)
+  proof proposals.live_entries_differ(state, :only(Set()), rows, yesterday)
+  prove if state.is_valid() {
+    are_distinct(staying) and are_others_than(id, staying, rows, state)
+  }
+
+  var revisions = Map<Text, Revision>()
+  for (screen_id, screen) in state.screens.all().to_list() {
+    invariant if state.is_valid() { are_sound(revisions, state, id, now) }
+
+    current = state.programs.get(screen_id) else continue
+    agreement = state.agreements.get(screen_id)
+      else Agreement.recover(screen, approved, current, now, local)
+      else fail needs_approval()
+    approved_zone = agreement.zone() else fail needs_approval()
+    plan = schedule.plan(agreement.screen, staying, current, now, approved_zone, agreement.drops)
+    spec planned = plan
+    revision = revision_from(plan, agreement) else fail needs_approval()
+    proof {
+      if state.is_valid() and schedule.first_open_day(now, approved_zone) returns open_day {
+        brief = brief_for(agreement.screen, staying, open_day, now, approved_zone)
+        plan_is_sound(state, screen_id, id, rows, staying, brief, planned, revision)
+      }
+    }
+
+    revisions[screen_id] = revision
+  }
+
+  revisions
+}
+
+// Rule 5: this is none if the plan leaves out anything that the manager hasn't agreed to. Fewer
+// notices fit wherever more did, so that takes a clock that's been set back past the approval's
+// day.
+fn revision_from(take plan: Plan, agreement: Agreement) -> Revision? {
   revised = Agreement.of(agreement.screen, agreement.time_zone, plan.stretches)
   if not agreement.covers(revised.drops) { return none }
   Revision { program: try take plan.program, agreement: revised, takes_effect: plan.takes_effect }
+}
+
+fn save(
+  edit saved: store.Table<Text, Program>,
+  edit agreed: store.Table<Text, Agreement>,
+  revisions: Map<Text, Revision>,
+) {
+  claim has_revisions(saved, old saved, revisions)
+
+  for screen_id, revision in revisions {
+    saved.put(screen_id, revision.program)
+    agreed.put(screen_id, revision.agreement)
+  }
 }
 
 fn needs_approval() -> error.Error {

@@ -1,4 +1,5 @@
 import tasks
+import tzdata
 import server/scenarios { Reply, day, kill, start, wait }
 import ./notices { Floors, Notice }
 import ./screens { Screen }

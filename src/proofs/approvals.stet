@@ -83,7 +83,7 @@ proof fn stays_valid(
   }
 }
 
-proof fn program_has_text(
+pub proof fn program_has_text(
   state: State,
   drafts: [(Text, Draft)],
   brief: Brief,

@@ -279,6 +279,27 @@ proof fn program_step(
   }
 }
 
+proof fn adds_nothing_else(
+  brief: Brief,
+  before: Program,
+  after: Program,
+  added: Period,
+  wanted: Int,
+  from: Int,
+  day: Date,
+  dropped: [Text],
+) {
+  require after.is_changed_from(before, added, wanted), brief.is_loop_for(added.cycle, day, dropped)
+  require from == added.starts or brief.has_nothing_else(before, from)
+  claim brief.has_nothing_else(after, from)
+
+  briefs.plays_only_what_is_due(brief, added.cycle, day, dropped)
+  prove briefs.is_made_of(added.cycle, brief.entries)
+  prove every at: Int {
+    if at < added.starts { after.playing(at) == before.playing(at) }
+  }
+}
+
 proof fn ends_as_briefed(brief: Brief, current: Program, days: [Date], last: Progress) {
   require are_turning_days(days, brief), is_reported_so_far(brief, last.stretches, days, days.size)
   claim brief.is_reported_by(last.stretches)
@@ -287,6 +308,41 @@ proof fn ends_as_briefed(brief: Brief, current: Program, days: [Date], last: Pro
       and (not brief.has_ordinary_days()
         or brief.is_on_time(last.program, last.takes_effect, last.stretches))
   }
+}
+
+// Holding some notices back doesn't reorder the others.
+proof fn keeps_their_order(routine: [Entry], held: Set<Text>, offered: [Deck], kept: [Deck]) {
+  require offered
+    == routine.filter_map(entry => if held.has(entry.id) { none } else { some(entry.deck) })
+  require every deck in kept { offered.has(deck) }
+  claim if are_distinct(routine) {
+    offered.all_distinct(deck => deck)
+      and offered.filter(deck => kept.has(deck))
+        == routine.map(entry => entry.deck).filter(deck => kept.has(deck))
+  }
+
+  if not are_distinct(routine) { return }
+  prove every entry in routine { not (held.has(entry.id) and kept.has(entry.deck)) }
+  filters_alike(routine, held, kept)
+}
+
+spec fn offer(routine: [Entry], held: Set<Text>) -> [Deck] {
+  routine.filter_map(entry => if held.has(entry.id) { none } else { some(entry.deck) })
+}
+
+proof fn filters_alike(routine: [Entry], held: Set<Text>, kept: [Deck]) {
+  require are_distinct(routine),
+    every entry in routine { not (held.has(entry.id) and kept.has(entry.deck)) }
+  claim offer(routine, held).all_distinct(deck => deck)
+  claim offer(routine, held).filter(deck => kept.has(deck))
+    == routine.map(entry => entry.deck).filter(deck => kept.has(deck))
+
+  last = routine.last() else return
+  rest = routine[..routine.size - 1]
+  filters_alike(rest, held, kept)
+  prove routine == rest + [last]
+  prove not offer(rest, held).has(last.deck)
+  prove offer(routine, held) == offer(rest, held) + offer([last], held)
 }
 
 proof fn names_the_rest(routine: [Entry], kept: [Deck], dropped: [Text]) {
