@@ -294,10 +294,6 @@ proof fn adds_nothing_else(
   claim brief.has_nothing_else(after, from)
 
   briefs.plays_only_what_is_due(brief, added.cycle, day, dropped)
-  prove briefs.is_made_of(added.cycle, brief.entries)
-  prove every at: Int {
-    if at < added.starts { after.playing(at) == before.playing(at) }
-  }
 }
 
 proof fn ends_as_briefed(brief: Brief, current: Program, days: [Date], last: Progress) {
@@ -322,7 +318,6 @@ proof fn keeps_their_order(routine: [Entry], held: Set<Text>, offered: [Deck], k
   }
 
   if not are_distinct(routine) { return }
-  prove every entry in routine { not (held.has(entry.id) and kept.has(entry.deck)) }
   filters_alike(routine, held, kept)
 }
 

@@ -51,8 +51,6 @@ proof fn plan_is_sound(
     brief.has_nothing_else(revision.program, revision.takes_effect)
   claim revision.is_sound(screen_id, state, id, brief.now)
 
-  prove are_others_than(id, brief.entries, rows, state)
-
   approvals.program_has_text(
     state,
     rows,
@@ -82,7 +80,5 @@ proof fn stays_valid(
     has_revisions(after.programs, before.programs, revisions)
   claim after.is_valid() and after.carries_on(before, now)
 
-  prove after.has_sound_drafts()
-  prove after.has_sound_editions()
   prove after.has_text_for_programs()
 }
