@@ -5,6 +5,10 @@
   long notice that comes back can push out a later one that's playing, with no consent, against
   rules 5 and 10. There the rules win: what's playing stays, and the long one stays dropped until an
   approval says otherwise. Is that what you want?
+- Data from before take-downs doesn't say whether a screen has been edited since it was approved.
+  An edit that would alter none of its saved loops is taken as approved (see the rule below), so it
+  can decide which notice gets the room. The other way is to give less room on all such data. The
+  first approval in this build ends the doubt.
 
 ## Rules that must always hold
 1. I have time to read every slide: it stays up for its reading time, in whole seconds, and a change
@@ -60,8 +64,8 @@
 - If every routine notice fits without it, none that's short enough to play between urgent ones is
   interrupted.
 - An approval covers the notices that are chosen, or all of them, and every screen's settings.
-  Accepted drops have to be accepted again each time. An edit or a deletion changes no screen until
-  it's approved, and a revert changes none.
+  Accepted drops have to be accepted again at each approval. An edit or a deletion changes no screen
+  until it's approved, and a revert changes none.
 - An id that's repeated in a choice counts once toward the 200, and `"only": null` is the same as
   leaving it out. A choice is refused for its size (400), then for an id (404), and then as `full`,
   all before its fingerprint is looked at.
@@ -69,7 +73,7 @@
   full approval would take it down. So too if only its approved version has ended.
 - A preview or an approval counts a notice as ended 16 seconds before its last midnight, since it
   can no longer change that day. Saving or reverting a draft, and whether a notice can be taken
-  down, go by midnight itself.
+  down, go by midnight itself, in the present `TIME_ZONE`.
 - A take-down approves nothing else (rule 6). It goes by each screen's settings and the time zone as
   they were last approved, and a screen that's been added since stays blank. An urgent notice that
   has lost its last screen doesn't hold it up.
@@ -79,7 +83,8 @@
 - Builds from before take-downs didn't save the settings that were approved. For a screen that one
   of them last approved, its present settings count as approved if they give the very loops that are
   saved. If they don't, a take-down keeps to the gap, floors and longest loop that those loops show.
-  If those don't give them either, as after a new `TIME_ZONE`, it gets 409 `needs_approval`.
+  If those don't give them either, as after a new `TIME_ZONE`, it gets 409 `needs_approval`. So
+  does any take-down that would need a new drop, which takes a clock that's been set back.
 - Deleting a screen takes effect at once, and ends its key, even if an urgent notice loses its last
   screen. The next preview reports that. A notice for the whole building is never reported as
   unreached while any screen is left, since the service has no list of the building's floors.

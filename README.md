@@ -2,8 +2,8 @@
 
 An HTTP service for one building. Staff draft notices, and it splits them into timed slides and
 builds a loop for each screen, for every day to come. The manager previews that schedule, with any
-overloads, and approves all of its changes or just some. Each screen fetches its loop and the time
-of its next change.
+overloads, and approves all of its changes or just some, or takes a notice down in one step. Each
+screen fetches its loop and the time of its next change.
 
 ## Run it
 
@@ -44,6 +44,7 @@ In another shell, with curl and jq:
 | `GET, POST /staff`, `DELETE /staff/:id` | manager | `{name}` gives an invitation's `code`, to hand over |
 | `GET, POST /notices`, `GET, PUT, DELETE /notices/:id` | staff | Drafts, with their slides and `status`. The list takes `limit` and `from` |
 | `POST /notices/:id/revert` | staff | Puts a draft back as it was last approved, even a deleted one |
+| `POST /notices/:id/take_down` | manager | Takes an approved notice off every screen, and deletes its draft |
 | `GET /screens`, `GET /screens/:id/loop` | staff | The screens, and what one is playing |
 | `POST /screens`, `PUT, DELETE /screens/:id` | manager | Sets screens up |
 | `POST /screens/:id/key` | manager | Gives a screen a new `key`, which ends its old one |
@@ -60,6 +61,11 @@ The manager may do all that staff may. An error is `{"error": code, "message": t
 - **A revert** changes no screen. It gets 409 `not_approved` if the draft has no approved version,
   or that has ended, and 409 `full` if it would make over 100 drafts that haven't ended. An id gets
   404 unless it has a draft, or an approved version that hasn't ended.
+- **A take-down** needs no body and no preview, and its reply is like an approval's. Dropped notices
+  get the room that it leaves, but never at the cost of one that's playing. It approves no other
+  change, to a draft, a screen or the time zone. It gets 404 and 409 `not_approved` as a revert
+  does, and afterwards the id is unknown. It gets 409 `needs_approval` if it can't keep to what was
+  approved (NOTES.md), which an approval with `"only": []` mends.
 - **A screen** has a `name`, and the `floors` whose residents pass it (all, if that's left out).
   Each urgent notice starts at least every `urgent_gap_seconds` (60), and a loop lasts at most
   `max_loop_seconds` (300). Both may be from 20 to 600.
@@ -141,10 +147,18 @@ Approvals (src/approvals.stet, src/state.stet and src/main.stet):
 - At the reply's `takes_effect`, each screen's saved schedule has that day's approved loop, and no
   bridge. The loop starts just then, unless it was playing already. If that time is past midnight,
   it's still the loop of the day before.
-- No other request puts anything on a screen, and only the manager can approve or change a screen.
+- No other request but a take-down puts anything on a screen, and only the manager can approve, take
+  a notice down or change a screen.
 - Approved text never changes.
 - A revert that succeeds makes the draft just what was approved, and changes nothing else
   (src/drafts.stet).
+
+Take-downs (src/take_downs.stet):
+- The reply names every screen. From a screen's `takes_effect` on, the schedule that's saved for it
+  has no slide of the notice.
+- One goes through only if the notice has an approved version that hasn't ended. It removes that and
+  the draft, and leaves every other draft and approved version, and the screens' settings, alone.
+- One that's refused changes nothing.
 
 ### Where the proofs stop
 - They start from an empty store, and cover each change to it (`State.is_valid`). Nothing tests that
@@ -167,17 +181,22 @@ Approvals (src/approvals.stet, src/state.stet and src/main.stet):
 - That a changed report has another fingerprint, and a stretch's `loop_seconds`.
 - That choosing every change gives the same report as a full approval. So are the order and the
   fields of `waiting`, the reading of `only` with its limit of 200, and when a revert is refused.
+- That a take-down goes through whenever it should, gives the room in the usual order, keeps to the
+  approved settings and time zone, and works those out for data from earlier builds. So is that no
+  later request brings the notice back, and that a preview which listed it is stale.
 - That `GET /preview/:screen` picks the right day's loop, though it's proved to plan as an approval
   at that time would. A simulated building compares three screens with their previews, and with a
   plain list of notices, day by day (src/building.tests).
 - The handlers, the JSON and the reading of `TIME_ZONE`. A simulated resident times what a screen
-  shows through edits, approvals, restarts, midnight, a new gap and a new time zone.
+  shows through edits, approvals, take-downs, restarts, midnight, a new gap and a new time zone.
 - Sign-in, removing a manager, screen keys, races, crashes and disk faults.
-- The largest schedule, in test/largest.stet. A preview or an approval takes about a second at most.
+- The largest schedule, in test/largest.stet. A preview, an approval or a take-down takes about a
+  second at most. By hand, the first take-down on an earlier build's data took up to 1.5 seconds.
 
 ## What's checked as it runs
 
 - That only staff change drafts, at every write.
 - That a manager is left, whenever one is removed.
 - That a notice has at least one slide, whenever it's saved.
-- That no two notices could be taken for rewordings of one, at every preview and approval.
+- That no two notices could be taken for rewordings of one, whenever a schedule is planned.
+- That a take-down leaves no notice out on a screen and day where it wasn't already.
