@@ -186,7 +186,7 @@ fn save(
 
 fn needs_approval() -> error.Error {
   error.conflict(
-    "the screens' schedule has to be approved again first: preview and approve it, with `only` empty",
+    "the schedule has to be approved again first: preview and approve it, with `only` empty",
     code: "needs_approval",
   )
 }

@@ -292,7 +292,7 @@ test "on an earlier build's data, a dropped notice gets all the room that the sc
   expect state.agreements.get("lobby")?.screen == lobby
 }
 
-test "on an earlier build's data, a take-down keeps to the saved loops if the screen's been edited" {
+test "on an earlier build's data, a take-down keeps to the saved loops of an edited screen" {
   var state = state_from_earlier_build()
   state.screens.put(
     "lobby",
