@@ -106,24 +106,24 @@ The manager may do all that staff may. An error is `{"error": code, "message": t
 What a screen is sent (src/playback.stet, src/programs.stet and src/gaps.stet):
 - Each slide is approved text, and is given at least 5 seconds: 2 to look up, and one for every 15
   columns. Every slide in a saved loop has its text, with the same seconds that were planned for it.
-- A loop holds each of its notices whole, with the slides in order, and it's no longer than the
-  limit that was approved for the screen.
-- Whenever someone walks up, each urgent notice starts within the gap, and plays to its end. That
-  holds across the loop's end, and across a change of loop for a notice that's urgent in both, even
-  if it's reworded.
-- A loop only gives way to another at its end, and stays the same until `next_change`. No request
-  alters what a screen is to play in the next 15 seconds, except by deleting that screen.
+- Whenever someone walks up, each urgent notice in the loop starts within the gap, and plays to its
+  end. That holds across the loop's end. It holds across a change of loop too, for a notice that's
+  urgent in both, even if it's reworded.
+- A loop only gives way to another at its end, so even a new urgent notice waits for that.
+- A loop stays the same until `next_change`, unless an approval or a take-down moves that time.
+- No request alters what a screen is to play in the next 15 seconds, except by deleting that screen.
 
-The report and the schedule, for every screen and every day to come (src/briefs.stet,
-src/choices.stet, src/proposals.stet and src/outcome.stet). Here a notice is its draft if it's
-chosen, and otherwise its approved version:
-- A day's loop has just the notices that are due that day, for a floor that passes the screen, less
-  the routine ones that the report drops there on that day. It has every slide of those, word for
-  word, and none of any other notice.
-- No day's loop starts before that day. It's playing within `max_loop_seconds` of its midnight, and
-  until the next one. If an approval's first loop starts after midnight, that counts from the second
-  after. A bridge (NOTES.md) has only today's urgent notices, as they're to be or as the screen had
-  them.
+The report, and the schedule that an approval saves, for every screen and every day to come
+(src/briefs.stet, src/choices.stet, src/proposals.stet and src/outcome.stet). Here a notice is its
+draft if it's chosen, and otherwise its approved version:
+- A day's loop has just the notices that are due that day for the screen's floors, less the routine
+  ones that the report drops. Each is whole, word for word, with its slides in order.
+- A loop has the screen's gap, and is no longer than its `max_loop_seconds`.
+- A day's loop never starts before that day. Today's plays from `takes_effect`, and a later day's
+  from at most `max_loop_seconds` after it begins. Each plays until its day is over. If
+  `takes_effect` is past midnight, the new day's wait counts from a second after that.
+- A bridge, the short loop that may come before a new one (NOTES.md), has only today's urgent
+  notices, in their old or new wording.
 - A stretch's count of notices, their seconds and its drops are true of each of its days. Stretches
   don't overlap, and a day that has notices is in one.
 - The report lists every notice that hasn't ended, each approved one that's to come down, and each
@@ -144,32 +144,36 @@ Approvals (src/approvals.stet, src/state.stet and src/main.stet):
   fingerprint, no urgent notices clash, each has a screen, and any drops are accepted. It saves the
   loops that were planned for that report, and their text.
 - It makes each chosen change, leaves every other notice as it was approved, and alters no draft.
-- At the reply's `takes_effect`, each screen's saved schedule has that day's approved loop, and no
-  bridge. The loop starts just then, unless it was playing already. If that time is past midnight,
-  it's still the loop of the day before.
-- No other request but a take-down puts anything on a screen, and only the manager can approve, take
-  a notice down or change a screen.
-- Approved text never changes.
+- At the reply's `takes_effect`, each screen is due to play today's approved loop, and not a bridge,
+  even if that time is past midnight. The loop starts just then, unless it was playing already.
+- Only an approval or a take-down puts anything on a screen. Only the manager can approve, take a
+  notice down or change a screen's settings.
+- Approved slides are never altered. New wording needs a new approval.
 - A revert that succeeds makes the draft just what was approved, and changes nothing else
   (src/drafts.stet).
 
 Take-downs (src/take_downs.stet):
 - The reply names every screen. From a screen's `takes_effect` on, the schedule that's saved for it
   has no slide of the notice.
-- One goes through only if the notice has an approved version that hasn't ended. It removes that and
-  the draft, and leaves every other draft and approved version, and the screens' settings, alone.
-- One that's refused changes nothing.
+- A take-down goes through only if the notice has an approved version that hasn't ended. It removes
+  that and the draft. It alters no other draft or approved version, and no screen's settings.
+- A take-down that's refused changes nothing.
 
 ### Where the proofs stop
-- They start from an empty store, and cover each change to it (`State.is_valid`). Nothing tests that
-  of rows that were saved by another build, or edited by hand.
-- When a day's loop plays, and `takes_effect`, are proved for a time zone that never skips a day or
-  goes back to one, and given that `first_open_day` finds today. Both are tested in every zone, at
-  each change of its clocks until 2037.
+- A take-down plans every loop again, and the rules for an approval's schedule aren't proved of what
+  it saves. So it's only tested that the other notices play on, whole and on their days and screens,
+  that the approved gap and longest loop are kept, and that `takes_effect` comes soon.
+- They cover data that this build has written, starting from an empty store (`State.is_valid`). Data
+  that an earlier build saved, or that was edited by hand, is taken on trust.
+- The times at which loops start are proved on two conditions: that the time zone never skips a day
+  or goes back to one, and that today's date is worked out rightly (`first_open_day`). Both are
+  tested in every zone, at each change of its clocks until 2037.
+- "Ended" goes by the present `TIME_ZONE`. Until a new zone is approved, a screen may still play a
+  notice that counts as ended, which the report doesn't list and a take-down refuses.
 - They end at the reply's values, before the JSON. They take the clock's word for the time, and the
   store's for its rows, and say nothing of a request that panics.
-- They treat a change as instant. So a screen hears of one in time only if the approval is saved
-  within 5 seconds.
+- They treat a change as instant. So a screen hears of one in time only if it's saved within 5
+  seconds.
 
 ## What's only tested
 
@@ -199,4 +203,4 @@ Take-downs (src/take_downs.stet):
 - That a manager is left, whenever one is removed.
 - That a notice has at least one slide, whenever it's saved.
 - That no two notices could be taken for rewordings of one, whenever a schedule is planned.
-- That a take-down leaves no notice out on a screen and day where it wasn't already.
+- That a take-down drops no notice for lack of room, on a screen and day where it had room before.
