@@ -57,3 +57,65 @@ README.md or NOTES.md allows each of these. I saw each happen, and it could hurt
 - 32 screens and 100 notices, in five shapes. Each preview, approval and take-down took a second at
   most, and 30 take-downs at once took 3 seconds without holding up a screen's fetch.
 - A journal that's cut in half, and a second server on the same data. Both refuse to start.
+
+## 2027-01-09, second review, at 47d0a48
+
+I looked where the review above didn't: at later days, real notices' text, accounts, the clock and
+the disk. I found one small bug. The code hasn't changed since that review, so its bug stands too.
+
+### Bug: a Chinese sentence with spaces is split needlessly, and can leave a slide of just "。"
+Input: a notice with the title `停水` and this body. It's one sentence of 98 columns, with spaces
+around its numbers, as Chinese is often typed.
+
+    1 月 12 日上午九点至下午五点因管道维修全楼停水，请拨打 555-0100 联系物业管理处值班人员领取饮用水。
+
+The right answer is one slide of 9 seconds. NOTES.md says that "a sentence that fits on one slide
+isn't split". A slide holds 128 columns, the program itself breaks Chinese between any two
+characters, and these four lines would do:
+`1 月 12 日上午九点至下午五点因管`, `道维修全楼停水，请拨打 555-0100`,
+`联系物业管理处值班人员领取饮用` and `水。`.
+
+The program gives two slides, of 9 and 5 seconds. The first line has only `1 月 12`, and the second
+slide has only `。`. Those 5 seconds can hold up an approval. If the notice is urgent, with two
+other urgent ones of 5 seconds on a screen whose gap is 20, the verdict is `urgent_clash`. Without
+its spaces, the same sentence is one slide of 9 seconds, and the verdict is `fits`.
+
+### For the owner to decide
+The documents allow each of these, or don't say. I saw each happen, and it could hurt a user.
+1. **A take-down can put up a notice that staff have deleted.** A, B, C, D and "Party" are approved
+   for a loop of 20 seconds, which drops Party. It's called off, and staff delete it. Taking A down
+   plays B, C, D and Party. The reply doesn't say so, and `GET /notices` doesn't have Party.
+2. **An urgent notice can miss a floor with no warning of its own.** One for the whole building
+   isn't in `unreached` once floor 14's only screen is deleted, even while a routine notice for
+   floor 14 is. One for floors 3 and 14 is listed, but the verdict is `drops_notices`, and the
+   `accept_drops` that's sent for routine drops approves it too.
+3. **A bridge repeats wording that the manager has corrected.** "The water is safe to drink." began
+   again after the correction was approved and the loop had ended, for a round of 10 seconds.
+4. **A numbered list can lose a number to the slide before.** The four lines "If you smell gas:",
+   "1. Open the windows.", "2. Leave the flat." and "3. Do not light the stove until the engineer
+   has visited." give a slide that ends in a bare "3.". With "3)" the step stays whole. An address
+   is parted in the same way, as in "12 W." and "Elm St.".
+5. **In Chinese, a number can be cut in two.** A phone number came out as `电话1380` on one line,
+   and `0138000` on the next.
+6. **A clash on one day hides every day's preview for that screen.** With five urgent drafts 90 days
+   off, `GET /preview/:screen` for today gets 409 `urgent_clash`, though today has no clash.
+7. **A clock that's put back blanks a screen, urgent notices and all.** It went blank after a step
+   back of an hour, and after an approval on a clock that was a week fast and then put right. The
+   preview said `fits` both times. The owner has accepted this limit, but nothing tells the manager
+   that an approval is needed to end it.
+
+### What I tried, and found right
+- In simulated time, 300 random buildings of three screens, with 2,665 approvals and 1,692
+  take-downs among edits, reverts, kills and new time zones. They ran over midnights and changes of
+  the clocks, and on until every notice had ended. Each day's loop matched a separate model, on the
+  days after a take-down too. Every change was announced, came at a loop's end and kept the gap.
+- Invitations that are repeated, withdrawn or for a name that's taken, a new password, and removing
+  a manager among 1,200 invitees or by another spelling. A handover that can't be made exits with 2.
+- Repeats with an `Idempotency-Key`, paging while drafts are deleted, odd forms of `only`, `day` and
+  a screen's fields, and a fingerprint across a restart.
+- A full or failing disk, in simulation: a take-down gets `unsure`, and the screens play on. A data
+  folder that's linked works, and one that's replaced in use gives 503. A journal that's altered or
+  missing is refused. One that's cut short after a kill loses its last write, and the log says so.
+- Seven large schedules that mix urgent, long and dropped notices. The slowest preview or approval
+  took 1.7 seconds, a little over README.md's second. A restart after 25 take-downs took 2 seconds.
+  With 40 large previews at once, a screen's fetch took 0.1 seconds at most.
