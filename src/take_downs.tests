@@ -139,6 +139,38 @@ test "a notice that comes back never pushes out one that's playing" {
   })
 }
 
+// Party and Quiz are dropped.
+fn Site.post_six(self) -> List<Text> {
+  @post_all(["A", "B", "C", "D", "Party", "Quiz"].map(title => routine(title, "Hi")))
+}
+
+test "a dropped notice that staff have deleted stays off, and one that's playing plays on" {
+  with_server(() => {
+    site = Site.new()
+    ids = site.post_six()
+    site.delete(ids[4])
+    site.delete(ids[1])
+    expect titles(site.loop_after(site.take_down(ids[0]))) == ["B 1", "C 1", "D 1", "Quiz 1"]
+    wait(day)
+    expect titles(site.playing()) == ["B 1", "C 1", "D 1", "Quiz 1"]
+  })
+}
+
+test "a dropped notice that staff have reworded stays off, until a take-down after its revert" {
+  with_server(() => {
+    site = Site.new()
+    ids = site.post_six()
+    site.rewrite(ids[4], routine("Party", "Called off"))
+    expect titles(site.loop_after(site.take_down(ids[0]))) == ["B 1", "C 1", "D 1", "Quiz 1"]
+    expect site.status_of(ids[4]) == "edited"
+
+    expect site.bo.post("/notices/{ids[4]}/revert", "").status() == 200
+    wait(1m)
+    expect titles(site.playing()) == ["B 1", "C 1", "D 1", "Quiz 1"]
+    expect titles(site.loop_after(site.take_down(ids[1]))) == ["C 1", "D 1", "Party 1", "Quiz 1"]
+  })
+}
+
 test "a take-down approves no edit to a screen, and no new screen" {
   with_server(() => {
     site = Site.new(floors: [1])
