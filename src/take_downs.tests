@@ -1,6 +1,7 @@
 import tasks
 import tzdata
 import server/scenarios { Reply, day, kill, start, wait }
+import ./loops { Loop }
 import ./notices { Floors, Notice }
 import ./screens { Screen }
 import ./state { Draft, Edition }
@@ -278,6 +279,109 @@ const lobby = Screen {
 fn march(number: Int) -> Date { Date.of(2027, 3, number) else panic("no such day") }
 fn noon() -> Int { (march(1).start_of_day() + 12h).seconds() }
 fn zone_named(name: Str) -> Zone { tzdata.load(name) else panic("no such zone") }
+
+// The tests from here on have no server. A notice's id is its edition.
+fn add_draft(edit state: State, posted: Notice) {
+  edition = state.last_edition
+  state.last_edition += 1
+  draft = Draft { notice: posted, edition, slides: slides.split(posted.title, posted.body) }
+  state.drafts.put("{edition}", draft)
+}
+
+// Saves what an approval does, whatever it drops.
+fn approve(edit state: State, choice: Choice, now: Int, time_zone: Str = "UTC") {
+  proposal = proposals.propose(state, choice, now, zone_named(time_zone))
+  for (id, draft) in proposal.drafts {
+    state.approved.put(id, draft)
+    state.editions.put(draft.edition, Edition { notice: id, slides: draft.slides })
+  }
+
+  for (id, plan) in proposal.plans {
+    screen = state.screens.get(id) else panic("it was planned")
+    state.programs.put(id, plan.program else panic("urgent notices clash"))
+    state.agreements.put(id, Agreement.of(screen, time_zone, plan.stretches))
+  }
+}
+
+fn loop_at(state: State, screen: Str, at: Int) -> Loop {
+  program = state.programs.get(screen) else panic("it has been approved")
+  (program.period_at(at) else panic("it's playing")).cycle
+}
+
+fn ids_in(cycle: Loop) -> Set<Text> { Set.of(cycle.playlist().map(cue => "{cue.edition}")) }
+
+type Slot = Int where 0 <= it <= 7
+type DayOfMarch = Int where 1 <= it <= 4
+type Letters = Int where 1 <= it <= 200
+data Posting { letters: Letters, days: [DayOfMarch; 2], is_upstairs: Bool }
+
+// Drafts eight notices for two screens that seldom have room for them. The first two are urgent.
+fn crowded_building(postings: [Posting; 8]) -> State {
+  var state = State {}
+  state.screens.put("lobby", Screen { ..lobby, max_loop_seconds: 45 })
+  state.screens.put("stairs", Screen { ..lobby, floors: none, urgent_gap_seconds: 23 })
+  for slot, Posting { letters, days, is_upstairs } in postings {
+    add_draft(edit state, Notice {
+      title: "T",
+      body: if slot < 2 { "Hi" } else { "x".repeat(letters) },
+      first_day: march(min(days[0], days[1])),
+      last_day: march(max(days[0], days[1])),
+      floors: if is_upstairs { some(Set.of([9])) } else { none },
+      urgency: if slot < 2 { :urgent } else { :routine },
+    })
+  }
+
+  state
+}
+
+type Edit = revert | reword | move | delete
+data Round { edits: [Edit; 8], taken_down: Slot }
+
+test "a take-down removes just its notice, and puts up only drops that have no change waiting" (
+  postings: [Posting; 8],
+  rounds: [Round; 3],
+) {
+  var state = crowded_building(postings)
+  approve(edit state, :everything, noon() - 3_600)
+  as_approved = state.agreements.all().to_list()
+  for Round { edits, taken_down } in rounds {
+    var unchanged = Set<Text>()
+    for (id, draft) in state.approved.all().to_list() {
+      match edits[draft.edition] {
+        :revert => {
+          state.drafts.put(id, draft)
+          unchanged.add(id)
+        }
+        :reword => state.drafts.put(id, Draft {
+          ..draft,
+          notice: Notice { ..draft.notice, body: "Called off" },
+        })
+        :move => state.drafts.put(id, Draft {
+          ..draft,
+          notice: Notice { ..draft.notice, last_day: march(9) },
+        })
+        :delete => state.drafts.remove(id)
+      }
+    }
+
+    gone = "{taken_down}"
+    if not state.approved.has(gone) { continue }
+    before = copy state
+    _ = take_down_at(edit state, gone, noon(), march(1), zone_named("UTC"))
+    for (screen, agreed) in as_approved {
+      for number in 1..=5 {
+        evening = (march(number).start_of_day() + 18h).seconds()
+        (was, now) =
+          (ids_in(loop_at(before, screen, evening)), ids_in(loop_at(state, screen, evening)))
+        dropped = agreed.drops
+          .filter(drops => drops.first_day <= march(number) <= drops.last_day)
+          .flat_map(drops => drops.notices)
+        expect was.all(id => now.has(id) == (id != gone))
+        expect now.difference(was).all(id => dropped.has(id) and unchanged.has(id))
+      }
+    }
+  }
+}
 
 // What a build from before take-downs saved, an hour before noon. The lobby plays A to D. It has no
 // room for Long, which takes 8 seconds, or for E, and Roof is for a floor that doesn't pass it.
