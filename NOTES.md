@@ -1,10 +1,6 @@
 # Notes
 
 ## Open questions about the spec
-- The ticket says that a take-down only makes room, and gives that room in the usual order. But a
-  long notice that comes back can push out a later one that's playing, with no consent, against
-  rules 5 and 10. There the rules win: what's playing stays, and the long one stays dropped until an
-  approval says otherwise. Is that what you want?
 - Data from before take-downs doesn't say whether a screen has been edited since it was approved.
   An edit that would alter none of its saved loops is taken as approved (see the rule below), so it
   can decide which notice gets the room. The other way is to give less room on all such data. The
@@ -30,6 +26,8 @@
 11. Choosing every change gives the same schedule as a full approval.
 12. From a take-down's `takes_effect` on, that screen never shows the notice.
 13. A take-down that's refused changes no screen and no draft.
+14. A take-down removes only that notice, and puts up nothing but approved notices that were dropped
+    there and have no change waiting.
 
 ## Other rules
 - A slide has the title, of up to 40 columns, and up to four lines of 32. A wide character counts as
@@ -78,7 +76,10 @@
   they were last approved, and a screen that's been added since stays blank. An urgent notice that
   has lost its last screen doesn't hold it up.
 - After a take-down, a dropped notice comes back on each screen and day where it fits without
-  pushing out one that plays there, even one that an earlier take-down let back.
+  pushing out one that plays there, even one that an earlier take-down let back. So a long one may
+  stay dropped while a later one plays.
+- A dropped notice that's `edited` or `deleted` is passed over, but plays on wherever it does
+  already. Once it's reverted, the next take-down can bring it back.
 - An approval whose `only` names a notice that was taken down gets 404, and not `stale_preview`.
 - Builds from before take-downs didn't save the settings that were approved. For a screen that one
   of them last approved, its present settings count as approved if they give the very loops that are

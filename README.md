@@ -62,10 +62,11 @@ The manager may do all that staff may. An error is `{"error": code, "message": t
   or that has ended, and 409 `full` if it would make over 100 drafts that haven't ended. An id gets
   404 unless it has a draft, or an approved version that hasn't ended.
 - **A take-down** needs no body and no preview, and its reply is like an approval's. Dropped notices
-  get the room that it leaves, but never at the cost of one that's playing. It approves no other
-  change, to a draft, a screen or the time zone. It gets 404 and 409 `not_approved` as a revert
-  does, and afterwards the id is unknown. It gets 409 `needs_approval` if it can't keep to what was
-  approved (NOTES.md), which an approval with `"only": []` mends.
+  get the room that it leaves, but never at the cost of one that's playing, and not while they're
+  `edited` or `deleted`. It approves no other change, to a draft, a screen or the time zone. It gets
+  404 and 409 `not_approved` as a revert does, and afterwards the id is unknown. It gets 409
+  `needs_approval` if it can't keep to what was approved (NOTES.md), which an approval with
+  `"only": []` mends.
 - **A screen** has a `name`, and the `floors` whose residents pass it (all, if that's left out).
   Each urgent notice starts at least every `urgent_gap_seconds` (60), and a loop lasts at most
   `max_loop_seconds` (300). Both may be from 20 to 600.

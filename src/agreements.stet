@@ -88,10 +88,12 @@ pub fn turning_days(accepted: [Drops]) -> List<Date> {
   accepted.map(drops => drops.first_day) + accepted.filter_map(drops => drops.last_day.plus_days(1))
 }
 
-// Rule 5: returns the notices that were dropped on this day, and would now get room at the cost of
-// a later one that's playing. The rest can be fitted in the usual order.
+// Rules 5 and 14: returns the notices that were dropped on this day, and have a change `waiting` or
+// would now get room at the cost of a later one that's playing. The rest can be fitted in the usual
+// order.
 pub fn held_back(
   accepted: [Drops],
+  waiting: Set<Text>,
   day: Date,
   screen: Screen,
   urgent_seconds: Int,
@@ -99,9 +101,9 @@ pub fn held_back(
 ) -> Set<Text> {
   drops = accepted.first_where(each => each.first_day <= day <= each.last_day) else return Set()
   dropped = Set.of(drops.notices)
-  var plays = routine.map(entry => not dropped.has(entry.id)), held = Set<Text>()
+  var plays = routine.map(entry => not dropped.has(entry.id)), held = dropped.intersection(waiting)
   for at, entry in routine {
-    if plays[at] { continue }
+    if plays[at] or held.has(entry.id) { continue }
     plays[at] = true
     if not has_room(screen, urgent_seconds, routine[..at + 1], plays) {
       plays[at] = false

@@ -36,7 +36,8 @@ pub data Plan {
 }
 
 // Carries `current` on with these notices. If routine ones compete, those listed first get the
-// room, except that one among the `accepted` drops only gets what the others leave.
+// room, except that one among the `accepted` drops only gets what the others leave, and none if
+// it has a change `waiting`.
 pub fn plan(
   screen: Screen,
   entries: [Entry],
@@ -44,6 +45,7 @@ pub fn plan(
   now: Int,
   local: Zone,
   accepted: [Drops] = [],
+  waiting: Set<Text> = Set(),
 ) -> Plan {
   // A loop could take two notices for one if they shared a first edition.
   require entries.all(entry => {
@@ -78,7 +80,7 @@ pub fn plan(
     }
 
     spec (earlier_program, earlier_stretches) = (program, stretches)
-    (fitted, load) = plan_day(screen, carried, day, program, accepted)
+    (fitted, load) = plan_day(screen, carried, day, program, accepted, waiting)
     spec reported = load
     prove brief.is_load_for(load, day)
 
@@ -234,6 +236,7 @@ fn plan_day(
   day: Date,
   program: Program,
   accepted: [Drops],
+  waiting: Set<Text>,
 ) -> (Fit?, Load) {
   claim if result.0 is some(found) {
     keeps_places(program.last_urgent(), found.cycle.urgent)
@@ -281,7 +284,7 @@ fn plan_day(
   }
 
   ordered = program.order_next(urgent.map(entry => entry.deck))
-  held = agreements.held_back(accepted, day, screen, load.urgent_seconds, routine)
+  held = agreements.held_back(accepted, waiting, day, screen, load.urgent_seconds, routine)
   offered = routine.filter_map(entry => if held.has(entry.id) { none } else { some(entry.deck) })
   found = loops.fit(screen, ordered, offered) else {
     load.clashing = urgent.map(entry => entry.id)

@@ -131,10 +131,10 @@ test "each day, a screen plays every notice that's due there and isn't reported,
 }
 
 // Plans these notices, and then plans them again without one, keeping to the first plan's drops.
-fn plan_without(gone: Int, entries: [Entry]) -> Plan {
+fn plan_without(gone: Int, entries: [Entry], waiting: Set<Text> = Set()) -> Plan {
   accepted = Agreement.of(east, none, plan_from(1, entries).stretches).drops
   rest = entries.filter(each => each.id != "{gone}")
-  plan(east, rest, Program.new(), midnight(1), Zone.new_utc(), accepted)
+  plan(east, rest, Program.new(), midnight(1), Zone.new_utc(), accepted, waiting)
 }
 
 test "a dropped notice comes back only on the days when it pushes no other out" {
@@ -157,6 +157,7 @@ test "the room that's left goes in the usual order, to each notice that pushes n
   urgent_seconds: [ShortSeconds; 2],
   samples: [Crowding; 6],
   gone: Gone,
+  changed: Gone?,
 ) {
   entries = List.filled_by(2, at => entry(at, 1, 2 + 2 * at, [urgent_seconds[at]], :urgent))
     + List.filled_by(6, at => {
@@ -165,15 +166,18 @@ test "the room that's left goes in the usual order, to each notice that pushes n
     })
 
   rest = entries.filter(each => each.id != "{gone}")
-  (before, after, usual) = (plan_from(1, entries), plan_without(gone, entries), plan_from(1, rest))
+  waiting = Set.of(if changed is some(edition) { ["{edition}"] } else { List<Text>() })
+  (before, after) = (plan_from(1, entries), plan_without(gone, entries, waiting))
   for day in 1..=7 {
     noon = midnight(day) + 43_200
     var playing = Set.of(before.editions_at(noon).filter(edition => edition != gone))
+    offered = rest.filter(each => playing.has(each.deck[0].edition) or not waiting.has(each.id))
+    usual = plan_from(1, offered)
     if Set.of(usual.editions_at(noon)).has_all(playing) {
       expect after.editions_at(noon) == usual.editions_at(noon)
     }
 
-    for newcomer in rest {
+    for newcomer in offered {
       wanted = playing.union(Set.of([newcomer.deck[0].edition]))
       tried = plan_from(1, rest.filter(each => wanted.has(each.deck[0].edition)))
       if Set.of(tried.editions_at(noon)) == wanted { playing = wanted }

@@ -132,6 +132,7 @@ fn revise_all(state: State, id: Str, now: Int, local: Zone) -> Map<Text, Revisio
   rows = Choice.only(Set()).scheduled(state, yesterday)
   approved = proposals.entries_for(rows)
   staying = approved.filter(entry => entry.id != id)
+  waiting = Set.of(Choice.only(Set()).waiting(state, yesterday).map(change => change.id))
   proof proposals.live_entries_differ(state, :only(Set()), rows, yesterday)
   prove if state.is_valid() {
     are_distinct(staying) and are_others_than(id, staying, rows, state)
@@ -146,7 +147,9 @@ fn revise_all(state: State, id: Str, now: Int, local: Zone) -> Map<Text, Revisio
       else Agreement.recover(screen, approved, current, now, local)
       else fail needs_approval()
     approved_zone = agreement.zone() else fail needs_approval()
-    plan = schedule.plan(agreement.screen, staying, current, now, approved_zone, agreement.drops)
+    plan = schedule.plan(
+      agreement.screen, staying, current, now, approved_zone, agreement.drops, waiting,
+    )
     spec planned = plan
     revision = revision_from(plan, agreement) else fail needs_approval()
     proof {
