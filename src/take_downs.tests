@@ -2,7 +2,7 @@ import tasks
 import tzdata
 import server/scenarios { Reply, day, kill, start, wait }
 import ./loops { Loop }
-import ./notices { Floors, Notice }
+import ./notices { Floor, Floors, Notice }
 import ./screens { Screen }
 import ./state { Draft, Edition }
 import ./scenes {
@@ -446,4 +446,44 @@ test "on an earlier build's data, a take-down waits for a new time zone to be ap
   var state = state_from_earlier_build()
   expect titles_after(edit state, "0", "Asia/Tokyo") fails error.Error { status: 409, .. }
   expect state.drafts.has("0") and state.approved.has("0") and state.agreements.size() == 0
+}
+
+// What an earlier build saved when it approved these, each for one floor, an hour before noon.
+fn approved_by_earlier_build(screen: Screen, postings: [(Str, Floor)]) -> State {
+  var state = State {}
+  state.screens.put("lobby", screen)
+  for (title, floor) in postings {
+    floors: Floors = Set.of([floor])
+    add_draft(edit state, Notice {
+      title,
+      body: "Hi",
+      first_day: march(1),
+      last_day: march(4),
+      floors,
+    })
+  }
+
+  approve(edit state, :everything, noon() - 3_600)
+  state.agreements.clear()
+  state
+}
+
+test "on an earlier build's data, a take-down puts up nothing for a floor that wasn't approved" {
+  screen = Screen { ..lobby, max_loop_seconds: 20 }
+  var state =
+    approved_by_earlier_build(screen, [("A", 1), ("B", 1), ("C", 1), ("D", 1), ("Nine", 9)])
+  state.screens.put("lobby", Screen { ..screen, floors: some(Set.of([1, 9])) })
+  expect titles_after(edit state, "0") == ["B", "C", "D"]
+  expect loop_at(state, "lobby", noon() + 60).seconds == 15
+}
+
+test "on an earlier build's data, a screen's edit holds no take-down up, and waits for an approval" {
+  screen = Screen { ..lobby, floors: none, max_loop_seconds: 20 }
+  var state = approved_by_earlier_build(screen, [("A", 1), ("B", 1), ("C", 1), ("D", 1), ("E", 1)])
+  state.screens.put("lobby", Screen { ..screen, max_loop_seconds: 60 })
+  expect titles_after(edit state, "0") == ["B", "C", "D"]
+  expect titles_after(edit state, "1") == ["C", "D"]
+
+  approve(edit state, :only(Set()), noon())
+  expect ids_in(loop_at(state, "lobby", noon() + 60)) == Set.of(["2", "3", "4"])
 }
