@@ -487,3 +487,57 @@ test "on an earlier build's data, a screen's edit holds no take-down up, and wai
   approve(edit state, :only(Set()), noon())
   expect ids_in(loop_at(state, "lobby", noon() + 60)) == Set.of(["2", "3", "4"])
 }
+
+type NearMidnight = Int where -90 <= it <= 60
+type Pause = Int where 0 <= it <= 30
+
+fn midnight_before(number: Int, time_zone: Str) -> Int {
+  zone_named(time_zone).start_of_day(march(number)).seconds()
+}
+
+test "on an earlier build's data, a take-down removes its notice and alters nothing else" (
+  postings: [Posting; 8],
+  edited: Screen?,
+  is_in_nepal: Bool,
+  start_at: NearMidnight?,
+  steps: [(Slot, Pause); 4],
+) {
+  time_zone = if is_in_nepal { "Asia/Kathmandu" } else { "UTC" }
+  var state = crowded_building(postings)
+  approve(edit state, :everything, noon() - 3_600, time_zone)
+  state.agreements.clear()
+  if edited is some(screen) { state.screens.put("lobby", screen) }
+
+  before = copy state
+  var now = midnight_before(2, time_zone) + (start_at else 3_600), gone = Set<Text>()
+  for (slot, pause) in steps {
+    now += pause
+    id = "{slot}"
+    today = zone_named(time_zone).to_local(Moment.from_seconds(now)).date
+    if state.live_approved(id, today) is none { continue }
+    gone.add(id)
+    for handover in take_down_at(edit state, id, now, today, zone_named(time_zone)) {
+      takes_effect = handover.takes_effect.seconds()
+      expect now + 16 <= takes_effect <= now + 16 + 45
+      for at in takes_effect..takes_effect + 120 {
+        expect not ids_in(loop_at(state, handover.id, at)).has_any(gone)
+      }
+
+      // Each day has its own loop, from one loop after it begins until its last second.
+      for number in schedule.first_open_day(now, zone_named(time_zone)).day..=5 {
+        (begins, ends) =
+          (midnight_before(number, time_zone), midnight_before(number + 1, time_zone))
+        was = loop_at(before, handover.id, ends - 1)
+        first = if begins <= now { takes_effect } else { max(takes_effect, begins + 45) }
+        for at in [first, ends - 1].filter(at => takes_effect <= at < ends) {
+          cycle = loop_at(state, handover.id, at)
+          expect cycle.gap == was.gap and cycle.seconds <= max(was.gap, was.seconds)
+          expect Set.of(cycle.urgent)
+            == Set.of(was.urgent.filter(deck => not gone.has("{deck[0].edition}")))
+          expect cycle.rounds.join([])
+            == was.rounds.join([]).filter(cue => not gone.has("{cue.edition}"))
+        }
+      }
+    }
+  }
+}
