@@ -1,10 +1,7 @@
 # Notes
 
 ## Open questions about the spec
-- Data from before take-downs doesn't say whether a screen has been edited since it was approved.
-  An edit that would alter none of its saved loops is taken as approved (see the rule below), so it
-  can decide which notice gets the room. The other way is to give less room on all such data. The
-  first approval in this build ends the doubt.
+None.
 
 ## Rules that must always hold
 1. I have time to read every slide: it stays up for its reading time, in whole seconds, and a change
@@ -81,11 +78,8 @@
 - A dropped notice that's `edited` or `deleted` is passed over, but plays on wherever it does
   already. Once it's reverted, the next take-down can bring it back.
 - An approval whose `only` names a notice that was taken down gets 404, and not `stale_preview`.
-- Builds from before take-downs didn't save the settings that were approved. For a screen that one
-  of them last approved, its present settings count as approved if they give the very loops that are
-  saved. If they don't, a take-down keeps to the gap, floors and longest loop that those loops show.
-  If those don't give them either, as after a new `TIME_ZONE`, it gets 409 `needs_approval`. So
-  does any take-down that would need a new drop, which takes a clock that's been set back.
+- A take-down gets 409 `needs_approval` if it would need a new drop, which takes a clock that's been
+  set back. A waiting edit to a screen never holds it up.
 - Deleting a screen takes effect at once, and ends its key, even if an urgent notice loses its last
   screen. The next preview reports that. A notice for the whole building is never reported as
   unreached while any screen is left, since the service has no list of the building's floors.

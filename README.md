@@ -101,6 +101,12 @@ The manager may do all that staff may. An error is `{"error": code, "message": t
   takes over 5, a screen may hear late and cut one slide short.
 - **A wrong clock.** If the clock is set back to before the loop began, a screen may be blank until
   that time comes again, or until the next approval.
+- **Data from before take-downs** doesn't have the settings or the time zone that were approved.
+  The next approval, even with `"only": []`, ends both of these limits.
+  - Take-downs give no room. The notice comes off, the others play on their days with the same gap,
+    and nothing comes back.
+  - While a new `TIME_ZONE` waits, a take-down is refused if the notice has ended in that zone,
+    though it may still be playing.
 
 ## What's proved
 

@@ -3,8 +3,6 @@
 import time { Date }
 import tzdata
 import zone { Zone }
-import ./notices
-import ./programs { Program }
 import ./schedule { Entry, Stretch }
 import ./screens { Screen }
 
@@ -25,54 +23,6 @@ pub fn Agreement.of(screen: Screen, time_zone: Text?, stretches: [Stretch]) -> A
 }
 
 pub fn Agreement.zone(self) -> Zone? { tzdata.load(try @time_zone) }
-
-// Works out the terms for a screen that was approved before they were saved. The screen or the time
-// zone may have been edited since, so a guess only counts if it gives the very loops that are
-// saved.
-pub fn Agreement.recover(
-  screen: Screen,
-  approved: [Entry],
-  saved: Program,
-  now: Int,
-  local: Zone,
-) -> Agreement? {
-  if agreement_if_same(screen, approved, saved, now, local) is some(found) { return found }
-  today = schedule.first_open_day(now, local)
-  live = approved.filter(entry => today <= entry.notice.last_day)
-  agreement_if_same(try least_settings(screen, live, saved, now), approved, saved, now, local)
-}
-
-fn agreement_if_same(
-  screen: Screen,
-  approved: [Entry],
-  saved: Program,
-  now: Int,
-  local: Zone,
-) -> Agreement? {
-  plan = schedule.plan(screen, approved, saved, now, local)
-  if (try plan.program).periods != saved.periods_from(now) { return none }
-  Agreement.of(screen, local.name().map(name => copy name), plan.stretches)
-}
-
-// Returns the settings that the saved loops bear out. They allow no longer loop than those, and no
-// floor of a notice that those never play.
-fn least_settings(screen: Screen, live: [Entry], saved: Program, now: Int) -> Screen? {
-  cycles = saved.periods_from(now).map(period => period.cycle)
-  editions = Set.of(cycles.flat_map(cycle => cycle.playlist().map(cue => cue.edition)))
-  unplayed = live.filter(entry => not entry.deck.any(cue => editions.has(cue.edition)))
-  floors = notices.all_floors().filter(floor => {
-    not unplayed.any(entry => entry.notice.floors?.has(floor) == true)
-  })
-
-  if floors.is_empty() { return none }
-  gap = (try cycles.last()).gap
-  Screen {
-    name: screen.name,
-    floors: Set.of(floors),
-    urgent_gap_seconds: gap,
-    max_loop_seconds: max(gap, try cycles.map(cycle => cycle.seconds).max()),
-  }
-}
 
 // Whether the manager has accepted each of these drops, for all of its days.
 pub fn Agreement.covers(self, needed: [Drops]) -> Bool {

@@ -45,8 +45,6 @@ pub type Floor = Int where -20 <= it <= 200
 pub type Floors = Set<Floor> where not it.is_empty(), "must name a floor, or be left out for all"
 pub type Urgency = routine | urgent
 
-pub fn all_floors() -> List<Floor> { List.filled_by(221, n => n - 20) }
-
 pub data Notice is Json {
   title: Title,
   body: Body,

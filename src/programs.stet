@@ -171,10 +171,17 @@ pub fn Program.change_to(edit self, take cycle: Loop, wanted: Int) -> Int {
 
   if last.cycle == cycle { return max(wanted, last.starts) }
 
-  // Every loop plays at least once, since the next one's order depends on it.
-  starts = last.starts + whole_passes(max(wanted - last.starts, 1), last.cycle.seconds)
+  starts = @next_opening(wanted)
   @periods.push(Period { starts, cycle })
   starts
+}
+
+// Returns the first time, from `wanted` on, at which the last loop can give way to another.
+pub fn Program.next_opening(self, wanted: Int) -> Int {
+  last = @periods.last() else return wanted
+
+  // Every loop plays at least once, since the next one's order depends on it.
+  last.starts + whole_passes(max(wanted - last.starts, 1), last.cycle.seconds)
 }
 
 fn whole_passes(seconds: Int, pass_seconds: Int) -> Int {

@@ -4,7 +4,6 @@ part proofs/take_downs
 
 import error
 import time { Date }
-import zone { Zone }
 import server/http { Request, Response }
 import server/store
 import server/verbs { Verbs }
@@ -17,6 +16,7 @@ import ./choices { Choice }
 import ./loops { played }
 import ./programs { Program }
 import ./proposals { cues_of }
+import ./removals { Removal }
 import ./schedule { Entry, Plan, are_distinct }
 import ./state { database, Draft, Edition, State, has_text_for }
 
@@ -29,21 +29,15 @@ pub fn add_routes(edit router: http.Router<Text>) {
 
 fn take_down(caller: Manager, request: Request, id: Str) -> Response {
   database.write(request, caller, (state, tx) => {
-    screens = take_down_at(
-      edit state,
-      id,
-      tx.now.seconds(),
-      calendar.day_at(tx.now),
-      calendar.building_zone(),
-    )
+    screens = take_down_at(edit state, id, tx.now.seconds(), calendar.day_at(tx.now))
     http.json_of(200, ApprovalReply { screens })
   })
 }
 
-// What one screen is to play once the notice is down, and on what terms.
-data Revision { program: Program, agreement: Agreement, takes_effect: Int }
+// What one screen is to play once the notice is down, and on what terms, if those were saved.
+data Revision { program: Program, agreement: Agreement?, takes_effect: Int }
 
-fn take_down_at(edit state: State, id: Str, now: Int, today: Date, local: Zone) -> List<Handover> {
+fn take_down_at(edit state: State, id: Str, now: Int, today: Date) -> List<Handover> {
   // Rule 12.
   claim if succeeds and (old state).is_valid() {
     result.map(each => each.id) == state.screens.entries().map(row => row.0)
@@ -69,7 +63,7 @@ fn take_down_at(edit state: State, id: Str, now: Int, today: Date, local: Zone) 
     fail error.conflict("it has no approved version to take down", code: "not_approved")
   }
 
-  revisions = revise_all(state, id, now, local)
+  revisions = revise_all(state, id, now)
   handovers = state.screens.all().keys().map(screen_id => Handover {
     id: screen_id,
     takes_effect: Moment.from_seconds(
@@ -121,7 +115,7 @@ spec fn has_forgotten(id: Str, state: State, before: State) -> Bool {
 }
 
 // Returns them by screen. One that has never been approved has none, and stays blank.
-fn revise_all(state: State, id: Str, now: Int, local: Zone) -> Map<Text, Revision> {
+fn revise_all(state: State, id: Str, now: Int) -> Map<Text, Revision> {
   claim if succeeds and state.is_valid() { are_sound(result, state, id, now) }
   claim if succeeds {
     every row in state.screens.entries() { result.has(row.0) or state.programs.row(row.0) is none }
@@ -130,8 +124,7 @@ fn revise_all(state: State, id: Str, now: Int, local: Zone) -> Map<Text, Revisio
   // The approved time zone may not be the present one, but no zone is a whole day behind UTC.
   yesterday = time.date(Moment.from_seconds(now) - 24h)
   rows = Choice.only(Set()).scheduled(state, yesterday)
-  approved = proposals.entries_for(rows)
-  staying = approved.filter(entry => entry.id != id)
+  staying = proposals.entries_for(rows).filter(entry => entry.id != id)
   waiting = Set.of(Choice.only(Set()).waiting(state, yesterday).map(change => change.id))
   proof proposals.live_entries_differ(state, :only(Set()), rows, yesterday)
   prove if state.is_valid() {
@@ -139,13 +132,17 @@ fn revise_all(state: State, id: Str, now: Int, local: Zone) -> Map<Text, Revisio
   }
 
   var revisions = Map<Text, Revision>()
-  for (screen_id, screen) in state.screens.all().to_list() {
+  for screen_id in state.screens.all().keys() {
     invariant if state.is_valid() { are_sound(revisions, state, id, now) }
 
     current = state.programs.get(screen_id) else continue
-    agreement = state.agreements.get(screen_id)
-      else Agreement.recover(screen, approved, current, now, local)
-      else fail needs_approval()
+    agreement = state.agreements.get(screen_id) else {
+      Removal { program, takes_effect } =
+        removals.remove(id, current, state.editions, now) else fail needs_approval()
+      revisions[screen_id] = Revision { program, agreement: none, takes_effect }
+      continue
+    }
+
     approved_zone = agreement.zone() else fail needs_approval()
     plan = schedule.plan(
       agreement.screen, staying, current, now, approved_zone, agreement.drops, waiting,
@@ -183,7 +180,7 @@ fn save(
 
   for screen_id, revision in revisions {
     saved.put(screen_id, revision.program)
-    agreed.put(screen_id, revision.agreement)
+    if revision.agreement is some(terms) { agreed.put(screen_id, terms) }
   }
 }
 

@@ -1,8 +1,9 @@
 import tasks
 import tzdata
+import zone { Zone }
 import server/scenarios { Reply, day, kill, start, wait }
 import ./loops { Loop }
-import ./notices { Floor, Floors, Notice }
+import ./notices { Floor, Floors, Notice, Urgency }
 import ./screens { Screen }
 import ./state { Draft, Edition }
 import ./scenes {
@@ -367,7 +368,7 @@ test "a take-down removes just its notice, and puts up only drops that have no c
     gone = "{taken_down}"
     if not state.approved.has(gone) { continue }
     before = copy state
-    _ = take_down_at(edit state, gone, noon(), march(1), zone_named("UTC"))
+    _ = take_down_at(edit state, gone, noon(), march(1))
     for (screen, agreed) in as_approved {
       for number in 1..=5 {
         evening = (march(number).start_of_day() + 18h).seconds()
@@ -383,69 +384,12 @@ test "a take-down removes just its notice, and puts up only drops that have no c
   }
 }
 
-// What a build from before take-downs saved, an hour before noon. The lobby plays A to D. It has no
-// room for Long, which takes 8 seconds, or for E, and Roof is for a floor that doesn't pass it.
-fn state_from_earlier_build() -> State {
-  var state = State { last_edition: 7 }
-  state.screens.put("lobby", lobby)
-  for edition, title in ["A", "B", "C", "D", "Roof", "Long", "E"] {
-    floors: Floors = Set.of([if title == "Roof" { 14 } else { 1 }])
-    body = if title == "Long" { "x".repeat(80) } else { "Hi" }
-    posted = Notice {
-      title,
-      body,
-      first_day: march(1),
-      last_day: march(4),
-      floors: if title is "A" | "Roof" { floors } else { none },
-    }
-
-    draft = Draft { notice: posted, edition, slides: slides.split(title, body) }
-    state.drafts.put("{edition}", draft)
-    state.approved.put("{edition}", draft)
-    state.editions.put(edition, Edition { notice: "{edition}", slides: draft.slides })
-  }
-
-  for (id, plan) in proposals.propose(state, :everything, noon() - 3_600, zone_named("UTC")).plans {
-    state.programs.put(id, plan.program else panic("nothing is urgent"))
-  }
-
-  state
-}
-
 // Takes a notice down at noon, and returns the titles that the lobby then plays.
-fn titles_after(edit state: State, id: Str, time_zone: Str = "UTC") -> List<Text> {
-  handovers = take_down_at(edit state, id, noon(), march(1), zone_named(time_zone))
-  program = state.programs.get("lobby") else panic("it has been approved")
-  period = program.period_at(handovers[0].takes_effect.seconds()) else panic("it's playing")
-  period.cycle.playlist().map(cue => {
+fn titles_after(edit state: State, id: Str) -> List<Text> {
+  takes_effect = take_down_at(edit state, id, noon(), march(1))[0].takes_effect.seconds()
+  loop_at(state, "lobby", takes_effect).playlist().map(cue => {
     (state.editions.get(cue.edition) else panic("it's saved")).slides[cue.part].title
   })
-}
-
-test "on an earlier build's data, a dropped notice gets all the room that the screen has" {
-  var state = state_from_earlier_build()
-  expect titles_after(edit state, "0") == ["B", "C", "D", "Long"]
-  expect state.agreements.get("lobby")?.screen == lobby
-}
-
-test "on an earlier build's data, a take-down keeps to the saved loops of an edited screen" {
-  var state = state_from_earlier_build()
-  state.screens.put(
-    "lobby",
-    each(
-      Screen { ..lobby, floors: some(Set.of([14])) },
-      Screen { ..lobby, urgent_gap_seconds: 21 },
-      Screen { ..lobby, max_loop_seconds: 60 },
-    ),
-  )
-  expect titles_after(edit state, "0") == ["B", "C", "D", "E"]
-  expect titles_after(edit state, "1") == ["C", "D", "E"]
-}
-
-test "on an earlier build's data, a take-down waits for a new time zone to be approved" {
-  var state = state_from_earlier_build()
-  expect titles_after(edit state, "0", "Asia/Tokyo") fails error.Error { status: 409, .. }
-  expect state.drafts.has("0") and state.approved.has("0") and state.agreements.size() == 0
 }
 
 // What an earlier build saved when it approved these, each for one floor, an hour before noon.
@@ -488,6 +432,55 @@ test "on an earlier build's data, a screen's edit holds no take-down up, and wai
   expect ids_in(loop_at(state, "lobby", noon() + 60)) == Set.of(["2", "3", "4"])
 }
 
+test "on an earlier build's data, the room is given again once there has been an approval" {
+  var state =
+    approved_by_earlier_build(lobby, ["A", "B", "C", "D", "E", "F"].map(title => (title, 1)))
+  expect titles_after(edit state, "0") == ["B", "C", "D"]
+  approve(edit state, :only(Set()), noon())
+  expect titles_after(edit state, "1") == ["C", "D", "E", "F"]
+}
+
+test "on an earlier build's data, a take-down keeps a bridge that's to come, less the notice" {
+  var state = State {}
+  state.screens.put("lobby", Screen { ..lobby, max_loop_seconds: 20 })
+  for urgency in [Urgency.urgent, :urgent, :urgent, :routine] {
+    posted = Notice {
+      title: "T",
+      body: "Hi",
+      first_day: march(1),
+      last_day: march(4),
+      floors: none,
+      urgency,
+    }
+
+    add_draft(edit state, posted)
+  }
+
+  approve(edit state, :everything, noon() - 3_600)
+  first = state.drafts.get("0") else panic("it was drafted")
+  longer = slides.split("T", "x".repeat(80))
+  state.drafts.put("0", Draft { ..first, edition: 4, slides: longer, first_edition: 0 })
+  approve(edit state, :everything, noon())
+  state.agreements.clear()
+
+  (gone, bridge, next) = each(("0", [1, 2], [1, 2]), ("2", [0, 1], [4, 1]))
+  takes_effect = take_down_at(edit state, gone, noon(), march(1))[0].takes_effect.seconds()
+  expect loop_at(state, "lobby", takes_effect).playlist().map(cue => cue.edition) == bridge
+  expect loop_at(state, "lobby", takes_effect + 10).playlist().map(cue => cue.edition) == next
+}
+
+// `removals.due_from` supposes this.
+test "in every time zone, midnight is on a quarter hour" {
+  for name in tzdata.names() {
+    local = zone_named(name)
+    var moment = march(1).start_of_day()
+    while time.date(moment).year <= 2037 {
+      expect local.start_of_day(time.date(moment + 48h)).seconds() % 900 == 0
+      moment = local.next_change(moment) else break
+    }
+  }
+}
+
 type NearMidnight = Int where -90 <= it <= 60
 type Pause = Int where 0 <= it <= 30
 
@@ -516,7 +509,7 @@ test "on an earlier build's data, a take-down removes its notice and alters noth
     today = zone_named(time_zone).to_local(Moment.from_seconds(now)).date
     if state.live_approved(id, today) is none { continue }
     gone.add(id)
-    for handover in take_down_at(edit state, id, now, today, zone_named(time_zone)) {
+    for handover in take_down_at(edit state, id, now, today) {
       takes_effect = handover.takes_effect.seconds()
       expect now + 16 <= takes_effect <= now + 16 + 45
       for at in takes_effect..takes_effect + 120 {

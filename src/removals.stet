@@ -1,0 +1,61 @@
+// Takes a notice off a screen that a build from before take-downs last approved. The settings and
+// the time zone that were approved weren't saved, so this goes by the saved loops alone, and gives
+// no room to any other notice.
+import server/store
+import ./gaps
+import ./loops { Cue, Loop }
+import ./programs { Program }
+import ./screens { Screen }
+import ./state { Edition }
+
+type Editions = store.Table<Int, Edition>
+
+pub data Removal { program: Program, takes_effect: Int }
+
+// Returns none if what's left couldn't keep its gap, which no loops that were planned give.
+pub fn remove(id: Str, saved: Program, editions: Editions, now: Int) -> Removal? {
+  earliest = programs.earliest_change(now)
+  var program = saved.settled(now), takes_effect = earliest
+
+  // A loop that's on its last pass isn't played again.
+  for at, period in saved.periods_from(program.next_opening(earliest)) {
+    cycle = try loop_without(id, period.cycle, editions)
+    if program.periods.last() is some(last) and not gaps.is_in_time(last.cycle, cycle.urgent) {
+      return none
+    }
+
+    starts = program.change_to(cycle, max(earliest, due_from(period.starts)))
+    if at == 0 { takes_effect = starts }
+  }
+
+  Removal { program, takes_effect }
+}
+
+// A day's loop waited for the end of the one before, and would start later with each take-down if
+// it now waited from then. Midnight is on a quarter hour in every time zone, and no loop lasts that
+// long, so this finds it again.
+fn due_from(starts: Int) -> Int { starts - starts.floor_mod(15 * 60) }
+
+fn loop_without(id: Str, cycle: Loop, editions: Editions) -> Loop? {
+  urgent = cycle.urgent.filter(deck => deck.all(cue => not is_of(id, cue, editions)))
+  cues = cycle.rounds.flat_map(round => round)
+  routine = cues.filter(cue => not is_of(id, cue, editions))
+  if urgent == cycle.urgent and routine == cues { return cycle }
+
+  // The approved longest loop can't have been less than this.
+  longest = max(cycle.gap, cycle.seconds)
+  limits = Screen {
+    name: "-",
+    floors: none,
+    urgent_gap_seconds: cycle.gap,
+    max_loop_seconds: longest,
+  }
+
+  found =
+    try loops.fit(limits, urgent, routine.chunks_by(cue => cue.edition).map(deck => copy deck))
+  if found.dropped.is_empty() { found.cycle } else { none }
+}
+
+fn is_of(id: Str, cue: Cue, editions: Editions) -> Bool {
+  editions.read(cue.edition, edition => edition.notice == id) else panic("a cue's text is saved")
+}
