@@ -210,6 +210,30 @@ test "a take-down keeps the approved time zone" {
   })
 }
 
+test "a notice that has ended only in a time zone that's waiting can be taken down" {
+  with_server(() => {
+    site = Site.new()
+    wait(7h)
+    ids = site.post_all([
+      notice("Water", "Hi", last: 1),
+      notice("Lift", "Hi", last: 1),
+      routine("Mail", "Hi"),
+    ])
+    site.delete(ids[1])
+
+    // It's 16:00 on Monday by UTC, and Tuesday in Tokyo.
+    restart_in("Asia/Tokyo")
+    if each(false, true) {
+      wait(8h)
+      expect refusal(site.take_down(ids[0])) == "409 not_approved"
+      expect refusal(site.take_down(ids[1])) == "404 not_found"
+    } else {
+      expect site.take_down(ids[0]).status() == 200
+      expect titles(site.loop_after(site.take_down(ids[1]))) == ["Mail 1"]
+    }
+  })
+}
+
 test "an urgent notice that has lost its screen doesn't hold a take-down up" {
   with_server(() => {
     site = Site.new(floors: [1])
