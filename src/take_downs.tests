@@ -408,6 +408,41 @@ test "a take-down removes just its notice, and puts up only drops that have no c
   }
 }
 
+fn midnight_before(number: Int, time_zone: Str) -> Int {
+  zone_named(time_zone).start_of_day(march(number)).seconds()
+}
+
+const time_zones: List<Str> = ["UTC", "Asia/Tokyo", "Pacific/Kiritimati", "Pacific/Pago_Pago"]
+
+test "a notice can be taken down just until it has ended in both the present and approved zones" {
+  (approved_zone, present_zone) = (each(time_zones), each(time_zones))
+  var state = State {}
+  state.screens.put("lobby", lobby)
+  add_draft(edit state, Notice {
+    title: "T",
+    body: "Hi",
+    first_day: march(1),
+    last_day: march(2),
+    floors: none,
+  })
+
+  approve(edit state, :everything, noon(), approved_zone)
+  is_deleted = each(false, true)
+  if is_deleted { state.drafts.remove("0") }
+
+  ends = [approved_zone, present_zone].map(name => midnight_before(3, name))
+  now = each(ends) + each(-3_600, -1, 0)
+  today = zone_named(present_zone).to_local(Moment.from_seconds(now)).date
+  if ends.any(end => now < end) {
+    takes_effect = take_down_at(edit state, "0", now, today)[0].takes_effect.seconds()
+    expect loop_at(state, "lobby", takes_effect).seconds == 0
+  } else if is_deleted {
+    expect take_down_at(edit state, "0", now, today) fails error.Error { status: 404, .. }
+  } else {
+    expect take_down_at(edit state, "0", now, today) fails error.Error { code: "not_approved", .. }
+  }
+}
+
 // Takes a notice down at noon, and returns the titles that the lobby then plays.
 fn titles_after(edit state: State, id: Str) -> List<Text> {
   takes_effect = take_down_at(edit state, id, noon(), march(1))[0].takes_effect.seconds()
@@ -507,10 +542,6 @@ test "in every time zone, midnight is on a quarter hour" {
 
 type NearMidnight = Int where -90 <= it <= 60
 type Pause = Int where 0 <= it <= 30
-
-fn midnight_before(number: Int, time_zone: Str) -> Int {
-  zone_named(time_zone).start_of_day(march(number)).seconds()
-}
 
 test "on an earlier build's data, a take-down removes its notice and alters nothing else" (
   postings: [Posting; 8],
