@@ -67,8 +67,10 @@ None.
 - A notice is waiting as `edited` if its draft has ended and its approved version hasn't, since a
   full approval would take it down. So too if only its approved version has ended.
 - A preview or an approval counts a notice as ended 16 seconds before its last midnight, since it
-  can no longer change that day. Saving or reverting a draft, and whether a notice can be taken
-  down, go by midnight itself, in the present `TIME_ZONE`.
+  can no longer change that day. Saving or reverting a draft goes by midnight itself, in the present
+  `TIME_ZONE`.
+- A notice can be taken down until its last midnight has come in both the present zone and the
+  approved one. That's kept with each approved screen, so with none left only the present one counts.
 - A take-down approves nothing else (rule 6). It goes by each screen's settings and the time zone as
   they were last approved, and a screen that's been added since stays blank. An urgent notice that
   has lost its last screen doesn't hold it up.

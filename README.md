@@ -64,8 +64,9 @@ The manager may do all that staff may. An error is `{"error": code, "message": t
 - **A take-down** needs no body and no preview, and its reply is like an approval's. Dropped notices
   get the room that it leaves, but never at the cost of one that's playing, and not while they're
   `edited` or `deleted`. It approves no other change, to a draft, a screen or the time zone. It gets
-  404 and 409 `not_approved` as a revert does, and afterwards the id is unknown. It gets 409
-  `needs_approval` if it can't keep to what was approved (NOTES.md), which an approval with
+  404 and 409 `not_approved` as a revert does, except that an approved version has ended only once
+  it has in both the present time zone and the approved one. Afterwards the id is unknown. It gets
+  409 `needs_approval` if it can't keep to what was approved (NOTES.md), which an approval with
   `"only": []` mends.
 - **A screen** has a `name`, and the `floors` whose residents pass it (all, if that's left out).
   Each urgent notice starts at least every `urgent_gap_seconds` (60), and a loop lasts at most
@@ -162,8 +163,9 @@ Approvals (src/approvals.stet, src/state.stet and src/main.stet):
 Take-downs (src/take_downs.stet):
 - The reply names every screen. From a screen's `takes_effect` on, the schedule that's saved for it
   has no slide of the notice.
-- A take-down goes through only if the notice has an approved version that hasn't ended. It removes
-  that and the draft. It alters no other draft or approved version, and no screen's settings.
+- A take-down goes through only if the notice has an approved version that hasn't ended in both
+  time zones. It removes that and the draft. It alters no other draft or approved version, and no
+  screen's settings.
 - A take-down that's refused changes nothing.
 
 ### Where the proofs stop
@@ -175,8 +177,9 @@ Take-downs (src/take_downs.stet):
 - The times at which loops start are proved on two conditions: that the time zone never skips a day
   or goes back to one, and that today's date is worked out rightly (`first_open_day`). Both are
   tested in every zone, at each change of its clocks until 2037.
-- "Ended" goes by the present `TIME_ZONE`. Until a new zone is approved, a screen may still play a
-  notice that counts as ended, which the report doesn't list and a take-down refuses.
+- In a report, "ended" goes by the present `TIME_ZONE`. Until a new zone is approved, a screen may
+  still play a notice that the report doesn't list. Finding the approved zone's date, for a
+  take-down, is only tested.
 - They end at the reply's values, before the JSON. They take the clock's word for the time, and the
   store's for its rows, and say nothing of a request that panics.
 - They treat a change as instant. So a screen hears of one in time only if it's saved within 5

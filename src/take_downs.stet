@@ -50,7 +50,9 @@ fn take_down_at(edit state: State, id: Str, now: Int, today: Date) -> List<Hando
   claim if fails { identical(state, old state) }
 
   claim if succeeds {
-    (old state).approved.row(id) is some(was) and today <= was.notice.last_day
+    (old state).approved.row(id) is some(was)
+      and (today <= was.notice.last_day
+        or (day_in_approved_zone(old state, now) is some(day) and day <= was.notice.last_day))
   }
 
   claim if succeeds { has_forgotten(id, state, old state) }
@@ -58,8 +60,10 @@ fn take_down_at(edit state: State, id: Str, now: Int, today: Date) -> List<Hando
     state.is_valid() and state.carries_on(old state, now)
   }
 
-  if not state.has_notice(id, today) { fail error.not_found() }
-  if state.live_approved(id, today) is none {
+  // The screens go by the approved zone, so a notice may still be playing when it has ended here.
+  earlier_day = min(today, day_in_approved_zone(state, now) else today)
+  if not state.has_notice(id, earlier_day) { fail error.not_found() }
+  if state.live_approved(id, earlier_day) is none {
     fail error.conflict("it has no approved version to take down", code: "not_approved")
   }
 
@@ -81,6 +85,12 @@ fn take_down_at(edit state: State, id: Str, now: Int, today: Date) -> List<Hando
   }
 
   handovers
+}
+
+// An approval saves the same zone for every screen. This is none if no screen has an agreement.
+fn day_in_approved_zone(state: State, now: Int) -> Date? {
+  agreement = try state.agreements.all().limit(1).values().first()
+  (try agreement.zone()).to_local(Moment.from_seconds(now)).date
 }
 
 spec fn never_shows(
