@@ -273,3 +273,16 @@ test "words that are joined share a line if they fit one, and otherwise break li
   expect pages.all(lines => lines.all(line => line.bytes.is_ascii()))
   expect fitting.all(phrase => pages.any(lines => lines.any(line => line.contains(phrase))))
 }
+
+test "a numbered step moves to the next slide with its number" {
+  (one, two, three) = each(("1.", "2.", "3."), ("A.", "B.", "C."))
+  steps = [
+    "If you smell gas:",
+    "{one} Open the windows.",
+    "{two} Leave the flat.",
+    "{three} Do not light the stove until the engineer has visited.",
+  ]
+  shown = split("Gas", steps.join("\n"))
+  expect shown.map(slide => slide.seconds) == [6, 6] and shown[0].lines == steps[..3]
+  expect shown[1].lines == ["{three} Do not light the stove until", "the engineer has visited."]
+}
