@@ -286,3 +286,46 @@ test "a numbered step moves to the next slide with its number" {
   expect shown.map(slide => slide.seconds) == [6, 6] and shown[0].lines == steps[..3]
   expect shown[1].lines == ["{three} Do not light the stove until", "the engineer has visited."]
 }
+
+table Number  | text: Str {
+  digit       | "3."
+  digits      | "120."
+  capital     | "B."
+  small       | "b."
+  accented    | "E\u{301}."
+  arabic      | "٣."
+  indented    | "\t 3."
+  marked      | "\u{200f}3.\u{200f}"
+  bracketed   | "3.)"
+  ideographic | "3。"
+}
+
+table Spacing | text: Str {
+  space       | " "
+  tab         | "\t"
+  no_break    | "\u{a0}"
+  line_break  | "\n"
+}
+
+data Step { number: Number, spacing: Spacing, style: Style, repeats: Repeats, link: Length? }
+type Steps = List<Step> where it.size <= 6
+
+test "a step's number is on the slide where the step begins, and a step that fits isn't split" (
+  steps: Steps,
+) {
+  var body = "Steps:\n", written = List<Text>(), openings = List<Text>()
+  for at, Step { number, spacing, style, repeats, link } in steps {
+    opening = "{number.text}{spacing.text}{if link is some(length) { "W{at}{"x".repeat(length)} " } else { "" }}"
+    step = "{opening}{style.opens}{at}{style.word.repeat(repeats)}{style.closes}"
+    body.add("{step}\n")
+    written.push(step)
+    openings.push(without_spaces(step).first_bytes(without_spaces(number.text).size + 4))
+  }
+
+  pages = paginate(body).map(lines => without_spaces(lines.join("")))
+  expect pages.join("") == without_spaces(body)
+  for at, step in written {
+    whole = if paginate(step).size == 1 { without_spaces(step) } else { openings[at] }
+    expect pages.any(page => page.contains(whole))
+  }
+}
