@@ -40,7 +40,8 @@ None.
   `U+0007`.
 - A sentence is taken to end at a full stop, question mark or exclamation mark, unless a digit or a
   small letter comes next, or it's a common abbreviation, as in "Mr. Diaz" or "9 a.m. Tuesday".
-  That's a guess, so "J. Smith" may be parted.
+  Digits or a single letter that begin a line, with a full stop (`.`, `。` or `।`), end none. They
+  belong to the sentence after them, even if that's on the next line.
 - A saved draft keeps its slides until it's saved again. If that changes them, an approved notice is
   `edited`, even with the same text.
 - A body is at most 2,000 bytes, and floors run from -20 to 200. A building has at most 32 screens,

@@ -102,6 +102,9 @@ The manager may do all that staff may. An error is `{"error": code, "message": t
   takes over 5, a screen may hear late and cut one slide short.
 - **A wrong clock.** If the clock is set back to before the loop began, a screen may be blank until
   that time comes again, or until the next approval.
+- **Where a sentence ends is a guess.** Digits or a single letter that begin a line, with a full
+  stop, stay with the sentence after them. Elsewhere, "12 W. Elm St." or "Ask J. Smith" may be
+  parted between two slides.
 - **Data from before take-downs** doesn't have the settings or the time zone that were approved.
   The next approval, even with `"only": []`, ends both of these limits.
   - Take-downs give no room. The notice comes off, the others play on their days with the same gap,

@@ -45,12 +45,18 @@ fn timed(title: Str, lines: [Text]) -> Slide {
 
 // Returns the lines of each slide. A sentence that fits on one slide is never split over two.
 fn paginate(body: Str) -> List<List<Text>> {
-  var pages = List<List<Text>>(), lines = List<Text>()
+  var pages = List<List<Text>>(), lines = List<Text>(), ends_in_number = false
   for paragraph in body.lines() {
     for at, sentence in sentences(paragraph) {
-      alone = wrap([], sentence)
+      // A number that has a line to itself still belongs to the sentence after it.
+      number = if ends_in_number { lines.split_off(lines.size - 1) } else { List<Text>() }
+      alone = number + wrap([], sentence)
       following = if at == 0 { lines + alone } else { wrap(lines, sentence) }
-      if following.size > lines_per_slide and alone.size <= lines_per_slide {
+      ends_in_number = at == 0 and is_step_number(sentence.join(" "))
+
+      // Even a sentence that has to be split doesn't leave just its number behind.
+      strands_number = at == 0 and lines.size == lines_per_slide - 1 and is_step_number(alone[0])
+      if following.size > lines_per_slide and (alone.size <= lines_per_slide or strands_number) {
         pages.push(replace(edit lines, alone))
       } else {
         lines = following
@@ -72,7 +78,9 @@ fn sentences(paragraph: Str) -> List<List<Text>> {
   var found = List<List<Text>>(), words = List<Text>()
   runs = unicode.split_where(paragraph, c => c.is_space() and not is_no_break_space(c))
   for word in runs.flat_map(run => words_in(run)) {
-    if words.last() is some(previous) and is_sentence_break(last_word(previous), word) {
+    if words.last() is some(previous)
+        and is_sentence_break(last_word(previous), word)
+        and not (found.is_empty() and is_step_number(words.join(" "))) {
       found.push(replace(edit words, []))
     }
 
@@ -109,7 +117,8 @@ fn last_word(joined: Str) -> Str { joined.cut_last(' ').1 else joined }
 
 // Chinese and Japanese have no space after a sentence, since these marks are wide enough.
 fn is_wide_stop(c: Char) -> Bool { c is '。' | '！' | '？' }
-fn is_stop(c: Char) -> Bool { c is '.' | '!' | '?' | '؟' | '।' or is_wide_stop(c) }
+fn is_full_stop(c: Char) -> Bool { c is '.' | '。' | '।' }
+fn is_stop(c: Char) -> Bool { c is '!' | '?' | '؟' or is_full_stop(c) or is_wide_stop(c) }
 
 fn is_closing(c: Char) -> Bool {
   unicode.category(c) is :close_punctuation | :final_punctuation
@@ -139,6 +148,17 @@ fn cut_at_wide_stops(run: Str) -> List<Text> {
 
   pieces.push(piece)
   pieces
+}
+
+// Whether this is just digits or a single letter, and then a full stop.
+fn is_step_number(text: Str) -> Bool {
+  (before, stop) =
+    unicode.split_suffix_where(unicode.split_suffix_where(text, is_enclosing).0, is_full_stop)
+  number = unicode.trim_where(before, c => unicode.char_width(c) == 0)
+  first = number.chars.first() else return false
+  stop.char_count() == 1
+    and (number.chars.all(unicode.is_digit)
+      or (unicode.is_letter(first) and unicode.grapheme_count(number) == 1))
 }
 
 const abbreviations: List<Str> = ["Mr.", "Mrs.", "Ms.", "Dr.", "St.", "Apt.", "Bldg."]

@@ -329,3 +329,9 @@ test "a step's number is on the slide where the step begins, and a step that fit
     expect pages.any(page => page.contains(whole))
   }
 }
+
+test "a number or a letter that doesn't begin a line may still end a sentence" {
+  text =
+    each("Go to floor 3. Wait there.", "Hi. 3. Wait.", "12 W. Elm St.", "No. Wait.", "A... Wait.")
+  expect sentences(text).size == 2
+}
