@@ -335,3 +335,19 @@ test "a number or a letter that doesn't begin a line may still end a sentence" {
     each("Go to floor 3. Wait there.", "Hi. 3. Wait.", "12 W. Elm St.", "No. Wait.", "A... Wait.")
   expect sentences(text).size == 2
 }
+
+test "a Chinese sentence with spaces around its numbers fills its lines, and fits on one slide" {
+  body = "1 月 12 日上午九点至下午五点因管道维修全楼停水，请拨打 555-0100 联系物业管理处值班人员领取饮用水。"
+  lines: List<Text> = [
+    "1 月 12 日上午九点至下午五点因管",
+    "道维修全楼停水，请拨打 555-0100",
+    "联系物业管理处值班人员领取饮用",
+    "水。",
+  ]
+  expect split("停水", body) == [Slide { title: "停水", lines, seconds: 9 }]
+}
+
+test "a phone number in Chinese isn't cut" {
+  lines: List<Text> = ["如有问题请拨打物业管理处的电话", "555-0100。"]
+  expect split("停水", lines.join("")) == [Slide { title: "停水", lines, seconds: 5 }]
+}
