@@ -351,3 +351,41 @@ test "a phone number in Chinese isn't cut" {
   lines: List<Text> = ["如有问题请拨打物业管理处的电话", "555-0100。"]
   expect split("停水", lines.join("")) == [Slide { title: "停水", lines, seconds: 5 }]
 }
+
+// Some parts of a Chinese or Japanese sentence, none of which a line may break inside.
+table Part    | text: Str    | has_wide_edges: Bool {
+  han         | "水"         | true
+  hiragana    | "の"         | true
+  katakana    | "エ"         | true
+  half_width  | "ｴ"          | true
+  opening     | "「"         | true
+  phone       | "555-0100"   | false
+  word        | "Wi-Fi"      | false
+  price       | "1,250.50"   | false
+  time        | "9：30"      | false
+  wide_number | "０３－１２" | false
+  wide_price  | "１，０００" | false
+}
+
+const closings: List<Str> = ["", "，", "、", "：", "」", "）", "”，", "！」、", " ；"]
+
+type Closing = Int where 0 <= it <= 8
+type Parts = List<(Part, Closing?, Bool)> where it.size <= 80
+
+test "a line of Chinese takes as much as fits, and breaks only between its parts" (parts: Parts) {
+  var body = "水", lines: List<Text> = ["水"], has_wide_edge = true
+  for (part, closing, is_spaced) in parts + [(Part.han, none, false)] {
+    space = if is_spaced or not (has_wide_edge or part.has_wide_edges) { " " } else { "" }
+    piece = "{part.text}{closings[closing else 0]}"
+    has_wide_edge = part.has_wide_edges and closing is none
+    body.add("{space}{piece}")
+    last = lines.size - 1
+    if display_width("{lines[last]}{space}{piece}") <= 32 {
+      lines[last].add("{space}{piece}")
+    } else {
+      lines.push(piece)
+    }
+  }
+
+  expect paginate(body) == lines.chunks(4).map(page => copy page)
+}
