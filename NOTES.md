@@ -35,6 +35,10 @@ None.
 - In a body, no-break spaces (U+00A0 or U+202F) between two words keep them on one line, and are
   shown as one plain space. If what's joined is wider than a line, or there's a plain space too, it
   breaks there like any other text. Two sentences that are joined this way count as one.
+- A line may break before or after any Chinese or Japanese character or mark, and takes as much as
+  fits. It doesn't break before closing punctuation, even at a space, or inside a number or a Latin
+  word. Numbers include full-width ones, and times such as `9：30`. A piece that's wider than a line
+  is cut where the line ends, and starts a new line first only after a space or a sentence.
 - Other control characters, line and paragraph separators, direction overrides and a character
   that's piled over 16 columns wide are refused. The message names the first in that field, as in
   `U+0007`.

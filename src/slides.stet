@@ -1,6 +1,7 @@
 // Splits a notice's text into slides, and gives each its reading time.
 import json { Json }
 import unicode { display_width }
+import ./line_breaks { clings, is_closing, is_closing_mark }
 import ./notices { Body, Title, is_direction_mark }
 
 // Text is measured in columns, so a wide character, as in Chinese, counts as two.
@@ -120,10 +121,6 @@ fn is_wide_stop(c: Char) -> Bool { c is '。' | '！' | '？' }
 fn is_full_stop(c: Char) -> Bool { c is '.' | '。' | '।' }
 fn is_stop(c: Char) -> Bool { c is '!' | '?' | '؟' or is_full_stop(c) or is_wide_stop(c) }
 
-fn is_closing(c: Char) -> Bool {
-  unicode.category(c) is :close_punctuation | :final_punctuation
-}
-
 // Quotes, brackets and characters with no width, which may stand outside a sentence's first letter
 // or its stop.
 fn is_enclosing(c: Char) -> Bool {
@@ -140,8 +137,7 @@ fn ends_in(text: Str, is_mark: fn(Char) -> Bool) -> Bool {
 fn cut_at_wide_stops(run: Str) -> List<Text> {
   var pieces = List<Text>(), piece = ""
   for character in unicode.graphemes(run) {
-    is_ending =
-      display_width(character) == 0 or character.chars.any(c => is_wide_stop(c) or is_closing(c))
+    is_ending = display_width(character) == 0 or character.chars.any(is_closing_mark)
     if not is_ending and ends_in(piece, is_wide_stop) { pieces.push(replace(edit piece, "")) }
     piece.add(character)
   }
@@ -169,6 +165,7 @@ const weekdays: List<Str> = [
 
 // Asking for a capital, in scripts that have them, keeps "9 a.m. to noon" and "No. 4" together.
 fn is_sentence_break(before: Str, after: Str) -> Bool {
+  if clings(before, after) { return false }
   if ends_in(before, is_wide_stop) { return true }
 
   is_time =
@@ -182,14 +179,44 @@ fn is_sentence_break(before: Str, after: Str) -> Bool {
     and not unicode.is_lower(initial)
 }
 
-// Adds words after those in `lines`, with as many on each line as fit.
-fn wrap(take lines: List<Text>, words: [Text]) -> List<Text> {
+// Text that a line doesn't break inside, unless it's wider than one.
+data Piece { text: Text, begins_word: Bool }
+
+fn pieces_of(words: [Text]) -> List<Piece> {
+  var pieces = List<Piece>()
   for word in words {
-    space = if lines.last() is some(line) and ends_in(line, is_wide_stop) { "" } else { " " }
-    if edit lines.last() is some(last) and display_width("{last}{space}{word}") <= line_width {
-      last.add("{space}{word}")
+    // A word with a space in it was joined by a no-break one.
+    for at, text in if word.has(' ') { List.filled(1, word) } else { line_breaks.cut(word) } {
+      if at == 0 and edit pieces.last() is some(last) and clings(last.text, text) {
+        closed = "{last.text}{space_after(last.text)}{text}"
+        if display_width(closed) <= line_width {
+          last.text = closed
+          continue
+        }
+      }
+
+      pieces.push(Piece { text, begins_word: at == 0 })
+    }
+  }
+
+  pieces
+}
+
+fn space_after(text: Str) -> Text {
+  if ends_in(text, is_wide_stop) { "" } else { " " }
+}
+
+// Adds words after those in `lines`, with as much on each line as fits.
+fn wrap(take lines: List<Text>, words: [Text]) -> List<Text> {
+  for Piece { text, begins_word } in pieces_of(words) {
+    // A stop may be on the line before the quote that closes it.
+    space = if begins_word { space_after(lines.last_items(2).join("")) } else { "" }
+    if edit lines.last() is some(last) and display_width("{last}{space}{text}") <= line_width {
+      last.add("{space}{text}")
+    } else if not begins_word and display_width(text) > line_width and lines.pop() is some(last) {
+      lines.append(cut_to_width(last + text))
     } else {
-      lines.append(cut_to_width(word))
+      lines.append(cut_to_width(text))
     }
   }
 

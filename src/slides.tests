@@ -59,9 +59,9 @@ test "a byte order mark, as at the start of a pasted file, isn't part of the tex
 }
 
 type Length = Int where 1 <= it <= 70
-type Piece = word(Length) | wide(Length) | stop | line_break | emoji | unseen | wide_stop
+type Fragment = word(Length) | wide(Length) | stop | line_break | emoji | unseen | wide_stop
 
-test "slides hold all of the text, in order, and fit the screen" (pieces: List<Piece>) {
+test "slides hold all of the text, in order, and fit the screen" (pieces: List<Fragment>) {
   var text = "A"
   for at, piece in pieces {
     text.add(match piece {
@@ -388,4 +388,22 @@ test "a line of Chinese takes as much as fits, and breaks only between its parts
   }
 
   expect paginate(body) == lines.chunks(4).map(page => copy page)
+}
+
+test "a link that's wider than a line goes on from the Chinese before it" {
+  expect paginate("请访问{"x".repeat(120)}。")
+    == [["请访问{"x".repeat(26)}", "x".repeat(32), "x".repeat(32), "{"x".repeat(30)}。"]]
+}
+
+test "a closing mark begins a line only after a piece that leaves it no room, and adds no space" {
+  expect paginate("{"x".repeat(30)}。」请看") == [["{"x".repeat(30)}。", "」请看"]]
+  expect paginate("{"x".repeat(31)} 。") == [["x".repeat(31), "。"]]
+  expect paginate("{"水".repeat(15)}。 」") == [["水".repeat(14), "水。」"]]
+  expect paginate("{"水".repeat(16)}\u{200b}!") == [["水".repeat(15), "水\u{200b}!"]]
+}
+
+test "other scripts still break at their spaces alone" {
+  expect paginate("{"a".repeat(28)} 단수입니다") == [["a".repeat(28), "단수입니다"]]
+  expect paginate("{"a".repeat(28)} Wi-Fi") == [["a".repeat(28), "Wi-Fi"]]
+  expect paginate("{"a".repeat(28)} bon !") == [["{"a".repeat(28)} bon", "!"]]
 }
