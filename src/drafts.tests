@@ -41,6 +41,26 @@ test "a notice that couldn't be shown is refused" {
   })
 }
 
+test "a title or a body with nothing to read is refused, and a line with nothing is left out" {
+  with_server(() => {
+    mia = manager()
+    spaced = mia.post("/notices", notice("T", "Hi{"\n\u{2800}".repeat(4)}"))
+    path = "/notices/{spaced.text_at("id")}"
+    for (sent, field) in [
+      (notice("T", "\u{ad}"), "body"),
+      (notice("T", "\u{2800}"), "body"),
+      (notice("T", "\u{3164}"), "body"),
+      (notice("\u{3164}"), "title"),
+    ] {
+      for reply in [mia.post("/notices", sent), mia.put(path, sent)] {
+        expect reply.status() == 400 and reply.text_at("field") == field
+      }
+    }
+
+    expect spaced.json_at("slides") == `[{"title":"T","lines":["Hi"],"seconds":5}]`
+  })
+}
+
 test "drafts are edited, listed newest first and deleted, and outlast a crash" {
   with_server(() => {
     mia = manager()
