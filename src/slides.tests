@@ -42,6 +42,13 @@ fn what_is_seen(text: Str) -> Text {
   unicode.words(text).filter(word => display_width(word) > 0).join("")
 }
 
+fn has_ink(text: Str) -> Bool {
+  text.chars.any(c => {
+    is_blank = c.is_space() or c == '\u{2800}' or unicode.is_default_ignorable(c)
+    not is_blank and unicode.char_width(c) > 0
+  })
+}
+
 fn check_slides(title: Title, body: Body) {
   slides = split(title, body)
   expect not slides.is_empty()
@@ -406,4 +413,40 @@ test "other scripts still break at their spaces alone" {
   expect paginate("{"a".repeat(28)} 단수입니다") == [["a".repeat(28), "단수입니다"]]
   expect paginate("{"a".repeat(28)} Wi-Fi") == [["a".repeat(28), "Wi-Fi"]]
   expect paginate("{"a".repeat(28)} bon !") == [["{"a".repeat(28)} bon", "!"]]
+}
+
+const blanks: List<Str> = [
+  "\u{ad}",
+  "\u{2800}",
+  "\u{3164}",
+  "\u{115f}",
+  "\u{ffa0}",
+  "\u{e0002}",
+  "\u{2800} ",
+]
+
+type Blank = Int where 0 <= it <= 6
+type Filling = Int where 1 <= it <= 150
+type Padded = blanks(Blank, Filling) | word(Length) | stop | wide_stop | space | line_break | number
+
+test "every line has something to read, and nothing to read is lost" (parts: List<Padded>) {
+  var text = ""
+  for part in parts {
+    text.add(match part {
+      :blanks(kind, count) => blanks[kind].repeat(count)
+      :word(length) => "W".repeat(length)
+      :stop => ". "
+      :wide_stop => "水。"
+      :space => " "
+      :line_break => "\n"
+      :number => "\n3."
+    })
+  }
+
+  body = text.first_bytes(2_000)
+  if not has_ink(body) or Body.of(body) is none { return }
+  shown = split("T", body)
+  expect shown.all(slide => not slide.lines.is_empty() and slide.lines.all(line => has_ink(line)))
+  expect shown.flat_map(slide => slide.lines).join("").chars.filter(c => has_ink("{c}"))
+    == body.chars.filter(c => has_ink("{c}"))
 }
