@@ -25,10 +25,15 @@ None.
 13. A take-down that's refused changes no screen and no draft.
 14. A take-down removes only that notice, and puts up nothing but approved notices that were dropped
     there and have no change waiting.
+15. Every new slide has something to read, and a sentence that fits on one slide isn't split.
 
 ## Other rules
 - A slide has the title, of up to 40 columns, and up to four lines of 32. A wide character counts as
-  two. A sentence that fits on one slide isn't split, line breaks are kept, and blank lines aren't.
+  two. Line breaks are kept, and blank lines aren't.
+- Spaces, characters with no width, U+2800 and Unicode's default-ignorable characters are invisible.
+  A notice whose title or body has nothing else gets 400, naming the field. A line with nothing else
+  is blank, even one that comes of wrapping. Such text that an earlier build saved still opens, and
+  can be approved, reverted to or taken down.
 - In a title or body, a tab counts as a space. The direction marks U+200E, U+200F and U+061C have no
   width and stay with their word, and one that stands alone in a body is left out. A screen's name
   can have neither.

@@ -6,7 +6,7 @@ import time
 import server/http { Created, Later, Request, Response, SignedIn }
 import server/verbs { Verbs }
 import ./calendar
-import ./notices { Notice }
+import ./notices { Notice, VisibleBody, VisibleTitle }
 import ./slides { Slide }
 import ./state { database, Draft, State, Status }
 
@@ -53,8 +53,15 @@ fn show(_: SignedIn<Text>, request: Request, id: Str) -> DraftReply {
   database.read(request, state => reply_for(state, id, error.found(state.drafts.get(id))))
 }
 
-// Staff can't see a character that's refused, and a type's own message can't name it, so this does.
 fn read_notice(fields: Later<json.Doc>, sent: Later<Notice>) -> Notice {
+  notice = read_printable(fields, sent)
+  _ = error.check_field("title", VisibleTitle.of(notice.title), "has nothing to read")
+  _ = error.check_field("body", VisibleBody.of(notice.body), "has nothing to read")
+  notice
+}
+
+// Staff can't see a character that's refused, and a type's own message can't name it, so this does.
+fn read_printable(fields: Later<json.Doc>, sent: Later<Notice>) -> Notice {
   sent.read() catch e {
     field = error.field_of(e)
     document = fields.read() catch _ { fail e }  // The first error also says where the JSON is bad.

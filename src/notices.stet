@@ -8,15 +8,26 @@ import unicode
 pub type Title = Text
   where it.size <= 400
       and unicode.display_width(it) + it.count("\t") <= 40
-      and is_visible(it)
+      and takes_room(it)
       and first_unprintable(it) is none, "must be one line of 1 to 40 characters"
 
 pub type Body = Text
-  where it.size <= 2_000 and is_visible(it) and first_unprintable_in_lines(it) is none,
+  where it.size <= 2_000 and takes_room(it) and first_unprintable_in_lines(it) is none,
     "must be printable text of 1 to 2,000 bytes"
 
-fn is_visible(text: Str) -> Bool {
+fn takes_room(text: Str) -> Bool {
   text.chars.any(c => not c.is_space() and unicode.char_width(c) > 0)
+}
+
+// Saved text may be invisible, since earlier builds accepted some. New text has to be one of these.
+pub type VisibleTitle = Title where is_visible(it)
+pub type VisibleBody = Body where is_visible(it)
+
+pub fn is_visible(text: Str) -> Bool { text.chars.any(c => not is_invisible(c)) }
+
+// U+2800 is the Braille cell with no dots.
+pub fn is_invisible(c: Char) -> Bool {
+  c.is_space() or unicode.char_width(c) == 0 or c == '\u{2800}' or unicode.is_default_ignorable(c)
 }
 
 // These only hint at a direction. The ones that override it could make text read as something else.

@@ -2,7 +2,7 @@
 import json { Json }
 import unicode { display_width }
 import ./line_breaks { clings, is_closing, is_closing_mark }
-import ./notices { Body, Title, is_direction_mark }
+import ./notices { VisibleBody, VisibleTitle, is_direction_mark, is_invisible, is_visible }
 
 // Text is measured in columns, so a wide character, as in Chinese, counts as two.
 const line_width = 32
@@ -27,7 +27,7 @@ pub spec fn are_readable(slides: [Slide]) -> Bool {
   slides.size > 0 and every slide in slides { slide.can_be_read() }
 }
 
-pub fn split(title: Title, body: Body) -> List<Slide> {
+pub fn split(title: VisibleTitle, body: VisibleBody) -> List<Slide> {
   claim are_readable(result)
 
   heading = unicode.words(title).join(" ")
@@ -47,7 +47,7 @@ fn timed(title: Str, lines: [Text]) -> Slide {
 // Returns the lines of each slide. A sentence that fits on one slide is never split over two.
 fn paginate(body: Str) -> List<List<Text>> {
   var pages = List<List<Text>>(), lines = List<Text>(), ends_in_number = false
-  for paragraph in body.lines() {
+  for paragraph in body.lines().filter(line => is_visible(line)) {
     for at, sentence in sentences(paragraph) {
       // A number that has a line to itself still belongs to the sentence after it.
       number = if ends_in_number { lines.split_off(lines.size - 1) } else { List<Text>() }
@@ -148,9 +148,11 @@ fn cut_at_wide_stops(run: Str) -> List<Text> {
 
 // Whether this is just digits or a single letter, and then a full stop.
 fn is_step_number(text: Str) -> Bool {
-  (before, stop) =
-    unicode.split_suffix_where(unicode.split_suffix_where(text, is_enclosing).0, is_full_stop)
-  number = unicode.trim_where(before, c => unicode.char_width(c) == 0)
+  (before, stop) = unicode.split_suffix_where(
+    unicode.split_suffix_where(text, c => is_enclosing(c) or is_invisible(c)).0,
+    is_full_stop,
+  )
+  number = unicode.trim_where(before, is_invisible)
   first = number.chars.first() else return false
   stop.char_count() == 1
     and (number.chars.all(unicode.is_digit)
@@ -220,6 +222,8 @@ fn wrap(take lines: List<Text>, words: [Text]) -> List<Text> {
     }
   }
 
+  // Some invisible characters have a width, so a run of them can fill a line.
+  lines.retain(line => is_visible(line))
   lines
 }
 

@@ -1,3 +1,5 @@
+import ./notices { Body, Title }
+
 test "a short notice is one slide, of at least five seconds" {
   expect split(" Bins ", "Out  tonight.")
     == [Slide { title: "Bins", lines: ["Out tonight."], seconds: 5 }]
@@ -37,9 +39,19 @@ test "text without spaces is cut between whole characters" {
 
 fn without_spaces(text: Str) -> Text { unicode.words(text).join("") }
 
-// A character with no width can't be seen by itself, but a word that has one keeps it.
+// A character with no width can't be seen by itself, but a word that has one keeps it. An invisible
+// one that has a width may be left out with its line, along with any marks on it.
 fn what_is_seen(text: Str) -> Text {
-  unicode.words(text).filter(word => display_width(word) > 0).join("")
+  var kept = "", is_blank = false
+  for c in text.chars {
+    if c.is_space() or unicode.char_width(c) > 0 {
+      is_blank = not c.is_space() and not has_ink("{c}")
+    }
+
+    if not is_blank { kept.push_char(c) }
+  }
+
+  unicode.words(kept).filter(word => display_width(word) > 0).join("")
 }
 
 fn has_ink(text: Str) -> Bool {
@@ -49,7 +61,7 @@ fn has_ink(text: Str) -> Bool {
   })
 }
 
-fn check_slides(title: Title, body: Body) {
+fn check_slides(title: VisibleTitle, body: VisibleBody) {
   slides = split(title, body)
   expect not slides.is_empty()
   for slide in slides {
@@ -85,7 +97,7 @@ test "slides hold all of the text, in order, and fit the screen" (pieces: List<F
   check_slides("Title", text.first_bytes(2_000))
 }
 
-test "any title and body that are accepted can be split" (title: Title, body: Body) {
+test "any title and body that are accepted can be split" (title: VisibleTitle, body: VisibleBody) {
   check_slides(title, body)
 }
 
@@ -99,7 +111,8 @@ test "one character that is wider than a line is refused" {
 test "a character that makes a body acceptable is never taken for a space" {
   set_time_limit(120s)
   for code in 0..=0xffff {
-    if Char.of(u32(code)) is some(c) and Body.of("{c}") is some(body) {
+    if Char.of(u32(code)) is some(c)
+        and VisibleBody.of(Body.of("{c}") else continue) is some(body) {
       expect split("T", body).size == 1
     }
   }
@@ -449,4 +462,9 @@ test "every line has something to read, and nothing to read is lost" (parts: Lis
   expect shown.all(slide => not slide.lines.is_empty() and slide.lines.all(line => has_ink(line)))
   expect shown.flat_map(slide => slide.lines).join("").chars.filter(c => has_ink("{c}"))
     == body.chars.filter(c => has_ink("{c}"))
+}
+
+test "invisible characters among other text stay as they are, and don't hide a step's number" {
+  expect paginate("⠓⠊\u{2800}⠁ \u{3164} co\u{ad}op") == [["⠓⠊\u{2800}⠁ \u{3164} co\u{ad}op"]]
+  expect sentences("\u{2800} \u{3164}3. Wait.").size == 1
 }

@@ -451,6 +451,25 @@ fn titles_after(edit state: State, id: Str) -> List<Text> {
   })
 }
 
+test "a notice with nothing to read, which an earlier build accepted, can be taken down" {
+  var state = State { last_edition: 1 }
+  state.screens.put("lobby", lobby)
+  blank = Notice {
+    title: "\u{3164}",
+    body: "\u{2800}",
+    first_day: march(1),
+    last_day: march(4),
+    floors: none,
+  }
+
+  slide = slides.Slide { title: blank.title, lines: [blank.body], seconds: 5 }
+  state.drafts.put("0", Draft { notice: blank, edition: 0, slides: [slide] })
+  add_draft(edit state, Notice { ..blank, title: "Mail", body: "Hi" })
+  approve(edit state, :everything, noon() - 3_600)
+  if each(false, true) { state.agreements.clear() }
+  expect titles_after(edit state, "0") == ["Mail"]
+}
+
 // What an earlier build saved when it approved these, each for one floor, an hour before noon.
 fn approved_by_earlier_build(screen: Screen, postings: [(Str, Floor)]) -> State {
   var state = State {}
