@@ -53,15 +53,8 @@ fn show(_: SignedIn<Text>, request: Request, id: Str) -> DraftReply {
   database.read(request, state => reply_for(state, id, error.found(state.drafts.get(id))))
 }
 
-fn read_notice(fields: Later<json.Doc>, sent: Later<Notice>) -> Notice {
-  notice = read_printable(fields, sent)
-  _ = error.check_field("title", VisibleTitle.of(notice.title), "has nothing to read")
-  _ = error.check_field("body", VisibleBody.of(notice.body), "has nothing to read")
-  notice
-}
-
 // Staff can't see a character that's refused, and a type's own message can't name it, so this does.
-fn read_printable(fields: Later<json.Doc>, sent: Later<Notice>) -> Notice {
+fn read_notice(fields: Later<json.Doc>, sent: Later<Notice>) -> Notice {
   sent.read() catch e {
     field = error.field_of(e)
     document = fields.read() catch _ { fail e }  // The first error also says where the JSON is bad.
@@ -121,9 +114,11 @@ fn save(edit state: State, id: Str, notice: Notice, today: time.Date) -> DraftRe
     state.drafts.row(id) is some(draft) and draft.known_as() == approved.known_as()
   }
 
+  title = error.check_field("title", VisibleTitle.of(notice.title), "has nothing to read")
+  body = error.check_field("body", VisibleBody.of(notice.body), "has nothing to read")
   error.check(notice.last_day >= today, "last_day has passed", code: "already_ended")
 
-  deck = slides.split(notice.title, notice.body)
+  deck = slides.split(title, body)
   edition = edition_for(edit state, id, deck)
   known_as = (state.approved.get(id) else state.drafts.get(id))?.known_as() else edition
   first_edition = if known_as == edition { none } else { some(known_as) }

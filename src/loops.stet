@@ -183,3 +183,10 @@ pub proof fn played_length(urgent: [Deck], rounds: [List<Cue>]) {
 
   if rounds.size > 0 { played_length(urgent, rounds[..rounds.size - 1]) }
 }
+
+pub proof fn plays_just_its_cues(cycle: Loop) {
+  claim every cue: Cue {
+    played(cycle.urgent, cycle.rounds).has(cue)
+      == (joined(cycle.urgent).has(cue) or joined(cycle.rounds).has(cue))
+  }
+}

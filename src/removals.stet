@@ -3,10 +3,10 @@
 // no room to any other notice.
 import server/store
 import ./gaps
-import ./loops { Cue, Loop }
+import ./loops { Cue, Loop, joined, played }
 import ./programs { Program }
 import ./screens { Screen }
-import ./state { Edition }
+import ./state { Edition, has_text_for, never_shows }
 
 type Editions = store.Table<Int, Edition>
 
@@ -14,11 +14,23 @@ pub data Removal { program: Program, takes_effect: Int }
 
 // Returns none if what's left couldn't keep its gap, which no loops that were planned give.
 pub fn remove(id: Str, saved: Program, editions: Editions, now: Int) -> Removal? {
+  claim if result is some(found) {
+    found.program.carries_on(saved, now)
+      and never_shows(found.program, editions, id, found.takes_effect)
+      and (not has_all_text(saved, editions) or has_all_text(found.program, editions))
+  }
+
   earliest = programs.earliest_change(now)
   var program = saved.settled(now), takes_effect = earliest
 
   // A loop that's on its last pass isn't played again.
   for at, period in saved.periods_from(program.next_opening(earliest)) {
+    invariant program.carries_on(saved, now)
+    invariant if has_all_text(saved, editions) { has_all_text(program, editions) }
+    invariant if at > 0 or saved.periods.is_empty() {
+      never_shows(program, editions, id, takes_effect)
+    }
+
     cycle = try loop_without(id, period.cycle, editions)
     if program.periods.last() is some(last) and not gaps.is_in_time(last.cycle, cycle.urgent) {
       return none
@@ -31,15 +43,39 @@ pub fn remove(id: Str, saved: Program, editions: Editions, now: Int) -> Removal?
   Removal { program, takes_effect }
 }
 
+spec fn has_all_text(program: Program, editions: Editions) -> Bool {
+  every period in program.periods { has_text_for(editions, period.cycle) }
+}
+
 // A day's loop waited for the end of the one before, and would start later with each take-down if
 // it now waited from then. Midnight is on a quarter hour in every time zone, and no loop lasts that
 // long, so this finds it again.
 fn due_from(starts: Int) -> Int { starts - starts.floor_mod(15 * 60) }
 
 fn loop_without(id: Str, cycle: Loop, editions: Editions) -> Loop? {
+  // Rules 12 and 14: the notice is gone, and nothing is put up.
+  claim if result is some(found) {
+    every cue in played(found.urgent, found.rounds) {
+      played(cycle.urgent, cycle.rounds).has(cue) and is_of_another(id, cue, editions)
+    }
+  }
+
   urgent = cycle.urgent.filter(deck => deck.all(cue => not is_of(id, cue, editions)))
   cues = cycle.rounds.flat_map(round => round)
   routine = cues.filter(cue => not is_of(id, cue, editions))
+  proof loops.plays_just_its_cues(cycle)
+  prove every cue in routine {
+    joined(cycle.rounds).has(cue) and is_of_another(id, cue, editions)
+  }
+
+  prove every deck in urgent {
+    cycle.urgent.has(deck) and every cue in deck { is_of_another(id, cue, editions) }
+  }
+
+  prove every cue in joined(urgent) {
+    joined(cycle.urgent).has(cue) and is_of_another(id, cue, editions)
+  }
+
   if urgent == cycle.urgent and routine == cues { return cycle }
 
   // The approved longest loop can't have been less than this.
@@ -53,9 +89,17 @@ fn loop_without(id: Str, cycle: Loop, editions: Editions) -> Loop? {
 
   found =
     try loops.fit(limits, urgent, routine.chunks_by(cue => cue.edition).map(deck => copy deck))
+  proof loops.plays_just_its_cues(found.cycle)
+  prove every cue in joined(found.kept) { routine.has(cue) }
   if found.dropped.is_empty() { found.cycle } else { none }
 }
 
+spec fn is_of_another(id: Str, cue: Cue, editions: Editions) -> Bool {
+  editions.row(cue.edition) is some(edition) and edition.notice != id
+}
+
 fn is_of(id: Str, cue: Cue, editions: Editions) -> Bool {
+  claim result == not is_of_another(id, cue, editions)
+
   editions.read(cue.edition, edition => edition.notice == id) else panic("a cue's text is saved")
 }

@@ -52,6 +52,9 @@ pub fn plan(
     entries.all(other => not is_same_notice(entry.deck, other.deck) or entry.deck == other.deck)
   })
 
+  // A take-down's proof names this day, and has to know that finding it doesn't panic.
+  claim first_open_day(now, local) returns _
+
   spec brief = brief_for(screen, entries, first_open_day(now, local), now, local)
   claim if are_distinct(entries) { brief.is_met_by(result, current) }
   claim if are_distinct(entries) and result.program is some(planned) {

@@ -27,8 +27,17 @@ pub spec fn are_readable(slides: [Slide]) -> Bool {
   slides.size > 0 and every slide in slides { slide.can_be_read() }
 }
 
+spec fn has_text(lines: [Text]) -> Bool { lines.size > 0 and are_visible(lines) }
+
+spec fn are_visible(lines: [Text]) -> Bool {
+  every line in lines { is_visible(line) }
+}
+
 pub fn split(title: VisibleTitle, body: VisibleBody) -> List<Slide> {
   claim are_readable(result)
+
+  // Rule 15.
+  claim every slide in result { has_text(slide.lines) }
 
   heading = unicode.words(title).join(" ")
   pages = paginate(body)
@@ -46,9 +55,15 @@ fn timed(title: Str, lines: [Text]) -> Slide {
 
 // Returns the lines of each slide. A sentence that fits on one slide is never split over two.
 fn paginate(body: Str) -> List<List<Text>> {
+  claim every page in result { has_text(page) }
+
   var pages = List<List<Text>>(), lines = List<Text>(), ends_in_number = false
   for paragraph in body.lines().filter(line => is_visible(line)) {
+    invariant are_visible(lines) and pages.all(page => has_text(page))
+
     for at, sentence in sentences(paragraph) {
+      invariant are_visible(lines) and pages.all(page => has_text(page))
+
       // A number that has a line to itself still belongs to the sentence after it.
       number = if ends_in_number { lines.split_off(lines.size - 1) } else { List<Text>() }
       alone = number + wrap([], sentence)
@@ -64,6 +79,8 @@ fn paginate(body: Str) -> List<List<Text>> {
       }
 
       while lines.size > lines_per_slide {
+        invariant are_visible(lines) and pages.all(page => has_text(page))
+
         rest = lines.split_off(lines_per_slide)
         pages.push(replace(edit lines, rest))
       }
@@ -210,6 +227,8 @@ fn space_after(text: Str) -> Text {
 
 // Adds words after those in `lines`, with as much on each line as fits.
 fn wrap(take lines: List<Text>, words: [Text]) -> List<Text> {
+  claim are_visible(result)
+
   for Piece { text, begins_word } in pieces_of(words) {
     // A stop may be on the line before the quote that closes it.
     space = if begins_word { space_after(lines.last_items(2).join("")) } else { "" }

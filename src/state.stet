@@ -114,6 +114,23 @@ pub spec fn Edition.has_slide_for(self, cue: Cue) -> Bool {
   cue.part < @slides.size and @slides[cue.part].seconds == cue.seconds
 }
 
+// Rule 12: from this time on, the program has no slide of the notice.
+pub spec fn never_shows(
+  program: Program,
+  editions: store.Table<Int, Edition>,
+  id: Str,
+  from: Int,
+) -> Bool {
+  opaque
+  every at: Int {
+    if from <= at and program.playing(at) is some(period) {
+      every cue in played(period.cycle.urgent, period.cycle.rounds) {
+        editions.row(cue.edition) is some(edition) and edition.notice != id
+      }
+    }
+  }
+}
+
 pub spec fn State.program_of(self, id: Str) -> Program { @programs.row(id) else Program.new() }
 
 // Rules 1 to 3 across a change: each screen that's still there goes on with what it was told.

@@ -13,12 +13,11 @@ import ./approvals { ApprovalReply, Handover }
 import ./briefs { Brief, brief_for }
 import ./calendar
 import ./choices { Choice }
-import ./loops { played }
 import ./programs { Program }
 import ./proposals { cues_of }
-import ./removals { Removal }
+import ./removals
 import ./schedule { Entry, Plan, are_distinct }
-import ./state { database, Draft, Edition, State, has_text_for }
+import ./state { database, Draft, State, has_text_for, never_shows }
 
 pub fn add_routes(edit router: http.Router<Text>) {
   // It plans as much as an approval does.
@@ -93,22 +92,6 @@ fn day_in_approved_zone(state: State, now: Int) -> Date? {
   (try agreement.zone()).to_local(Moment.from_seconds(now)).date
 }
 
-spec fn never_shows(
-  program: Program,
-  editions: store.Table<Int, Edition>,
-  id: Str,
-  from: Int,
-) -> Bool {
-  opaque
-  every at: Int {
-    if from <= at and program.playing(at) is some(period) {
-      every cue in played(period.cycle.urgent, period.cycle.rounds) {
-        editions.row(cue.edition) is some(edition) and edition.notice != id
-      }
-    }
-  }
-}
-
 // The notice has no draft and no approved version. The other notices and the screens' settings are
 // as they were.
 spec fn has_forgotten(id: Str, state: State, before: State) -> Bool {
@@ -147,9 +130,15 @@ fn revise_all(state: State, id: Str, now: Int) -> Map<Text, Revision> {
 
     current = state.programs.get(screen_id) else continue
     agreement = state.agreements.get(screen_id) else {
-      Removal { program, takes_effect } =
-        removals.remove(id, current, state.editions, now) else fail needs_approval()
-      revisions[screen_id] = Revision { program, agreement: none, takes_effect }
+      removal = removals.remove(id, current, state.editions, now) else fail needs_approval()
+      revision = Revision {
+        program: removal.program,
+        agreement: none,
+        takes_effect: removal.takes_effect,
+      }
+
+      prove if state.is_valid() { revision.is_sound(screen_id, state, id, now) }
+      revisions[screen_id] = revision
       continue
     }
 
@@ -166,6 +155,7 @@ fn revise_all(state: State, id: Str, now: Int) -> Map<Text, Revision> {
       }
     }
 
+    prove if state.is_valid() { revision.is_sound(screen_id, state, id, now) }
     revisions[screen_id] = revision
   }
 
