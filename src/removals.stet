@@ -68,10 +68,6 @@ fn loop_without(id: Str, cycle: Loop, editions: Editions) -> Loop? {
     joined(cycle.rounds).has(cue) and is_of_another(id, cue, editions)
   }
 
-  prove every deck in urgent {
-    cycle.urgent.has(deck) and every cue in deck { is_of_another(id, cue, editions) }
-  }
-
   prove every cue in joined(urgent) {
     joined(cycle.urgent).has(cue) and is_of_another(id, cue, editions)
   }

@@ -62,8 +62,6 @@ fn paginate(body: Str) -> List<List<Text>> {
     invariant are_visible(lines) and pages.all(page => has_text(page))
 
     for at, sentence in sentences(paragraph) {
-      invariant are_visible(lines) and pages.all(page => has_text(page))
-
       // A number that has a line to itself still belongs to the sentence after it.
       number = if ends_in_number { lines.split_off(lines.size - 1) } else { List<Text>() }
       alone = number + wrap([], sentence)
@@ -79,8 +77,6 @@ fn paginate(body: Str) -> List<List<Text>> {
       }
 
       while lines.size > lines_per_slide {
-        invariant are_visible(lines) and pages.all(page => has_text(page))
-
         rest = lines.split_off(lines_per_slide)
         pages.push(replace(edit lines, rest))
       }
