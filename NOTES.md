@@ -1,7 +1,13 @@
 # Notes
 
 ## Open questions about the spec
-None.
+- The build before this one guessed a screen's approved settings at its first take-down on old data,
+  and saved the guess. That can't be told from settings that were approved, so such a screen gives
+  room by it until the next approval. If you took a notice down on old data, please approve once.
+- No-break spaces work as before, so in Chinese they join the whole runs on either side, and a run
+  that's wider than a line may break at one. Should they hold just the characters beside them?
+- A line of Chinese takes as much as fits, so it may end in an opening mark such as 「. Should that
+  go to the next line?
 
 ## Rules that must always hold
 1. I have time to read every slide: it stays up for its reading time, in whole seconds, and a change
@@ -80,7 +86,8 @@ None.
   can no longer change that day. Saving or reverting a draft goes by midnight itself, in the present
   `TIME_ZONE`.
 - A notice can be taken down until its last midnight has come in both the present zone and the
-  approved one. That's kept with each approved screen, so with none left only the present one counts.
+  approved one. That's kept with each approved screen, so with none left only the present zone
+  counts.
 - A take-down approves nothing else (rule 6). It goes by each screen's settings and the time zone as
   they were last approved, and a screen that's been added since stays blank. An urgent notice that
   has lost its last screen doesn't hold it up.

@@ -57,7 +57,8 @@ In another shell, with curl and jq:
 The manager may do all that staff may. An error is `{"error": code, "message": text}`.
 
 - **A notice** has a `title`, a `body`, a `first_day` and a `last_day`. Its `floors` may be left out
-  for the whole building, and its `urgency` is `routine` (the default) or `urgent`.
+  for the whole building, and its `urgency` is `routine` (the default) or `urgent`. A title or body
+  with nothing visible gets 400.
 - **A revert** changes no screen. It gets 409 `not_approved` if the draft has no approved version,
   or that has ended, and 409 `full` if it would make over 100 drafts that haven't ended. An id gets
   404 unless it has a draft, or an approved version that hasn't ended.
@@ -113,6 +114,10 @@ The manager may do all that staff may. An error is `{"error": code, "message": t
     though it may still be playing.
 
 ## What's proved
+
+A draft's slides (src/slides.stet):
+- Each new slide has at least one line, and each line has a character that isn't invisible. Which
+  characters those are is only tested.
 
 What a screen is sent (src/playback.stet, src/programs.stet and src/gaps.stet):
 - Each slide is approved text, and is given at least 5 seconds: 2 to look up, and one for every 15
@@ -170,11 +175,14 @@ Take-downs (src/take_downs.stet):
   time zones. It removes that and the draft. It alters no other draft or approved version, and no
   screen's settings.
 - A take-down that's refused changes nothing.
+- On data from before take-downs, a loop that the notice is taken out of gains no slide
+  (src/removals.stet).
 
 ### Where the proofs stop
-- A take-down plans every loop again, and the rules for an approval's schedule aren't proved of what
+- A take-down makes every loop again, and the rules for an approval's schedule aren't proved of what
   it saves. So it's only tested that the other notices play on, whole and on their days and screens,
-  that the approved gap and longest loop are kept, and that `takes_effect` comes soon.
+  that the approved gap and longest loop are kept, that `takes_effect` comes soon, and that it puts
+  up only dropped notices that have no change waiting.
 - They cover data that this build has written, starting from an empty store (`State.is_valid`). Data
   that an earlier build saved, or that was edited by hand, is taken on trust.
 - The times at which loops start are proved on two conditions: that the time zone never skips a day
@@ -190,25 +198,26 @@ Take-downs (src/take_downs.stet):
 
 ## What's only tested
 
-- That the slides hold all of a notice's text, fit the screen, and keep sentences whole and joined
-  words together. So is which characters are refused, and the message that names one.
+- That the slides hold all of a notice's text, fit the screen, and keep sentences whole, steps with
+  their numbers and joined words together. So are where Chinese and Japanese break, which text is
+  refused, and the message that names a character.
 - That a bridge plays just once.
 - That nothing is refused or dropped needlessly: urgent notices clash only if they outlast the gap,
   and a routine notice is dropped only when it can't fit after those ahead of it.
 - That a changed report has another fingerprint, and a stretch's `loop_seconds`.
 - That choosing every change gives the same report as a full approval. So are the order and the
   fields of `waiting`, the reading of `only` with its limit of 200, and when a revert is refused.
-- That a take-down goes through whenever it should, gives the room in the usual order, keeps to the
-  approved settings and time zone, and works those out for data from earlier builds. So is that no
-  later request brings the notice back, and that a preview which listed it is stale.
+- That a take-down goes through whenever it should, gives the room in the usual order, and keeps to
+  the approved settings and time zone, even on data from earlier builds. So is that no later request
+  brings the notice back, and that a preview which listed it is stale.
 - That `GET /preview/:screen` picks the right day's loop, though it's proved to plan as an approval
   at that time would. A simulated building compares three screens with their previews, and with a
   plain list of notices, day by day (src/building.tests).
 - The handlers, the JSON and the reading of `TIME_ZONE`. A simulated resident times what a screen
   shows through edits, approvals, take-downs, restarts, midnight, a new gap and a new time zone.
 - Sign-in, removing a manager, screen keys, races, crashes and disk faults.
-- The largest schedule, in test/largest.stet. A preview, an approval or a take-down takes about a
-  second at most. By hand, the first take-down on an earlier build's data took up to 1.5 seconds.
+- The largest schedule, in test/largest.stet. A preview, an approval or a take-down takes a
+  second or two at most. By hand, a take-down on an earlier build's data took up to 0.3 seconds.
 
 ## What's checked as it runs
 
