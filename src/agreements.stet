@@ -38,7 +38,7 @@ pub fn turning_days(accepted: [Drops]) -> List<Date> {
   accepted.map(drops => drops.first_day) + accepted.filter_map(drops => drops.last_day.plus_days(1))
 }
 
-// Rules 5 and 14: returns the notices that were dropped on this day, and have a change `waiting` or
+// Rules 5 and 10: returns the notices that were dropped on this day, and have a change `waiting` or
 // would now get room at the cost of a later one that's playing. The rest can be fitted in the usual
 // order.
 pub fn held_back(

@@ -138,7 +138,7 @@ fn approve_at(
   // Rule 5: whatever the manager agrees to, no urgent notice is approved with nowhere to play.
   claim if succeeds { state.has_screens_for_urgent(previewed.drafts) }
 
-  // Rules 9 and 10: the chosen changes are made, and no others.
+  // Rule 9: the chosen changes are made, and no others.
   claim if succeeds and (old state).is_valid() {
     has_made(choice, state, old state, schedule.first_open_day(now, local))
   }

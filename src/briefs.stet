@@ -126,7 +126,7 @@ pub spec fn Brief.opens_at(self, program: Program, takes_effect: Int, dropped: [
     and takes_effect == max(period.starts, @now + 16)
 }
 
-// Rule 12: from this time on, the screen plays nothing but these notices, on any day or between
+// Rule 10: from this time on, the screen plays nothing but these notices, on any day or between
 // two.
 pub spec fn Brief.has_nothing_else(self, program: Program, from: Int) -> Bool {
   opaque

@@ -47,7 +47,7 @@ pub fn Choice.has(self, id: Str) -> Bool {
   }
 }
 
-// Rules 9 and 10: a chosen notice is as staff have left it, and any other is as it was approved.
+// Rule 9: a chosen notice is as staff have left it, and any other is as it was approved.
 pub spec fn Choice.version_of(self, id: Str, state: State) -> Draft? {
   match self {
     :everything => state.drafts.row(id)
@@ -212,7 +212,7 @@ pub proof fn unchosen_drafts_are_ignored(choice: Choice, state: State, other: St
   })
 }
 
-// Rule 11: each notice has the same words, slides, days, floors and urgency either way.
+// Rule 9: each notice has the same words, slides, days, floors and urgency either way.
 pub proof fn every_change_is_everything(choice: Choice, state: State, today: Date) {
   require every id: Text {
     if is_changed(id, state, today) { choice.has(id) }

@@ -1,6 +1,6 @@
-// Rules 2, 4 to 6, 9 and 10 from a resident's side, with no word of cues or loops. This joins up
-// the claims of `propose`, `approve_at` and `playing_at`, from the drafts to the slides that a
-// screen is sent.
+// Rules 2, 4 to 6 and 9 from a resident's side, with no word of cues or loops. This joins up the
+// claims of `propose`, `approve_at` and `playing_at`, from the drafts to the slides that a screen
+// is sent.
 import time { Date }
 import zone { Zone }
 import ./approvals { has_saved }

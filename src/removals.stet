@@ -53,7 +53,7 @@ spec fn has_all_text(program: Program, editions: Editions) -> Bool {
 fn due_from(starts: Int) -> Int { starts - starts.floor_mod(15 * 60) }
 
 fn loop_without(id: Str, cycle: Loop, editions: Editions) -> Loop? {
-  // Rules 12 and 14: the notice is gone, and nothing is put up.
+  // Rule 10: the notice is gone, and nothing is put up.
   claim if result is some(found) {
     every cue in played(found.urgent, found.rounds) {
       played(cycle.urgent, cycle.rounds).has(cue) and is_of_another(id, cue, editions)

@@ -36,7 +36,7 @@ spec fn are_visible(lines: [Text]) -> Bool {
 pub fn split(title: VisibleTitle, body: VisibleBody) -> List<Slide> {
   claim are_readable(result)
 
-  // Rule 15.
+  // Rule 11.
   claim every slide in result { has_text(slide.lines) }
 
   heading = unicode.words(title).join(" ")

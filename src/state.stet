@@ -114,7 +114,7 @@ pub spec fn Edition.has_slide_for(self, cue: Cue) -> Bool {
   cue.part < @slides.size and @slides[cue.part].seconds == cue.seconds
 }
 
-// Rule 12: from this time on, the program has no slide of the notice.
+// Rule 10: from this time on, the program has no slide of the notice.
 pub spec fn never_shows(
   program: Program,
   editions: store.Table<Int, Edition>,

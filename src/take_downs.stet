@@ -37,7 +37,7 @@ fn take_down(caller: Manager, request: Request, id: Str) -> Response {
 data Revision { program: Program, agreement: Agreement?, takes_effect: Int }
 
 fn take_down_at(edit state: State, id: Str, now: Int, today: Date) -> List<Handover> {
-  // Rule 12.
+  // Rule 10: each screen stops showing the notice by the time that the manager is given.
   claim if succeeds and (old state).is_valid() {
     result.map(each => each.id) == state.screens.entries().map(row => row.0)
       and every each in result {
@@ -45,7 +45,7 @@ fn take_down_at(edit state: State, id: Str, now: Int, today: Date) -> List<Hando
       }
   }
 
-  // Rule 13.
+  // Rule 10: a refusal changes nothing.
   claim if fails { identical(state, old state) }
 
   claim if succeeds {
