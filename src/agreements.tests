@@ -1,7 +1,6 @@
 import format { Flat }
+import ./samples { march }
 import ./schedule { Load }
-
-fn march(day: Int) -> Date { Date.of(2027, 3, day) else panic("no such day") }
 
 fn stretch(first: Int, last: Int, dropped: List<Text>) -> Stretch {
   load = Load { notice_count: 3, urgent_seconds: 0, routine_seconds: 60, dropped }

@@ -1,7 +1,7 @@
 import server/scenarios { wait }
 import ./scenes {
-  add_screen, approve_drafts, approve_preview, hire, manager, notice, slides_of_text, titles,
-  with_server,
+  add_screen, approve_drafts, approve_preview, hire, manager, notice, playing_on, refusal,
+  slides_of_text, titles, with_server,
 }
 
 with scenarios
@@ -135,7 +135,7 @@ test "an urgent notice that no screen would carry can't be approved, even with c
     _ = add_screen(mia, `{"name":"Lobby","floors":[1,2,3]}`)
     id = mia.post("/notices", notice("Gas", floors: [14], urgency: "urgent")).text_at("id")
     refused = approve_drafts(mia, accept_drops: each(true, false))
-    expect refused.status() == 409 and refused.text_at("error") == "urgent_unreached"
+    expect refusal(refused) == "409 urgent_unreached"
     expect mia.get("/notices/{id}").text_at("status") == "unapproved"
 
     report = mia.get("/preview")
@@ -239,6 +239,6 @@ test "an urgent notice that starts playing between a preview and its approval ke
     wait(2m)
     expect approve_preview(mia, seen).status() == 200
     wait(1m)
-    expect titles(mia.get("/screens/{lobby}/loop")) == ["Gas 1", "Water 1"]
+    expect titles(playing_on(mia, lobby)) == ["Gas 1", "Water 1"]
   })
 }

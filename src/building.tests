@@ -5,7 +5,9 @@ import format
 import json { Json }
 import time { Date }
 import server/scenarios { TestClient, kill, start, wait }
-import ./scenes { add_screen, approve_preview, connect_screen, hire, manager, notice, with_server }
+import ./scenes {
+  add_screen, approve_preview, connect_screen, hire, manager, notice, screen_json, with_server,
+}
 
 with scenarios
 
@@ -76,12 +78,12 @@ type Building {
 
 // The limits differ, so that one screen drops a notice that another has room for.
 fn settings_for(place: Int, reach: Reach) -> Text {
-  var fields = json.object()
-    .put("name", "Screen {place}")
-    .put("urgent_gap_seconds", 45 + 15 * place)
-    .put("max_loop_seconds", 45 + 40 * place)
-  if reach.floors is some(listed) { fields = fields.put("floors", listed) }
-  fields.finish()
+  screen_json(
+    "Screen {place}",
+    gap: 45 + 15 * place,
+    longest_loop: 45 + 40 * place,
+    floors: reach.floors,
+  )
 }
 
 fn Building.new() -> Building {

@@ -1,7 +1,9 @@
 import json
 import server/scenarios { Reply, TestClient, day, kill, start, wait }
-import ./scenes { add_screen, approve_drafts, approve_preview, notice, titles, with_server }
-import ./sites { Site, listed, lobby_for, routine, urgent }
+import ./scenes {
+  add_screen, approve_preview, notice, playing_on, refusal, screen_json, titles, with_server,
+}
+import ./sites { Site, listed, routine, urgent }
 
 with scenarios
 
@@ -20,8 +22,7 @@ test "a clash among drafts far off doesn't hold up a burst pipe" {
     site = Site.new()
     _ = site.post(routine("Mail"))
     rent = site.draft(routine("Rent"))
-    far_off = notice("Far", first: 30, last: 30, urgency: "urgent").replace("-03-", "-05-")
-    for _ in 0..5 { _ = site.draft(far_off) }
+    site.draft_far_off_clash()
     pipe = site.draft(urgent("Pipe"))
     full = site.mia.get("/preview")
     expect full.text_at("verdict") == "urgent_clash" and full.json_at("waiting") == "[]"
@@ -83,7 +84,7 @@ test "a deletion makes room only if it's chosen" {
     expect crowded.text_at("verdict") == "drops_notices"
     expect crowded.json_at("screens.0.stretches.0.dropped") == json.encode([ids[3]])
     refused = site.approve([pipe])
-    expect refused.status() == 409 and refused.text_at("error") == "drops_notices"
+    expect refusal(refused) == "409 drops_notices"
 
     report = site.preview([pipe, ids[3]])
     expect report.text_at("verdict") == "fits" and listed(report, "withdrawn") == ["D approved"]
@@ -102,7 +103,7 @@ test "an urgent notice needs a screen for its approved floors, unless its edit i
     expect site.preview([mail]).text_at("verdict") == "fits"
     expect site.preview([gas]).text_at("verdict") == "urgent_unreached"
 
-    _ = site.mia.put("/screens/{site.lobby}", lobby_for([14]))
+    _ = site.mia.put("/screens/{site.lobby}", screen_json(floors: [14]))
     report = site.preview([mail])
     expect report.text_at("verdict") == "urgent_unreached"
     expect report.json_at("unreached") == `[{"notice":"ID","floors":[2]}]`.replace("ID", gas)
@@ -126,7 +127,7 @@ test "an empty choice takes in the screens' settings, and no draft" {
     expect approve_preview(site.bo, report, only: []).status() == 403
     approval = approve_preview(site.mia, report, only: [])
     expect approval.status() == 200 and titles(site.loop_after(approval)) == ["Mail 1"]
-    expect titles(site.mia.get("/screens/{east}/loop")) == ["Mail 1"]
+    expect titles(playing_on(site.mia, east)) == ["Mail 1"]
   })
 }
 
@@ -144,7 +145,7 @@ test "staff's work on other notices doesn't make a preview stale, but forgetting
     site.delete(gym)
     expect site.bo.post("/notices/{bins}/revert", "").status() == 200
     forgetful = approve_preview(site.mia, seen)
-    expect forgetful.status() == 409 and forgetful.text_at("error") == "stale_preview"
+    expect refusal(forgetful) == "409 stale_preview"
     expect approve_preview(site.mia, seen, only: [pipe, pipe]).status() == 200
   })
 }
@@ -163,14 +164,16 @@ test "a preview is stale once a chosen notice or a screen has changed, or the ch
       0 => site.rewrite(pipe, urgent("Pipes"))
       1 => site.delete(mail)
       2 => { _ = site.bo.post("/notices/{mail}/revert", "") }
-      3 => { _ = site.mia.put("/screens/{site.lobby}", lobby_for([1])) }
+      3 => {
+        _ = site.mia.put("/screens/{site.lobby}", screen_json(floors: [1]))
+      }
       4 => { _ = site.approve([rent]) }
       5 => only.push(rent)
       else => only = [pipe]
     }
 
     refused = approve_preview(site.mia, seen, accept_drops: true, only: only)
-    expect refused.status() == 409 and refused.text_at("error") == "stale_preview"
+    expect refusal(refused) == "409 stale_preview"
   })
 }
 
@@ -215,12 +218,12 @@ test "a change waits only while its draft or its approved version hasn't ended" 
 fn Site.answers_to(self, only: List<Text>) -> List<Text> {
   approval = json.object().put("fingerprint", "").put("only", only).finish()
   [@preview(only), @preview_today(only), @mia.post("/approvals", approval)].map(reply => {
-    if reply.status() == 200 { "200" } else { "{reply.status()} {reply.text_at("error")}" }
+    if reply.status() == 200 { "200" } else { refusal(reply) }
   })
 }
 
 const accepted: List<Text> = ["200", "200", "409 stale_preview"]
-fn from_all(refusal: Text) -> List<Text> { [refusal, refusal, refusal] }
+fn from_all(answer: Text) -> List<Text> { [answer, answer, answer] }
 
 test "an id gets 404 unless it has a draft, or an approved version that hasn't ended" {
   with_server(() => {
@@ -241,8 +244,7 @@ test "an id gets 404 unless it has a draft, or an approved version that hasn't e
 test "a choice can name 200 notices, however often, and no more" {
   with_server(() => {
     site = Site.new()
-    first = List.filled_by(100, _ => site.draft(routine("Old")))
-    _ = approve_drafts(site.mia, accept_drops: true)
+    first = site.post_all(List.filled(100, routine("Old")))
     for id in first { site.delete(id) }
     ids = first + List.filled_by(100, _ => site.draft(routine("New")))
     expect site.answers_to(ids + [ids[0]]) == accepted
@@ -253,8 +255,7 @@ test "a choice can name 200 notices, however often, and no more" {
 test "a choice that would schedule over 100 notices is refused" {
   with_server(() => {
     site = Site.new()
-    ids = List.filled_by(100, _ => site.draft(routine("Old")))
-    expect approve_drafts(site.mia, accept_drops: true).status() == 200
+    ids = site.post_all(List.filled(100, routine("Old")))
     site.delete(ids[0])
     added = site.draft(routine("New"))
     expect site.answers_to([added]) == from_all("409 full")

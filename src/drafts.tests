@@ -1,6 +1,8 @@
 import server/scenarios { anonymous, day, kill, start, wait }
+import ./samples { march, sample_notice }
 import ./scenes {
-  add_screen, approve_drafts, hire, manager, notice, titles, with_server, with_server_in,
+  add_screen, approve_drafts, hire, manager, notice, playing_on, refusal, screen_json, titles,
+  with_server, with_server_in,
 }
 
 with scenarios
@@ -141,7 +143,7 @@ test "a refusal names the first character that has to be removed" {
       (notice("Two\nlines", "a\u{7}b"), "title", "U+000A"),
     ] {
       for reply in [mia.post("/notices", sent), mia.put(path, sent)] {
-        expect reply.status() == 400 and reply.text_at("error") == "bad_request"
+        expect refusal(reply) == "400 bad_request"
         expect reply.text_at("field") == field and reply.text_at("message").contains(code)
       }
     }
@@ -155,13 +157,13 @@ test "a refusal names the first character that has to be removed" {
 test "a revert puts back an edited or a deleted notice, and changes no screen" {
   with_server(() => {
     (mia, bo) = (manager(), hire("bo"))
-    lobby = add_screen(mia, `{"name":"Lobby","urgent_gap_seconds":20,"max_loop_seconds":20}`)
+    lobby = add_screen(mia, screen_json())
     mail = bo.post("/notices", notice("Mail", "Parcels are at the desk.", last: 4)).text_at("id")
     gym = bo.post("/notices", notice("Gym", last: 4)).text_at("id")
     expect approve_drafts(mia).status() == 200
     as_approved = bo.get("/notices/{mail}").body
     wait(20s)
-    playing = bo.get("/screens/{lobby}/loop")
+    playing = playing_on(bo, lobby)
 
     _ = bo.put("/notices/{mail}", notice("Mail", "TODO", 2, 9, floors: [3], urgency: "urgent"))
     _ = bo.delete("/notices/{gym}")
@@ -175,7 +177,7 @@ test "a revert puts back an edited or a deleted notice, and changes no screen" {
 
     expect bo.post("/notices/{gym}/revert", "").status() == 200
     refused = bo.post("/notices/{pool}/revert", "")
-    expect refused.status() == 409 and refused.text_at("error") == "not_approved"
+    expect refusal(refused) == "409 not_approved"
     expect bo.post("/notices/nope/revert", "").status() == 404
 
     kill()
@@ -184,7 +186,7 @@ test "a revert puts back an edited or a deleted notice, and changes no screen" {
     expect bo.get("/preview").int_at("withdrawn.size") == 0
     expect titles(bo.get("/preview/{lobby}?day=2027-03-01")) == ["Mail 1", "Gym 1", "Pool 1"]
     for field in ["slides", "next_change"] {
-      expect bo.get("/screens/{lobby}/loop").json_at(field) == playing.json_at(field)
+      expect playing_on(bo, lobby).json_at(field) == playing.json_at(field)
     }
   })
 }
@@ -223,7 +225,7 @@ test "a revert can't take the drafts over their limit" {
     added = mia.post("/notices", notice("New")).text_at("id")
 
     refused = mia.post("{paths[0]}/revert", "")
-    expect refused.status() == 409 and refused.text_at("error") == "full"
+    expect refusal(refused) == "409 full"
     expect mia.get(paths[0]).status() == 404
     expect mia.post("{paths[1]}/revert", "").status() == 200
 
@@ -233,8 +235,7 @@ test "a revert can't take the drafts over their limit" {
 }
 
 test "a revert brings back the approved slides, though this build would split the text otherwise" {
-  today: notices.Day = time.Date.of(2027, 3, 1) else panic("no such day")
-  written = Notice { title: "T", body: "A B", first_day: today, last_day: today, floors: none }
+  (today, written) = (march(1), sample_notice("T", "A B", last: 1))
   deck = [Slide { title: "T", lines: ["A", "B"], seconds: 5 }]
   var state = State { last_edition: 1 }
   state.approved.put("a", Draft { notice: written, edition: 1, slides: deck })

@@ -5,8 +5,8 @@ import server/access_test { Customer }
 import server/request_search
 import server/scenarios { wait }
 import ./scenes {
-  add_screen, approve_drafts, approve_preview, titles, connect_screen, hire, log_in, manager,
-  notice, with_server,
+  add_screen, approve_drafts, approve_preview, connect_screen, hire, log_in, manager, notice,
+  playing_on, titles, with_server,
 }
 
 with scenarios
@@ -69,7 +69,7 @@ test "an edit that races with an approval is never approved unseen" {
     }))
 
     wait(20s)
-    playing = titles(mia.get("/screens/{lobby}/loop"))
+    playing = titles(playing_on(mia, lobby))
     match statuses {
       [200, 409, 409] => expect playing == []
       [200, 200, 409] | [200, 409, 200] => expect playing == ["Seen 1"]
@@ -97,7 +97,7 @@ test "staff who are typing during an approval can't hold it up, or get into it" 
 
     expect statuses == [200, 200, 204, 201, 200]
     wait(1m)
-    expect titles(mia.get("/screens/{lobby}/loop")) == ["Pipe 1", "Mail 1", "Gym 1"]
+    expect titles(playing_on(mia, lobby)) == ["Pipe 1", "Mail 1", "Gym 1"]
   })
 }
 
@@ -111,13 +111,13 @@ test "whatever fails, an approval reaches every screen or none, and is kept once
     reply = simulate(() => approve_preview(approver, seen))
 
     wait(20s)
-    playing = ids.map(id => titles(mia.get("/screens/{id}/loop")))
+    playing = ids.map(id => titles(playing_on(mia, id)))
     expect playing == [["Party 1"], ["Party 1"]]
       or (playing == [[], []] and reply.end is not :status(200))
 
     // A manager who got no reply tries again.
     expect approve_preview(approver, seen).status() == 200
     wait(20s)
-    expect ids.all(id => titles(mia.get("/screens/{id}/loop")) == ["Party 1"])
+    expect ids.all(id => titles(playing_on(mia, id)) == ["Party 1"])
   })
 }

@@ -1,8 +1,8 @@
 import time
 import server/scenarios { Reply, TestClient, anonymous, day, wait }
 import ./scenes {
-  add_screen, approve_drafts, connect_screen, hire, approve_preview, manager, moment_in, notice,
-  restart_in, with_server_in, slides_of_text, titles, with_server,
+  add_screen, approve_drafts, approve_preview, connect_screen, hire, manager, moment_in, notice,
+  restart_in, screen_json, slides_of_text, titles, with_server, with_server_in,
 }
 
 with scenarios
@@ -213,10 +213,7 @@ fn wait_until(moment: Moment, screen: TestClient) {
 test "takes_effect is when a correction starts, and not the bridge before it" {
   with_server(() => {
     mia = manager()
-    screen = connect_screen(
-      mia,
-      add_screen(mia, `{"name":"Lobby","urgent_gap_seconds":20,"max_loop_seconds":20}`),
-    )
+    screen = connect_screen(mia, add_screen(mia, screen_json()))
     water = mia.post("/notices", notice("Water", "The water is safe to drink.", urgency: "urgent"))
       .text_at("id")
     _ = mia.post("/notices", notice("Elevator", "Use the stairs.", urgency: "urgent"))

@@ -3,7 +3,8 @@
 import json { Json }
 import server/scenarios { TestClient, kill, start, wait }
 import ./scenes {
-  add_screen, approve_drafts, connect_screen, manager, moment_in, notice, restart_in, with_server,
+  add_screen, approve_drafts, connect_screen, manager, moment_in, notice, restart_in, screen_json,
+  with_server,
 }
 
 with scenarios
@@ -112,18 +113,10 @@ type Action =
 data Step { action: Action, watches: SlideCount }
 type Steps = List<Step> where it.size <= 12
 
-fn lobby_with(gap: Gap) -> Text {
-  json.object()
-    .put("name", "Lobby")
-    .put("urgent_gap_seconds", gap)
-    .put("max_loop_seconds", 120)
-    .finish()
-}
-
 fn watch_through(steps: [Step]) -> Resident {
   mia = manager()
   var gap: Gap = 45
-  lobby = add_screen(mia, lobby_with(gap))
+  lobby = add_screen(mia, screen_json(gap: gap, longest_loop: 120))
   screen = connect_screen(mia, lobby)
   wait(14h + 56m)
   latest = fetch(screen)
@@ -173,7 +166,7 @@ fn watch_through(steps: [Step]) -> Resident {
       }
       :set_gap(seconds) => {
         gap = seconds
-        expect mia.put("/screens/{lobby}", lobby_with(gap)).status() == 200
+        expect mia.put("/screens/{lobby}", screen_json(gap: gap, longest_loop: 120)).status() == 200
       }
       :move_to(region) => restart_in(region.zone)
     }

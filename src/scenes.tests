@@ -59,6 +59,21 @@ pub fn notice(
 // A body that fills this many slides. Under a short title, each takes 11 seconds.
 pub fn slides_of_text(count: Size) -> Text { "x".repeat(128 * count) }
 
+// The JSON of a screen. By default it has room for four short notices.
+pub fn screen_json(
+  name: Str = "Lobby",
+  gap: Int = 20,
+  longest_loop: Int = 20,
+  floors: List<Int>? = none,
+) -> Text {
+  var fields = json.object()
+    .put("name", name)
+    .put("urgent_gap_seconds", gap)
+    .put("max_loop_seconds", longest_loop)
+  if floors is some(listed) { fields = fields.put("floors", listed) }
+  fields.finish()
+}
+
 // Returns the screen's id.
 pub fn add_screen(by: TestClient, screen: Str) -> Text { by.post("/screens", screen).text_at("id") }
 
@@ -84,6 +99,12 @@ pub fn approve_drafts(by: TestClient, accept_drops: Bool = false) -> Reply {
 pub fn connect_screen(by: TestClient, id: Str) -> TestClient {
   as_user("screen").with_login(by.post("/screens/{id}/key", ""), token_at: "key")
 }
+
+// What a screen is playing, as staff are shown it.
+pub fn playing_on(by: TestClient, screen: Str) -> Reply { by.get("/screens/{screen}/loop") }
+
+// The status and code of an error, as in "409 full".
+pub fn refusal(reply: Reply) -> Text { "{reply.status()} {reply.text_at("error")}" }
 
 pub fn moment_in(reply: Reply, path: Str) -> Moment {
   time.parse(reply.text_at(path)) else panic("not a time")

@@ -2,6 +2,7 @@ import tzdata
 import ./agreements { Agreement }
 import ./loops { Cue }
 import ./notices { Floors }
+import ./samples { march, sample_notice, zone_named }
 import ./slides { SlideSeconds }
 
 const east = Screen {
@@ -11,7 +12,6 @@ const east = Screen {
   max_loop_seconds: 60,
 }
 
-fn march(day: Int) -> Date { Date.of(2027, 3, day) else panic("no such day") }
 fn midnight(day: Int) -> Int { march(day).start_of_day().seconds() }
 
 fn entry(
@@ -22,15 +22,7 @@ fn entry(
   urgency: Urgency = :routine,
   floors: Floors? = none,
 ) -> Entry {
-  notice = Notice {
-    title: "T",
-    body: "B",
-    first_day: march(first),
-    last_day: march(last),
-    floors,
-    urgency,
-  }
-
+  notice = sample_notice(first: first, last: last, floors: floors, urgency: urgency)
   deck = List.filled_by(seconds.size, part => Cue { edition, part, seconds: seconds[part] })
   Entry { id: "{edition}", notice: Frozen.of(notice), deck }
 }
@@ -79,7 +71,7 @@ test "nothing is planned for no notices, or for those that have ended" {
 }
 
 test "a day ends at the building's midnight, even when the clocks change" {
-  new_york = tzdata.load("America/New_York") else panic("no such zone")
+  new_york = zone_named("America/New_York")
   planned = plan(east, [entry(1, 14, 14, [5])], Program.new(), midnight(1), new_york)
   starts = planned.program?.periods.map(period => period.starts) else []
   expect starts == [midnight(1) + 16, midnight(14) + 5 * 3_600, midnight(15) + 4 * 3_600]
@@ -191,7 +183,7 @@ test "the room that's left goes in the usual order, to each notice that pushes n
 test "in every time zone, today lasts past the warning, and no day to come is skipped" {
   set_time_limit(120s)
   for name in tzdata.names() {
-    local = tzdata.load(name) else panic("it's listed")
+    local = zone_named(name)
     var moment = march(1).start_of_day()
     loop {
       expect_ordinary_days(local, moment)

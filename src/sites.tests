@@ -1,21 +1,15 @@
 // The small building that the tickets' cases use.
-import json
 import server/scenarios { Reply, TestClient, wait }
-import ./scenes { add_screen, approve_drafts, hire, manager, moment_in, notice }
+import ./scenes {
+  add_screen, approve_drafts, hire, manager, moment_in, notice, playing_on, screen_json,
+}
 
 // A building whose one screen has room for four short notices.
 pub data Site { mia: TestClient, bo: TestClient, lobby: Text }
 
-pub fn lobby_for(floors: List<Int>?) -> Text {
-  var fields =
-    json.object().put("name", "Lobby").put("urgent_gap_seconds", 20).put("max_loop_seconds", 20)
-  if floors is some(listed) { fields = fields.put("floors", listed) }
-  fields.finish()
-}
-
 pub fn Site.new(floors: List<Int>? = none) -> Site {
   mia = manager()
-  Site { mia, bo: hire("bo"), lobby: add_screen(mia, lobby_for(floors)) }
+  Site { mia, bo: hire("bo"), lobby: add_screen(mia, screen_json(floors: floors)) }
 }
 
 pub fn routine(title: Str, body: Str = "See the office.") -> Text { notice(title, body, last: 4) }
@@ -33,6 +27,21 @@ pub fn Site.post(self, sent: Str) -> Text {
   id
 }
 
+// Drafts these notices, approves them with any drops, and returns their ids.
+pub fn Site.post_all(self, sent: [Text]) -> List<Text> {
+  ids = sent.map(each => @draft(each))
+  expect approve_drafts(@mia, accept_drops: true).status() == 200
+  ids
+}
+
+// Drafts five urgent notices for 30 May alone, which clash on the lobby's screen.
+pub fn Site.draft_far_off_clash(self) {
+  far_off = notice("Far", first: 30, last: 30, urgency: "urgent").replace("-03-", "-05-")
+  for _ in 0..5 { _ = @draft(far_off) }
+}
+
+pub fn Site.take_down(self, id: Str) -> Reply { @mia.post("/notices/{id}/take_down", "") }
+
 pub fn Site.rewrite(self, id: Str, sent: Str) {
   expect @bo.put("/notices/{id}", sent).status() == 200
 }
@@ -41,11 +50,12 @@ pub fn Site.delete(self, id: Str) { expect @bo.delete("/notices/{id}").status() 
 
 pub fn Site.status_of(self, id: Str) -> Text { @bo.get("/notices/{id}").text_at("status") }
 
-// Waits until an approval takes effect on the lobby's screen, and returns its loop.
-pub fn Site.loop_after(self, approval: Reply) -> Reply {
-  path = "/screens/{@lobby}/loop"
-  wait(moment_in(approval, "screens.0.takes_effect") - moment_in(@mia.get(path), "now") + 1ms)
-  @mia.get(path)
+pub fn Site.playing(self) -> Reply { playing_on(@mia, @lobby) }
+
+// Waits until an approval or a take-down takes effect on the lobby's screen, and returns its loop.
+pub fn Site.loop_after(self, reply: Reply) -> Reply {
+  wait(moment_in(reply, "screens.0.takes_effect") - moment_in(@playing(), "now") + 1ms)
+  @playing()
 }
 
 // The title and status of each notice in one of a report's lists, as in "Mail approved".

@@ -1,16 +1,11 @@
 // These break each rule in `State.rules` on purpose. The routes never do, so nothing else would
 // notice if one were weakened.
-import time
-import ./notices { Day }
+import ./samples { sample_notice }
 
 const staff_role = 0
 const lobby = Screen { name: "Lobby", floors: none }
 
-fn draft() -> Draft {
-  day: Day = time.Date.of(2027, 3, 1) else panic("no such day")
-  notice = Notice { title: "T", body: "B", first_day: day, last_day: day, floors: none }
-  Draft { notice, edition: 1, slides: [] }
-}
+fn draft() -> Draft { Draft { notice: sample_notice(), edition: 1, slides: [] } }
 
 fn is_allowed(user_id: Str, role: Int, make_edit: fn(edit State)) -> Bool {
   var before = State {}

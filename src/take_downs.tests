@@ -1,30 +1,19 @@
 import tasks
 import tzdata
-import zone { Zone }
 import server/scenarios { Reply, day, kill, start, wait }
 import ./loops { Loop }
 import ./notices { Floor, Floors, Notice, Urgency }
+import ./samples { march, zone_named }
 import ./screens { Screen }
 import ./state { Draft, Edition }
 import ./scenes {
-  add_screen, approve_drafts, approve_preview, moment_in, notice, restart_in, slides_of_text,
-  titles, with_server,
+  add_screen, approve_drafts, approve_preview, moment_in, notice, playing_on, refusal, restart_in,
+  screen_json, slides_of_text, titles, with_server,
 }
-import ./sites { Site, listed, lobby_for, routine, urgent }
+import ./sites { Site, listed, routine, urgent }
 import ./slides
 
 with scenarios
-
-fn Site.take_down(self, id: Str) -> Reply { @mia.post("/notices/{id}/take_down", "") }
-fn Site.playing(self) -> Reply { @mia.get("/screens/{@lobby}/loop") }
-fn refusal(reply: Reply) -> Text { "{reply.status()} {reply.text_at("error")}" }
-
-// Drafts these notices, approves them with any drops, and returns their ids.
-fn Site.post_all(self, sent: [Text]) -> List<Text> {
-  ids = sent.map(each => @draft(each))
-  expect approve_drafts(@mia, accept_drops: true).status() == 200
-  ids
-}
 
 test "an urgent notice comes down in one step, for good" {
   with_server(() => {
@@ -59,8 +48,7 @@ test "other drafts neither hold a take-down up nor get into it" {
     ids = site.post_all([routine("Mail", "Parcels are at the desk."), routine("Gym")])
     site.rewrite(ids[0], routine("Mail", "TODO"))
     rent = site.draft(routine("Rent"))
-    far_off = notice("Far", first: 30, last: 30, urgency: "urgent").replace("-03-", "-05-")
-    for _ in 0..5 { _ = site.draft(far_off) }
+    site.draft_far_off_clash()
     expect site.mia.get("/preview").text_at("verdict") == "urgent_clash"
 
     playing = site.loop_after(site.take_down(ids[1]))
@@ -188,11 +176,11 @@ test "a take-down approves no edit to a screen, and no new screen" {
     expect reply.text_at("screens.1.id") == east
     expect titles(site.loop_after(reply)) == ["Water 1", "B 1", "C 1", "D 1"]
     wait(1m)
-    expect titles(site.mia.get("/screens/{east}/loop")) == []
+    expect titles(playing_on(site.mia, east)) == []
 
     // The edits are still waiting.
     expect titles(site.loop_after(approve_drafts(site.mia, accept_drops: true))).has("E 1")
-    expect titles(site.mia.get("/screens/{east}/loop")).has("E 1")
+    expect titles(playing_on(site.mia, east)).has("E 1")
   })
 }
 
@@ -237,7 +225,7 @@ test "a notice that has ended only in a time zone that's waiting can be taken do
 test "an urgent notice that has lost its screen doesn't hold a take-down up" {
   with_server(() => {
     site = Site.new(floors: [1])
-    roof = add_screen(site.mia, lobby_for([14]))
+    roof = add_screen(site.mia, screen_json(floors: [14]))
     ids = site.post_all([urgent("Gas", [14]), routine("Mail"), routine("Gym")])
     expect site.mia.delete("/screens/{roof}").status() == 204
     expect titles(site.loop_after(site.take_down(ids[1]))) == ["Gym 1"]
@@ -287,7 +275,7 @@ test "whatever fails, a take-down is made whole or not at all, and is kept once 
     reply = simulate(() => site.take_down(water))
 
     wait(1m)
-    playing = [site.lobby, east].map(id => titles(site.mia.get("/screens/{id}/loop")))
+    playing = [site.lobby, east].map(id => titles(playing_on(site.mia, id)))
     draft = site.bo.get("/notices/{water}").status()
     expect (playing == [[], []] and draft == 404)
       or (playing == [["Water 1"], ["Water 1"]] and draft == 200 and reply.end is not :status(200))
@@ -301,9 +289,7 @@ const lobby = Screen {
   max_loop_seconds: 23,
 }
 
-fn march(number: Int) -> Date { Date.of(2027, 3, number) else panic("no such day") }
 fn noon() -> Int { (march(1).start_of_day() + 12h).seconds() }
-fn zone_named(name: Str) -> Zone { tzdata.load(name) else panic("no such zone") }
 
 // The tests from here on have no server. A notice's id is its edition.
 fn add_draft(edit state: State, posted: Notice) {
