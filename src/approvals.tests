@@ -1,10 +1,19 @@
 import server/scenarios { wait }
+import ./samples { zone_named }
 import ./scenes {
   add_screen, approve_drafts, approve_preview, hire, manager, notice, playing_on, refusal,
   slides_of_text, titles, with_server,
 }
 
 with scenarios
+
+// Approves the choice with no server, whatever it drops. Other files' tests use this.
+pub fn approve_in(edit state: State, choice: Choice, now: Int, time_zone: Str = "UTC") {
+  local = zone_named(time_zone)
+  fingerprint = proposals.propose(state, choice, now, local).report.fingerprint()
+  approval = Approval { fingerprint, accept_drops: true, only: none }
+  _ = approve_at(edit state, approval, choice, now, local)
+}
 
 test "the preview names the days and the notices of an overload" {
   with_server(() => {
