@@ -4,6 +4,7 @@ import ./scenes {
   add_screen, approve_drafts, approve_preview, hire, manager, notice, playing_on, refusal,
   slides_of_text, titles, with_server,
 }
+import ./sites { Site, listed }
 
 with scenarios
 
@@ -227,6 +228,16 @@ test "today's preview is of the drafts, and not of the loop that's playing, at a
     _ = mia.put("/notices/{id}", notice("New", last: 1))
     expect titles(mia.get("/preview/{lobby}?day=2027-03-01")) == ["New 1"]
     expect titles(mia.get("/preview/{lobby}?day=2027-03-02")) == []
+  })
+}
+
+test "just before midnight a notice for today can be saved, but a preview takes it to have ended" {
+  with_server(() => {
+    site = Site.new()
+    site.wait_until("2027-03-01T23:59:50Z")
+    expect site.bo.post("/notices", notice("Late", "Hi", last: 1)).status() == 201
+    expect listed(site.mia.get("/preview"), "notices") == []
+    expect refusal(site.mia.get("/preview/{site.lobby}?day=2027-03-01")) == "400 already_ended"
   })
 }
 

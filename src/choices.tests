@@ -42,6 +42,28 @@ test "a clash among drafts far off doesn't hold up a burst pipe" {
   })
 }
 
+test "a clash on any day refuses a screen's preview for every day, unless it's left out" {
+  with_server(() => {
+    site = Site.new()
+    mail = site.draft(routine("Mail", "Hi"))
+    site.draft_far_off_clash()
+    expect refusal(site.mia.get("/preview/{site.lobby}?day=2027-03-01")) == "409 urgent_clash"
+    today = site.preview_today([mail])
+    expect today.status() == 200 and titles(today) == ["Mail 1"]
+  })
+}
+
+test "an approval whose `only` is null takes in every change" {
+  with_server(() => {
+    site = Site.new()
+    ids = ["A", "B"].map(title => site.draft(routine(title, "Hi")))
+    fingerprint = site.mia.get("/preview").text_at("fingerprint")
+    approval = `{"fingerprint":"SEEN","only":null}`.replace("SEEN", fingerprint)
+    expect site.mia.post("/approvals", approval).status() == 200
+    expect ids.all(id => site.status_of(id) == "approved")
+  })
+}
+
 test "an unchosen notice stays as it was approved, though it's been edited or deleted" {
   with_server(() => {
     site = Site.new()

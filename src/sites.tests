@@ -1,4 +1,5 @@
 // The small building that the tickets' cases use.
+import time
 import server/scenarios { Reply, TestClient, wait }
 import ./scenes {
   add_screen, approve_drafts, hire, manager, moment_in, notice, playing_on, screen_json,
@@ -51,6 +52,11 @@ pub fn Site.delete(self, id: Str) { expect @bo.delete("/notices/{id}").status() 
 pub fn Site.status_of(self, id: Str) -> Text { @bo.get("/notices/{id}").text_at("status") }
 
 pub fn Site.playing(self) -> Reply { playing_on(@mia, @lobby) }
+
+// Waits until a time such as "2027-03-01T16:00:00Z".
+pub fn Site.wait_until(self, moment: Str) {
+  wait((time.parse(moment) else panic("not a time")) - moment_in(@playing(), "now"))
+}
 
 // Waits until an approval or a take-down takes effect on the lobby's screen, and returns its loop.
 pub fn Site.loop_after(self, reply: Reply) -> Reply {

@@ -468,3 +468,20 @@ test "invisible characters among other text stay as they are, and don't hide a s
   expect paginate("⠓⠊\u{2800}⠁ \u{3164} co\u{ad}op") == [["⠓⠊\u{2800}⠁ \u{3164} co\u{ad}op"]]
   expect sentences("\u{2800} \u{3164}3. Wait.").size == 1
 }
+
+test "a number that has a line to itself moves to the next slide with the line after it" {
+  expect split("T", "One\nTwo\nThree\n4.\nLeave the flat.") == [
+    Slide { title: "T", lines: ["One", "Two", "Three"], seconds: 5 },
+    Slide { title: "T", lines: ["4.", "Leave the flat."], seconds: 5 },
+  ]
+}
+
+test "a line may end in an opening mark" {
+  lines: List<Text> = ["{"水".repeat(15)}「", "注意」"]
+  expect split("T", lines.join("")) == [Slide { title: "T", lines, seconds: 5 }]
+}
+
+test "a no-break space may break in a Chinese run that's wider than a line" {
+  lines: List<Text> = ["{"水".repeat(14)}555", "0100"]
+  expect split("T", lines.join("\u{a0}")) == [Slide { title: "T", lines, seconds: 5 }]
+}

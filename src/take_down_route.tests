@@ -1,11 +1,11 @@
 // Take-downs as the manager makes them, through the server. take_downs.tests and old_data.tests
 // have the tests that need none.
+import json
 import tasks
-import time
-import server/scenarios { day, kill, start, wait }
+import server/scenarios { day, kill, move_clock, start, wait }
 import ./scenes {
-  add_screen, approve_drafts, approve_preview, moment_in, notice, playing_on, refusal, restart_in,
-  screen_json, slides_of_text, titles, with_server,
+  add_screen, approve_drafts, approve_preview, notice, playing_on, refusal, restart_in, screen_json,
+  slides_of_text, titles, with_server,
 }
 import ./sites { Site, listed, routine, urgent }
 
@@ -218,6 +218,40 @@ test "a notice that has ended only in a time zone that's waiting can be taken do
   })
 }
 
+test "with no approved screen left, only the present time zone says when a notice has ended" {
+  with_server(() => {
+    site = Site.new()
+    site.wait_until("2027-03-01T16:00:00Z")
+    ids = site.post_all([notice("Water", "Hi", last: 1), routine("Mail", "Hi")])
+    expect site.mia.delete("/screens/{site.lobby}").status() == 204
+
+    restart_in("Asia/Tokyo")
+    expect refusal(site.take_down(ids[0])) == "409 not_approved"
+    reply = site.take_down(ids[1])
+    expect reply.status() == 200 and reply.body == `{"screens":[]}`
+    expect site.mia.get("/notices/{ids[1]}").status() == 404
+  })
+}
+
+test "a take-down that would need a new drop is refused, until there has been an approval" {
+  with_server(() => {
+    site = Site.new()
+    site.wait_until("2027-03-02T12:00:00Z")
+    ids = site.post_all(["A", "B", "C", "D", "E", "F"].map(title => routine(title, "Hi")))
+    expect site.mia.get("/preview").json_at("screens.0.stretches.0.dropped")
+      == json.encode(ids[4..])
+
+    move_clock(-day)
+    expect refusal(site.take_down(ids[0])) == "409 needs_approval"
+    expect site.status_of(ids[0]) == "approved"
+
+    seen = site.mia.get("/preview?only=")
+    expect approve_preview(site.mia, seen, accept_drops: true, only: []).status() == 200
+    reply = site.take_down(ids[0])
+    expect reply.status() == 200 and titles(site.loop_after(reply)) == ["B 1", "C 1", "D 1", "E 1"]
+  })
+}
+
 test "an urgent notice that has lost its screen doesn't hold a take-down up" {
   with_server(() => {
     site = Site.new(floors: [1])
@@ -235,8 +269,7 @@ test "a notice can be taken down until its last midnight" {
     ids = site.post_all(["Late", "Kept", "Gone"].map(title => notice(title, last: 1)))
     site.rewrite(ids[1], routine("Kept"))
     site.delete(ids[2])
-    midnight = time.parse("2027-03-02T00:00:00Z") else panic("not a time")
-    wait(midnight - moment_in(site.playing(), "now") - 5s)
+    site.wait_until("2027-03-01T23:59:55Z")
     expect titles(site.loop_after(site.take_down(ids[0]))) == []
     expect site.bo.get("/notices/{ids[0]}").status() == 404
     expect refusal(site.take_down(ids[1])) == "409 not_approved"
