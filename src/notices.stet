@@ -3,35 +3,28 @@ import error
 import json { Json }
 import time
 import unicode
+import ./text/characters { has_width, is_direction_mark, is_visible }
 
 // A tab has no width of its own, but it's shown as a space.
 pub type Title = Text
   where it.size <= 400
       and unicode.display_width(it) + it.count("\t") <= 40
-      and takes_room(it)
+      and is_visible_by_old_rule(it)
       and first_unprintable(it) is none, "must be one line of 1 to 40 characters"
 
 pub type Body = Text
-  where it.size <= 2_000 and takes_room(it) and first_unprintable_in_lines(it) is none,
+  where it.size <= 2_000 and is_visible_by_old_rule(it) and first_unprintable_in_lines(it) is none,
     "must be printable text of 1 to 2,000 bytes"
 
-fn takes_room(text: Str) -> Bool {
-  text.chars.any(c => not c.is_space() and unicode.char_width(c) > 0)
+// Earlier builds took any character with a width to be visible, except a space. What they saved has
+// to open, so a Title and a Body ask no more than that.
+fn is_visible_by_old_rule(text: Str) -> Bool {
+  text.chars.any(c => not c.is_space() and has_width(c))
 }
 
-// Saved text may be invisible, since earlier builds accepted some. New text has to be one of these.
+// New text has to be one of these.
 pub type VisibleTitle = Title where is_visible(it)
 pub type VisibleBody = Body where is_visible(it)
-
-pub fn is_visible(text: Str) -> Bool { text.chars.any(c => not is_invisible(c)) }
-
-// U+2800 is the Braille cell with no dots.
-pub fn is_invisible(c: Char) -> Bool {
-  c.is_space() or unicode.char_width(c) == 0 or c == '\u{2800}' or unicode.is_default_ignorable(c)
-}
-
-// These only hint at a direction. The ones that override it could make text read as something else.
-pub fn is_direction_mark(c: Char) -> Bool { c is '\u{200e}' | '\u{200f}' | '\u{61c}' }
 
 pub fn first_unprintable(line: Str) -> Char? {
   for character in unicode.graphemes(line) {

@@ -1,8 +1,12 @@
 // Splits a notice's text into slides, and gives each its reading time.
 import json { Json }
 import unicode { display_width }
-import ./line_breaks { clings, is_closing, is_closing_mark }
-import ./notices { VisibleBody, VisibleTitle, is_direction_mark, is_invisible, is_visible }
+import ./text/characters {
+  cannot_begin_line, ends_in, is_direction_mark, is_full_stop, is_invisible, is_stop, is_visible,
+  is_wide_stop, may_surround_sentence,
+}
+import ./text/line_breaks { clings }
+import ./notices { VisibleBody, VisibleTitle }
 
 // Text is measured in columns, so a wide character, as in Chinese, counts as two.
 const line_width = 32
@@ -111,8 +115,8 @@ fn is_no_break_space(c: Char) -> Bool { c is '\u{a0}' | '\u{202f}' }
 // word, with plain spaces in it, if that fits on a line.
 fn words_in(run: Str) -> List<Text> {
   var groups = List<List<Text>>()
-  for visible in unicode.words(run).filter(word => display_width(word) > 0) {
-    for at, word in cut_at_wide_stops(visible) {
+  for spaced in unicode.words(run).filter(word => display_width(word) > 0) {
+    for at, word in cut_at_wide_stops(spaced) {
       if at == 0 and edit groups.last() is some(group) {
         group.push(word)
       } else {
@@ -129,28 +133,10 @@ fn words_in(run: Str) -> List<Text> {
 
 fn last_word(joined: Str) -> Str { joined.cut_last(' ').1 else joined }
 
-// Chinese and Japanese have no space after a sentence, since these marks are wide enough.
-fn is_wide_stop(c: Char) -> Bool { c is '。' | '！' | '？' }
-fn is_full_stop(c: Char) -> Bool { c is '.' | '。' | '।' }
-fn is_stop(c: Char) -> Bool { c is '!' | '?' | '؟' or is_full_stop(c) or is_wide_stop(c) }
-
-// Quotes, brackets and characters with no width, which may stand outside a sentence's first letter
-// or its stop.
-fn is_enclosing(c: Char) -> Bool {
-  c is '"' | '\'' | '¿' | '¡'
-    or unicode.char_width(c) == 0
-    or is_closing(c)
-    or unicode.category(c) is :open_punctuation | :initial_punctuation
-}
-
-fn ends_in(text: Str, is_mark: fn(Char) -> Bool) -> Bool {
-  unicode.trim_where(text, is_enclosing).chars.last() is some(last) and is_mark(last)
-}
-
 fn cut_at_wide_stops(run: Str) -> List<Text> {
   var pieces = List<Text>(), piece = ""
   for character in unicode.graphemes(run) {
-    is_ending = display_width(character) == 0 or character.chars.any(is_closing_mark)
+    is_ending = display_width(character) == 0 or character.chars.any(cannot_begin_line)
     if not is_ending and ends_in(piece, is_wide_stop) { pieces.push(replace(edit piece, "")) }
     piece.add(character)
   }
@@ -162,7 +148,7 @@ fn cut_at_wide_stops(run: Str) -> List<Text> {
 // Whether this is just digits or a single letter, and then a full stop.
 fn is_step_number(text: Str) -> Bool {
   (before, stop) = unicode.split_suffix_where(
-    unicode.split_suffix_where(text, c => is_enclosing(c) or is_invisible(c)).0,
+    unicode.split_suffix_where(text, c => may_surround_sentence(c) or is_invisible(c)).0,
     is_full_stop,
   )
   number = unicode.trim_where(before, is_invisible)
@@ -186,10 +172,10 @@ fn is_sentence_break(before: Str, after: Str) -> Bool {
   is_time =
     ["a.m.", "p.m."].any(suffix => unicode.trim_where(before, is_direction_mark).ends_with(suffix))
   ends_in(before, is_stop)
-    and not abbreviations.has(unicode.trim_where(before, is_enclosing))
+    and not abbreviations.has(unicode.trim_where(before, may_surround_sentence))
     and not (is_time
       and weekdays.any(day => unicode.trim_where(after, is_direction_mark).starts_with(day)))
-    and unicode.trim_where(after, is_enclosing).chars.first() is some(initial)
+    and unicode.trim_where(after, may_surround_sentence).chars.first() is some(initial)
     and unicode.is_letter(initial)
     and not unicode.is_lower(initial)
 }

@@ -1,12 +1,6 @@
 // Where a line may break in Chinese and Japanese, which have no spaces between their words.
 import unicode
-
-pub fn is_closing(c: Char) -> Bool {
-  unicode.category(c) is :close_punctuation | :final_punctuation
-}
-
-// A line of Chinese or Japanese doesn't begin with one of these.
-pub fn is_closing_mark(c: Char) -> Bool { is_closing(c) or "。，、！？：；．｡､.,!?:;".chars.has(c) }
+import ./characters { cannot_begin_line, has_width }
 
 // Their punctuation counts, but full-width digits, letters and hyphens don't.
 fn is_chinese_or_japanese(c: Char) -> Bool {
@@ -27,8 +21,6 @@ fn allows_break(seen: [Char], at: Int) -> Bool {
     and not (0 < at < seen.size - 1 and is_inside_number(seen[at - 1], seen[at], seen[at + 1]))
 }
 
-fn has_width(c: Char) -> Bool { unicode.char_width(c) > 0 }
-
 // Cuts a word at each place where a line may break. Whatever has no width stays with the character
 // before it.
 pub fn cut(word: Str) -> List<Text> {
@@ -38,7 +30,7 @@ pub fn cut(word: Str) -> List<Text> {
     if character.chars.any(has_width) {
       if at > 0
           and (allows_break(seen, at - 1) or allows_break(seen, at))
-          and not is_closing_mark(seen[at]) {
+          and not cannot_begin_line(seen[at]) {
         pieces.push(replace(edit piece, ""))
       }
 
@@ -56,5 +48,5 @@ pub fn cut(word: Str) -> List<Text> {
 pub fn clings(before: Str, after: Str) -> Bool {
   last = before.chars.filter(has_width).last() else return false
   next = after.chars.first_where(has_width) else return false
-  is_closing_mark(next) and (is_chinese_or_japanese(last) or is_chinese_or_japanese(next))
+  cannot_begin_line(next) and (is_chinese_or_japanese(last) or is_chinese_or_japanese(next))
 }
