@@ -2,14 +2,13 @@
 import json { Json }
 import unicode { display_width }
 import ./text/characters {
-  cannot_begin_line, ends_in, is_direction_mark, is_full_stop, is_invisible, is_stop, is_visible,
-  is_wide_stop, may_surround_sentence,
+  ends_in, is_direction_mark, is_full_stop, is_invisible, is_stop, is_visible, is_wide_stop,
+  may_surround_sentence,
 }
-import ./text/line_breaks { clings }
+import ./text/line_breaks { are_visible, clings, line_width, wrap }
 import ./notices { VisibleBody, VisibleTitle }
+import ./text/words { Word, words_of }
 
-// Text is measured in columns, so a wide character, as in Chinese, counts as two.
-const line_width = 32
 const lines_per_slide = 4
 
 const seconds_to_look_up = 2
@@ -32,10 +31,6 @@ pub spec fn are_readable(slides: [Slide]) -> Bool {
 }
 
 spec fn has_text(lines: [Text]) -> Bool { lines.size > 0 and are_visible(lines) }
-
-spec fn are_visible(lines: [Text]) -> Bool {
-  every line in lines { is_visible(line) }
-}
 
 pub fn split(title: VisibleTitle, body: VisibleBody) -> List<Slide> {
   claim are_readable(result)
@@ -70,7 +65,7 @@ fn paginate(body: Str) -> List<List<Text>> {
       number = if ends_in_number { lines.split_off(lines.size - 1) } else { List<Text>() }
       alone = number + wrap([], sentence)
       following = if at == 0 { lines + alone } else { wrap(lines, sentence) }
-      ends_in_number = at == 0 and is_step_number(sentence.join(" "))
+      ends_in_number = at == 0 and is_step_number(sentence.map(each => each.text()).join(" "))
 
       // Even a sentence that has to be split doesn't leave just its number behind.
       strands_number = at == 0 and lines.size == lines_per_slide - 1 and is_step_number(alone[0])
@@ -92,13 +87,12 @@ fn paginate(body: Str) -> List<List<Text>> {
 }
 
 // Returns the words of each sentence.
-fn sentences(paragraph: Str) -> List<List<Text>> {
-  var found = List<List<Text>>(), words = List<Text>()
-  runs = unicode.split_where(paragraph, c => c.is_space() and not is_no_break_space(c))
-  for word in runs.flat_map(run => words_in(run)) {
+fn sentences(paragraph: Str) -> List<List<Word>> {
+  var found = List<List<Word>>(), words = List<Word>()
+  for word in take words_of(paragraph, line_width) {
     if words.last() is some(previous)
-        and is_sentence_break(last_word(previous), word)
-        and not (found.is_empty() and is_step_number(words.join(" "))) {
+        and is_sentence_break(previous.last_part(), word.text())
+        and not (found.is_empty() and is_step_number(words.map(each => each.text()).join(" "))) {
       found.push(replace(edit words, []))
     }
 
@@ -107,42 +101,6 @@ fn sentences(paragraph: Str) -> List<List<Text>> {
 
   if not words.is_empty() { found.push(words) }
   found
-}
-
-fn is_no_break_space(c: Char) -> Bool { c is '\u{a0}' | '\u{202f}' }
-
-// Returns the words of a run whose only spaces are no-break ones. Those that they join count as one
-// word, with plain spaces in it, if that fits on a line.
-fn words_in(run: Str) -> List<Text> {
-  var groups = List<List<Text>>()
-  for spaced in unicode.words(run).filter(word => display_width(word) > 0) {
-    for at, word in cut_at_wide_stops(spaced) {
-      if at == 0 and edit groups.last() is some(group) {
-        group.push(word)
-      } else {
-        groups.push([word])
-      }
-    }
-  }
-
-  groups.flat_map(group => {
-    joined = group.join(" ")
-    if display_width(joined) <= line_width { List.filled(1, joined) } else { group }
-  })
-}
-
-fn last_word(joined: Str) -> Str { joined.cut_last(' ').1 else joined }
-
-fn cut_at_wide_stops(run: Str) -> List<Text> {
-  var pieces = List<Text>(), piece = ""
-  for character in unicode.graphemes(run) {
-    is_ending = display_width(character) == 0 or character.chars.any(cannot_begin_line)
-    if not is_ending and ends_in(piece, is_wide_stop) { pieces.push(replace(edit piece, "")) }
-    piece.add(character)
-  }
-
-  pieces.push(piece)
-  pieces
 }
 
 // Whether this is just digits or a single letter, and then a full stop.
@@ -178,67 +136,4 @@ fn is_sentence_break(before: Str, after: Str) -> Bool {
     and unicode.trim_where(after, may_surround_sentence).chars.first() is some(initial)
     and unicode.is_letter(initial)
     and not unicode.is_lower(initial)
-}
-
-// Text that a line doesn't break inside, unless it's wider than one.
-data Piece { text: Text, begins_word: Bool }
-
-fn pieces_of(words: [Text]) -> List<Piece> {
-  var pieces = List<Piece>()
-  for word in words {
-    // A word with a space in it was joined by a no-break one.
-    for at, text in if word.has(' ') { List.filled(1, word) } else { line_breaks.cut(word) } {
-      if at == 0 and edit pieces.last() is some(last) and clings(last.text, text) {
-        closed = "{last.text}{space_after(last.text)}{text}"
-        if display_width(closed) <= line_width {
-          last.text = closed
-          continue
-        }
-      }
-
-      pieces.push(Piece { text, begins_word: at == 0 })
-    }
-  }
-
-  pieces
-}
-
-fn space_after(text: Str) -> Text {
-  if ends_in(text, is_wide_stop) { "" } else { " " }
-}
-
-// Adds words after those in `lines`, with as much on each line as fits.
-fn wrap(take lines: List<Text>, words: [Text]) -> List<Text> {
-  claim are_visible(result)
-
-  for Piece { text, begins_word } in pieces_of(words) {
-    // A stop may be on the line before the quote that closes it.
-    space = if begins_word { space_after(lines.last_items(2).join("")) } else { "" }
-    if edit lines.last() is some(last) and display_width("{last}{space}{text}") <= line_width {
-      last.add("{space}{text}")
-    } else if not begins_word and display_width(text) > line_width and lines.pop() is some(last) {
-      lines.append(cut_to_width(last + text))
-    } else {
-      lines.append(cut_to_width(text))
-    }
-  }
-
-  // Some invisible characters have a width, so a run of them can fill a line.
-  lines.retain(line => is_visible(line))
-  lines
-}
-
-// Cuts a word that's wider than a line, such as a link, between the characters that a person sees.
-fn cut_to_width(word: Str) -> List<Text> {
-  var pieces = List<Text>(), piece = ""
-  for character in unicode.graphemes(word) {
-    if not piece.is_empty() and display_width(piece + character) > line_width {
-      pieces.push(replace(edit piece, ""))
-    }
-
-    piece.add(character)
-  }
-
-  pieces.push(piece)
-  pieces
 }
