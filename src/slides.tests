@@ -1,4 +1,6 @@
 import ./notices { Body, Title }
+import ./text/passages { passages_of }
+import ./text/sentences { sentences_of }
 
 test "a short notice is one slide, of at least five seconds" {
   expect split(" Bins ", "Out  tonight.")
@@ -20,7 +22,7 @@ test "a sentence moves to the next slide whole" {
 }
 
 test "an abbreviation before a name doesn't end a sentence" {
-  expect sentences("Call Mr. Diaz in Apt. B. He has the key.").map(words => words.size) == [6, 4]
+  expect sentences_of("Call Mr. Diaz in Apt. B. He has the key.").map(words => words.size) == [6, 4]
 }
 
 test "finding sentences adds no space to a link, or to Chinese" {
@@ -266,7 +268,7 @@ test "a no-break space joins words in Chinese, whose sentences have no space bet
 }
 
 test "an abbreviation doesn't end a sentence when it's joined to the word before it" {
-  expect sentences("Ask\u{a0}Dr. Diaz by 9\u{a0}a.m. Tuesday. He\u{a0}knows.").size == 2
+  expect sentences_of("Ask\u{a0}Dr. Diaz by 9\u{a0}a.m. Tuesday. He\u{a0}knows.").size == 2
 }
 
 type WordLength = Int where 0 <= it <= 12
@@ -353,7 +355,7 @@ test "a step's number is on the slide where the step begins, and a step that fit
 test "a number or a letter that doesn't begin a line may still end a sentence" {
   text =
     each("Go to floor 3. Wait there.", "Hi. 3. Wait.", "12 W. Elm St.", "No. Wait.", "A... Wait.")
-  expect sentences(text).size == 2
+  expect passages_of(text).size == 2
 }
 
 test "a Chinese sentence with spaces around its numbers fills its lines, and fits on one slide" {
@@ -466,7 +468,7 @@ test "every line has something to read, and nothing to read is lost" (parts: Lis
 
 test "invisible characters among other text stay as they are, and don't hide a step's number" {
   expect paginate("⠓⠊\u{2800}⠁ \u{3164} co\u{ad}op") == [["⠓⠊\u{2800}⠁ \u{3164} co\u{ad}op"]]
-  expect sentences("\u{2800} \u{3164}3. Wait.").size == 1
+  expect passages_of("\u{2800} \u{3164}3. Wait.").size == 1
 }
 
 test "a number that has a line to itself moves to the next slide with the line after it" {
