@@ -20,7 +20,7 @@ import ./playback { ShownSlide }
 import ./programs { Program }
 import ./proposals { Proposal, ProposedNotice, Report, cues_of, entries_of }
 import ./schedule { Plan, Stretch }
-import ./state { database, Draft, Drafts, Edition, State, has_text_for }
+import ./state { database, Edition, State, Version, Versions, has_text_for }
 
 pub fn add_routes(edit router: http.Router<Text>) {
   // At the limits on notices and screens, planning takes longer than a request usually may.
@@ -77,18 +77,20 @@ fn preview_day(
   database.read(request, state => {
     screen = error.found(state.screens.get(id))
     choice.check(state, today)
-    (drafts, plan) = proposals.propose_for(state, choice, id, screen, now, local)
+    (versions, plan) = proposals.propose_for(state, choice, id, screen, now, local)
     program = plan.program else fail clash()
 
     // The day's loop has long since started by noon, unless it's today's.
     noon = (local.start_of_day(on.day) + 12h).seconds()
     period =
       program.period_at(max(noon, plan.takes_effect)) else panic("a plan has taken effect by then")
-    editions =
-      Map.of(drafts, ((notice, draft)) => (draft.edition, Edition { notice, slides: draft.slides }))
+    editions = Map.of(
+      versions,
+      ((notice, version)) => (version.edition, Edition { notice, slides: version.slides }),
+    )
     slides = playback.shown_slides(
       period.cycle,
-      number => editions.get(number) else panic("the loop was made from these drafts"),
+      number => editions.get(number) else panic("the loop was made from these versions"),
     )
     DayReply { loop_seconds: period.cycle.seconds, slides }
   })
@@ -136,7 +138,7 @@ fn approve_at(
   }
 
   // Rule 5: whatever the manager agrees to, no urgent notice is approved with nowhere to play.
-  claim if succeeds { state.has_screens_for_urgent(previewed.drafts) }
+  claim if succeeds { state.has_screens_for_urgent(previewed.versions) }
 
   // Rule 9: the chosen changes are made, and no others.
   claim if succeeds and (old state).is_valid() {
@@ -196,7 +198,7 @@ spec fn are_on_time(
   local: Zone,
 ) -> Bool {
   handovers.size == proposal.report.screens.size and every at, report in proposal.report.screens {
-    brief = brief_for(report.screen.value, entries_of(proposal.drafts), today, now, local)
+    brief = brief_for(report.screen.value, entries_of(proposal.versions), today, now, local)
     dropped = load_on(report.stretches, today).dropped
     handovers[at].id == report.id
       and (not brief.has_ordinary_days()
@@ -219,11 +221,11 @@ spec fn Approval.consents_to(self, report: Report) -> Bool {
 // Rule 6: the state has the proposal's programs, text and terms, and is otherwise as it was.
 pub spec fn has_saved(state: State, before: State, proposal: Proposal) -> Bool {
   has_programs(state.programs, before.programs, proposal.plans)
-    and has_editions(state, before, proposal.drafts)
+    and has_editions(state, before, proposal.versions)
     and has_terms_of(state.agreements, proposal.report)
-    and (every (id, draft) in proposal.drafts { state.approved.row(id) == some(draft) })
+    and (every (id, version) in proposal.versions { state.approved.row(id) == some(version) })
     and (every id: Text {
-      if not proposal.drafts.any(row => row.0 == id) {
+      if not proposal.versions.any(row => row.0 == id) {
         is_withdrawn = proposal.report.withdrawn.any(gone => gone.id == id)
         identical(state.approved.row(id), if is_withdrawn { none } else { before.approved.row(id) })
       }
@@ -259,9 +261,9 @@ spec fn has_programs(
     }
 }
 
-spec fn has_editions(state: State, before: State, drafts: [(Text, Draft)]) -> Bool {
-  (every (id, draft) in drafts { state.has_edition_of(id, draft) }) and every number: Int {
-    if before.editions.row(number) is not none or not drafts.any(row => row.1.edition == number) {
+spec fn has_editions(state: State, before: State, versions: [(Text, Version)]) -> Bool {
+  (every (id, version) in versions { state.has_edition_of(id, version) }) and every number: Int {
+    if before.editions.row(number) is not none or not versions.any(row => row.1.edition == number) {
       state.editions.row(number) == before.editions.row(number)
     }
   }
@@ -280,12 +282,12 @@ fn publish(edit state: State, take proposal: Proposal, approval: Approval) {
 
   check_consent(proposal.report, approval)
   withdraw(edit state.approved, proposal.report.withdrawn)
-  save_text(edit state, proposal.drafts)
+  save_text(edit state, proposal.versions)
   save_terms(edit state.agreements, proposal.report)
   save_programs(edit state.programs, take proposal.plans)
 }
 
-fn withdraw(edit approved: Drafts, withdrawn: [ProposedNotice]) {
+fn withdraw(edit approved: Versions, withdrawn: [ProposedNotice]) {
   claim every id: Text {
     identical(
       approved.row(id),
@@ -296,16 +298,16 @@ fn withdraw(edit approved: Drafts, withdrawn: [ProposedNotice]) {
   for gone in withdrawn { approved.remove(gone.id) }
 }
 
-fn save_text(edit state: State, drafts: [(Text, Draft)]) {
+fn save_text(edit state: State, versions: [(Text, Version)]) {
   claim identical(state, State { ..old state, approved: state.approved, editions: state.editions })
-  claim if can_save(old state, drafts) { has_text(state, old state, drafts) }
+  claim if can_save(old state, versions) { has_text(state, old state, versions) }
 
-  for at, (id, draft) in drafts {
-    invariant if can_save(old state, drafts) { has_text(state, old state, drafts[..at]) }
+  for at, (id, version) in versions {
+    invariant if can_save(old state, versions) { has_text(state, old state, versions[..at]) }
 
-    if state.approved.get(id) == some(draft) { continue }
-    state.approved.put(id, draft)
-    state.editions.put(draft.edition, Edition { notice: id, slides: draft.slides })
+    if state.approved.get(id) == some(version) { continue }
+    state.approved.put(id, version)
+    state.editions.put(version.edition, Edition { notice: id, slides: version.slides })
   }
 }
 

@@ -4,9 +4,12 @@ import json { Json }
 import time { Date }
 import ./notices { Notice, Urgency }
 import ./slides { Slide }
-import ./state { Draft, Drafts, State }
+import ./state { State, Version, Versions }
 
 pub type Choice = everything | only(Set<Text>)
+
+// Choosing no change leaves every notice as it was approved.
+pub fn Choice.as_approved() -> Choice { :only(Set()) }
 
 // That's enough to take every approved notice down, and put as many new ones up.
 const max_ids = 2 * notices.max_live
@@ -48,7 +51,7 @@ pub fn Choice.has(self, id: Str) -> Bool {
 }
 
 // Rule 9: a chosen notice is as staff have left it, and any other is as it was approved.
-pub spec fn Choice.version_of(self, id: Str, state: State) -> Draft? {
+pub spec fn Choice.version_of(self, id: Str, state: State) -> Version? {
   match self {
     :everything => state.drafts.row(id)
     :only(ids) => if ids.has(id) { state.drafts.row(id) } else { state.approved.row(id) }
@@ -57,12 +60,12 @@ pub spec fn Choice.version_of(self, id: Str, state: State) -> Draft? {
 
 // The list has just those versions that haven't ended, once each, in the order that they get room:
 // the one that starts first, and then the one that was drafted first.
-pub spec fn Choice.gives(self, listed: [(Text, Draft)], state: State, today: Date) -> Bool {
-  (every (id, draft) in listed {
-    identical(@version_of(id, state), some(draft)) and today <= draft.notice.last_day
+pub spec fn Choice.gives(self, listed: [(Text, Version)], state: State, today: Date) -> Bool {
+  (every (id, version) in listed {
+    identical(@version_of(id, state), some(version)) and today <= version.notice.last_day
   })
     and (every id: Text {
-      if @version_of(id, state) is some(draft) and today <= draft.notice.last_day {
+      if @version_of(id, state) is some(version) and today <= version.notice.last_day {
         any row in listed { row.0 == id }
       }
     })
@@ -73,7 +76,7 @@ pub spec fn Choice.gives(self, listed: [(Text, Draft)], state: State, today: Dat
     }
 }
 
-pub fn Choice.scheduled(self, state: State, today: Date) -> List<(Text, Draft)> {
+pub fn Choice.scheduled(self, state: State, today: Date) -> List<(Text, Version)> {
   claim @gives(result, state, today)
 
   chosen = live(state.drafts, today).filter(((id, _)) => @has(id))
@@ -84,7 +87,7 @@ pub fn Choice.scheduled(self, state: State, today: Date) -> List<(Text, Draft)> 
   }
 
   prove every id: Text {
-    if @version_of(id, state) is some(draft) and today <= draft.notice.last_day {
+    if @version_of(id, state) is some(version) and today <= version.notice.last_day {
       any row in rows { row.0 == id }
     }
   }
@@ -94,7 +97,7 @@ pub fn Choice.scheduled(self, state: State, today: Date) -> List<(Text, Draft)> 
 }
 
 // Returns the approved notices that are to come down.
-pub fn withdrawn(state: State, scheduled: [(Text, Draft)], today: Date) -> List<(Text, Draft)> {
+pub fn withdrawn(state: State, scheduled: [(Text, Version)], today: Date) -> List<(Text, Version)> {
   claim every row in result {
     today <= row.1.notice.last_day
       and identical(state.approved.row(row.0), some(row.1))
@@ -122,9 +125,9 @@ spec fn is_live(id: Str, state: State, today: Date) -> Bool {
     or as_played(state.approved.row(id), today) is not none
 }
 
-spec fn as_played(version: Draft?, today: Date) -> (Notice, List<Slide>)? {
-  draft = try version
-  if today <= draft.notice.last_day { (draft.notice, draft.slides) } else { none }
+spec fn as_played(row: Version?, today: Date) -> (Notice, List<Slide>)? {
+  version = try row
+  if today <= version.notice.last_day { (version.notice, version.slides) } else { none }
 }
 
 pub type Change = unapproved | edited | deleted
@@ -146,13 +149,13 @@ pub fn Choice.waiting(self, state: State, today: Date) -> List<Waiting> {
   }
 
   prove every id in unchosen {
-    (change_to(id, state) is not none) == is_changed(id, state, today)
+    (waiting_for(id, state) is not none) == is_changed(id, state, today)
   }
 
-  unchosen.filter_map(id => change_to(id, state))
+  unchosen.filter_map(id => waiting_for(id, state))
 }
 
-fn change_to(id: Str, state: State) -> Waiting? {
+fn waiting_for(id: Str, state: State) -> Waiting? {
   claim if result is some(found) { found.id == id }
 
   draft = state.drafts.get(id) else {
@@ -169,18 +172,18 @@ fn change_to(id: Str, state: State) -> Waiting? {
   Waiting { id, title: draft.notice.title, urgency: draft.notice.urgency, status }
 }
 
-fn in_order_for_room(rows: [(Text, Draft)]) -> List<(Text, Draft)> {
-  rows.sorted_by(((id, draft)) => (draft.notice.first_day, id[..]))
+fn in_order_for_room(rows: [(Text, Version)]) -> List<(Text, Version)> {
+  rows.sorted_by(((id, version)) => (version.notice.first_day, id[..]))
 }
 
 // Returns the rows that haven't ended.
-fn live(drafts: Drafts, today: Date) -> List<(Text, Draft)> {
+fn live(versions: Versions, today: Date) -> List<(Text, Version)> {
   claim every row in result {
-    today <= row.1.notice.last_day and identical(drafts.row(row.0), some(row.1))
+    today <= row.1.notice.last_day and identical(versions.row(row.0), some(row.1))
   }
 
   claim every id: Text {
-    if drafts.row(id) is some(draft) and today <= draft.notice.last_day {
+    if versions.row(id) is some(version) and today <= version.notice.last_day {
       any row in result { row.0 == id }
     }
   }
@@ -188,8 +191,8 @@ fn live(drafts: Drafts, today: Date) -> List<(Text, Draft)> {
   claim result.all_distinct(row => row.0)
 
   // A proof can't tell that an index gives each row once, but a map's keys are all different.
-  by_id = drafts.all_by(it => it.last_day).from(today.day_number()).to_map()
-  by_id.map((id, draft) => (id, draft))
+  by_id = versions.all_by(it => it.last_day).from(today.day_number()).to_map()
+  by_id.map((id, version) => (id, version))
 }
 
 // Rule 9: the two states differ only in what staff have done to notices that aren't chosen.

@@ -8,7 +8,7 @@ import server/verbs { Verbs }
 import ./calendar
 import ./notices { Notice, VisibleBody, VisibleTitle }
 import ./slides { Slide }
-import ./state { database, Draft, State, Status }
+import ./state { database, State, Status, Version }
 
 pub fn add_routes(edit router: http.Router<Text>) {
   router.read("GET /notices", list)
@@ -29,7 +29,7 @@ data DraftReply is Json {
 data DraftsReply { notices: List<DraftReply>, next: Text? }
 DraftsReply is Json { writes_null = true }
 
-fn reply_for(state: State, id: Str, draft: Draft) -> DraftReply {
+fn reply_for(state: State, id: Str, draft: Version) -> DraftReply {
   DraftReply {
     id,
     status: state.status_of(id, draft),
@@ -122,7 +122,7 @@ fn save(edit state: State, id: Str, notice: Notice, today: time.Date) -> DraftRe
   edition = edition_for(edit state, id, deck)
   known_as = (state.approved.get(id) else state.drafts.get(id))?.known_as() else edition
   first_edition = if known_as == edition { none } else { some(known_as) }
-  draft = Draft { notice, edition, slides: deck, first_edition }
+  draft = Version { notice, edition, slides: deck, first_edition }
   state.drafts.put(id, draft)
   notices.check_live_count(live_count(state, today))
   reply_for(state, id, draft)

@@ -238,7 +238,7 @@ test "a revert brings back the approved slides, though this build would split th
   (today, written) = (march(1), sample_notice("T", "A B", last: 1))
   deck = [Slide { title: "T", lines: ["A", "B"], seconds: 5 }]
   var state = State { last_edition: 1 }
-  state.approved.put("a", Draft { notice: written, edition: 1, slides: deck })
+  state.approved.put("a", Version { notice: written, edition: 1, slides: deck })
   expect save(edit state, "a", written, today).status == :edited
 
   reply = restore(edit state, "a", today)

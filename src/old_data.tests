@@ -2,12 +2,13 @@
 import time
 import tzdata
 import ./approvals { approve_in }
+import ./choices { Choice }
 import ./notices { Floor, Urgency }
 import ./samples { march, sample_notice, zone_named }
 import ./schedule
 import ./screens { Screen }
 import ./slides
-import ./state { Draft, State }
+import ./state { State, Version }
 import ./states {
   Posting, Slot, add_draft, crowded_building, ids_in, lobby, loop_at, midnight_before, noon,
 }
@@ -42,7 +43,7 @@ test "on an earlier build's data, a screen's edit holds no take-down up, and wai
   expect titles_after(edit state, "0") == ["B", "C", "D"]
   expect titles_after(edit state, "1") == ["C", "D"]
 
-  approve_in(edit state, :only(Set()), noon())
+  approve_in(edit state, Choice.as_approved(), noon())
   expect ids_in(loop_at(state, "lobby", noon() + 60)) == Set.of(["2", "3", "4"])
 }
 
@@ -50,7 +51,7 @@ test "on an earlier build's data, the room is given again once there has been an
   var state =
     approved_by_earlier_build(lobby, ["A", "B", "C", "D", "E", "F"].map(title => (title, 1)))
   expect titles_after(edit state, "0") == ["B", "C", "D"]
-  approve_in(edit state, :only(Set()), noon())
+  approve_in(edit state, Choice.as_approved(), noon())
   expect titles_after(edit state, "1") == ["C", "D", "E", "F"]
 }
 
@@ -64,7 +65,7 @@ test "on an earlier build's data, a take-down keeps a bridge that's to come, les
   approve_in(edit state, :everything, noon() - 3_600)
   first = state.drafts.get("0") else panic("it was drafted")
   longer = slides.split("T", "x".repeat(80))
-  state.drafts.put("0", Draft { ..first, edition: 4, slides: longer, first_edition: 0 })
+  state.drafts.put("0", Version { ..first, edition: 4, slides: longer, first_edition: 0 })
   approve_in(edit state, :everything, noon())
   state.agreements.clear()
 

@@ -10,32 +10,32 @@ import ./loops { Loop, played }
 import ./playback { ShownSlide, are_shown }
 import ./proposals { Proposal, cues_of, entries_of }
 import ./screens { Screen }
-import ./state { Draft, State }
+import ./state { State, Version }
 
 // What one screen owes its residents on one day, if the report names these notices as dropped.
 pub spec data Owed { screen: Screen, day: Date, dropped: List<Text> }
 
-spec fn Owed.has(self, id: Str, draft: Draft) -> Bool {
-  @screen.is_for(draft.notice)
-    and draft.notice.first_day <= @day <= draft.notice.last_day
-    and (draft.notice.urgency is :urgent or not @dropped.has(id))
+spec fn Owed.has(self, id: Str, version: Version) -> Bool {
+  @screen.is_for(version.notice)
+    and version.notice.first_day <= @day <= version.notice.last_day
+    and (version.notice.urgency is :urgent or not @dropped.has(id))
 }
 
 // Each slide is from a notice that's owed, word for word: from its draft if it was chosen, and
 // otherwise as it was approved before.
 spec fn Owed.covers(self, slides: [ShownSlide], choice: Choice, before: State) -> Bool {
   every shown in slides {
-    choice.version_of(shown.notice, before) is some(draft)
-      and @has(shown.notice, draft)
-      and draft.slides.get(shown.part - 1) == some(shown.slide.value)
+    choice.version_of(shown.notice, before) is some(version)
+      and @has(shown.notice, version)
+      and version.slides.get(shown.part - 1) == some(shown.slide.value)
   }
 }
 
 // Every slide of every notice that's owed is there.
 spec fn Owed.is_met_by(self, slides: [ShownSlide], choice: Choice, before: State) -> Bool {
   every id: Text {
-    if choice.version_of(id, before) is some(draft) and @has(id, draft) {
-      every part in 0..draft.slides.size {
+    if choice.version_of(id, before) is some(version) and @has(id, version) {
+      every part in 0..version.slides.size {
         any shown in slides { shown.notice == id and shown.part == part + 1 }
       }
     }
@@ -62,7 +62,7 @@ pub proof fn screen_shows_what_was_approved(
   require place < proposal.plans.size, today <= day
 
   spec report = proposal.report.screens[place]
-  spec brief = brief_for(report.screen.value, entries_of(proposal.drafts), today, now, local)
+  spec brief = brief_for(report.screen.value, entries_of(proposal.versions), today, now, local)
 
   require brief.has_ordinary_days()
   require brief.due_by(day, proposal.plans[place].1.takes_effect) <= at,
@@ -88,25 +88,29 @@ pub proof fn screen_shows_what_was_approved(
   prove brief.plays_through(after.program_of(id), day, plan.takes_effect, owed.dropped)
   period = after.program_of(id).playing(at) else return
   if not are_shown(slides, period.cycle, after) { return }
-  shows_only_what_is_owed(before, after, choice, proposal.drafts, brief, owed, period.cycle, slides)
-  shows_all_that_is_owed(before, after, choice, proposal.drafts, brief, owed, period.cycle, slides)
+  shows_only_what_is_owed(
+    before, after, choice, proposal.versions, brief, owed, period.cycle, slides,
+  )
+  shows_all_that_is_owed(
+    before, after, choice, proposal.versions, brief, owed, period.cycle, slides,
+  )
 }
 
 proof fn shows_only_what_is_owed(
   before: State,
   after: State,
   choice: Choice,
-  drafts: [(Text, Draft)],
+  versions: [(Text, Version)],
   brief: Brief,
   owed: Owed,
   cycle: Loop,
   slides: [ShownSlide],
 ) {
-  require choice.gives(drafts, before, brief.today),
-    every (id, draft) in drafts { after.has_edition_of(id, draft) }
+  require choice.gives(versions, before, brief.today),
+    every (id, version) in versions { after.has_edition_of(id, version) }
   require identical(
     brief.entries,
-    entries_of(drafts).filter(entry => owed.screen.is_for(entry.notice)),
+    entries_of(versions).filter(entry => owed.screen.is_for(entry.notice)),
   )
   require brief.is_loop_for(cycle, owed.day, owed.dropped), are_shown(slides, cycle, after)
   claim owed.covers(slides, choice, before)
@@ -118,17 +122,17 @@ proof fn shows_all_that_is_owed(
   before: State,
   after: State,
   choice: Choice,
-  drafts: [(Text, Draft)],
+  versions: [(Text, Version)],
   brief: Brief,
   owed: Owed,
   cycle: Loop,
   slides: [ShownSlide],
 ) {
-  require choice.gives(drafts, before, brief.today),
-    every (id, draft) in drafts { after.has_edition_of(id, draft) }
+  require choice.gives(versions, before, brief.today),
+    every (id, version) in versions { after.has_edition_of(id, version) }
   require identical(
     brief.entries,
-    entries_of(drafts).filter(entry => owed.screen.is_for(entry.notice)),
+    entries_of(versions).filter(entry => owed.screen.is_for(entry.notice)),
   )
   require brief.is_loop_for(cycle, owed.day, owed.dropped), are_shown(slides, cycle, after)
   require brief.today <= owed.day
@@ -137,7 +141,7 @@ proof fn shows_all_that_is_owed(
   briefs.plays_all_that_is_due(brief, cycle, owed.day, owed.dropped)
   cues = played(cycle.urgent, cycle.rounds)
 
-  prove every row in drafts {
+  prove every row in versions {
     if owed.has(row.0, row.1) {
       every part in 0..row.1.slides.size {
         any shown in slides { shown.notice == row.0 and shown.part == part + 1 }

@@ -13,7 +13,7 @@ import ./notices { Floor, Notice }
 import ./programs { Program }
 import ./schedule { Entry, Plan, Stretch, are_distinct }
 import ./screens { Screen }
-import ./state { Draft, State, Status }
+import ./state { State, Status, Version }
 
 pub type Verdict = fits | drops_notices | urgent_unreached | urgent_clash
 
@@ -36,8 +36,8 @@ pub data ScreenReport { id: Text, screen: Flat<Screen>, stretches: List<Stretch>
 // An approval has to quote this, which shows that the manager was given this very report.
 pub fn Report.fingerprint(self) -> Text { codec.hex(sha256.sha256(json.encode(self))) }
 
-// `drafts` has the version of each notice that's to play. For an unchosen one, that's the approved.
-pub data Proposal { report: Report, drafts: List<(Text, Draft)>, plans: List<(Text, Plan)> }
+// `versions` has each notice that's to play: as drafted if it's chosen, and otherwise as approved.
+pub data Proposal { report: Report, versions: List<(Text, Version)>, plans: List<(Text, Plan)> }
 
 // Rules 4 and 5: each screen has a plan for the choice, and the report is on those very plans.
 pub spec fn Proposal.is_made_from(
@@ -48,7 +48,7 @@ pub spec fn Proposal.is_made_from(
   now: Int,
   local: Zone,
 ) -> Bool {
-  choice.gives(@drafts, state, today) and @plans_each_screen(state, today, now, local)
+  choice.gives(@versions, state, today) and @plans_each_screen(state, today, now, local)
 }
 
 pub spec fn Proposal.plans_each_screen(
@@ -67,33 +67,33 @@ pub spec fn Proposal.plans_each_screen(
           screen: Flat(screen),
           stretches: plan.stretches,
         })
-        and brief_for(screen, entries_of(@drafts), today, now, local)
+        and brief_for(screen, entries_of(@versions), today, now, local)
           .is_met_by(plan, state.program_of(id))
     }
 }
 
 // Rules 5 and 6: the report shows every notice that's to play, and each that's to come down.
-pub spec fn Report.lists(self, drafts: [(Text, Draft)], state: State, today: Date) -> Bool {
-  @notices.size == drafts.size
-    and (every at, (id, draft) in drafts {
-      @notices[at].id == id and identical(@notices[at].notice.value, draft.notice)
+pub spec fn Report.lists(self, versions: [(Text, Version)], state: State, today: Date) -> Bool {
+  @notices.size == versions.size
+    and (every at, (id, version) in versions {
+      @notices[at].id == id and identical(@notices[at].notice.value, version.notice)
     })
     and (every gone in @withdrawn {
-      not drafts.any(row => row.0 == gone.id)
+      not versions.any(row => row.0 == gone.id)
         and state.approved.row(gone.id) is some(approved)
         and today <= approved.notice.last_day
     })
     and every id: Text {
       if state.approved.row(id) is some(approved) and today <= approved.notice.last_day {
-        drafts.any(row => row.0 == id) or @withdrawn.any(gone => gone.id == id)
+        versions.any(row => row.0 == id) or @withdrawn.any(gone => gone.id == id)
       }
     }
 }
 
 // Rule 5: a notice that the report doesn't name has a screen, and so has each floor that it lists.
-pub spec fn Report.names_unreached(self, drafts: [(Text, Draft)], screens: [Screen]) -> Bool {
-  every (id, draft) in drafts {
-    @unreached.any(each => each.notice == id) == not is_reached(screens, draft.notice)
+pub spec fn Report.names_unreached(self, versions: [(Text, Version)], screens: [Screen]) -> Bool {
+  every (id, version) in versions {
+    @unreached.any(each => each.notice == id) == not is_reached(screens, version.notice)
   }
 }
 
@@ -106,14 +106,14 @@ spec fn is_reached(screens: [Screen], notice: Notice) -> Bool {
 pub proof fn live_entries_differ(
   state: State,
   choice: Choice,
-  drafts: [(Text, Draft)],
+  versions: [(Text, Version)],
   today: Date,
 ) {
-  require choice.gives(drafts, state, today)
-  claim if state.is_valid() { are_distinct(entries_of(drafts)) }
+  require choice.gives(versions, state, today)
+  claim if state.is_valid() { are_distinct(entries_of(versions)) }
 
   if not state.is_valid() { return }
-  prove every row in drafts {
+  prove every row in versions {
     cues_of(row.1).size > 0 and cues_of(row.1)[0].edition == row.1.edition
   }
 }
@@ -123,12 +123,12 @@ pub fn propose(state: State, choice: Choice, now: Int, local: Zone) -> Proposal 
     result.is_made_from(state, choice, schedule.first_open_day(now, local), now, local)
   }
 
-  claim result.report.lists(result.drafts, state, schedule.first_open_day(now, local))
-  claim result.report.names_unreached(result.drafts, state.screens.entries().map(row => row.1))
+  claim result.report.lists(result.versions, state, schedule.first_open_day(now, local))
+  claim result.report.names_unreached(result.versions, state.screens.entries().map(row => row.1))
   claim result.report.verdict == verdict_on(
     result.report.screens,
     result.report.unreached,
-    state.has_screens_for_urgent(result.drafts),
+    state.has_screens_for_urgent(result.versions),
   )
   claim result.report.time_zone == local.name()
   claim identical(
@@ -139,23 +139,28 @@ pub fn propose(state: State, choice: Choice, now: Int, local: Zone) -> Proposal 
   // Rule 6: the loops that are previewed for one screen are those that an approval would save.
   claim every (id, plan) in result.plans {
     state.screens.row(id) is some(screen)
-      and identical(propose_for(state, choice, id, screen, now, local), (result.drafts, plan))
+      and identical(propose_for(state, choice, id, screen, now, local), (result.versions, plan))
   }
 
   today = schedule.first_open_day(now, local)
-  drafts = choice.scheduled(state, today)
-  proof live_entries_differ(state, choice, drafts, today)
-  proposal_of(drafts, state, now, local)
+  versions = choice.scheduled(state, today)
+  proof live_entries_differ(state, choice, versions, today)
+  proposal_of(versions, state, now, local)
 }
 
 // Rule 9 rests on this never reading `state.drafts`.
-fn proposal_of(take drafts: List<(Text, Draft)>, state: State, now: Int, local: Zone) -> Proposal {
-  claim identical(result.drafts, old drafts)
-  claim if are_distinct(entries_of(old drafts)) {
+fn proposal_of(
+  take versions: List<(Text, Version)>,
+  state: State,
+  now: Int,
+  local: Zone,
+) -> Proposal {
+  claim identical(result.versions, old versions)
+  claim if are_distinct(entries_of(old versions)) {
     result.plans_each_screen(state, schedule.first_open_day(now, local), now, local)
   }
 
-  entries = entries_for(drafts)
+  entries = entries_for(versions)
   var plans = List<(Text, Plan)>(), screens = List<ScreenReport>()
   today = schedule.first_open_day(now, local)
   for (id, screen) in state.screens.all().to_list() {
@@ -172,23 +177,23 @@ fn proposal_of(take drafts: List<(Text, Draft)>, state: State, now: Int, local: 
     plans.push((id, plan))
   }
 
-  withdrawn = choices.withdrawn(state, drafts, today)
+  withdrawn = choices.withdrawn(state, versions, today)
   all_screens = state.screens.all().values()
-  unreached = drafts.filter_map(((id, draft)) => unreached_by(all_screens, id, draft.notice))
-  reaches_urgent = drafts.all(((_, draft)) => {
-    draft.notice.urgency is :routine or all_screens.any(screen => screen.carries(draft.notice))
+  unreached = versions.filter_map(((id, version)) => unreached_by(all_screens, id, version.notice))
+  reaches_urgent = versions.all(((_, version)) => {
+    version.notice.urgency is :routine or all_screens.any(screen => screen.carries(version.notice))
   })
 
   report = Report {
     verdict: verdict_on(screens, unreached, reaches_urgent),
     time_zone: local.name(),
-    notices: drafts.map(((id, draft)) => described(state, id, draft)),
-    withdrawn: withdrawn.map(((id, draft)) => described(state, id, draft)),
+    notices: versions.map(((id, version)) => described(state, id, version)),
+    withdrawn: withdrawn.map(((id, version)) => described(state, id, version)),
     unreached,
     screens,
   }
 
-  Proposal { report, drafts, plans }
+  Proposal { report, versions, plans }
 }
 
 // Like `propose`, for one screen and with no report.
@@ -199,53 +204,63 @@ pub fn propose_for(
   screen: Screen,
   now: Int,
   local: Zone,
-) -> (List<(Text, Draft)>, Plan) {
-  drafts = choice.scheduled(state, schedule.first_open_day(now, local))
-  plan = schedule.plan(screen, entries_for(drafts), current_program(state, id), now, local)
-  (drafts, plan)
+) -> (List<(Text, Version)>, Plan) {
+  versions = choice.scheduled(state, schedule.first_open_day(now, local))
+  plan = schedule.plan(screen, entries_for(versions), current_program(state, id), now, local)
+  (versions, plan)
 }
 
 fn current_program(state: State, id: Str) -> Program { state.programs.get(id) else Program.new() }
 
-fn described(state: State, id: Str, draft: Draft) -> ProposedNotice {
-  ProposedNotice { id, status: state.status_of(id, draft), notice: Flat(draft.notice) }
+fn described(state: State, id: Str, version: Version) -> ProposedNotice {
+  ProposedNotice { id, status: state.status_of(id, version), notice: Flat(version.notice) }
 }
 
-pub spec fn entries_of(drafts: [(Text, Draft)]) -> [Entry] {
-  drafts.map(((id, draft)) => Entry { id, notice: Frozen.of(draft.notice), deck: cues_of(draft) })
-}
-
-pub spec fn cues_of(draft: Draft) -> [Cue] {
-  range_list(0, draft.slides.size).map(part => Cue {
-    edition: draft.edition,
-    part,
-    seconds: draft.slides[part].seconds,
-    first_edition: draft.first_edition,
+pub spec fn entries_of(versions: [(Text, Version)]) -> [Entry] {
+  versions.map(((id, version)) => Entry {
+    id,
+    notice: Frozen.of(version.notice),
+    deck: cues_of(version),
   })
 }
 
-pub fn entries_for(drafts: [(Text, Draft)]) -> List<Entry> {
-  claim identical(result, entries_of(drafts))
-
-  drafts.map(((id, draft)) => Entry { id, notice: Frozen.of(draft.notice), deck: deck_of(draft) })
+pub spec fn cues_of(version: Version) -> [Cue] {
+  range_list(0, version.slides.size).map(part => Cue {
+    edition: version.edition,
+    part,
+    seconds: version.slides[part].seconds,
+    first_edition: version.first_edition,
+  })
 }
 
-fn deck_of(draft: Draft) -> Deck {
+pub fn entries_for(versions: [(Text, Version)]) -> List<Entry> {
+  claim identical(result, entries_of(versions))
+
+  versions.map(((id, version)) => Entry {
+    id,
+    notice: Frozen.of(version.notice),
+    deck: deck_of(version),
+  })
+}
+
+fn deck_of(version: Version) -> Deck {
   // Rules 1 and 2: every slide is there, in order, with all of its time.
-  claim result == cues_of(draft)
-  claim result.size == draft.slides.size
+  claim result == cues_of(version)
+  claim result.size == version.slides.size
   claim every part, cue in result {
-    cue.edition == draft.edition and cue.part == part and cue.seconds == draft.slides[part].seconds
+    cue.edition == version.edition
+      and cue.part == part
+      and cue.seconds == version.slides[part].seconds
   }
 
   // Rule 3: loops know the notice by the number that `drafts.save` keeps through every edit.
-  claim result.is_empty() or loops.notice_of(result) == some(draft.known_as())
+  claim result.is_empty() or loops.notice_of(result) == some(version.known_as())
 
-  List.filled_by(draft.slides.size, part => Cue {
-    edition: draft.edition,
+  List.filled_by(version.slides.size, part => Cue {
+    edition: version.edition,
     part,
-    seconds: draft.slides[part].seconds,
-    first_edition: draft.first_edition,
+    seconds: version.slides[part].seconds,
+    first_edition: version.first_edition,
   })
 }
 

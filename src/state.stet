@@ -11,8 +11,9 @@ import ./slides { Slide, are_readable }
 
 pub const manager_role = 1
 
-// Loops refer to a notice's text by its edition, so new wording always gets a new one.
-pub data Draft {
+// A notice and its slides, either as a draft or as it was approved. Loops refer to its text by its
+// edition, so new wording always gets a new one.
+pub data Version {
   notice: Notice,
   edition: Int,
   slides: List<Slide>,
@@ -20,30 +21,30 @@ pub data Draft {
 }
 
 // How loops know the notice, whatever its wording.
-pub fn Draft.known_as(self) -> Int { @first_edition else @edition }
+pub fn Version.known_as(self) -> Int { @first_edition else @edition }
 
 // The key is the day's number, since a proof can't follow an index of dates.
-pub data DraftIndexes { last_day: store.Index<Int> }
+pub data VersionIndexes { last_day: store.Index<Int> }
 
-pub DraftIndexes is store.Indexes<Text, Draft> {
-  fn add_keys(edit self, _id: Text, draft: Draft) {
-    @last_day.add(draft.notice.last_day.day_number())
+pub VersionIndexes is store.Indexes<Text, Version> {
+  fn add_keys(edit self, _id: Text, version: Version) {
+    @last_day.add(version.notice.last_day.day_number())
   }
 }
 
-pub type Drafts = store.Table<Text, Draft, store.InMemory, DraftIndexes>
+pub type Versions = store.Table<Text, Version, store.InMemory, VersionIndexes>
 
 // Text that was approved. It's kept for good, since a loop that's finishing may still show it.
 pub data Edition { notice: Text, slides: List<Slide> }
 
 pub type State {
   // What the next approval will be made from.
-  pub drafts: Drafts = store.Table(),
+  pub drafts: Versions = store.Table(),
   pub screens: store.Table<Text, Screen> = store.Table(),
   pub last_edition: Int = 0,
 
   // What has been approved. Screens are served from `programs` and `editions` alone.
-  pub approved: Drafts = store.Table(),
+  pub approved: Versions = store.Table(),
   pub editions: store.Table<Int, Edition> = store.Table(),
   pub programs: store.Table<Text, Program> = store.Table(),  // by screen
 
@@ -84,14 +85,14 @@ pub spec fn State.has_sound_editions(self) -> Bool {
     }
   })
     and every id: Text {
-      if @approved.row(id) is some(draft) { @has_edition_of(id, draft) }
+      if @approved.row(id) is some(version) { @has_edition_of(id, version) }
     }
 }
 
-pub spec fn State.has_edition_of(self, id: Str, draft: Draft) -> Bool {
-  @editions.row(draft.edition) is some(edition)
+pub spec fn State.has_edition_of(self, id: Str, version: Version) -> Bool {
+  @editions.row(version.edition) is some(edition)
     and edition.notice == id
-    and edition.slides == draft.slides
+    and edition.slides == version.slides
 }
 
 pub spec fn State.has_text_for_programs(self) -> Bool {
@@ -141,8 +142,8 @@ pub spec fn State.carries_on(self, before: State, now: Int) -> Bool {
 }
 
 // Rule 5: each of these that's urgent has a screen that one of its floors passes.
-pub spec fn State.has_screens_for_urgent(self, drafts: [(Text, Draft)]) -> Bool {
-  every (_, draft) in drafts { @can_place(draft.notice) }
+pub spec fn State.has_screens_for_urgent(self, versions: [(Text, Version)]) -> Bool {
+  every (_, version) in versions { @can_place(version.notice) }
 }
 
 pub spec fn State.can_place(self, notice: Notice) -> Bool {
@@ -165,9 +166,9 @@ pub proof fn new_state_is_valid() { claim State {}.is_valid() }
 pub type Status = unapproved | approved | edited
 
 // The same notice can get other slides when it's saved again, if an earlier build split it.
-pub fn State.status_of(self, id: Str, draft: Draft) -> Status {
+pub fn State.status_of(self, id: Str, version: Version) -> Status {
   approved = @approved.get(id) else return :unapproved
-  if approved.notice == draft.notice and approved.slides == draft.slides {
+  if approved.notice == version.notice and approved.slides == version.slides {
     :approved
   } else {
     :edited
@@ -175,7 +176,7 @@ pub fn State.status_of(self, id: Str, draft: Draft) -> Status {
 }
 
 // Returns the notice as it was last approved, unless that version has ended.
-pub fn State.live_approved(self, id: Str, today: Date) -> Draft? {
+pub fn State.live_approved(self, id: Str, today: Date) -> Version? {
   approved = try @approved.get(id)
   if today <= approved.notice.last_day { approved } else { none }
 }

@@ -5,7 +5,7 @@ import ./samples { sample_notice }
 const staff_role = 0
 const lobby = Screen { name: "Lobby", floors: none }
 
-fn draft() -> Draft { Draft { notice: sample_notice(), edition: 1, slides: [] } }
+fn draft() -> Version { Version { notice: sample_notice(), edition: 1, slides: [] } }
 
 fn is_allowed(user_id: Str, role: Int, make_edit: fn(edit State)) -> Bool {
   var before = State {}
@@ -46,7 +46,7 @@ test "a draft whose slides have changed needs approving, though its text hasn't"
   state.approved.put("a", draft())
   expect state.status_of("a", draft()) == :approved
 
-  split_again = Draft {
+  split_again = Version {
     ..draft(),
     edition: 2,
     slides: [Slide { title: "T", lines: ["B"], seconds: 5 }],

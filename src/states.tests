@@ -4,7 +4,7 @@ import ./notices { Notice }
 import ./samples { march, sample_notice, zone_named }
 import ./screens { Screen }
 import ./slides
-import ./state { Draft, State }
+import ./state { State, Version }
 
 pub const lobby = Screen {
   name: "Lobby",
@@ -19,7 +19,7 @@ pub fn noon() -> Int { (march(1).start_of_day() + 12h).seconds() }
 pub fn add_draft(edit state: State, posted: Notice) {
   edition = state.last_edition
   state.last_edition += 1
-  draft = Draft { notice: posted, edition, slides: slides.split(posted.title, posted.body) }
+  draft = Version { notice: posted, edition, slides: slides.split(posted.title, posted.body) }
   state.drafts.put("{edition}", draft)
 }
 

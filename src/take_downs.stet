@@ -17,7 +17,7 @@ import ./programs { Program }
 import ./proposals { cues_of }
 import ./removals
 import ./schedule { Entry, Plan, are_distinct }
-import ./state { database, Draft, State, has_text_for, never_shows }
+import ./state { database, State, Version, has_text_for, never_shows }
 
 pub fn add_routes(edit router: http.Router<Text>) {
   // It plans as much as an approval does.
@@ -116,10 +116,10 @@ fn revise_all(state: State, id: Str, now: Int) -> Map<Text, Revision> {
 
   // The approved time zone may not be the present one, but no zone is a whole day behind UTC.
   yesterday = time.date(Moment.from_seconds(now) - 24h)
-  rows = Choice.only(Set()).scheduled(state, yesterday)
+  rows = Choice.as_approved().scheduled(state, yesterday)
   staying = proposals.entries_for(rows).filter(entry => entry.id != id)
-  waiting = Set.of(Choice.only(Set()).waiting(state, yesterday).map(change => change.id))
-  proof proposals.live_entries_differ(state, :only(Set()), rows, yesterday)
+  waiting = Set.of(Choice.as_approved().waiting(state, yesterday).map(change => change.id))
+  proof proposals.live_entries_differ(state, Choice.as_approved(), rows, yesterday)
   prove if state.is_valid() {
     are_distinct(staying) and are_others_than(id, staying, rows, state)
   }

@@ -36,19 +36,19 @@ test "a take-down removes just its notice, and puts up only drops that have no c
   as_approved = state.agreements.all().to_list()
   for Round { edits, taken_down } in rounds {
     var unchanged = Set<Text>()
-    for (id, draft) in state.approved.all().to_list() {
-      match edits[draft.edition] {
+    for (id, approved) in state.approved.all().to_list() {
+      match edits[approved.edition] {
         :revert => {
-          state.drafts.put(id, draft)
+          state.drafts.put(id, approved)
           unchanged.add(id)
         }
-        :reword => state.drafts.put(id, Draft {
-          ..draft,
-          notice: Notice { ..draft.notice, body: "Called off" },
+        :reword => state.drafts.put(id, Version {
+          ..approved,
+          notice: Notice { ..approved.notice, body: "Called off" },
         })
-        :move => state.drafts.put(id, Draft {
-          ..draft,
-          notice: Notice { ..draft.notice, last_day: march(9) },
+        :move => state.drafts.put(id, Version {
+          ..approved,
+          notice: Notice { ..approved.notice, last_day: march(9) },
         })
         :delete => state.drafts.remove(id)
       }
@@ -104,7 +104,7 @@ test "a notice with nothing to read, which an earlier build accepted, can be tak
   state.screens.put("lobby", lobby)
   blank = sample_notice("\u{3164}", "\u{2800}")
   slide = slides.Slide { title: blank.title, lines: [blank.body], seconds: 5 }
-  state.drafts.put("0", Draft { notice: blank, edition: 0, slides: [slide] })
+  state.drafts.put("0", Version { notice: blank, edition: 0, slides: [slide] })
   add_draft(edit state, sample_notice("Mail"))
   approve_in(edit state, :everything, noon() - 3_600)
   if each(false, true) { state.agreements.clear() }

@@ -1,28 +1,29 @@
-// Why an approval leaves the state valid: each loop that it saves is made of the drafts whose text
-// it saves.
+// Why an approval leaves the state valid: each loop that it saves is made of the versions whose
+// text it saves.
 part of approvals
 
 spec fn is_ready_for(proposal: Proposal, state: State) -> Bool {
   proposal.plans.all_distinct(row => row.0)
     and proposal.report.screens.all_distinct(each => each.id)
-    and can_save(state, proposal.drafts)
+    and can_save(state, proposal.versions)
 }
 
-// These drafts don't share an id or an edition, and an edition that's saved already has their text.
-spec fn can_save(state: State, drafts: [(Text, Draft)]) -> Bool {
-  drafts.all_distinct(row => row.0)
-    and drafts.all_distinct(row => row.1.edition)
-    and every (id, draft) in drafts {
-      state.has_edition_of(id, draft)
-        or (state.editions.row(draft.edition) is none and state.approved.row(id) != some(draft))
+// These versions don't share an id or an edition, and an edition that's saved already has their
+// text.
+spec fn can_save(state: State, versions: [(Text, Version)]) -> Bool {
+  versions.all_distinct(row => row.0)
+    and versions.all_distinct(row => row.1.edition)
+    and every (id, version) in versions {
+      state.has_edition_of(id, version)
+        or (state.editions.row(version.edition) is none and state.approved.row(id) != some(version))
     }
 }
 
-spec fn has_text(state: State, before: State, drafts: [(Text, Draft)]) -> Bool {
-  has_editions(state, before, drafts)
-    and (every (id, draft) in drafts { state.approved.row(id) == some(draft) })
+spec fn has_text(state: State, before: State, versions: [(Text, Version)]) -> Bool {
+  has_editions(state, before, versions)
+    and (every (id, version) in versions { state.approved.row(id) == some(version) })
     and every id: Text {
-      if not drafts.any(row => row.0 == id) {
+      if not versions.any(row => row.0 == id) {
         identical(state.approved.row(id), before.approved.row(id))
       }
     }
@@ -70,10 +71,10 @@ proof fn stays_valid(
       and every period in program.periods { has_text_for(after.editions, period.cycle) }
   } by {
     if before.screens.row(id) is some(screen) and plan.program is some(program) {
-      brief = brief_for(screen, entries_of(proposal.drafts), today, now, local)
+      brief = brief_for(screen, entries_of(proposal.versions), today, now, local)
       program_has_text(
         after,
-        proposal.drafts,
+        proposal.versions,
         brief,
         program,
         before.program_of(id),
@@ -85,22 +86,22 @@ proof fn stays_valid(
 
 pub proof fn program_has_text(
   state: State,
-  drafts: [(Text, Draft)],
+  versions: [(Text, Version)],
   brief: Brief,
   program: Program,
   current: Program,
   stretches: [Stretch],
 ) {
-  require every (id, draft) in drafts { state.has_edition_of(id, draft) }
+  require every (id, version) in versions { state.has_edition_of(id, version) }
   require every entry in brief.entries {
-    any row in drafts { entry.deck == cues_of(row.1) }
+    any row in versions { entry.deck == cues_of(row.1) }
   }
 
   require brief.is_all_there_is(program, current, stretches)
   require every period in current.periods { has_text_for(state.editions, period.cycle) }
   claim every period in program.periods { has_text_for(state.editions, period.cycle) } by {
     if brief.is_bridge_from(period.cycle, current) {
-      bridge_has_text(state, drafts, brief, period.cycle, current)
+      bridge_has_text(state, versions, brief, period.cycle, current)
     }
 
     prove every day: Date {
@@ -108,22 +109,22 @@ pub proof fn program_has_text(
         has_text_for(state.editions, period.cycle)
       }
     } by {
-      loop_has_text(state, drafts, brief, period.cycle, day, load_on(stretches, day).dropped)
+      loop_has_text(state, versions, brief, period.cycle, day, load_on(stretches, day).dropped)
     }
   }
 }
 
 proof fn loop_has_text(
   state: State,
-  drafts: [(Text, Draft)],
+  versions: [(Text, Version)],
   brief: Brief,
   cycle: Loop,
   day: Date,
   dropped: [Text],
 ) {
-  require every (id, draft) in drafts { state.has_edition_of(id, draft) }
+  require every (id, version) in versions { state.has_edition_of(id, version) }
   require every entry in brief.entries {
-    any row in drafts { entry.deck == cues_of(row.1) }
+    any row in versions { entry.deck == cues_of(row.1) }
   }
 
   require brief.is_loop_for(cycle, day, dropped)
@@ -134,14 +135,14 @@ proof fn loop_has_text(
 
 proof fn bridge_has_text(
   state: State,
-  drafts: [(Text, Draft)],
+  versions: [(Text, Version)],
   brief: Brief,
   cycle: Loop,
   current: Program,
 ) {
-  require every (id, draft) in drafts { state.has_edition_of(id, draft) }
+  require every (id, version) in versions { state.has_edition_of(id, version) }
   require every entry in brief.entries {
-    any row in drafts { entry.deck == cues_of(row.1) }
+    any row in versions { entry.deck == cues_of(row.1) }
   }
 
   require brief.is_bridge_from(cycle, current)
@@ -173,8 +174,8 @@ proof fn makes_just_the_choice(
   proposal: Proposal,
   today: Date,
 ) {
-  require choice.gives(proposal.drafts, before, today),
-    proposal.report.lists(proposal.drafts, before, today),
+  require choice.gives(proposal.versions, before, today),
+    proposal.report.lists(proposal.versions, before, today),
     has_saved(after, before, proposal)
   claim has_made(choice, after, before, today)
 }

@@ -2,10 +2,11 @@
 // the other approved notices, whose text is saved already.
 part of take_downs
 
-spec fn are_others_than(id: Str, entries: [Entry], rows: [(Text, Draft)], state: State) -> Bool {
-  (every (each, draft) in rows { state.has_edition_of(each, draft) }) and every entry in entries {
-    any row in rows { row.0 != id and entry.deck == cues_of(row.1) }
-  }
+spec fn are_others_than(id: Str, entries: [Entry], rows: [(Text, Version)], state: State) -> Bool {
+  (every (each, version) in rows { state.has_edition_of(each, version) })
+    and every entry in entries {
+      any row in rows { row.0 != id and entry.deck == cues_of(row.1) }
+    }
 }
 
 spec fn Revision.is_sound(self, screen_id: Str, state: State, id: Str, now: Int) -> Bool {
@@ -38,7 +39,7 @@ proof fn plan_is_sound(
   state: State,
   screen_id: Str,
   id: Str,
-  rows: [(Text, Draft)],
+  rows: [(Text, Version)],
   staying: [Entry],
   brief: Brief,
   plan: Plan,
