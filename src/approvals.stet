@@ -21,6 +21,7 @@ import ./programs { Program }
 import ./proposals { Proposal, ProposedNotice, Report, cues_of, entries_of }
 import ./schedule { Plan, Stretch }
 import ./state { database, Edition, State, Version, Versions, has_text_for }
+import ./handovers { Handover, HandoverReply }
 
 pub fn add_routes(edit router: http.Router<Text>) {
   // At the limits on notices and screens, planning takes longer than a request usually may.
@@ -97,8 +98,6 @@ fn preview_day(
 }
 
 data Approval is Json { fingerprint: Text, accept_drops: Bool = false, only: List<Text>? }
-pub data ApprovalReply is Json { screens: List<Handover> }
-pub data Handover { id: Text, takes_effect: Moment }
 
 fn Approval.choice(self) -> Choice {
   if @only is some(ids) { Choice.of(ids) } else { :everything }
@@ -109,7 +108,7 @@ fn approve(caller: Manager, request: Request, approval: Approval) -> Response {
   choice = approval.choice()
   database.write(request, caller, (state, tx) => {
     screens = approve_at(edit state, approval, choice, tx.now.seconds(), calendar.building_zone())
-    http.json_of(200, ApprovalReply { screens })
+    http.json_of(200, HandoverReply { screens })
   })
 }
 

@@ -63,8 +63,8 @@ pub spec fn Notice.affects(self, floor: Floor) -> Bool {
 }
 
 // The most notices that may be running or still to come, among the drafts or in a schedule. An
-// approval plans a loop for each day on which one starts or ends, while other writers wait, so its
-// time grows with the square of this.
+// approval or a take-down plans a loop for each day on which one starts or ends, while other
+// writers wait, so its time grows with the square of this.
 pub const max_live = 100
 
 pub fn check_live_count(count: Int) {

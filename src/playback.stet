@@ -34,7 +34,7 @@ data Playing {
 Playing is Json { writes_null = true }
 
 fn playing(screen_id: Str) -> Playing {
-  // The clock is read second, since an approval discards the loops that ended before it.
+  // The clock is read second, since an approval or a take-down discards the loops that have ended.
   state = database.state()
   now = Clock.now()
   playing_at(state, screen_id, now)

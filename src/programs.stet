@@ -3,8 +3,8 @@ import server/store
 import ./gaps { has_notice, is_bridge, is_seen_across, keeps_gap, keeps_places }
 import ./loops { Deck, Loop }
 
-// An approval changes nothing in the next this many seconds. So a screen that asks every 10 seconds
-// always hears of a change before it's due.
+// An approval or a take-down changes nothing in the next this many seconds. So a screen that asks
+// every 10 seconds always hears of a change before it's due.
 const warning_seconds = 15
 
 pub fn earliest_change(now: Int) -> Int { now + warning_seconds + 1 }
@@ -86,8 +86,8 @@ pub fn Program.next_change(self, after: Int) -> Int? {
   @periods.get(@count_started(after))?.starts
 }
 
-// Rules 1 to 3 across an approval: what was to play in the warning time still does. That includes
-// when its loop began, so whatever follows starts at that loop's end.
+// Rules 1 to 3 across an approval or a take-down: what was to play in the warning time still does.
+// That includes when its loop began, so whatever follows starts at that loop's end.
 pub spec fn Program.carries_on(self, before: Program, now: Int) -> Bool {
   every at in now..=now + 15 { @playing(at) == before.playing(at) }
 }

@@ -157,8 +157,8 @@ pub fn plan(
   Plan { program: if has_clash { none } else { program }, takes_effect, stretches }
 }
 
-// Returns the first day that an approval can still change. That's today, except just before
-// midnight.
+// Returns the first day that an approval or a take-down can still change. That's today, except just
+// before midnight.
 pub fn first_open_day(now: Int, local: Zone) -> Date {
   local.to_local(Moment.from_seconds(programs.earliest_change(now))).date
 }

@@ -9,7 +9,7 @@ import server/store
 import server/verbs { Verbs }
 import ./accounts { Manager }
 import ./agreements { Agreement }
-import ./approvals { ApprovalReply, Handover }
+import ./approvals
 import ./briefs { Brief, brief_for }
 import ./calendar
 import ./choices { Choice }
@@ -18,6 +18,7 @@ import ./proposals { cues_of }
 import ./removals
 import ./schedule { Entry, Plan, are_distinct }
 import ./state { database, State, Version, has_text_for, never_shows }
+import ./handovers { Handover, HandoverReply }
 
 pub fn add_routes(edit router: http.Router<Text>) {
   // It plans as much as an approval does.
@@ -29,7 +30,7 @@ pub fn add_routes(edit router: http.Router<Text>) {
 fn take_down(caller: Manager, request: Request, id: Str) -> Response {
   database.write(request, caller, (state, tx) => {
     screens = take_down_at(edit state, id, tx.now.seconds(), calendar.day_at(tx.now))
-    http.json_of(200, ApprovalReply { screens })
+    http.json_of(200, HandoverReply { screens })
   })
 }
 
