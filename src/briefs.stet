@@ -3,6 +3,7 @@ import time { Date }
 import zone { Zone }
 import ./loops { Loop, is_same_notice, joined, played }
 import ./programs { Program }
+import ./promises { after_warning, end_of_warning, longest_loop_seconds }
 import ./schedule { Entry, Load, Plan, Stretch, due, holds_just }
 import ./screens { Screen }
 
@@ -91,7 +92,7 @@ pub spec fn Brief.is_all_there_is(
 ) -> Bool {
   opaque
   every period in program.periods {
-    (current.periods.has(period) and period.starts <= @now + 15)
+    (current.periods.has(period) and period.starts <= end_of_warning(@now))
       or (@midnight(@today) <= period.starts and @is_bridge_from(period.cycle, current))
       or any day: Date {
         @today <= day
@@ -109,7 +110,7 @@ pub spec fn Brief.is_on_time(
   takes_effect: Int,
   stretches: [Stretch],
 ) -> Bool {
-  @now + 16 <= takes_effect <= @latest_start()
+  after_warning(@now) <= takes_effect <= @latest_start()
     and @opens_at(program, takes_effect, load_on(stretches, @today).dropped)
     and every day: Date {
       if @today <= day {
@@ -123,7 +124,7 @@ pub spec fn Brief.is_on_time(
 pub spec fn Brief.opens_at(self, program: Program, takes_effect: Int, dropped: [Text]) -> Bool {
   program.playing(takes_effect) is some(period)
     and @is_loop_for(period.cycle, @today, dropped)
-    and takes_effect == max(period.starts, @now + 16)
+    and takes_effect == max(period.starts, after_warning(@now))
 }
 
 // Rule 10: from this time on, the screen plays nothing but these notices, on any day or between
@@ -144,7 +145,10 @@ pub spec fn is_made_of(cycle: Loop, entries: [Entry]) -> Bool {
   }
 }
 
-pub spec fn Brief.latest_start(self) -> Int { @now + 16 + 600 + 1 + @screen.urgent_gap_seconds }
+// After the warning come the rest of a loop, and a bridge, which is no longer than the gap.
+pub spec fn Brief.latest_start(self) -> Int {
+  after_warning(@now) + longest_loop_seconds() + 1 + @screen.urgent_gap_seconds
+}
 
 // The day's loop is playing from one loop after its midnight, until the next midnight.
 pub spec fn Brief.plays_through(
@@ -182,11 +186,13 @@ pub spec fn Brief.midnight(self, day: Date) -> Int {
 // warning is over, and that each day to come is at least an hour long.
 pub spec fn Brief.has_ordinary_days(self) -> Bool {
   opaque
-  @midnight(@today) <= @now + 16 and @is_before_end_of(@today, @now + 16) and every day: Date {
-    every later: Date {
-      if @today <= day < later { @midnight(day) + 3_600 <= @midnight(later) }
+  @midnight(@today) <= after_warning(@now)
+    and @is_before_end_of(@today, after_warning(@now))
+    and every day: Date {
+      every later: Date {
+        if @today <= day < later { @midnight(day) + 3_600 <= @midnight(later) }
+      }
     }
-  }
 }
 
 // Rules 4 and 5: whatever a day's loop plays is part of a notice that's due, and wasn't reported as

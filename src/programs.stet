@@ -2,6 +2,7 @@
 import server/store
 import ./gaps { has_notice, is_bridge, is_seen_across, keeps_gap, keeps_places }
 import ./loops { Deck, Loop }
+import ./promises { end_of_warning }
 
 // An approval or a take-down changes nothing in the next this many seconds. So a screen that asks
 // every 10 seconds always hears of a change before it's due.
@@ -56,7 +57,6 @@ proof fn starts_in_order(program: Program) {
 fn Program.count_started(self, at: Int) -> Size {
   claim result <= @periods.size
   claim every i in 0..result { @periods[i].starts <= at }
-  claim result == @periods.size or at < @periods[result].starts
   claim every i in result..@periods.size { at < @periods[i].starts }
 
   @periods.find_where(period => at < period.starts) else @periods.size
@@ -89,7 +89,7 @@ pub fn Program.next_change(self, after: Int) -> Int? {
 // Rules 1 to 3 across an approval or a take-down: what was to play in the warning time still does.
 // That includes when its loop began, so whatever follows starts at that loop's end.
 pub spec fn Program.carries_on(self, before: Program, now: Int) -> Bool {
-  every at in now..=now + 15 { @playing(at) == before.playing(at) }
+  every at in now..=end_of_warning(now) { @playing(at) == before.playing(at) }
 }
 
 // Returns the part that a screen may be counting on, from the loop that's playing to the end of the
@@ -97,7 +97,9 @@ pub spec fn Program.carries_on(self, before: Program, now: Int) -> Bool {
 pub fn Program.settled(self, now: Int) -> Program {
   claim every at in now..=now + warning_seconds { result.period_at(at) == @period_at(at) }
   claim result.carries_on(self, now)
-  claim every period in result.periods { @periods.has(period) and period.starts <= now + 15 }
+  claim every period in result.periods {
+    @periods.has(period) and period.starts <= end_of_warning(now)
+  }
 
   first = max(@count_started(now) - 1, 0)
   Program { periods: copy @periods[first..@count_started(now + warning_seconds)] }

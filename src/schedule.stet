@@ -11,6 +11,7 @@ import ./gaps { keeps_places }
 import ./loops { Deck, Fit, Loop, is_same_notice, joined, length }
 import ./notices { Notice, Urgency }
 import ./programs { Period, Program }
+import ./promises { after_warning, end_of_warning }
 import ./screens { Screen }
 
 // The notice is shared, since each day's plan makes its own list of entries.

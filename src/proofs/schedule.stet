@@ -126,7 +126,7 @@ spec fn Progress.has_known_loops(
 ) -> Bool {
   opaque
   every period in @program.periods {
-    (current.periods.has(period) and period.starts <= brief.now + 15)
+    (current.periods.has(period) and period.starts <= end_of_warning(brief.now))
       or (brief.midnight(brief.today) <= period.starts
         and brief.is_bridge_from(period.cycle, current))
       or any day in days {
@@ -141,14 +141,15 @@ spec fn Progress.is_on_time(self, brief: Brief, days: [Date], done: Int) -> Bool
   opaque
   if done == 0 {
     last = @program.periods.last() else return true
-    return max(brief.now + 16, last.starts + 1) + last.cycle.seconds <= brief.latest_start()
+    return max(after_warning(brief.now), last.starts + 1) + last.cycle.seconds
+      <= brief.latest_start()
   }
 
   0 < done <= days.size
-    and brief.now + 16 <= @takes_effect <= brief.latest_start()
+    and after_warning(brief.now) <= @takes_effect <= brief.latest_start()
     and brief.opens_at(@program, @takes_effect, load_on(@stretches, brief.today).dropped)
     and @program.periods.last() is some(last)
-    and @takes_effect <= max(last.starts, brief.now + 16)
+    and @takes_effect <= max(last.starts, after_warning(brief.now))
     and last.starts <= brief.due_by(days[done - 1], @takes_effect)
     and last.cycle.seconds <= brief.screen.max_loop_seconds
     and every day: Date {
@@ -161,7 +162,7 @@ spec fn Progress.is_on_time(self, brief: Brief, days: [Date], done: Int) -> Bool
 // `program` has only what was settled, and nothing of the new plan.
 spec fn is_settled(program: Program, current: Program, now: Int) -> Bool {
   program.carries_on(current, now) and every period in program.periods {
-    current.periods.has(period) and period.starts <= now + 15
+    current.periods.has(period) and period.starts <= end_of_warning(now)
   }
 }
 
@@ -181,7 +182,7 @@ proof fn bridge_step(
   require after.program.is_changed_from(
     settled,
     added,
-    max(brief.now + 16, brief.midnight(brief.today)),
+    max(after_warning(brief.now), brief.midnight(brief.today)),
   )
   claim after.is_on_track(brief, current, days, 0)
 
@@ -230,7 +231,7 @@ proof fn program_step(
   require after.program.is_changed_from(
     before.program,
     added,
-    max(brief.now + 16, brief.midnight(days[at])),
+    max(after_warning(brief.now), brief.midnight(days[at])),
   )
   require after.takes_effect == if at == 0 { added.starts } else { before.takes_effect }
   claim after.is_on_track(brief, current, days, at + 1)
@@ -244,7 +245,7 @@ proof fn program_step(
 
   if not brief.has_ordinary_days() { return }
 
-  prove brief.now + 16 <= after.takes_effect <= brief.latest_start()
+  prove after_warning(brief.now) <= after.takes_effect <= brief.latest_start()
   prove added.starts <= brief.due_by(days[at], after.takes_effect)
 
   prove brief.opens_at(
