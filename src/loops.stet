@@ -7,7 +7,7 @@
 //
 // So an urgent notice comes back one round later, and the loop's end is like any other round's.
 import server/store
-import ./screens { PaceSeconds, Screen }
+import ./screens { Pace, PaceSeconds }
 import ./slides { SlideSeconds }
 
 // One slide in a loop. `edition` says whose text it is, and `part` is its place in that notice.
@@ -81,21 +81,21 @@ pub data Fit { cycle: Loop, kept: List<Deck>, dropped: List<Deck> }
 
 // Returns none if the urgent notices alone take longer than the gap, when no order could help.
 // Routine notices get room in the order given, and one that doesn't fit is dropped whole.
-pub fn fit(screen: Screen, urgent: [Deck], routine: [Deck]) -> Fit? {
-  claim (result is none) == (length(joined(urgent)) > screen.urgent_gap_seconds)
-  claim if result is some(found) { found.is_true_to(screen, urgent, routine) }
+pub fn fit(pace: Pace, urgent: [Deck], routine: [Deck]) -> Fit? {
+  claim (result is none) == (length(joined(urgent)) > pace.gap)
+  claim if result is some(found) { found.is_true_to(pace, urgent, routine) }
 
   opening = seconds_of(urgent.flat_map(deck => deck))
-  if opening > screen.urgent_gap_seconds { return none }
+  if opening > pace.gap { return none }
 
   // Interrupting a notice is better than dropping one.
-  unbroken = pack(screen, urgent, routine, opening, keeps_whole: true)
+  unbroken = pack(pace, urgent, routine, opening, keeps_whole: true)
   if unbroken.dropped.is_empty() { return unbroken }
-  pack(screen, urgent, routine, opening, keeps_whole: false)
+  pack(pace, urgent, routine, opening, keeps_whole: false)
 }
 
-pub spec fn Fit.is_true_to(self, screen: Screen, urgent: [Deck], routine: [Deck]) -> Bool {
-  @cycle.gap == screen.urgent_gap_seconds
+pub spec fn Fit.is_true_to(self, pace: Pace, urgent: [Deck], routine: [Deck]) -> Bool {
+  @cycle.gap == pace.gap
     and @cycle.urgent == urgent
     // Rule 2: the rounds hold the notices that were kept, whole and in order, and nothing else.
     and joined(@cycle.rounds) == joined(@kept)
@@ -104,14 +104,14 @@ pub spec fn Fit.is_true_to(self, screen: Screen, urgent: [Deck], routine: [Deck]
     and (every deck in routine { @kept.has(deck) or @dropped.has(deck) })
     and @kept.size + @dropped.size == routine.size
     and (not routine.all_distinct(deck => deck) or @kept == routine.filter(deck => @kept.has(deck)))
-    and @cycle.seconds <= screen.max_loop_seconds
+    and @cycle.seconds <= pace.longest_loop
 }
 
-fn pack(screen: Screen, urgent: [Deck], routine: [Deck], opening: Int, keeps_whole: Bool) -> Fit {
-  proved require opening == length(joined(urgent)), opening <= screen.urgent_gap_seconds
-  claim result.is_true_to(screen, urgent, routine)
+fn pack(pace: Pace, urgent: [Deck], routine: [Deck], opening: Int, keeps_whole: Bool) -> Fit {
+  proved require opening == length(joined(urgent)), opening <= pace.gap
+  claim result.is_true_to(pace, urgent, routine)
 
-  room = screen.urgent_gap_seconds - opening
+  room = pace.gap - opening
   var rounds = List<List<Cue>>(), last_round = List<Cue>(), total = opening
   var kept = List<Deck>(), dropped = List<Deck>()
   for at, deck in routine {
@@ -122,17 +122,17 @@ fn pack(screen: Screen, urgent: [Deck], routine: [Deck], opening: Int, keeps_who
 
     invariant joined(rounds) + last_round == joined(kept)
     invariant total == (rounds.size + 1) * opening + length(joined(kept))
-    invariant total <= screen.max_loop_seconds
+    invariant total <= pace.longest_loop
 
     least_total = total + seconds_of(deck)
-    if least_total > screen.max_loop_seconds or deck.any(cue => cue.seconds > room) {
+    if least_total > pace.longest_loop or deck.any(cue => cue.seconds > room) {
       dropped.push(deck)
       continue
     }
 
     (filled, unfilled) = spread(last_round, deck, room, keeps_whole)
     new_total = least_total + filled.size * opening
-    if new_total > screen.max_loop_seconds {
+    if new_total > pace.longest_loop {
       dropped.push(deck)
       continue
     }
@@ -145,7 +145,7 @@ fn pack(screen: Screen, urgent: [Deck], routine: [Deck], opening: Int, keeps_who
   }
 
   rounds.push(last_round)
-  cycle = Loop { gap: screen.urgent_gap_seconds, urgent, rounds, seconds: total }
+  cycle = Loop { gap: pace.gap, urgent, rounds, seconds: total }
   Fit { cycle, kept, dropped }
 }
 

@@ -2,9 +2,7 @@ fn deck(edition: Int, seconds: [SlideSeconds]) -> Deck {
   List.filled_by(seconds.size, part => Cue { edition, part, seconds: seconds[part] })
 }
 
-fn screen(gap: PaceSeconds, limit: PaceSeconds) -> Screen {
-  Screen { name: "Lobby", floors: none, urgent_gap_seconds: gap, max_loop_seconds: limit }
-}
+fn paced(gap: PaceSeconds, longest_loop: PaceSeconds) -> Pace { Pace { gap, longest_loop } }
 
 // The edition of each slide that's played.
 fn order(found: Fit?) -> List<Int> {
@@ -12,32 +10,32 @@ fn order(found: Fit?) -> List<Int> {
 }
 
 test "without urgent notices, each plays once" {
-  expect order(fit(screen(20, 300), [], [deck(1, [14, 14]), deck(2, [5])])) == [1, 1, 2]
-  expect order(fit(screen(20, 300), [], [])) == []
+  expect order(fit(paced(20, 300), [], [deck(1, [14, 14]), deck(2, [5])])) == [1, 1, 2]
+  expect order(fit(paced(20, 300), [], [])) == []
 }
 
 test "urgent notices may fill the gap exactly, and no more" {
-  expect order(fit(screen(20, 300), [deck(1, [10]), deck(2, [10])], [])) == [1, 2]
-  expect fit(screen(20, 300), [deck(1, [10]), deck(2, [11])], []) is none
+  expect order(fit(paced(20, 300), [deck(1, [10]), deck(2, [10])], [])) == [1, 2]
+  expect fit(paced(20, 300), [deck(1, [10]), deck(2, [11])], []) is none
 }
 
 test "a routine notice is interrupted only if it's too long for a round, or to make room" {
   urgent = [deck(9, [10])]
-  expect order(fit(screen(30, 300), urgent, [deck(1, [10, 10, 10])])) == [9, 1, 1, 9, 1]
+  expect order(fit(paced(30, 300), urgent, [deck(1, [10, 10, 10])])) == [9, 1, 1, 9, 1]
 
   routine = [deck(1, [10]), deck(2, [10, 10]), deck(3, [10])]
-  expect order(fit(screen(30, 70), urgent, routine)) == [9, 1, 9, 2, 2, 9, 3]
-  expect order(fit(screen(30, 69), urgent, routine)) == [9, 1, 2, 9, 2, 3]
+  expect order(fit(paced(30, 70), urgent, routine)) == [9, 1, 9, 2, 2, 9, 3]
+  expect order(fit(paced(30, 69), urgent, routine)) == [9, 1, 2, 9, 2, 3]
 }
 
 test "a notice that doesn't fit is dropped whole, and a later one may still fit" {
   routine = [deck(1, [10]), deck(2, [10, 10]), deck(3, [5])]
-  found = fit(screen(30, 49), [deck(9, [10])], routine)
+  found = fit(paced(30, 49), [deck(9, [10])], routine)
   expect order(found) == [9, 1, 3] and found?.dropped == [deck(2, [10, 10])]
 }
 
 test "a slide is never shortened to fit between urgent notices" {
-  found = fit(screen(20, 600), [deck(9, [14])], [deck(1, [6, 7]), deck(2, [6])])
+  found = fit(paced(20, 600), [deck(9, [14])], [deck(1, [6, 7]), deck(2, [6])])
   expect order(found) == [9, 2] and found?.dropped == [deck(1, [6, 7])]
 }
 
@@ -67,7 +65,7 @@ test "a notice is dropped only if it can't fit after those that were kept before
   notices: List<Lengths>,
 ) {
   routine = List.filled_by(notices.size, at => deck(at, notices[at]))
-  found = fit(screen(gap, gap + spare), [deck(-1, [urgent_seconds])], routine) else panic("it fits")
+  found = fit(paced(gap, gap + spare), [deck(-1, [urgent_seconds])], routine) else panic("it fits")
 
   var playing = List<Cue>()
   for wanted in routine {

@@ -1,8 +1,8 @@
 import ./loops { Cue }
-import ./screens { Screen }
+import ./screens { Pace }
 import ./slides { SlideSeconds }
 
-const lobby = Screen { name: "Lobby", floors: none }
+const pace = Pace { gap: 60, longest_loop: 300 }
 
 // Changes to a loop of one routine slide, or to an empty one.
 fn Program.play(edit self, seconds: SlideSeconds?, from: Int) -> Int {
@@ -12,7 +12,7 @@ fn Program.play(edit self, seconds: SlideSeconds?, from: Int) -> Int {
     []
   }
 
-  found = loops.fit(lobby, [], routine) else panic("nothing is urgent")
+  found = loops.fit(pace, [], routine) else panic("nothing is urgent")
   @change_to(found.cycle, from)
 }
 

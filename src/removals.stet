@@ -5,7 +5,7 @@ import server/store
 import ./gaps
 import ./loops { Cue, Loop, joined, played }
 import ./programs { Program }
-import ./screens { Screen }
+import ./screens { Pace }
 import ./state { Edition, has_text_for, never_shows }
 
 type Editions = store.Table<Int, Edition>
@@ -75,16 +75,8 @@ fn loop_without(id: Str, cycle: Loop, editions: Editions) -> Loop? {
   if urgent == cycle.urgent and routine == cues { return cycle }
 
   // The approved longest loop can't have been less than this.
-  longest = max(cycle.gap, cycle.seconds)
-  limits = Screen {
-    name: "-",
-    floors: none,
-    urgent_gap_seconds: cycle.gap,
-    max_loop_seconds: longest,
-  }
-
-  found =
-    try loops.fit(limits, urgent, routine.chunks_by(cue => cue.edition).map(deck => copy deck))
+  pace = Pace { gap: cycle.gap, longest_loop: max(cycle.gap, cycle.seconds) }
+  found = try loops.fit(pace, urgent, routine.chunks_by(cue => cue.edition).map(deck => copy deck))
   proof loops.plays_just_its_cues(found.cycle)
   prove every cue in joined(found.kept) { routine.has(cue) }
   if found.dropped.is_empty() { found.cycle } else { none }

@@ -290,7 +290,7 @@ fn plan_day(
   ordered = program.order_next(urgent.map(entry => entry.deck))
   held = agreements.held_back(accepted, waiting, day, screen, load.urgent_seconds, routine)
   offered = routine.filter_map(entry => if held.has(entry.id) { none } else { some(entry.deck) })
-  found = loops.fit(screen, ordered, offered) else {
+  found = loops.fit(screen.pace(), ordered, offered) else {
     load.clashing = urgent.map(entry => entry.id)
     return (none, load)
   }

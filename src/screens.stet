@@ -16,6 +16,13 @@ pub data Screen is Json {
   max_loop_seconds: PaceSeconds = 300,
 } where urgent_gap_seconds <= max_loop_seconds, "urgent_gap_seconds can't be over max_loop_seconds"
 
+// The two settings that limit a loop.
+pub data Pace { gap: PaceSeconds, longest_loop: PaceSeconds } where gap <= longest_loop
+
+pub fn Screen.pace(self) -> Pace {
+  Pace { gap: @urgent_gap_seconds, longest_loop: @max_loop_seconds }
+}
+
 pub spec fn Screen.serves(self, floor: Floor) -> Bool {
   if @floors is some(listed) { listed.has(floor) } else { true }
 }
