@@ -3,6 +3,7 @@
 import time { Date }
 import tzdata
 import zone { Zone }
+import ./loops { Tally }
 import ./schedule { Entry, Stretch }
 import ./screens { Screen }
 
@@ -51,14 +52,14 @@ pub fn held_back(
 ) -> Set<Text> {
   drops = accepted.first_where(each => each.first_day <= day <= each.last_day) else return Set()
   dropped = Set.of(drops.notices)
-  var plays = routine.map(entry => not dropped.has(entry.id)), held = dropped.intersection(waiting)
+  plays = routine.map(entry => not dropped.has(entry.id))
+  var held = dropped.intersection(waiting), ahead = Tally.new(screen.pace(), urgent_seconds)
   for at, entry in routine {
-    if plays[at] or held.has(entry.id) { continue }
-    plays[at] = true
-    if not has_room(screen, urgent_seconds, routine[..at + 1], plays) {
-      plays[at] = false
-    } else if not has_room(screen, urgent_seconds, routine, plays) {
-      plays[at] = false
+    if held.has(entry.id) { continue }
+    with_it = ahead.with_notice(entry.deck) else continue
+    if plays[at] or has_room(with_it, routine[at + 1..], plays[at + 1..]) {
+      ahead = with_it
+    } else {
       held.add(entry.id)
     }
   }
@@ -66,23 +67,11 @@ pub fn held_back(
   held
 }
 
-// Whether `loops.fit` would keep all the routine notices that are to play. It's asked for each
-// notice, screen and day, which would take too long if it built the loop.
-fn has_room(screen: Screen, urgent_seconds: Int, routine: [Entry], plays: [Bool]) -> Bool {
-  room = screen.urgent_gap_seconds - urgent_seconds
-  var total = urgent_seconds, in_round = 0
-  for at, entry in routine {
-    if not plays[at] { continue }
-    for cue in entry.deck {
-      if in_round + cue.seconds > room {
-        total += urgent_seconds
-        in_round = 0
-      }
-
-      in_round += cue.seconds
-      total += cue.seconds
-      if in_round > room or total > screen.max_loop_seconds { return false }
-    }
+// Whether there's room after `ahead` for each of these notices that plays.
+fn has_room(ahead: Tally, behind: [Entry], plays: [Bool]) -> Bool {
+  var tally = ahead
+  for at, entry in behind {
+    if plays[at] { tally = tally.with_notice(entry.deck) else return false }
   }
 
   true

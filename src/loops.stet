@@ -6,6 +6,8 @@
 //     U V a1 a2 | U V b1 c1 | U V c2 c3 | (and from the start again)
 //
 // So an urgent notice comes back one round later, and the loop's end is like any other round's.
+part proofs/loops
+
 import server/store
 import ./screens { Pace, PaceSeconds }
 import ./slides { SlideSeconds }
@@ -76,6 +78,57 @@ pub fn Loop.playlist(self) -> List<Cue> {
   @rounds.flat_map(round => opening + round)
 }
 
+// Counts a loop's seconds as routine slides are added to it. `fit` goes by this, so it also tells
+// what would fit without building the loop.
+pub type Tally {
+  pace: Pace,
+  opening: Int,  // the urgent notices, with which each round begins
+  round: Int,    // the last round so far
+  total: Int,
+}
+  claim @opening <= @round
+
+pub fn Tally.new(pace: Pace, urgent_seconds: Int) -> Tally {
+  Tally { pace, opening: urgent_seconds, round: urgent_seconds, total: urgent_seconds }
+}
+
+// Returns none if there's no room for the notice.
+pub fn Tally.with_notice(self, deck: [Cue]) -> Tally? {
+  claim if result is some(after) {
+    after.follows(self, deck)
+      and (deck.is_empty() or after.total <= @pace.longest_loop)
+      and every cue in deck { @opening + cue.seconds <= @pace.gap }
+  }
+
+  var tally = self
+  for at, cue in deck {
+    invariant tally.follows(self, deck[..at])
+    invariant every done in deck[..at] { @opening + done.seconds <= @pace.gap }
+
+    tally = tally.with_slide(cue)
+    if tally.round > @pace.gap or tally.total > @pace.longest_loop { return none }
+  }
+
+  tally
+}
+
+fn Tally.with_slide(self, cue: Cue) -> Tally {
+  ready = if @is_round_full_for(cue) { @with_new_round() } else { self }
+  Tally { ..ready, round: ready.round + cue.seconds, total: ready.total + cue.seconds }
+}
+
+fn Tally.with_new_round(self) -> Tally {
+  Tally { ..self, round: @opening, total: @total + @opening }
+}
+
+fn Tally.is_round_full_for(self, cue: Cue) -> Bool { @round + cue.seconds > @pace.gap }
+
+// Whether the notice is too long for the rest of this round, though not for a new one.
+fn Tally.would_interrupt(self, deck: [Cue]) -> Bool {
+  seconds = seconds_of(deck)
+  @opening + seconds <= @pace.gap < @round + seconds
+}
+
 // A loop, and what became of each routine notice.
 pub data Fit { cycle: Loop, kept: List<Deck>, dropped: List<Deck> }
 
@@ -111,8 +164,7 @@ fn pack(pace: Pace, urgent: [Deck], routine: [Deck], opening: Int, keeps_whole: 
   proved require opening == length(joined(urgent)), opening <= pace.gap
   claim result.is_true_to(pace, urgent, routine)
 
-  room = pace.gap - opening
-  var rounds = List<List<Cue>>(), last_round = List<Cue>(), total = opening
+  var tally = Tally.new(pace, opening), rounds = List<List<Cue>>(), last_round = List<Cue>()
   var kept = List<Deck>(), dropped = List<Deck>()
   for at, deck in routine {
     invariant every each in kept { routine[..at].has(each) }
@@ -121,60 +173,49 @@ fn pack(pace: Pace, urgent: [Deck], routine: [Deck], opening: Int, keeps_whole: 
     }
 
     invariant joined(rounds) + last_round == joined(kept)
-    invariant total == (rounds.size + 1) * opening + length(joined(kept))
-    invariant total <= pace.longest_loop
+    invariant tally.pace == pace and tally.opening == opening
+    invariant tally.counts(rounds, last_round) and tally.total <= pace.longest_loop
 
-    least_total = total + seconds_of(deck)
-    if least_total > pace.longest_loop or deck.any(cue => cue.seconds > room) {
-      dropped.push(deck)
-      continue
-    }
-
-    (filled, unfilled) = spread(last_round, deck, room, keeps_whole)
-    new_total = least_total + filled.size * opening
-    if new_total > pace.longest_loop {
+    begins_round = keeps_whole and tally.would_interrupt(deck)
+    start = if begins_round { tally.with_new_round() } else { tally }
+    if start.with_notice(deck) is none {
       dropped.push(deck)
       continue
     }
 
     proof keeps_order(routine[..at], kept, deck)
-    rounds.append(filled)
-    last_round = unfilled
-    total = new_total
+    if begins_round { rounds.push(replace(edit last_round, [])) }
+    tally = spread(deck, start, edit rounds, edit last_round)
     kept.push(deck)
   }
 
   rounds.push(last_round)
-  cycle = Loop { gap: pace.gap, urgent, rounds, seconds: total }
-  Fit { cycle, kept, dropped }
+  Fit { cycle: Loop { gap: pace.gap, urgent, rounds, seconds: tally.total }, kept, dropped }
 }
 
-// Adds a notice to the round that's begun. Returns the rounds that this fills, and the one that it
-// leaves open.
-fn spread(begun: [Cue], deck: [Cue], room: Int, keeps_whole: Bool) -> (List<List<Cue>>, List<Cue>) {
-  proved require length(begun) <= room, every cue in deck { cue.seconds <= room }
-  claim joined(result.0) + result.1 == begun + deck
-  claim length(result.1) <= room and every round in result.0 { length(round) <= room }
+// Adds a notice to the rounds, beginning a new one wherever the tally does.
+fn spread(
+  deck: [Cue],
+  start: Tally,
+  edit rounds: List<List<Cue>>,
+  edit last_round: List<Cue>,
+) -> Tally {
+  proved require start.counts(rounds, last_round)
+  proved require every cue in deck { start.opening + cue.seconds <= start.pace.gap }
+  claim joined(rounds) + last_round == joined(old rounds) + old last_round + deck
+  claim result.counts(rounds, last_round) and result.follows(start, deck)
 
-  var filled = List<List<Cue>>(), open = copy begun
-  if keeps_whole and seconds_of(deck) <= room < seconds_of(begun) + seconds_of(deck) {
-    filled.push(replace(edit open, []))
-  }
-
+  var tally = start
   for at, cue in deck {
-    invariant joined(filled) + open == begun + deck[..at]
+    invariant joined(rounds) + last_round == joined(old rounds) + old last_round + deck[..at]
+    invariant tally.counts(rounds, last_round) and tally.follows(start, deck[..at])
 
-    if seconds_of(open) + cue.seconds > room { filled.push(replace(edit open, [])) }
-    open.push(cue)
+    if tally.is_round_full_for(cue) { rounds.push(replace(edit last_round, [])) }
+    last_round.push(cue)
+    tally = tally.with_slide(cue)
   }
 
-  (filled, open)
-}
-
-proof fn keeps_order(done: [Deck], kept: [Deck], deck: Deck) {
-  claim if not done.has(deck) {
-    done.filter(each => (kept + [deck]).has(each)) == done.filter(each => kept.has(each))
-  }
+  tally
 }
 
 pub proof fn played_length(urgent: [Deck], rounds: [List<Cue>]) {

@@ -67,12 +67,14 @@ test "a notice is dropped only if it can't fit after those that were kept before
   routine = List.filled_by(notices.size, at => deck(at, notices[at]))
   found = fit(paced(gap, gap + spare), [deck(-1, [urgent_seconds])], routine) else panic("it fits")
 
-  var playing = List<Cue>()
+  var playing = List<Cue>(), tally = Tally.new(paced(gap, gap + spare), urgent_seconds)
   for wanted in routine {
     has_room =
       shortest_loop(playing + wanted, urgent_seconds, gap) is some(total) and total <= gap + spare
     expect found.dropped.has(wanted) == not has_room
-    if has_room { playing += wanted }
+    expect (tally.with_notice(wanted) is not none) == has_room
+    tally = tally.with_notice(wanted) else continue
+    playing += wanted
   }
 
   expect found.cycle.playlist().filter(cue => cue.edition >= 0) == playing
