@@ -3,8 +3,9 @@
 import time { Date }
 import tzdata
 import zone { Zone }
-import ./loops { Tally }
-import ./schedule { Entry, Stretch }
+import ./lineups { Entry, Lineup, are_distinct }
+import ./loops { Deck, Tally }
+import ./schedule { Stretch }
 import ./screens { Screen }
 
 pub data Agreement { screen: Screen, time_zone: Text?, drops: List<Drops> }
@@ -39,21 +40,30 @@ pub fn turning_days(accepted: [Drops]) -> List<Date> {
   accepted.map(drops => drops.first_day) + accepted.filter_map(drops => drops.last_day.plus_days(1))
 }
 
+// Returns the routine notices that may have room.
+pub fn offered(
+  accepted: [Drops],
+  waiting: Set<Text>,
+  screen: Screen,
+  lineup: Lineup,
+) -> List<Deck> {
+  claim lineup.may_offer(result)
+
+  held = held_back(accepted, waiting, screen, lineup)
+  proof holding_keeps_order(lineup, held)
+  lineup.routine.filter_map(entry => if held.has(entry.id) { none } else { some(entry.deck) })
+}
+
 // Rules 5 and 10: returns the notices that were dropped on this day, and have a change `waiting` or
 // would now get room at the cost of a later one that's playing. The rest can be fitted in the usual
 // order.
-pub fn held_back(
-  accepted: [Drops],
-  waiting: Set<Text>,
-  day: Date,
-  screen: Screen,
-  urgent_seconds: Int,
-  routine: [Entry],
-) -> Set<Text> {
+fn held_back(accepted: [Drops], waiting: Set<Text>, screen: Screen, lineup: Lineup) -> Set<Text> {
+  Lineup { day, routine, .. } = lineup
   drops = accepted.first_where(each => each.first_day <= day <= each.last_day) else return Set()
   dropped = Set.of(drops.notices)
   plays = routine.map(entry => not dropped.has(entry.id))
-  var held = dropped.intersection(waiting), ahead = Tally.new(screen.pace(), urgent_seconds)
+  var held = dropped.intersection(waiting)
+  var ahead = Tally.new(screen.pace(), lineup.urgent_seconds())
   for at, entry in routine {
     if held.has(entry.id) { continue }
     with_it = ahead.with_notice(entry.deck) else continue
@@ -75,4 +85,26 @@ fn has_room(ahead: Tally, behind: [Entry], plays: [Bool]) -> Bool {
   }
 
   true
+}
+
+proof fn holding_keeps_order(lineup: Lineup, held: Set<Text>) {
+  claim lineup.may_offer(offer(lineup.routine, held))
+
+  if not are_distinct(lineup.routine) { return }
+  filters_alike(lineup.routine, held, offer(lineup.routine, held))
+}
+
+proof fn filters_alike(routine: [Entry], held: Set<Text>, offered: [Deck]) {
+  require every entry in routine { offered.has(entry.deck) == not held.has(entry.id) }
+  claim offer(routine, held) == routine.map(entry => entry.deck).filter(deck => offered.has(deck))
+
+  last = routine.last() else return
+  rest = routine[..routine.size - 1]
+  filters_alike(rest, held, offered)
+  prove routine == rest + [last]
+  prove offer(routine, held) == offer(rest, held) + offer([last], held)
+}
+
+spec fn offer(routine: [Entry], held: Set<Text>) -> [Deck] {
+  routine.filter_map(entry => if held.has(entry.id) { none } else { some(entry.deck) })
 }

@@ -1,6 +1,6 @@
 import format { Flat }
+import ./lineups { Load }
 import ./samples { march }
-import ./schedule { Load }
 
 fn stretch(first: Int, last: Int, dropped: List<Text>) -> Stretch {
   load = Load { notice_count: 3, urgent_seconds: 0, routine_seconds: 60, dropped }

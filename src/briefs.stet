@@ -1,10 +1,11 @@
 // What one screen's plan has to achieve, on every day to come. Only claims use this.
 import time { Date }
 import zone { Zone }
+import ./lineups { Entry, Load, due, holds_just }
 import ./loops { Loop, is_same_notice, joined, played }
 import ./programs { Program }
 import ./promises { after_warning, end_of_warning, longest_loop_seconds }
-import ./schedule { Entry, Load, Plan, Stretch, due, holds_just }
+import ./schedule { Plan, Stretch }
 import ./screens { Screen }
 
 // `entries` has just the notices for this screen's floors.

@@ -8,10 +8,11 @@ import time { Date }
 import zone { Zone }
 import ./briefs { brief_for }
 import ./choices { Choice }
+import ./lineups { Entry, are_distinct }
 import ./loops { Cue, Deck }
 import ./notices { Floor, Notice }
 import ./programs { Program }
-import ./schedule { Entry, Plan, Stretch, are_distinct }
+import ./schedule { Plan, Stretch }
 import ./screens { Screen }
 import ./state { State, Status, Version }
 

@@ -8,24 +8,11 @@ import zone { Zone }
 import ./agreements { Drops }
 import ./briefs { Brief, brief_for, load_on }
 import ./gaps { keeps_places }
-import ./loops { Deck, Fit, Loop, is_same_notice, joined, length }
-import ./notices { Notice, Urgency }
+import ./lineups { Entry, Lineup, Load, are_distinct, due, plan_day }
+import ./loops { Deck, Loop, is_same_notice, joined, length }
 import ./programs { Period, Program }
 import ./promises { after_warning, end_of_warning }
 import ./screens { Screen }
-
-// The notice is shared, since each day's plan makes its own list of entries.
-pub data Entry { id: Text, notice: Frozen<Notice>, deck: Deck }
-
-// How the notices that compete for a screen on one day fare.
-pub data Load is Json {
-  notice_count: Int,
-  urgent_seconds: Int,        // to read each urgent notice once
-  routine_seconds: Int,       // to read each routine one once
-  loop_seconds: Int? = none,  // none if the urgent notices clash
-  dropped: List<Text> = [],   // the routine notices that there's no room for
-  clashing: List<Text> = [],  // the urgent notices, if together they take longer than the gap
-}
 
 // Days on which the same notices compete.
 pub data Stretch is Json { first_day: Date, last_day: Date, load: format.Flat<Load> }
@@ -84,7 +71,9 @@ pub fn plan(
     }
 
     spec (earlier_program, earlier_stretches) = (program, stretches)
-    (fitted, load) = plan_day(screen, carried, day, program, accepted, waiting)
+    lineup = Lineup.on(day, carried)
+    offered = agreements.offered(accepted, waiting, screen, lineup)
+    (fitted, load) = plan_day(screen, lineup, offered, program)
     spec reported = load
     prove brief.is_load_for(load, day)
 
@@ -194,121 +183,4 @@ fn turning_days(entries: [Entry], today: Date, others: [Date]) -> List<Date> {
   days.sort()
   days.dedup()
   days
-}
-
-pub spec fn Entry.is_due(self, day: Date) -> Bool { @notice.first_day <= day <= @notice.last_day }
-
-pub spec fn due(entries: [Entry], day: Date, urgency: Urgency) -> [Entry] {
-  entries.filter(entry => entry.notice.urgency == urgency and entry.is_due(day))
-}
-
-// No two entries could be taken for each other, in a report or in a loop.
-pub spec fn are_distinct(entries: [Entry]) -> Bool {
-  every j in 0..entries.size {
-    every i in 0..j {
-      entries[i].id != entries[j].id and entries[i].deck != entries[j].deck
-    }
-  }
-}
-
-// Rule 5: the load counts these notices, and only ever drops routine ones.
-pub spec fn Load.describes(self, urgent: [Entry], routine: [Entry]) -> Bool {
-  @notice_count == urgent.size + routine.size
-    and @urgent_seconds == urgent.sum(entry => length(entry.deck))
-    and @routine_seconds == routine.sum(entry => length(entry.deck))
-    and (every id in @dropped {
-      any entry in routine { entry.id == id }
-    })
-    and (@clashing.is_empty() or @clashing == urgent.map(entry => entry.id))
-}
-
-// Rules 2, 4 and 5: the loop has the urgent notices, and each routine one that isn't reported as
-// dropped, whole and in order. It has nothing else.
-pub spec fn holds_just(cycle: Loop, urgent: [Entry], routine: [Entry], dropped: [Text]) -> Bool {
-  shown = routine.filter(entry => not dropped.has(entry.id))
-  (every entry in urgent { cycle.urgent.has(entry.deck) })
-    and (every deck in cycle.urgent {
-      any entry in urgent { entry.deck == deck }
-    })
-    and joined(cycle.rounds) == joined(shown.map(entry => entry.deck))
-}
-
-// Returns the loop that's to follow `program` on this day, or none if the urgent notices clash.
-fn plan_day(
-  screen: Screen,
-  entries: [Entry],
-  day: Date,
-  program: Program,
-  accepted: [Drops],
-  waiting: Set<Text>,
-) -> (Fit?, Load) {
-  claim if result.0 is some(found) {
-    keeps_places(program.last_urgent(), found.cycle.urgent)
-      and found.cycle.gap == screen.urgent_gap_seconds
-      and found.cycle.seconds <= screen.max_loop_seconds
-      and joined(found.cycle.rounds) == joined(found.kept)
-  }
-
-  // Rule 5: an urgent notice is in the loop. A routine one is there too, or else it's reported.
-  claim if result.0 is some(found) {
-    every entry in entries {
-      if entry.is_due(day) {
-        match entry.notice.urgency {
-          :urgent => found.cycle.urgent.has(entry.deck)
-          :routine => found.kept.has(entry.deck) or result.1.dropped.has(entry.id)
-        }
-      }
-    }
-  }
-
-  // Rule 4: the loop has nothing else.
-  claim if result.0 is some(found) {
-    every deck in found.cycle.urgent + found.kept {
-      any entry in entries { entry.is_due(day) and entry.deck == deck }
-    }
-  }
-
-  claim result.1.describes(due(entries, day, :urgent), due(entries, day, :routine))
-  claim (result.0 is none) == not result.1.clashing.is_empty()
-  claim if result.0 is some(found) and are_distinct(entries) {
-    holds_just(
-      found.cycle,
-      due(entries, day, :urgent),
-      due(entries, day, :routine),
-      result.1.dropped,
-    )
-  }
-
-  urgent = due_on(day, :urgent, entries)
-  routine = due_on(day, :routine, entries)
-  var load = Load {
-    notice_count: urgent.size + routine.size,
-    urgent_seconds: urgent.sum(entry => loops.seconds_of(entry.deck)),
-    routine_seconds: routine.sum(entry => loops.seconds_of(entry.deck)),
-  }
-
-  ordered = program.order_next(urgent.map(entry => entry.deck))
-  held = agreements.held_back(accepted, waiting, day, screen, load.urgent_seconds, routine)
-  offered = routine.filter_map(entry => if held.has(entry.id) { none } else { some(entry.deck) })
-  found = loops.fit(screen.pace(), ordered, offered) else {
-    load.clashing = urgent.map(entry => entry.id)
-    return (none, load)
-  }
-
-  load.loop_seconds = found.cycle.seconds
-  load.dropped = routine.filter(entry => not found.kept.has(entry.deck)).map(entry => entry.id)
-  prove if are_distinct(entries) { are_distinct(routine) }
-  proof keeps_their_order(routine, held, offered, found.kept)
-  proof names_the_rest(routine, found.kept, load.dropped)
-  (found, load)
-}
-
-fn due_on(day: Date, urgency: Urgency, entries: [Entry]) -> List<Entry> {
-  claim identical(result, due(entries, day, urgency))
-
-  entries.filter(
-    entry => entry.notice.urgency == urgency
-      and entry.notice.first_day <= day
-      and day <= entry.notice.last_day
-  )
 }

@@ -1,7 +1,7 @@
 import tzdata
 import ./agreements { Agreement }
 import ./loops { Cue }
-import ./notices { Floors }
+import ./notices { Floors, Urgency }
 import ./samples { march, sample_notice, zone_named }
 import ./slides { SlideSeconds }
 

@@ -13,10 +13,11 @@ import ./approvals
 import ./briefs { Brief, brief_for }
 import ./calendar
 import ./choices { Choice }
+import ./lineups { Entry, are_distinct }
 import ./programs { Program }
 import ./proposals { cues_of }
 import ./removals
-import ./schedule { Entry, Plan, are_distinct }
+import ./schedule { Plan }
 import ./state { database, State, Version, has_text_for, never_shows }
 import ./handovers { Handover, HandoverReply }
 

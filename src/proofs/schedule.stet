@@ -306,49 +306,3 @@ proof fn ends_as_briefed(brief: Brief, current: Program, days: [Date], last: Pro
         or brief.is_on_time(last.program, last.takes_effect, last.stretches))
   }
 }
-
-// Holding some notices back doesn't reorder the others.
-proof fn keeps_their_order(routine: [Entry], held: Set<Text>, offered: [Deck], kept: [Deck]) {
-  require offered
-    == routine.filter_map(entry => if held.has(entry.id) { none } else { some(entry.deck) })
-  require every deck in kept { offered.has(deck) }
-  claim if are_distinct(routine) {
-    offered.all_distinct(deck => deck)
-      and offered.filter(deck => kept.has(deck))
-        == routine.map(entry => entry.deck).filter(deck => kept.has(deck))
-  }
-
-  if not are_distinct(routine) { return }
-  filters_alike(routine, held, kept)
-}
-
-spec fn offer(routine: [Entry], held: Set<Text>) -> [Deck] {
-  routine.filter_map(entry => if held.has(entry.id) { none } else { some(entry.deck) })
-}
-
-proof fn filters_alike(routine: [Entry], held: Set<Text>, kept: [Deck]) {
-  require are_distinct(routine),
-    every entry in routine { not (held.has(entry.id) and kept.has(entry.deck)) }
-  claim offer(routine, held).all_distinct(deck => deck)
-  claim offer(routine, held).filter(deck => kept.has(deck))
-    == routine.map(entry => entry.deck).filter(deck => kept.has(deck))
-
-  last = routine.last() else return
-  rest = routine[..routine.size - 1]
-  filters_alike(rest, held, kept)
-  prove routine == rest + [last]
-  prove not offer(rest, held).has(last.deck)
-  prove offer(routine, held) == offer(rest, held) + offer([last], held)
-}
-
-proof fn names_the_rest(routine: [Entry], kept: [Deck], dropped: [Text]) {
-  require dropped == routine.filter(entry => not kept.has(entry.deck)).map(entry => entry.id)
-  claim if are_distinct(routine) {
-    routine.map(entry => entry.deck).all_distinct(deck => deck)
-      and routine.filter(entry => not dropped.has(entry.id)).map(entry => entry.deck)
-        == routine.map(entry => entry.deck).filter(deck => kept.has(deck))
-  }
-
-  if not are_distinct(routine) { return }
-  prove every entry in routine { dropped.has(entry.id) == not kept.has(entry.deck) }
-}
