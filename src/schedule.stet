@@ -5,11 +5,10 @@ import format
 import json { Json }
 import time { Date, epoch_day }
 import zone { Zone }
-import ./agreements { Drops }
 import ./briefs { Brief, brief_for, load_on }
 import ./gaps { keeps_places }
-import ./lineups { Entry, Lineup, Load, are_distinct, due, plan_day }
-import ./loops { Deck, Loop, is_same_notice, joined, length }
+import ./lineups { Entry, Lineup, Load, are_distinct, due, holds_just, plan_day }
+import ./loops { Deck, Fit, Loop, is_same_notice, joined, length }
 import ./programs { Period, Program }
 import ./promises { after_warning, end_of_warning }
 import ./screens { Screen }
@@ -24,139 +23,147 @@ pub data Plan {
 }
 
 // Carries `current` on with these notices. If routine ones compete, those listed first get the
-// room, except that one among the `accepted` drops only gets what the others leave, and none if
-// it has a change `waiting`.
-pub fn plan(
-  screen: Screen,
-  entries: [Entry],
-  current: Program,
-  now: Int,
-  local: Zone,
-  accepted: [Drops] = [],
-  waiting: Set<Text> = Set(),
-) -> Plan {
-  // A loop could take two notices for one if they shared a first edition.
-  require entries.all(entry => {
-    entries.all(other => not is_same_notice(entry.deck, other.deck) or entry.deck == other.deck)
-  })
-
-  // A take-down's proof names this day, and has to know that finding it doesn't panic.
-  claim first_open_day(now, local) returns _
-
+// room.
+pub fn plan(screen: Screen, entries: [Entry], current: Program, now: Int, local: Zone) -> Plan {
   spec brief = brief_for(screen, entries, first_open_day(now, local), now, local)
   claim if are_distinct(entries) { brief.is_met_by(result, current) }
   claim if are_distinct(entries) and result.program is some(planned) {
     brief.has_nothing_else(planned, result.takes_effect)
   }
 
-  carried = entries.filter(entry => screen.carries(entry.notice))
-  prove if are_distinct(entries) { are_distinct(carried) }
-  earliest = programs.earliest_change(now)
-  days = turning_days(carried, first_open_day(now, local), agreements.turning_days(accepted))
-  prove are_turning_days(days, brief)
+  var planner = Planner.new(screen, entries, current, now, local)
+  while planner.next_lineup() is some(lineup) {
+    invariant planner.is_on_course()
 
-  var program = current.settled(now), takes_effect = earliest
-  var stretches = List<Stretch>(), has_clash = false
-  for at, day in days {
-    invariant is_reported_so_far(brief, stretches, days, at)
-    invariant has_clash == briefs.has_clash(stretches)
-    invariant if at == 0 { is_settled(program, current, now) }
-    invariant if at > 0 and not has_clash { are_from(program.last_urgent(), entries) }
-    invariant if are_distinct(carried) and not has_clash {
-      Progress { program, takes_effect, stretches }.is_on_track(brief, current, days, at)
-    }
-
-    invariant if are_distinct(carried) and at > 0 and not has_clash {
-      brief.has_nothing_else(program, takes_effect)
-    }
-
-    spec (earlier_program, earlier_stretches) = (program, stretches)
-    lineup = Lineup.on(day, carried)
-    offered = agreements.offered(accepted, waiting, screen, lineup)
-    (fitted, load) = plan_day(screen, lineup, offered, program)
-    spec reported = load
-    prove brief.is_load_for(load, day)
-
-    // A notice's end is a turning day, so the last of them has no notices.
-    if load.notice_count > 0 {
-      last_day = days[at + 1].plus_days(-1) else panic("it's later than another day")
-      stretches.push(Stretch { first_day: day, last_day, load: format.Flat(load) })
-    }
-
-    proof report_step(brief, earlier_stretches, stretches, days, at, reported)
-    if fitted is some(found) and not has_clash {
-      spec cycle = found.cycle
-      wanted = max(earliest, local.start_of_day(day).seconds())
-
-      // Only the first change can reword a notice.
-      if at == 0 and program.bridge_to(found.cycle) is some(bridge) {
-        spec bridging = bridge
-        begins = program.change_to(bridge, wanted)
-        spec bridged = Progress { program, takes_effect, stretches: earlier_stretches }
-        prove if are_distinct(carried) { bridged.is_on_track(brief, current, days, 0) } by {
-          bridge_step(
-            brief,
-            current,
-            days,
-            earlier_program,
-            bridged,
-            Period { starts: begins, cycle: bridging },
-            cycle,
-            reported.dropped,
-          )
-        }
-      }
-
-      prove are_from(cycle.urgent, entries)
-      prove if at > 0 { program.can_lead_to(cycle) } by { needs_no_bridge(program, cycle, entries) }
-      spec before = Progress { program, takes_effect, stretches: earlier_stretches }
-      starts = program.change_to(found.cycle, wanted)
-      if at == 0 { takes_effect = starts }
-      spec after = Progress { program, takes_effect, stretches }
-      prove if are_distinct(carried) { after.is_on_track(brief, current, days, at + 1) } by {
-        program_step(
-          brief,
-          current,
-          days,
-          at,
-          before,
-          after,
-          Period { starts, cycle },
-          reported.dropped,
-        )
-      }
-
-      prove if are_distinct(carried) { brief.has_nothing_else(program, takes_effect) } by {
-        adds_nothing_else(
-          brief,
-          before.program,
-          program,
-          Period { starts, cycle },
-          wanted,
-          takes_effect,
-          day,
-          reported.dropped,
-        )
-      }
-    } else {
-      has_clash = true
-    }
+    planner.add(lineup, offered: lineup.routine.map(entry => entry.deck))
   }
 
-  proof ends_as_briefed(brief, current, days, Progress { program, takes_effect, stretches })
-  Plan { program: if has_clash { none } else { program }, takes_effect, stretches }
+  planner.finish()
+}
+
+// A plan in the making. It goes through the turning days in order, which are those on which the
+// loop may have to change. Each one stands for all the days up to the next.
+pub type Planner {
+  screen: read Screen,
+  entries: List<Entry>,  // just those for the screen's floors
+  current: read Program,
+  now: Int,
+  local: read Zone,
+  today: Date,
+  days: List<Date>,
+
+  // What it has made of the first `done` days.
+  done: Size = 0,
+  program: Program,
+  takes_effect: Int,
+  stretches: List<Stretch> = [],
+  has_clash: Bool = false,
+}
+
+// `other_days` are turning days too, even if no notice starts or ends then.
+pub fn Planner.new(
+  screen: Screen,
+  entries: [Entry],
+  current: Program,
+  now: Int,
+  local: Zone,
+  other_days: [Date] = [],
+) -> Planner {
+  // A loop could take two notices for one if they shared a first edition.
+  require entries.all(entry => {
+    entries.all(other => not is_same_notice(entry.deck, other.deck) or entry.deck == other.deck)
+  })
+
+  claim result.is_on_course()
+  claim identical(
+    result.brief(),
+    brief_for(screen, entries, first_open_day(now, local), now, local),
+  )
+  claim if are_distinct(entries) { are_distinct(result.entries) }
+
+  carried = entries.filter(entry => screen.carries(entry.notice))
+  today = first_open_day(now, local)
+  days = turning_days(carried, today, other_days)
+  Planner {
+    screen,
+    entries: carried,
+    current,
+    now,
+    local,
+    today,
+    days,
+    program: current.settled(now),
+    takes_effect: programs.earliest_change(now),
+  }
+}
+
+// Returns none once every day is planned.
+pub fn Planner.next_lineup(self) -> Lineup? {
+  claim if result is some(lineup) { @is_next(lineup) } else { @done >= @days.size }
+
+  Lineup.on(try @days.get(@done), @entries)
+}
+
+// Plans the next turning day: its stretch of the report, and then its loop.
+pub fn Planner.add(edit self, lineup: Lineup, offered: [Deck]) {
+  proved require @is_on_course(), @is_next(lineup), lineup.may_offer(offered)
+  claim @is_on_course()
+
+  (fitted, load) = plan_day(@screen, lineup, offered, @program)
+  @report(load)
+  proof day_is_reported(old self, self, lineup, fitted, load)
+  if fitted is some(found) and not @has_clash { @play(found.cycle) } else { @has_clash = true }
+  @done += 1
+}
+
+fn Planner.report(edit self, load: Load) {
+  claim adds_stretch(old @stretches, @stretches, @days, @done, load)
+
+  // A notice's end is a turning day, so the last of them has no notices.
+  if load.notice_count == 0 { return }
+  last_day = @days[@done + 1].plus_days(-1) else panic("it's later than another day")
+  @stretches.push(Stretch { first_day: @days[@done], last_day, load: format.Flat(load) })
+}
+
+// Has the screen change to this loop as soon as it can on the turning day.
+fn Planner.play(edit self, cycle: Loop) {
+  proved require @is_ready_for(cycle)
+  claim @has_played(@done + 1)
+
+  wanted = max(programs.earliest_change(@now), @local.start_of_day(@days[@done]).seconds())
+
+  // Only the first change can reword a notice.
+  if @done == 0 and @program.bridge_to(cycle) is some(bridge) {
+    spec bridging = bridge
+    begins = @program.change_to(bridge, wanted)
+    proof bridge_is_played(old self, self, Period { starts: begins, cycle: bridging }, cycle)
+  }
+
+  spec bridged = self
+  starts = @program.change_to(cycle, wanted)
+  if @done == 0 { @takes_effect = starts }
+  proof loop_is_played(bridged, self, Period { starts, cycle })
+}
+
+pub fn Planner.finish(take self) -> Plan {
+  proved require @is_on_course(), @done >= @days.size
+  claim if are_distinct(old @entries) { (old self).brief().is_met_by(result, old @current) }
+  claim if are_distinct(old @entries) and result.program is some(planned) {
+    (old self).brief().has_nothing_else(planned, result.takes_effect)
+  }
+
+  proof ends_as_briefed(@brief(), @current, @days, @progress())
+  Plan {
+    program: if @has_clash { none } else { take @program },
+    takes_effect: @takes_effect,
+    stretches: take @stretches,
+  }
 }
 
 // Returns the first day that an approval or a take-down can still change. That's today, except just
 // before midnight.
 pub fn first_open_day(now: Int, local: Zone) -> Date {
   local.to_local(Moment.from_seconds(programs.earliest_change(now))).date
-}
-
-spec fn has_turns(days: [Date], entry: Entry, today: Date) -> Bool {
-  (entry.notice.first_day <= today or days.has(entry.notice.first_day))
-    and (entry.notice.last_day < today
-      or any day in days { epoch_day(day) == epoch_day(entry.notice.last_day) + 1 })
 }
 
 // Returns `today`, and each later day that's in `others` or on which a notice has just started or

@@ -1,20 +1,19 @@
 import tzdata
-import ./agreements { Agreement }
 import ./loops { Cue }
 import ./notices { Floors, Urgency }
 import ./samples { march, sample_notice, zone_named }
 import ./slides { SlideSeconds }
 
-const east = Screen {
+pub const east = Screen {
   name: "East",
   floors: some(Set.of([1, 2])),
   urgent_gap_seconds: 30,
   max_loop_seconds: 60,
 }
 
-fn midnight(day: Int) -> Int { march(day).start_of_day().seconds() }
+pub fn midnight(day: Int) -> Int { march(day).start_of_day().seconds() }
 
-fn entry(
+pub fn entry(
   edition: Int,
   first: Int,
   last: Int,
@@ -27,18 +26,18 @@ fn entry(
   Entry { id: "{edition}", notice: Frozen.of(notice), deck }
 }
 
-fn plan_from(day: Int, entries: [Entry]) -> Plan {
+pub fn plan_from(day: Int, entries: [Entry]) -> Plan {
   plan(east, entries, Program.new(), midnight(day), Zone.new_utc())
 }
 
-fn Plan.editions_at(self, at: Int) -> List<Int> {
-  program = @program else panic("urgent notices clash")
+pub fn editions_at(planned: Plan, at: Int) -> List<Int> {
+  program = planned.program else panic("urgent notices clash")
   period = program.period_at(at) else return []
   period.cycle.playlist().map(cue => cue.edition)
 }
 
-fn Plan.summary(self) -> List<Text> {
-  @stretches.map(stretch => {
+pub fn summary(planned: Plan) -> List<Text> {
+  planned.stretches.map(stretch => {
     load = stretch.load.value
     "{stretch.first_day.day}-{stretch.last_day.day} {load.dropped.join(",")}/{load.clashing.join(",")}"
   })
@@ -48,26 +47,26 @@ test "a notice plays from its first day through its last, where its floors pass"
   upstairs = entry(3, 1, 9, [5], floors: some(Set.of([3])))
   planned =
     plan_from(1, [entry(1, 2, 3, [5]), entry(2, 3, 3, [5], floors: some(Set.of([2, 3]))), upstairs])
-  expect planned.editions_at(midnight(2) - 1) == [] and planned.editions_at(midnight(2)) == [1]
-  expect planned.editions_at(midnight(4) - 1) == [1, 2] and planned.editions_at(midnight(4)) == []
-  expect planned.summary() == ["2-2 /", "3-3 /"]
+  expect editions_at(planned, midnight(2) - 1) == [] and editions_at(planned, midnight(2)) == [1]
+  expect editions_at(planned, midnight(4) - 1) == [1, 2] and editions_at(planned, midnight(4)) == []
+  expect summary(planned) == ["2-2 /", "3-3 /"]
 }
 
 test "a notice is dropped only on the days when there's no room, and those are reported" {
   planned = plan_from(2, [entry(1, 1, 5, [20, 20]), entry(2, 4, 9, [20, 5])])
-  expect planned.summary() == ["2-3 /", "4-5 2/", "6-9 /"]
-  expect planned.editions_at(midnight(5)) == [1, 1] and planned.editions_at(midnight(7)) == [2, 2]
+  expect summary(planned) == ["2-3 /", "4-5 2/", "6-9 /"]
+  expect editions_at(planned, midnight(5)) == [1, 1] and editions_at(planned, midnight(7)) == [2, 2]
 }
 
 test "urgent notices that clash on any day leave no program" {
   planned = plan_from(1, [entry(1, 1, 20, [20], :urgent), entry(2, 20, 21, [11], :urgent)])
   expect planned.program is none
-  expect planned.summary() == ["1-19 /", "20-20 /1,2", "21-21 /"]
+  expect summary(planned) == ["1-19 /", "20-20 /1,2", "21-21 /"]
 }
 
 test "nothing is planned for no notices, or for those that have ended" {
-  expect plan_from(1, []).summary() == []
-  expect plan_from(9, [entry(1, 1, 8, [5])]).editions_at(midnight(9) + 60) == []
+  expect summary(plan_from(1, [])) == []
+  expect editions_at(plan_from(9, [entry(1, 1, 8, [5])]), midnight(9) + 60) == []
 }
 
 test "a day ends at the building's midnight, even when the clocks change" {
@@ -77,7 +76,7 @@ test "a day ends at the building's midnight, even when the clocks change" {
   expect starts == [midnight(1) + 16, midnight(14) + 5 * 3_600, midnight(15) + 4 * 3_600]
 }
 
-type DayOfMarch = Int where 1 <= it <= 6
+pub type DayOfMarch = Int where 1 <= it <= 6
 type LowFloor = Int where 1 <= it <= 3
 
 data Sample {
@@ -116,67 +115,10 @@ test "each day, a screen plays every notice that's due there and isn't reported,
     if planned.program is none { continue }
 
     shown = due.filter(at => load?.dropped.has("{at}") != true)
-    expect Set.of(planned.editions_at(midnight(day) + 120)) == Set.of(shown)
+    expect Set.of(editions_at(planned, midnight(day) + 120)) == Set.of(shown)
   }
 
   expect (planned.program is none) == has_clash
-}
-
-// Plans these notices, and then plans them again without one, keeping to the first plan's drops.
-fn plan_without(gone: Int, entries: [Entry], waiting: Set<Text> = Set()) -> Plan {
-  accepted = Agreement.of(east, none, plan_from(1, entries).stretches).drops
-  rest = entries.filter(each => each.id != "{gone}")
-  plan(east, rest, Program.new(), midnight(1), Zone.new_utc(), accepted, waiting)
-}
-
-test "a dropped notice comes back only on the days when it pushes no other out" {
-  entries = [
-    entry(1, 1, 2, [20]),
-    entry(2, 1, 4, [15, 15, 15]),
-    entry(3, 1, 4, [20]),
-    entry(4, 1, 4, [15, 15]),
-  ]
-  expect plan_from(1, entries).summary() == ["1-2 2,4/", "3-4 3,4/"]
-  expect plan_without(1, entries).summary() == ["1-2 2/", "3-4 3,4/"]
-}
-
-type FewSeconds = List<SlideSeconds> where 1 <= it.size <= 3
-data Crowding { first: DayOfMarch, last: DayOfMarch, seconds: FewSeconds }
-type ShortSeconds = Int where 5 <= it <= 12
-type Gone = Int where 0 <= it <= 7
-
-test "the room that's left goes in the usual order, to each notice that pushes no other out" (
-  urgent_seconds: [ShortSeconds; 2],
-  samples: [Crowding; 6],
-  gone: Gone,
-  changed: Gone?,
-) {
-  entries = List.filled_by(2, at => entry(at, 1, 2 + 2 * at, [urgent_seconds[at]], :urgent))
-    + List.filled_by(6, at => {
-      Crowding { first, last, seconds } = samples[at]
-      entry(2 + at, min(first, last), max(first, last), seconds)
-    })
-
-  rest = entries.filter(each => each.id != "{gone}")
-  waiting = Set.of(if changed is some(edition) { ["{edition}"] } else { List<Text>() })
-  (before, after) = (plan_from(1, entries), plan_without(gone, entries, waiting))
-  for day in 1..=7 {
-    noon = midnight(day) + 43_200
-    var playing = Set.of(before.editions_at(noon).filter(edition => edition != gone))
-    offered = rest.filter(each => playing.has(each.deck[0].edition) or not waiting.has(each.id))
-    usual = plan_from(1, offered)
-    if Set.of(usual.editions_at(noon)).has_all(playing) {
-      expect after.editions_at(noon) == usual.editions_at(noon)
-    }
-
-    for newcomer in offered {
-      wanted = playing.union(Set.of([newcomer.deck[0].edition]))
-      tried = plan_from(1, rest.filter(each => wanted.has(each.deck[0].edition)))
-      if Set.of(tried.editions_at(noon)) == wanted { playing = wanted }
-    }
-
-    expect Set.of(after.editions_at(noon)) == playing
-  }
 }
 
 // The proof that each day has its own loop supposes this (`Brief.has_ordinary_days`).

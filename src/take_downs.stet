@@ -17,6 +17,7 @@ import ./lineups { Entry, are_distinct }
 import ./programs { Program }
 import ./proposals { cues_of }
 import ./removals
+import ./replanning
 import ./schedule { Plan }
 import ./state { database, State, Version, has_text_for, never_shows }
 import ./handovers { Handover, HandoverReply }
@@ -145,9 +146,7 @@ fn revise_all(state: State, id: Str, now: Int) -> Map<Text, Revision> {
     }
 
     approved_zone = agreement.zone() else fail needs_approval()
-    plan = schedule.plan(
-      agreement.screen, staying, current, now, approved_zone, agreement.drops, waiting,
-    )
+    plan = replanning.replan(agreement, staying, waiting, current, now, approved_zone)
     spec planned = plan
     revision = revision_from(plan, agreement) else fail needs_approval()
     proof {

@@ -1,6 +1,199 @@
-// Why `plan` meets its brief. It works through the turning days in order. Each one stands for all
-// the days up to the next, since the same notices are due on those.
+// Why a Planner meets its brief. A turning day can stand for all the days up to the next, since the
+// same notices are due on those.
 part of schedule
+
+pub spec fn Planner.brief(self) -> Brief {
+  Brief { screen: @screen, entries: @entries, today: @today, now: @now, local: @local }
+}
+
+// What holds between one turning day and the next.
+pub spec fn Planner.is_on_course(self) -> Bool {
+  @is_set_up()
+    and @done <= @days.size
+    and is_reported_so_far(@brief(), @stretches, @days, @done)
+    and @has_clash == briefs.has_clash(@stretches)
+    and (@has_clash or @has_played(@done))
+}
+
+spec fn Planner.is_set_up(self) -> Bool {
+  are_turning_days(@days, @brief()) and every entry in @entries {
+    every other in @entries {
+      if is_same_notice(entry.deck, other.deck) { entry.deck == other.deck }
+    }
+  }
+}
+
+pub spec fn Planner.is_next(self, lineup: Lineup) -> Bool {
+  @done < @days.size and lineup.day == @days[@done] and lineup.is_from(@entries)
+}
+
+spec fn Planner.progress(self) -> Progress {
+  Progress { program: @program, takes_effect: @takes_effect, stretches: @stretches }
+}
+
+// The program has the loops of this many turning days.
+spec fn Planner.has_played(self, done: Int) -> Bool {
+  if done == 0 { return is_settled(@program, @current, @now) }
+  are_from(@program.last_urgent(), @entries)
+    and (not are_distinct(@entries)
+      or (@progress().is_on_track(@brief(), @current, @days, done)
+        and @brief().has_nothing_else(@program, @takes_effect)))
+}
+
+// The next turning day is reported, and this is a loop for it that can follow those so far.
+spec fn Planner.is_ready_for(self, cycle: Loop) -> Bool {
+  @has_played(@done)
+    and @is_next_loop(cycle)
+    and keeps_places(@program.last_urgent(), cycle.urgent)
+    and (@done == 0 or @program.can_lead_to(cycle))
+}
+
+spec fn Planner.is_next_loop(self, cycle: Loop) -> Bool {
+  are_turning_days(@days, @brief())
+    and @done < @days.size
+    and are_from(cycle.urgent, @entries)
+    and keeps_drops(@stretches, @stretches, @days, @done, @next_drops())
+    and (not are_distinct(@entries) or @brief().is_loop_for(cycle, @days[@done], @next_drops()))
+}
+
+spec fn Planner.next_drops(self) -> [Text] {
+  day = @days.get(@done) else return []
+  load_on(@stretches, day).dropped
+}
+
+spec fn Planner.wanted(self) -> Int {
+  day = @days.get(@done) else return 0
+  max(after_warning(@now), @brief().midnight(day))
+}
+
+proof fn day_is_reported(
+  before: Planner,
+  after: Planner,
+  lineup: Lineup,
+  fitted: Fit?,
+  load: Load,
+) {
+  require before.is_on_course(), before.is_next(lineup)
+  require load.describes(lineup.urgent, lineup.routine)
+  require if fitted is some(found) {
+    keeps_places(before.program.last_urgent(), found.cycle.urgent)
+      and found.cycle.gap == before.screen.urgent_gap_seconds
+      and found.cycle.seconds <= before.screen.max_loop_seconds
+      and are_from(found.cycle.urgent, before.entries)
+      and (not are_distinct(lineup.routine)
+        or holds_just(found.cycle, lineup.urgent, lineup.routine, load.dropped))
+  }
+
+  require identical(after, Planner { ..before, stretches: after.stretches })
+  require adds_stretch(before.stretches, after.stretches, before.days, before.done, load)
+  claim is_reported_so_far(after.brief(), after.stretches, after.days, after.done + 1)
+  claim briefs.has_clash(after.stretches) == (before.has_clash or not load.clashing.is_empty())
+  claim if fitted is some(found) and not before.has_clash { after.is_ready_for(found.cycle) }
+
+  (brief, days, at) = (before.brief(), before.days, before.done)
+  report_step(brief, before.stretches, after.stretches, days, at, load)
+  found = fitted else return
+  if before.has_clash { return }
+  prove stands_for(days, at, days[at])
+  prove after.next_drops() == load.dropped
+  if at > 0 { needs_no_bridge(before.program, found.cycle, before.entries) }
+  if not are_distinct(before.entries) { return }
+  prove are_distinct(lineup.routine)
+  prove brief.is_loop_for(found.cycle, days[at], load.dropped)
+  if at > 0 {
+    stays_on_track(
+      brief,
+      before.current,
+      days,
+      at,
+      before.progress(),
+      after.progress(),
+      load.dropped,
+    )
+  }
+}
+
+// Reporting a later day alters nothing that was said of the earlier ones.
+proof fn stays_on_track(
+  brief: Brief,
+  current: Program,
+  days: [Date],
+  at: Int,
+  before: Progress,
+  after: Progress,
+  dropped: [Text],
+) {
+  require are_turning_days(days, brief),
+    0 < at < days.size,
+    before.is_on_track(brief, current, days, at)
+  require after.program == before.program, after.takes_effect == before.takes_effect
+  require keeps_drops(before.stretches, after.stretches, days, at, dropped)
+  claim after.is_on_track(brief, current, days, at)
+
+  prove is_covered(brief.today, days, at)
+  prove after.has_known_loops(brief, current, days, at)
+}
+
+proof fn bridge_is_played(before: Planner, after: Planner, added: Period, next: Loop) {
+  require before.done == 0, before.is_ready_for(next), added.cycle.gap == next.gap
+  require gaps.is_bridge(added.cycle, before.program.last_urgent(), next.urgent)
+  require after.program.is_changed_from(before.program, added, before.wanted())
+  claim if are_distinct(before.entries) {
+    after.progress().is_on_track(before.brief(), before.current, before.days, 0)
+  }
+
+  if not are_distinct(before.entries) { return }
+  bridge_step(
+    before.brief(),
+    before.current,
+    before.days,
+    before.program,
+    after.progress(),
+    added,
+    next,
+    before.next_drops(),
+  )
+}
+
+proof fn loop_is_played(before: Planner, after: Planner, added: Period) {
+  require before.is_next_loop(added.cycle)
+  require if are_distinct(before.entries) {
+    before.has_played(before.done)
+      or (before.done == 0
+        and before.progress().is_on_track(before.brief(), before.current, before.days, 0))
+  }
+
+  require identical(after, Planner {
+    ..before,
+    program: after.program,
+    takes_effect: after.takes_effect,
+  })
+
+  require after.program.is_changed_from(before.program, added, before.wanted())
+  require after.takes_effect == if before.done == 0 { added.starts } else { before.takes_effect }
+  claim after.has_played(before.done + 1)
+
+  if not are_distinct(before.entries) { return }
+  (brief, days, at, dropped) = (before.brief(), before.days, before.done, before.next_drops())
+  prove before.progress().is_on_track(brief, before.current, days, at)
+  program_step(brief, before.current, days, at, before.progress(), after.progress(), added, dropped)
+  adds_nothing_else(
+    brief,
+    before.program,
+    after.program,
+    added,
+    before.wanted(),
+    after.takes_effect,
+    days[at],
+    dropped,
+  )
+}
+
+spec fn has_turns(days: [Date], entry: Entry, today: Date) -> Bool {
+  (entry.notice.first_day <= today or days.has(entry.notice.first_day))
+    and (entry.notice.last_day < today
+      or any day in days { epoch_day(day) == epoch_day(entry.notice.last_day) + 1 })
+}
 
 spec fn are_turning_days(days: [Date], brief: Brief) -> Bool {
   days.size > 0
@@ -101,7 +294,7 @@ spec fn keeps_drops(
     }
 }
 
-// The variables of `plan`'s loop.
+// What a Planner has made so far.
 spec data Progress { program: Program, takes_effect: Int, stretches: List<Stretch> }
 
 spec fn Progress.is_on_track(
