@@ -11,15 +11,15 @@ import server/store
 import server/verbs { Verbs }
 import ./accounts { Manager }
 import ./agreements { Agreement }
-import ./briefs { Brief, brief_for, load_on }
+import ./briefs { brief_for, load_on }
 import ./calendar
 import ./choices { Choice, Waiting }
-import ./loops { Deck, Loop, joined, played }
 import ./notices { Day }
 import ./playback { ShownSlide }
 import ./programs { Program }
+import ./proofs/saved_text
 import ./proposals { Proposal, ProposedNotice, Report, cues_of, entries_of }
-import ./schedule { Plan, Stretch }
+import ./schedule { Plan }
 import ./state { database, Edition, State, Version, Versions, has_text_for }
 import ./handovers { Handover, HandoverReply }
 

@@ -75,7 +75,7 @@ test "on an earlier build's data, a take-down keeps a bridge that's to come, les
   expect loop_at(state, "lobby", takes_effect + 10).playlist().map(cue => cue.edition) == next
 }
 
-// `removals.due_from` supposes this.
+// `due_from` supposes this.
 test "in every time zone, midnight is on a quarter hour" {
   for name in tzdata.names() {
     local = zone_named(name)

@@ -5,7 +5,7 @@ import ./slides { SlideSeconds }
 fn plan_without(gone: Int, entries: [Entry], waiting: Set<Text> = Set()) -> Plan {
   agreement = Agreement.of(east, none, plan_from(1, entries).stretches)
   rest = entries.filter(each => each.id != "{gone}")
-  replan(agreement, rest, waiting, Program.new(), midnight(1), Zone.new_utc())
+  replan(agreement, Staying { entries: rest, waiting }, Program.new(), midnight(1), Zone.new_utc())
 }
 
 test "a dropped notice comes back only on the days when it pushes no other out" {

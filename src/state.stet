@@ -3,7 +3,7 @@ import time { Date }
 import server/saved_state { Tx }
 import server/store
 import ./agreements { Agreement }
-import ./loops { Cue, Loop, played }
+import ./loops { Cue, Deck, Loop, played }
 import ./notices { Notice }
 import ./programs { Program }
 import ./screens { Screen }
@@ -36,6 +36,8 @@ pub type Versions = store.Table<Text, Version, store.InMemory, VersionIndexes>
 
 // Text that was approved. It's kept for good, since a loop that's finishing may still show it.
 pub data Edition { notice: Text, slides: List<Slide> }
+
+pub type Editions = store.Table<Int, Edition>
 
 pub type State {
   // What the next approval will be made from.
@@ -104,9 +106,19 @@ pub spec fn State.has_text_for_programs(self) -> Bool {
 }
 
 // Rules 1 to 3 are proved of cues. This says that each has a slide to show, of just that length.
-pub spec fn has_text_for(editions: store.Table<Int, Edition>, cycle: Loop) -> Bool {
+pub spec fn has_text_for(editions: Editions, cycle: Loop) -> Bool {
   opaque
   every cue in played(cycle.urgent, cycle.rounds) {
+    editions.row(cue.edition) is some(edition) and edition.has_slide_for(cue)
+  }
+}
+
+pub spec fn has_all_text(editions: Editions, program: Program) -> Bool {
+  every period in program.periods { has_text_for(editions, period.cycle) }
+}
+
+pub spec fn has_text_for_deck(editions: Editions, deck: Deck) -> Bool {
+  every cue in deck {
     editions.row(cue.edition) is some(edition) and edition.has_slide_for(cue)
   }
 }
@@ -116,12 +128,7 @@ pub spec fn Edition.has_slide_for(self, cue: Cue) -> Bool {
 }
 
 // Rule 10: from this time on, the program has no slide of the notice.
-pub spec fn never_shows(
-  program: Program,
-  editions: store.Table<Int, Edition>,
-  id: Str,
-  from: Int,
-) -> Bool {
+pub spec fn never_shows(program: Program, editions: Editions, id: Str, from: Int) -> Bool {
   opaque
   every at: Int {
     if from <= at and program.playing(at) is some(period) {

@@ -1,5 +1,5 @@
-// The route that takes an approved notice down in one step. Nobody previews it, so it plans each
-// screen again on the terms that were approved, and changes nothing else.
+// The route that takes an approved notice down in one step. Nobody previews it, so it keeps to what
+// was approved, and changes nothing else.
 part proofs/take_downs
 
 import error
@@ -9,17 +9,12 @@ import server/store
 import server/verbs { Verbs }
 import ./accounts { Manager }
 import ./agreements { Agreement }
-import ./approvals
-import ./briefs { Brief, brief_for }
 import ./calendar
-import ./choices { Choice }
-import ./lineups { Entry, are_distinct }
+import ./old_data
 import ./programs { Program }
-import ./proposals { cues_of }
-import ./removals
-import ./replanning
-import ./schedule { Plan }
-import ./state { database, State, Version, has_text_for, never_shows }
+import ./replanning { Staying }
+import ./revisions { Revision }
+import ./state { database, State, never_shows }
 import ./handovers { Handover, HandoverReply }
 
 pub fn add_routes(edit router: http.Router<Text>) {
@@ -35,9 +30,6 @@ fn take_down(caller: Manager, request: Request, id: Str) -> Response {
     http.json_of(200, HandoverReply { screens })
   })
 }
-
-// What one screen is to play once the notice is down, and on what terms, if those were saved.
-data Revision { program: Program, agreement: Agreement?, takes_effect: Int }
 
 fn take_down_at(edit state: State, id: Str, now: Int, today: Date) -> List<Handover> {
   // Rule 10: each screen stops showing the notice by the time that the manager is given.
@@ -117,59 +109,22 @@ fn revise_all(state: State, id: Str, now: Int) -> Map<Text, Revision> {
     every row in state.screens.entries() { result.has(row.0) or state.programs.row(row.0) is none }
   }
 
-  // The approved time zone may not be the present one, but no zone is a whole day behind UTC.
-  yesterday = time.date(Moment.from_seconds(now) - 24h)
-  rows = Choice.as_approved().scheduled(state, yesterday)
-  staying = proposals.entries_for(rows).filter(entry => entry.id != id)
-  waiting = Set.of(Choice.as_approved().waiting(state, yesterday).map(change => change.id))
-  proof proposals.live_entries_differ(state, Choice.as_approved(), rows, yesterday)
-  prove if state.is_valid() {
-    are_distinct(staying) and are_others_than(id, staying, rows, state)
-  }
-
+  staying = Staying.without(id, state, now)
   var revisions = Map<Text, Revision>()
   for screen_id in state.screens.all().keys() {
-    // Each screen's revision is sound by itself, however it was made.
     invariant if state.is_valid() { are_sound(revisions, state, id, now) }
 
     current = state.programs.get(screen_id) else continue
-    agreement = state.agreements.get(screen_id) else {
-      removal = removals.remove(id, current, state.editions, now) else fail needs_approval()
-      revision = Revision {
-        program: removal.program,
-        agreement: none,
-        takes_effect: removal.takes_effect,
-      }
-
-      revisions[screen_id] = revision
-      continue
+    revision = if state.agreements.get(screen_id) is some(agreement) {
+      replanning.revise(agreement, staying, current, now)
+    } else {
+      old_data.revise(id, current, state.editions, now)
     }
 
-    approved_zone = agreement.zone() else fail needs_approval()
-    plan = replanning.replan(agreement, staying, waiting, current, now, approved_zone)
-    spec planned = plan
-    revision = revision_from(plan, agreement) else fail needs_approval()
-    proof {
-      if state.is_valid() and schedule.first_open_day(now, approved_zone) returns open_day {
-        brief = brief_for(agreement.screen, staying, open_day, now, approved_zone)
-        plan_is_sound(state, screen_id, id, rows, staying, brief, planned, revision)
-      }
-    }
-
-    prove if state.is_valid() { revision.is_sound(screen_id, state, id, now) }
-    revisions[screen_id] = revision
+    revisions[screen_id] = revision else fail needs_approval()
   }
 
   revisions
-}
-
-// Rule 5: this is none if the plan leaves out anything that the manager hasn't agreed to. Fewer
-// notices fit wherever more did, so that takes a clock that's been set back past the approval's
-// day.
-fn revision_from(take plan: Plan, agreement: Agreement) -> Revision? {
-  revised = Agreement.of(agreement.screen, agreement.time_zone, plan.stretches)
-  if not agreement.covers(revised.drops) { return none }
-  Revision { program: try take plan.program, agreement: revised, takes_effect: plan.takes_effect }
 }
 
 fn save(

@@ -2,6 +2,7 @@ import ./approvals { approve_in }
 import ./notices { Notice }
 import ./samples { march, sample_notice, zone_named }
 import ./slides
+import ./state { Version }
 import ./states {
   Posting, Slot, add_draft, crowded_building, ids_in, lobby, loop_at, midnight_before, noon,
 }

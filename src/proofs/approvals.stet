@@ -72,98 +72,18 @@ proof fn stays_valid(
   } by {
     if before.screens.row(id) is some(screen) and plan.program is some(program) {
       brief = brief_for(screen, entries_of(proposal.versions), today, now, local)
-      program_has_text(
-        after,
-        proposal.versions,
+      prove every entry in brief.entries {
+        any row in proposal.versions { entry.deck == cues_of(row.1) }
+      }
+
+      saved_text.program_has_text(
+        after.editions,
         brief,
         program,
         before.program_of(id),
         plan.stretches,
       )
     }
-  }
-}
-
-pub proof fn program_has_text(
-  state: State,
-  versions: [(Text, Version)],
-  brief: Brief,
-  program: Program,
-  current: Program,
-  stretches: [Stretch],
-) {
-  require every (id, version) in versions { state.has_edition_of(id, version) }
-  require every entry in brief.entries {
-    any row in versions { entry.deck == cues_of(row.1) }
-  }
-
-  require brief.is_all_there_is(program, current, stretches)
-  require every period in current.periods { has_text_for(state.editions, period.cycle) }
-  claim every period in program.periods { has_text_for(state.editions, period.cycle) } by {
-    if brief.is_bridge_from(period.cycle, current) {
-      bridge_has_text(state, versions, brief, period.cycle, current)
-    }
-
-    prove every day: Date {
-      if brief.is_loop_for(period.cycle, day, load_on(stretches, day).dropped) {
-        has_text_for(state.editions, period.cycle)
-      }
-    } by {
-      loop_has_text(state, versions, brief, period.cycle, day, load_on(stretches, day).dropped)
-    }
-  }
-}
-
-proof fn loop_has_text(
-  state: State,
-  versions: [(Text, Version)],
-  brief: Brief,
-  cycle: Loop,
-  day: Date,
-  dropped: [Text],
-) {
-  require every (id, version) in versions { state.has_edition_of(id, version) }
-  require every entry in brief.entries {
-    any row in versions { entry.deck == cues_of(row.1) }
-  }
-
-  require brief.is_loop_for(cycle, day, dropped)
-  claim has_text_for(state.editions, cycle)
-
-  briefs.plays_only_what_is_due(brief, cycle, day, dropped)
-}
-
-proof fn bridge_has_text(
-  state: State,
-  versions: [(Text, Version)],
-  brief: Brief,
-  cycle: Loop,
-  current: Program,
-) {
-  require every (id, version) in versions { state.has_edition_of(id, version) }
-  require every entry in brief.entries {
-    any row in versions { entry.deck == cues_of(row.1) }
-  }
-
-  require brief.is_bridge_from(cycle, current)
-  require every period in current.periods { has_text_for(state.editions, period.cycle) }
-  claim has_text_for(state.editions, cycle)
-
-  prove every period in current.periods {
-    every deck in period.cycle.urgent { has_text_for_deck(state, deck) }
-  } by {
-    prove every cue in joined(period.cycle.urgent) {
-      played(period.cycle.urgent, period.cycle.rounds).has(cue)
-    }
-  }
-
-  prove every entry in brief.entries { has_text_for_deck(state, entry.deck) }
-  prove every deck in cycle.urgent { has_text_for_deck(state, deck) }
-}
-
-spec fn has_text_for_deck(state: State, deck: Deck) -> Bool {
-  every cue in deck {
-    state.editions.row(cue.edition) is some(edition) and edition.has_slide_for(cue)
   }
 }
 

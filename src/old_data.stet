@@ -1,33 +1,25 @@
-// Takes a notice off a screen that a build from before take-downs last approved. The settings and
-// the time zone that were approved weren't saved, so this goes by the saved loops alone, and gives
-// no room to any other notice.
-import server/store
+// Takes a notice off a screen that was last approved before there were take-downs. The settings and
+// the time zone that were approved weren't saved, so this cuts the notice out of the saved loops,
+// and gives no room to any other.
 import ./gaps
 import ./loops { Cue, Loop, joined, played }
 import ./programs { Program }
+import ./revisions { Revision }
 import ./screens { Pace }
-import ./state { Edition, has_text_for, never_shows }
-
-type Editions = store.Table<Int, Edition>
-
-pub data Removal { program: Program, takes_effect: Int }
+import ./state { Editions, has_all_text, never_shows }
 
 // Returns none if what's left couldn't keep its gap, which no loops that were planned give.
-pub fn remove(id: Str, saved: Program, editions: Editions, now: Int) -> Removal? {
-  claim if result is some(found) {
-    found.program.carries_on(saved, now)
-      and never_shows(found.program, editions, id, found.takes_effect)
-      and (not has_all_text(saved, editions) or has_all_text(found.program, editions))
-  }
+pub fn revise(id: Str, current: Program, editions: Editions, now: Int) -> Revision? {
+  claim if result is some(revision) { revision.is_sound(id, current, editions, now) }
 
   earliest = programs.earliest_change(now)
-  var program = saved.settled(now), takes_effect = earliest
+  var program = current.settled(now), takes_effect = earliest
 
   // A loop that's on its last pass isn't played again.
-  for at, period in saved.periods_from(program.next_opening(earliest)) {
-    invariant program.carries_on(saved, now)
-    invariant if has_all_text(saved, editions) { has_all_text(program, editions) }
-    invariant if at > 0 or saved.periods.is_empty() {
+  for at, period in current.periods_from(program.next_opening(earliest)) {
+    invariant program.carries_on(current, now)
+    invariant if has_all_text(editions, current) { has_all_text(editions, program) }
+    invariant if at > 0 or current.periods.is_empty() {
       never_shows(program, editions, id, takes_effect)
     }
 
@@ -40,11 +32,7 @@ pub fn remove(id: Str, saved: Program, editions: Editions, now: Int) -> Removal?
     if at == 0 { takes_effect = starts }
   }
 
-  Removal { program, takes_effect }
-}
-
-spec fn has_all_text(program: Program, editions: Editions) -> Bool {
-  every period in program.periods { has_text_for(editions, period.cycle) }
+  Revision { program, agreement: none, takes_effect }
 }
 
 // A day's loop waited for the end of the one before, and would start later with each take-down if
