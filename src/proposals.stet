@@ -98,6 +98,21 @@ pub spec fn Report.names_unreached(self, versions: [(Text, Version)], screens: [
   }
 }
 
+// What `propose` claims of a report, apart from its screens' plans.
+spec fn Report.is_true_of(
+  self,
+  versions: [(Text, Version)],
+  state: State,
+  today: Date,
+  local: Zone,
+) -> Bool {
+  @lists(versions, state, today)
+    and (not versions.all_distinct(row => row.0)
+      or @names_unreached(versions, state.screens.entries().map(row => row.1)))
+    and @verdict == verdict_on(@screens, @unreached, state.has_screens_for_urgent(versions))
+    and @time_zone == local.name()
+}
+
 spec fn is_reached(screens: [Screen], notice: Notice) -> Bool {
   opaque
   (any screen in screens { screen.is_for(notice) })
@@ -161,6 +176,13 @@ fn proposal_of(
     result.plans_each_screen(state, schedule.first_open_day(now, local), now, local)
   }
 
+  claim result.report.is_true_of(old versions, state, schedule.first_open_day(now, local), local)
+  claim every (id, plan) in result.plans {
+    state.screens.row(id) is some(screen)
+      and plan_for(id, screen, entries_for(old versions), state, now, local) returns _
+      and identical(plan, plan_for(id, screen, entries_for(old versions), state, now, local))
+  }
+
   entries = entries_for(versions)
   var plans = List<(Text, Plan)>(), screens = List<ScreenReport>()
   today = schedule.first_open_day(now, local)
@@ -173,10 +195,22 @@ fn proposal_of(
       }
     }
 
-    plan = schedule.plan(screen, entries, current_program(state, id), now, local)
+    plan = plan_for(id, screen, entries, state, now, local)
     screens.push(ScreenReport { id, screen: Flat(screen), stretches: plan.stretches })
     plans.push((id, plan))
   }
+
+  Proposal { report: report_on(versions, screens, state, today, local), versions, plans }
+}
+
+fn report_on(
+  versions: [(Text, Version)],
+  take screens: List<ScreenReport>,
+  state: State,
+  today: Date,
+  local: Zone,
+) -> Report {
+  claim identical(result.screens, old screens) and result.is_true_of(versions, state, today, local)
 
   withdrawn = choices.withdrawn(state, versions, today)
   all_screens = state.screens.all().values()
@@ -185,7 +219,7 @@ fn proposal_of(
     version.notice.urgency is :routine or all_screens.any(screen => screen.carries(version.notice))
   })
 
-  report = Report {
+  Report {
     verdict: verdict_on(screens, unreached, reaches_urgent),
     time_zone: local.name(),
     notices: versions.map(((id, version)) => described(state, id, version)),
@@ -193,8 +227,6 @@ fn proposal_of(
     unreached,
     screens,
   }
-
-  Proposal { report, versions, plans }
 }
 
 // Like `propose`, for one screen and with no report.
@@ -207,11 +239,20 @@ pub fn propose_for(
   local: Zone,
 ) -> (List<(Text, Version)>, Plan) {
   versions = choice.scheduled(state, schedule.first_open_day(now, local))
-  plan = schedule.plan(screen, entries_for(versions), current_program(state, id), now, local)
+  plan = plan_for(id, screen, entries_for(versions), state, now, local)
   (versions, plan)
 }
 
-fn current_program(state: State, id: Str) -> Program { state.programs.get(id) else Program.new() }
+fn plan_for(
+  id: Str,
+  screen: Screen,
+  entries: [Entry],
+  state: State,
+  now: Int,
+  local: Zone,
+) -> Plan {
+  schedule.plan(screen, entries, state.programs.get(id) else Program.new(), now, local)
+}
 
 fn described(state: State, id: Str, version: Version) -> ProposedNotice {
   ProposedNotice { id, status: state.status_of(id, version), notice: Flat(version.notice) }
