@@ -14,6 +14,7 @@ import ./agreements { Agreement }
 import ./briefs { brief_for, load_on }
 import ./calendar
 import ./choices { Choice, Waiting }
+import ./handovers { Handover, HandoverReply }
 import ./notices { Day }
 import ./playback { ShownSlide }
 import ./programs { Program }
@@ -21,7 +22,6 @@ import ./proofs/saved_text
 import ./proposals { Proposal, ProposedNotice, Report, cues_of, entries_of }
 import ./schedule { Plan }
 import ./state { database, Edition, State, Version, Versions, has_text_for }
-import ./handovers { Handover, HandoverReply }
 
 pub fn add_routes(edit router: http.Router<Text>) {
   // At the limits on notices and screens, planning takes longer than a request usually may.

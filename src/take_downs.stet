@@ -10,12 +10,12 @@ import server/verbs { Verbs }
 import ./accounts { Manager }
 import ./agreements { Agreement }
 import ./calendar
+import ./handovers { Handover, HandoverReply }
 import ./old_data
 import ./programs { Program }
 import ./replanning { Staying }
 import ./revisions { Revision }
 import ./state { database, State, never_shows }
-import ./handovers { Handover, HandoverReply }
 
 pub fn add_routes(edit router: http.Router<Text>) {
   // It plans as much as an approval does.
