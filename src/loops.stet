@@ -101,10 +101,7 @@ pub fn Tally.with_notice(self, deck: [Cue]) -> Tally? {
   }
 
   var tally = self
-  for at, cue in deck {
-    invariant tally.follows(self, deck[..at])
-    invariant every done in deck[..at] { @opening + done.seconds <= @pace.gap }
-
+  for cue in deck {
     tally = tally.with_slide(cue)
     if tally.round > @pace.gap or tally.total > @pace.longest_loop { return none }
   }

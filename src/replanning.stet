@@ -66,6 +66,7 @@ fn replan(agreement: Agreement, staying: Staying, current: Program, now: Int, lo
   other_days = agreement.days_when_drops_change()
   var planner = Planner.new(agreement.screen, staying.entries, current, now, local, other_days)
   while planner.next_lineup() is some(lineup) {
+    // The planner keeps to its brief, whichever notices it's offered.
     invariant planner.is_on_course()
 
     planner.add(lineup, offered: all_but(held_back(lineup, agreement, staying.waiting), lineup))

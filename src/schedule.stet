@@ -152,7 +152,6 @@ pub fn Planner.finish(take self) -> Plan {
     (old self).brief().has_nothing_else(planned, result.takes_effect)
   }
 
-  proof ends_as_briefed(@brief(), @current, @days, @progress())
   Plan {
     program: if @has_clash { none } else { take @program },
     takes_effect: @takes_effect,

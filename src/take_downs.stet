@@ -112,6 +112,7 @@ fn revise_all(state: State, id: Str, now: Int) -> Map<Text, Revision> {
   staying = Staying.without(id, state, now)
   var revisions = Map<Text, Revision>()
   for screen_id in state.screens.all().keys() {
+    // Each screen's revision is sound by itself, however it was made.
     invariant if state.is_valid() { are_sound(revisions, state, id, now) }
 
     current = state.programs.get(screen_id) else continue

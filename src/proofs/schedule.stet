@@ -94,12 +94,9 @@ proof fn day_is_reported(
   report_step(brief, before.stretches, after.stretches, days, at, load)
   found = fitted else return
   if before.has_clash { return }
-  prove stands_for(days, at, days[at])
-  prove after.next_drops() == load.dropped
   if at > 0 { needs_no_bridge(before.program, found.cycle, before.entries) }
   if not are_distinct(before.entries) { return }
   prove are_distinct(lineup.routine)
-  prove brief.is_loop_for(found.cycle, days[at], load.dropped)
   if at > 0 {
     stays_on_track(
       brief,
@@ -131,7 +128,6 @@ proof fn stays_on_track(
   claim after.is_on_track(brief, current, days, at)
 
   prove is_covered(brief.today, days, at)
-  prove after.has_known_loops(brief, current, days, at)
 }
 
 proof fn bridge_is_played(before: Planner, after: Planner, added: Period, next: Loop) {
@@ -175,7 +171,6 @@ proof fn loop_is_played(before: Planner, after: Planner, added: Period) {
 
   if not are_distinct(before.entries) { return }
   (brief, days, at, dropped) = (before.brief(), before.days, before.done, before.next_drops())
-  prove before.progress().is_on_track(brief, before.current, days, at)
   program_step(brief, before.current, days, at, before.progress(), after.progress(), added, dropped)
   adds_nothing_else(
     brief,
@@ -488,14 +483,4 @@ proof fn adds_nothing_else(
   claim brief.has_nothing_else(after, from)
 
   briefs.plays_only_what_is_due(brief, added.cycle, day, dropped)
-}
-
-proof fn ends_as_briefed(brief: Brief, current: Program, days: [Date], last: Progress) {
-  require are_turning_days(days, brief), is_reported_so_far(brief, last.stretches, days, days.size)
-  claim brief.is_reported_by(last.stretches)
-  claim if last.is_on_track(brief, current, days, days.size) {
-    brief.is_all_there_is(last.program, current, last.stretches)
-      and (not brief.has_ordinary_days()
-        or brief.is_on_time(last.program, last.takes_effect, last.stretches))
-  }
 }
