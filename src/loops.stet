@@ -139,9 +139,18 @@ pub fn fit(pace: Pace, urgent: [Deck], routine: [Deck]) -> Fit? {
   if opening > pace.gap { return none }
 
   // Interrupting a notice is better than dropping one.
-  unbroken = pack(pace, urgent, routine, opening, keeps_whole: true)
-  if unbroken.dropped.is_empty() { return unbroken }
-  pack(pace, urgent, routine, opening, keeps_whole: false)
+  pack(pace, urgent, routine, opening, keeps_whole: all_fit_unbroken(pace, opening, routine))
+}
+
+// Whether they all fit if each one that's short enough for a round is kept within one.
+fn all_fit_unbroken(pace: Pace, opening: Int, routine: [Deck]) -> Bool {
+  var tally = Tally.new(pace, opening)
+  for deck in routine {
+    if tally.would_interrupt(deck) { tally = tally.with_new_round() }
+    tally = tally.with_notice(deck) else return false
+  }
+
+  true
 }
 
 pub spec fn Fit.is_true_to(self, pace: Pace, urgent: [Deck], routine: [Deck]) -> Bool {

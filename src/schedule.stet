@@ -126,7 +126,7 @@ fn Planner.report(edit self, load: Load) {
 }
 
 // Has the screen change to this loop as soon as it can on the turning day.
-fn Planner.play(edit self, cycle: Loop) {
+fn Planner.play(edit self, take cycle: Loop) {
   proved require @is_ready_for(cycle)
   claim @has_played(@done + 1)
 
@@ -142,7 +142,7 @@ fn Planner.play(edit self, cycle: Loop) {
   spec bridged = self
   starts = @program.change_to(cycle, wanted)
   if @done == 0 { @takes_effect = starts }
-  proof loop_is_played(bridged, self, Period { starts, cycle })
+  proof loop_is_played(bridged, self, Period { starts, cycle: old cycle })
 }
 
 pub fn Planner.finish(take self) -> Plan {
