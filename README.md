@@ -133,9 +133,10 @@ serves. The report's `verdict` is the first of these that applies:
 | `drops_notices` | A routine notice is dropped or has no screen, or any notice misses some of its floors. Approve it with `"accept_drops": true` |
 | `fits` | Nothing is left out |
 
-An approval that the verdict refuses gets 409 with that code, and one whose report has changed since
-the preview gets 409 `stale_preview`. The reply says when it `takes_effect` on each screen. That's
-when the approved loop starts, after any bridge, or the end of the warning if the loop is unchanged.
+An approval quotes the report's `fingerprint`, and gets 409 `stale_preview` if the report has changed
+since. One that the verdict refuses gets 409 with that code. The reply says when the approval
+`takes_effect` on each screen. That's when the approved loop starts, after any bridge, or the end of
+the warning if the loop is unchanged.
 
 A clash on any day refuses that screen's preview for every day: `GET /preview/:screen` gets 409
 `urgent_clash`, even for a day that has no clash. To see it, leave the clashing drafts out by `only`.
