@@ -56,7 +56,8 @@ Then put a notice on a screen. Run this in another shell, which needs curl and j
     sleep 16
     curl -s $url/loop -H "Authorization: Bearer $key" | jq -c '.slides[] | {title, lines, seconds}'
 
-It prints the draft's status, the preview's verdict, the number of screens, and the loop's one slide:
+It prints the draft's status, the preview's verdict, the number of screens, and the loop's one
+slide:
 
     "unapproved"
     "fits"
@@ -123,8 +124,8 @@ take-downs. `now` is the server's clock.
 ### Previews and approvals
 A preview's report lists the `notices` that are to play, and those that are to be `withdrawn`. For
 each screen it has `stretches` of days, each with its load, the routine notices that would be
-`dropped` and any urgent ones that are `clashing`. `unreached` lists a notice's floors that no screen
-serves. The report's `verdict` is the first of these that applies:
+`dropped` and any urgent ones that are `clashing`. `unreached` lists a notice's floors that no
+screen serves. The report's `verdict` is the first of these that applies:
 
 | Verdict | What it means, and what to do |
 |-|-|
@@ -133,13 +134,14 @@ serves. The report's `verdict` is the first of these that applies:
 | `drops_notices` | A routine notice is dropped or has no screen, or any notice misses some of its floors. Approve it with `"accept_drops": true` |
 | `fits` | Nothing is left out |
 
-An approval quotes the report's `fingerprint`, and gets 409 `stale_preview` if the report has changed
-since. One that the verdict refuses gets 409 with that code. The reply says when the approval
-`takes_effect` on each screen. That's when the approved loop starts, after any bridge, or the end of
-the warning if the loop is unchanged.
+An approval quotes the report's `fingerprint`, and gets 409 `stale_preview` if the report has
+changed since. One that the verdict refuses gets 409 with that code. The reply says when the
+approval `takes_effect` on each screen. That's when the approved loop starts, after any bridge, or
+the end of the warning if the loop is unchanged.
 
 A clash on any day refuses that screen's preview for every day: `GET /preview/:screen` gets 409
-`urgent_clash`, even for a day that has no clash. To see it, leave the clashing drafts out by `only`.
+`urgent_clash`, even for a day that has no clash. To see it, leave the clashing drafts out by
+`only`.
 
 ### Choosing changes
 `only` gives the approved schedule, with just those notices added, altered or withdrawn. The others
@@ -148,8 +150,8 @@ stale. Every screen's settings go with any approval, so `only=` or `[]` approves
 the approval the same ids as the preview, in any order.
 
 The report's `waiting` lists the changes that are left out, in the order that they were first
-drafted. Each has an `id`, a `title`, an `urgency` and a `status`, which is `unapproved`, `edited` or
-`deleted`.
+drafted. Each has an `id`, a `title`, an `urgency` and a `status`, which is `unapproved`, `edited`
+or `deleted`.
 
 Over 200 different ids get 400, and an unknown one gets 404, as for a revert. A schedule that would
 have over 100 notices that haven't ended gets 409 `full`.
@@ -223,8 +225,8 @@ can't keep to what was approved, which an approval with `"only": []` mends.
 - The verdict follows the table above. It never says `fits` when something is left out.
 
 **The manager decides what plays.**
-- Only an approval or a take-down puts anything on a screen. Only the manager can make one, or change
-  a screen's settings.
+- Only an approval or a take-down puts anything on a screen. Only the manager can make one, or
+  change a screen's settings.
 - An approval with a valid choice goes through exactly when it quotes the report's fingerprint, no
   urgent notices clash or lack a screen, and any drops are accepted. It saves the very loops that
   the report was about.
@@ -272,8 +274,8 @@ can't keep to what was approved, which an approval with `"only": []` mends.
   tests also cover which characters are invisible or refused, and the message that names one.
 - **Room.** Urgent notices clash only if they outlast the gap, and a routine notice is dropped only
   when it can't fit after those ahead of it. A bridge plays just once.
-- **Previews.** A changed report has another fingerprint, a stretch has the right `loop_seconds`, and
-  `GET /preview/:screen` picks the right day's loop. A simulated building compares three screens
+- **Previews.** A changed report has another fingerprint, a stretch has the right `loop_seconds`,
+  and `GET /preview/:screen` picks the right day's loop. A simulated building compares three screens
   with their previews, day by day.
 - **Choices and reverts.** Choosing every change gives the same report as a full approval. The tests
   also cover the order and the fields of `waiting`, the reading of `only` with its limit of 200, and
