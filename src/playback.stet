@@ -116,6 +116,12 @@ fn playing_from(state: State, program: Program, now: Moment) -> Playing {
   second = now.seconds()
   next_change = program.next_change(second).map(at => Moment.from_seconds(at))
   period = program.period_at(second) else return Playing { now, next_change }
+
+  // The code looks for a cue notice by notice, and the claim among all the urgent slides at once.
+  prove every cue: Cue {
+    period.cycle.urgent.any(deck => deck.has(cue)) == joined(period.cycle.urgent).has(cue)
+  }
+
   Playing {
     now,
     pass_started: period.pass_start(second).map(at => Moment.from_seconds(at)),
